@@ -1,0 +1,44 @@
+fn texts(contents: Str) -> List<Text> { parse("a.txt", contents).articles.map(each => each.text) }
+
+test "a file holds several articles, each with its own date" {
+  parsed = parse("a.txt", "Published: 1927-01-07\nFire\nIt burned.\n\npublished:1977-02-03\nFair\n")
+  expect parsed.skipped == []
+  expect parsed.articles.map(each => "{each.published} {each.headline()} {each.line}")
+    == ["1927-01-07 Fire 1", "1977-02-03 Fair 5"]
+}
+
+test "lines are joined into paragraphs" {
+  expect texts("Published: 1927-01-07\n\nFire\nlast\n  Tuesday, or to-\nday.\n\n\nMore -\nlater.")
+    == ["Fire\nlast Tuesday, or to-day.\nMore - later."]
+}
+
+test "a file from Windows reads the same" {
+  expect texts("\u{feff}Published: 1927-01-07\r\nFire\r\nIt burned.\r\n") == ["Fire\nIt burned."]
+}
+
+test "each faulty part is reported, and the rest is kept" {
+  parsed = parse(
+    "a.txt",
+    "\nstray\nPublished: 1927-02-29\nLost\nPublished: 1927-03-01\n\nPublished: 1928-02-29\nKept",
+  )
+  expect parsed.articles.map(each => each.text) == ["Kept"]
+  expect parsed.skipped == [
+    Skipped { line: 2, fault: :no_date },
+    Skipped { line: 3, fault: :bad_date },
+    Skipped { line: 5, fault: :no_text },
+  ]
+}
+
+expect parse("a.txt", "") == Parsed {}
+
+test "every date line gives an article or a report" (sections: List<(Date?, Text)>) {
+  var contents = "", count = 0
+  for (date, text) in sections {
+    contents.add(if date is some(day) { "Published: {day}\n" } else { "Published: soon\n" })
+    contents.add("{text.replace(":", "")}\n")
+    count += 1
+  }
+
+  parsed = parse("a.txt", contents)
+  expect parsed.articles.size + parsed.skipped.size == count
+}

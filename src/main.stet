@@ -1,0 +1,57 @@
+// past-years PATH...
+//
+// Loads a weekly paper's articles, and browses them on the terminal until the editor quits.
+import cli
+import io
+import screen_io { ScreenIo }
+import terminal
+import extra/term_ui as ui
+import ./app { App }
+import ./load { Loaded }
+import ./view
+
+// Browses a weekly paper's archive by when events happened.
+data Options {
+  paths: Paths,  // files of articles, or folders of .txt files
+}
+
+type Paths = List<cli.File> where it.size > 0
+
+Options is cli.Cli { paths as "PATH" }
+
+// How long the program has to finish after a signal such as SIGTERM.
+const time_to_stop = 5s
+
+// Takes over the terminal, runs the view until it ends, and then puts the terminal back.
+fn run_on_screen(edit app: App) -> ui.Ending {
+  (ending, received) = terminal.full_screen(time_to_stop, screen => with ScreenIo = screen.io() {
+    ui.run(edit app, (edit draft, edit provider) => with ui.View = edit provider {
+      view.show(edit draft)
+    })
+  })
+
+  // If a signal stopped the program, it exits by that signal once main has returned.
+  if received is some(signal) { Signals.exit_with_signal(signal) }
+  ending
+}
+
+fn main() -> u8 {
+  options = cli.read<Options>("past-years") catch e { return cli.report(e) }
+  var loaded = Loaded {}
+  for file in options.paths {
+    loaded.add_path(file.text(), file.path()) catch e { return io.report(1, "past-years: {e}") }
+  }
+
+  for problem in loaded.problems { io.print_error("past-years: {problem}") }
+  if loaded.articles.is_empty() { return io.report(1, "past-years: no articles were found") }
+
+  var app = App.new(loaded.articles)
+  ending = run_on_screen(edit app) catch e {
+    return io.report(1, "past-years: can't use the terminal: {e}")
+  }
+
+  match ending {
+    :quit => 0
+    :interrupted => 130  // as a shell reports Ctrl-C
+  }
+}

@@ -1,0 +1,74 @@
+// These tests run the real main on a fake terminal. Time is simulated, so waiting takes no time.
+import sockets { FakeSignals }
+import system { FakeDisk, FakeEnv, FakeLog, FakeStdin, FakeStdout }
+import unix { FakeTerminal }
+
+const fire = "Published: 1927-01-07\nFire at the mill\nIt burned yesterday."
+
+fn disk_with_archive() -> FakeDisk {
+  var disk = FakeDisk.new()
+  disk.files["paper/1927/fire.txt"] = copy fire.bytes
+  disk
+}
+
+with Env = FakeEnv { vars: Map(), arguments: ["paper"] },
+  Fs, Disk, FileInfo, FileControl = disk_with_archive(),
+  Log = FakeLog.new(),
+  Signals = FakeSignals.new(),
+  Stdin = FakeStdin { input: [], stays_open: true },
+  Stdout, Console = FakeStdout.new(),
+  Terminal = FakeTerminal.new()
+
+test "q quits, and the terminal is put back" {
+  // If the q were lost, the program would rightly keep running.
+  run_as_written()
+  Stdin.after(2s, "q")
+  expect main() == 0 and Terminal.mode is :normal
+  expect Stdout.out.contains("Fire at the mill")
+}
+
+test "Ctrl-C isn't a success" {
+  run_as_written()
+  Stdin.after(1s, "\x03")
+  expect main() == 130
+}
+
+test "the terminal is put back after SIGTERM" {
+  run_as_written()  // If the signal were lost, the program would rightly keep running.
+  Signals.after(1s, :term)
+  _ = main()
+  expect Terminal.mode is :normal and Signals.exit_signal == :term
+}
+
+test "it says so if there's no terminal" {
+  Terminal.attached = false
+  expect main() == 1 and Log.lines.any(line => line.contains("can't use the terminal"))
+}
+
+test "a path that isn't there is an error" {
+  run_as_written()
+  Env.arguments = ["paper", "missing.txt"]
+  expect main() == 1 and Log.lines.any(line => line.contains("missing.txt"))
+}
+
+test "whatever is left out of a folder is reported" {
+  run_as_written()
+  Fs.files["paper/scan.pdf"] = []
+  Fs.files["paper/latin.txt"] = [0xe9]
+  Fs.files["paper/typo.TXT"] = copy "Published: 1927-02-30\nFair".bytes
+  Fs.files["paper/.DS_Store"] = []
+  var loaded = Loaded {}
+  loaded.add_path("paper/", "paper")
+  expect loaded.articles.map(article => article.file) == ["paper/1927/fire.txt"]
+  expect loaded.problems == [
+    "paper/latin.txt: it isn't UTF-8 text",
+    "paper/scan.pdf: only .txt files are read from a folder",
+    "paper/typo.TXT, line 1: the publication date isn't a real date written like 1927-01-07",
+  ]
+}
+
+test "an archive with no articles is an error" {
+  run_as_written()
+  Fs.files["paper/1927/fire.txt"] = copy "Fire".bytes
+  expect main() == 1 and Log.lines.any(line => line.contains("no articles"))
+}
