@@ -1,0 +1,79 @@
+// Phrases that name a day without its month: "yesterday", "next Friday".
+part of phrases
+
+const times_of_day: [Str] = ["morning", "forenoon", "noon", "afternoon", "evening", "night"]
+
+// After one of these, "last" and "next" are counted from some other event, as in "the last night
+// of the fair" or "his last Sunday in the parish".
+const determiners: [Str] = ["the", "his", "her", "its", "their", "our", "my", "your"]
+
+// After one of these, a weekday is a habit or a feast, or is counted from some other event.
+const weekday_spoilers: [Str] = [
+  "every", "each", "any", "one", "a", "other", "following", "previous", "preceding", "same",
+  "first", "second", "third", "fourth", "fifth", "good", "easter", "ash", "palm", "shrove",
+  "maundy", "whit",
+]
+
+// Returns how many days from publication "yesterday" and its like are.
+fn Reader.nearby_day(edit self) -> i16? {
+  if @accept_any(["today", "tonight"]) { return 0 }
+  if @accept("yesterday") { return -1 }
+  if @accept("tomorrow") { return 1 }
+  if @accept("this") {
+    return if @accept_any(times_of_day) { 0 } else { none }
+  }
+
+  if @accept("last") {
+    return if not @follows(determiners) and @accept_any(["night", "evening"]) { -1 } else { none }
+  }
+
+  _ = @accept("the")
+  if @accept_all(["day", "before", "yesterday"]) { return -2 }
+  if @accept_all(["night", "before", "last"]) { return -2 }
+  if @accept_all(["day", "after", "tomorrow"]) { return 2 }
+  none
+}
+
+// Reads the word that says which Friday or which March is meant, if there is one.
+fn Reader.leading_which(edit self) -> Which {
+  if @accept_all(["this", "past"]) or @accept_all(["this", "last"]) { return :past }
+  if @accept_all(["this", "coming"]) or @accept_all(["the", "coming"]) { return :coming }
+  if @accept("last") { return :last }
+  if @accept("next") { return :next }
+  if @accept("this") { :this } else { :unsaid }
+}
+
+// The same, for "Friday last" and "March next".
+fn Reader.trailing_which(edit self) -> Which? {
+  which: Which = if @accept("last") { :last } else if @accept("next") { :next } else { return none }
+
+  // In "on Friday next door" or "in March last year", the word belongs to what follows it.
+  if @is_at(["door", "to", "week", "month", "year"]) { none } else { which }
+}
+
+// Reads "Friday", or "Friday and Saturday".
+fn Reader.weekdays(edit self) -> List<Weekday>? {
+  var weekdays: List<Weekday> = [try @weekday()]
+  loop {
+    _ = @accept_any(times_of_day)
+    another =
+      @attempt((edit r) => if r.accept("and") { r.weekday() } else { none }) else return weekdays
+    weekdays.push(another)
+  }
+}
+
+fn Reader.weekday_phrase(edit self) -> List<Meaning>? {
+  var which = @leading_which()
+  weekdays = try @weekdays()
+  if which is :unsaid {
+    if @follows(weekday_spoilers) or @is_at(["school", "schools"]) { return [] }
+
+    // "the Friday before Christmas"
+    if @follows(["the"]) and @is_at(["before", "after", "following", "preceding"]) { return [] }
+    which = @attempt((edit r) => r.trailing_which()) else :unsaid
+  } else if @follows(determiners) {
+    return []
+  }
+
+  weekdays.map(weekday => :weekday(weekday, which))
+}

@@ -1,0 +1,42 @@
+// Finds the phrases in an article that say when something happened.
+//
+// Each rule of the grammar reads from a `Reader`, and returns what it read, or none. A rule that
+// returns none may have moved its reader, so alternatives are tried through `Reader.attempt`.
+import ./dating { Meaning, Which }
+import ./tokens { Token }
+import ./when { Weekday }
+
+part reader, day_phrases
+
+// `start..end` is where the phrase is in the text.
+pub data Phrase { start: Size, end: Size, meaning: Meaning }
+
+// Returns the phrases in order. Words that name several dates, such as "next Friday and Saturday",
+// give a phrase for each.
+pub fn find(text: Str) -> List<Phrase> {
+  lowered = text.lower_ascii()
+  all = tokens.split(lowered)
+  var phrases = List<Phrase>(), at = 0
+  while at < all.size {
+    var reader = Reader { tokens: all, first: at, at }
+    meanings = reader.phrase() else {
+      at += 1
+      continue
+    }
+
+    for meaning in meanings {
+      phrases.push(Phrase { start: all[at].start, end: all[reader.at - 1].end, meaning })
+    }
+
+    at = reader.at
+  }
+
+  phrases
+}
+
+// Returns an empty list for words that look like a date and aren't one, so that they're passed
+// over whole.
+fn Reader.phrase(edit self) -> List<Meaning>? {
+  if @attempt((edit r) => r.nearby_day()) is some(days) { return [:days_away(days)] }
+  @attempt((edit r) => r.weekday_phrase())
+}
