@@ -1,0 +1,88 @@
+// All the stories, and the pages by which the editor descends to them.
+import time { Date, Year, YearMonth }
+import ./articles { Article }
+import ./story { Shelf, Story }
+
+// A story is known by its position in `stories`, which are in order of publication.
+pub type Archive { pub readonly stories: List<Story> }
+
+pub type Page = years | year(Year) | month(YearMonth) | shelf(Shelf) | story(Shelf, Size)
+
+// A line of a page, which leads to another page and has these stories below it.
+pub data Row { opens: Page, stories: List<Size> }
+
+pub fn Archive.new(take articles: List<Article>) -> Archive {
+  articles.sort_by(article => article.published)
+  var stories = List<Story>()
+  for article in take articles { stories.push(Story.new(article)) }
+  Archive { stories }
+}
+
+pub fn Archive.rows(self, page: Page) -> List<Row> {
+  match page {
+    :story(_, _) => []
+    :shelf(shelf) => @stories_on(shelf).map(id => Row { opens: :story(shelf, id), stories: [id] })
+    else => @group(page)
+  }
+}
+
+fn Archive.stories_on(self, shelf: Shelf) -> List<Size> {
+  var found = List<Size>()
+  for id, story in @stories {
+    if story.shelves().has(shelf) { found.push(id) }
+  }
+
+  found
+}
+
+fn Archive.group(self, page: Page) -> List<Row> {
+  var groups = Map<Page, List<Size>>()
+  for id, story in @stories {
+    for shelf in story.shelves() {
+      // A week can have its two ends in different months, or years, and is listed in both.
+      for end in ends(shelf) {
+        below = page_toward(page, shelf, end) else continue
+        edit ids = groups.get_or_insert(below, [])
+        if ids.last() != id { ids.push(id) }
+      }
+    }
+  }
+
+  groups.map((opens, stories) => Row { opens, stories }).sorted_by(row => place_in_list(row.opens))
+}
+
+fn ends(shelf: Shelf) -> [Date; 2] {
+  match shelf {
+    :dated(when) => [when.first_day(), when.last_day()]
+    :undated(month) => [month.first_day(), month.last_day()]
+  }
+}
+
+// Returns the page just below `page` on the way to a shelf that covers `date`.
+fn page_toward(page: Page, shelf: Shelf, date: Date) -> Page? {
+  is_whole_year = shelf is :dated(:year(_))
+  match page {
+    :years => :year(date.year)
+    :year(year) if year == date.year => if is_whole_year {
+      :shelf(shelf)
+    } else {
+      :month(date.year_month())
+    }
+    :month(month) if month == date.year_month() and not is_whole_year => :shelf(shelf)
+    else => none
+  }
+}
+
+// Exact days come first, and then ever vaguer shelves.
+fn place_in_list(page: Page) -> (Int, Int) {
+  match page {
+    :year(year) => (0, year)
+    :month(month) => (0, month.month)
+    :shelf(:dated(:day(date))) => (0, date.day_number())
+    :shelf(:dated(:week(monday))) => (1, monday.day_number())
+    :shelf(:dated(:month(month))) => (2, month.first_day().day_number())
+    :shelf(:dated(:year(year))) => (3, year)
+    :shelf(:undated(month)) => (4, month.first_day().day_number())
+    :years | :story(_, _) => panic("only pages of dates are sorted")
+  }
+}
