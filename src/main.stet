@@ -7,6 +7,7 @@ import screen_io { ScreenIo }
 import terminal
 import extra/term_ui as ui
 import ./app { App }
+import ./archive { Archive }
 import ./load { Loaded }
 import ./view
 
@@ -45,7 +46,7 @@ fn main() -> u8 {
   for problem in loaded.problems { io.print_error("past-years: {problem}") }
   if loaded.articles.is_empty() { return io.report(1, "past-years: no articles were found") }
 
-  var app = App.new(loaded.articles)
+  var app = App.new(Archive.new(loaded.articles))
   ending = run_on_screen(edit app) catch e {
     return io.report(1, "past-years: can't use the terminal: {e}")
   }
