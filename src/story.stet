@@ -49,3 +49,27 @@ pub fn Story.shelves(self) -> List<Shelf> {
   if shelves.is_empty() { shelves.push(:undated(@article.published.year_month())) }
   shelves
 }
+
+pub fn Mention.points_to(self, shelf: Shelf) -> Bool {
+  shelf is :dated(when) and @dating.readings.has(when)
+}
+
+// Returns the phrase that best shows why the story is on this shelf, which is a certain one if
+// there is one. The story is marked uncertain there if this phrase is.
+pub fn Story.evidence(self, shelf: Shelf) -> read Mention? {
+  claim (result is not none) == any mention in @mentions { mention.points_to(shelf) }
+  claim if result is some(best) {
+    best.points_to(shelf)
+      and @mentions.has(best)
+      and best.dating.is_uncertain == every mention in @mentions {
+        if mention.points_to(shelf) { mention.dating.is_uncertain }
+      }
+  }
+
+  @mentions.first_where(mention => mention.points_to(shelf) and not mention.dating.is_uncertain)
+    else @mentions.first_where(mention => mention.points_to(shelf))
+}
+
+pub fn Story.is_uncertain_on(self, shelf: Shelf) -> Bool {
+  @evidence(shelf) is some(mention) and mention.dating.is_uncertain
+}

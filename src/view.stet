@@ -1,14 +1,21 @@
 // What the screen shows, and what each key does.
 import time
 import extra/term_ui as ui
-import extra/tui { Style }
+import extra/tui { Run, Style }
 import ./app { App }
 import ./archive { Page, Row }
-import ./story { Shelf }
-import ./when { month_name, weekday_name }
+import ./excerpts
+import ./story { Shelf, Story }
+import ./when { Timing, month_name, weekday_name }
+
+part day_view
+
+// An entry on a day is several lines tall, so each list marks its own selection.
+pub const theme = ui.Theme { selection: Style {}, inactive_selection: Style {} }
 
 const heading = Style { bold: true, color: :cyan }
 const muted = Style { dim: true }
+const doubt = Style { color: :magenta }
 
 // How many headlines a row gives as a taste of what's below it.
 const headlines_in_row = 4
@@ -18,7 +25,12 @@ pub fn show(edit app: App) {
   ui.column(padding: (1, 0), () => {
     ui.label(page_title(app.page), style: heading)
     ui.separator()
-    date_list(edit app)
+    match app.page {
+      :years | :year(_) | :month(_) => date_list(edit app)
+      :shelf(shelf) => shelf_list(edit app, shelf)
+      :story(shelf, id) => whole_story(app.archive.stories[id], shelf)
+    }
+
     ui.separator()
     ui.key_help()
   })
@@ -66,14 +78,18 @@ fn date_list(edit app: App) {
   // Each page has a list of its own, so that it doesn't inherit another's scrolling.
   selected = ui.list("{app.page}", app.rows.size, app.selected, at => {
     row = app.rows[at]
-    count = row.stories.size.with_noun("article", "articles")
-    ui.styled_text(
-      runs: [
-        tui.Run { text: row_title(row.opens).pad_end(width), style: Style { bold: true } },
-        tui.Run { text: "  {count.pad_end(14)}  " },
-        tui.Run { text: headlines(app, row), style: muted },
-      ],
-      wraps: false,
+    ui.row(
+      style: Style { reverse: at == app.selected },
+      () => ui.styled_text(
+        [
+          Run { text: row_title(row.opens).pad_end(width), style: Style { bold: true } },
+          Run { text: "  {row.stories.size.with_noun("article", "articles").pad_end(14)}  " },
+          Run { text: uncertain_count(app, row), style: doubt },
+          Run { text: headlines(app, row), style: muted },
+        ],
+        wraps: false,
+        width: :fill,
+      ),
     )
   })
 
@@ -98,4 +114,10 @@ fn short_date(date: time.Date) -> Text {
 fn headlines(app: App, row: Row) -> Text {
   shown = row.stories.first_items(headlines_in_row)
   shown.map(id => app.archive.stories[id].article.headline()).join(" · ")
+}
+
+fn uncertain_count(app: App, row: Row) -> Text {
+  :shelf(shelf) = row.opens else return ""
+  count = row.stories.count(id => app.archive.stories[id].is_uncertain_on(shelf))
+  if count == 0 { "" } else { "{count} uncertain  " }
 }

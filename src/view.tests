@@ -9,7 +9,7 @@ fn render(edit session: ui.Session, edit app: App) -> tui.Frame {
 }
 
 fn frame_after(keys: Str, paper: Str = samples.paper) -> tui.Frame {
-  var app = App.new(samples.archive_of(paper)), session = ui.Session.new((80, 24))
+  var app = App.new(samples.archive_of(paper)), session = ui.Session.new((80, 24), theme)
   session.send_keys(keys)
   render(edit session, edit app)
 }
@@ -42,9 +42,59 @@ test "n and p turn to the neighboring day, and stop at the ends" {
   expect title_after("{down}\r\r\rnpp") == "Friday 7 January 1927"
 }
 
+fn phrases_after(keys: Str, paper: Str = samples.paper) -> List<Text> {
+  runs = frame_after(keys, paper).runs().flat_map(line => copy line)
+  runs.filter(run => run.style.background == phrase_style.background).map(run => run.text)
+}
+
+test "a day gathers its advance notices and its later reports" {
+  keys = "{down}\r\r{down}\r"
+  expect body_after(keys) == [
+    "Advance notices",
+    "6 January 1927  Dance planned",
+    "The Grange will give a dance next Saturday. Tickets go on sale tomorrow.",
+    "? uncertain: could also be Saturday 15 January 1927",
+    "Later reports",
+    "13 January 1927  Dance a success",
+    "Two hundred came last Saturday to the Grange hall.",
+  ]
+  expect phrases_after(keys) == ["next Saturday", "last Saturday"]
+}
+
+test "an ambiguous phrase is marked under its other date too" {
+  expect body_after("{down}\r\r")[2] == "Sat 15 Jan     1 article       1 uncertain  Dance planned"
+  expect body_after("{down}\r\r\rnn").last() == "? uncertain: could also be Saturday 8 January 1927"
+  expect phrases_after("{down}\r\r\r") == ["tomorrow"]
+}
+
+test "a certain phrase settles the day for an uncertain one in the same story" {
+  paper = "Published: 1927-01-06\nFire\nIt burned on Wednesday. Yesterday's loss was heavy."
+  expect not frame_after("\r\r\r", paper).text().contains("uncertain")
+  expect frame_after("\r\r\rn", paper).text().contains("uncertain")
+}
+
+test "a phrase in the headline is highlighted there" {
+  paper = "Published: 1927-01-06\nDance tonight\nAll are welcome."
+  expect body_after("\r\r\r", paper)
+    == ["Printed at the time", "6 January 1927  Dance tonight", "All are welcome."]
+  expect phrases_after("\r\r\r", paper) == ["tonight"]
+}
+
+test "Enter opens the whole story, with all of its dates" {
+  expect body_after("{down}\r\r\r\r") == [
+    "Dance planned",
+    "Published Thursday 6 January 1927 · paper.txt, line 5",
+    "The Grange will give a dance next Saturday. Tickets go on sale tomorrow.",
+    "Dates in this article",
+    "next Saturday → Saturday 8 January 1927 or Saturday 15 January 1927",
+    "(uncertain)",
+    "tomorrow → Friday 7 January 1927",
+  ]
+}
+
 test "no run of keys breaks the screen, at any size" (choices: List<u8>, columns: u8, rows: u8) {
   var app = App.new(samples.archive_of(samples.paper))
-  var session = ui.Session.new((columns, rows % 40))
+  var session = ui.Session.new((columns, rows % 40), theme)
   _ = render(edit session, edit app)
   for choice in choices.first_items(30) {
     events = session.active_events()

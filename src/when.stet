@@ -35,6 +35,20 @@ pub fn When.last_day(self) -> Date {
   }
 }
 
+// How an article stands to something that it speaks of.
+pub type Timing = advance_notice | at_the_time | later_report
+
+pub fn When.timing(self, published: Date) -> Timing {
+  claim if self is :day(date) {
+    (result is :advance_notice) == (time.days_between(published, date) > 0)
+      and (result is :later_report) == (time.days_between(published, date) < 0)
+  }
+
+  printed = published.day_number()
+  if printed < @first_day().day_number() { return :advance_notice }
+  if printed > @last_day().day_number() { :later_report } else { :at_the_time }
+}
+
 pub fn When.title(self) -> Text {
   match self {
     :day(date) => "{weekday_name(date)} {date_title(date)}"
@@ -57,4 +71,13 @@ test "each kind has its span and its title" {
     "1928-02-01 1928-02-29 February 1928",
     "1928-01-01 1928-12-31 1928",
   ]
+}
+
+test "an article printed during a month is neither ahead of it nor after it" {
+  february: When = :month(YearMonth { year: 1928, month: 2 })
+  timings = [(1, 31), (2, 1), (2, 29), (3, 1)].map(((month, day)) => {
+    february.timing(Date.of(1928, month, day) else panic("that isn't a date"))
+  })
+
+  expect timings == [:advance_notice, :at_the_time, :at_the_time, :later_report]
 }
