@@ -1,6 +1,8 @@
 // Works out which dates a phrase can mean, given the day that its article was published.
-import time { Date, days_between }
+import time { Date, Day, Month, Year, YearMonth, days_between }
 import ./when { Weekday, When }
+
+part month_dating
 
 // Which Friday, say, the writer meant.
 pub type Which =
@@ -15,13 +17,31 @@ pub type Which =
 pub type Meaning =
   | days_away(i16)  // "yesterday" is -1
   | weekday(Weekday, Which)
+  | year(YearName)
+  | month(MonthName)
+  | date(Day, MonthName, Weekday?)   // "Tuesday, the third of last month"
+  | bare_date(Day, Which, Weekday?)  // "on the 3rd"
+
+pub type YearName = away(i16) | numbered(Year)
+
+pub type MonthName =
+  | away(i16)                 // "last month" is -1
+  | named(Month, Which)       // "next March"
+  | of_year(Month, YearName)  // "March 1926"
+
+// Why a phrase can't be taken as it's printed.
+pub table Flaw  | message: Str {
+  no_such_day   | "that month has no such day"
+  wrong_weekday | "the weekday doesn't match the date"
+}
 
 // Each of `readings` is a plausible date. There are none if the date is off the calendar.
-pub type Dating { pub readonly readings: List<When>, pub readonly is_uncertain: Bool }
-  claim if @readings.size > 1 { @is_uncertain }
+pub data Dating { readings: List<When>, flaw: Flaw? = none }
 
-fn Dating.of(take readings: List<When>) -> Dating {
-  Dating { is_uncertain: readings.size > 1, readings }
+pub fn Dating.is_uncertain(self) -> Bool {
+  claim if @readings.size > 1 { result }
+
+  @readings.size > 1 or @flaw is not none
 }
 
 pub fn resolve(meaning: Meaning, published: Date) -> Dating {
@@ -29,7 +49,7 @@ pub fn resolve(meaning: Meaning, published: Date) -> Dating {
   claim if meaning is :days_away(days) and published.plus_days(days) is not none {
     result.readings is [:day(date)]
       and days_between(published, date) == days
-      and not result.is_uncertain
+      and not result.is_uncertain()
   }
 
   // A named weekday only ever gives days of that name, on the side that the writer said.
@@ -52,9 +72,48 @@ pub fn resolve(meaning: Meaning, published: Date) -> Dating {
     }
   }
 
+  // A vague month stays a month, and a vague year stays a year.
+  claim if meaning is :month(_) {
+    every reading in result.readings { reading is :month(_) }
+  }
+
+  claim if meaning is :year(_) {
+    every reading in result.readings { reading is :year(_) }
+  }
+
+  // "Last month" is the month before the article's own, whatever the day or the year.
+  claim if meaning is :month(:away(months)) and published.plus_months(months) is some(date) {
+    result.readings == [:month(date.year_month())] and not result.is_uncertain()
+  }
+
+  // "The third of last month" is that very day. If that month is too short, it's only the month.
+  claim if meaning is :date(day, :away(months), none)
+      and published.plus_months(months) is some(near) {
+    if Date.of(near.year, near.month, day) is some(date) {
+      result.readings == [:day(date)] and not result.is_uncertain()
+    } else {
+      result.readings == [:month(near.year_month())] and result.is_uncertain()
+    }
+  }
+
+  // A numbered day is never taken for another, unless a weekday beside it disagrees.
+  claim if meaning is :date(day, _, weekday) and (weekday is none or not result.is_uncertain()) {
+    every reading in result.readings {
+      if reading is :day(date) { date.day == day }
+    }
+  }
+
   match meaning {
-    :days_away(days) => Dating.of(days_from(published, [days]))
-    :weekday(weekday, which) => Dating.of(weekday_dates(published, weekday, which))
+    :days_away(days) => Dating { readings: days_from(published, [days]) }
+    :weekday(weekday, which) => Dating { readings: weekday_dates(published, weekday, which) }
+    :year(name) => Dating {
+      readings: if year_named(name, published) is some(year) { [:year(year)] } else { [] },
+    }
+    :month(name) => Dating {
+      readings: months_named(name, published, none).map(month => :month(month)),
+    }
+    :date(day, name, weekday) => day_in_months(day, months_named(name, published, day), weekday)
+    :bare_date(day, which, weekday) => check_weekday(days_numbered(day, published, which), weekday)
   }
 }
 

@@ -45,9 +45,12 @@ fn entry(story: Story, shelf: Shelf, is_selected: Bool) {
 
 fn doubt_note(story: Story, shelf: Shelf) -> Text? {
   dating = (try story.evidence(shelf)).dating
-  if not dating.is_uncertain { return none }
+  if not dating.is_uncertain() { return none }
   others = dating.readings.filter(when => shelf != :dated(when)).map(when => when.title())
-  "? uncertain: could also be {others.join(" or ")}"
+  var reasons = List<Text>()
+  if dating.flaw is some(flaw) { reasons.push(flaw.message) }
+  if not others.is_empty() { reasons.push("could also be {others.join(" or ")}") }
+  "? uncertain: {reasons.join("; ")}"
 }
 
 fn whole_story(story: Story, shelf: Shelf) {
@@ -71,7 +74,7 @@ fn dates_in(story: Story) {
     ui.styled_text([
       Run { text: story.article.text[mention.start..mention.end], style: Style { bold: true } },
       Run { text: " → {if dates.is_empty() { "no such date" } else { dates.join(" or ") }}" },
-      Run { text: if mention.dating.is_uncertain { " (uncertain)" } else { "" }, style: doubt },
+      Run { text: if mention.dating.is_uncertain() { " (uncertain)" } else { "" }, style: doubt },
     ])
   }
 }

@@ -16,7 +16,7 @@ fn read(text: Str, published: Str = "1927-01-06") -> Text {
   date = Date.parse(published) else panic("that isn't a date")
   described = find(text).map(phrase => {
     dated = dating.resolve(phrase.meaning, date)
-    mark = if dated.is_uncertain { "?" } else { "" }
+    mark = if dated.is_uncertain() { "?" } else { "" }
     "{text[phrase.start..phrase.end]} = {dated.readings.map(when => brief(when)).join(" ")}{mark}"
   })
 

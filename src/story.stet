@@ -61,15 +61,15 @@ pub fn Story.evidence(self, shelf: Shelf) -> read Mention? {
   claim if result is some(best) {
     best.points_to(shelf)
       and @mentions.has(best)
-      and best.dating.is_uncertain == every mention in @mentions {
-        if mention.points_to(shelf) { mention.dating.is_uncertain }
+      and best.dating.is_uncertain() == every mention in @mentions {
+        if mention.points_to(shelf) { mention.dating.is_uncertain() }
       }
   }
 
-  @mentions.first_where(mention => mention.points_to(shelf) and not mention.dating.is_uncertain)
+  @mentions.first_where(mention => mention.points_to(shelf) and not mention.dating.is_uncertain())
     else @mentions.first_where(mention => mention.points_to(shelf))
 }
 
 pub fn Story.is_uncertain_on(self, shelf: Shelf) -> Bool {
-  @evidence(shelf) is some(mention) and mention.dating.is_uncertain
+  @evidence(shelf) is some(mention) and mention.dating.is_uncertain()
 }

@@ -1,0 +1,100 @@
+// Years, months, and days that are known by their number in a month.
+part of dating
+
+// With no year given, a month that's further off than this isn't plausible. So one within three
+// months of publication is certain.
+const farthest_months = 8
+
+// "Last March" may skip a March that's in the same year and at most this many months ago.
+const skippable_months = 3
+
+// Every day from 1 to 31 comes round within this many days.
+const longest_wait = 62
+
+fn year_named(name: YearName, published: Date) -> Year? {
+  match name {
+    :away(years) => Year.of(published.year + years)
+    :numbered(year) => year
+  }
+}
+
+// `day` is the day that's named with the month, if there is one.
+fn months_named(name: MonthName, published: Date, day: Day?) -> List<YearMonth> {
+  match name {
+    :away(months) => if month_from(published, months) is some(month) { [month] } else { [] }
+    :named(month, which) => month_offsets(published, month, day, which)
+      .filter_map(months => month_from(published, months))
+    :of_year(month, year_name) => if year_named(year_name, published) is some(year) {
+      [YearMonth { year, month }]
+    } else {
+      []
+    }
+  }
+}
+
+fn month_from(published: Date, months: Int) -> YearMonth? {
+  (try published.plus_months(months)).year_month()
+}
+
+// Returns how many months from publication a named month may be, in rising order.
+fn month_offsets(published: Date, month: Month, day: Day?, which: Which) -> List<Int> {
+  // The offset of this month in the paper's own year, and which side of publication that's on.
+  in_year = month - published.month
+  side = if in_year == 0 and day is some(number) { number - published.day } else { in_year }
+  before = if side < 0 { in_year } else { in_year - 12 }
+  after = if side > 0 { in_year } else { in_year + 12 }
+  is_skippable = side != 0 and in_year.abs() <= skippable_months
+
+  match which {
+    :last => if side < 0 and is_skippable { [before - 12, before] } else { [before] }
+    :next => if side > 0 and is_skippable { [after, after + 12] } else { [after] }
+    :past => [before]
+    :coming => [after]
+    _ if side == 0 => [0]
+    :this => [before, after].filter(months => months.abs() <= farthest_months or months == in_year)
+    :unsaid => [before, after].filter(months => months.abs() <= farthest_months)
+  }
+}
+
+// A day that none of the months has is never moved to one that exists. Only the month is kept.
+fn day_in_months(day: Day, months: [YearMonth], weekday: Weekday?) -> Dating {
+  dates = months.filter_map(month => Date.of(month.year, month.month, day))
+  if not dates.is_empty() { return check_weekday(dates, weekday) }
+  Dating { readings: months.map(month => :month(month)), flaw: :no_such_day }
+}
+
+// Returns the nearest days that have this number, skipping any month that's too short.
+fn days_numbered(day: Day, published: Date, which: Which) -> List<Date> {
+  steps: List<i8> = match which {
+    :last | :past => [-1]
+    :next | :coming => [1]
+    _ if day == published.day => return [published]
+    :this | :unsaid => [-1, 1]
+  }
+
+  steps.filter_map(step => nearest_numbered(day, published, step))
+}
+
+fn nearest_numbered(day: Day, published: Date, step: i8) -> Date? {
+  for days in 1..=longest_wait {
+    date = try published.plus_days(days * step)
+    if date.day == day { return date }
+  }
+
+  panic("every day of the month comes round within two months")
+}
+
+// A weekday that's printed with a date chooses among its readings. If it fits none of them, either
+// could be the misprint, so the nearest day of that name is plausible too.
+fn check_weekday(dates: [Date], printed: Weekday?) -> Dating {
+  weekday = printed else return Dating { readings: dates.map(date => :day(date)) }
+  agreeing = dates.filter(date => date.weekday() == weekday.number())
+  if not agreeing.is_empty() { return Dating { readings: agreeing.map(date => :day(date)) } }
+
+  readings = dates.flat_map(date => {
+    shift = (weekday.number() - date.weekday() + 3).floor_mod(7) - 3
+    days_from(date, [min(shift, 0), max(shift, 0)])
+  })
+
+  Dating { readings, flaw: :wrong_weekday }
+}
