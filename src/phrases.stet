@@ -2,11 +2,12 @@
 //
 // Each rule of the grammar reads from a `Reader`, and returns what it read, or none. A rule that
 // returns none may have moved its reader, so alternatives are tried through `Reader.attempt`.
-import ./dating { Meaning, Which }
-import ./tokens { Token }
+import time { Day, Month }
+import ./dating { Meaning, MonthName, Which, YearName }
+import ./tokens { Kind, Token }
 import ./when { Weekday }
 
-part reader, day_phrases
+part reader, day_phrases, date_phrases
 
 // `start..end` is where the phrase is in the text.
 pub data Phrase { start: Size, end: Size, meaning: Meaning }
@@ -15,7 +16,7 @@ pub data Phrase { start: Size, end: Size, meaning: Meaning }
 // give a phrase for each.
 pub fn find(text: Str) -> List<Phrase> {
   lowered = text.lower_ascii()
-  all = tokens.split(lowered)
+  all = tokens.split(text, lowered)
   var phrases = List<Phrase>(), at = 0
   while at < all.size {
     var reader = Reader { tokens: all, first: at, at }
@@ -38,5 +39,8 @@ pub fn find(text: Str) -> List<Phrase> {
 // over whole.
 fn Reader.phrase(edit self) -> List<Meaning>? {
   if @attempt((edit r) => r.nearby_day()) is some(days) { return [:days_away(days)] }
-  @attempt((edit r) => r.weekday_phrase())
+  if @attempt((edit r) => r.date_phrase()) is some(date) { return [date] }
+  if @attempt((edit r) => r.weekday_phrase()) is some(weekdays) { return weekdays }
+  if @attempt((edit r) => r.month_phrase()) is some(month) { return [month] }
+  [try @attempt((edit r) => r.year_phrase())]
 }

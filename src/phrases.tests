@@ -66,3 +66,85 @@ test "a phrase doesn't run across a sentence or a paragraph" {
 test "a phrase's place is right after letters of several bytes" {
   expect read("“Café Zoë” closed—yesterday") == "yesterday = 1927-01-05"
 }
+
+// Expects all of `text` to be one phrase.
+fn dates(text: Str, published: Str = "1927-01-06") -> Text {
+  read(text, published).trim_prefix("{text} = ")
+}
+
+test "a day of a relative month" {
+  expect dates("the third of last month") == "1926-12-03"
+  expect dates("the twenty-first day of next month") == "1927-02-21"
+  expect dates("the 29th of last month", "1928-03-01") == "1928-02-29"
+  expect dates("the 29th of last month", "1927-03-01") == "1927-02?"
+  expect dates("the 4th inst") == "1927-01-04"
+  expect dates("Tuesday, the 28th ult") == "1926-12-28"
+  expect dates("the 2d prox") == "1927-02-02"
+}
+
+test "a date in any of its usual forms" {
+  expect dates(
+    each(
+      "January 14",
+      "Jan. 14th",
+      "January the fourteenth",
+      "14 January 1927",
+      "the 14th of January, 1927",
+      "January 14 of this year",
+      "Friday evening, Jan. 14,1927",
+      "next Friday, January 14",
+      "Friday the 14th",
+    )
+  ) == "1927-01-14"
+  expect dates("July 4 last") == "1926-07-04"
+  expect dates("the fourth of next July") == "1927-07-04"
+  expect dates("July 4") == "1926-07-04 1927-07-04?"
+  expect read("It opens on the 20th at noon") == "the 20th = 1926-12-20 1927-01-20?"
+}
+
+test "a month or a year with no day" {
+  expect dates("last month") == "1926-12"
+  expect dates("the month after next") == "1927-03"
+  expect dates("next May") == "1927-05"
+  expect dates("March last year") == "1926-03"
+  expect dates("Sept., 1902") == "1902-09"
+  expect dates("mid-March") == "1927-03"
+  expect dates("last year") == "1926"
+  expect read("built in 1902") == "1902 = 1902"
+  expect read("at the end of June, they say") == "June = 1926-06 1927-06?"
+}
+
+test "a number beside a vague month doesn't make it a day" {
+  expect read(
+    each(
+      "In March 30 men were hired",
+      "In March 3,000 men were hired",
+      "In March the first shipment comes",
+      "in March, 12 new houses",
+      "the first Monday in March",
+    )
+  ) == "March = 1927-03"
+  expect read(
+    each(
+      "3 of last month's winners",
+      "the first of last month's concerts",
+      "a third of last month was wet",
+    )
+  ) == "last month = 1926-12"
+}
+
+expect read("Last March 30 men were hired") == "Last March = 1926-03"
+
+test "names, verbs and quantities aren't dates" {
+  expect read(
+    each(
+      "May Jones and Jan Smith may march 3 miles",
+      "the daughter of June Smith",
+      "on the third floor, on the 3rd floor",
+      "in the last month of the war",
+      "a loss of 1500 dollars at 1900 Main Street",
+      "every October",
+    )
+  ) == ""
+  expect read("On January 3, 1500 people came") == "January 3 = 1927-01-03"
+}

@@ -40,6 +40,20 @@ fn Reader.follows(self, words: [Str]) -> Bool {
   @tokens.get(@first - 1) is some(token) and words.has(token.text)
 }
 
+// Whether the token before the next one is one of these words.
+fn Reader.is_after(self, words: [Str]) -> Bool {
+  @tokens.get(@at - 1) is some(token) and words.has(token.text)
+}
+
+// Reads the next token, whatever it is.
+fn Reader.next_kind(edit self) -> Kind? {
+  kind = (try @tokens.get(@at)).kind
+  @at += 1
+  kind
+}
+
+fn Reader.previous_kind(self) -> Kind { @tokens[@at - 1].kind }
+
 fn Reader.weekday(edit self) -> Weekday? {
   :weekday(weekday) = (try @tokens.get(@at)).kind else return none
   @at += 1

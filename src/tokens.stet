@@ -1,33 +1,74 @@
 // Splits an article into words and punctuation, and knows the words that dates are made of.
+import time { Month }
 import unicode
 import ./when { Weekday }
 
-pub type Kind = weekday(Weekday) | word | mark
+pub type Kind =
+  | weekday(Weekday)
+  | month(Month)
+  | short_month(Month)  // "Sept"
+  | number(Int)         // in figures
+  | ordinal(Int)        // "3rd"
+  | ordinal_word(Int)   // "third"
+  | word
+  | mark
 
 // `text` is in lower case, and `start..end` is where the token is in the article.
-pub data Token { text: Str, kind: Kind, start: Size, end: Size }
+pub data Token { text: Str, kind: Kind, is_capitalized: Bool, start: Size, end: Size }
 
-const kinds: Map<Text, Kind> =
-  Map.of(Weekday.all, weekday => (Text(weekday.name), :weekday(weekday)))
+const first_to_twentieth = """
+  first second third fourth fifth sixth seventh eighth ninth tenth eleventh twelfth thirteenth
+  fourteenth fifteenth sixteenth seventeenth eighteenth nineteenth twentieth
+  """
+
+const kinds: Map<Text, Kind> = vocabulary()
+
+fn vocabulary() -> Map<Text, Kind> {
+  var words = Map<Text, Kind>()
+  for weekday in Weekday.all { words[weekday.name] = :weekday(weekday) }
+  for at, name in time.month_names {
+    words[name[..3].lower_ascii()] = :short_month(at + 1)
+    words[name.lower_ascii()] = :month(at + 1)
+  }
+
+  words["sept"] = :short_month(9)
+  for at, word in first_to_twentieth.words().list() { words[word] = :ordinal_word(at + 1) }
+  words["thirtieth"] = :ordinal_word(30)
+  words
+}
 
 // Old papers print "to-morrow", and a narrow column may break any word at a hyphen.
 const mendable: List<Text> = ["today", "tonight", "tomorrow", "yesterday"] + kinds.keys()
 
-// `lowered` is an article's text with its ASCII letters in lower case, which moves nothing.
-pub fn split(lowered: Str) -> List<Token> {
+// `lowered` is `text` with its ASCII letters in lower case, which moves nothing.
+pub fn split(text: [u8], lowered: Str) -> List<Token> {
   var tokens = List<Token>(), start = 0
   while lowered.decode_char(start) is some((char, size)) {
     var end = word_end(lowered, start)
     if end > start {
-      var text = lowered[start..end]
-      if mend(lowered, start, end) is some((whole, whole_end)) { (text, end) = (whole, whole_end) }
-      tokens.push(Token { text, kind: kinds.get(text) else :word, start, end })
+      end = figures_end(lowered, end)
+      var word = lowered[start..end]
+      if mend(lowered, start, end) is some((whole, whole_end)) { (word, end) = (whole, whole_end) }
+      is_capitalized = text[start] is 'A'..='Z'
+      tokens.push(Token {
+        text: word,
+        kind: kind_of(word, is_capitalized),
+        is_capitalized,
+        start,
+        end,
+      })
     } else {
       end = start + size
 
       // The end of a paragraph is a mark, so that no phrase runs across it.
       if char == '\n' or not char.is_space() {
-        tokens.push(Token { text: lowered[start..end], kind: :mark, start, end })
+        tokens.push(Token {
+          text: lowered[start..end],
+          kind: :mark,
+          is_capitalized: false,
+          start,
+          end,
+        })
       }
     }
 
@@ -35,6 +76,33 @@ pub fn split(lowered: Str) -> List<Token> {
   }
 
   tokens
+}
+
+fn kind_of(word: Str, is_capitalized: Bool) -> Kind {
+  figures = word.skip(0, digits)
+  if figures == 0 {
+    kind = kinds.get(word) else return :word
+    is_common_word = kind is :short_month(_) or word is "may" | "march" | "august"
+    return if is_common_word and not is_capitalized { :word } else { kind }
+  }
+
+  number = word[..figures].to_int() else return :word
+  match word[figures..] {
+    "" => :number(number)
+    "st" | "nd" | "rd" | "th" => :ordinal(number)
+    "d" if number is 2 | 3 | 22 | 23 => :ordinal(number)
+    else => :word
+  }
+}
+
+const digits = ascii_set("0123456789")
+
+// Keeps 7:30, 2.50 and 3,000 whole, so that their first part isn't taken for a day.
+fn figures_end(text: Str, end: Size) -> Size {
+  if not text[end - 1].is_digit() or end == text.size { return end }
+  figures = text.skip(end + 1, digits) - end - 1
+  is_joined = (text[end] is '.' | ':' and figures > 0) or (text[end] == ',' and figures == 3)
+  if is_joined { word_end(text, end + 1) } else { end }
 }
 
 // Returns where the run of letters and digits at `start` ends.
@@ -57,7 +125,13 @@ fn mend(lowered: Str, start: Size, end: Size) -> (Str, Size)? {
   (try mendable.first_where(word => word == joined), whole_end)
 }
 
+fn words_of(text: Str) -> List<Text> {
+  split(text, text.lower_ascii()).map(token => Text(token.text))
+}
+
 test "words are mended at a hyphen only if they belong to dates" {
-  expect split("to-day's  well-kept\u{a0}café,\ntues-day- ").map(token => Text(token.text))
+  expect words_of("to-day's  well-kept\u{a0}café,\nTues-day- ")
     == ["today", "'", "s", "well", "-", "kept", "café", ",", "\n", "tuesday", "-"]
 }
+
+expect words_of("7:30 3,000 3,1927.") == ["7:30", "3,000", "3", ",", "1927", "."]
