@@ -35,3 +35,19 @@ test "a story is on a day once, however often it names that day" {
   expect listed(samples.archive_of(samples.paper), :shelf(shelf))
     == [(:story(shelf, 1), ["Mill fire"])]
 }
+
+test "a week that straddles New Year is listed in both years" {
+  archive = samples.archive_of("Published: 1927-01-06\nThaw\nIt thawed last week.")
+  week: Page = :shelf(:dated(:week(Date { year: 1926, month: 12, day: 27 })))
+  expect archive.rows(:years).map(row => row.opens) == [:year(1926), :year(1927)]
+  expect listed(archive, :month(YearMonth { year: 1926, month: 12 })) == [(week, ["Thaw"])]
+  expect listed(archive, :month(YearMonth { year: 1927, month: 1 })) == [(week, ["Thaw"])]
+}
+
+test "a vague month or year has a row of its own, and is on no day" {
+  archive = samples.archive_of("Published: 1927-01-06\nMill\nBought last year, sold last month.")
+  december = YearMonth { year: 1926, month: 12 }
+  expect archive.rows(:year(1926)).map(row => row.opens)
+    == [:month(december), :shelf(:dated(:year(1926)))]
+  expect listed(archive, :month(december)) == [(:shelf(:dated(:month(december))), ["Mill"])]
+}

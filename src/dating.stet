@@ -2,7 +2,7 @@
 import time { Date, Day, Month, Year, YearMonth, days_between }
 import ./when { Weekday, When }
 
-part month_dating
+part week_dating, month_dating
 
 // Which Friday, say, the writer meant.
 pub type Which =
@@ -17,6 +17,9 @@ pub type Which =
 pub type Meaning =
   | days_away(i16)  // "yesterday" is -1
   | weekday(Weekday, Which)
+  | week(i16)                      // "last week" is -1
+  | weekday_of_week(Weekday, i16)  // "Tuesday of last week"
+  | weekend(Which)
   | year(YearName)
   | month(MonthName)
   | date(Day, MonthName, Weekday?)   // "Tuesday, the third of last month"
@@ -72,7 +75,11 @@ pub fn resolve(meaning: Meaning, published: Date) -> Dating {
     }
   }
 
-  // A vague month stays a month, and a vague year stays a year.
+  // A vague month stays vague, and so does a week or a year.
+  claim if meaning is :week(_) {
+    every reading in result.readings { reading is :week(_) }
+  }
+
   claim if meaning is :month(_) {
     every reading in result.readings { reading is :month(_) }
   }
@@ -106,6 +113,9 @@ pub fn resolve(meaning: Meaning, published: Date) -> Dating {
   match meaning {
     :days_away(days) => Dating { readings: days_from(published, [days]) }
     :weekday(weekday, which) => Dating { readings: weekday_dates(published, weekday, which) }
+    :week(weeks) => Dating { readings: weeks_away(published, weeks) }
+    :weekday_of_week(weekday, weeks) => Dating { readings: days_in_week(published, weekday, weeks) }
+    :weekend(which) => Dating { readings: weekend_days(published, which) }
     :year(name) => Dating {
       readings: if year_named(name, published) is some(year) { [:year(year)] } else { [] },
     }

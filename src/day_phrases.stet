@@ -66,6 +66,10 @@ fn Reader.weekday_phrase(edit self) -> List<Meaning>? {
   var which = @leading_which()
   weekdays = try @weekdays()
   if which is :unsaid {
+    if @attempt((edit r) => r.week_after_weekday()) is some(weeks) {
+      return weekdays.map(weekday => :weekday_of_week(weekday, weeks))
+    }
+
     if @follows(weekday_spoilers) or @is_at(["school", "schools"]) { return [] }
 
     // "the Friday before Christmas"
@@ -76,4 +80,26 @@ fn Reader.weekday_phrase(edit self) -> List<Meaning>? {
   }
 
   weekdays.map(weekday => :weekday(weekday, which))
+}
+
+// Reads the end of "Tuesday of last week".
+fn Reader.week_after_weekday(edit self) -> i16? {
+  _ = @accept_any(["of", "in"])
+  @units_away("week")
+}
+
+fn Reader.week_phrase(edit self) -> List<Meaning>? {
+  if @units_away("week") is some(weeks) {
+    // "last week Tuesday", "next week on Friday"
+    weekdays = @attempt((edit r) => {
+      _ = r.accept("on")
+      r.weekdays()
+    }) else return [:week(weeks)]
+
+    return weekdays.map(weekday => :weekday_of_week(weekday, weeks))
+  }
+
+  which = @leading_which()
+  if which is :unsaid or @follows(determiners) or not @accept("weekend") { return none }
+  [:weekend(which)]
 }

@@ -148,3 +148,26 @@ test "names, verbs and quantities aren't dates" {
   ) == ""
   expect read("On January 3, 1500 people came") == "January 3 = 1927-01-03"
 }
+
+test "a week stays vague unless a weekday is named in it" {
+  expect dates("last week") == "week 1926-12-27"
+  expect dates("the week after next") == "week 1927-01-17"
+  expect dates(each("Tuesday of last week", "Tuesday night last week", "last week on Tuesday"))
+    == "1926-12-28"
+  expect dates("Monday of this week") == "1927-01-03"
+  expect read("in the last week of the war") == ""
+}
+
+test "a Sunday may end a week or begin one" {
+  expect dates("Sunday of last week") == "1926-12-26 1927-01-02?"
+  expect dates("next week", "1927-01-09") == "week 1927-01-10 week 1927-01-17?"
+  expect dates("Friday of last week", "1927-01-09") == "1926-12-31 1927-01-07?"
+}
+
+test "a weekend may mean either of its days" {
+  expect dates("last week-end") == "1927-01-01 1927-01-02?"
+  expect dates("last weekend", "1927-01-09") == "1927-01-01 1927-01-02?"
+  expect dates("this weekend") == "1927-01-08 1927-01-09?"
+  expect dates("this weekend", "1927-01-09") == "1927-01-08 1927-01-09 1927-01-15 1927-01-16?"
+  expect dates("next weekend") == "1927-01-08 1927-01-09 1927-01-15 1927-01-16?"
+}

@@ -38,7 +38,7 @@ fn vocabulary() -> Map<Text, Kind> {
 }
 
 // Old papers print "to-morrow", and a narrow column may break any word at a hyphen.
-const mendable: List<Text> = ["today", "tonight", "tomorrow", "yesterday"] + kinds.keys()
+const mendable: List<Text> = ["today", "tonight", "tomorrow", "yesterday", "weekend"] + kinds.keys()
 
 // `lowered` is `text` with its ASCII letters in lower case, which moves nothing.
 pub fn split(text: [u8], lowered: Str) -> List<Token> {

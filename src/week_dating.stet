@@ -1,0 +1,25 @@
+// Weeks and weekends. Some writers begin the week on Monday and some on Sunday, so where that makes
+// a difference, both readings are kept.
+part of dating
+
+fn weeks_away(published: Date, weeks: i16) -> List<When> {
+  monday = 7 * Int(weeks) + 1 - published.weekday()
+  offsets: List<Int> = if published.weekday() == 7 { [monday, monday + 7] } else { [monday] }
+  offsets.filter_map(days => published.plus_days(days)).map(date => :week(date))
+}
+
+fn days_in_week(published: Date, weekday: Weekday, weeks: i16) -> List<When> {
+  from_monday = 7 * Int(weeks) + weekday.number() - published.weekday()
+  from_sunday = 7 * Int(weeks) + weekday.number() % 7 - published.weekday() % 7
+  if from_monday == from_sunday { return days_from(published, [from_monday]) }
+  days_from(published, [min(from_monday, from_sunday), max(from_monday, from_sunday)])
+}
+
+// Something that happened over a weekend may have been on its Saturday or its Sunday.
+fn weekend_days(published: Date, which: Which) -> List<When> {
+  // A Sunday paper's "last weekend" isn't the one that's still going on.
+  if published.weekday() == 7 and which is :last | :past { return days_from(published, [-8, -7]) }
+
+  saturdays = weekday_offsets(published.weekday(), Weekday.saturday.number(), which)
+  days_from(published, saturdays.flat_map(days => [days, days + 1]))
+}
