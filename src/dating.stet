@@ -6,12 +6,14 @@ part week_dating, month_dating
 
 // Which Friday, say, the writer meant.
 pub type Which =
-  | last    // "last Friday"
-  | next    // "next Friday"
-  | this    // "this Friday"
-  | past    // "this past Friday"
-  | coming  // "this coming Friday"
-  | unsaid  // "on Friday"
+  | last      // "last Friday"
+  | next      // "next Friday"
+  | this      // "this Friday"
+  | past      // "this past Friday"
+  | coming    // "this coming Friday"
+  | by_now    // "died on Friday"
+  | from_now  // "will meet on Friday"
+  | unsaid    // "on Friday"
 
 // What a phrase says, apart from any publication date.
 pub type Meaning =
@@ -133,6 +135,8 @@ spec fn is_within_reach(which: Which, gap: Int) -> Bool {
     :next => 1 <= gap <= 13
     :past => -7 <= gap <= -1
     :coming => 1 <= gap <= 7
+    :by_now => -7 <= gap <= 0
+    :from_now => 0 <= gap <= 7
     :this | :unsaid => -7 <= gap <= 7
   }
 }
@@ -141,6 +145,8 @@ spec fn is_nearest(which: Which, gap: Int) -> Bool {
   match which {
     :last | :past => gap < 0
     :next | :coming => gap > 0
+    :by_now => gap <= 0
+    :from_now => gap >= 0
     :this => 0 <= gap < 7
     :unsaid => true
   }
@@ -175,6 +181,8 @@ fn weekday_offsets(printed_on: Int, named: Int, which: Which) -> List<Int> {
     :this => if in_week < 0 { [before, after] } else { [in_week] }
     :past => [before]
     :coming => [after]
+    :by_now => if in_week == 0 { [before, 0] } else { [before] }
+    :from_now => if in_week == 0 { [0, after] } else { [after] }
     :unsaid => if in_week == 0 { [before, 0, after] } else { [before, after] }
   }
 }

@@ -51,6 +51,8 @@ fn month_offsets(published: Date, month: Month, day: Day?, which: Which) -> List
     :past => [before]
     :coming => [after]
     _ if side == 0 => [0]
+    :by_now => [before]
+    :from_now => [after]
     :this => [before, after].filter(months => months.abs() <= farthest_months or months == in_year)
     :unsaid => [before, after].filter(months => months.abs() <= farthest_months)
   }
@@ -69,6 +71,8 @@ fn days_numbered(day: Day, published: Date, which: Which) -> List<Date> {
     :last | :past => [-1]
     :next | :coming => [1]
     _ if day == published.day => return [published]
+    :by_now => [-1]
+    :from_now => [1]
     :this | :unsaid => [-1, 1]
   }
 

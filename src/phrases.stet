@@ -7,7 +7,7 @@ import ./dating { Meaning, MonthName, Which, YearName }
 import ./tokens { Kind, Token }
 import ./when { Weekday }
 
-part reader, day_phrases, date_phrases
+part reader, day_phrases, date_phrases, tense
 
 // `start..end` is where the phrase is in the text.
 pub data Phrase { start: Size, end: Size, meaning: Meaning }
@@ -25,7 +25,9 @@ pub fn find(text: Str) -> List<Phrase> {
       continue
     }
 
-    for meaning in meanings {
+    tense = tense_before(all[..at])
+    for said in meanings {
+      meaning = with_tense(said, tense)
       phrases.push(Phrase { start: all[at].start, end: all[reader.at - 1].end, meaning })
     }
 

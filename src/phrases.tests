@@ -171,3 +171,31 @@ test "a weekend may mean either of its days" {
   expect dates("this weekend", "1927-01-09") == "1927-01-08 1927-01-09 1927-01-15 1927-01-16?"
   expect dates("next weekend") == "1927-01-08 1927-01-09 1927-01-15 1927-01-16?"
 }
+
+test "a verb just before a phrase says which side of publication it's on" {
+  expect read(each("He died Monday", "It was held on Monday", "They were married early Monday"))
+    == "Monday = 1927-01-03"
+  expect read(
+    each("It will be held Monday", "They will meet on Monday", "It is to open here Monday")
+  ) == "Monday = 1927-01-10"
+  expect read("He died on July 4 and will be buried on the 9th.")
+    == "July 4 = 1926-07-04; the 9th = 1927-01-09"
+  expect read("The bridge will open in July") == "July = 1927-07"
+  expect read("He died Thursday") == "Thursday = 1926-12-30 1927-01-06?"
+}
+
+test "any other verb leaves both sides plausible" {
+  expect read(
+    each(
+      "Tickets were sold for the dance on Monday",
+      "Police will look into the fire on Monday",
+      "He said Monday would be a holiday",
+      "It was to be held Monday",
+      "It was expected Monday",
+      "Banks closed Monday",
+      "He died. Monday was wet",
+    )
+  ) == "Monday = 1927-01-03 1927-01-10?"
+}
+
+expect read("It will be held last Friday") == "last Friday = 1926-12-31"

@@ -68,7 +68,7 @@ test "an ambiguous phrase is marked under its other date too" {
 }
 
 test "a certain phrase settles the day for an uncertain one in the same story" {
-  paper = "Published: 1927-01-06\nFire\nIt burned on Wednesday. Yesterday's loss was heavy."
+  paper = "Published: 1927-01-06\nFire\nThe fire on Wednesday. Yesterday's loss was heavy."
   expect not frame_after("\r\r\r", paper).text().contains("uncertain")
   expect frame_after("\r\r\rn", paper).text().contains("uncertain")
 }
