@@ -2,15 +2,21 @@
 //
 // Each rule of the grammar reads from a `Reader`, and returns what it read, or none. A rule that
 // returns none may have moved its reader, so alternatives are tried through `Reader.attempt`.
-import time { Day, Month }
-import ./dating { Meaning, MonthName, Which, YearName }
+import time { Date, Day, Month }
+import ./dating { Dating, Meaning, MonthName, Which, YearName }
+import ./shifts { Shift, Unit }
 import ./tokens { Kind, Token }
 import ./when { Weekday }
 
-part reader, day_phrases, date_phrases, tense
+part reader, day_phrases, date_phrases, shift_phrases, tense
 
 // `start..end` is where the phrase is in the text.
-pub data Phrase { start: Size, end: Size, meaning: Meaning }
+pub data Phrase { start: Size, end: Size, meaning: Meaning, shift: Shift? }
+
+pub fn Phrase.resolve(self, published: Date) -> Dating {
+  base = dating.resolve(@meaning, published)
+  if @shift is some(shift) { shift.apply(base) } else { base }
+}
 
 // Returns the phrases in order. Words that name several dates, such as "next Friday and Saturday",
 // give a phrase for each.
@@ -20,15 +26,15 @@ pub fn find(text: Str) -> List<Phrase> {
   var phrases = List<Phrase>(), at = 0
   while at < all.size {
     var reader = Reader { tokens: all, first: at, at }
-    meanings = reader.phrase() else {
+    (meanings, shift) = reader.phrase() else {
       at += 1
       continue
     }
 
     tense = tense_before(all[..at])
     for said in meanings {
-      meaning = with_tense(said, tense)
-      phrases.push(Phrase { start: all[at].start, end: all[reader.at - 1].end, meaning })
+      meaning = if shift is none { with_tense(said, tense) } else { said }
+      phrases.push(Phrase { start: all[at].start, end: all[reader.at - 1].end, meaning, shift })
     }
 
     at = reader.at
@@ -37,9 +43,17 @@ pub fn find(text: Str) -> List<Phrase> {
   phrases
 }
 
+fn Reader.phrase(edit self) -> (List<Meaning>, Shift?)? {
+  if @attempt((edit r) => r.shifted_phrase()) is some((meanings, shift)) {
+    return (meanings, shift)
+  }
+
+  (try @plain_phrase(), none)
+}
+
 // Returns an empty list for words that look like a date and aren't one, so that they're passed
 // over whole.
-fn Reader.phrase(edit self) -> List<Meaning>? {
+fn Reader.plain_phrase(edit self) -> List<Meaning>? {
   if @attempt((edit r) => r.nearby_day()) is some(days) { return [:days_away(days)] }
   if @attempt((edit r) => r.date_phrase()) is some(date) { return [date] }
   if @attempt((edit r) => r.weekday_phrase()) is some(weekdays) { return weekdays }

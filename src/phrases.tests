@@ -15,7 +15,7 @@ fn brief(when: When) -> Text {
 fn read(text: Str, published: Str = "1927-01-06") -> Text {
   date = Date.parse(published) else panic("that isn't a date")
   described = find(text).map(phrase => {
-    dated = dating.resolve(phrase.meaning, date)
+    dated = phrase.resolve(date)
     mark = if dated.is_uncertain() { "?" } else { "" }
     "{text[phrase.start..phrase.end]} = {dated.readings.map(when => brief(when)).join(" ")}{mark}"
   })
@@ -199,3 +199,36 @@ test "any other verb leaves both sides plausible" {
 }
 
 expect read("It will be held last Friday") == "last Friday = 1926-12-31"
+
+test "a length of time is as vague as its unit" {
+  expect dates("ten days ago", "1928-03-01") == "1928-02-20"
+  expect dates("3 days from now") == "1927-01-09"
+  expect dates("a fortnight ago") == "week 1926-12-20"
+  expect dates("a month ago", "1927-03-31") == "1927-02"
+  expect dates("two months hence") == "1927-03"
+  expect dates("twenty-five years ago") == "1902"
+  expect dates("one hundred and ten years ago") == "1817"
+  expect dates("5000 years ago") == ""
+}
+
+test "a length of time can count from a day" {
+  expect dates("a week from today") == "1927-01-13"
+  expect dates("a week from Saturday") == "1927-01-15"
+  expect dates("two weeks ago Monday") == "1926-12-20"
+  expect dates("a week ago yesterday") == "1926-12-29"
+  expect dates("fifty years ago today") == "1877-01-06"
+  expect dates("fifty years ago this week") == "week 1877-01-01"
+  expect dates("a year ago last December") == "1925-12"
+  expect dates("a year ago today", "1928-02-29") == "1927-02?"
+}
+
+test "what follows a length of time isn't moved if it says the same thing" {
+  expect read("ten years ago in 1917") == "ten years ago = 1917; 1917 = 1917"
+  expect read("two months ago in November") == "two months ago = 1926-11; November = 1926-11"
+  expect read("for a week from next Monday") == "next Monday = 1927-01-10"
+}
+
+test "a rough length of time is uncertain" {
+  expect read("about ten days ago") == "ten days ago = 1926-12-26 1926-12-27 1926-12-28?"
+  expect read("over a year ago") == "a year ago = 1925 1926?"
+}

@@ -6,9 +6,9 @@ type Reader { tokens: [Token], first: Size, at: Size }
 
 // Runs a rule, and goes back to where it began if it doesn't match.
 fn Reader.attempt<T: Owned>(edit self, rule: fn(edit Reader) -> T?) -> T? {
-  began = @at
+  began = (@first, @at)
   found = rule(edit self)
-  if found is none { @at = began }
+  if found is none { (@first, @at) = began }
   found
 }
 

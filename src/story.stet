@@ -19,13 +19,13 @@ pub fn Story.new(take article: Article) -> Story {
   claim result.mentions == phrases.find(result.article.text).map(phrase => Mention {
     start: phrase.start,
     end: phrase.end,
-    dating: dating.resolve(phrase.meaning, result.article.published),
+    dating: phrase.resolve(result.article.published),
   })
 
   mentions = phrases.find(article.text).map(phrase => Mention {
     start: phrase.start,
     end: phrase.end,
-    dating: dating.resolve(phrase.meaning, article.published),
+    dating: phrase.resolve(article.published),
   })
 
   Story { article, mentions }

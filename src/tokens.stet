@@ -1,6 +1,7 @@
 // Splits an article into words and punctuation, and knows the words that dates are made of.
 import time { Month }
 import unicode
+import ./shifts { Unit }
 import ./when { Weekday }
 
 pub type Kind =
@@ -8,6 +9,8 @@ pub type Kind =
   | month(Month)
   | short_month(Month)  // "Sept"
   | number(Int)         // in figures
+  | number_word(Int)    // "three"
+  | unit(Unit)          // "day", "weeks"
   | ordinal(Int)        // "3rd"
   | ordinal_word(Int)   // "third"
   | word
@@ -20,6 +23,12 @@ const first_to_twentieth = """
   first second third fourth fifth sixth seventh eighth ninth tenth eleventh twelfth thirteenth
   fourteenth fifteenth sixteenth seventeenth eighteenth nineteenth twentieth
   """
+
+const one_to_nineteen = """
+  one two three four five six seven eight nine ten eleven twelve thirteen fourteen fifteen sixteen
+  seventeen eighteen nineteen
+  """
+const twenty_to_ninety = "twenty thirty forty fifty sixty seventy eighty ninety"
 
 const kinds: Map<Text, Kind> = vocabulary()
 
@@ -34,6 +43,13 @@ fn vocabulary() -> Map<Text, Kind> {
   words["sept"] = :short_month(9)
   for at, word in first_to_twentieth.words().list() { words[word] = :ordinal_word(at + 1) }
   words["thirtieth"] = :ordinal_word(30)
+  for at, word in one_to_nineteen.words().list() { words[word] = :number_word(at + 1) }
+  for at, word in twenty_to_ninety.words().list() { words[word] = :number_word(20 + 10 * at) }
+  for unit in Unit.all {
+    words[unit.name] = :unit(unit)
+    words["{unit.name}s"] = :unit(unit)
+  }
+
   words
 }
 
