@@ -24,6 +24,8 @@ const words_after_dates: [Str] = [
   "he", "she", "it", "they", "there",
 ]
 
+const range_words: [Str] = ["-", "–", "to", "through", "until"]
+
 // Reads "last month" or "the year after next", and returns how many of that unit away it is.
 fn Reader.units_away(edit self, unit: Str) -> i16? {
   if @accept_all(["this", unit]) or @accept_all(["the", "present", unit]) { return 0 }
@@ -68,16 +70,39 @@ fn Reader.month_word(edit self) -> Month? {
 
 // Reads whatever says which March is meant, such as ", 1926", "of last year" or "next".
 fn Reader.qualify(edit self, month: Month, which: Which) -> MonthName {
-  year = @attempt((edit r) => {
-    _ = r.accept_any([",", "of"])
-    r.year_name()
-  })
+  year = @attempt((edit r) => r.trailing_year()) else @shared_year(month)
 
   if year is some(name) { return :of_year(month, name) }
   :named(
     month,
     if which is :unsaid { @attempt((edit r) => r.trailing_which()) else which } else { which },
   )
+}
+
+fn Reader.trailing_year(edit self) -> YearName? {
+  _ = @accept_any([",", "of"])
+  @year_name()
+}
+
+fn Reader.is_at_year(self) -> Bool {
+  var ahead = copy self
+  ahead.trailing_year() is not none
+}
+
+// In "December 30 to January 2, 1926", the year at the end dates the first month too. This only
+// looks ahead, and leaves the second date to be read as a phrase of its own.
+fn Reader.shared_year(self, month: Month) -> YearName? {
+  var ahead = copy self
+  if not (ahead.accept_any(range_words) or ahead.accept_any(["and", "or"])) { return none }
+  _ = ahead.attempt((edit r) => r.day_number())
+  later_month = try ahead.month_word()
+  _ = ahead.attempt((edit r) => r.day_number())
+  year = try ahead.trailing_year()
+  if month <= later_month { return year }
+  match year {
+    :away(years) => :away(years - 1)
+    :numbered(number) => :numbered(number - 1)
+  }
 }
 
 fn Reader.month_phrase(edit self) -> Meaning? {
@@ -107,37 +132,74 @@ fn Reader.day_number(edit self) -> Day? {
   }
 }
 
+// Reads one day or several, as in "3 and 4" or "3rd to 5th". `is_day` is asked, just after each
+// further number, whether that can be a day.
+fn Reader.day_numbers(edit self, is_day: fn(Reader) -> Bool) -> List<Day>? {
+  var days: List<Day> = [try @day_number()]
+  loop {
+    more = @attempt((edit r) => {
+      further = try r.further_days(days[days.size - 1])
+      if is_day(r) { further } else { none }
+    }) else return days
+
+    days.append(more)
+  }
+}
+
+fn Reader.further_days(edit self, previous: Day) -> List<Day>? {
+  is_range = @accept_any(range_words)
+  has_comma = not is_range and @accept(",")
+  has_and = not is_range and @accept("and")
+  if not (is_range or has_comma or has_and) { return none }
+
+  day = try @day_number()
+
+  // A comma alone is weak evidence, since "March 3, 12 in all" has one too.
+  if day <= previous or (not is_range and not has_and and day != previous + 1) { return none }
+  var days = List<Day>()
+  for number in (if is_range { previous + 1 } else { day })..=day { days.push(number) }
+  days
+}
+
 // Reads a date, and the weekday before it if there is one.
-fn Reader.date_phrase(edit self) -> Meaning? {
+fn Reader.date_phrase(edit self) -> List<Meaning>? {
   var which = @leading_which()
-  weekday = @weekday()
-  if weekday is not none {
-    _ = @accept_any(times_of_day)
+  weekdays = @weekdays() else []
+  if not weekdays.is_empty() {
     which = @attempt((edit r) => r.trailing_which()) else which
     _ = @accept(",")
   }
 
   // In "next Friday, January 14", it's the Friday that's next.
-  month_which: Which = if weekday is none { which } else { :unsaid }
-  if @attempt((edit r) => r.month_then_day(month_which)) is some((day, month)) {
-    return :date(day, month, weekday)
+  month_which: Which = if weekdays.is_empty() { which } else { :unsaid }
+  if @attempt((edit r) => r.month_then_day(month_which)) is some((days, month)) {
+    return dates_of(days, month, weekdays)
   }
 
-  if weekday is none and which is not :unsaid { return none }
-  if @attempt((edit r) => r.day_then_month()) is some((day, month)) {
-    return :date(day, month, weekday)
+  if weekdays.is_empty() and which is not :unsaid { return none }
+  if @attempt((edit r) => r.day_then_month()) is some((days, month)) {
+    return dates_of(days, month, weekdays)
   }
 
+  if weekdays.size > 1 { return none }
   day = try @day_alone(
-    is_introduced: weekday is not none or @follows(["on", "until", "till", "since"])
+    is_introduced: weekdays.size == 1 or @follows(["on", "until", "till", "since"])
   )
-  :bare_date(day, which, weekday)
+  [:bare_date(day, which, weekdays.first())]
 }
 
-fn Reader.month_then_day(edit self, which: Which) -> (Day, MonthName)? {
+// Pairs the weekdays with the days. It's none if there are weekdays that no day accounts for.
+fn dates_of(days: [Day], month: MonthName, weekdays: [Weekday]) -> List<Meaning>? {
+  if weekdays.size > days.size { return none }
+  List.filled_by(days.size, at => :date(days[at], month, weekdays.get(at)))
+}
+
+fn Reader.month_then_day(edit self, which: Which) -> (List<Day>, MonthName)? {
   month = try @month_word()
   has_the = @accept("the")
-  day = try @day_number()
+
+  // Not the 5 in "sentenced on March 3 to 5 years".
+  days = try @day_numbers(r => r.is_end_of_date() or r.is_at(range_words) or r.is_at_year())
 
   // "In March the first shipment came", "last March 30 men were hired"
   could_be_count = has_the
@@ -145,18 +207,22 @@ fn Reader.month_then_day(edit self, which: Which) -> (Day, MonthName)? {
     or which is not :unsaid
     or @follows(["in", "during"])
   name = @qualify(month, which)
-  if could_be_count and name is :named(_, _) and not @is_end_of_date() { none } else { (day, name) }
+  if could_be_count and name is :named(_, _) and not @is_end_of_date() {
+    none
+  } else {
+    (days, name)
+  }
 }
 
-fn Reader.day_then_month(edit self) -> (Day, MonthName)? {
+fn Reader.day_then_month(edit self) -> (List<Day>, MonthName)? {
   if @follows(["a", "one", "-"]) { return none }  // "a third of last month"
   _ = @accept("the")
-  day = try @day_number()
+  days = try @day_numbers(_ => true)
   kind = @previous_kind()
   if kind is not :number(_) {
-    if @accept_any(["inst", "instant"]) { return (day, :away(0)) }
-    if @accept_any(["ult", "ultimo"]) { return (day, :away(-1)) }
-    if @accept_any(["prox", "proximo"]) { return (day, :away(1)) }
+    if @accept_any(["inst", "instant"]) { return (days, :away(0)) }
+    if @accept_any(["ult", "ultimo"]) { return (days, :away(-1)) }
+    if @accept_any(["prox", "proximo"]) { return (days, :away(1)) }
   }
 
   has_of = @accept("of") or @accept_all(["day", "of"])
@@ -173,7 +239,7 @@ fn Reader.day_then_month(edit self) -> (Day, MonthName)? {
   if has_of and @is_at(["'", "’"]) and @tokens.get(@at + 1)?.text == "s" {
     none
   } else {
-    (day, name)
+    (days, name)
   }
 }
 

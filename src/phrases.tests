@@ -232,3 +232,56 @@ test "a rough length of time is uncertain" {
   expect read("about ten days ago") == "ten days ago = 1926-12-26 1926-12-27 1926-12-28?"
   expect read("over a year ago") == "a year ago = 1925 1926?"
 }
+
+// Gives just the dates, for words that name several.
+fn all_dates(text: Str) -> Text {
+  read(text).split_text("; ").map(each => each.cut_text(" = ").1 else "").join(", ")
+}
+
+test "several days share their month and year" {
+  expect all_dates(
+    each(
+      "March 3-5, 1902",
+      "March 3, 4 and 5 1902",
+      "the 3rd to 5th of March, 1902",
+      "3–5 March 1902",
+    )
+  ) == "1902-03-03, 1902-03-04, 1902-03-05"
+  expect all_dates("Friday and Saturday, Jan. 14 and 15.") == "1927-01-14, 1927-01-15"
+  expect all_dates("the 3rd and 10th of last month") == "1926-12-03, 1926-12-10"
+}
+
+test "a year at the end dates both months" {
+  expect all_dates("December 30 to January 2, 1902") == "1901-12-30, 1902-01-02"
+  expect all_dates("30 March to 2 April 1902") == "1902-03-30, 1902-04-02"
+  expect all_dates("in March and April of last year") == "1926-03, 1926-04"
+}
+
+test "a count after a date isn't another day" {
+  expect all_dates(
+    each(
+      "sentenced on January 3 to 5 years",
+      "January 3, 12 in all",
+      "January 3 and 4 others",
+      "January 3, 4 p.m.",
+    )
+  ) == "1927-01-03"
+}
+
+// Random text hardly ever has a date in it, so this draws from the grammar's own words.
+const soup = """
+  the of last next this a on in and to from ago , . - ' \n Friday Sunday March Feb third twenty 29
+  31st 3 0 1926 32767 99999999999999999999 hundred day week month years today night inst about died
+  """
+
+test "any run of date words gives phrases that are in order" (picks: List<u8>, published: Date) {
+  words = soup.split(' ').list()
+  text = picks.map(pick => words[pick % words.size]).join(" ")
+  var previous = (0, 0)
+  for phrase in find(text) {
+    expect phrase.start < phrase.end <= text.size
+    expect (phrase.start, phrase.end) == previous or phrase.start >= previous.1
+    _ = phrase.resolve(published)
+    previous = (phrase.start, phrase.end)
+  }
+}
