@@ -2,9 +2,10 @@
 import time { Date, Year, YearMonth }
 import ./articles { Article }
 import ./story { Shelf, Story }
+import ./word_index { WordIndex }
 
 // A story is known by its position in `stories`, which are in order of publication.
-pub type Archive { pub readonly stories: List<Story> }
+pub type Archive { pub readonly stories: List<Story>, words: WordIndex }
 
 pub type Page = years | year(Year) | month(YearMonth) | shelf(Shelf) | story(Shelf, Size)
 
@@ -13,31 +14,50 @@ pub data Row { opens: Page, stories: List<Size> }
 
 pub fn Archive.new(take articles: List<Article>) -> Archive {
   articles.sort_by(article => article.published)
-  var stories = List<Story>()
-  for article in take articles { stories.push(Story.new(article)) }
-  Archive { stories }
+  var stories = List<Story>(), words = WordIndex.new()
+  for article in take articles {
+    words.add(article.text)
+    stories.push(Story.new(article))
+  }
+
+  Archive { stories, words }
 }
 
-pub fn Archive.rows(self, page: Page) -> List<Row> {
+// Lists a page, with only the stories that have all the words in `query`.
+pub fn Archive.rows(self, page: Page, query: Str = "") -> List<Row> {
+  matches = @words.search(query)
   match page {
     :story(_, _) => []
-    :shelf(shelf) => @stories_on(shelf).map(id => Row { opens: :story(shelf, id), stories: [id] })
-    else => @group(page)
+    :shelf(shelf) =>
+      @stories_on(shelf, matches).map(id => Row { opens: :story(shelf, id), stories: [id] })
+    else => @group(page, matches)
   }
 }
 
-fn Archive.stories_on(self, shelf: Shelf) -> List<Size> {
+fn Archive.stories_on(self, shelf: Shelf, matches: [Bool]) -> List<Size> {
+  require matches.size == @stories.size
+
+  // A day has every story that any phrase can put on it, and no other.
+  claim if shelf is :dated(when) {
+    every id in 0..@stories.size {
+      result.has(id)
+        == (matches[id]
+          and any mention in @stories[id].mentions { mention.dating.readings.has(when) })
+    }
+  }
+
   var found = List<Size>()
   for id, story in @stories {
-    if story.shelves().has(shelf) { found.push(id) }
+    if matches[id] and story.shelves().has(shelf) { found.push(id) }
   }
 
   found
 }
 
-fn Archive.group(self, page: Page) -> List<Row> {
+fn Archive.group(self, page: Page, matches: [Bool]) -> List<Row> {
   var groups = Map<Page, List<Size>>()
   for id, story in @stories {
+    if not matches[id] { continue }
     for shelf in story.shelves() {
       // A week can have its two ends in different months, or years, and is listed in both.
       for end in ends(shelf) {

@@ -11,17 +11,23 @@ table section_title(timing: Timing) -> Str {
 }
 
 fn shelf_list(edit app: App, shelf: Shelf) {
-  selected = ui.list("{app.page}", app.rows.size, app.selected, at => {
-    // Stories are in order of publication, so each section's stories are together.
-    if shelf is :dated(when) {
-      timing = when.timing(story_in(app, at).article.published)
-      if at == 0 or when.timing(story_in(app, at - 1).article.published) != timing {
-        ui.label(section_title(timing), style: heading)
+  selected = ui.list(
+    "{app.page}",
+    app.rows.size,
+    app.selected,
+    takes_focus: not app.is_typing,
+    at => {
+      // Stories are in order of publication, so each section's stories are together.
+      if shelf is :dated(when) {
+        timing = when.timing(story_in(app, at).article.published)
+        if at == 0 or when.timing(story_in(app, at - 1).article.published) != timing {
+          ui.label(section_title(timing), style: heading)
+        }
       }
-    }
 
-    entry(story_in(app, at), shelf, is_selected: at == app.selected)
-  })
+      entry(story_in(app, at), shelf, is_selected: at == app.selected)
+    },
+  )
 
   app.select(selected)
 }

@@ -26,19 +26,45 @@ pub fn show(edit app: App) {
     ui.label(page_title(app.page), style: heading)
     ui.separator()
     match app.page {
+      :story(shelf, id) => whole_story(app.archive.stories[id], shelf)
+      _ if app.rows.is_empty() =>
+        ui.column(height: :fill, () => ui.text("Nothing here has those words."))
       :years | :year(_) | :month(_) => date_list(edit app)
       :shelf(shelf) => shelf_list(edit app, shelf)
-      :story(shelf, id) => whole_story(app.archive.stories[id], shelf)
     }
 
     ui.separator()
+    query_line(edit app)
+    if app.is_typing { typing_keys(edit app) } else { browsing_keys(edit app) }
     ui.key_help()
   })
-
-  handle_keys(edit app)
 }
 
-fn handle_keys(edit app: App) {
+fn query_line(edit app: App) {
+  if app.is_typing {
+    ui.row(() => {
+      ui.label("Words: ", style: heading)
+      var typed = copy app.query
+      if ui.text_input("words", edit typed, placeholder: "type some, then press Enter") {
+        app.is_typing = false
+      }
+
+      if typed != app.query { app.narrow(typed) }
+      ui.autofocus("words")
+    })
+  } else if not app.query.is_empty() {
+    ui.styled_text([Run { text: "Words: ", style: heading }, Run { text: app.query }], wraps: false)
+  }
+}
+
+fn typing_keys(edit app: App) {
+  if ui.is_pressed(:escape, help: "clear") {
+    app.narrow("")
+    app.is_typing = false
+  }
+}
+
+fn browsing_keys(edit app: App) {
   if not app.rows.is_empty() and (ui.is_pressed(:enter, help: "open") or ui.is_pressed(:right)) {
     app.open_selected()
   }
@@ -50,6 +76,11 @@ fn handle_keys(edit app: App) {
 
     if ui.is_pressed(:char('n'), help: "next") { app.turn(1) }
     if ui.is_pressed(:char('p'), help: "previous") { app.turn(-1) }
+  }
+
+  if app.page is not :story(_, _) {
+    if ui.is_pressed(:char('/'), help: "words") { app.is_typing = true }
+    if not app.query.is_empty() and ui.is_pressed(:char('c'), help: "clear") { app.narrow("") }
   }
 
   if ui.is_pressed(:char('q'), help: "quit") { ui.quit() }
@@ -76,22 +107,28 @@ fn date_list(edit app: App) {
   width = app.rows.map(row => row_title(row.opens).size).max() else 0
 
   // Each page has a list of its own, so that it doesn't inherit another's scrolling.
-  selected = ui.list("{app.page}", app.rows.size, app.selected, at => {
-    row = app.rows[at]
-    ui.row(
-      style: Style { reverse: at == app.selected },
-      () => ui.styled_text(
-        [
-          Run { text: row_title(row.opens).pad_end(width), style: Style { bold: true } },
-          Run { text: "  {row.stories.size.with_noun("article", "articles").pad_end(14)}  " },
-          Run { text: uncertain_count(app, row), style: doubt },
-          Run { text: headlines(app, row), style: muted },
-        ],
-        wraps: false,
-        width: :fill,
-      ),
-    )
-  })
+  selected = ui.list(
+    "{app.page}",
+    app.rows.size,
+    app.selected,
+    takes_focus: not app.is_typing,
+    at => {
+      row = app.rows[at]
+      ui.row(
+        style: Style { reverse: at == app.selected },
+        () => ui.styled_text(
+          [
+            Run { text: row_title(row.opens).pad_end(width), style: Style { bold: true } },
+            Run { text: "  {row.stories.size.with_noun("article", "articles").pad_end(14)}  " },
+            Run { text: uncertain_count(app, row), style: doubt },
+            Run { text: headlines(app, row), style: muted },
+          ],
+          wraps: false,
+          width: :fill,
+        ),
+      )
+    },
+  )
 
   app.select(selected)
 }

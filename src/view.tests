@@ -92,6 +92,20 @@ test "Enter opens the whole story, with all of its dates" {
   ]
 }
 
+test "words narrow the page as they're typed" {
+  expect body_after("/gran")[0] == "1927  2 articles      Dance planned · Dance a success"
+  expect frame_after("/gran").text().contains("Words: gran")
+  expect body_after("/quince")[0] == "Nothing here has those words."
+  expect body_after("/gran\x1b") == body_after("")
+}
+
+test "the words stay in force on the way down, until they're cleared" {
+  expect body_after("/hundred\r\r\r")[0] == "Sat  8 Jan  1 article       Dance a success"
+  expect phrases_after("/hundred\r\r\r\r") == ["last Saturday"]
+  expect phrases_after("/hundred\r\r\r\rc") == ["next Saturday", "last Saturday"]
+  expect title_after("/zz\rc{down}\r") == "1927"
+}
+
 test "no run of keys breaks the screen, at any size" (choices: List<u8>, columns: u8, rows: u8) {
   var app = App.new(samples.archive_of(samples.paper))
   var session = ui.Session.new((columns, rows % 40), theme)
@@ -101,6 +115,6 @@ test "no run of keys breaks the screen, at any size" (choices: List<u8>, columns
     session.send_event(events[choice % events.size])
     _ = render(edit session, edit app)
     expect app.rows.is_empty() or app.selected < app.rows.size
-    expect app.rows.value == app.archive.rows(app.page)
+    expect app.rows.value == app.archive.rows(app.page, app.query)
   }
 }

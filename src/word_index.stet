@@ -1,0 +1,65 @@
+// Finds the stories that have certain words, quickly enough to do it at each key.
+import unicode
+import ./tokens { word_end }
+
+// For each word, the stories that have it, in rising order.
+pub type WordIndex { postings: Map<Text, List<u32>>, story_count: Size }
+
+pub fn WordIndex.new() -> WordIndex { WordIndex { postings: Map(), story_count: 0 } }
+
+// Stories are numbered from 0, in the order in which they're added.
+pub fn WordIndex.add(edit self, text: Str) {
+  story = u32(@story_count)
+  @story_count += 1
+  folded = fold(text)
+  each_word(folded, (start, end) => {
+    @post(folded[start..end], story)
+
+    // A word that was broken at the end of a line is found whole too.
+    if folded.get(end) == '-' {
+      @post(folded[start..end] + folded[end + 1..word_end(folded, end + 1)], story)
+    }
+  })
+}
+
+fn WordIndex.post(edit self, word: Str, story: u32) {
+  edit stories = @postings.get_or_insert(word, [])
+  if stories.last() != story { stories.push(story) }
+}
+
+// Says for each story whether every word of the query begins one of its words.
+pub fn WordIndex.search(self, query: Str) -> List<Bool> {
+  var matches = List.filled(@story_count, true)
+  folded = fold(query)
+  each_word(folded, (start, end) => {
+    var still_matches = List.filled(@story_count, false)
+    for word, stories in @postings {
+      if not word.starts_with(folded[start..end]) { continue }
+      for story in stories { still_matches[story] = matches[story] }
+    }
+
+    matches = still_matches
+  })
+
+  matches
+}
+
+// Removes case and accents.
+fn fold(text: Str) -> Text {
+  if text.is_ascii() { return text.lower_ascii() }
+  var folded = ""
+  for char in unicode.fold_full(unicode.nfkd(text)).chars {
+    if char is not '\u{300}'..='\u{36f}' { folded.push_char(char) }
+  }
+
+  folded
+}
+
+fn each_word(text: Str, visit: fn(Size, Size)) {
+  var start = 0
+  while text.decode_char(start) is some((_, size)) {
+    end = word_end(text, start)
+    if end > start { visit(start, end) }
+    start = max(end, start + size)
+  }
+}
