@@ -1,10 +1,13 @@
 // Where the editor is in the archive. This module knows nothing about the screen.
+import time { Date }
+import ./anniversary { Anniversary }
 import ./archive { Archive, Page, Row }
 
 // The state is copied for each key, so the large parts are shared. `trail` has the pages that led
-// to `page`.
+// to `page`, and `monday` begins the week that the column is for.
 pub type App {
   pub readonly archive: Frozen<Archive>,
+  pub readonly monday: Date,
   pub readonly trail: List<Page> = [],
   pub readonly page: Page = :years,
   pub readonly rows: Frozen<List<Row>>,
@@ -13,8 +16,10 @@ pub type App {
   pub is_typing: Bool = false,
 }
 
-pub fn App.new(take archive: Archive) -> App {
-  App { rows: Frozen.of(archive.rows(:years)), archive: Frozen.of(archive) }
+pub fn App.new(take archive: Archive, today: Date) -> App {
+  var app = App { archive: Frozen.of(archive), monday: today.monday(), rows: Frozen.of([]) }
+  app.go_to(:years, selecting: none)
+  app
 }
 
 pub fn App.select(edit self, row: Size) { @selected = row }
@@ -33,9 +38,22 @@ pub fn App.go_back(edit self) {
 // Moves to the next or the previous page at the same depth, as from one day to the next.
 pub fn App.turn(edit self, step: i8) {
   above = @trail.last() else return
-  siblings = @archive.rows(above, @query)
+  siblings = @rows_of(above)
   at = siblings.find_where(row => row.opens == @page) else return
   if siblings.get(at + step) is some(row) { @go_to(row.opens, selecting: none) }
+}
+
+// Moves the column's week, since the editor writes ahead. The anniversaries move with it.
+pub fn App.change_week(edit self, step: i8) {
+  monday = @monday.plus_days(7 * Int(step)) else return
+  if @page is :anniversary(week) {
+    @page = :anniversary(Anniversary.of(monday, week.years_ago) else return)
+  }
+
+  @monday = monday
+  selected = @selected
+  @go_to(@page, selecting: none)
+  if @page is :years and selected < @rows.size { @selected = selected }
 }
 
 // Narrows every page to the stories that have these words.
@@ -46,6 +64,13 @@ pub fn App.narrow(edit self, query: Str) {
 
 fn App.go_to(edit self, page: Page, selecting: Page?) {
   @page = page
-  @rows = Frozen.of(@archive.rows(page, @query))
+  @rows = Frozen.of(@rows_of(page))
   @selected = @rows.find_where(row => row.opens == selecting) else 0
+}
+
+pub fn App.rows_of(self, page: Page) -> List<Row> {
+  rows = @archive.rows(page, @query)
+  if page is not :years { return rows }
+  weeks = anniversary.column_years.filter_map(years => Anniversary.of(@monday, years))
+  weeks.map(week => @archive.anniversary_row(week, @query)) + rows
 }

@@ -1,5 +1,6 @@
 // All the stories, and the pages by which the editor descends to them.
 import time { Date, Year, YearMonth }
+import ./anniversary { Anniversary }
 import ./articles { Article }
 import ./story { Shelf, Story }
 import ./word_index { WordIndex }
@@ -7,7 +8,13 @@ import ./word_index { WordIndex }
 // A story is known by its position in `stories`, which are in order of publication.
 pub type Archive { pub readonly stories: List<Story>, words: WordIndex }
 
-pub type Page = years | year(Year) | month(YearMonth) | shelf(Shelf) | story(Shelf, Size)
+pub type Page =
+  | years
+  | anniversary(Anniversary)
+  | year(Year)
+  | month(YearMonth)
+  | shelf(Shelf)
+  | story(Shelf, Size)
 
 // A line of a page, which leads to another page and has these stories below it.
 pub data Row { opens: Page, stories: List<Size> }
@@ -32,6 +39,13 @@ pub fn Archive.rows(self, page: Page, query: Str = "") -> List<Row> {
       @stories_on(shelf, matches).map(id => Row { opens: :story(shelf, id), stories: [id] })
     else => @group(page, matches)
   }
+}
+
+// The row that leads to an anniversary. It's there even if it has no stories.
+pub fn Archive.anniversary_row(self, week: Anniversary, query: Str) -> Row {
+  var stories = @rows(:anniversary(week), query).flat_map(row => row.stories).sorted()
+  stories.dedup()
+  Row { opens: :anniversary(week), stories }
 }
 
 fn Archive.stories_on(self, shelf: Shelf, matches: [Bool]) -> List<Size> {
@@ -83,6 +97,7 @@ fn page_toward(page: Page, shelf: Shelf, date: Date) -> Page? {
   is_whole_year = shelf is :dated(:year(_))
   match page {
     :years => :year(date.year)
+    :anniversary(week) if shelf is :dated(when) and week.includes(when) => :shelf(shelf)
     :year(year) if year == date.year => if is_whole_year {
       :shelf(shelf)
     } else {
@@ -103,6 +118,6 @@ fn place_in_list(page: Page) -> (Int, Int) {
     :shelf(:dated(:month(month))) => (2, month.first_day().day_number())
     :shelf(:dated(:year(year))) => (3, year)
     :shelf(:undated(month)) => (4, month.first_day().day_number())
-    :years | :story(_, _) => panic("only pages of dates are sorted")
+    :years | :anniversary(_) | :story(_, _) => panic("only pages of dates are sorted")
   }
 }

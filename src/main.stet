@@ -4,7 +4,10 @@
 import cli
 import io
 import screen_io { ScreenIo }
+import system
 import terminal
+import time
+import zone
 import extra/term_ui as ui
 import ./app { App }
 import ./archive { Archive }
@@ -13,12 +16,13 @@ import ./view
 
 // Browses a weekly paper's archive by when events happened.
 data Options {
-  paths: Paths,  // files of articles, or folders of .txt files
+  paths: Paths,      // files of articles, or folders of .txt files
+  week: time.Date?,  // start at the week that has this day, and not at this week
 }
 
 type Paths = List<cli.File> where it.size > 0
 
-Options is cli.Cli { paths as "PATH" }
+Options is cli.Cli { paths as "PATH", week as "--week YYYY-MM-DD" }
 
 // How long the program has to finish after a signal such as SIGTERM.
 const time_to_stop = 5s
@@ -39,8 +43,11 @@ fn run_on_screen(edit app: App) -> ui.Ending {
   ending
 }
 
+fn local_date() -> time.Date { zone.local(system.time_zone()).to_local(Clock.now()).date }
+
 fn main() -> u8 {
   options = cli.read<Options>("past-years") catch e { return cli.report(e) }
+  today = options.week else (local_date() catch e { return io.report(2, "past-years: {e}") })
   var loaded = Loaded {}
   for file in options.paths {
     loaded.add_path(file.text(), file.path()) catch e { return io.report(1, "past-years: {e}") }
@@ -49,7 +56,7 @@ fn main() -> u8 {
   for problem in loaded.problems { io.print_error("past-years: {problem}") }
   if loaded.articles.is_empty() { return io.report(1, "past-years: no articles were found") }
 
-  var app = App.new(Archive.new(loaded.articles))
+  var app = App.new(Archive.new(loaded.articles), today)
   ending = run_on_screen(edit app) catch e {
     return io.report(1, "past-years: can't use the terminal: {e}")
   }

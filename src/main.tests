@@ -72,3 +72,11 @@ test "an archive with no articles is an error" {
   Fs.files["paper/1927/fire.txt"] = copy "Fire".bytes
   expect main() == 1 and Log.lines.any(line => line.contains("no articles"))
 }
+
+test "--week chooses the column's week" {
+  run_as_written()
+  Env.arguments = ["paper", "--week", "1977-01-07"]
+  Stdin.after(1s, "\x1b[B\r")
+  Stdin.after(2s, "q")
+  expect main() == 0 and Stdout.out.contains("50 years ago: 3–9 January 1927")
+}

@@ -23,13 +23,18 @@ const headlines_in_row = 4
 // This runs again after every key, so the state only changes inside a handler.
 pub fn show(edit app: App) {
   ui.column(padding: (1, 0), () => {
-    ui.label(page_title(app.page), style: heading)
+    ui.row(() => {
+      ui.label(page_title(app.page), style: heading, width: :fill)
+      if app.page is :years {
+        ui.label("for the week of {when.date_title(app.monday)}", style: muted)
+      }
+    })
+
     ui.separator()
     match app.page {
       :story(shelf, id) => whole_story(app.archive.stories[id], shelf)
-      _ if app.rows.is_empty() =>
-        ui.column(height: :fill, () => ui.text("Nothing here has those words."))
-      :years | :year(_) | :month(_) => date_list(edit app)
+      _ if app.rows.is_empty() => ui.column(height: :fill, () => ui.text(empty_message(app)))
+      :years | :anniversary(_) | :year(_) | :month(_) => date_list(edit app)
       :shelf(shelf) => shelf_list(edit app, shelf)
     }
 
@@ -75,7 +80,12 @@ fn browsing_keys(edit app: App) {
     }
 
     if ui.is_pressed(:char('n'), help: "next") { app.turn(1) }
-    if ui.is_pressed(:char('p'), help: "previous") { app.turn(-1) }
+    if ui.is_pressed(:char('p'), help: "prev") { app.turn(-1) }
+  }
+
+  if app.page is :years | :anniversary(_) {
+    if ui.is_pressed(:char('['), help: "earlier") { app.change_week(-1) }
+    if ui.is_pressed(:char(']'), help: "later") { app.change_week(1) }
   }
 
   if app.page is not :story(_, _) {
@@ -86,9 +96,18 @@ fn browsing_keys(edit app: App) {
   if ui.is_pressed(:char('q'), help: "quit") { ui.quit() }
 }
 
+fn empty_message(app: App) -> Str {
+  if app.query.is_empty() {
+    "The archive has nothing for these days."
+  } else {
+    "Nothing here has those words."
+  }
+}
+
 fn page_title(page: Page) -> Text {
   match page {
     :years => "This Week in Past Years"
+    :anniversary(week) => "{week.years_ago} years ago: {week.dates()}"
     :year(year) => "{year}"
     :month(month) => "{month_name(month.month)} {month.year}"
     :shelf(shelf) | :story(shelf, _) => shelf_title(shelf)
@@ -114,6 +133,10 @@ fn date_list(edit app: App) {
     takes_focus: not app.is_typing,
     at => {
       row = app.rows[at]
+      if at > 0 and app.rows[at - 1].opens is :anniversary(_) and row.opens is :year(_) {
+        ui.label("")
+      }
+
       ui.row(
         style: Style { reverse: at == app.selected },
         () => ui.styled_text(
@@ -135,6 +158,7 @@ fn date_list(edit app: App) {
 
 fn row_title(page: Page) -> Text {
   match page {
+    :anniversary(week) => "{week.years_ago} years ago"
     :month(month) => month_name(month.month)
     :shelf(:dated(:day(date))) => "{weekday_name(date)[..3]} {short_date(date)}"
     :shelf(:dated(:week(monday))) => "Week of {short_date(monday).trim()}"

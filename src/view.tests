@@ -1,7 +1,11 @@
 // A Session runs the view with no terminal.
 import ./samples
 
+const today = time.Date { year: 2027, month: 1, day: 8 }
 const down = "\x1b[B"
+
+// The first year comes after the three anniversaries.
+const to_years = "{down}{down}{down}"
 const left = "\x1b[D"
 
 fn render(edit session: ui.Session, edit app: App) -> tui.Frame {
@@ -9,37 +13,42 @@ fn render(edit session: ui.Session, edit app: App) -> tui.Frame {
 }
 
 fn frame_after(keys: Str, paper: Str = samples.paper) -> tui.Frame {
-  var app = App.new(samples.archive_of(paper)), session = ui.Session.new((80, 24), theme)
+  var app = App.new(samples.archive_of(paper), today), session = ui.Session.new((80, 24), theme)
   session.send_keys(keys)
   render(edit session, edit app)
 }
 
-// The lines between the title and the help, without the blank ones.
+// The lines between the two rules, without the blank ones.
 fn body_after(keys: Str, paper: Str = samples.paper) -> List<Text> {
   text = frame_after(keys, paper).text()
-  text.lines()[2..22].filter(line => not line.is_blank()).map(line => Text(line.trim()))
+  body = text.lines()[2..]
+  end = body.find_where(line => line.contains("──")) else panic("the lower rule is missing")
+  body[..end].filter(line => not line.is_blank()).map(line => Text(line.trim()))
 }
 
 fn title_after(keys: Str) -> Text { frame_after(keys).text().lines()[0].trim() }
 
 test "Enter descends by year, month and day" {
   expect body_after("") == [
-    "1926  1 article       Mill fire",
-    "1927  3 articles      Dance planned · Dance a success · Seed catalogues",
+    "25 years ago   0 articles",
+    "50 years ago   0 articles",
+    "100 years ago  2 articles      Dance planned · Dance a success",
+    "1926           1 article       Mill fire",
+    "1927           3 articles      Dance planned · Dance a success · Seed catalo…",
   ]
-  expect body_after("\r") == ["December  1 article       Mill fire"]
-  expect body_after("\r\r") == ["Fri 31 Dec  1 article       Mill fire"]
-  expect title_after("\r\r\r") == "Friday 31 December 1926"
+  expect body_after("{to_years}\r") == ["December  1 article       Mill fire"]
+  expect body_after("{to_years}\r\r") == ["Fri 31 Dec  1 article       Mill fire"]
+  expect title_after("{to_years}\r\r\r") == "Friday 31 December 1926"
 }
 
 test "going back selects the row that was opened" {
-  frame = frame_after("{down}\r\r{down}\r{left}")
+  frame = frame_after("{to_years}{down}\r\r{down}\r{left}")
   expect ui.highlighted_text(frame).contains("Sat  8 Jan")
 }
 
 test "n and p turn to the neighboring day, and stop at the ends" {
-  expect title_after("{down}\r\r\rn") == "Saturday 8 January 1927"
-  expect title_after("{down}\r\r\rnpp") == "Friday 7 January 1927"
+  expect title_after("{to_years}{down}\r\r\rn") == "Saturday 8 January 1927"
+  expect title_after("{to_years}{down}\r\r\rnpp") == "Friday 7 January 1927"
 }
 
 fn phrases_after(keys: Str, paper: Str = samples.paper) -> List<Text> {
@@ -48,7 +57,7 @@ fn phrases_after(keys: Str, paper: Str = samples.paper) -> List<Text> {
 }
 
 test "a day gathers its advance notices and its later reports" {
-  keys = "{down}\r\r{down}\r"
+  keys = "{to_years}{down}\r\r{down}\r"
   expect body_after(keys) == [
     "Advance notices",
     "6 January 1927  Dance planned",
@@ -62,26 +71,28 @@ test "a day gathers its advance notices and its later reports" {
 }
 
 test "an ambiguous phrase is marked under its other date too" {
-  expect body_after("{down}\r\r")[2] == "Sat 15 Jan     1 article       1 uncertain  Dance planned"
-  expect body_after("{down}\r\r\rnn").last() == "? uncertain: could also be Saturday 8 January 1927"
-  expect phrases_after("{down}\r\r\r") == ["tomorrow"]
+  expect body_after("{to_years}{down}\r\r")[2]
+    == "Sat 15 Jan     1 article       1 uncertain  Dance planned"
+  expect body_after("{to_years}{down}\r\r\rnn").last()
+    == "? uncertain: could also be Saturday 8 January 1927"
+  expect phrases_after("{to_years}{down}\r\r\r") == ["tomorrow"]
 }
 
 test "a certain phrase settles the day for an uncertain one in the same story" {
   paper = "Published: 1927-01-06\nFire\nThe fire on Wednesday. Yesterday's loss was heavy."
-  expect not frame_after("\r\r\r", paper).text().contains("uncertain")
-  expect frame_after("\r\r\rn", paper).text().contains("uncertain")
+  expect not frame_after("{to_years}\r\r\r", paper).text().contains("uncertain")
+  expect frame_after("{to_years}\r\r\rn", paper).text().contains("uncertain")
 }
 
 test "a phrase in the headline is highlighted there" {
   paper = "Published: 1927-01-06\nDance tonight\nAll are welcome."
-  expect body_after("\r\r\r", paper)
+  expect body_after("{to_years}\r\r\r", paper)
     == ["Printed at the time", "6 January 1927  Dance tonight", "All are welcome."]
-  expect phrases_after("\r\r\r", paper) == ["tonight"]
+  expect phrases_after("{to_years}\r\r\r", paper) == ["tonight"]
 }
 
 test "Enter opens the whole story, with all of its dates" {
-  expect body_after("{down}\r\r\r\r") == [
+  expect body_after("{to_years}{down}\r\r\r\r") == [
     "Dance planned",
     "Published Thursday 6 January 1927 · paper.txt, line 5",
     "The Grange will give a dance next Saturday. Tickets go on sale tomorrow.",
@@ -93,21 +104,37 @@ test "Enter opens the whole story, with all of its dates" {
 }
 
 test "words narrow the page as they're typed" {
-  expect body_after("/gran")[0] == "1927  2 articles      Dance planned · Dance a success"
+  expect body_after("/gran")[3..]
+    == ["1927           2 articles      Dance planned · Dance a success"]
   expect frame_after("/gran").text().contains("Words: gran")
-  expect body_after("/quince")[0] == "Nothing here has those words."
+  expect body_after("{to_years}\r/quince")[0] == "Nothing here has those words."
   expect body_after("/gran\x1b") == body_after("")
 }
 
 test "the words stay in force on the way down, until they're cleared" {
-  expect body_after("/hundred\r\r\r")[0] == "Sat  8 Jan  1 article       Dance a success"
-  expect phrases_after("/hundred\r\r\r\r") == ["last Saturday"]
-  expect phrases_after("/hundred\r\r\r\rc") == ["next Saturday", "last Saturday"]
-  expect title_after("/zz\rc{down}\r") == "1927"
+  expect body_after("/hundred\r{to_years}\r\r")[0] == "Sat  8 Jan  1 article       Dance a success"
+  expect phrases_after("/hundred\r{to_years}\r\r\r") == ["last Saturday"]
+  expect phrases_after("/hundred\r{to_years}\r\r\rc") == ["next Saturday", "last Saturday"]
+  expect title_after("/zz\rc{to_years}{down}\r") == "1927"
+}
+
+test "an anniversary opens into the days of that week" {
+  keys = "{down}{down}\r"
+  expect title_after(keys) == "100 years ago: 4–10 January 1927"
+  expect body_after(keys).map(line => Text(line[..10])) == ["Fri  7 Jan", "Sat  8 Jan"]
+  expect title_after("{keys}\r") == "Friday 7 January 1927"
+  expect body_after("\r") == ["The archive has nothing for these days."]
+}
+
+test "the brackets move the column's week" {
+  expect title_after("]").ends_with("for the week of 11 January 2027")
+  expect title_after("{down}{down}]\r") == "100 years ago: 11–17 January 1927"
+  expect body_after("{down}{down}\r[") == ["Fri 31 Dec  1 article       Mill fire"]
+  expect ui.highlighted_text(frame_after("{down}{down}\r[{left}")).contains("100 years ago")
 }
 
 test "no run of keys breaks the screen, at any size" (choices: List<u8>, columns: u8, rows: u8) {
-  var app = App.new(samples.archive_of(samples.paper))
+  var app = App.new(samples.archive_of(samples.paper), today)
   var session = ui.Session.new((columns, rows % 40), theme)
   _ = render(edit session, edit app)
   for choice in choices.first_items(30) {
@@ -115,6 +142,6 @@ test "no run of keys breaks the screen, at any size" (choices: List<u8>, columns
     session.send_event(events[choice % events.size])
     _ = render(edit session, edit app)
     expect app.rows.is_empty() or app.selected < app.rows.size
-    expect app.rows.value == app.archive.rows(app.page, app.query)
+    expect app.rows.value == app.rows_of(app.page)
   }
 }
