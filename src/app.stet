@@ -3,21 +3,30 @@ import time { Date }
 import ./anniversary { Anniversary }
 import ./archive { Archive, Page, Row }
 
+pub type Mode = browsing | typing_words | reading_problems
+
 // The state is copied for each key, so the large parts are shared. `trail` has the pages that led
 // to `page`, and `monday` begins the week that the column is for.
 pub type App {
   pub readonly archive: Frozen<Archive>,
+  pub readonly problems: Frozen<List<Text>>,  // what couldn't be loaded
   pub readonly monday: Date,
   pub readonly trail: List<Page> = [],
   pub readonly page: Page = :years,
   pub readonly rows: Frozen<List<Row>>,
   pub readonly selected: Size = 0,
   pub readonly query: Text = "",
-  pub is_typing: Bool = false,
+  pub mode: Mode = :browsing,
 }
 
-pub fn App.new(take archive: Archive, today: Date) -> App {
-  var app = App { archive: Frozen.of(archive), monday: today.monday(), rows: Frozen.of([]) }
+pub fn App.new(take archive: Archive, take problems: List<Text>, today: Date) -> App {
+  var app = App {
+    archive: Frozen.of(archive),
+    problems: Frozen.of(problems),
+    monday: today.monday(),
+    rows: Frozen.of([]),
+  }
+
   app.go_to(:years, selecting: none)
   app
 }

@@ -15,7 +15,7 @@ fn shelf_list(edit app: App, shelf: Shelf) {
     "{app.page}",
     app.rows.size,
     app.selected,
-    takes_focus: not app.is_typing,
+    takes_focus: app.mode is :browsing,
     at => {
       // Stories are in order of publication, so each section's stories are together.
       if shelf is :dated(when) {

@@ -53,10 +53,12 @@ fn main() -> u8 {
     loaded.add_path(file.text(), file.path()) catch e { return io.report(1, "past-years: {e}") }
   }
 
-  for problem in loaded.problems { io.print_error("past-years: {problem}") }
-  if loaded.articles.is_empty() { return io.report(1, "past-years: no articles were found") }
+  if loaded.articles.is_empty() {
+    for problem in loaded.problems { io.print_error("past-years: {problem}") }
+    return io.report(1, "past-years: no articles were found")
+  }
 
-  var app = App.new(Archive.new(loaded.articles), today)
+  var app = App.new(Archive.new(loaded.articles), loaded.problems, today)
   ending = run_on_screen(edit app) catch e {
     return io.report(1, "past-years: can't use the terminal: {e}")
   }

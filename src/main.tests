@@ -80,3 +80,12 @@ test "--week chooses the column's week" {
   Stdin.after(2s, "q")
   expect main() == 0 and Stdout.out.contains("50 years ago: 3–9 January 1927")
 }
+
+test "the first screen says that something was left out, and ! says what" {
+  run_as_written()
+  Fs.files["paper/typo.txt"] = copy "Published: 1927-02-30\nFair".bytes
+  Stdin.after(1s, "!")
+  Stdin.after(2s, "q")
+  expect main() == 0 and Stdout.out.contains("1 file or article was left out")
+  expect Stdout.out.contains("paper/typo.txt, line 1: the publication date")
+}

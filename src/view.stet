@@ -22,6 +22,33 @@ const headlines_in_row = 4
 
 // This runs again after every key, so the state only changes inside a handler.
 pub fn show(edit app: App) {
+  if app.mode is :reading_problems { problem_screen(edit app) } else { archive_screen(edit app) }
+}
+
+fn problem_screen(edit app: App) {
+  ui.column(padding: (1, 0), () => {
+    ui.label("Left out of the archive", style: heading)
+    ui.separator()
+    ui.scroll_list("problems", app.problems.size, at => ui.text(app.problems[at]))
+    ui.separator()
+    if is_back_pressed() { app.mode = :browsing }
+    if ui.is_pressed(:char('q'), help: "quit") { ui.quit() }
+    ui.key_help()
+  })
+}
+
+fn is_back_pressed() -> Bool {
+  ui.is_pressed(:escape, help: "back") or ui.is_pressed(:left) or ui.is_pressed(:backspace)
+}
+
+fn problem_line(edit app: App) {
+  if app.problems.is_empty() or app.page is not :years { return }
+  count = app.problems.size.with_noun("file or article was", "files or articles were")
+  ui.label("{count} left out. Press ! to see why.", style: doubt)
+  if ui.is_pressed(:char('!')) { app.mode = :reading_problems }
+}
+
+fn archive_screen(edit app: App) {
   ui.column(padding: (1, 0), () => {
     ui.row(() => {
       ui.label(page_title(app.page), style: heading, width: :fill)
@@ -39,19 +66,20 @@ pub fn show(edit app: App) {
     }
 
     ui.separator()
+    problem_line(edit app)
     query_line(edit app)
-    if app.is_typing { typing_keys(edit app) } else { browsing_keys(edit app) }
+    if app.mode is :typing_words { typing_keys(edit app) } else { browsing_keys(edit app) }
     ui.key_help()
   })
 }
 
 fn query_line(edit app: App) {
-  if app.is_typing {
+  if app.mode is :typing_words {
     ui.row(() => {
       ui.label("Words: ", style: heading)
       var typed = copy app.query
       if ui.text_input("words", edit typed, placeholder: "type some, then press Enter") {
-        app.is_typing = false
+        app.mode = :browsing
       }
 
       if typed != app.query { app.narrow(typed) }
@@ -65,7 +93,7 @@ fn query_line(edit app: App) {
 fn typing_keys(edit app: App) {
   if ui.is_pressed(:escape, help: "clear") {
     app.narrow("")
-    app.is_typing = false
+    app.mode = :browsing
   }
 }
 
@@ -75,10 +103,7 @@ fn browsing_keys(edit app: App) {
   }
 
   if not app.trail.is_empty() {
-    if ui.is_pressed(:escape, help: "back") or ui.is_pressed(:left) or ui.is_pressed(:backspace) {
-      app.go_back()
-    }
-
+    if is_back_pressed() { app.go_back() }
     if ui.is_pressed(:char('n'), help: "next") { app.turn(1) }
     if ui.is_pressed(:char('p'), help: "prev") { app.turn(-1) }
   }
@@ -89,7 +114,7 @@ fn browsing_keys(edit app: App) {
   }
 
   if app.page is not :story(_, _) {
-    if ui.is_pressed(:char('/'), help: "words") { app.is_typing = true }
+    if ui.is_pressed(:char('/'), help: "words") { app.mode = :typing_words }
     if not app.query.is_empty() and ui.is_pressed(:char('c'), help: "clear") { app.narrow("") }
   }
 
@@ -130,7 +155,7 @@ fn date_list(edit app: App) {
     "{app.page}",
     app.rows.size,
     app.selected,
-    takes_focus: not app.is_typing,
+    takes_focus: app.mode is :browsing,
     at => {
       row = app.rows[at]
       if at > 0 and app.rows[at - 1].opens is :anniversary(_) and row.opens is :year(_) {

@@ -13,7 +13,7 @@ fn render(edit session: ui.Session, edit app: App) -> tui.Frame {
 }
 
 fn frame_after(keys: Str, paper: Str = samples.paper) -> tui.Frame {
-  var app = App.new(samples.archive_of(paper), today), session = ui.Session.new((80, 24), theme)
+  var app = App.new(samples.archive_of(paper), [], today), session = ui.Session.new((80, 24), theme)
   session.send_keys(keys)
   render(edit session, edit app)
 }
@@ -134,7 +134,7 @@ test "the brackets move the column's week" {
 }
 
 test "no run of keys breaks the screen, at any size" (choices: List<u8>, columns: u8, rows: u8) {
-  var app = App.new(samples.archive_of(samples.paper), today)
+  var app = App.new(samples.archive_of(samples.paper), ["a.txt: unreadable"], today)
   var session = ui.Session.new((columns, rows % 40), theme)
   _ = render(edit session, edit app)
   for choice in choices.first_items(30) {
