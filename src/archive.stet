@@ -1,4 +1,5 @@
 // All the stories, and the pages by which the editor descends to them.
+import parallel
 import time { Date, Year, YearMonth }
 import ./anniversary { Anniversary }
 import ./articles { Article }
@@ -21,13 +22,9 @@ pub data Row { opens: Page, stories: List<Size> }
 
 pub fn Archive.new(take articles: List<Article>) -> Archive {
   articles.sort_by(article => article.published)
-  var stories = List<Story>(), words = WordIndex.new()
-  for article in take articles {
-    words.add(article.text)
-    stories.push(Story.new(article))
-  }
-
-  Archive { stories, words }
+  var words = WordIndex.new()
+  for article in articles { words.add(article.text) }
+  Archive { stories: parallel.map(articles, article => Story.new(article)), words }
 }
 
 // Lists a page, with only the stories that have all the words in `query`.

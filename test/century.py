@@ -1,0 +1,85 @@
+#!/usr/bin/env python3
+"""Browses a century of weekly issues, and one enormous article, in the built program.
+
+It prints how long each screen took, and fails if one doesn't appear.
+"""
+import datetime
+import fcntl
+import os
+import pty
+import random
+import re
+import select
+import struct
+import termios
+import time
+
+ARTICLES_PER_ISSUE = 20
+PHRASES = ["yesterday", "next Friday", "on Monday", "last week", "on the third of last month",
+           "in March", "on Jan. 14", "two years ago"]
+COMMON = "the the the of of and a to in on was will for at by Mr. council’s one last day".split()
+DOWN, ENTER, LEFT, REDRAW = "\x1b[B", "\r", "\x1b[D", "\x0c"
+
+rng = random.Random(1)
+words = ["".join(rng.choices("abcdefghilmnoprstu", k=rng.randint(3, 9))) for _ in range(50_000)]
+words += COMMON * 2_500
+paragraphs = [" ".join(rng.choices(words, k=60)) + f" {rng.choice(PHRASES)}.\n\n" for _ in range(5_000)]
+
+
+def write_century():
+    os.mkdir("century")
+    day = datetime.date(1926, 1, 7)
+    while day.year < 2026:
+        with open(f"century/{day}.txt", "w", encoding="utf-8") as issue:
+            for number in range(ARTICLES_PER_ISSUE):
+                issue.write(f"Published: {day}\nItem {number}\n" + "".join(rng.choices(paragraphs, k=4)))
+        day += datetime.timedelta(days=7)
+    with open("century/needle.txt", "w") as needle:
+        needle.write("Published: 1928-03-01\nZeppelin Seen\nIt passed over yesterday.\n")
+
+
+def letters(output):
+    return re.sub(rb"\x1b\[[0-9;?]*[A-Za-z]|\s", b"", output)
+
+
+def browse(path, steps):
+    pid, terminal = pty.fork()
+    if pid == 0:
+        fcntl.ioctl(0, termios.TIOCSWINSZ, struct.pack("HHHH", 24, 80, 0, 0))
+        os.execv(os.environ["PROGRAM"], ["past-years", path, "--week", "2027-01-08"])
+
+    for keys, expected in steps:
+        began, output = time.monotonic(), b""
+        # The program only sends what has changed, unless it's asked to redraw.
+        os.write(terminal, (keys + REDRAW if keys else "").encode())
+        while letters(expected.encode()) not in letters(output):
+            assert select.select([terminal], [], [], 120)[0], f"{expected} wasn't shown: {output}"
+            output += os.read(terminal, 1 << 16)
+        print(f"{time.monotonic() - began:6.2f} s  {expected}")
+
+    os.write(terminal, b"q")
+    try:
+        while os.read(terminal, 1 << 16):
+            pass
+    except OSError:  # This is how a terminal reports that the program has ended.
+        pass
+    assert os.waitpid(pid, 0)[1] == 0
+
+
+write_century()
+browse("century", [
+    ("", "100 years ago"),
+    (DOWN * 2 + ENTER, "Fri  7 Jan"),
+    (ENTER, "Later reports"),
+    (LEFT * 2, "for the week of"),
+    ("/zeppelin", "Zeppelin Seen"),
+    (ENTER + DOWN * 3 + ENTER * 3, "Wednesday 29 February 1928"),
+])
+
+with open("long.txt", "w", encoding="utf-8") as long:
+    long.write("Published: 1927-01-06\nThe Whole Year\n" + "".join(paragraphs) + "The end of it all.")
+browse("long.txt", [
+    ("", "100 years ago"),
+    (DOWN * 2 + ENTER * 3, "long.txt, line 1"),
+    ("\x1b[F", "→"),
+])
