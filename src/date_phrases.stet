@@ -205,7 +205,7 @@ fn Reader.month_then_day(edit self, which: Which) -> (List<Day>, MonthName)? {
   could_be_count = has_the
     or @previous_kind() is :ordinal_word(_)
     or which is not :unsaid
-    or @follows(["in", "during"])
+    or @follows(["in", "during", "since", "early", "late"])
   name = @qualify(month, which)
   if could_be_count and name is :named(_, _) and not @is_end_of_date() {
     none

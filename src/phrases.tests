@@ -118,6 +118,7 @@ test "a number beside a vague month doesn't make it a day" {
   expect read(
     each(
       "In March 30 men were hired",
+      "Since March 30 families have left",
       "In March 3,000 men were hired",
       "In March the first shipment comes",
       "in March, 12 new houses",
