@@ -10,6 +10,8 @@ pub data Anniversary { years_ago: u8, first: Date, last: Date }
 
 // Looks back from the seven days that begin at `start`. It's none if that's off the calendar.
 pub fn Anniversary.of(start: Date, years_ago: u8) -> Anniversary? {
+  claim if years_ago < start.year < 9999 { result is not none }
+
   // Each week ends just where the next begins, so a past leap day can't fall between two columns.
   claim if result is some(week) and start.plus_days(7) is some(next_start) {
     week.first == same_day(start, years_ago)

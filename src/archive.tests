@@ -51,3 +51,46 @@ test "a vague month or year has a row of its own, and is on no day" {
     == [:month(december), :shelf(:dated(:year(1926)))]
   expect listed(archive, :month(december)) == [(:shelf(:dated(:month(december))), ["Mill"])]
 }
+
+const wordings: [Str] = [
+  "yesterday",
+  "next Friday",
+  "on Monday",
+  "last week",
+  "last month",
+  "next year",
+  "July 4",
+  "the 31st of last month",
+  "nothing of note",
+]
+
+// Follows every row down from a page, and collects the stories that it comes to.
+fn reach(archive: Archive, page: Page, edit reached: Set<(Shelf, Size)>) {
+  if page is :story(shelf, id) { reached.add((shelf, id)) }
+  for row in archive.rows(page) { reach(archive, row.opens, edit reached) }
+}
+
+test "descending from the years reaches every story under each of its dates" (
+  drafts: List<(u16, u8, u8)>,
+) {
+  var paper = "", expected = Set<(Shelf, Size)>(), reached = Set<(Shelf, Size)>()
+  for (day, first, second) in drafts.first_items(8) {
+    paper.add("Published: {Date.from_day_number(Int(day % 800) - 15_720)}\nNews\n")
+    paper.add("{wordings[first % wordings.size]}; {wordings[second % wordings.size]}\n")
+  }
+
+  archive = samples.archive_of(paper)
+  expect archive.stories.size == min(drafts.size, 8)
+  for id, story in archive.stories {
+    if story.mentions.is_empty() {
+      expected.add((:undated(story.article.published.year_month()), id))
+    }
+
+    for mention in story.mentions {
+      for when in mention.dating.readings { expected.add((:dated(when), id)) }
+    }
+  }
+
+  reach(archive, :years, edit reached)
+  expect reached == expected
+}

@@ -66,12 +66,12 @@ pub fn resolve(meaning: Meaning, published: Date) -> Dating {
     }
   }
 
-  // The nearest such day on that side is never left out.
+  // No plausible day of that name is left out.
   claim if meaning is :weekday(weekday, which) {
-    every gap in -7..8 {
+    every gap in -13..14 {
       if published.plus_days(gap) is some(date)
           and date.weekday() == weekday.number()
-          and is_nearest(which, gap) {
+          and is_plausible(which, published.weekday(), gap) {
         result.readings.has(:day(date))
       }
     }
@@ -141,18 +141,26 @@ spec fn is_within_reach(which: Which, gap: Int) -> Bool {
   }
 }
 
-spec fn is_nearest(which: Which, gap: Int) -> Bool {
+// The nearest day on the writer's side is plausible. For "last" and "next", so is the one in the
+// calendar week before or after the paper's.
+spec fn is_plausible(which: Which, printed_on: Int, gap: Int) -> Bool {
   match which {
-    :last | :past => gap < 0
-    :next | :coming => gap > 0
-    :by_now => gap <= 0
-    :from_now => gap >= 0
-    :this => 0 <= gap < 7
-    :unsaid => true
+    :last => -7 <= gap <= -1 or -6 <= printed_on + gap <= 0
+    :next => 1 <= gap <= 7 or 8 <= printed_on + gap <= 14
+    :past => -7 <= gap <= -1
+    :coming => 1 <= gap <= 7
+    :by_now => -7 <= gap <= 0
+    :from_now => 0 <= gap <= 7
+    :this => 0 <= gap < 7 or 1 <= printed_on + gap <= 7
+    :unsaid => -7 <= gap <= 7
   }
 }
 
 fn days_from(published: Date, offsets: [Int]) -> List<When> {
+  claim every offset in offsets {
+    if published.plus_days(offset) is some(date) { result.has(:day(date)) }
+  }
+
   var days = List<When>()
   for offset in offsets {
     if published.plus_days(offset) is some(date) { days.push(:day(date)) }
@@ -162,12 +170,28 @@ fn days_from(published: Date, offsets: [Int]) -> List<When> {
 }
 
 fn weekday_dates(published: Date, weekday: Weekday, which: Which) -> List<When> {
+  claim every reading in result {
+    reading is :day(date)
+      and date.weekday() == weekday.number()
+      and is_within_reach(which, days_between(published, date))
+  }
+
   days_from(published, weekday_offsets(published.weekday(), weekday.number(), which))
 }
 
 // Returns how many days from publication a named weekday may be, in rising order.
 fn weekday_offsets(printed_on: Int, named: Int, which: Which) -> List<Int> {
   require 1 <= printed_on <= 7 and 1 <= named <= 7
+
+  claim every gap in result {
+    (printed_on + gap + 14 - named) % 7 == 0 and is_within_reach(which, gap)
+  }
+
+  claim every gap in -13..14 {
+    if (printed_on + gap + 14 - named) % 7 == 0 and is_plausible(which, printed_on, gap) {
+      result.has(gap)
+    }
+  }
 
   // Negative if the named day has already gone by in the paper's own week.
   in_week = named - printed_on

@@ -14,6 +14,13 @@ part reader, day_phrases, date_phrases, shift_phrases, tense
 pub data Phrase { start: Size, end: Size, meaning: Meaning, shift: Shift? }
 
 pub fn Phrase.resolve(self, published: Date) -> Dating {
+  claim if @shift is none { result == dating.resolve(@meaning, published) }
+
+  // However it's shifted, a phrase that names no day never gives one.
+  claim if @meaning is :week(_) | :month(_) | :year(_) {
+    every when in result.readings { when is not :day(_) }
+  }
+
   base = dating.resolve(@meaning, published)
   if @shift is some(shift) { shift.apply(base) } else { base }
 }

@@ -20,6 +20,14 @@ pub fn Shift.apply(self, base: Dating) -> Dating {
     every when in result.readings { when is not :day(_) }
   }
 
+  // "Ten days ago" and "a week from today" are exactly that far.
+  claim if base.readings is [:day(from)]
+      and not @is_rough
+      and @unit.months == 0
+      and from.plus_days(Int(@unit.days) * @count) is some(to) {
+    result.readings == [:day(to)]
+  }
+
   var moved = Dating { readings: [], flaw: base.flaw }
   for count in @counts() {
     for when in base.readings {
