@@ -4,6 +4,9 @@
 - The spec doesn't say what form the articles come in. They're read from plain text files.
 - The spec doesn't say which phrases are ambiguous. Where in doubt, the program lists one date too
   many and marks both uncertain, since the editor can dismiss a date but can't find a missing one.
+- The spec doesn't say what "this week" is in a past year. It's the same calendar dates as this
+  Monday to Sunday, whatever weekdays they were then.
+- Every date is taken as Gregorian, and an article as written on the day it was published.
 
 ## Rules that must always hold
 1. A phrase like "yesterday" is counted from the day its own article was printed, and comes out
@@ -15,3 +18,30 @@
    printed after as later reports.
 5. The words that are highlighted are the words that gave the date.
 6. No article goes missing without my being told, and my files are never changed.
+
+## Other rules
+- "Last Tuesday" and "next Friday" mean the nearest such day. If that's in the paper's own week
+  (Monday to Sunday), or only a day away, they may also mean the one a week further off.
+- "This Friday" is the one in the paper's week, or if that has gone by, that one or the coming one.
+- A weekday by itself, or "on the 3rd", may be the one before publication or the one after.
+- A month or a date with no year is certain within three months of publication. Further off, it may
+  be the one before or the one after.
+- A plain verb just before any of those, as in "died Monday" or "will be held on July 4", settles
+  which side it's on. Nothing else in the sentence does.
+- "Last March" and "next March" may skip a March that's in the same year and within three months.
+- "Sunday of last week", or "last week" in a Sunday paper, is read both with weeks that begin on
+  Sunday and with weeks that begin on Monday.
+- A weekend is under its Saturday and its Sunday, and "about ten days ago" is under nine, ten and
+  eleven days ago. Both are uncertain.
+- A day that doesn't exist, such as 30 February, is under its month and is uncertain.
+- If a weekday doesn't match the date beside it, the article is under that date and under the
+  nearest such weekday, and is uncertain.
+- "The first Monday in March" is only filed under March.
+- A number is taken for a year only from 1000 to 2199.
+- An article is uncertain on a day only if all of its phrases for that day are.
+- An article that was printed on the day itself is under "Printed at the time", between the notices
+  and the reports.
+- An anniversary lists the days and the vague weeks that touch it, but not vague months or years.
+- Each word that's typed has to begin some word in the article. Case and accents don't matter.
+- In a folder, names that begin with a dot are passed over without a report.
+- It exits with 1 if a path that's named can't be read, or if no article is found.

@@ -1,3 +1,66 @@
 # This Week in Past Years
 
-Browses a weekly paper's archive by when events happened.
+Browses a weekly paper's archive by when events happened. It turns phrases like "last Tuesday" into
+dates, and opens a day into its advance notices and its later reports, with the phrase highlighted.
+
+    stet build -o past-years
+    ./past-years sample --week 2027-01-08
+
+Name any number of files, or folders of `.txt` files. Without `--week` it starts at this week. The
+first screen has that week 25, 50 and 100 years ago, and then every year in the archive.
+
+| Key | What it does |
+|-|-|
+| Up, Down, Page Up, Page Down, Home, End | Move |
+| Enter or Right | Open a year, month, day or article |
+| Escape or Left | Go back |
+| `n`, `p` | Turn to the next or previous year, month, day or article |
+| `/`, `c` | Narrow by words, or clear them |
+| `[`, `]` | Look back from an earlier or a later week |
+| `!` | On the first screen, list anything that couldn't be loaded |
+| `q` | Quit |
+
+## Articles
+Files are UTF-8 text, and hold one article or many. Each begins with its publication date. The next
+line is its headline, and blank lines separate its paragraphs.
+
+    Published: 1927-01-06
+    Fire at the Woolen Mill
+    Fire broke out yesterday. The mill was inspected on the third of
+    last month, and should be running again next Saturday.
+
+That Thursday's article is filed under 5 January, under 3 December 1926, and, marked uncertain,
+under both 8 and 15 January.
+
+| Filed under | Phrases such as |
+|-|-|
+| A day | yesterday, to-morrow, last night, next Friday, Tuesday of last week, ten days ago, a week from today, the third of last month, the 4th inst., Jan. 14, March 3-5, 1902 |
+| "Week of …" | last week, a fortnight ago |
+| "Sometime in" a month | last month, in March, two months ago |
+| "Sometime in" a year | next year, in 1902, fifty years ago |
+| "No date given", in the month it was printed | an article with no such phrase |
+
+It doesn't read feasts (Christmas), seasons, dates all in figures (3/4/27), or days that are counted
+from another event (the following Monday). [NOTES.md](NOTES.md) says when a phrase is uncertain.
+
+## How sure it is
+Proved, once a phrase has been recognized:
+- It's counted from its own article's publication day. "Yesterday", "ten days ago", "last month" and
+  "the third of last month" come out exactly, across any month end or leap year.
+- "Next Friday", "last Friday" and their like give only Fridays, on the side that the phrase says,
+  and always include both the nearest one and the one in the next (or last) calendar week.
+- A phrase with more than one date counts as uncertain.
+- A vague week, month or year never becomes an exact day, and "the 31st of last month" gives only
+  the month if that's too short.
+- A day's list has every article that a phrase can put there and no other, among those that match
+  your words. One printed earlier is an advance notice, and one printed later is a later report.
+- No day falls between one week's anniversary and the next week's.
+
+Only tested: finding the phrases in English text, which is by rules of thumb and can miss or misread
+one; the dates of all the other kinds of phrase; reading files; matching words; the lists of years
+and months; and all that's drawn, including the highlighting and the uncertain mark.
+
+Enforced as it runs: it can't write any file, and reads only what you name and the time zone.
+
+A century of issues (104,000 articles, 140 MB) loads in about 4 seconds on four cores and takes
+about 550 MB. After that, a key takes about a tenth of a second at most.
