@@ -63,4 +63,4 @@ and months; and all that's drawn, including the highlighting and the uncertain m
 Enforced as it runs: it can't write any file, and reads only what you name and the time zone.
 
 A century of issues (104,000 articles, 140 MB) loads in about 4 seconds on four cores and takes
-about 550 MB. After that, a key takes about a tenth of a second at most.
+about 550 MB. After that, opening a page takes up to about a tenth of a second.
