@@ -1,5 +1,6 @@
 // Where a sentence is filed, when it's an article of its own.
 import time { Date }
+import ./when { Weekday }
 
 // A Thursday.
 const usual_day = Date { year: 1927, month: 1, day: 6 }
@@ -59,4 +60,146 @@ test "a span of weekdays is counted back from its last day" {
 test "dates after a list pair with its weekdays" {
   expect filed("The play will be given Thursday, Friday and Saturday, Jan. 20, 21 and 22.")
     == "1927-01-20 1927-01-21 1927-01-22"
+}
+
+// Any day from 1900 to 2079.
+fn printed_on(day: u16) -> Date { after(Date { year: 1900, month: 1, day: 1 }, day) }
+
+fn after(date: Date, days: Int) -> Date {
+  date.plus_days(days) else panic("that's off the calendar")
+}
+
+// What `filed` gives for a story that's on just these days.
+fn on_days(dates: [Date], is_certain: Bool) -> Text {
+  Set.of(dates).keys().sorted().map(date => "{date}{if is_certain { "" } else { "?" }}").join(" ")
+}
+
+table Style  | between: Str | before_last: Str | is_choice: Bool {
+  commas     | ", "         | " and "          | false
+  all_commas | ", "         | ", and "         | false
+  ands       | " and "      | " and "          | false
+  choice     | ", "         | " or "           | true
+  ors        | ", or "      | ", or "          | true
+}
+
+fn Style.list(self, items: [Text]) -> Text {
+  last = items.size - 1
+  if last == 1 and self is :all_commas { return items.join(" and ") }
+  "{items[..last].join(@between)}{@before_last}{items[last]}"
+}
+
+const shared_words: [Str] = [
+  "It is _.",
+  "It is last _.",
+  "It is next _.",
+  "It is this _.",
+  "It is this coming _.",
+  "It is _ last.",
+  "It is _ next.",
+  "It is _ of last week.",
+  "It is _ of this week.",
+  "It is _ next week.",
+  "It is next week on _.",
+  "It was held _.",
+  "It will be given on _.",
+  "It is a week from _.",
+  "It is every _.",
+]
+
+test "each day of a list is dated as if it stood alone" (
+  first: Weekday,
+  second: Weekday,
+  others: List<Weekday>,
+  style: Style,
+  day: u16,
+) {
+  published = printed_on(day)
+  names = ([first, second] + others.first_items(5)).map(weekday => Text(weekday.title))
+  lists: List<Text> = [
+    style.list(names),
+    "{style.list(names)} evenings",
+    style.list(names.map(name => "{name} night")),
+  ]
+
+  for frame in shared_words {
+    alone = names.map(name => story_of(frame.replace("_", name), published))
+    shelves = Set.of(alone.flat_map(story => story.shelves()))
+    for list in lists {
+      story = story_of(frame.replace("_", list), published)
+      expect Set.of(story.shelves()) == shelves
+      for shelf in shelves {
+        if shelf is :undated(_) { continue }
+        is_certain = alone.any(one => one.shelves().has(shelf) and not one.is_uncertain_on(shelf))
+        expect story.is_uncertain_on(shelf) == (style.is_choice or not is_certain)
+      }
+
+      expect story.mentions.all(each => story.article.text[each.start..each.end].contains(list))
+    }
+  }
+}
+
+test "a span has every day from its first weekday to its last" (
+  first: Weekday,
+  last: Weekday,
+  day: u16,
+) {
+  published = printed_on(day)
+  for week in ["of last week", "of this week", "of next week"] {
+    ends = story_of("{last.title} {week}", published).mentions[0].dating.readings
+    var days = List<Date>()
+    for end in ends {
+      days.push(end.first_day())
+      for back in 1..=7 {
+        date = after(end.first_day(), -back)
+        days.push(date)
+        if date.weekday() == first.number() { break }
+      }
+    }
+
+    for link in ["to", "until", "through"] {
+      span = "{first.title} {link} {last.title} {week}"
+      expect filed("Court sat from {span}.", published) == on_days(days, is_certain: ends.size == 1)
+      expect highlighted("Court sat from {span}.", published) == [span]
+    }
+  }
+}
+
+// A first date within six weeks of publication, and then up to five more, each within a week.
+fn dates_near(published: Date, start: u8, gaps: [u8]) -> List<Date> {
+  var dates: List<Date> = [after(published, Int(start % 84) - 42)]
+  for gap in gaps.first_items(5) { dates.push(after(dates[dates.size - 1], 1 + gap % 7)) }
+  dates
+}
+
+// Writes the dates in each of the usual ways. A month is only named once, except in the last way.
+fn ways_to_list(dates: [Date], style: Style) -> List<Text> {
+  var month_first = List<Text>(), day_first = List<Text>()
+  for at, date in dates {
+    month = when.month_name(date.month)
+    opens_month = dates.get(at - 1)?.month != date.month
+    closes_month = dates.get(at + 1)?.month != date.month
+    short = if month.size > 4 { "{month[..3]}." } else { "{month}" }
+    month_first.push(if opens_month { "{short} {date.day}" } else { "{date.day}" })
+    day_first.push(if closes_month { "the {date.day}th of {month}" } else { "the {date.day}th" })
+  }
+
+  in_full = dates.map(date => "{when.month_name(date.month)} {date.day}")
+  [style.list(month_first), style.list(day_first), style.list(in_full)]
+}
+
+test "a list with its dates is on those dates alone" (
+  start: u8,
+  gap: u8,
+  gaps: List<u8>,
+  style: Style,
+  day: u16,
+) {
+  published = printed_on(day)
+  dates = dates_near(published, start, [gap] + gaps)
+  weekdays = style.list(dates.map(date => Text(when.weekday_name(date))))
+  for list in ways_to_list(dates, style) {
+    sentence = "The play is {weekdays}, {list} under the elms."
+    expect filed(sentence, published) == on_days(dates, is_certain: not style.is_choice)
+    expect highlighted(sentence, published) == ["{weekdays}, {list}"]
+  }
 }
