@@ -18,12 +18,17 @@
    printed after as later reports.
 5. The words that are highlighted are the words that gave the date.
 6. No article goes missing without my being told, and my files are never changed.
+7. Every day of a run of weekdays is listed, each under a date with that weekday.
+8. Wherever an entry is uncertain, its note says why.
 
 ## Other rules
 - "Last Tuesday" and "next Friday" mean the nearest such day. If that's in the paper's own week
   (Monday to Sunday), or only a day away, they may also mean the one a week further off.
 - "This Friday" is the one in the paper's week, or if that has gone by, that one or the coming one.
 - A weekday by itself, or "on the 3rd", may be the one before publication or the one after.
+- In a list of weekdays that ends with "and" or "or", each day is dated as if it stood alone with
+  the words that the list shares. With "or", all are uncertain. The whole run is highlighted.
+- "Monday, and Friday" is taken for two clauses, unless the sentence ends there or with a week.
 - A month or a date with no year is certain within three months of publication. Further off, it may
   be the one before or the one after.
 - A plain verb just before any of those, as in "died Monday" or "will be held on July 4", settles

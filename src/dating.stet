@@ -35,18 +35,19 @@ pub type MonthName =
   | of_year(Month, YearName)  // "March 1926"
 
 // Why a phrase can't be taken as it's printed.
-pub table Flaw  | message: Str {
-  no_such_day   | "that month has no such day"
-  wrong_weekday | "the weekday doesn't match the date"
+pub table Flaw   | message: Str {
+  no_such_day    | "that month has no such day"
+  wrong_weekday  | "the weekday doesn't match the date"
+  choice_of_days | "the article gives a choice of days"
 }
 
 // Each of `readings` is a plausible date. There are none if the date is off the calendar.
-pub data Dating { readings: List<When>, flaw: Flaw? = none }
+pub data Dating { readings: List<When>, flaws: List<Flaw> = [] }
 
 pub fn Dating.is_uncertain(self) -> Bool {
   claim if @readings.size > 1 { result }
 
-  @readings.size > 1 or @flaw is not none
+  @readings.size > 1 or not @flaws.is_empty()
 }
 
 pub fn resolve(meaning: Meaning, published: Date) -> Dating {

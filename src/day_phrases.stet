@@ -51,26 +51,20 @@ fn Reader.trailing_which(edit self) -> Which? {
   if @is_at(["door", "to", "week", "month", "year"]) { none } else { which }
 }
 
-// Reads "Friday", or "Friday and Saturday".
-fn Reader.weekdays(edit self) -> List<Weekday>? {
-  var weekdays: List<Weekday> = [try @weekday()]
-  loop {
-    _ = @accept_any(times_of_day)
-    another =
-      @attempt((edit r) => if r.accept("and") { r.weekday() } else { none }) else return weekdays
-    weekdays.push(another)
-  }
-}
-
 fn Reader.weekday_phrase(edit self) -> List<Meaning>? {
   var which = @leading_which()
-  weekdays = try @weekdays()
+  var weekdays = try @weekdays()
   if which is :unsaid {
     if @attempt((edit r) => r.week_after_weekday()) is some(weeks) {
       return weekdays.map(weekday => :weekday_of_week(weekday, weeks))
     }
 
-    if @follows(weekday_spoilers) or @is_at(["school", "schools"]) { return [] }
+    if @follows(weekday_spoilers) { return [] }
+
+    // "Sunday school" is no day, and doesn't hide the rest of a list.
+    if @is_at(["school", "schools"]) and (weekdays.size == 1 or weekdays.last() == :sunday) {
+      _ = weekdays.pop()
+    }
 
     // "the Friday before Christmas"
     if @follows(["the"]) and @is_at(["before", "after", "following", "preceding"]) { return [] }

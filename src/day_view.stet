@@ -53,8 +53,7 @@ fn doubt_note(story: Story, shelf: Shelf) -> Text? {
   dating = (try story.evidence(shelf)).dating
   if not dating.is_uncertain() { return none }
   others = dating.readings.filter(when => shelf != :dated(when)).map(when => when.title())
-  var reasons = List<Text>()
-  if dating.flaw is some(flaw) { reasons.push(flaw.message) }
+  var reasons = dating.flaws.map(flaw => Text(flaw.message))
   if not others.is_empty() { reasons.push("could also be {others.join(" or ")}") }
   "? uncertain: {reasons.join("; ")}"
 }

@@ -62,7 +62,7 @@ fn month_offsets(published: Date, month: Month, day: Day?, which: Which) -> List
 fn day_in_months(day: Day, months: [YearMonth], weekday: Weekday?) -> Dating {
   dates = months.filter_map(month => Date.of(month.year, month.month, day))
   if not dates.is_empty() { return check_weekday(dates, weekday) }
-  Dating { readings: months.map(month => :month(month)), flaw: :no_such_day }
+  Dating { readings: months.map(month => :month(month)), flaws: [:no_such_day] }
 }
 
 // Returns the nearest days that have this number, skipping any month that's too short.
@@ -100,5 +100,5 @@ fn check_weekday(dates: [Date], printed: Weekday?) -> Dating {
     days_from(date, [min(shift, 0), max(shift, 0)])
   })
 
-  Dating { readings, flaw: :wrong_weekday }
+  Dating { readings, flaws: [:wrong_weekday] }
 }

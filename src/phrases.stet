@@ -3,18 +3,24 @@
 // Each rule of the grammar reads from a `Reader`, and returns what it read, or none. A rule that
 // returns none may have moved its reader, so alternatives are tried through `Reader.attempt`.
 import time { Date, Day, Month }
-import ./dating { Dating, Meaning, MonthName, Which, YearName }
+import ./dating { Dating, Flaw, Meaning, MonthName, Which, YearName }
 import ./shifts { Shift, Unit }
 import ./tokens { Kind, Token }
 import ./when { Weekday }
 
-part reader, day_phrases, date_phrases, shift_phrases, tense
+part reader, day_phrases, weekday_runs, date_phrases, shift_phrases, tense, wording
 
 // `start..end` is where the phrase is in the text.
-pub data Phrase { start: Size, end: Size, meaning: Meaning, shift: Shift? }
+pub data Phrase { start: Size, end: Size, meaning: Meaning, shift: Shift?, flaws: List<Flaw> }
 
 pub fn Phrase.resolve(self, published: Date) -> Dating {
-  claim if @shift is none { result == dating.resolve(@meaning, published) }
+  // Its wording can make a phrase uncertain, and changes nothing else.
+  claim if @shift is none {
+    result.readings == dating.resolve(@meaning, published).readings
+      and result.flaws == dating.resolve(@meaning, published).flaws + @flaws
+  }
+
+  claim if not @flaws.is_empty() { result.is_uncertain() }
 
   // However it's shifted, a phrase that names no day never gives one.
   claim if @meaning is :week(_) | :month(_) | :year(_) {
@@ -22,7 +28,8 @@ pub fn Phrase.resolve(self, published: Date) -> Dating {
   }
 
   base = dating.resolve(@meaning, published)
-  if @shift is some(shift) { shift.apply(base) } else { base }
+  dated = if @shift is some(shift) { shift.apply(base) } else { base }
+  Dating { ..dated, flaws: dated.flaws + @flaws }
 }
 
 // Returns the phrases in order. Words that name several dates, such as "next Friday and Saturday",
@@ -38,10 +45,12 @@ pub fn find(text: Str) -> List<Phrase> {
       continue
     }
 
+    (start, end) = (all[at].start, all[reader.at - 1].end)
     tense = tense_before(all[..at])
+    flaws = flaws_in_wording(all[at..reader.at])
     for said in meanings {
       meaning = if shift is none { with_tense(said, tense) } else { said }
-      phrases.push(Phrase { start: all[at].start, end: all[reader.at - 1].end, meaning, shift })
+      phrases.push(Phrase { start, end, meaning, shift, flaws })
     }
 
     at = reader.at

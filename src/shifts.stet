@@ -28,11 +28,11 @@ pub fn Shift.apply(self, base: Dating) -> Dating {
     result.readings == [:day(to)]
   }
 
-  var moved = Dating { readings: [], flaw: base.flaw }
+  var moved = Dating { readings: [], flaws: base.flaws }
   for count in @counts() {
     for when in base.readings {
       landed = move(when, @unit, count) else continue
-      if when is :day(_) and landed is not :day(_) { moved.flaw = :no_such_day }
+      if when is :day(_) and landed is not :day(_) { moved.flaws.push_unique(:no_such_day) }
       moved.readings.push_unique(landed)
     }
   }

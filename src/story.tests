@@ -50,6 +50,20 @@ test "the days of a list share its words" {
   expect filed("It was Monday or Tuesday of last week.") == "1926-12-27? 1926-12-28?"
 }
 
+test "a comma alone makes no list, and a comma between two clauses makes none" {
+  expect filed("He died Monday, Friday is the funeral.") == "1926-12-31? 1927-01-03 1927-01-07?"
+  expect filed("He died Monday, and Friday is the funeral.") == "1926-12-31? 1927-01-03 1927-01-07?"
+  expect filed("He came Monday, and Friday of next week he leaves.") == "1927-01-03 1927-01-14"
+  expect filed("It was held Monday, and Tuesday of last week.") == "1926-12-27 1926-12-28"
+}
+
+test "a school doesn't hide a list" {
+  expect filed("There is a supper Friday or Sunday school will lack funds.")
+    == "1926-12-31? 1927-01-07?"
+  expect filed("On Monday, Tuesday and Wednesday school was shut.")
+    == filed("On Monday, Tuesday and Wednesday it was shut.")
+}
+
 test "a span of weekdays is counted back from its last day" {
   expect filed("Court sat from Monday to Wednesday of last week.")
     == "1926-12-27 1926-12-28 1926-12-29"

@@ -84,6 +84,19 @@ test "a certain phrase settles the day for an uncertain one in the same story" {
   expect frame_after("{to_years}\r\r\rn", paper).text().contains("uncertain")
 }
 
+// The note on the first day, or vaguer shelf, that a sentence is filed under.
+fn first_note(sentence: Str) -> Text {
+  body = body_after("{to_years}\r\r\r", "Published: 1927-01-06\nNews\n{sentence}")
+  body[3..].join(" ")
+}
+
+test "an uncertain entry's note gives every reason" {
+  expect first_note("It was Monday or Tuesday of last week.")
+    == "? uncertain: the article gives a choice of days"
+  expect first_note("It was Sunday or Monday of last week.")
+    == "? uncertain: the article gives a choice of days; could also be Sunday 2 January 1927"
+}
+
 test "a phrase in the headline is highlighted there" {
   paper = "Published: 1927-01-06\nDance tonight\nAll are welcome."
   expect body_after("{to_years}\r\r\r", paper)
