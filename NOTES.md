@@ -6,6 +6,9 @@
   many and marks both uncertain, since the editor can dismiss a date but can't find a missing one.
 - The spec doesn't say what "this week" is in a past year. It's the same calendar dates as this
   Monday to Sunday, whatever weekdays they were then.
+- A span of weekdays is only read as one with "to", "until" or "through", and a week after it. In
+  "Monday till Wednesday" or "Monday to Wednesday, Jan. 10-12", each weekday is read by itself.
+  Should those be spans too?
 - Every date is taken as Gregorian, and an article as written on the day it was published.
 
 ## Rules that must always hold
@@ -28,6 +31,8 @@
 - A weekday by itself, or "on the 3rd", may be the one before publication or the one after.
 - In a list of weekdays that ends with "and" or "or", each day is dated as if it stood alone with
   the words that the list shares. With "or", all are uncertain. The whole run is highlighted.
+- "Monday to Wednesday of last week", or with "until" or "through", covers every day, counted back
+  from the last one named. The week is that last day's, and "Monday to Monday" is eight days.
 - "Monday, and Friday" is taken for two clauses, unless the sentence ends there or with a week.
 - A month or a date with no year is certain within three months of publication. Further off, it may
   be the one before or the one after.

@@ -19,13 +19,17 @@ pub type Which =
 pub type Meaning =
   | days_away(i16)  // "yesterday" is -1
   | weekday(Weekday, Which)
-  | week(i16)                      // "last week" is -1
-  | weekday_of_week(Weekday, i16)  // "Tuesday of last week"
+  | week(i16)                                 // "last week" is -1
+  | weekday_of_week(Weekday, i16)             // "Tuesday of last week"
+  | before_weekday(DaysBefore, Weekday, i16)  // the Monday of "Monday to Tuesday of last week"
   | weekend(Which)
   | year(YearName)
   | month(MonthName)
   | date(Day, MonthName, Weekday?)   // "Tuesday, the third of last month"
   | bare_date(Day, Which, Weekday?)  // "on the 3rd"
+
+// A span of weekdays begins at most a week before it ends.
+pub type DaysBefore = Int where 0 <= it <= 7
 
 pub type YearName = away(i16) | numbered(Year)
 
@@ -78,6 +82,19 @@ pub fn resolve(meaning: Meaning, published: Date) -> Dating {
     }
   }
 
+  // A weekday in a named week has that name too, and a span's earlier days lead up to it.
+  claim if meaning is :weekday_of_week(weekday, _) {
+    every reading in result.readings {
+      reading is :day(date) and date.weekday() == weekday.number()
+    }
+  }
+
+  claim if meaning is :before_weekday(days, weekday, _) {
+    every reading in result.readings {
+      reading is :day(date) and (date.weekday() + days - weekday.number()) % 7 == 0
+    }
+  }
+
   // A vague month stays vague, and so does a week or a year.
   claim if meaning is :week(_) {
     every reading in result.readings { reading is :week(_) }
@@ -117,7 +134,12 @@ pub fn resolve(meaning: Meaning, published: Date) -> Dating {
     :days_away(days) => Dating { readings: days_from(published, [days]) }
     :weekday(weekday, which) => Dating { readings: weekday_dates(published, weekday, which) }
     :week(weeks) => Dating { readings: weeks_away(published, weeks) }
-    :weekday_of_week(weekday, weeks) => Dating { readings: days_in_week(published, weekday, weeks) }
+    :weekday_of_week(weekday, weeks) => Dating {
+      readings: days_in_week(published, weekday, weeks, 0),
+    }
+    :before_weekday(days, weekday, weeks) => Dating {
+      readings: days_in_week(published, weekday, weeks, days),
+    }
     :weekend(which) => Dating { readings: weekend_days(published, which) }
     :year(name) => Dating {
       readings: if year_named(name, published) is some(year) { [:year(year)] } else { [] },

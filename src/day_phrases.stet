@@ -53,12 +53,9 @@ fn Reader.trailing_which(edit self) -> Which? {
 
 fn Reader.weekday_phrase(edit self) -> List<Meaning>? {
   var which = @leading_which()
+  if which is :unsaid and @attempt((edit r) => r.weekdays_of_week()) is some(days) { return days }
   var weekdays = try @weekdays()
   if which is :unsaid {
-    if @attempt((edit r) => r.week_after_weekday()) is some(weeks) {
-      return weekdays.map(weekday => :weekday_of_week(weekday, weeks))
-    }
-
     if @follows(weekday_spoilers) { return [] }
 
     // "Sunday school" is no day, and doesn't hide the rest of a list.

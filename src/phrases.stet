@@ -3,7 +3,7 @@
 // Each rule of the grammar reads from a `Reader`, and returns what it read, or none. A rule that
 // returns none may have moved its reader, so alternatives are tried through `Reader.attempt`.
 import time { Date, Day, Month }
-import ./dating { Dating, Flaw, Meaning, MonthName, Which, YearName }
+import ./dating { Dating, DaysBefore, Flaw, Meaning, MonthName, Which, YearName }
 import ./shifts { Shift, Unit }
 import ./tokens { Kind, Token }
 import ./when { Weekday }

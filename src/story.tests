@@ -71,6 +71,12 @@ test "a span of weekdays is counted back from its last day" {
     == "1927-01-01 1927-01-02 1927-01-03"
 }
 
+test "a span can be part of a list, and needs its week" {
+  expect filed("It was held Monday and Wednesday to Friday of last week.")
+    == "1926-12-27 1926-12-29 1926-12-30 1926-12-31"
+  expect filed("It was held Monday to Wednesday.") == "1927-01-03 1927-01-05? 1927-01-12?"
+}
+
 test "dates after a list pair with its weekdays" {
   expect filed("The play will be given Thursday, Friday and Saturday, Jan. 20, 21 and 22.")
     == "1927-01-20 1927-01-21 1927-01-22"

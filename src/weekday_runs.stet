@@ -1,15 +1,38 @@
-// Several weekdays in a row: "Monday, Tuesday and Wednesday".
+// Several weekdays in a row: "Monday, Tuesday and Wednesday", "Monday to Friday of last week".
 part of phrases
 
 const plural_times: [Str] = ["mornings", "forenoons", "noons", "afternoons", "evenings", "nights"]
 
+// A weekday, and how many days lead up to it. "Monday to Wednesday" has two before its Wednesday.
+data Span { last: Weekday, days_before: DaysBefore = 0 }
+
 // Reads "Friday", or a list of weekdays that ends with "and" or "or".
-fn Reader.weekdays(edit self) -> List<Weekday>? {
-  is_unending = @is_after_listed_weekday()
-  var weekdays: List<Weekday> = [try @weekday_and_time()]
-  if is_unending { return weekdays }
-  while @attempt((edit r) => r.further_weekdays()) is some(more) { weekdays.append(more) }
-  weekdays
+fn Reader.weekdays(edit self) -> List<Weekday>? { @list_of((edit r) => r.weekday_and_time()) }
+
+// Reads "Tuesday of last week", or the same with a list or a span in place of "Tuesday".
+fn Reader.weekdays_of_week(edit self) -> List<Meaning>? {
+  spans = try @list_of((edit r) => r.span())
+  weeks = try @week_after_weekday()
+  var days = List<Meaning>()
+  for span in spans {
+    for count in reverse 1..=span.days_before {
+      days.push(:before_weekday(count, span.last, weeks))
+    }
+
+    days.push(:weekday_of_week(span.last, weeks))
+  }
+
+  days
+}
+
+fn Reader.span(edit self) -> Span? {
+  first = try @weekday_and_time()
+  last = @attempt((edit r) => {
+    if r.accept_any(["to", "until", "through"]) { r.weekday_and_time() } else { none }
+  }) else return Span { last: first }
+
+  _ = @accept_any(plural_times)
+  Span { last, days_before: (last.number() - first.number() - 1).floor_mod(7) + 1 }
 }
 
 fn Reader.weekday_and_time(edit self) -> Weekday? {
@@ -18,16 +41,24 @@ fn Reader.weekday_and_time(edit self) -> Weekday? {
   weekday
 }
 
-// Reads on as far as the weekday after the next "and" or "or".
-fn Reader.further_weekdays(edit self) -> List<Weekday>? {
-  var more = List<Weekday>()
+fn Reader.list_of<T: Owned>(edit self, item: fn(edit Reader) -> T?) -> List<T>? {
+  is_unending = @is_after_listed_weekday()
+  var items: List<T> = [try item(edit self)]
+  if is_unending { return items }
+  while @attempt((edit r) => r.further_items(item)) is some(more) { items.append(more) }
+  items
+}
+
+// Reads on as far as the item after the next "and" or "or".
+fn Reader.further_items<T: Owned>(edit self, item: fn(edit Reader) -> T?) -> List<T>? {
+  var more = List<T>()
   _ = @accept_any(plural_times)
   loop {
     has_comma = @accept(",")
     has_and = @accept("and")
     is_last = has_and or @accept("or")
     if not (has_comma or is_last) { return none }
-    more.push(try @weekday_and_time())
+    more.push(try item(edit self))
     _ = @accept_any(plural_times)
 
     // "He died Monday, and Friday the funeral will be held" has two clauses, and no list.
