@@ -33,6 +33,8 @@
   the words that the list shares. With "or", all are uncertain. The whole run is highlighted.
 - "Monday to Wednesday of last week", or with "until" or "through", covers every day, counted back
   from the last one named. The week is that last day's, and "Monday to Monday" is eight days.
+- Dates after a list pair with its weekdays in order. If they run out, each weekday that's left goes
+  with the last date.
 - "Monday, and Friday" is taken for two clauses, unless the sentence ends there or with a week.
 - A month or a date with no year is certain within three months of publication. Further off, it may
   be the one before or the one after.

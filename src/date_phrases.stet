@@ -133,10 +133,17 @@ fn Reader.day_number(edit self) -> Day? {
 }
 
 // Reads one day or several, as in "3 and 4" or "3rd to 5th". `is_day` is asked, just after each
-// further number, whether that can be a day.
-fn Reader.day_numbers(edit self, is_day: fn(Reader) -> Bool) -> List<Day>? {
+// further number, whether that can be a day. After a list of weekdays, `expected` is how many of
+// them have no date yet, and up to that many days need less evidence.
+fn Reader.day_numbers(edit self, expected: Int, is_day: fn(Reader) -> Bool) -> List<Day>? {
   var days: List<Day> = [try @day_number()]
   loop {
+    if days.size < expected
+        and @attempt((edit r) => r.expected_day(days[days.size - 1], is_day)) is some(day) {
+      days.push(day)
+      continue
+    }
+
     more = @attempt((edit r) => {
       further = try r.further_days(days[days.size - 1])
       if is_day(r) { further } else { none }
@@ -144,6 +151,15 @@ fn Reader.day_numbers(edit self, is_day: fn(Reader) -> Bool) -> List<Day>? {
 
     days.append(more)
   }
+}
+
+fn Reader.expected_day(edit self, previous: Day, is_day: fn(Reader) -> Bool) -> Day? {
+  has_comma = @accept(",")
+  has_word = @accept_any(["and", "or"])
+  _ = @accept("the")
+  day = try @day_number()
+  is_listed = has_word or (has_comma and (is_day(self) or @is_at(["and", "or"])))
+  if is_listed and day > previous { day } else { none }
 }
 
 fn Reader.further_days(edit self, previous: Day) -> List<Day>? {
@@ -170,6 +186,8 @@ fn Reader.date_phrase(edit self) -> List<Meaning>? {
     _ = @accept(",")
   }
 
+  if weekdays.size > 1 { return @paired_dates(weekdays, which) }
+
   // In "next Friday, January 14", it's the Friday that's next.
   month_which: Which = if weekdays.is_empty() { which } else { :unsaid }
   if @attempt((edit r) => r.month_then_day(month_which)) is some((days, month)) {
@@ -181,25 +199,23 @@ fn Reader.date_phrase(edit self) -> List<Meaning>? {
     return dates_of(days, month, weekdays)
   }
 
-  if weekdays.size > 1 { return none }
   day = try @day_alone(
     is_introduced: weekdays.size == 1 or @follows(["on", "until", "till", "since"])
   )
   [:bare_date(day, which, weekdays.first())]
 }
 
-// Pairs the weekdays with the days. It's none if there are weekdays that no day accounts for.
-fn dates_of(days: [Day], month: MonthName, weekdays: [Weekday]) -> List<Meaning>? {
-  if weekdays.size > days.size { return none }
+fn dates_of(days: [Day], month: MonthName, weekdays: [Weekday]) -> List<Meaning> {
   List.filled_by(days.size, at => :date(days[at], month, weekdays.get(at)))
 }
 
-fn Reader.month_then_day(edit self, which: Which) -> (List<Day>, MonthName)? {
+fn Reader.month_then_day(edit self, which: Which, expected: Int = 0) -> (List<Day>, MonthName)? {
   month = try @month_word()
   has_the = @accept("the")
 
   // Not the 5 in "sentenced on March 3 to 5 years".
-  days = try @day_numbers(r => r.is_end_of_date() or r.is_at(range_words) or r.is_at_year())
+  days =
+    try @day_numbers(expected, r => r.is_end_of_date() or r.is_at(range_words) or r.is_at_year())
 
   // "In March the first shipment came", "last March 30 men were hired"
   could_be_count = has_the
@@ -207,17 +223,17 @@ fn Reader.month_then_day(edit self, which: Which) -> (List<Day>, MonthName)? {
     or which is not :unsaid
     or @follows(["in", "during", "since", "early", "late"])
   name = @qualify(month, which)
-  if could_be_count and name is :named(_, _) and not @is_end_of_date() {
+  if could_be_count and expected == 0 and name is :named(_, _) and not @is_end_of_date() {
     none
   } else {
     (days, name)
   }
 }
 
-fn Reader.day_then_month(edit self) -> (List<Day>, MonthName)? {
+fn Reader.day_then_month(edit self, expected: Int = 0) -> (List<Day>, MonthName)? {
   if @follows(["a", "one", "-"]) { return none }  // "a third of last month"
   _ = @accept("the")
-  days = try @day_numbers(_ => true)
+  days = try @day_numbers(expected, _ => true)
   kind = @previous_kind()
   if kind is not :number(_) {
     if @accept_any(["inst", "instant"]) { return (days, :away(0)) }

@@ -80,6 +80,17 @@ test "a span can be part of a list, and needs its week" {
 test "dates after a list pair with its weekdays" {
   expect filed("The play will be given Thursday, Friday and Saturday, Jan. 20, 21 and 22.")
     == "1927-01-20 1927-01-21 1927-01-22"
+  expect filed("It will be given Friday and Saturday, the 21st and 22nd.")
+    == "1927-01-21 1927-01-22"
+  expect filed("It was Friday and Saturday, the 31st and 1st.") == "1926-12-31 1927-01-01"
+  expect filed("It was held Monday and Tuesday, the first at the hall.") == "1927-01-03 1927-01-04"
+}
+
+test "a weekday with no date of its own is looked for near the list's dates" {
+  expect filed("It will be given Thursday, Friday and Saturday, March 31-April 2.")
+    == "1927-03-31 1927-04-01? 1927-04-02"
+  expect filed("It will be given Friday and Saturday, Jan. 22, 25 cents a seat.")
+    == "1927-01-21? 1927-01-22"
 }
 
 // Any day from 1900 to 2079.

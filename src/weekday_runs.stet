@@ -84,3 +84,45 @@ fn Reader.is_after_listed_weekday(self) -> Bool {
     else => false
   }
 }
+
+// Reads the dates after a list of weekdays, and pairs them in order. They may run on into another
+// month, as in "Dec. 30, 31 and Jan. 1".
+fn Reader.paired_dates(edit self, weekdays: [Weekday], which: Which) -> List<Meaning>? {
+  var dates = List<(Day, MonthName?)>()
+  while dates.size < weekdays.size {
+    (days, month) = @attempt((edit r) => {
+      if not dates.is_empty() and not r.accept_link() { return none }
+      r.days_in_one_month(expected: weekdays.size - dates.size)
+    }) else break
+
+    for day in days { dates.push((day, month)) }
+  }
+
+  // In "Monday and Tuesday, the first at the hall", the number is no date.
+  last = try dates.last()
+  if dates.size < weekdays.size and last.1 is none { return none }
+
+  // A weekday that's left over goes with the last date, and so is looked for near that.
+  List.filled_by(max(dates.size, weekdays.size), at => match dates.get(at) else last {
+    (day, some(month)) => :date(day, month, weekdays.get(at))
+    (day, none) => :bare_date(day, which, weekdays.get(at))
+  })
+}
+
+// Reads what joins two dates.
+fn Reader.accept_link(edit self) -> Bool {
+  has_comma = @accept(",")
+  @accept_any(["and", "or"]) or @accept_any(range_words) or has_comma
+}
+
+// The month is none if it isn't named, as in "the 14th and 15th".
+fn Reader.days_in_one_month(edit self, expected: Int) -> (List<Day>, MonthName?)? {
+  named = @attempt((edit r) => r.month_then_day(:unsaid, expected))
+    else @attempt((edit r) => r.day_then_month(expected))
+  if named is some((days, month)) { return (days, month) }
+
+  _ = @accept("the")
+  days = try @day_numbers(expected, _ => true)
+  if @previous_kind() is :number(_) { return none }
+  if @accept_all(["of", "the", "month"]) or @is_end_of_date() { (days, none) } else { none }
+}
