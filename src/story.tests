@@ -234,3 +234,10 @@ test "a list with its dates is on those dates alone" (
     expect highlighted(sentence, published) == ["{weekdays}, {list}"]
   }
 }
+
+test "a count after the end of a month isn't a day" {
+  expect filed("During the month of December 31 births were recorded.") == "1926-12"
+  expect filed("At the end of December 12 families were on relief.") == "1926-12"
+  expect filed("On the night of December 12 thieves broke in.") == "1926-12-12"
+  expect filed("Over the week end of December 12 thieves broke in.") == "1926-12-12"
+}
