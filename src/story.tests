@@ -241,3 +241,40 @@ test "a count after the end of a month isn't a day" {
   expect filed("On the night of December 12 thieves broke in.") == "1926-12-12"
   expect filed("Over the week end of December 12 thieves broke in.") == "1926-12-12"
 }
+
+test "a part of a month is filed as that month, whatever count follows" (
+  month: time.Month,
+  count: u8,
+  day: u16,
+) {
+  published = printed_on(day)
+  name = when.month_name(month)
+  counts: List<Text> = [
+    "{count} births",
+    "{count % 31 + 1} births",
+    "{count % 32} in all",
+    "{count % 32}, they say,",
+    "{count % 16} to {count % 16 + 9} births",
+    "{count % 16} and {count % 16 + 1}",
+    "{count % 32}th births",
+    "twelve births",
+    "the first, a boy,",
+  ]
+
+  for part in ["month", "beginning", "middle", "end"] {
+    for which in ["", "last ", "next ", "this "] {
+      expected = filed("In {which}{name}.", published)
+      for number in counts {
+        expect filed("By the {part} of {which}{name} {number} came.", published) == expected
+      }
+
+      if month != 5 {
+        expect filed("By the {part} of {which}{name[..3]}. {counts[1]} came.", published)
+          == expected
+      }
+    }
+
+    expect filed("By the {part} of {name} {count % 28 + 1}, 1851.", published)
+      == "1851-{month.zero_pad(2)}"
+  }
+}
