@@ -9,6 +9,8 @@
 - A span of weekdays is only read as one with "to", "until" or "through", and a week after it. In
   "Monday till Wednesday" or "Monday to Wednesday, Jan. 10-12", each weekday is read by itself.
   Should those be spans too?
+- A count from 1000 to 2199 can't be told from a year, so "the end of December 1200 families" is
+  under December 1200. Only a few nouns, such as "people" and "dollars", show that it's a count.
 - Every date is taken as Gregorian, and an article as written on the day it was published.
 
 ## Rules that must always hold
@@ -48,6 +50,8 @@
 - A day that doesn't exist, such as 30 February, is under its month and is uncertain.
 - If a weekday doesn't match the date beside it, the article is under that date and under the
   nearest such weekday, and is uncertain.
+- After "month of", "beginning of", "middle of" or "end of", a month stays a month, whatever count
+  follows. "Week end of" is the weekend, and isn't one of those.
 - "The first Monday in March" is only filed under March.
 - A number is taken for a year only from 1000 to 2199.
 - An article is uncertain on a day only if all of its phrases for that day are.

@@ -122,6 +122,37 @@ fn Reader.month_phrase(edit self) -> Meaning? {
   if is_month and not is_short and not @follows(["every", "each"]) { :month(name) } else { none }
 }
 
+// Reads the month in "the end of December 12 families", where the number would pass for a day.
+fn Reader.month_before_count(edit self) -> Meaning? {
+  if not @follows_part_of_month() { return none }
+  which = @leading_which()
+  month = try @month_word()
+  var ahead = copy self
+  _ = ahead.accept("the")
+  kind = (try @tokens.get(ahead.at)).kind
+  is_count = kind is :number(_) | :number_word(_) | :ordinal(_) | :ordinal_word(_)
+  if not is_count or @is_at_year() { return none }
+
+  // "The end of March 4, 1851" is still in 1851.
+  if ahead.day_numbers(0, _ => true) is not none
+      and ahead.qualify(month, which) is :of_year(_, year)
+      and not ahead.is_at_possessive() {
+    @at = ahead.at
+    return :month(:of_year(month, year))
+  }
+
+  :month(:named(month, which))
+}
+
+fn Reader.follows_part_of_month(self) -> Bool {
+  if not @follows(["of"]) { return false }
+  match @tokens[..@first].last_items(3).map(token => token.text)[..] {
+    ["week", "end", _] => false  // Old papers print "weekend" as two words.
+    [.., "month" | "beginning" | "middle" | "end", _] => true
+    else => false
+  }
+}
+
 fn Reader.day_number(edit self) -> Day? {
   tens = if @accept("twenty") { 20 } else if @accept("thirty") { 30 } else { 0 }
   if tens > 0 { _ = @accept("-") }
@@ -252,11 +283,7 @@ fn Reader.day_then_month(edit self, expected: Int = 0) -> (List<Day>, MonthName)
   }
 
   // "the first of last month's concerts"
-  if has_of and @is_at(["'", "’"]) and @tokens.get(@at + 1)?.text == "s" {
-    none
-  } else {
-    (days, name)
-  }
+  if has_of and @is_at_possessive() { none } else { (days, name) }
 }
 
 fn Reader.day_alone(edit self, is_introduced: Bool) -> Day? {

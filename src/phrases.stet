@@ -71,6 +71,7 @@ fn Reader.phrase(edit self) -> (List<Meaning>, Shift?)? {
 // over whole.
 fn Reader.plain_phrase(edit self) -> List<Meaning>? {
   if @attempt((edit r) => r.nearby_day()) is some(days) { return [:days_away(days)] }
+  if @attempt((edit r) => r.month_before_count()) is some(month) { return [month] }
   if @attempt((edit r) => r.date_phrase()) is some(dates) { return dates }
   if @attempt((edit r) => r.weekday_phrase()) is some(weekdays) { return weekdays }
   if @attempt((edit r) => r.week_phrase()) is some(week) { return week }

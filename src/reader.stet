@@ -35,6 +35,10 @@ fn Reader.is_at(self, words: [Str]) -> Bool {
   @tokens.get(@at) is some(token) and words.has(token.text)
 }
 
+fn Reader.is_at_possessive(self) -> Bool {
+  @is_at(["'", "’"]) and @tokens.get(@at + 1)?.text == "s"
+}
+
 // Whether one of these words comes just before the phrase.
 fn Reader.follows(self, words: [Str]) -> Bool {
   @tokens.get(@first - 1) is some(token) and words.has(token.text)
