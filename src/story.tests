@@ -278,3 +278,10 @@ test "a part of a month is filed as that month, whatever count follows" (
       == "1851-{month.zero_pad(2)}"
   }
 }
+
+test "a date after about is uncertain" {
+  expect filed("It will open about the first of next month.") == "1927-02-01?"
+  expect filed("It will open on or about March 1.") == "1927-03-01?"
+  expect filed("They talk about yesterday's fire.") == "1927-01-05"
+  expect filed("It will open about the middle of next month.") == "1927-02"
+}

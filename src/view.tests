@@ -95,6 +95,10 @@ test "an uncertain entry's note gives every reason" {
     == "? uncertain: the article gives a choice of days"
   expect first_note("It was Sunday or Monday of last week.")
     == "? uncertain: the article gives a choice of days; could also be Sunday 2 January 1927"
+  expect first_note("It will open about March 1.")
+    == "? uncertain: the article only gives the date roughly"
+  expect first_note("It will open around February 30.")
+    == "? uncertain: that month has no such day; the article only gives the date roughly"
 }
 
 test "a phrase in the headline is highlighted there" {
