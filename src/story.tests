@@ -285,3 +285,34 @@ test "a date after about is uncertain" {
   expect filed("They talk about yesterday's fire.") == "1927-01-05"
   expect filed("It will open about the middle of next month.") == "1927-02"
 }
+
+test "any day after about or around stays where it is, and is uncertain" (
+  start: u8,
+  weekday: Weekday,
+  day: u16,
+) {
+  published = printed_on(day)
+  date = after(published, Int(start) - 128)
+  month = when.month_name(date.month)
+  phrases: List<Text> = [
+    "{month} {date.day}",
+    "{month} {date.day}, {date.year}",
+    "the {date.day}th of {month}",
+    "the {date.day}th of next month",
+    "the {date.day}th inst",
+    "the {date.day}th of the month",
+    "{weekday.title}, {month} {date.day}",
+    "next {weekday.title}",
+    "{weekday.title} of last week",
+    "tomorrow",
+  ]
+
+  for phrase in phrases {
+    shelves = story_of("It is on {phrase}.", published).shelves()
+    for hedge in ["about", "around", "on or about"] {
+      story = story_of("It is {hedge} {phrase}.", published)
+      expect story.shelves() == shelves
+      expect shelves.all(shelf => story.is_uncertain_on(shelf))
+    }
+  }
+}
