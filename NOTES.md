@@ -47,6 +47,8 @@
   Sunday and with weeks that begin on Monday.
 - A weekend is under its Saturday and its Sunday, and "about ten days ago" is under nine, ten and
   eleven days ago. Both are uncertain.
+- A day just after "about" or "around" stays where it is, and is uncertain. That goes for "about
+  next Tuesday" too, but not for "about yesterday's fire".
 - A day that doesn't exist, such as 30 February, is under its month and is uncertain.
 - If a weekday doesn't match the date beside it, the article is under that date and under the
   nearest such weekday, and is uncertain.

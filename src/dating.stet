@@ -43,6 +43,7 @@ pub table Flaw   | message: Str {
   no_such_day    | "that month has no such day"
   wrong_weekday  | "the weekday doesn't match the date"
   choice_of_days | "the article gives a choice of days"
+  rough_date     | "the article only gives the date roughly"
 }
 
 // Each of `readings` is a plausible date. There are none if the date is off the calendar.

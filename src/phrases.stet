@@ -47,9 +47,10 @@ pub fn find(text: Str) -> List<Phrase> {
 
     (start, end) = (all[at].start, all[reader.at - 1].end)
     tense = tense_before(all[..at])
-    flaws = flaws_in_wording(all[at..reader.at])
+    whole = Reader { ..reader, first: at }
     for said in meanings {
       meaning = if shift is none { with_tense(said, tense) } else { said }
+      flaws = whole.flaws_in_wording(meaning, shift)
       phrases.push(Phrase { start, end, meaning, shift, flaws })
     }
 

@@ -44,6 +44,11 @@ fn Reader.follows(self, words: [Str]) -> Bool {
   @tokens.get(@first - 1) is some(token) and words.has(token.text)
 }
 
+// Whether the phrase, so far, has one of these words.
+fn Reader.has_read(self, words: [Str]) -> Bool {
+  @tokens[@first..@at].any(token => words.has(token.text))
+}
+
 // Whether the token before the next one is one of these words.
 fn Reader.is_after(self, words: [Str]) -> Bool {
   @tokens.get(@at - 1) is some(token) and words.has(token.text)

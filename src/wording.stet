@@ -1,9 +1,22 @@
 // Words in or before a phrase that leave its dates as they are, but cast doubt on them.
 part of phrases
 
-// `words` are the phrase's own tokens.
-fn flaws_in_wording(words: [Token]) -> List<Flaw> {
+// The reader has just read the whole phrase.
+fn Reader.flaws_in_wording(self, meaning: Meaning, shift: Shift?) -> List<Flaw> {
   var flaws = List<Flaw>()
-  if words.any(word => word.text == "or") { flaws.push(:choice_of_days) }
+  if @has_read(["or"]) { flaws.push(:choice_of_days) }
+
+  // A rough length of time is spread over several dates instead.
+  if shift is none and @is_rough_day(meaning) { flaws.push(:rough_date) }
   flaws
+}
+
+fn Reader.is_rough_day(self, meaning: Meaning) -> Bool {
+  @follows(["about", "around"]) and match meaning {
+    :date(_, _, _) | :bare_date(_, _, _) => true
+    // Not in "talk about yesterday's fire".
+    :days_away(_) | :weekday(_, _) | :weekday_of_week(_, _) | :before_weekday(_, _, _) =>
+      not @is_at_possessive()
+    :weekend(_) | :week(_) | :month(_) | :year(_) => false
+  }
 }
