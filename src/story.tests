@@ -316,3 +316,19 @@ test "any day after about or around stays where it is, and is uncertain" (
     }
   }
 }
+
+test "an old date keeps its year" {
+  expect filed(
+    each(
+      "He was born on March 4 in 1851.",
+      "He was born on March 4 in the year 1851.",
+      "He was born on the 4th day of March, A. D. 1851.",
+    )
+  ) == "1851-03-04"
+  expect filed("It was on December 20 of last year.") == "1926-12-20"
+}
+
+test "a year that isn't spelled out isn't guessed at" {
+  expect filed("He came here in 1880 and was married on March 4 of that year.") == "1880"
+  expect filed("He was born on March 4, '51.") == "no date"
+}
