@@ -332,3 +332,72 @@ test "a year that isn't spelled out isn't guessed at" {
   expect filed("He came here in 1880 and was married on March 4 of that year.") == "1880"
   expect filed("He was born on March 4, '51.") == "no date"
 }
+
+// The ways to name these dates, or their months, with the shelves that each must give.
+fn ways_to_name(dates: [Date], style: Style) -> List<(Text, Text)> {
+  date = dates[0]
+  month = when.month_name(date.month)
+  var ways: List<(Text, Text)> = [
+    ("{month} {date.day}", "{date}"),
+    ("the {date.day}th day of {month}", "{date}"),
+    ("{when.weekday_name(date)}, {date.day} {month}", "{date}"),
+    ("the month of {month}", "{date.year_month()}"),
+  ]
+
+  // One year at the end dates the whole list, so here it has to be the first date's too.
+  if dates[dates.size - 1].year != date.year { ways.clear() }
+  weekdays = style.list(dates.map(each => Text(when.weekday_name(each))))
+  for list in ways_to_list(dates, style) {
+    ways.push(("{weekdays}, {list}", on_days(dates, is_certain: not style.is_choice)))
+  }
+
+  in_full = dates.map(each => "{when.month_name(each.month)} {each.day}")
+  ways.push((style.list(in_full), on_days(dates, is_certain: true)))
+  ways
+}
+
+test "a date that's given a year is in that year, whenever it's printed" (
+  old_day: u16,
+  gap: u8,
+  gaps: List<u8>,
+  style: Style,
+  day: u16,
+) {
+  dates = dates_near(after(printed_on(old_day), -40_000), 0, [gap] + gaps)
+  year = dates[dates.size - 1].year
+  for (words, expected) in ways_to_name(dates, style) {
+    for link in [
+      ", ",
+      " of ",
+      " in ",
+      ", in ",
+      " in the year ",
+      " of the year ",
+      ", A. D. ",
+      " A.D., ",
+      ", in the year of our Lord ",
+    ] {
+      expect filed("It was {words}{link}{year}, they say.", printed_on(day)) == expected
+    }
+  }
+}
+
+test "a date in a year that can't be known gives nothing, and hides nothing else" (
+  start: u8,
+  gap: u8,
+  gaps: List<u8>,
+  style: Style,
+  day: u16,
+) {
+  published = printed_on(day)
+  var years: List<Text> = [", '51", " ’05", " of '51", " in '51", " in the year ‘51"]
+  for which in ["that", "the same", "the following", "the next", "the previous"] {
+    years += [" of {which} year", " in {which} year"]
+  }
+
+  for (words, _) in ways_to_name(dates_near(published, start, [gap] + gaps), style) {
+    for year in years {
+      expect highlighted("It was {words}{year}, he said yesterday.", published) == ["yesterday"]
+    }
+  }
+}
