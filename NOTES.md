@@ -11,6 +11,8 @@
   Should those be spans too?
 - A count from 1000 to 2199 can't be told from a year, so "the end of December 1200 families" is
   under December 1200. Only a few nouns, such as "people" and "dollars", show that it's a count.
+- A year is only joined to a date that comes before it. In "In 1851, on March 4, he was born", the
+  date is counted from publication, since the words don't show that the two belong together.
 - Every date is taken as Gregorian, and an article as written on the day it was published.
 
 ## Rules that must always hold
@@ -24,7 +26,8 @@
 5. The words that are highlighted are the words that gave the date.
 6. No article goes missing without my being told, and my files are never changed.
 7. Every day of a run of weekdays is listed, each under a date with that weekday.
-8. Wherever an entry is uncertain, its note says why.
+8. A date that's given another year is never counted from the publication day.
+9. Wherever an entry is uncertain, its note says why.
 
 ## Other rules
 - "Last Tuesday" and "next Friday" mean the nearest such day. If that's in the paper's own week
@@ -55,6 +58,10 @@
 - After "month of", "beginning of", "middle of" or "end of", a month stays a month, whatever count
   follows. "Week end of" is the weekend, and isn't one of those.
 - "The first Monday in March" is only filed under March.
+- A year may follow its month or date after "in", "in the year" or "A. D.". If a day has no month,
+  as in "on the 4th in 1851", only the year is filed.
+- Other years that are counted from an event, as in "March 4 the following year" or "March 4 in the
+  year of the flood", give no date, like those that README.md lists.
 - A number is taken for a year only from 1000 to 2199.
 - An article is uncertain on a day only if all of its phrases for that day are.
 - An article that was printed on the day itself is under "Printed at the time", between the notices

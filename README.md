@@ -41,7 +41,12 @@ under both 8 and 15 January.
 | "No date given", in the month it was printed | an article with no such phrase |
 
 It doesn't read feasts (Christmas), seasons, dates all in figures (3/4/27), or days that are counted
-from another event (the following Monday). [NOTES.md](NOTES.md) says when a phrase is uncertain.
+from another event (the following Monday). It doesn't guess at a year: a month or a date gives no
+date if it's followed by "of" or "in" and then "that year", "the same year", "the following year",
+"the next year" or "the previous year", or by a year that's cut short ('51). The article's other
+phrases still count.
+
+[NOTES.md](NOTES.md) says when a phrase is uncertain.
 
 ## How sure it is
 Proved, once a phrase has been recognized:

@@ -79,32 +79,6 @@ fn Reader.qualify(edit self, month: Month, which: Which) -> MonthName {
   )
 }
 
-fn Reader.trailing_year(edit self) -> YearName? {
-  _ = @accept_any([",", "of"])
-  @year_name()
-}
-
-fn Reader.is_at_year(self) -> Bool {
-  var ahead = copy self
-  ahead.trailing_year() is not none
-}
-
-// In "December 30 to January 2, 1926", the year at the end dates the first month too. This only
-// looks ahead, and leaves the second date to be read as a phrase of its own.
-fn Reader.shared_year(self, month: Month) -> YearName? {
-  var ahead = copy self
-  if not (ahead.accept_any(range_words) or ahead.accept_any(["and", "or"])) { return none }
-  _ = ahead.attempt((edit r) => r.day_number())
-  later_month = try ahead.month_word()
-  _ = ahead.attempt((edit r) => r.day_number())
-  year = try ahead.trailing_year()
-  if month <= later_month { return year }
-  match year {
-    :away(years) => :away(years - 1)
-    :numbered(number) => :numbered(number - 1)
-  }
-}
-
 fn Reader.month_phrase(edit self) -> Meaning? {
   if @units_away("month") is some(months) { return :month(:away(months)) }
 
@@ -112,13 +86,18 @@ fn Reader.month_phrase(edit self) -> Meaning? {
   which = @leading_which()
   is_short = @tokens.get(@at)?.kind is :short_month(_)
   month = try @month_word()
-  name = @qualify(month, which)
-  if name is not :named(_, :unsaid) { return :month(name) }
 
   // "The end of June" is a month, but "the daughter of June Smith" has none.
   is_loosely_introduced = @follows(["of", "late", "for", "from", "to", "before", "after"])
     and @tokens.get(@at)?.is_capitalized != true
   is_month = is_introduced or is_loosely_introduced or not names_of_people.has(month)
+
+  // "He married May in 1902"
+  could_be_name = which is :unsaid and (not is_month or (is_short and not is_introduced))
+  if could_be_name and not @follows(["and", "or"]) and @is_at_in() { return none }
+
+  name = @qualify(month, which)
+  if name is not :named(_, :unsaid) { return :month(name) }
   if is_month and not is_short and not @follows(["every", "each"]) { :month(name) } else { none }
 }
 
@@ -233,7 +212,7 @@ fn Reader.date_phrase(edit self) -> List<Meaning>? {
   day = try @day_alone(
     is_introduced: weekdays.size == 1 or @follows(["on", "until", "till", "since"])
   )
-  [:bare_date(day, which, weekdays.first())]
+  if @is_at_distant_year() { [] } else { [:bare_date(day, which, weekdays.first())] }
 }
 
 fn dates_of(days: [Day], month: MonthName, weekdays: [Weekday]) -> List<Meaning> {

@@ -31,7 +31,10 @@ pub type Meaning =
 // A span of weekdays begins at most a week before it ends.
 pub type DaysBefore = Int where 0 <= it <= 7
 
-pub type YearName = away(i16) | numbered(Year)
+pub type YearName =
+  | away(i16)  // "last year" is -1
+  | numbered(Year)
+  | unknown  // "that year", "'51"
 
 pub type MonthName =
   | away(i16)                 // "last month" is -1
@@ -150,6 +153,14 @@ pub fn resolve(meaning: Meaning, published: Date) -> Dating {
     }
     :date(day, name, weekday) => day_in_months(day, months_named(name, published, day), weekday)
     :bare_date(day, which, weekday) => check_weekday(days_numbered(day, published, which), weekday)
+  }
+}
+
+// A month or a date that's given a year is never counted from the publication day.
+pub proof fn given_year_ignores_publication(meaning: Meaning, one: Date, another: Date) {
+  claim if meaning is :month(:of_year(_, year)) | :date(_, :of_year(_, year), _)
+      and year is not :away(_) {
+    resolve(meaning, one) == resolve(meaning, another)
   }
 }
 

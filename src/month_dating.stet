@@ -15,6 +15,7 @@ fn year_named(name: YearName, published: Date) -> Year? {
   match name {
     :away(years) => Year.of(published.year + years)
     :numbered(year) => year
+    :unknown => none
   }
 }
 

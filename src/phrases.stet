@@ -8,7 +8,7 @@ import ./shifts { Shift, Unit }
 import ./tokens { Kind, Token }
 import ./when { Weekday }
 
-part reader, day_phrases, weekday_runs, date_phrases, shift_phrases, tense, wording
+part reader, day_phrases, weekday_runs, date_phrases, given_years, shift_phrases, tense, wording
 
 // `start..end` is where the phrase is in the text.
 pub data Phrase { start: Size, end: Size, meaning: Meaning, shift: Shift?, flaws: List<Flaw> }
@@ -49,6 +49,7 @@ pub fn find(text: Str) -> List<Phrase> {
     tense = tense_before(all[..at])
     whole = Reader { ..reader, first: at }
     for said in meanings {
+      if said is :month(:of_year(_, :unknown)) | :date(_, :of_year(_, :unknown), _) { continue }
       meaning = if shift is none { with_tense(said, tense) } else { said }
       flaws = whole.flaws_in_wording(meaning, shift)
       phrases.push(Phrase { start, end, meaning, shift, flaws })

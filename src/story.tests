@@ -333,6 +333,27 @@ test "a year that isn't spelled out isn't guessed at" {
   expect filed("He was born on March 4, '51.") == "no date"
 }
 
+test "a year that's counted from another event gives no date, however it's worded" {
+  expect filed(
+    each(
+      "He wed on March 4 the following year.",
+      "He wed in March of that same year.",
+      "He wed on March 4 in the year of the flood.",
+      "He wed on the 4th in that year.",
+      "He wed on Friday and Saturday, the 14th and 15th, '51.",
+    )
+  ) == "no date"
+  expect filed("He wed on the 4th in 1851.") == "1851"
+}
+
+test "a year that belongs to something else leaves a date alone" {
+  expect filed("He married May in 1902.") == "1902"
+  expect filed("He spoke on January 3 in last year's hall.") == "1926 1927-01-03"
+  expect filed("He died on January 3, the same year as his wife.") == "1927-01-03"
+  expect filed("'It was January 3' 20 men said.") == "1927-01-03"
+  expect filed("It was held on the 3rd, 1200 sheep being sold.") == "1927-01-03"
+}
+
 // The ways to name these dates, or their months, with the shelves that each must give.
 fn ways_to_name(dates: [Date], style: Style) -> List<(Text, Text)> {
   date = dates[0]

@@ -101,6 +101,7 @@ fn Reader.paired_dates(edit self, weekdays: [Weekday], which: Which) -> List<Mea
   // In "Monday and Tuesday, the first at the hall", the number is no date.
   last = try dates.last()
   if dates.size < weekdays.size and last.1 is none { return none }
+  if last.1 is none and @is_at_distant_year() { return [] }
 
   // A weekday that's left over goes with the last date, and so is looked for near that.
   List.filled_by(max(dates.size, weekdays.size), at => match dates.get(at) else last {
