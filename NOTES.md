@@ -60,6 +60,7 @@
 - "The first Monday in March" is only filed under March.
 - A year may follow its month or date after "in", "in the year" or "A. D.". If a day has no month,
   as in "on the 4th in 1851", only the year is filed.
+- The year at the end of a list of months or dates is that of them all, allowing for a New Year.
 - Other years that are counted from an event, as in "March 4 the following year" or "March 4 in the
   year of the flood", give no date, like those that README.md lists.
 - A number is taken for a year only from 1000 to 2199.

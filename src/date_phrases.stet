@@ -108,9 +108,7 @@ fn Reader.month_before_count(edit self) -> Meaning? {
   month = try @month_word()
   var ahead = copy self
   _ = ahead.accept("the")
-  kind = (try @tokens.get(ahead.at)).kind
-  is_count = kind is :number(_) | :number_word(_) | :ordinal(_) | :ordinal_word(_)
-  if not is_count or @is_at_year() { return none }
+  if not (try @tokens.get(ahead.at)).kind.is_numeric() or @is_at_year() { return none }
 
   // "The end of March 4, 1851" is still in 1851.
   if ahead.day_numbers(0, _ => true) is not none

@@ -4,6 +4,9 @@ part of phrases
 // These count a year from some other event, as in "the following year".
 const other_years: [Str] = ["same", "following", "next", "previous", "preceding"]
 
+// No list of dates that share a year is longer.
+const most_days_in_year = 366
+
 fn Reader.trailing_year(edit self) -> YearName? {
   has_comma = @accept(",")
   has_in = @accept("in")
@@ -69,19 +72,73 @@ fn Reader.is_at_distant_year(self) -> Bool {
   year is :unknown or (year is :numbered(_) and @is_at_in())
 }
 
-// In "December 30 to January 2, 1926", the year at the end dates the first month too. This only
-// looks ahead, and leaves the second date to be read as a phrase of its own.
+// In "December 30 to January 2, 1926", or "March 4 or 5, 1851", the year at the end dates the first
+// day too. This only looks ahead, and leaves the later dates to be read on their own.
 fn Reader.shared_year(self, month: Month) -> YearName? {
-  var ahead = copy self
-  if not (ahead.accept_any(range_words) or ahead.accept_any(["and", "or"])) { return none }
-  _ = ahead.attempt((edit r) => r.day_number())
-  later_month = try ahead.month_word()
-  _ = ahead.attempt((edit r) => r.day_number())
-  year = try ahead.trailing_year()
-  if month <= later_month { return year }
-  match year {
-    :away(years) => :away(years - 1)
-    :numbered(number) => :numbered(number - 1)
-    :unknown => :unknown
+  var ahead = copy self, latest = month, new_years: i16 = 0
+  for _ in 1..most_days_in_year {
+    is_after_day = ahead.previous_kind().is_numeric()
+    if ahead.is_at_new_clause() or not ahead.accept_link() { return none }
+    is_after_comma = ahead.is_after([","])
+    later = try ahead.listed_date()
+    if later.month is some(named) {
+      if named < latest { new_years += 1 }
+      latest = named
+    } else if not is_after_day or (is_after_comma and not ahead.is_at([","])) {
+      continue  // It may be a count, as in "three in March and 4 in 1902".
+    }
+
+    year = ahead.attempt((edit r) => r.trailing_year()) else continue
+
+    // "on January 20 and 4 of last year's officers"
+    if later.month is none and ahead.is_at_possessive() { return none }
+    return match year {
+      :away(years) => :away(years - new_years)
+      :numbered(number) => :numbered(number - new_years)
+      :unknown => :unknown
+    }
   }
+
+  none
+}
+
+// `month` is none for a day by itself.
+data ListedDate { month: Month? }
+
+// Passes over a day, a month or both, and any weekday before them.
+fn Reader.listed_date(edit self) -> ListedDate? {
+  if @weekday_and_time() is not none { _ = @accept(",") }
+  has_day = @attempt((edit r) => {
+    _ = r.accept("the")
+    r.day_number()
+  }) is not none
+
+  month = @attempt((edit r) => {
+    if has_day { _ = r.accept("of") or r.accept_all(["day", "of"]) }
+    r.month_word()
+  })
+
+  if month is none and not has_day { return none }
+  if not has_day { _ = @attempt((edit r) => r.day_number()) }
+  ListedDate { month }
+}
+
+// A comma before "and" only belongs to a list if there was one before the last date too. There's no
+// list in "He died January 3, and March 4, 1851, was his birthday".
+fn Reader.is_at_new_clause(self) -> Bool {
+  var ahead = copy self
+  if not ahead.accept_all([",", "and"]) { return false }
+  before = @tokens[..@at]
+  edge = before.find_last_where(token => not is_part_of_date(token)) else return true
+  if edge == 0 or before[edge].text != "," { return true }
+
+  // "Friday, March 7, and Saturday, March 8"
+  if before[edge - 1].kind is :weekday(_) { return ahead.weekday() is none }
+  not is_part_of_date(before[edge - 1])
+}
+
+fn is_part_of_date(token: Token) -> Bool {
+  token.kind.is_numeric()
+    or token.kind is :month(_) | :short_month(_)
+    or token.text is "the" | "day" | "of" | "." | "-"
 }

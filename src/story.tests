@@ -346,7 +346,18 @@ test "a year that's counted from another event gives no date, however it's worde
   expect filed("He wed on the 4th in 1851.") == "1851"
 }
 
+test "the year at the end of a list dates all of it" {
+  expect filed("It rained in March, April, and May of 1902.") == "1902-03 1902-04 1902-05"
+  expect filed("It rained in May and June in 1902.") == "1902-05 1902-06"
+  expect filed("It was Friday, March 7, and Saturday, March 8, 1851.") == "1851-03-07 1851-03-08"
+  expect filed("He was born on March 4 or 5, 1851.") == "1851-03-04"
+  expect filed("It rained from March to June of that year.") == "no date"
+}
+
 test "a year that belongs to something else leaves a date alone" {
+  expect filed("He died January 3, and March 4, 1851, was his birthday.") == "1851-03-04 1927-01-03"
+  expect filed("There were 3 fires in December and 4 in 1902.") == "1902 1926-12"
+  expect filed("It met January 5 and 4 of last year's officers left.") == "1926 1927-01-05"
   expect filed("He married May in 1902.") == "1902"
   expect filed("He spoke on January 3 in last year's hall.") == "1926 1927-01-03"
   expect filed("He died on January 3, the same year as his wife.") == "1927-01-03"

@@ -16,6 +16,10 @@ pub type Kind =
   | word
   | mark
 
+pub fn Kind.is_numeric(self) -> Bool {
+  self is :number(_) | :number_word(_) | :ordinal(_) | :ordinal_word(_)
+}
+
 // `text` is in lower case, and `start..end` is where the token is in the article.
 pub data Token { text: Str, kind: Kind, is_capitalized: Bool, start: Size, end: Size }
 
