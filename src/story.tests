@@ -433,3 +433,11 @@ test "a date in a year that can't be known gives nothing, and hides nothing else
     }
   }
 }
+
+test "her doesn't hide a date" {
+  expect filed("A party was given for her last Tuesday.") == "1926-12-28? 1927-01-04?"
+  expect filed("Friends called on her last month.") == "1926-12?"
+  expect filed("Friends called on her yesterday.") == "1927-01-05"
+  expect filed(each("It was his last Sunday in the parish.", "It was the last night of the fair."))
+    == "no date"
+}

@@ -99,6 +99,8 @@ test "an uncertain entry's note gives every reason" {
     == "? uncertain: the article only gives the date roughly"
   expect first_note("It will open around February 30.")
     == "? uncertain: that month has no such day; the article only gives the date roughly"
+  expect first_note("Friends called on her last month.")
+    == "? uncertain: after \"her\" this may not be a date, as in \"her last Sunday here\""
 }
 
 test "a phrase in the headline is highlighted there" {
