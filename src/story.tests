@@ -441,3 +441,37 @@ test "her doesn't hide a date" {
   expect filed(each("It was his last Sunday in the parish.", "It was the last night of the fair."))
     == "no date"
 }
+
+test "after her, last and next give the dates that they do after him, but uncertain" (
+  weekday: Weekday,
+  month: time.Month,
+  day: u16,
+) {
+  published = printed_on(day)
+  name = when.month_name(month)
+  var phrases: List<Text> = ["last night", "last evening", "this last {weekday.title}"]
+  for which in ["last", "next"] {
+    for words in [
+      "_ week",
+      "_ weekend",
+      "_ month",
+      "_ year",
+      "_ {name}",
+      "_ {name} 4",
+      "_ {weekday.title}",
+      "_ {weekday.title} and Monday",
+      "_ week on {weekday.title}",
+      "{weekday.title} _",
+      "{weekday.title} of _ week",
+      "the third of _ month",
+    ] {
+      phrases.push(words.replace("_", which))
+    }
+  }
+
+  for phrase in phrases {
+    story = story_of("It is for her {phrase}.", published)
+    expect story.shelves() == story_of("It is for him {phrase}.", published).shelves()
+    expect story.shelves().all(shelf => story.is_uncertain_on(shelf))
+  }
+}
