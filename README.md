@@ -46,7 +46,9 @@ date if it's followed by "of" or "in" and then "that year", "the same year", "th
 "the next year" or "the previous year", or by a year that's cut short ('51). The article's other
 phrases still count.
 
-[NOTES.md](NOTES.md) says when a phrase is uncertain.
+After "her", a phrase with "last" or "next" is dated as usual and is marked uncertain, since the
+words can't always tell "a party for her last Tuesday" from "her last Sunday in the parish". "His
+last Sunday" gives no date. [NOTES.md](NOTES.md) says when else a phrase is uncertain.
 
 ## How sure it is
 Proved, once a phrase has been recognized:

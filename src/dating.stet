@@ -47,6 +47,7 @@ pub table Flaw   | message: Str {
   wrong_weekday  | "the weekday doesn't match the date"
   choice_of_days | "the article gives a choice of days"
   rough_date     | "the article only gives the date roughly"
+  after_her      | "after \"her\" this may not be a date, as in \"her last Sunday here\""
 }
 
 // Each of `readings` is a plausible date. There are none if the date is off the calendar.

@@ -4,8 +4,9 @@ part of phrases
 const times_of_day: [Str] = ["morning", "forenoon", "noon", "afternoon", "evening", "night"]
 
 // After one of these, "last" and "next" are counted from some other event, as in "the last night
-// of the fair" or "his last Sunday in the parish".
-const determiners: [Str] = ["the", "his", "her", "its", "their", "our", "my", "your"]
+// of the fair" or "his last Sunday in the parish". "Her" may also be like "him", as in "a party
+// for her last Sunday", so it only casts doubt.
+const determiners: [Str] = ["the", "his", "its", "their", "our", "my", "your"]
 
 // After one of these, a weekday is a habit or a feast, or is counted from some other event.
 const weekday_spoilers: [Str] = [
@@ -51,6 +52,11 @@ fn Reader.trailing_which(edit self) -> Which? {
   if @is_at(["door", "to", "week", "month", "year"]) { none } else { which }
 }
 
+// Asked once the word that says which has been read.
+fn Reader.belongs_to_determiner(self) -> Bool {
+  @follows(determiners) or (@follows(["her"]) and not @has_read(["last", "next"]))
+}
+
 fn Reader.weekday_phrase(edit self) -> List<Meaning>? {
   var which = @leading_which()
   if which is :unsaid and @attempt((edit r) => r.weekdays_of_week()) is some(days) { return days }
@@ -66,7 +72,7 @@ fn Reader.weekday_phrase(edit self) -> List<Meaning>? {
     // "the Friday before Christmas"
     if @follows(["the"]) and @is_at(["before", "after", "following", "preceding"]) { return [] }
     which = @attempt((edit r) => r.trailing_which()) else :unsaid
-  } else if @follows(determiners) {
+  } else if @belongs_to_determiner() {
     return []
   }
 
@@ -91,6 +97,6 @@ fn Reader.week_phrase(edit self) -> List<Meaning>? {
   }
 
   which = @leading_which()
-  if which is :unsaid or @follows(determiners) or not @accept("weekend") { return none }
+  if which is :unsaid or @belongs_to_determiner() or not @accept("weekend") { return none }
   [:weekend(which)]
 }

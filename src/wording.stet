@@ -5,6 +5,7 @@ part of phrases
 fn Reader.flaws_in_wording(self, meaning: Meaning, shift: Shift?) -> List<Flaw> {
   var flaws = List<Flaw>()
   if @has_read(["or"]) { flaws.push(:choice_of_days) }
+  if @follows(["her"]) and @has_read(["last", "next"]) { flaws.push(:after_her) }
 
   // A rough length of time is spread over several dates instead.
   if shift is none and @is_rough_day(meaning) { flaws.push(:rough_date) }
