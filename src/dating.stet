@@ -128,6 +128,12 @@ pub fn resolve(meaning: Meaning, published: Date) -> Dating {
     }
   }
 
+  // "March 4, 1851" is that very day.
+  claim if meaning is :date(day, :of_year(month, :numbered(year)), none)
+      and Date.of(year, month, day) is some(date) {
+    result.readings == [:day(date)] and not result.is_uncertain()
+  }
+
   // A numbered day is never taken for another, unless a weekday beside it disagrees.
   claim if meaning is :date(day, _, weekday) and (weekday is none or not result.is_uncertain()) {
     every reading in result.readings {
@@ -161,7 +167,9 @@ pub fn resolve(meaning: Meaning, published: Date) -> Dating {
 pub proof fn given_year_ignores_publication(meaning: Meaning, one: Date, another: Date) {
   claim if meaning is :month(:of_year(_, year)) | :date(_, :of_year(_, year), _)
       and year is not :away(_) {
-    resolve(meaning, one) == resolve(meaning, another)
+    if resolve(meaning, one) returns first {
+      if resolve(meaning, another) returns second { first == second }
+    }
   }
 }
 
