@@ -82,6 +82,10 @@ test "dates after a list pair with its weekdays" {
     == "1927-01-20 1927-01-21 1927-01-22"
   expect filed("It will be given Friday and Saturday, the 21st and 22nd.")
     == "1927-01-21 1927-01-22"
+  dates = each(" (Jan. 21 and 22)", ", on Jan. 21 and 22", "—Jan. 21 and 22")
+  expect filed("It will be given Friday and Saturday{dates}.") == "1927-01-21 1927-01-22"
+  expect filed("It was held Monday and Tuesday (March 4 is next).")
+    == "1927-01-03 1927-01-04 1927-03-04"
   expect filed("It was Friday and Saturday, the 31st and 1st.") == "1926-12-31 1927-01-01"
   expect filed("It was held Monday and Tuesday, the first at the hall.") == "1927-01-03 1927-01-04"
 }

@@ -88,6 +88,8 @@ fn Reader.is_after_listed_weekday(self) -> Bool {
 // Reads the dates after a list of weekdays, and pairs them in order. They may run on into another
 // month, as in "Dec. 30, 31 and Jan. 1".
 fn Reader.paired_dates(edit self, weekdays: [Weekday], which: Which) -> List<Meaning>? {
+  has_bracket = @accept("(")
+  is_loose = has_bracket or @accept_any(["on", ":", "-", "–", "—"])
   var dates = List<(Day, MonthName?)>()
   while dates.size < weekdays.size {
     (days, month) = @attempt((edit r) => {
@@ -98,9 +100,11 @@ fn Reader.paired_dates(edit self, weekdays: [Weekday], which: Which) -> List<Mea
     for day in days { dates.push((day, month)) }
   }
 
-  // In "Monday and Tuesday, the first at the hall", the number is no date.
+  // In "Monday and Tuesday, the first at the hall", the number is no date. So it takes a full set
+  // of dates to make up for a missing month, or a loose link to the list.
   last = try dates.last()
-  if dates.size < weekdays.size and last.1 is none { return none }
+  if dates.size < weekdays.size and (is_loose or last.1 is none) { return none }
+  if has_bracket { _ = @accept(")") }
   if last.1 is none and @is_at_distant_year() { return [] }
 
   // A weekday that's left over goes with the last date, and so is looked for near that.
