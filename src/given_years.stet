@@ -17,9 +17,11 @@ fn Reader.trailing_year(edit self) -> YearName? {
     return if is_loose and @is_at_possessive() { none } else { year }
   }
 
-  // After a bare comma, "the next year" may begin a new clause.
-  is_attached = has_in or has_of or not has_comma
-  if @accept_short_year() or (is_attached and @accept_other_year()) { :unknown } else { none }
+  if @accept_short_year() { return :unknown }
+  if not @accept_other_year() { return none }
+
+  // Not in "January 3, the same year as his wife" or "on January 3 the next year's work begins".
+  if has_in or has_of or not (has_comma or @is_at_possessive()) { :unknown } else { none }
 }
 
 fn Reader.readable_year(edit self) -> YearName? {

@@ -365,6 +365,7 @@ test "a year that belongs to something else leaves a date alone" {
   expect filed("He married May in 1902.") == "1902"
   expect filed("He spoke on January 3 in last year's hall.") == "1926 1927-01-03"
   expect filed("He died on January 3, the same year as his wife.") == "1927-01-03"
+  expect filed("On January 3 the next year's work begins.") == "1927-01-03"
   expect filed("'It was January 3' 20 men said.") == "1927-01-03"
   expect filed("It was held on the 3rd, 1200 sheep being sold.") == "1927-01-03"
 }
