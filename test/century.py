@@ -1,5 +1,5 @@
 #!/usr/bin/env python3
-"""Browses a century of weekly issues, and one enormous article, in the built program.
+"""Browses a century of weekly issues, and enormous articles, in the built program.
 
 It prints how long each screen took, and fails if one doesn't appear.
 """
@@ -83,3 +83,8 @@ browse("long.txt", [
     (DOWN * 2 + ENTER * 3, "long.txt, line 1"),
     ("\x1b[F", "→"),
 ])
+
+# Each item of a list that never ends makes the reader look ahead.
+with open("lists.txt", "w", encoding="utf-8") as lists:
+    lists.write("Published: 1927-01-06\nTimetables\n" + "Friday, " * 50_000 + "Jan. 7, " * 5_000)
+browse("lists.txt", [("", "Timetables")])
