@@ -34,9 +34,10 @@ under both 8 and 15 January.
 
 | Filed under | Phrases such as |
 |-|-|
-| A day | yesterday, to-morrow, last night, next Friday, Tuesday of last week, ten days ago, a week from today, the third of last month, the 4th inst., Jan. 14, March 3-5, 1902 |
+| A day | yesterday, to-morrow, last night, next Friday, Tuesday of last week, ten days ago, a week from today, the third of last month, the 4th inst., Jan. 14, March 3-5, 1902, March 4 in the year 1851 |
+| Each day of a run | next Friday and Saturday; Monday, Tuesday or Wednesday; Monday to Friday of last week; Friday and Saturday, Dec. 31 and Jan. 1 |
 | "Week of …" | last week, a fortnight ago |
-| "Sometime in" a month | last month, in March, two months ago |
+| "Sometime in" a month | last month, in March, the end of December, two months ago |
 | "Sometime in" a year | next year, in 1902, fifty years ago |
 | "No date given", in the month it was printed | an article with no such phrase |
 
@@ -56,6 +57,10 @@ Proved, once a phrase has been recognized:
   "the third of last month" come out exactly, across any month end or leap year.
 - "Next Friday", "last Friday" and their like give only Fridays, on the side that the phrase says,
   and always include both the nearest one and the one in the next (or last) calendar week.
+- "Tuesday of last week", and each day of "Monday to Friday of last week", can only give a date with
+  that weekday.
+- A month or a date with a numbered year comes out the same whenever it was printed, and "March 4,
+  1851" is that very day.
 - A phrase with more than one date counts as uncertain.
 - A vague week, month or year never becomes an exact day, and "the 31st of last month" gives only
   the month if that's too short.
@@ -64,8 +69,10 @@ Proved, once a phrase has been recognized:
 - No day falls between one week's anniversary and the next week's.
 
 Only tested: finding the phrases in English text, which is by rules of thumb and can miss or misread
-one; the dates of all the other kinds of phrase; reading files; matching words; the lists of years
-and months; and all that's drawn, including the highlighting and the uncertain mark.
+one. That includes finding every day of a run, telling a count from a day, joining a year to its
+date, and noticing "or", "about" and "her". Also only tested: the dates of all the other kinds of
+phrase; reading files; matching words; the lists of years and months; and all that's drawn,
+including the highlighting, the uncertain mark and its note.
 
 Enforced as it runs: it can't write any file, and reads only what you name and the time zone.
 
