@@ -480,3 +480,7 @@ test "after her, last and next give the dates that they do after him, but uncert
     expect story.shelves().all(shelf => story.is_uncertain_on(shelf))
   }
 }
+
+test "her doesn't hide this Friday" {
+  expect filed("A party will be given for her this Friday.") == "1927-01-07"
+}
