@@ -484,3 +484,14 @@ test "after her, last and next give the dates that they do after him, but uncert
 test "her doesn't hide this Friday" {
   expect filed("A party will be given for her this Friday.") == "1927-01-07"
 }
+
+test "after her, any other phrase is dated just as it is after him" (weekday: Weekday, day: u16) {
+  published = printed_on(day)
+  name = weekday.title
+  for which in ["this", "this past", "this coming", "the coming", "on"] {
+    for words in [name, "{name} and Monday", "{name} evening", "weekend", "week", "March 4"] {
+      expect filed("It is for her {which} {words}.", published)
+        == filed("It is for him {which} {words}.", published)
+    }
+  }
+}
