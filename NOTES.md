@@ -13,8 +13,6 @@
   under December 1200. Only a few nouns, such as "people" and "dollars", show that it's a count.
 - A year is only joined to a date that comes before it. In "In 1851, on March 4, he was born", the
   date is counted from publication, since the words don't show that the two belong together.
-- The rule for "her" only covers "last" and "next". So "a party for her this Friday" gives no date.
-  Should it give one?
 - Every date is taken as Gregorian, and an article as written on the day it was published.
 
 ## Rules that must always hold

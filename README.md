@@ -48,8 +48,9 @@ date if it's followed by "of" or "in" and then "that year", "the same year", "th
 phrases still count.
 
 After "her", a phrase with "last" or "next" is dated as usual and is marked uncertain, since the
-words can't always tell "a party for her last Tuesday" from "her last Sunday in the parish". "His
-last Sunday" gives no date. [NOTES.md](NOTES.md) says when else a phrase is uncertain.
+words can't always tell "a party for her last Tuesday" from "her last Sunday in the parish". Any
+other phrase, such as "this Friday", is dated as it is after "him". "His last Sunday" gives no date.
+[NOTES.md](NOTES.md) says when else a phrase is uncertain.
 
 ## How sure it is
 Proved, once a phrase has been recognized:

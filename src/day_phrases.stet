@@ -52,11 +52,6 @@ fn Reader.trailing_which(edit self) -> Which? {
   if @is_at(["door", "to", "week", "month", "year"]) { none } else { which }
 }
 
-// Asked once the word that says which has been read.
-fn Reader.belongs_to_determiner(self) -> Bool {
-  @follows(determiners) or (@follows(["her"]) and not @has_read(["last", "next"]))
-}
-
 fn Reader.weekday_phrase(edit self) -> List<Meaning>? {
   var which = @leading_which()
   if which is :unsaid and @attempt((edit r) => r.weekdays_of_week()) is some(days) { return days }
@@ -72,7 +67,7 @@ fn Reader.weekday_phrase(edit self) -> List<Meaning>? {
     // "the Friday before Christmas"
     if @follows(["the"]) and @is_at(["before", "after", "following", "preceding"]) { return [] }
     which = @attempt((edit r) => r.trailing_which()) else :unsaid
-  } else if @belongs_to_determiner() {
+  } else if @follows(determiners) {
     return []
   }
 
@@ -97,6 +92,6 @@ fn Reader.week_phrase(edit self) -> List<Meaning>? {
   }
 
   which = @leading_which()
-  if which is :unsaid or @belongs_to_determiner() or not @accept("weekend") { return none }
+  if which is :unsaid or @follows(determiners) or not @accept("weekend") { return none }
   [:weekend(which)]
 }
