@@ -495,3 +495,15 @@ test "after her, any other phrase is dated just as it is after him" (weekday: We
     }
   }
 }
+
+test "punctuation doesn't break a run" {
+  expect filed("The play will be given Friday & Saturday, Jan. 21 & 22.") == "1927-01-21 1927-01-22"
+  run = each("Sunday-Monday-Tuesday, Jan. 16-17-18", "Sunday, Monday, Tuesday, Jan. 16, 17, 18")
+  expect filed("The play will be given {run}.") == "1927-01-16 1927-01-17 1927-01-18"
+}
+
+test "punctuation doesn't part a run from its week" {
+  run = each("Monday till Wednesday", "Monday-Wednesday", "Monday, Tuesday, Wednesday")
+  expect filed("The fair was held {run} of last week.") == "1926-12-27 1926-12-28 1926-12-29"
+  expect filed("It was held Tuesday, last week.") == "1926-12-28"
+}
