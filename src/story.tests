@@ -173,6 +173,8 @@ test "each day of a list is dated as if it stood alone" (
   }
 }
 
+const span_links: [Str] = [" to ", " until ", " through ", " till ", " thru ", "-", "–", " - "]
+
 test "a span has every day from its first weekday to its last" (
   first: Weekday,
   last: Weekday,
@@ -191,8 +193,8 @@ test "a span has every day from its first weekday to its last" (
       }
     }
 
-    for link in ["to", "until", "through"] {
-      span = "{first.title} {link} {last.title} {week}"
+    for link in span_links {
+      span = "{first.title}{link}{last.title} {week}"
       expect filed("Court sat from {span}.", published) == on_days(days, is_certain: ends.size == 1)
       expect highlighted("Court sat from {span}.", published) == [span]
     }
@@ -207,7 +209,7 @@ fn dates_near(published: Date, start: u8, gaps: [u8]) -> List<Date> {
 }
 
 // Writes the dates in each of the usual ways. A month is only named once, except in the last way.
-fn ways_to_list(dates: [Date], style: Style) -> List<Text> {
+fn ways_to_write(dates: [Date]) -> List<List<Text>> {
   var month_first = List<Text>(), day_first = List<Text>()
   for at, date in dates {
     month = when.month_name(date.month)
@@ -219,7 +221,11 @@ fn ways_to_list(dates: [Date], style: Style) -> List<Text> {
   }
 
   in_full = dates.map(date => "{when.month_name(date.month)} {date.day}")
-  [style.list(month_first), style.list(day_first), style.list(in_full)]
+  [month_first, day_first, in_full]
+}
+
+fn ways_to_list(dates: [Date], style: Style) -> List<Text> {
+  ways_to_write(dates).map(names => style.list(names))
 }
 
 test "a list with its dates is on those dates alone" (
@@ -506,4 +512,58 @@ test "punctuation doesn't part a run from its week" {
   run = each("Monday till Wednesday", "Monday-Wednesday", "Monday, Tuesday, Wednesday")
   expect filed("The fair was held {run} of last week.") == "1926-12-27 1926-12-28 1926-12-29"
   expect filed("It was held Tuesday, last week.") == "1926-12-28"
+}
+
+// The ways to join a list without "and". Two weekdays with a dash between them are a span instead.
+fn punctuations(items: [Text]) -> List<Text> {
+  last = items.size - 1
+  var lists: List<Text> = [
+    items.join(" & "),
+    items.join(", "),
+    "{items[..last].join(", ")} & {items[last]}",
+  ]
+
+  if items.size > 2 {
+    lists += [items.join("-"), items.join("–"), items.join(" - ")]
+  }
+
+  lists
+}
+
+test "however a list is punctuated, it has the same days of its week" (
+  first: Weekday,
+  second: Weekday,
+  others: List<Weekday>,
+  day: u16,
+) {
+  published = printed_on(day)
+  names = ([first, second] + others.first_items(3)).map(weekday => Text(weekday.title))
+  for which in ["last", "this", "next"] {
+    expected = filed("It was held {names.join(" and ")} of {which} week.", published)
+    for list in punctuations(names) {
+      for run in ["{list} of {which} week", "{list}, {which} week", "{list} nights, {which} week"] {
+        expect filed("It was held {run}.", published) == expected
+        expect highlighted("It was held {run}.", published) == [run]
+      }
+    }
+  }
+}
+
+test "however a list and its dates are punctuated, it's on those dates alone" (
+  start: u8,
+  gap: u8,
+  gaps: List<u8>,
+  day: u16,
+) {
+  published = printed_on(day)
+  dates = dates_near(published, start, [gap] + gaps)
+  for weekdays in punctuations(dates.map(date => Text(when.weekday_name(date)))) {
+    for names in ways_to_write(dates) {
+      for list in punctuations(names) {
+        sentence = "The play is {weekdays}, {list} under the elms."
+        expect filed(sentence, published) == on_days(dates, is_certain: true)
+        expect highlighted(sentence, published) == ["{weekdays}, {list}"]
+      }
+    }
+  }
 }
