@@ -6,9 +6,8 @@
   many and marks both uncertain, since the editor can dismiss a date but can't find a missing one.
 - The spec doesn't say what "this week" is in a past year. It's the same calendar dates as this
   Monday to Sunday, whatever weekdays they were then.
-- A span of weekdays is only read as one with "to", "until" or "through", and a week after it. In
-  "Monday till Wednesday" or "Monday to Wednesday, Jan. 10-12", each weekday is read by itself.
-  Should those be spans too?
+- A span of weekdays is only read as one with a week after it. In "Monday to Wednesday, Jan. 10-12",
+  each weekday is read by itself. Should that be a span too?
 - A count from 1000 to 2199 can't be told from a year, so "the end of December 1200 families" is
   under December 1200. Only a few nouns, such as "people" and "dollars", show that it's a count.
 - A year is only joined to a date that comes before it. In "In 1851, on March 4, he was born", the
@@ -28,6 +27,7 @@
 7. Every day of a run of weekdays is listed, each under a date with that weekday.
 8. A date that's given another year is never counted from the publication day.
 9. Wherever an entry is uncertain, its note says why.
+10. However a run is punctuated, it has the same days.
 
 ## Other rules
 - "Last Tuesday" and "next Friday" mean the nearest such day. If that's in the paper's own week
@@ -36,8 +36,13 @@
 - A weekday by itself, or "on the 3rd", may be the one before publication or the one after.
 - In a list of weekdays that ends with "and" or "or", each day is dated as if it stood alone with
   the words that the list shares. With "or", all are uncertain. The whole run is highlighted.
-- "Monday to Wednesday of last week", or with "until" or "through", covers every day, counted back
-  from the last one named. The week is that last day's, and "Monday to Monday" is eight days.
+- Between weekdays or dates, "&" means "and". "Until", "till", "through", "thru", a hyphen and an en
+  dash mean "to". But three or more that are joined by dashes, all spaced alike, are a list.
+- Weekdays with only commas between them are a list if a week or a date follows.
+- A comma may stand for the "of" in "Tuesday of last week", but not in "Tuesday, last week's paper
+  said", or if the week has a weekday of its own after it.
+- "Monday to Wednesday of last week" covers every day, counted back from the last one named. The
+  week is that last day's, and "Monday to Monday" is eight days.
 - Dates after a list pair with its weekdays in order. If they run out, each weekday that's left goes
   with the last date.
 - "Monday, and Friday" is taken for two clauses, unless the sentence ends there or with a week.

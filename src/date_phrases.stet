@@ -24,7 +24,7 @@ const words_after_dates: [Str] = [
   "he", "she", "it", "they", "there",
 ]
 
-const range_words: [Str] = ["-", "–", "to", "through", "until"]
+const range_words: [Str] = ["-", "–", "to", "through", "thru", "until", "till"]
 
 // Reads "last month" or "the year after next", and returns how many of that unit away it is.
 fn Reader.units_away(edit self, unit: Str) -> i16? {
@@ -111,7 +111,7 @@ fn Reader.month_before_count(edit self) -> Meaning? {
   if not (try @tokens.get(ahead.at)).kind.is_numeric() or @is_at_year() { return none }
 
   // "The end of March 4, 1851" is still in 1851.
-  if ahead.day_numbers(0, _ => true) is not none
+  if ahead.day_numbers([], _ => true) is not none
       and ahead.qualify(month, which) is :of_year(_, year)
       and not ahead.is_at_possessive() {
     @at = ahead.at
@@ -141,33 +141,39 @@ fn Reader.day_number(edit self) -> Day? {
 }
 
 // Reads one day or several, as in "3 and 4" or "3rd to 5th". `is_day` is asked, just after each
-// further number, whether that can be a day. After a list of weekdays, `expected` is how many of
-// them have no date yet, and up to that many days need less evidence.
-fn Reader.day_numbers(edit self, expected: Int, is_day: fn(Reader) -> Bool) -> List<Day>? {
+// further number, whether that can be a day. After a list of weekdays, `expected` has those with no
+// date yet, and their days need less evidence.
+fn Reader.day_numbers(edit self, expected: [Weekday], is_day: fn(Reader) -> Bool) -> List<Day>? {
   var days: List<Day> = [try @day_number()]
   loop {
-    if days.size < expected
-        and @attempt((edit r) => r.expected_day(days[days.size - 1], is_day)) is some(day) {
-      days.push(day)
-      continue
+    previous = days[days.size - 1]
+    is_expected = days.size < expected.size
+    if is_expected {
+      gap = expected[days.size - 1].days_until(expected[days.size])
+      if @attempt((edit r) => r.expected_day(previous, gap, is_day)) is some(day) {
+        days.push(day)
+        continue
+      }
     }
 
+    is_expected_range = is_expected and @is_at(range_words)
     more = @attempt((edit r) => {
-      further = try r.further_days(days[days.size - 1])
-      if is_day(r) { further } else { none }
+      further = try r.further_days(previous)
+      if is_expected_range or is_day(r) { further } else { none }
     }) else return days
 
     days.append(more)
   }
 }
 
-fn Reader.expected_day(edit self, previous: Day, is_day: fn(Reader) -> Bool) -> Day? {
+// `gap` is how far the day's weekday is from the previous day's.
+fn Reader.expected_day(edit self, previous: Day, gap: Int, is_day: fn(Reader) -> Bool) -> Day? {
   has_comma = @accept(",")
   has_word = @accept_any(["and", "or"])
   _ = @accept("the")
   day = try @day_number()
-  is_listed = has_word or (has_comma and (is_day(self) or @is_at(["and", "or"])))
-  if is_listed and day > previous { day } else { none }
+  is_likely = day == previous + gap or is_day(self) or @is_at(["and", "or"])
+  if (has_word or (has_comma and is_likely)) and day > previous { day } else { none }
 }
 
 fn Reader.further_days(edit self, previous: Day) -> List<Day>? {
@@ -188,7 +194,7 @@ fn Reader.further_days(edit self, previous: Day) -> List<Day>? {
 // Reads a date, and the weekday before it if there is one.
 fn Reader.date_phrase(edit self) -> List<Meaning>? {
   var which = @leading_which()
-  weekdays = @weekdays() else []
+  weekdays = @loose_list_of((edit r) => r.weekday_and_time()) else []
   if not weekdays.is_empty() {
     which = @attempt((edit r) => r.trailing_which()) else which
     _ = @accept(",")
@@ -217,7 +223,11 @@ fn dates_of(days: [Day], month: MonthName, weekdays: [Weekday]) -> List<Meaning>
   List.filled_by(days.size, at => :date(days[at], month, weekdays.get(at)))
 }
 
-fn Reader.month_then_day(edit self, which: Which, expected: Int = 0) -> (List<Day>, MonthName)? {
+fn Reader.month_then_day(
+  edit self,
+  which: Which,
+  expected: [Weekday] = [],
+) -> (List<Day>, MonthName)? {
   month = try @month_word()
   has_the = @accept("the")
 
@@ -231,14 +241,14 @@ fn Reader.month_then_day(edit self, which: Which, expected: Int = 0) -> (List<Da
     or which is not :unsaid
     or @follows(["in", "during", "since", "early", "late"])
   name = @qualify(month, which)
-  if could_be_count and expected == 0 and name is :named(_, _) and not @is_end_of_date() {
+  if could_be_count and expected.is_empty() and name is :named(_, _) and not @is_end_of_date() {
     none
   } else {
     (days, name)
   }
 }
 
-fn Reader.day_then_month(edit self, expected: Int = 0) -> (List<Day>, MonthName)? {
+fn Reader.day_then_month(edit self, expected: [Weekday] = []) -> (List<Day>, MonthName)? {
   if @follows(["a", "one", "-"]) { return none }  // "a third of last month"
   _ = @accept("the")
   days = try @day_numbers(expected, _ => true)

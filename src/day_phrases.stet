@@ -74,10 +74,16 @@ fn Reader.weekday_phrase(edit self) -> List<Meaning>? {
   weekdays.map(weekday => :weekday(weekday, which))
 }
 
-// Reads the end of "Tuesday of last week".
+// Reads the end of "Tuesday of last week" or "Tuesday, last week".
 fn Reader.week_after_weekday(edit self) -> i16? {
+  has_comma = @accept(",")
   _ = @accept_any(["of", "in"])
-  @units_away("week")
+  weeks = try @units_away("week")
+
+  // "He died Tuesday, last week's paper said", "It met Tuesday, next week on Friday it meets again"
+  var ahead = copy self
+  _ = ahead.accept("on")
+  if has_comma and (@is_at_possessive() or ahead.weekday() is not none) { none } else { weeks }
 }
 
 fn Reader.week_phrase(edit self) -> List<Meaning>? {

@@ -105,7 +105,7 @@ fn Reader.shared_year(self, month: Month) -> YearName? {
 }
 
 // `month` is none for a day by itself.
-data ListedDate { month: Month? }
+data ListedDate { month: Month?, has_day: Bool }
 
 // Passes over a day, a month or both, and any weekday before them.
 fn Reader.listed_date(edit self) -> ListedDate? {
@@ -121,8 +121,13 @@ fn Reader.listed_date(edit self) -> ListedDate? {
   })
 
   if month is none and not has_day { return none }
-  if not has_day { _ = @attempt((edit r) => r.day_number()) }
-  ListedDate { month }
+  ListedDate { month, has_day: has_day or @attempt((edit r) => r.day_number()) is not none }
+}
+
+// The same, but not a month by itself.
+fn Reader.listed_day(edit self) -> ListedDate? {
+  date = try @listed_date()
+  if date.has_day { date } else { none }
 }
 
 // A comma before "and" only belongs to a list if there was one before the last date too. There's no

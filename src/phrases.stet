@@ -8,7 +8,15 @@ import ./shifts { Shift, Unit }
 import ./tokens { Kind, Token }
 import ./when { Weekday }
 
-part reader, day_phrases, weekday_runs, date_phrases, given_years, shift_phrases, tense, wording
+part reader
+part punctuation
+part day_phrases
+part weekday_runs
+part date_phrases
+part given_years
+part shift_phrases
+part tense
+part wording
 
 // `start..end` is where the phrase is in the text.
 pub data Phrase { start: Size, end: Size, meaning: Meaning, shift: Shift?, flaws: List<Flaw> }
@@ -36,7 +44,8 @@ pub fn Phrase.resolve(self, published: Date) -> Dating {
 // give a phrase for each.
 pub fn find(text: Str) -> List<Phrase> {
   lowered = text.lower_ascii()
-  all = tokens.split(text, lowered)
+  var all = tokens.split(text, lowered)
+  respell_ands(edit all)
   var phrases = List<Phrase>(), at = 0
   while at < all.size {
     var reader = Reader { tokens: all, first: at, at }
@@ -48,10 +57,14 @@ pub fn find(text: Str) -> List<Phrase> {
     (start, end) = (all[at].start, all[reader.at - 1].end)
     tense = tense_before(all[..at])
     whole = Reader { ..reader, first: at }
+    shared_flaws = whole.flaws_in_wording()
     for said in meanings {
       if said is :month(:of_year(_, :unknown)) | :date(_, :of_year(_, :unknown), _) { continue }
       meaning = if shift is none { with_tense(said, tense) } else { said }
-      flaws = whole.flaws_in_wording(meaning, shift)
+
+      // A rough length of time is spread over several dates instead.
+      var flaws = copy shared_flaws
+      if shift is none and whole.is_rough_day(meaning) { flaws.push(:rough_date) }
       phrases.push(Phrase { start, end, meaning, shift, flaws })
     }
 

@@ -514,6 +514,20 @@ test "punctuation doesn't part a run from its week" {
   expect filed("It was held Tuesday, last week.") == "1926-12-28"
 }
 
+test "punctuation that belongs to something else joins nothing" {
+  expect filed("He died Tuesday, last week's paper said.") == "1927-01-04 week 1926-12-27"
+  expect filed("It met Tuesday, next week on Friday it meets.") == "1927-01-04 1927-01-14"
+  expect filed("It runs Jan. 10-12 - 25 cents.") == "1927-01-10 1927-01-11 1927-01-12"
+  expect filed("It was sold to Smith & May in 1902.") == "1902"
+}
+
+test "dates are joined like weekdays" {
+  expect filed(each("It is Jan. 10 & 12 & 14.", "It is Jan. 10-12-14.", "It is 10–12–14 January."))
+    == "1927-01-10 1927-01-12 1927-01-14"
+  expect filed(each("It is Jan. 10 till 12.", "It is the 10th thru 12th of January."))
+    == "1927-01-10 1927-01-11 1927-01-12"
+}
+
 // The ways to join a list without "and". Two weekdays with a dash between them are a span instead.
 fn punctuations(items: [Text]) -> List<Text> {
   last = items.size - 1

@@ -11,7 +11,7 @@ fn Reader.weekdays(edit self) -> List<Weekday>? { @list_of((edit r) => r.weekday
 
 // Reads "Tuesday of last week", or the same with a list or a span in place of "Tuesday".
 fn Reader.weekdays_of_week(edit self) -> List<Meaning>? {
-  spans = try @list_of((edit r) => r.span())
+  spans = try @loose_list_of((edit r) => r.span())
   weeks = try @week_after_weekday()
   var days = List<Meaning>()
   for span in spans {
@@ -28,11 +28,11 @@ fn Reader.weekdays_of_week(edit self) -> List<Meaning>? {
 fn Reader.span(edit self) -> Span? {
   first = try @weekday_and_time()
   last = @attempt((edit r) => {
-    if r.accept_any(["to", "until", "through"]) { r.weekday_and_time() } else { none }
+    if r.accept_any(range_words) { r.weekday_and_time() } else { none }
   }) else return Span { last: first }
 
   _ = @accept_any(plural_times)
-  Span { last, days_before: (last.number() - first.number() - 1).floor_mod(7) + 1 }
+  Span { last, days_before: first.days_until(last) }
 }
 
 fn Reader.weekday_and_time(edit self) -> Weekday? {
@@ -46,6 +46,19 @@ fn Reader.list_of<T: Owned>(edit self, item: fn(edit Reader) -> T?) -> List<T>? 
   var items: List<T> = [try item(edit self)]
   if is_unending { return items }
   while @attempt((edit r) => r.further_items(item)) is some(more) { items.append(more) }
+  items
+}
+
+// The same, or else a list with only commas. That's only a list if a week or dates follow it.
+fn Reader.loose_list_of<T: Owned>(edit self, item: fn(edit Reader) -> T?) -> List<T>? {
+  is_unending = @is_after_listed_weekday()
+  var items = try @list_of(item)
+  if is_unending or items.size > 1 { return items }
+  while @attempt((edit r) => if r.accept(",") { item(edit r) } else { none }) is some(more) {
+    items.push(more)
+    _ = @accept_any(plural_times)
+  }
+
   items
 }
 
@@ -77,9 +90,13 @@ fn Reader.ends_sentence(self) -> Bool {
 // If a weekday and a comma come just before, the search for an "and" has already failed from there.
 // Searching again from each weekday of a long timetable would take quadratic time.
 fn Reader.is_after_listed_weekday(self) -> Bool {
-  match @tokens[..@at] {
-    [.., day, comma] if comma.text == "," and day.kind is :weekday(_) => true
-    [.., day, part, comma] if comma.text == "," and day.kind is :weekday(_) =>
+  @is_after([","]) and ends_with_weekday(@tokens[..@at - 1])
+}
+
+fn ends_with_weekday(before: [Token]) -> Bool {
+  match before {
+    [.., day] if day.kind is :weekday(_) => true
+    [.., day, part] if day.kind is :weekday(_) =>
       times_of_day.has(part.text) or plural_times.has(part.text)
     else => false
   }
@@ -94,7 +111,7 @@ fn Reader.paired_dates(edit self, weekdays: [Weekday], which: Which) -> List<Mea
   while dates.size < weekdays.size {
     (days, month) = @attempt((edit r) => {
       if not dates.is_empty() and not r.accept_link() { return none }
-      r.days_in_one_month(expected: weekdays.size - dates.size)
+      r.days_in_one_month(expected: weekdays[dates.size..])
     }) else break
 
     for day in days { dates.push((day, month)) }
@@ -121,7 +138,7 @@ fn Reader.accept_link(edit self) -> Bool {
 }
 
 // The month is none if it isn't named, as in "the 14th and 15th".
-fn Reader.days_in_one_month(edit self, expected: Int) -> (List<Day>, MonthName?)? {
+fn Reader.days_in_one_month(edit self, expected: [Weekday]) -> (List<Day>, MonthName?)? {
   named = @attempt((edit r) => r.month_then_day(:unsaid, expected))
     else @attempt((edit r) => r.day_then_month(expected))
   if named is some((days, month)) { return (days, month) }

@@ -17,6 +17,11 @@ pub table Weekday | title: Str {
 // From 1 for Monday to 7 for Sunday, as in `Date.weekday`.
 pub fn Weekday.number(self) -> Int { Int(self) + 1 }
 
+// From 1 to 7, since it's a week until the same weekday comes again.
+pub fn Weekday.days_until(self, later: Weekday) -> Int {
+  (later.number() - @number() - 1).floor_mod(7) + 1
+}
+
 pub fn When.first_day(self) -> Date {
   match self {
     :day(date) | :week(date) => date

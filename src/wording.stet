@@ -2,13 +2,10 @@
 part of phrases
 
 // The reader has just read the whole phrase.
-fn Reader.flaws_in_wording(self, meaning: Meaning, shift: Shift?) -> List<Flaw> {
+fn Reader.flaws_in_wording(self) -> List<Flaw> {
   var flaws = List<Flaw>()
   if @has_read(["or"]) { flaws.push(:choice_of_days) }
   if @follows(["her"]) and @has_read(["last", "next"]) { flaws.push(:after_her) }
-
-  // A rough length of time is spread over several dates instead.
-  if shift is none and @is_rough_day(meaning) { flaws.push(:rough_date) }
   flaws
 }
 

@@ -1,0 +1,58 @@
+// Marks that stand for "and" are respelled before any phrase is read, so that every rule takes
+// "Friday & Saturday" and "Jan. 16-17-18" just as it takes a list in words.
+part of phrases
+
+const dashes: [Str] = ["-", "–"]
+
+fn respell_ands(edit all: List<Token>) {
+  for at in marks_for_and(all) { all[at] = Token { ..all[at], text: "and", kind: :word } }
+}
+
+fn marks_for_and(all: [Token]) -> List<Size> {
+  var marks = List<Size>(), at = 0
+  while at < all.size {
+    var reader = Reader { tokens: all, first: at, at }
+    if all[at].kind is :mark {
+      if reader.is_at_ampersand_in_list() { marks.push(at) }
+    } else if all[at].kind is not :word and reader.dashed_list() is some(found) {
+      marks.append(found)
+    } else {
+      reader.at = at
+    }
+
+    at = max(reader.at, at + 1)
+  }
+
+  marks
+}
+
+fn Reader.is_at_ampersand_in_list(self) -> Bool {
+  if not @is_at(["&"]) { return false }
+  var before = @tokens[..@at], ahead = Reader { ..self, at: @at + 1 }
+  if @is_after([","]) { before = @tokens[..@at - 1] }
+  (ends_with_weekday(before) or (before.last() is some(token) and is_part_of_date(token)))
+    and (ahead.weekday() is not none or ahead.listed_date() is not none)
+}
+
+// Reads three or more weekdays, or dates, with dashes between them, and returns where those are.
+fn Reader.dashed_list(edit self) -> List<Size>? {
+  @attempt((edit r) => r.dashes_between((edit s) => s.weekday_and_time()))
+    else @attempt((edit r) => r.dashes_between((edit s) => s.listed_day()))
+}
+
+fn Reader.dashes_between<T: Owned>(edit self, item: fn(edit Reader) -> T?) -> List<Size>? {
+  _ = try item(edit self)
+  var found = List<Size>()
+  while @is_at(dashes) {
+    dash = @at
+    _ = @attempt((edit r) => if r.accept_any(dashes) { item(edit r) } else { none }) else break
+
+    // The second dash in "Jan. 10-14 - 25 cents" is of another kind.
+    if found.first() is some(first) and @is_spaced(first) != @is_spaced(dash) { break }
+    found.push(dash)
+  }
+
+  if found.size > 1 { found } else { none }
+}
+
+fn Reader.is_spaced(self, at: Size) -> Bool { @tokens[at - 1].end < @tokens[at].start }
