@@ -581,3 +581,33 @@ test "however a list and its dates are punctuated, it's on those dates alone" (
     }
   }
 }
+
+// What `filed` gives for a story that's on every day from `first` to `last`.
+fn from_to(first: Str, last: Str, is_certain: Bool = true) -> Text {
+  (some(start), some(end)) = (Date.parse(first), Date.parse(last)) else panic("that isn't a date")
+  on_days(start.through(end), is_certain)
+}
+
+test "a span of dates keeps its middle" {
+  span = each(
+    "January 10 to January 14",
+    "Monday, Jan. 10, to Friday, Jan. 14",
+    "the 10th to the 14th of January",
+  )
+  expect filed("The revival runs from {span}.") == from_to("1927-01-10", "1927-01-14")
+  expect highlighted("The revival runs from {span}.") == [span]
+  expect filed("The revival runs Jan. 30-Feb. 2.") == from_to("1927-01-30", "1927-02-02")
+  expect filed("The mill was shut from Feb. 27 to March 1, 1924.")
+    == "1924-02-27 1924-02-28 1924-02-29 1924-03-01"
+  expect filed("The sale runs from Jan. 10 to Feb. 9.") == from_to("1927-01-10", "1927-02-09")
+  expect filed("The sale runs from Jan. 10 to Feb. 10.") == "1927-01-10 1927-02-10"
+}
+
+test "a postponement isn't on the days between" {
+  expect filed(
+    each(
+      "The meeting was postponed from Jan. 10 to Jan. 14.",
+      "The meeting was postponed from Jan. 10 to 14.",
+    )
+  ) == "1927-01-10 1927-01-14"
+}
