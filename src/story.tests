@@ -611,3 +611,91 @@ test "a postponement isn't on the days between" {
     )
   ) == "1927-01-10 1927-01-14"
 }
+
+// The usual ways to write a span, with "_" for its link.
+fn ways_to_span(first: Date, last: Date) -> List<Text> {
+  (from, to) = (when.month_name(first.month), when.month_name(last.month))
+  (opening, closing) = (when.weekday_name(first), when.weekday_name(last))
+  var ways: List<Text> = [
+    "{from} {first.day}_{to} {last.day}",
+    "{from} the {first.day}th_{to} the {last.day}th",
+    "{first.day} {from}_{last.day} {to}",
+    "the {first.day}th of {from}_the {last.day}th of {to}",
+    "{opening}, {from} {first.day}_{closing}, {to} {last.day}",
+    "{opening}, {from} {first.day},_{closing}, {to} {last.day}",
+    "{from} {first.day}_{closing} evening, {to} {last.day}",
+  ]
+
+  if first.year_month() == last.year_month() {
+    ways += [
+      "{from} {first.day}_{last.day}",
+      "{from} {first.day}_the {last.day}th",
+      "the {first.day}th_the {last.day}th of {to}",
+      "{opening} the {first.day}th_{closing} the {last.day}th of {to}",
+      "{opening} {first.day}_{closing} {last.day} {to}",
+    ]
+  }
+
+  ways
+}
+
+test "a span of up to 31 dates has every day between its ends, and no other" (
+  start: u8,
+  length: u8,
+  old_day: u16,
+  day: u16,
+) {
+  published = printed_on(day)
+  is_old = each(false, true)
+  first = if is_old { printed_on(old_day) } else { after(published, Int(start % 84) - 42) }
+  last = after(first, 1 + length % 40)
+  days = first.through(last)
+  ends = on_days([first, last], is_certain: true)
+  for way in ways_to_span(first, last) {
+    for link in span_links {
+      span = way.replace("_", link) + if is_old { ", {last.year}" } else { "" }
+      sentence = "It runs from {span}."
+      if days.size > 31 {
+        expect filed(sentence, published) == ends
+        expect highlighted(sentence, published).size == 2
+      } else {
+        expect filed(sentence, published) == on_days(days, is_certain: true)
+        expect highlighted(sentence, published) == [span]
+      }
+
+      verb = ["moved", "changed", "postponed"][start % 3]
+      expect filed("It was {verb} from {span}.", published) == ends
+    }
+  }
+}
+
+test "a span's first date is dated as usual, and the rest follow it" (
+  start: u16,
+  length: u8,
+  day: u16,
+) {
+  published = printed_on(day)
+  first = after(published, start % 366)
+  last = after(first, 1 + length % 28)
+  if (first.month, first.day) == (2, 29) or (last.month, last.day) == (2, 29) { return }
+  opening = "{when.month_name(first.month)} {first.day}"
+  var closings: List<Text> = ["{when.month_name(last.month)} {last.day}"]
+  if first.month == last.month { closings.push("{last.day}") }
+  for frame in ["It is _.", "It was held _.", "It will be held _.", "It is next _.", "About _."] {
+    alone = story_of(frame.replace("_", opening), published).mentions[0].dating
+    var days = List<Date>()
+    for reading in alone.readings {
+      var date = reading.first_day()
+      days.push(date)
+      while (date.month, date.day) != (last.month, last.day) {
+        date = after(date, 1)
+        days.push(date)
+      }
+    }
+
+    for closing in closings {
+      expect filed(frame.replace("_", "{opening} through {closing}"), published)
+        == on_days(days, is_certain: not alone.is_uncertain())
+    }
+  }
+}
