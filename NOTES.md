@@ -28,6 +28,8 @@
 8. A date that's given another year is never counted from the publication day.
 9. Wherever an entry is uncertain, its note says why.
 10. However a run is punctuated, it has the same days.
+11. A span that's listed in full has every day between its ends, across month ends and leap days,
+    and no other.
 
 ## Other rules
 - "Last Tuesday" and "next Friday" mean the nearest such day. If that's in the paper's own week
@@ -45,6 +47,12 @@
   week is that last day's, and "Monday to Monday" is eight days.
 - Dates after a list pair with its weekdays in order. If they run out, each weekday that's left goes
   with the last date.
+- A span of dates with no year takes its years, and any doubt, from its first date. The last date's
+  weekday may choose among them. A last date with no month is the next day with that number.
+- A span that's listed in full is highlighted whole. Otherwise each end that has its own month is
+  highlighted by itself.
+- "Feb. 27 to 30", with only a number for its end, keeps the days between even if an end is wrong.
+- Nothing is filled in between two lists or two spans, as in "from Jan. 10-11 to Jan. 17-18".
 - "Monday, and Friday" is taken for two clauses, unless the sentence ends there or with a week.
 - A month or a date with no year is certain within three months of publication. Further off, it may
   be the one before or the one after.

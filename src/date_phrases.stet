@@ -24,7 +24,8 @@ const words_after_dates: [Str] = [
   "he", "she", "it", "they", "there",
 ]
 
-const range_words: [Str] = ["-", "–", "to", "through", "thru", "until", "till"]
+// A day's number. If it's joined, a span runs on to it from the day before.
+data ListedDay { day: Day, weekday: Weekday? = none, is_joined: Bool = false }
 
 // Reads "last month" or "the year after next", and returns how many of that unit away it is.
 fn Reader.units_away(edit self, unit: Str) -> i16? {
@@ -143,22 +144,26 @@ fn Reader.day_number(edit self) -> Day? {
 // Reads one day or several, as in "3 and 4" or "3rd to 5th". `is_day` is asked, just after each
 // further number, whether that can be a day. After a list of weekdays, `expected` has those with no
 // date yet, and their days need less evidence.
-fn Reader.day_numbers(edit self, expected: [Weekday], is_day: fn(Reader) -> Bool) -> List<Day>? {
-  var days: List<Day> = [try @day_number()]
+fn Reader.day_numbers(
+  edit self,
+  expected: [Weekday],
+  is_day: fn(Reader) -> Bool,
+) -> List<ListedDay>? {
+  var days: List<ListedDay> = [ListedDay { day: try @day_number() }]
   loop {
-    previous = days[days.size - 1]
+    previous = days[days.size - 1].day
     is_expected = days.size < expected.size
     if is_expected {
       gap = expected[days.size - 1].days_until(expected[days.size])
       if @attempt((edit r) => r.expected_day(previous, gap, is_day)) is some(day) {
-        days.push(day)
+        days.push(ListedDay { day })
         continue
       }
     }
 
     is_expected_range = is_expected and @is_at(range_words)
     more = @attempt((edit r) => {
-      further = try r.further_days(previous)
+      further = r.attempt((edit s) => s.further_days(previous)) else [try r.closing_day(previous)]
       if is_expected_range or is_day(r) { further } else { none }
     }) else return days
 
@@ -176,7 +181,7 @@ fn Reader.expected_day(edit self, previous: Day, gap: Int, is_day: fn(Reader) ->
   if (has_word or (has_comma and is_likely)) and day > previous { day } else { none }
 }
 
-fn Reader.further_days(edit self, previous: Day) -> List<Day>? {
+fn Reader.further_days(edit self, previous: Day) -> List<ListedDay>? {
   is_range = @accept_any(range_words)
   has_comma = not is_range and @accept(",")
   has_and = not is_range and @accept("and")
@@ -186,13 +191,12 @@ fn Reader.further_days(edit self, previous: Day) -> List<Day>? {
 
   // A comma alone is weak evidence, since "March 3, 12 in all" has one too.
   if day <= previous or (not is_range and not has_and and day != previous + 1) { return none }
-  var days = List<Day>()
-  for number in (if is_range { previous + 1 } else { day })..=day { days.push(number) }
-  days
+  if not is_range { return [ListedDay { day }] }
+  List.filled_by(day - previous, at => ListedDay { day: previous + 1 + at, is_joined: true })
 }
 
 // Reads a date, and the weekday before it if there is one.
-fn Reader.date_phrase(edit self) -> List<Meaning>? {
+fn Reader.date_phrase(edit self) -> List<Term>? {
   var which = @leading_which()
   weekdays = @loose_list_of((edit r) => r.weekday_and_time()) else []
   if not weekdays.is_empty() {
@@ -200,34 +204,38 @@ fn Reader.date_phrase(edit self) -> List<Meaning>? {
     _ = @accept(",")
   }
 
-  if weekdays.size > 1 { return @paired_dates(weekdays, which) }
+  if weekdays.size > 1 { return terms_of(try @paired_dates(weekdays, which)) }
 
   // In "next Friday, January 14", it's the Friday that's next.
   month_which: Which = if weekdays.is_empty() { which } else { :unsaid }
   if @attempt((edit r) => r.month_then_day(month_which)) is some((days, month)) {
-    return dates_of(days, month, weekdays)
+    return dates_of(days, month, weekdays.first())
   }
 
   if weekdays.is_empty() and which is not :unsaid { return none }
   if @attempt((edit r) => r.day_then_month()) is some((days, month)) {
-    return dates_of(days, month, weekdays)
+    return dates_of(days, month, weekdays.first())
   }
 
   day = try @day_alone(
     is_introduced: weekdays.size == 1 or @follows(["on", "until", "till", "since"])
   )
-  if @is_at_distant_year() { [] } else { [:bare_date(day, which, weekdays.first())] }
+  if @is_at_distant_year() { [] } else { terms_of([:bare_date(day, which, weekdays.first())]) }
 }
 
-fn dates_of(days: [Day], month: MonthName, weekdays: [Weekday]) -> List<Meaning> {
-  List.filled_by(days.size, at => :date(days[at], month, weekdays.get(at)))
+// `weekday` is the first day's.
+fn dates_of(days: [ListedDay], month: MonthName, weekday: Weekday?) -> List<Term> {
+  List.filled_by(days.size, at => Term {
+    meaning: :date(days[at].day, month, if at == 0 { weekday } else { days[at].weekday }),
+    is_joined: days[at].is_joined,
+  })
 }
 
 fn Reader.month_then_day(
   edit self,
   which: Which,
   expected: [Weekday] = [],
-) -> (List<Day>, MonthName)? {
+) -> (List<ListedDay>, MonthName)? {
   month = try @month_word()
   has_the = @accept("the")
 
@@ -248,8 +256,9 @@ fn Reader.month_then_day(
   }
 }
 
-fn Reader.day_then_month(edit self, expected: [Weekday] = []) -> (List<Day>, MonthName)? {
-  if @follows(["a", "one", "-"]) { return none }  // "a third of last month"
+fn Reader.day_then_month(edit self, expected: [Weekday] = []) -> (List<ListedDay>, MonthName)? {
+  // "a third of last month"
+  if @follows(["a", "one", "-"]) and @lead is not :span(_) { return none }
   _ = @accept("the")
   days = try @day_numbers(expected, _ => true)
   kind = @previous_kind()
@@ -274,10 +283,17 @@ fn Reader.day_then_month(edit self, expected: [Weekday] = []) -> (List<Day>, Mon
 }
 
 fn Reader.day_alone(edit self, is_introduced: Bool) -> Day? {
-  if not @accept("the") { return none }
+  // "Jan. 30 to the 2nd" ends in February. But a move may be to an earlier day of the same month.
+  closes_span = @lead is :span(opening) and not opening.is_move
+  if not @accept("the") and not closes_span { return none }
   day = try @day_number()
   if @previous_kind() is :number(_) { return none }
-  if @accept_all(["of", "the", "month"]) or (is_introduced and @is_end_of_date()) {
+  if @accept_all(["of", "the", "month"]) { return day }
+  if (is_introduced or closes_span) and @is_end_of_date() { return day }
+
+  // "From the 10th to the 14th of the month"
+  ahead = try @past_span()
+  if @tokens[..ahead.at] is [.., the, month] and the.text == "the" and month.text == "month" {
     day
   } else {
     none
@@ -288,6 +304,13 @@ fn Reader.day_alone(edit self, is_introduced: Bool) -> Day? {
 // adjective, so it needs better evidence.
 fn Reader.is_end_of_date(self) -> Bool {
   next = @tokens.get(@at) else return true
-  if next.kind is :mark { return next.text != "-" }
-  if @previous_kind() is :ordinal_word(_) { next.text == "at" } else { @is_at(words_after_dates) }
+  stands_alone = if next.kind is :mark {
+    next.text != "-"
+  } else if @previous_kind() is :ordinal_word(_) {
+    next.text == "at"
+  } else {
+    @is_at(words_after_dates)
+  }
+
+  stands_alone or @past_span() is not none
 }

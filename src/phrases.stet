@@ -5,18 +5,12 @@
 import time { Date, Day, Month }
 import ./dating { Dating, DaysBefore, Flaw, Meaning, MonthName, Which, YearName }
 import ./shifts { Shift, Unit }
+import ./spans
 import ./tokens { Kind, Token }
 import ./when { Weekday }
 
-part reader
-part punctuation
-part day_phrases
-part weekday_runs
-part date_phrases
-part given_years
-part shift_phrases
-part tense
-part wording
+part reader, punctuation, tense, wording
+part day_phrases, weekday_runs, date_phrases, date_spans, given_years, shift_phrases
 
 // `start..end` is where the phrase is in the text.
 pub data Phrase { start: Size, end: Size, meaning: Meaning, shift: Shift?, flaws: List<Flaw> }
@@ -40,56 +34,112 @@ pub fn Phrase.resolve(self, published: Date) -> Dating {
   Dating { ..dated, flaws: dated.flaws + @flaws }
 }
 
-// Returns the phrases in order. Words that name several dates, such as "next Friday and Saturday",
+// One phrase, or the dates of a span in order. A move, as in "postponed from", has only its ends.
+pub data Passage { phrases: List<Phrase>, is_move: Bool } where not phrases.is_empty()
+
+// Returns a dating for each day of a span. If it's none, each phrase has to be dated by itself.
+pub fn Passage.days(self, published: Date) -> List<Dating>? {
+  [first, .., last] = @phrases else return none
+  opening = Phrase { ..first, shift: none }.resolve(published)
+  days = try spans.days(opening, first.meaning, last.meaning, published)
+  if first.shift is some(shift) { days.map(day => shift.apply(day)) } else { days }
+}
+
+// One of the dates that a rule has read. If it's joined, a span runs on to it from the one before.
+data Term { meaning: Meaning, is_joined: Bool = false }
+
+fn terms_of(meanings: [Meaning]) -> List<Term> { meanings.map(meaning => Term { meaning }) }
+
+fn Term.is_date(self) -> Bool { @meaning is :date(_, _, _) | :bare_date(_, _, _) }
+
+// How the phrase just before bears on this one.
+type Lead =
+  | nothing
+  | span(Opening)  // "Jan. 30 to"
+
+data Opening { is_one_date: Bool, is_move: Bool }
+
+// Returns the passages in order. Words that name several dates, such as "next Friday and Saturday",
 // give a phrase for each.
-pub fn find(text: Str) -> List<Phrase> {
+pub fn find(text: Str) -> List<Passage> {
   lowered = text.lower_ascii()
   var all = tokens.split(text, lowered)
   respell_ands(edit all)
-  var phrases = List<Phrase>(), at = 0
+  var passages = List<Passage>(), at = 0, lead: Lead = :nothing
   while at < all.size {
-    var reader = Reader { tokens: all, first: at, at }
-    (meanings, shift) = reader.phrase() else {
+    var reader = Reader { tokens: all, first: at, at, lead }
+    lead = :nothing
+    (terms, shift) = reader.phrase() else {
       at += 1
       continue
     }
 
-    (start, end) = (all[at].start, all[reader.at - 1].end)
-    tense = tense_before(all[..at])
-    whole = Reader { ..reader, first: at }
-    shared_flaws = whole.flaws_in_wording()
-    for said in meanings {
-      if said is :month(:of_year(_, :unknown)) | :date(_, :of_year(_, :unknown), _) { continue }
-      meaning = if shift is none { with_tense(said, tense) } else { said }
-
-      // A rough length of time is spread over several dates instead.
-      var flaws = copy shared_flaws
-      if shift is none and whole.is_rough_day(meaning) { flaws.push(:rough_date) }
-      phrases.push(Phrase { start, end, meaning, shift, flaws })
+    reader.first = at
+    has_last = reader.add_phrases(edit passages, terms, shift)
+    if has_last {
+      lead = reader.attempt((edit r) => r.lead_from(passages, terms)) else :nothing
     }
 
     at = reader.at
   }
 
-  phrases
+  passages
 }
 
-fn Reader.phrase(edit self) -> (List<Meaning>, Shift?)? {
-  if @attempt((edit r) => r.shifted_phrase()) is some((meanings, shift)) {
-    return (meanings, shift)
+// The reader has just read the whole phrase. Returns whether its last term gave a date.
+fn Reader.add_phrases(self, edit passages: List<Passage>, terms: [Term], shift: Shift?) -> Bool {
+  (start, end) = (@tokens[@first].start, @tokens[@at - 1].end)
+  tense = tense_before(@tokens[..@first])
+  shared_flaws = @flaws_in_wording()
+  closes_span = shift is none and @lead.is_closed_by(terms)
+  var was_added = false
+  for at, term in terms {
+    is_joined = if at == 0 { closes_span } else { term.is_joined and was_added }
+    was_added =
+      term.meaning is not :month(:of_year(_, :unknown)) | :date(_, :of_year(_, :unknown), _)
+    if not was_added { continue }
+    meaning = if shift is none { with_tense(term.meaning, tense) } else { term.meaning }
+
+    // A rough length of time is spread over several dates instead.
+    var flaws = copy shared_flaws
+    if shift is none and @is_rough_day(meaning) { flaws.push(:rough_date) }
+    phrase = Phrase { start, end, meaning, shift, flaws }
+    if is_joined {
+      edit span = passages[passages.size - 1]
+      if span.is_move { span.phrases.truncate(1) }
+      span.phrases.push(phrase)
+    } else {
+      passages.push(Passage { phrases: [phrase], is_move: @is_move() })
+    }
   }
+
+  was_added
+}
+
+// Reads any words that tie the phrase that was just added to the next one.
+fn Reader.lead_from(edit self, passages: [Passage], terms: [Term]) -> Lead? {
+  [phrase] = passages[passages.size - 1].phrases else return none
+
+  // "Two weeks from Jan. 10 to Jan. 24" isn't a span that begins on the 24th.
+  is_ahead = phrase.shift is some(shift) and shift.count > 0
+  if is_ahead or not terms[terms.size - 1].is_date() or not @accept_range() { return none }
+  :span(Opening { is_one_date: terms.size == 1, is_move: @is_move() })
+}
+
+fn Reader.phrase(edit self) -> (List<Term>, Shift?)? {
+  if @attempt((edit r) => r.shifted_phrase()) is some((terms, shift)) { return (terms, shift) }
 
   (try @plain_phrase(), none)
 }
 
 // Returns an empty list for words that look like a date and aren't one, so that they're passed
 // over whole.
-fn Reader.plain_phrase(edit self) -> List<Meaning>? {
-  if @attempt((edit r) => r.nearby_day()) is some(days) { return [:days_away(days)] }
-  if @attempt((edit r) => r.month_before_count()) is some(month) { return [month] }
+fn Reader.plain_phrase(edit self) -> List<Term>? {
+  if @attempt((edit r) => r.nearby_day()) is some(days) { return terms_of([:days_away(days)]) }
+  if @attempt((edit r) => r.month_before_count()) is some(month) { return terms_of([month]) }
   if @attempt((edit r) => r.date_phrase()) is some(dates) { return dates }
-  if @attempt((edit r) => r.weekday_phrase()) is some(weekdays) { return weekdays }
-  if @attempt((edit r) => r.week_phrase()) is some(week) { return week }
-  if @attempt((edit r) => r.month_phrase()) is some(month) { return [month] }
-  [try @attempt((edit r) => r.year_phrase())]
+  if @attempt((edit r) => r.weekday_phrase()) is some(weekdays) { return terms_of(weekdays) }
+  if @attempt((edit r) => r.week_phrase()) is some(week) { return terms_of(week) }
+  if @attempt((edit r) => r.month_phrase()) is some(month) { return terms_of([month]) }
+  terms_of([try @attempt((edit r) => r.year_phrase())])
 }

@@ -39,7 +39,7 @@ fn Reader.unit(edit self) -> Unit? {
   unit
 }
 
-fn Reader.shifted_phrase(edit self) -> (List<Meaning>, Shift)? {
+fn Reader.shifted_phrase(edit self) -> (List<Term>, Shift)? {
   count = try @count()
   unit = try @unit()
   if count == 0 or @follows(["half"]) { return none }
@@ -47,13 +47,13 @@ fn Reader.shifted_phrase(edit self) -> (List<Meaning>, Shift)? {
 
   if @accept("ago") {
     anchor = @attempt((edit r) => r.anchor(unit, :by_now, is_optional: true))
-    return (anchor else [present(unit)], Shift { count: -count, unit, is_rough })
+    return (anchor else terms_of([present(unit)]), Shift { count: -count, unit, is_rough })
   }
 
   // "For a week from Monday" begins on Monday.
   if @follows(["for"]) { return none }
   shift = Shift { count, unit, is_rough }
-  if @accept("hence") or @accept_all(["from", "now"]) { return ([present(unit)], shift) }
+  if @accept("hence") or @accept_all(["from", "now"]) { return (terms_of([present(unit)]), shift) }
   if @accept("from") { (try @anchor(unit, :from_now, is_optional: false), shift) } else { none }
 }
 
@@ -67,12 +67,12 @@ table present(unit: Unit) -> Meaning {
 
 // Reads what a shift counts from. That has to be finer than the unit, because in "two days ago on
 // Tuesday" or "ten years ago in 1917" it only says the same thing again.
-fn Reader.anchor(edit self, unit: Unit, side: Which, is_optional: Bool) -> List<Meaning>? {
+fn Reader.anchor(edit self, unit: Unit, side: Which, is_optional: Bool) -> List<Term>? {
   if unit is :day and is_optional { return none }
   _ = @accept_any(["on", "in"])
   @first = @at
-  meanings = try @plain_phrase()
-  is_finer = match try meanings.first() {
+  terms = try @plain_phrase()
+  is_finer = match (try terms.first()).meaning {
     :days_away(_) | :weekday(_, _) | :weekend(_) => true
     :week(_) => unit.months > 0
     :month(:away(_) | :named(_, _)) => unit is :year
@@ -81,5 +81,6 @@ fn Reader.anchor(edit self, unit: Unit, side: Which, is_optional: Bool) -> List<
   }
 
   if not is_finer { return none }
-  if unit.months > 0 { meanings } else { meanings.map(meaning => with_tense(meaning, side)) }
+  if unit.months > 0 { return terms }
+  terms.map(term => Term { ..term, meaning: with_tense(term.meaning, side) })
 }

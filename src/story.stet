@@ -1,8 +1,8 @@
 // An article together with the dates that it speaks of.
-import time { YearMonth }
+import time { Date, YearMonth }
 import ./articles { Article }
 import ./dating { Dating }
-import ./phrases
+import ./phrases { Passage }
 import ./when { When }
 
 // A dating phrase, at `start..end` in the article's text.
@@ -16,19 +16,38 @@ pub type Shelf = dated(When) | undated(YearMonth)
 pub fn Story.new(take article: Article) -> Story {
   // Every phrase is counted from the day that this very article was published.
   claim result.article == old article
-  claim result.mentions == phrases.find(result.article.text).map(phrase => Mention {
-    start: phrase.start,
-    end: phrase.end,
-    dating: phrase.resolve(result.article.published),
-  })
+  claim result.mentions == phrases.find(result.article.text)
+    .flat_map(passage => mentions_of(passage, result.article.published))
 
-  mentions = phrases.find(article.text).map(phrase => Mention {
-    start: phrase.start,
-    end: phrase.end,
-    dating: phrase.resolve(article.published),
-  })
-
+  mentions = phrases.find(article.text).flat_map(passage => mentions_of(passage, article.published))
   Story { article, mentions }
+}
+
+fn mentions_of(passage: Passage, published: Date) -> List<Mention> {
+  // Outside a span, each phrase keeps its own words and its own dates.
+  claim if passage.phrases.size == 1 or passage.days(published) is none {
+    result == passage.phrases.map(phrase => Mention {
+      start: phrase.start,
+      end: phrase.end,
+      dating: phrase.resolve(published),
+    })
+  }
+
+  days = passage.days(published) else return passage.phrases.map(phrase => Mention {
+    start: phrase.start,
+    end: phrase.end,
+    dating: phrase.resolve(published),
+  })
+
+  (first, last) = (passage.phrases[0], passage.phrases[passage.phrases.size - 1])
+  if not passage.is_move {
+    return days.map(dating => Mention { start: first.start, end: last.end, dating })
+  }
+
+  [
+    Mention { start: first.start, end: first.end, dating: days[0] },
+    Mention { start: last.start, end: last.end, dating: days[days.size - 1] },
+  ]
 }
 
 // A shelf is listed again for each phrase that points to it.

@@ -612,6 +612,51 @@ test "a postponement isn't on the days between" {
   ) == "1927-01-10 1927-01-14"
 }
 
+test "a span whose end is misprinted has only its ends" {
+  expect filed("It runs from Monday, Jan. 10, to Thursday, Jan. 14.")
+    == "1927-01-10 1927-01-13? 1927-01-14?"
+  expect filed("It runs from Tuesday, Jan. 10, to Friday, Jan. 14.")
+    == "1927-01-10? 1927-01-11? 1927-01-14"
+  expect filed(each("It runs Feb. 25 to Feb. 30.", "It runs the 25th to the 30th of February."))
+    == "1927-02-25 1927-02?"
+  expect filed("It runs Feb. 29 to March 3.") == "1927-02? 1927-03-03"
+  expect filed("It runs Jan. 14 to Jan. 10.") == "1927-01-10 1927-01-14"
+  expect filed("It runs Feb. 27 to 30.") == "1927-02-27 1927-02-28 1927-02?"
+}
+
+test "a span's last date may lean on its first" {
+  expect filed("It ran from Dec. 30, 1901, to Jan. 2.") == from_to("1901-12-30", "1902-01-02")
+  expect filed("It ran the 30th ult. to the 2nd inst.") == from_to("1926-12-30", "1927-01-02")
+  expect filed("It runs July 4 to Friday, July 8.") == from_to("1927-07-04", "1927-07-08")
+  expect filed("It was a year ago Jan. 10 to Jan. 12.") == from_to("1926-01-10", "1926-01-12")
+  link = each(" to ", " till ", " thru ", "-")
+  expect filed("It runs Jan. 30{link}the 2nd.") == from_to("1927-01-30", "1927-02-02")
+  expect filed("It runs from Monday the 31st{link}Wednesday the 2nd.")
+    == from_to("1927-01-31", "1927-02-02")
+  expect filed("It runs from the 10th{link}the 12th of the month.")
+    == "1926-12-10? 1926-12-11? 1926-12-12? 1927-01-10? 1927-01-11? 1927-01-12?"
+}
+
+test "a span that crosses a leap day in only one of its years is uncertain throughout" {
+  expect filed("It is Feb. 28 to March 1.", Date { year: 1927, month: 8, day: 4 })
+    == "1927-02-28? 1927-03-01? 1928-02-28? 1928-02-29? 1928-03-01?"
+}
+
+test "dates that only look like the ends of a span have nothing between them" {
+  expect filed(
+    each(
+      "It was put off from Jan. 10-11 to Jan. 17-18.",
+      "It was put off from Jan. 10 and 11 to Jan. 17 and 18.",
+    )
+  ) == "1927-01-10 1927-01-11 1927-01-17 1927-01-18"
+  expect filed("It shut on 3 Jan. Until 14 Jan. it is dark.") == "1927-01-03 1927-01-14"
+  expect filed("It is Jan. 10-Jan. 12-Jan. 14.") == "1927-01-10 1927-01-12 1927-01-14"
+  expect filed("It is open from 9 until the 14th of January.") == "1927-01-14"
+  expect filed("It runs two weeks from Jan. 10 to Jan. 24.") == "1927-01-24"
+  expect filed("He went on Jan. 3 to the 5th floor.") == "1927-01-03"
+  expect filed("It was moved from Jan. 14 to the 10th.") == "1927-01-14"
+}
+
 // The usual ways to write a span, with "_" for its link.
 fn ways_to_span(first: Date, last: Date) -> List<Text> {
   (from, to) = (when.month_name(first.month), when.month_name(last.month))

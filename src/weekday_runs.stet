@@ -114,7 +114,7 @@ fn Reader.paired_dates(edit self, weekdays: [Weekday], which: Which) -> List<Mea
       r.days_in_one_month(expected: weekdays[dates.size..])
     }) else break
 
-    for day in days { dates.push((day, month)) }
+    for listed in days { dates.push((listed.day, month)) }
   }
 
   // In "Monday and Tuesday, the first at the hall", the number is no date. So it takes a full set
@@ -138,7 +138,7 @@ fn Reader.accept_link(edit self) -> Bool {
 }
 
 // The month is none if it isn't named, as in "the 14th and 15th".
-fn Reader.days_in_one_month(edit self, expected: [Weekday]) -> (List<Day>, MonthName?)? {
+fn Reader.days_in_one_month(edit self, expected: [Weekday]) -> (List<ListedDay>, MonthName?)? {
   named = @attempt((edit r) => r.month_then_day(:unsaid, expected))
     else @attempt((edit r) => r.day_then_month(expected))
   if named is some((days, month)) { return (days, month) }

@@ -1,0 +1,77 @@
+// Fills in the days between the two ends of a span of dates.
+import time { Date, Day, days_between }
+import ./dating { Dating, Meaning }
+import ./when { When }
+
+// A longer span has only its ends.
+const most_days = 31
+
+// One reading of a span.
+data Ends { first: Date, last: Date }
+
+// Returns a dating for each day in turn, or none if the span has only its ends. `opening` is the
+// dating of its `first` date.
+pub fn days(opening: Dating, first: Meaning, last: Meaning, published: Date) -> List<Dating>? {
+  if opening.flaws.has(:no_such_day) or opening.flaws.has(:wrong_weekday) { return none }
+  var readings = List<Ends>()
+  for when in opening.readings {
+    :day(start) = when else return none
+
+    // As with any date, its weekday or its being a leap day may choose among the years.
+    end = closing_date(start, first, last, published) else continue
+    if days_between(start, end) >= most_days { return none }
+    readings.push(Ends { first: start, last: end })
+  }
+
+  if readings.is_empty() { return none }
+  each_day(readings).map(day => Dating { readings: day, flaws: opening.flaws })
+}
+
+// Returns where a span that begins on `start` ends, or none if there's no such day.
+fn closing_date(start: Date, first: Meaning, last: Meaning, published: Date) -> Date? {
+  (date, weekday) = match last {
+    :bare_date(day, _, weekday) => (next_numbered(start, day), weekday)
+    :date(day, :named(month, which), weekday)
+        if which is :unsaid | :by_now | :from_now or share_month(first, last) => {
+      year = if (month, day) > (start.month, start.day) { start.year } else { start.year + 1 }
+      (Date.of(year, month, day), weekday)
+    }
+    else => return own_date(start, dating.resolve(last, published))
+  }
+
+  end = try date
+  if weekday is some(printed) and printed.number() != end.weekday() { none } else { end }
+}
+
+// In "last March 3 to 10", the word "last" is only about the first day.
+fn share_month(first: Meaning, last: Meaning) -> Bool {
+  first is :date(_, one, _) and last is :date(_, another, _) and one == another
+}
+
+fn next_numbered(start: Date, day: Day) -> Date? {
+  month = if day > start.day { start.year_month() } else { try start.year_month().plus_months(1) }
+  Date.of(month.year, month.month, day)
+}
+
+// A last date that gives its own year, or its like, only goes with a first date shortly before it.
+fn own_date(start: Date, closing: Dating) -> Date? {
+  if not closing.flaws.is_empty() { return none }
+  for when in closing.readings {
+    if when is :day(date) and 0 < days_between(start, date) < most_days { return date }
+  }
+
+  none
+}
+
+// Gives the readings of the first day, then those of the second, and so on. If only some of them
+// cross a leap day, the others repeat their last day, so that no day looks surer than the rest.
+fn each_day(readings: [Ends]) -> List<List<When>> {
+  longest = readings.map(ends => ends.length()).max() else return []
+  List.filled_by(longest + 1, at => readings.map(ends => :day(ends.day(at))))
+}
+
+fn Ends.length(self) -> Int { days_between(@first, @last) }
+
+fn Ends.day(self, at: Size) -> Date {
+  @first.plus_days(min(at, @length())) else panic("it's between two dates")
+}
