@@ -744,3 +744,23 @@ test "a span's first date is dated as usual, and the rest follow it" (
     }
   }
 }
+
+test "a span of weekdays goes by the words before it" {
+  expect filed("The revival will be held Monday through Friday.")
+    == from_to("1927-01-10", "1927-01-14")
+  expect filed("The revival was held Wednesday through Saturday.")
+    == from_to("1926-12-29", "1927-01-01")
+  expect filed("The revival was held last Monday to Wednesday.")
+    == "1926-12-27? 1926-12-28? 1926-12-29? 1927-01-03? 1927-01-04? 1927-01-05?"
+  expect filed("The office is open Monday to Friday.")
+    == "1926-12-31? 1927-01-03? 1927-01-07? 1927-01-10?"
+}
+
+test "dates after a span of weekdays are those of its ends" {
+  run = "Friday-Saturday, Jan. 21-22"
+  expect filed("The play will be given {run}.") == "1927-01-21 1927-01-22"
+  expect highlighted("The play will be given {run}.") == [run]
+  expect filed("The sale will be held Monday to Wednesday, Jan. 17 to 19.")
+    == "1927-01-17 1927-01-18 1927-01-19"
+  expect filed("The meeting was changed from Monday to Friday, Jan. 14.") == "1927-01-10 1927-01-14"
+}
