@@ -764,3 +764,85 @@ test "dates after a span of weekdays are those of its ends" {
     == "1927-01-17 1927-01-18 1927-01-19"
   expect filed("The meeting was changed from Monday to Friday, Jan. 14.") == "1927-01-10 1927-01-14"
 }
+
+// Words around a span, and whether they put it behind the paper.
+const span_frames: [(Str, Bool)] = [
+  ("It is last _.", true),
+  ("It is this past _.", true),
+  ("It was held _.", true),
+  ("They met on _.", true),
+  ("It is next _.", false),
+  ("It is this _.", false),
+  ("It is this coming _.", false),
+  ("It will be held _.", false),
+  ("It is to open _.", false),
+]
+
+test "one end of a span is dated as if it stood alone, and the rest are counted from it" (
+  first: Weekday,
+  last: Weekday,
+  day: u16,
+) {
+  published = printed_on(day)
+  for (frame, is_past) in span_frames {
+    (known, other, step) = if is_past { (last, first, -1) } else { (first, last, 1) }
+    alone = story_of(frame.replace("_", known.title), published).mentions[0].dating
+    var days = List<Date>()
+    for reading in alone.readings {
+      days.push(reading.first_day())
+      for count in 1..=7 {
+        date = after(reading.first_day(), count * step)
+        days.push(date)
+        if date.weekday() == other.number() { break }
+      }
+    }
+
+    for link in span_links {
+      span = "{first.title}{link}{last.title}"
+      sentence = frame.replace("_", span)
+      expect filed(sentence, published) == on_days(days, is_certain: not alone.is_uncertain())
+      expect highlighted(sentence, published) is [words] and words.ends_with(span)
+    }
+  }
+}
+
+test "with no such words, a span of weekdays has only its ends" (
+  first: Weekday,
+  last: Weekday,
+  day: u16,
+) {
+  published = printed_on(day)
+  for link in span_links {
+    expect filed("It is open {first.title}{link}{last.title}.", published)
+      == filed("It is open {first.title}; also {last.title}.", published)
+  }
+}
+
+test "a span of weekdays with its dates is on those days alone" (start: u8, gap: u8, day: u16) {
+  published = printed_on(day)
+  ends = dates_near(published, start, [gap])
+  days = ends[0].through(ends[1])
+  var all_dates = ways_to_write([ends[1]]).map(names => names[0]) + ways_to_list(ends, :ands)
+  all_dates += ways_to_list(days, :commas)
+  for link in span_links {
+    spanned = ways_to_write(ends).map(names => names.join(link))
+    for dates in all_dates + spanned {
+      span = "{when.weekday_name(ends[0])}{link}{when.weekday_name(ends[1])}, {dates}"
+      sentence = "It will be held {span} under the elms."
+      expect filed(sentence, published) == on_days(days, is_certain: true)
+      expect highlighted(sentence, published) == [span]
+    }
+
+    // The same days, named one by one.
+    weekdays = Style.commas.list(days.map(date => Text(when.weekday_name(date))))
+    for dates in spanned {
+      expect filed("It is {weekdays}, {dates} under the elms.", published)
+        == on_days(days, is_certain: true)
+    }
+
+    for dates in spanned + [all_dates[0]] {
+      span = "{when.weekday_name(ends[0])}{link}{when.weekday_name(ends[1])}, {dates}"
+      expect filed("It was moved from {span}.", published) == on_days(ends, is_certain: true)
+    }
+  }
+}
