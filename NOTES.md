@@ -24,7 +24,8 @@
    printed after as later reports.
 5. The words that are highlighted are the words that gave the date.
 6. No article goes missing without my being told, and my files are never changed.
-7. Every day of a run of weekdays is listed, each under a date with that weekday.
+7. Every day of a run of weekdays is listed, each under a date with that weekday. README.md says
+   when a span has only its ends.
 8. A date that's given another year is never counted from the publication day.
 9. Wherever an entry is uncertain, its note says why.
 10. However a run is punctuated, it has the same days.
@@ -45,6 +46,12 @@
   said", or if the week has a weekday of its own after it.
 - "Monday to Wednesday of last week" covers every day, counted back from the last one named. The
   week is that last day's, and "Monday to Monday" is eight days.
+- With the week before it, as in "next week Friday to Monday", the week is the first day's.
+- A span of weekdays with no week or date goes by the words before it. With "last" or a plain verb
+  of the past, its last day is dated as if it stood alone, and the rest are counted back. With
+  "next", "this" or a plain verb of the future, its first day is, and the rest are counted forward.
+  If that day is uncertain, they all are. "From" may stand between the verb and the span.
+- "Saturday noon until Saturday night" is one day, and "Friday to Saturday's game" is no span.
 - Dates after a list pair with its weekdays in order. If they run out, each weekday that's left goes
   with the last date.
 - A span of dates with no year takes its years, and any doubt, from its first date. The last date's

@@ -36,7 +36,7 @@ under both 8 and 15 January.
 |-|-|
 | A day | yesterday, to-morrow, last night, next Friday, Tuesday of last week, ten days ago, a week from today, the third of last month, the 4th inst., Jan. 14, March 3-5, 1902, March 4 in the year 1851 |
 | Each day of a run | next Friday and Saturday; Monday, Tuesday or Wednesday; Monday to Friday of last week; Friday and Saturday, Dec. 31 and Jan. 1 |
-| Each day of a span | January 10 to January 14; Jan. 30-Feb. 2; the 10th to the 14th of January; Monday, Jan. 10, to Friday, Jan. 14 |
+| Each day of a span | January 10 to January 14; Jan. 30-Feb. 2; the 10th to the 14th of January; Monday, Jan. 10, to Friday, Jan. 14; next Monday-Friday |
 | "Week of …" | last week, a fortnight ago |
 | "Sometime in" a month | last month, in March, the end of December, two months ago |
 | "Sometime in" a year | next year, in 1902, fifty years ago |
@@ -49,7 +49,9 @@ date if it's followed by "of" or "in" and then "that year", "the same year", "th
 phrases still count.
 
 A span of dates has only its two ends if it has over 31 days, or if an end has the wrong weekday or
-doesn't exist. So has any span just after "moved from", "changed from" or "postponed from".
+doesn't exist. So has any span just after "moved from", "changed from" or "postponed from". A span
+of weekdays needs a week, dates, or words before it that place it, such as "next" or "was held". In
+"open Monday to Friday", only the ends are dated.
 
 After "her", a phrase with "last" or "next" is dated as usual and is marked uncertain, since the
 words can't always tell "a party for her last Tuesday" from "her last Sunday in the parish". Any

@@ -198,7 +198,9 @@ fn Reader.further_days(edit self, previous: Day) -> List<ListedDay>? {
 // Reads a date, and the weekday before it if there is one.
 fn Reader.date_phrase(edit self) -> List<Term>? {
   var which = @leading_which()
-  weekdays = @loose_list_of((edit r) => r.weekday_and_time()) else []
+  run = @loose_run() else []
+  if run.any(span => span.length > 0) { return none }
+  weekdays = run.map(span => span.first)
   if not weekdays.is_empty() {
     which = @attempt((edit r) => r.trailing_which()) else which
     _ = @accept(",")

@@ -19,17 +19,16 @@ pub type Which =
 pub type Meaning =
   | days_away(i16)  // "yesterday" is -1
   | weekday(Weekday, Which)
-  | week(i16)                                 // "last week" is -1
-  | weekday_of_week(Weekday, i16)             // "Tuesday of last week"
-  | before_weekday(DaysBefore, Weekday, i16)  // the Monday of "Monday to Tuesday of last week"
+  | week(i16)                      // "last week" is -1
+  | weekday_of_week(Weekday, i16)  // "Tuesday of last week"
   | weekend(Which)
   | year(YearName)
   | month(MonthName)
   | date(Day, MonthName, Weekday?)   // "Tuesday, the third of last month"
   | bare_date(Day, Which, Weekday?)  // "on the 3rd"
 
-// A span of weekdays begins at most a week before it ends.
-pub type DaysBefore = Int where 0 <= it <= 7
+// How far a day of a span is from the weekday that it's counted from.
+pub type Offset = Int where -7 <= it <= 7
 
 pub type YearName =
   | away(i16)  // "last year" is -1
@@ -87,16 +86,10 @@ pub fn resolve(meaning: Meaning, published: Date) -> Dating {
     }
   }
 
-  // A weekday in a named week has that name too, and a span's earlier days lead up to it.
+  // A weekday in a named week has that name too.
   claim if meaning is :weekday_of_week(weekday, _) {
     every reading in result.readings {
       reading is :day(date) and date.weekday() == weekday.number()
-    }
-  }
-
-  claim if meaning is :before_weekday(days, weekday, _) {
-    every reading in result.readings {
-      reading is :day(date) and (date.weekday() + days - weekday.number()) % 7 == 0
     }
   }
 
@@ -145,12 +138,7 @@ pub fn resolve(meaning: Meaning, published: Date) -> Dating {
     :days_away(days) => Dating { readings: days_from(published, [days]) }
     :weekday(weekday, which) => Dating { readings: weekday_dates(published, weekday, which) }
     :week(weeks) => Dating { readings: weeks_away(published, weeks) }
-    :weekday_of_week(weekday, weeks) => Dating {
-      readings: days_in_week(published, weekday, weeks, 0),
-    }
-    :before_weekday(days, weekday, weeks) => Dating {
-      readings: days_in_week(published, weekday, weeks, days),
-    }
+    :weekday_of_week(weekday, weeks) => Dating { readings: days_in_week(published, weekday, weeks) }
     :weekend(which) => Dating { readings: weekend_days(published, which) }
     :year(name) => Dating {
       readings: if year_named(name, published) is some(year) { [:year(year)] } else { [] },
@@ -160,6 +148,51 @@ pub fn resolve(meaning: Meaning, published: Date) -> Dating {
     }
     :date(day, name, weekday) => day_in_months(day, months_named(name, published, day), weekday)
     :bare_date(day, which, weekday) => check_weekday(days_numbered(day, published, which), weekday)
+  }
+}
+
+// Dates the day that's `offset` days from the one that's named. If a date disagrees with its
+// weekday, the count is from the weekday.
+pub fn count_from(meaning: Meaning, offset: Offset, published: Date) -> Dating {
+  claim if offset == 0 { result == resolve(meaning, published) }
+
+  // Each day of a span of weekdays has the weekday that's due.
+  claim if meaning is :weekday(weekday, _) | :weekday_of_week(weekday, _) {
+    every reading in result.readings {
+      reading is :day(date) and (date.weekday() + 14 - offset - weekday.number()) % 7 == 0
+    }
+  }
+
+  // It's exactly that far from each date that its end can have.
+  claim if meaning is :weekday(_, _) | :weekday_of_week(_, _) {
+    every reading in resolve(meaning, published).readings {
+      if reading is :day(end) and end.plus_days(offset) is some(date) {
+        result.readings.has(:day(date))
+      }
+    }
+  }
+
+  named = resolve(meaning, published)
+  if offset == 0 { return named }
+  weekday = weekday_in(meaning)
+  var readings = List<When>()
+  for reading in named.readings {
+    if reading is not :day(_) { readings.push(reading) }
+    if reading is :day(end)
+        and weekday?.number() == end.weekday()
+        and end.plus_days(offset) is some(date) {
+      readings.push(:day(date))
+    }
+  }
+
+  Dating { readings, flaws: named.flaws }
+}
+
+fn weekday_in(meaning: Meaning) -> Weekday? {
+  match meaning {
+    :weekday(weekday, _) | :weekday_of_week(weekday, _) => weekday
+    :date(_, _, weekday) | :bare_date(_, _, weekday) => weekday
+    :days_away(_) | :week(_) | :weekend(_) | :year(_) | :month(_) => none
   }
 }
 

@@ -52,9 +52,10 @@ fn Reader.trailing_which(edit self) -> Which? {
   if @is_at(["door", "to", "week", "month", "year"]) { none } else { which }
 }
 
-fn Reader.weekday_phrase(edit self) -> List<Meaning>? {
+fn Reader.weekday_phrase(edit self) -> List<Term>? {
   var which = @leading_which()
   if which is :unsaid and @attempt((edit r) => r.weekdays_of_week()) is some(days) { return days }
+  if @attempt((edit r) => r.spans_after_words(which)) is some(days) { return days }
   var weekdays = try @weekdays()
   if which is :unsaid {
     if @follows(weekday_spoilers) { return [] }
@@ -71,7 +72,7 @@ fn Reader.weekday_phrase(edit self) -> List<Meaning>? {
     return []
   }
 
-  weekdays.map(weekday => :weekday(weekday, which))
+  weekdays.map(weekday => Term { meaning: :weekday(weekday, which) })
 }
 
 // Reads the end of "Tuesday of last week" or "Tuesday, last week".
@@ -86,18 +87,18 @@ fn Reader.week_after_weekday(edit self) -> i16? {
   if has_comma and (@is_at_possessive() or ahead.weekday() is not none) { none } else { weeks }
 }
 
-fn Reader.week_phrase(edit self) -> List<Meaning>? {
+fn Reader.week_phrase(edit self) -> List<Term>? {
   if @units_away("week") is some(weeks) {
     // "last week Tuesday", "next week on Friday"
-    weekdays = @attempt((edit r) => {
+    run = @attempt((edit r) => {
       _ = r.accept("on")
-      r.weekdays()
-    }) else return [:week(weeks)]
+      r.weekday_run()
+    }) else return terms_of([:week(weeks)])
 
-    return weekdays.map(weekday => :weekday_of_week(weekday, weeks))
+    return run.flat_map(span => @count_forward(span, :weekday_of_week(span.first, weeks)))
   }
 
   which = @leading_which()
   if which is :unsaid or @follows(determiners) or not @accept("weekend") { return none }
-  [:weekend(which)]
+  terms_of([:weekend(which)])
 }

@@ -3,7 +3,7 @@
 // Each rule of the grammar reads from a `Reader`, and returns what it read, or none. A rule that
 // returns none may have moved its reader, so alternatives are tried through `Reader.attempt`.
 import time { Date, Day, Month }
-import ./dating { Dating, DaysBefore, Flaw, Meaning, MonthName, Which, YearName }
+import ./dating { Dating, Flaw, Meaning, MonthName, Offset, Which, YearName }
 import ./shifts { Shift, Unit }
 import ./spans
 import ./tokens { Kind, Token }
@@ -13,13 +13,20 @@ part reader, punctuation, tense, wording
 part day_phrases, weekday_runs, date_phrases, date_spans, given_years, shift_phrases
 
 // `start..end` is where the phrase is in the text.
-pub data Phrase { start: Size, end: Size, meaning: Meaning, shift: Shift?, flaws: List<Flaw> }
+pub data Phrase {
+  start: Size,
+  end: Size,
+  meaning: Meaning,
+  offset: Offset,
+  shift: Shift?,
+  flaws: List<Flaw>,
+}
 
 pub fn Phrase.resolve(self, published: Date) -> Dating {
   // Its wording can make a phrase uncertain, and changes nothing else.
   claim if @shift is none {
-    result.readings == dating.resolve(@meaning, published).readings
-      and result.flaws == dating.resolve(@meaning, published).flaws + @flaws
+    result.readings == dating.count_from(@meaning, @offset, published).readings
+      and result.flaws == dating.count_from(@meaning, @offset, published).flaws + @flaws
   }
 
   claim if not @flaws.is_empty() { result.is_uncertain() }
@@ -29,7 +36,7 @@ pub fn Phrase.resolve(self, published: Date) -> Dating {
     every when in result.readings { when is not :day(_) }
   }
 
-  base = dating.resolve(@meaning, published)
+  base = dating.count_from(@meaning, @offset, published)
   dated = if @shift is some(shift) { shift.apply(base) } else { base }
   Dating { ..dated, flaws: dated.flaws + @flaws }
 }
@@ -46,11 +53,13 @@ pub fn Passage.days(self, published: Date) -> List<Dating>? {
 }
 
 // One of the dates that a rule has read. If it's joined, a span runs on to it from the one before.
-data Term { meaning: Meaning, is_joined: Bool = false }
+data Term { meaning: Meaning, offset: Offset = 0, is_joined: Bool = false }
 
 fn terms_of(meanings: [Meaning]) -> List<Term> { meanings.map(meaning => Term { meaning }) }
 
-fn Term.is_date(self) -> Bool { @meaning is :date(_, _, _) | :bare_date(_, _, _) }
+fn Term.is_date(self) -> Bool {
+  @offset == 0 and @meaning is :date(_, _, _) | :bare_date(_, _, _)
+}
 
 // How the phrase just before bears on this one.
 type Lead =
@@ -103,7 +112,7 @@ fn Reader.add_phrases(self, edit passages: List<Passage>, terms: [Term], shift: 
     // A rough length of time is spread over several dates instead.
     var flaws = copy shared_flaws
     if shift is none and @is_rough_day(meaning) { flaws.push(:rough_date) }
-    phrase = Phrase { start, end, meaning, shift, flaws }
+    phrase = Phrase { start, end, meaning, offset: term.offset, shift, flaws }
     if is_joined {
       edit span = passages[passages.size - 1]
       if span.is_move { span.phrases.truncate(1) }
@@ -138,8 +147,8 @@ fn Reader.plain_phrase(edit self) -> List<Term>? {
   if @attempt((edit r) => r.nearby_day()) is some(days) { return terms_of([:days_away(days)]) }
   if @attempt((edit r) => r.month_before_count()) is some(month) { return terms_of([month]) }
   if @attempt((edit r) => r.date_phrase()) is some(dates) { return dates }
-  if @attempt((edit r) => r.weekday_phrase()) is some(weekdays) { return terms_of(weekdays) }
-  if @attempt((edit r) => r.week_phrase()) is some(week) { return terms_of(week) }
+  if @attempt((edit r) => r.weekday_phrase()) is some(weekdays) { return weekdays }
+  if @attempt((edit r) => r.week_phrase()) is some(week) { return week }
   if @attempt((edit r) => r.month_phrase()) is some(month) { return terms_of([month]) }
   terms_of([try @attempt((edit r) => r.year_phrase())])
 }

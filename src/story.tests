@@ -71,10 +71,12 @@ test "a span of weekdays is counted back from its last day" {
     == "1927-01-01 1927-01-02 1927-01-03"
 }
 
-test "a span can be part of a list, and needs its week" {
+test "a span can be part of a list" {
   expect filed("It was held Monday and Wednesday to Friday of last week.")
     == "1926-12-27 1926-12-29 1926-12-30 1926-12-31"
-  expect filed("It was held Monday to Wednesday.") == "1927-01-03 1927-01-05? 1927-01-12?"
+  expect filed("It was held Monday to Wednesday.") == "1927-01-03 1927-01-04 1927-01-05"
+  expect filed("It will be held Monday and Wednesday to Friday.")
+    == "1927-01-10 1927-01-12 1927-01-13 1927-01-14"
 }
 
 test "dates after a list pair with its weekdays" {
@@ -763,6 +765,26 @@ test "dates after a span of weekdays are those of its ends" {
   expect filed("The sale will be held Monday to Wednesday, Jan. 17 to 19.")
     == "1927-01-17 1927-01-18 1927-01-19"
   expect filed("The meeting was changed from Monday to Friday, Jan. 14.") == "1927-01-10 1927-01-14"
+}
+
+test "other words that place a span of weekdays" {
+  expect filed(
+    each(
+      "It will be held from Monday to Wednesday.",
+      "It will be held Monday to Wednesday next.",
+      "It is next week on Monday to Wednesday.",
+    )
+  ) == "1927-01-10 1927-01-11 1927-01-12"
+  expect filed("It is a week from next Monday to Tuesday.") == "1927-01-17 1927-01-18"
+  expect filed("It was moved from Monday to Friday of last week.") == "1926-12-27 1926-12-31"
+  expect filed("It was postponed from next Monday to Friday.") == "1927-01-10 1927-01-14"
+}
+
+test "weekdays that only look like the ends of a span have nothing between them" {
+  expect filed("They went Tuesday to Sunday school.") == "1927-01-04"
+  expect filed("They went Tuesday to Monday's sale.") == "1927-01-03? 1927-01-04 1927-01-10?"
+  expect filed("It was held Monday noon until Monday night of last week.") == "1926-12-27"
+  expect filed("It will be held Monday noon until Monday night.") == "1927-01-03? 1927-01-10"
 }
 
 // Words around a span, and whether they put it behind the paper.

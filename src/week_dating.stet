@@ -8,10 +8,9 @@ fn weeks_away(published: Date, weeks: i16) -> List<When> {
   offsets.filter_map(days => published.plus_days(days)).map(date => :week(date))
 }
 
-// Returns that weekday of that week, or the day that's `earlier` days before it.
-fn days_in_week(published: Date, weekday: Weekday, weeks: i16, earlier: DaysBefore) -> List<When> {
-  from_monday = 7 * Int(weeks) + weekday.number() - published.weekday() - earlier
-  from_sunday = 7 * Int(weeks) + weekday.number() % 7 - published.weekday() % 7 - earlier
+fn days_in_week(published: Date, weekday: Weekday, weeks: i16) -> List<When> {
+  from_monday = 7 * Int(weeks) + weekday.number() - published.weekday()
+  from_sunday = 7 * Int(weeks) + weekday.number() % 7 - published.weekday() % 7
   if from_monday == from_sunday { return days_from(published, [from_monday]) }
   days_from(published, [min(from_monday, from_sunday), max(from_monday, from_sunday)])
 }

@@ -3,37 +3,101 @@ part of phrases
 
 const plural_times: [Str] = ["mornings", "forenoons", "noons", "afternoons", "evenings", "nights"]
 
-// A weekday, and how many days lead up to it. "Monday to Wednesday" has two before its Wednesday.
-data Span { last: Weekday, days_before: DaysBefore = 0 }
+// One weekday, or several in a row. "Monday to Wednesday" has a length of two.
+data Span { first: Weekday, last: Weekday, length: Length = 0 }
+type Length = Int where 0 <= it <= 7
 
 // Reads "Friday", or a list of weekdays that ends with "and" or "or".
 fn Reader.weekdays(edit self) -> List<Weekday>? { @list_of((edit r) => r.weekday_and_time()) }
 
-// Reads "Tuesday of last week", or the same with a list or a span in place of "Tuesday".
-fn Reader.weekdays_of_week(edit self) -> List<Meaning>? {
-  spans = try @loose_list_of((edit r) => r.span())
-  weeks = try @week_after_weekday()
-  var days = List<Meaning>()
-  for span in spans {
-    for count in reverse 1..=span.days_before {
-      days.push(:before_weekday(count, span.last, weeks))
-    }
+// The same, but any of them may be a span.
+fn Reader.weekday_run(edit self) -> List<Span>? {
+  if @is_inside_run() { [try @span()] } else { @list_of((edit r) => r.span()) }
+}
 
-    days.push(:weekday_of_week(span.last, weeks))
+// The same, or else a list with only commas. That's only a list if a week or dates follow it.
+fn Reader.loose_run(edit self) -> List<Span>? {
+  is_inside = @is_inside_run()
+  var run = try @weekday_run()
+  if is_inside or run.size > 1 { return run }
+  while @attempt((edit r) => if r.accept(",") { r.span() } else { none }) is some(span) {
+    run.push(span)
+    _ = @accept_any(plural_times)
   }
 
-  days
+  run
+}
+
+// Reads "Tuesday of last week", or the same with a list or a span in place of "Tuesday".
+fn Reader.weekdays_of_week(edit self) -> List<Term>? {
+  run = try @loose_run()
+  weeks = try @week_after_weekday()
+  run.flat_map(span => @count_back(span, :weekday_of_week(span.last, weeks)))
+}
+
+// Reads the span in "last Monday to Wednesday" or "will be held from Monday to Friday". With no
+// such words before it, its ends are left to be read by themselves.
+fn Reader.spans_after_words(edit self, leading: Which) -> List<Term>? {
+  var run = try @weekday_run()
+  if @has_read_sunday_school() { _ = run.pop() }
+  if run.all(span => span.length == 0) or @follows(determiners) { return none }
+
+  var which = leading
+  if which is :unsaid {
+    tense = tense_before(@tokens[..if @follows(["from"]) { @first - 1 } else { @first }])
+    if tense is :unsaid { return none }
+    which = @attempt((edit r) => r.trailing_which()) else tense
+  }
+
+  run.flat_map(span => if which is :last | :past | :by_now {
+    @count_back(span, :weekday(span.last, which))
+  } else {
+    @count_forward(span, :weekday(span.first, which))
+  })
+}
+
+// These two give the days of a span, from what one of its ends means.
+fn Reader.count_back(self, span: Span, last: Meaning) -> List<Term> {
+  @listed_days(span).map(days => Term { meaning: last, offset: days - span.length })
+}
+
+fn Reader.count_forward(self, span: Span, first: Meaning) -> List<Term> {
+  @listed_days(span).map(days => Term { meaning: first, offset: days })
+}
+
+// Returns how far each day that's to be listed is from the first.
+fn Reader.listed_days(self, span: Span) -> List<Int> {
+  if @is_move() and span.length > 0 { return [0, span.length] }
+  List.filled_by(span.length + 1, days => days)
 }
 
 fn Reader.span(edit self) -> Span? {
   first = try @weekday_and_time()
-  last = @attempt((edit r) => {
-    if r.accept_any(range_words) { r.weekday_and_time() } else { none }
-  }) else return Span { last: first }
+  opening_time = @time_just_read()
+  last = @attempt((edit r) => r.closing_weekday()) else return Span { first, last: first }
 
+  // "Saturday noon until Saturday night"
+  is_one_day = first == last
+    and opening_time is some(opening)
+    and @time_just_read() is some(closing)
+    and opening < closing
   _ = @accept_any(plural_times)
-  Span { last, days_before: first.days_until(last) }
+  Span { first, last, length: if is_one_day { 0 } else { first.days_until(last) } }
 }
+
+// Nothing is spanned in "went Friday to Saturday's game" or "went Friday to Sunday school".
+fn Reader.closing_weekday(edit self) -> Weekday? {
+  if not @accept_any(range_words) { return none }
+  weekday = try @weekday_and_time()
+  if @is_at_possessive() or @has_read_sunday_school() { none } else { weekday }
+}
+
+fn Reader.has_read_sunday_school(self) -> Bool {
+  @is_after(["sunday"]) and @is_at(["school", "schools"])
+}
+
+// Returns its place in `times_of_day`, which are in order.
+fn Reader.time_just_read(self) -> Size? { times_of_day.find(@tokens[@at - 1].text) }
 
 fn Reader.weekday_and_time(edit self) -> Weekday? {
   weekday = try @weekday()
@@ -46,19 +110,6 @@ fn Reader.list_of<T: Owned>(edit self, item: fn(edit Reader) -> T?) -> List<T>? 
   var items: List<T> = [try item(edit self)]
   if is_unending { return items }
   while @attempt((edit r) => r.further_items(item)) is some(more) { items.append(more) }
-  items
-}
-
-// The same, or else a list with only commas. That's only a list if a week or dates follow it.
-fn Reader.loose_list_of<T: Owned>(edit self, item: fn(edit Reader) -> T?) -> List<T>? {
-  is_unending = @is_after_listed_weekday()
-  var items = try @list_of(item)
-  if is_unending or items.size > 1 { return items }
-  while @attempt((edit r) => if r.accept(",") { item(edit r) } else { none }) is some(more) {
-    items.push(more)
-    _ = @accept_any(plural_times)
-  }
-
   items
 }
 
@@ -91,6 +142,11 @@ fn Reader.ends_sentence(self) -> Bool {
 // Searching again from each weekday of a long timetable would take quadratic time.
 fn Reader.is_after_listed_weekday(self) -> Bool {
   @is_after([","]) and ends_with_weekday(@tokens[..@at - 1])
+}
+
+// The same goes for the last weekday of a span.
+fn Reader.is_inside_run(self) -> Bool {
+  (@is_after([","]) or @is_after(range_words)) and ends_with_weekday(@tokens[..@at - 1])
 }
 
 fn ends_with_weekday(before: [Token]) -> Bool {
