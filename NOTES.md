@@ -6,8 +6,6 @@
   many and marks both uncertain, since the editor can dismiss a date but can't find a missing one.
 - The spec doesn't say what "this week" is in a past year. It's the same calendar dates as this
   Monday to Sunday, whatever weekdays they were then.
-- A span of weekdays is only read as one with a week after it. In "Monday to Wednesday, Jan. 10-12",
-  each weekday is read by itself. Should that be a span too?
 - A count from 1000 to 2199 can't be told from a year, so "the end of December 1200 families" is
   under December 1200. Only a few nouns, such as "people" and "dollars", show that it's a count.
 - A year is only joined to a date that comes before it. In "In 1851, on March 4, he was born", the
@@ -53,7 +51,9 @@
   If that day is uncertain, they all are. "From" may stand between the verb and the span.
 - "Saturday noon until Saturday night" is one day, and "Friday to Saturday's game" is no span.
 - Dates after a list pair with its weekdays in order. If they run out, each weekday that's left goes
-  with the last date.
+  with the last date. But "March 31-April 2" after three weekdays gives the first and the last.
+- Dates after a span of weekdays are those of its ends, and a single date is its last day's. If
+  that one has the wrong weekday, the rest are counted back from the weekday, and all are uncertain.
 - A span of dates with no year takes its years, and any doubt, from its first date. The last date's
   weekday may choose among them. A last date with no month is the next day with that number.
 - A span that's listed in full is highlighted whole. Otherwise each end that has its own month is

@@ -36,7 +36,7 @@ under both 8 and 15 January.
 |-|-|
 | A day | yesterday, to-morrow, last night, next Friday, Tuesday of last week, ten days ago, a week from today, the third of last month, the 4th inst., Jan. 14, March 3-5, 1902, March 4 in the year 1851 |
 | Each day of a run | next Friday and Saturday; Monday, Tuesday or Wednesday; Monday to Friday of last week; Friday and Saturday, Dec. 31 and Jan. 1 |
-| Each day of a span | January 10 to January 14; Jan. 30-Feb. 2; the 10th to the 14th of January; Monday, Jan. 10, to Friday, Jan. 14; next Monday-Friday |
+| Each day of a span | January 10 to January 14; Jan. 30-Feb. 2; the 10th to the 14th of January; Monday, Jan. 10, to Friday, Jan. 14; next Monday-Friday; Monday to Wednesday, Jan. 17 to 19 |
 | "Week of …" | last week, a fortnight ago |
 | "Sometime in" a month | last month, in March, the end of December, two months ago |
 | "Sometime in" a year | next year, in 1902, fifty years ago |

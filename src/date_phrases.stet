@@ -177,8 +177,11 @@ fn Reader.expected_day(edit self, previous: Day, gap: Int, is_day: fn(Reader) ->
   has_word = @accept_any(["and", "or"])
   _ = @accept("the")
   day = try @day_number()
-  is_likely = day == previous + gap or is_day(self) or @is_at(["and", "or"])
-  if (has_word or (has_comma and is_likely)) and day > previous { day } else { none }
+  is_likely = (day - previous) % 7 == gap % 7 or is_day(self) or @is_at(["and", "or"])
+
+  // Not the 25 in "Monday to Friday, Jan. 14, and 25 cents is the price".
+  is_listed = (has_word and day - previous <= 7) or ((has_word or has_comma) and is_likely)
+  if is_listed and day > previous { day } else { none }
 }
 
 fn Reader.further_days(edit self, previous: Day) -> List<ListedDay>? {
@@ -199,30 +202,29 @@ fn Reader.further_days(edit self, previous: Day) -> List<ListedDay>? {
 fn Reader.date_phrase(edit self) -> List<Term>? {
   var which = @leading_which()
   run = @loose_run() else []
-  if run.any(span => span.length > 0) { return none }
-  weekdays = run.map(span => span.first)
-  if not weekdays.is_empty() {
+  if not run.is_empty() {
     which = @attempt((edit r) => r.trailing_which()) else which
     _ = @accept(",")
   }
 
-  if weekdays.size > 1 { return terms_of(try @paired_dates(weekdays, which)) }
+  if run.size > 1 or run.any(span => span.length > 0) { return @paired_dates(run, which) }
+  weekday = run.first()?.first
 
   // In "next Friday, January 14", it's the Friday that's next.
-  month_which: Which = if weekdays.is_empty() { which } else { :unsaid }
+  month_which: Which = if weekday is none { which } else { :unsaid }
   if @attempt((edit r) => r.month_then_day(month_which)) is some((days, month)) {
-    return dates_of(days, month, weekdays.first())
+    return dates_of(days, month, weekday)
   }
 
-  if weekdays.is_empty() and which is not :unsaid { return none }
+  if weekday is none and which is not :unsaid { return none }
   if @attempt((edit r) => r.day_then_month()) is some((days, month)) {
-    return dates_of(days, month, weekdays.first())
+    return dates_of(days, month, weekday)
   }
 
   day = try @day_alone(
-    is_introduced: weekdays.size == 1 or @follows(["on", "until", "till", "since"])
+    is_introduced: weekday is not none or @follows(["on", "until", "till", "since"])
   )
-  if @is_at_distant_year() { [] } else { terms_of([:bare_date(day, which, weekdays.first())]) }
+  if @is_at_distant_year() { [] } else { terms_of([:bare_date(day, which, weekday)]) }
 }
 
 // `weekday` is the first day's.

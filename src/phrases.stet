@@ -10,7 +10,7 @@ import ./tokens { Kind, Token }
 import ./when { Weekday }
 
 part reader, punctuation, tense, wording
-part day_phrases, weekday_runs, date_phrases, date_spans, given_years, shift_phrases
+part day_phrases, weekday_runs, paired_dates, date_phrases, date_spans, given_years, shift_phrases
 
 // `start..end` is where the phrase is in the text.
 pub data Phrase {

@@ -93,8 +93,10 @@ test "dates after a list pair with its weekdays" {
 }
 
 test "a weekday with no date of its own is looked for near the list's dates" {
-  expect filed("It will be given Thursday, Friday and Saturday, March 31-April 2.")
+  expect filed("It will be given Thursday, Friday and Saturday, March 31 and April 2.")
     == "1927-03-31 1927-04-01? 1927-04-02"
+  expect filed("It will be given Thursday, Friday and Saturday, March 31-April 2.")
+    == "1927-03-31 1927-04-01 1927-04-02"
   expect filed("It will be given Friday and Saturday, Jan. 22, 25 cents a seat.")
     == "1927-01-21? 1927-01-22"
 }
@@ -767,6 +769,31 @@ test "dates after a span of weekdays are those of its ends" {
   expect filed("The meeting was changed from Monday to Friday, Jan. 14.") == "1927-01-10 1927-01-14"
 }
 
+test "other dates that place a span of weekdays" {
+  expect filed(
+    each(
+      "It will be held Monday to Wednesday, the 19th.",
+      "It will be held Monday to Wednesday (Jan. 19).",
+      "It will be held Monday to Wednesday, the 17th through the 19th.",
+      "It will be held Monday to Wednesday, Jan. 19, and 30 cents is the price.",
+    )
+  ) == "1927-01-17 1927-01-18 1927-01-19"
+  expect filed("It is Monday and Wednesday to Friday, Jan. 17 and 19 to 21.")
+    == "1927-01-17 1927-01-19 1927-01-20 1927-01-21"
+  expect filed("It is Monday-Tuesday, Jan. 17-18 and 24-25.")
+    == "1927-01-17 1927-01-18 1927-01-24 1927-01-25"
+  expect filed("It was held Monday to Tuesday (March 4 is next).")
+    == "1927-01-03 1927-01-04 1927-03-04"
+}
+
+test "a span of weekdays whose dates disagree with it is uncertain" {
+  expect filed("It is Monday to Friday, Jan. 11 to 15.")
+    == "1927-01-10? 1927-01-11? 1927-01-14? 1927-01-15?"
+  expect filed("It is Monday to Friday, Jan. 13.")
+    == from_to("1927-01-10", "1927-01-14", is_certain: false)
+  expect filed("It is Monday to Friday, Feb. 30.") == "1927-02?"
+}
+
 test "other words that place a span of weekdays" {
   expect filed(
     each(
@@ -844,13 +871,21 @@ test "a span of weekdays with its dates is on those days alone" (start: u8, gap:
   published = printed_on(day)
   ends = dates_near(published, start, [gap])
   days = ends[0].through(ends[1])
+  verb = if ends[0] > published {
+    "will be held"
+  } else if ends[1] < published {
+    "was held"
+  } else {
+    "is"
+  }
+
   var all_dates = ways_to_write([ends[1]]).map(names => names[0]) + ways_to_list(ends, :ands)
   all_dates += ways_to_list(days, :commas)
   for link in span_links {
     spanned = ways_to_write(ends).map(names => names.join(link))
     for dates in all_dates + spanned {
       span = "{when.weekday_name(ends[0])}{link}{when.weekday_name(ends[1])}, {dates}"
-      sentence = "It will be held {span} under the elms."
+      sentence = "It {verb} {span} under the elms."
       expect filed(sentence, published) == on_days(days, is_certain: true)
       expect highlighted(sentence, published) == [span]
     }

@@ -7,6 +7,14 @@ const plural_times: [Str] = ["mornings", "forenoons", "noons", "afternoons", "ev
 data Span { first: Weekday, last: Weekday, length: Length = 0 }
 type Length = Int where 0 <= it <= 7
 
+fn Span.ends(self) -> Size {
+  if @length == 0 { 1 } else { 2 }
+}
+
+fn Span.weekdays(self) -> List<Weekday> {
+  List.filled_by(@length + 1, days => Weekday.all[(Int(@first) + days) % 7])
+}
+
 // Reads "Friday", or a list of weekdays that ends with "and" or "or".
 fn Reader.weekdays(edit self) -> List<Weekday>? { @list_of((edit r) => r.weekday_and_time()) }
 
@@ -156,51 +164,4 @@ fn ends_with_weekday(before: [Token]) -> Bool {
       times_of_day.has(part.text) or plural_times.has(part.text)
     else => false
   }
-}
-
-// Reads the dates after a list of weekdays, and pairs them in order. They may run on into another
-// month, as in "Dec. 30, 31 and Jan. 1".
-fn Reader.paired_dates(edit self, weekdays: [Weekday], which: Which) -> List<Meaning>? {
-  has_bracket = @accept("(")
-  is_loose = has_bracket or @accept_any(["on", ":", "-", "–", "—"])
-  var dates = List<(Day, MonthName?)>()
-  while dates.size < weekdays.size {
-    (days, month) = @attempt((edit r) => {
-      if not dates.is_empty() and not r.accept_link() { return none }
-      r.days_in_one_month(expected: weekdays[dates.size..])
-    }) else break
-
-    for listed in days { dates.push((listed.day, month)) }
-  }
-
-  // In "Monday and Tuesday, the first at the hall", the number is no date. So it takes a full set
-  // of dates to make up for a missing month, or a loose link to the list.
-  last = try dates.last()
-  if dates.size < weekdays.size and (is_loose or last.1 is none) { return none }
-  if has_bracket { _ = @accept(")") }
-  if last.1 is none and @is_at_distant_year() { return [] }
-
-  // A weekday that's left over goes with the last date, and so is looked for near that.
-  List.filled_by(max(dates.size, weekdays.size), at => match dates.get(at) else last {
-    (day, some(month)) => :date(day, month, weekdays.get(at))
-    (day, none) => :bare_date(day, which, weekdays.get(at))
-  })
-}
-
-// Reads what joins two dates.
-fn Reader.accept_link(edit self) -> Bool {
-  has_comma = @accept(",")
-  @accept_any(["and", "or"]) or @accept_any(range_words) or has_comma
-}
-
-// The month is none if it isn't named, as in "the 14th and 15th".
-fn Reader.days_in_one_month(edit self, expected: [Weekday]) -> (List<ListedDay>, MonthName?)? {
-  named = @attempt((edit r) => r.month_then_day(:unsaid, expected))
-    else @attempt((edit r) => r.day_then_month(expected))
-  if named is some((days, month)) { return (days, month) }
-
-  _ = @accept("the")
-  days = try @day_numbers(expected, _ => true)
-  if @previous_kind() is :number(_) { return none }
-  if @accept_all(["of", "the", "month"]) or @is_end_of_date() { (days, none) } else { none }
 }
