@@ -903,3 +903,10 @@ test "a span of weekdays with its dates is on those days alone" (start: u8, gap:
     }
   }
 }
+
+test "a date just after a year may be in that year" {
+  expect filed("In 1851, on March 4, he was born.") == "1851 1851-03-04? 1927-03-04?"
+  expect filed("The firm, founded in 1880, on January 3 opened a store.")
+    == "1880 1880-01-03? 1927-01-03?"
+  expect filed("He came here in 1880, and on January 3 he died.") == "1880 1927-01-03"
+}

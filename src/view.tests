@@ -101,6 +101,8 @@ test "an uncertain entry's note gives every reason" {
     == "? uncertain: that month has no such day; the article only gives the date roughly"
   expect first_note("Friends called on her last month.")
     == "? uncertain: after \"her\" this may not be a date, as in \"her last Sunday here\""
+  expect first_note("In 1851, on March 4, he was born.")
+    == "? uncertain: the year just before this date may or may not go with it; could also be Friday 4 March 1927"
 }
 
 test "a phrase in the headline is highlighted there" {
