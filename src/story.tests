@@ -910,3 +910,33 @@ test "a date just after a year may be in that year" {
     == "1880 1880-01-03? 1927-01-03?"
   expect filed("He came here in 1880, and on January 3 he died.") == "1880 1927-01-03"
 }
+
+test "after a year and on, a date is both in that year and where it would be, and uncertain" (
+  old_day: u16,
+  day: u16,
+) {
+  published = printed_on(day)
+  date = after(printed_on(old_day), -70_000)
+  month = when.month_name(date.month)
+  years_ago = published.year - date.year
+  for year in ["In {date.year}", "In May of {date.year}", "Just {years_ago} years ago,"] {
+    for words in [
+      "{month} {date.day}",
+      "the {date.day}th of {month}",
+      "{when.weekday_name(date)}, {month} {date.day}",
+    ] {
+      usual = story_of("On {words}, he came.", published).shelves()
+      for link in [" on ", ", on "] {
+        story = story_of("{year}{link}{words}, he came.".replace(",,", ","), published)
+        dates = usual + [:dated(:day(date))]
+        expect Set.of(story.shelves()) == Set.of(dates + story_of(year, published).shelves())
+        expect dates.all(shelf => story.is_uncertain_on(shelf))
+      }
+
+      for link in [", and on ", "; on ", ". On ", ", "] {
+        story = story_of("{year} he left{link}{words}, he came.", published)
+        expect Set.of(story.shelves()) == Set.of(usual + story_of(year, published).shelves())
+      }
+    }
+  }
+}
