@@ -6,10 +6,6 @@
   many and marks both uncertain, since the editor can dismiss a date but can't find a missing one.
 - The spec doesn't say what "this week" is in a past year. It's the same calendar dates as this
   Monday to Sunday, whatever weekdays they were then.
-- A count from 1000 to 2199 can't be told from a year, so "the end of December 1200 families" is
-  under December 1200. Only a few nouns, such as "people" and "dollars", show that it's a count.
-- A year is only joined to a date that comes before it. In "In 1851, on March 4, he was born", the
-  date is counted from publication, since the words don't show that the two belong together.
 - Every date is taken as Gregorian, and an article as written on the day it was published.
 
 ## Rules that must always hold
@@ -81,9 +77,10 @@
 - A year may follow its month or date after "in", "in the year" or "A. D.". If a day has no month,
   as in "on the 4th in 1851", only the year is filed.
 - The year at the end of a list of months or dates is that of them all, allowing for a New Year.
+- The year before "on" and a date may also be "last year" or "ten years ago". If that year is the
+  one that the date has anyway, it's certain. "On March 4 last" is only dated as usual.
 - Other years that are counted from an event, as in "March 4 the following year" or "March 4 in the
   year of the flood", give no date, like those that README.md lists.
-- A number is taken for a year only from 1000 to 2199.
 - An article is uncertain on a day only if all of its phrases for that day are.
 - An article that was printed on the day itself is under "Printed at the time", between the notices
   and the reports.

@@ -48,6 +48,14 @@ date if it's followed by "of" or "in" and then "that year", "the same year", "th
 "the next year" or "the previous year", or by a year that's cut short ('51). The article's other
 phrases still count.
 
+A number is taken for a year only from 1000 to 2199, and a count in that range may be taken for one
+too: "the end of December 1200 families" is under December 1200. Only a few nouns, such as "people"
+and "dollars", show that it's a count.
+
+When only "on", with or without a comma, stands between a year and a date that has none, the date is
+listed both in that year and as usual, and is uncertain under each. The words can't tell "In 1851,
+on March 4, he was born" from "The firm, founded in 1880, on January 3 opened a store".
+
 A span of dates has only its two ends if it has over 31 days, or if an end has the wrong weekday or
 doesn't exist. So has any span just after "moved from", "changed from" or "postponed from". A span
 of weekdays needs a week, dates, or words before it that place it, such as "next" or "was held". In

@@ -24,8 +24,9 @@ pub type Meaning =
   | weekend(Which)
   | year(YearName)
   | month(MonthName)
-  | date(Day, MonthName, Weekday?)   // "Tuesday, the third of last month"
-  | bare_date(Day, Which, Weekday?)  // "on the 3rd"
+  | date(Day, MonthName, Weekday?)                   // "Tuesday, the third of last month"
+  | bare_date(Day, Which, Weekday?)                  // "on the 3rd"
+  | date_after_year(Day, Month, Weekday?, YearName)  // "in 1851, on March 4"
 
 // How far a day of a span is from the weekday that it's counted from.
 pub type Offset = Int where -7 <= it <= 7
@@ -47,6 +48,7 @@ pub table Flaw   | message: Str {
   choice_of_days | "the article gives a choice of days"
   rough_date     | "the article only gives the date roughly"
   after_her      | "after \"her\" this may not be a date, as in \"her last Sunday here\""
+  after_year     | "the year just before this date may or may not go with it"
 }
 
 // Each of `readings` is a plausible date. There are none if the date is off the calendar.
@@ -127,6 +129,12 @@ pub fn resolve(meaning: Meaning, published: Date) -> Dating {
     result.readings == [:day(date)] and not result.is_uncertain()
   }
 
+  // "In 1851, on March 4" is always under that day in 1851.
+  claim if meaning is :date_after_year(day, month, none, :numbered(year))
+      and Date.of(year, month, day) is some(date) {
+    result.readings.has(:day(date))
+  }
+
   // A numbered day is never taken for another, unless a weekday beside it disagrees.
   claim if meaning is :date(day, _, weekday) and (weekday is none or not result.is_uncertain()) {
     every reading in result.readings {
@@ -148,6 +156,10 @@ pub fn resolve(meaning: Meaning, published: Date) -> Dating {
     }
     :date(day, name, weekday) => day_in_months(day, months_named(name, published, day), weekday)
     :bare_date(day, which, weekday) => check_weekday(days_numbered(day, published, which), weekday)
+    :date_after_year(day, month, weekday, year) => in_either_year(
+      day_in_months(day, months_named(:of_year(month, year), published, day), weekday),
+      day_in_months(day, months_named(:named(month, :unsaid), published, day), weekday),
+    )
   }
 }
 
@@ -191,7 +203,7 @@ pub fn count_from(meaning: Meaning, offset: Offset, published: Date) -> Dating {
 fn weekday_in(meaning: Meaning) -> Weekday? {
   match meaning {
     :weekday(weekday, _) | :weekday_of_week(weekday, _) => weekday
-    :date(_, _, weekday) | :bare_date(_, _, weekday) => weekday
+    :date(_, _, weekday) | :bare_date(_, _, weekday) | :date_after_year(_, _, weekday, _) => weekday
     :days_away(_) | :week(_) | :weekend(_) | :year(_) | :month(_) => none
   }
 }

@@ -1,4 +1,4 @@
-// The year that follows a month or a date: ", 1851", "in the year 1851", "of that year".
+// The year that goes with a month or a date: ", 1851", "in the year 1851", "of that year".
 part of phrases
 
 // These count a year from some other event, as in "the following year".
@@ -148,4 +148,22 @@ fn is_part_of_date(token: Token) -> Bool {
   token.kind.is_numeric()
     or token.kind is :month(_) | :short_month(_)
     or token.text is "the" | "day" | "of" | "." | "-"
+}
+
+// The year that a phrase ends with, as in "in 1851", "May of last year" or "ten years ago".
+fn Phrase.year(self) -> YearName? {
+  match (@meaning, @shift) {
+    (:year(year) | :month(:of_year(_, year)) | :date(_, :of_year(_, year), _), none) => year
+    (:year(:away(0)), some(shift)) if shift.unit is :year => :away(shift.count)
+    else => none
+  }
+}
+
+// A year and "on" may give their year to a date that says nothing of its own.
+fn Lead.apply(self, meaning: Meaning) -> Meaning {
+  if self is :year(year) and meaning is :date(day, :named(month, :unsaid), weekday) {
+    :date_after_year(day, month, weekday, year)
+  } else {
+    meaning
+  }
 }

@@ -66,6 +66,22 @@ fn day_in_months(day: Day, months: [YearMonth], weekday: Weekday?) -> Dating {
   Dating { readings: months.map(month => :month(month)), flaws: [:no_such_day] }
 }
 
+// The words can't tell "In 1851, on March 4, he was born" from "The firm, founded in 1880, on
+// January 3 opened a store". There's no doubt only if both come to the same thing.
+fn in_either_year(given: Dating, usual: Dating) -> Dating {
+  claim every when: When {
+    result.readings.has(when) == (given.readings.has(when) or usual.readings.has(when))
+  }
+
+  claim given == usual or result.is_uncertain()
+
+  if given == usual { return usual }
+  Dating {
+    readings: given.readings + usual.readings.filter(when => not given.readings.has(when)),
+    flaws: given.flaws + usual.flaws.filter(flaw => not given.flaws.has(flaw)) + [:after_year],
+  }
+}
+
 // Returns the nearest days that have this number, skipping any month that's too short.
 fn days_numbered(day: Day, published: Date, which: Which) -> List<Date> {
   steps: List<i8> = match which {

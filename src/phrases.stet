@@ -64,7 +64,8 @@ fn Term.is_date(self) -> Bool {
 // How the phrase just before bears on this one.
 type Lead =
   | nothing
-  | span(Opening)  // "Jan. 30 to"
+  | span(Opening)   // "Jan. 30 to"
+  | year(YearName)  // "in 1851, on"
 
 data Opening { is_one_date: Bool, is_move: Bool }
 
@@ -107,7 +108,11 @@ fn Reader.add_phrases(self, edit passages: List<Passage>, terms: [Term], shift: 
     was_added =
       term.meaning is not :month(:of_year(_, :unknown)) | :date(_, :of_year(_, :unknown), _)
     if not was_added { continue }
-    meaning = if shift is none { with_tense(term.meaning, tense) } else { term.meaning }
+    meaning = if shift is none {
+      @lead.apply(with_tense(term.meaning, tense))
+    } else {
+      term.meaning
+    }
 
     // A rough length of time is spread over several dates instead.
     var flaws = copy shared_flaws
@@ -127,11 +132,14 @@ fn Reader.add_phrases(self, edit passages: List<Passage>, terms: [Term], shift: 
 
 // Reads any words that tie the phrase that was just added to the next one.
 fn Reader.lead_from(edit self, passages: [Passage], terms: [Term]) -> Lead? {
-  [phrase] = passages[passages.size - 1].phrases else return none
+  passage = passages[passages.size - 1]
+  phrase = passage.phrases[passage.phrases.size - 1]
+  if @accept("on") or @accept_all([",", "on"]) { return :year(try phrase.year()) }
 
   // "Two weeks from Jan. 10 to Jan. 24" isn't a span that begins on the 24th.
   is_ahead = phrase.shift is some(shift) and shift.count > 0
-  if is_ahead or not terms[terms.size - 1].is_date() or not @accept_range() { return none }
+  can_open = passage.phrases.size == 1 and terms[terms.size - 1].is_date() and not is_ahead
+  if not can_open or not @accept_range() { return none }
   :span(Opening { is_one_date: terms.size == 1, is_move: @is_move() })
 }
 

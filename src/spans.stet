@@ -1,5 +1,5 @@
 // Fills in the days between the two ends of a span of dates.
-import time { Date, Day, days_between }
+import time { Date, Day, Month, days_between }
 import ./dating { Dating, Meaning }
 import ./when { When }
 
@@ -32,10 +32,9 @@ fn closing_date(start: Date, first: Meaning, last: Meaning, published: Date) -> 
   (date, weekday) = match last {
     :bare_date(day, _, weekday) => (next_numbered(start, day), weekday)
     :date(day, :named(month, which), weekday)
-        if which is :unsaid | :by_now | :from_now or share_month(first, last) => {
-      year = if (month, day) > (start.month, start.day) { start.year } else { start.year + 1 }
-      (Date.of(year, month, day), weekday)
-    }
+      if which is :unsaid | :by_now | :from_now or share_month(first, last) =>
+        (next_dated(start, month, day), weekday)
+    :date_after_year(day, month, weekday, _) => (next_dated(start, month, day), weekday)
     else => return own_date(start, dating.resolve(last, published))
   }
 
@@ -46,6 +45,11 @@ fn closing_date(start: Date, first: Meaning, last: Meaning, published: Date) -> 
 // In "last March 3 to 10", the word "last" is only about the first day.
 fn share_month(first: Meaning, last: Meaning) -> Bool {
   first is :date(_, one, _) and last is :date(_, another, _) and one == another
+}
+
+fn next_dated(start: Date, month: Month, day: Day) -> Date? {
+  year = if (month, day) > (start.month, start.day) { start.year } else { start.year + 1 }
+  Date.of(year, month, day)
 }
 
 fn next_numbered(start: Date, day: Day) -> Date? {

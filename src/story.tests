@@ -911,6 +911,17 @@ test "a date just after a year may be in that year" {
   expect filed("He came here in 1880, and on January 3 he died.") == "1880 1927-01-03"
 }
 
+test "a year before a span reaches all of it, and one that changes nothing casts no doubt" {
+  expect filed(
+    each("In 1851, on March 4-6, it rained.", "In 1851 on March 4 to March 6 it rained.")
+  ) == "1851 1851-03-04? 1851-03-05? 1851-03-06? 1927-03-04? 1927-03-05? 1927-03-06?"
+  expect filed("Last year, on March 4, it rained.") == "1926 1926-03-04? 1927-03-04?"
+  expect filed("In 1927, on March 4, it opens.") == "1927 1927-03-04"
+  expect filed("Founded in 1880, on March 4, 1902, it shut.") == "1880 1902-03-04"
+  expect filed("Founded in 1880, on December 20 last it shut.") == "1880 1926-12-20"
+  expect filed("He paid $1500 on January 3.") == "1927-01-03"
+}
+
 test "after a year and on, a date is both in that year and where it would be, and uncertain" (
   old_day: u16,
   day: u16,
