@@ -7,14 +7,50 @@ import ./when { When }
 const most_days = 31
 
 // One reading of a span.
-data Ends { first: Date, last: Date }
+data Ends { first: Date, last: Date } where days_between(first, last) > 0
 
 // Returns a dating for each day in turn, or none if the span has only its ends. `opening` is the
 // dating of its `first` date.
 pub fn days(opening: Dating, first: Meaning, last: Meaning, published: Date) -> List<Dating>? {
+  // From a first date with one reading, a span goes on a day at a time, and is as sure as that
+  // date.
+  claim if opening.readings is [:day(start)] and result is some(all) {
+    all.size <= 31 and every at, day in all {
+      day.readings is [:day(date)]
+        and days_between(start, date) == at
+        and day.flaws == opening.flaws
+    }
+  }
+
+  // "Feb. 27 to March 1, 1924" stops on just that day, and is listed unless it has over 31 days.
+  claim if opening.readings is [:day(start)]
+      and opening.flaws.is_empty()
+      and last is :date(day, :of_year(month, :numbered(year)), none)
+      and Date.of(year, month, day) is some(end) {
+    if 0 < days_between(start, end) < 31 {
+      result is some(all) and all.size == days_between(start, end) + 1
+    } else {
+      result is none
+    }
+  }
+
   if opening.flaws.has(:no_such_day) or opening.flaws.has(:wrong_weekday) { return none }
+  readings = try ends_of(opening.readings, first, last, published)
+  each_day(readings).map(day => Dating { readings: day, flaws: opening.flaws })
+}
+
+// Returns the ends of a span from each of `starts`, or none if it can't be listed in full.
+fn ends_of(starts: [When], first: Meaning, last: Meaning, published: Date) -> List<Ends>? {
+  claim if starts is [:day(start)] {
+    if closing_date(start, first, last, published) is some(end) and days_between(start, end) < 31 {
+      result is some([ends]) and ends.first == start and ends.last == end
+    } else {
+      result is none
+    }
+  }
+
   var readings = List<Ends>()
-  for when in opening.readings {
+  for when in starts {
     :day(start) = when else return none
 
     // As with any date, its weekday or its being a leap day may choose among the years.
@@ -23,12 +59,16 @@ pub fn days(opening: Dating, first: Meaning, last: Meaning, published: Date) -> 
     readings.push(Ends { first: start, last: end })
   }
 
-  if readings.is_empty() { return none }
-  each_day(readings).map(day => Dating { readings: day, flaws: opening.flaws })
+  if readings.is_empty() { none } else { readings }
 }
 
 // Returns where a span that begins on `start` ends, or none if there's no such day.
 fn closing_date(start: Date, first: Meaning, last: Meaning, published: Date) -> Date? {
+  claim if last is :date(day, :of_year(month, :numbered(year)), none)
+      and Date.of(year, month, day) is some(end) {
+    if 0 < days_between(start, end) < 31 { result == end } else { result is none }
+  }
+
   (date, weekday) = match last {
     :bare_date(day, _, weekday) => (next_numbered(start, day), weekday)
     :date(day, :named(month, which), weekday)
@@ -70,6 +110,26 @@ fn own_date(start: Date, closing: Dating) -> Date? {
 // Gives the readings of the first day, then those of the second, and so on. If only some of them
 // cross a leap day, the others repeat their last day, so that no day looks surer than the rest.
 fn each_day(readings: [Ends]) -> List<List<When>> {
+  // Each reading has every day between its ends.
+  claim every which, ends in readings {
+    every gap in 0..days_between(ends.first, ends.last) + 1 {
+      gap < result.size
+        and result[gap].get(which) is :day(date)
+        and days_between(ends.first, date) == gap
+    }
+  }
+
+  // It has no other, and every day has as many readings as the span does.
+  claim every day in result {
+    day.size == readings.size and every which, ends in readings {
+      day[which] is :day(date)
+        and days_between(ends.first, date) >= 0
+        and days_between(date, ends.last) >= 0
+    }
+  }
+
+  claim if readings is [only] { result.size == days_between(only.first, only.last) + 1 }
+
   longest = readings.map(ends => ends.length()).max() else return []
   List.filled_by(longest + 1, at => readings.map(ends => :day(ends.day(at))))
 }
