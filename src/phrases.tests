@@ -275,7 +275,7 @@ test "a count after a date isn't another day" {
 const soup = """
   the of last next this a on in and to from ago , . - ' \n Friday Sunday March Feb third twenty 29
   31st 3 0 1926 32767 99999999999999999999 hundred day week month years today night inst about died
-  or her that same end until evenings 51 (
+  or her that same end until evenings 51 ( & thru moved Monday 14th will held
   """
 
 test "any run of date words gives phrases that are in order" (picks: List<u8>, published: Date) {
@@ -287,5 +287,9 @@ test "any run of date words gives phrases that are in order" (picks: List<u8>, p
     expect (phrase.start, phrase.end) == previous or phrase.start >= previous.1
     _ = phrase.resolve(published)
     previous = (phrase.start, phrase.end)
+  }
+
+  for passage in find(text) {
+    if passage.days(published) is some(days) { expect 2 <= days.size <= 31 }
   }
 }

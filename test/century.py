@@ -88,3 +88,10 @@ browse("long.txt", [
 with open("lists.txt", "w", encoding="utf-8") as lists:
     lists.write("Published: 1927-01-06\nTimetables\n" + "Friday, " * 50_000 + "Jan. 7, " * 5_000)
 browse("lists.txt", [("", "Timetables")])
+
+# So does each span, and each mark that may stand for "and".
+runs = ["Monday-Tuesday, ", "Monday to Friday and ", "Friday-", "Friday & ", "Jan. 7-", "the 7th to ",
+        "Jan. 30 to Feb. 2, ", "in 1851, on March 4 "]
+with open("runs.txt", "w", encoding="utf-8") as lists:
+    lists.write("Published: 1927-01-06\nCalendars\n" + "\n\n".join(run * 20_000 for run in runs))
+browse("runs.txt", [("", "Calendars")])
