@@ -63,6 +63,8 @@ fn Reader.next_kind(edit self) -> Kind? {
 
 fn Reader.previous_kind(self) -> Kind { @tokens[@at - 1].kind }
 
+fn Reader.is_at_weekday(self) -> Bool { @tokens.get(@at)?.kind is :weekday(_) }
+
 fn Reader.weekday(edit self) -> Weekday? {
   :weekday(weekday) = (try @tokens.get(@at)).kind else return none
   @at += 1

@@ -20,12 +20,13 @@ fn Reader.weekdays(edit self) -> List<Weekday>? { @list_of((edit r) => r.weekday
 
 // The same, but any of them may be a span.
 fn Reader.weekday_run(edit self) -> List<Span>? {
+  if not @is_at_weekday() { return none }
   if @is_inside_run() { [try @span()] } else { @list_of((edit r) => r.span()) }
 }
 
 // The same, or else a list with only commas. That's only a list if a week or dates follow it.
 fn Reader.loose_run(edit self) -> List<Span>? {
-  is_inside = @is_inside_run()
+  is_inside = @is_at_weekday() and @is_inside_run()
   var run = try @weekday_run()
   if is_inside or run.size > 1 { return run }
   while @attempt((edit r) => if r.accept(",") { r.span() } else { none }) is some(span) {
