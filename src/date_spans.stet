@@ -13,10 +13,13 @@ fn Reader.is_move(self) -> Bool {
 
 // Reads what stands between the ends of a span, as in "the 28th ult., to the 3rd inst."
 fn Reader.accept_range(edit self) -> Bool {
-  if @is_after(["inst", "ult", "prox"]) { _ = @accept(".") }
-  _ = @accept(",")
-  begins_sentence = @is_after(["."]) and @tokens.get(@at)?.is_capitalized == true
-  not begins_sentence and @accept_any(range_words)
+  var ahead = copy self
+  if ahead.is_after(["inst", "ult", "prox"]) { _ = ahead.accept(".") }
+  _ = ahead.accept(",")
+  begins_sentence = ahead.is_after(["."]) and @tokens.get(ahead.at)?.is_capitalized == true
+  if begins_sentence or not ahead.accept_any(range_words) { return false }
+  @at = ahead.at
+  true
 }
 
 // Reads the end of "Jan. 10 to the 14th" or "Monday the 10th to Friday the 14th".

@@ -32,8 +32,7 @@ fn Reader.run_dates(edit self, weekdays: [Weekday]) -> List<RunDate> {
   var dates = List<RunDate>()
   while dates.size < weekdays.size {
     (is_range, (days, month)) = @attempt((edit r) => {
-      has_range = not dates.is_empty()
-        and r.attempt((edit s) => if s.accept_range() { true } else { none }) is not none
+      has_range = not dates.is_empty() and r.accept_range()
       if not (dates.is_empty() or has_range or r.accept_link()) { return none }
       (has_range, try r.days_in_one_month(expected: weekdays[dates.size..]))
     }) else break
@@ -70,11 +69,13 @@ fn Reader.days_in_one_month(edit self, expected: [Weekday]) -> (List<ListedDay>,
 // Pairs them in order. A weekday that's left over goes with the last date, and so is looked for
 // near that.
 fn Reader.pair(self, run: [Span], dates: [RunDate], which: Which) -> List<Term> {
+  // In "Monday to Wednesday and Thursday, Jan. 17-20", the span mustn't take the Thursday's date.
   is_one_each = dates.size == run.sum(span => span.length + 1)
   var terms = List<Term>(), left = dates, later_ends = run.sum(span => span.ends())
   for span in run {
     later_ends -= span.ends()
-    own = left.first_items(if is_one_each { span.length + 1 } else { span.share(left, later_ends) })
+    share = span.share(left, later_ends)
+    own = left.first_items(if is_one_each { min(share, span.length + 1) } else { share })
     left = left[own.size..]
     if own is [first, .., last] {
       terms.push(Term { meaning: first.meaning(which, span.first) })

@@ -782,6 +782,10 @@ test "other dates that place a span of weekdays" {
     == "1927-01-17 1927-01-19 1927-01-20 1927-01-21"
   expect filed("It is Monday-Tuesday, Jan. 17-18 and 24-25.")
     == "1927-01-17 1927-01-18 1927-01-24 1927-01-25"
+  expect filed("It is Monday to Wednesday, Jan. 31 to Feb. 2, and Feb. 9.")
+    == "1927-01-31 1927-02-01 1927-02-02 1927-02-09"
+  expect filed("It is Monday to Wednesday and Thursday, Jan. 17-20.")
+    == from_to("1927-01-17", "1927-01-20")
   expect filed("It was held Monday to Tuesday (March 4 is next).")
     == "1927-01-03 1927-01-04 1927-03-04"
 }
