@@ -6,6 +6,13 @@
   many and marks both uncertain, since the editor can dismiss a date but can't find a missing one.
 - The spec doesn't say what "this week" is in a past year. It's the same calendar dates as this
   Monday to Sunday, whatever weekdays they were then.
+- Only "moved", "changed" and "postponed" mark a move. So "adjourned from Jan. 10 to Jan. 14" is on
+  all five days. Should "adjourned", "put off" and their like count too?
+- A first day with no month of its own isn't always read. "From the 30th to the 2nd of February" is
+  only on the 2nd. "From the 10th to the 14th" gives no date, though with "till" it gives the 14th.
+  Should those be spans?
+- A span with a misprinted end has only its ends, yet "Feb. 27 to 30" and "Tuesday, Jan. 10 to 14"
+  keep the days between, since dropping them would lose true days. Should they?
 - Every date is taken as Gregorian, and an article as written on the day it was published.
 
 ## Rules that must always hold
@@ -54,7 +61,6 @@
   weekday may choose among them. A last date with no month is the next day with that number.
 - A span that's listed in full is highlighted whole. Otherwise each end that has its own month is
   highlighted by itself.
-- "Feb. 27 to 30", with only a number for its end, keeps the days between even if an end is wrong.
 - Nothing is filled in between two lists or two spans, as in "from Jan. 10-11 to Jan. 17-18".
 - "Monday, and Friday" is taken for two clauses, unless the sentence ends there or with a week.
 - A month or a date with no year is certain within three months of publication. Further off, it may

@@ -35,7 +35,7 @@ under both 8 and 15 January.
 | Filed under | Phrases such as |
 |-|-|
 | A day | yesterday, to-morrow, last night, next Friday, Tuesday of last week, ten days ago, a week from today, the third of last month, the 4th inst., Jan. 14, March 3-5, 1902, March 4 in the year 1851 |
-| Each day of a run | next Friday and Saturday; Monday, Tuesday or Wednesday; Monday to Friday of last week; Friday and Saturday, Dec. 31 and Jan. 1 |
+| Each day of a run | next Friday and Saturday; Monday, Tuesday or Wednesday; Monday to Friday of last week; Friday & Saturday, Dec. 31 & Jan. 1; Sunday-Monday-Tuesday, Jan. 16-17-18 |
 | Each day of a span | January 10 to January 14; Jan. 30-Feb. 2; the 10th to the 14th of January; Monday, Jan. 10, to Friday, Jan. 14; next Monday-Friday; Monday to Wednesday, Jan. 17 to 19 |
 | "Week of …" | last week, a fortnight ago |
 | "Sometime in" a month | last month, in March, the end of December, two months ago |
@@ -57,9 +57,10 @@ listed both in that year and as usual, and is uncertain under each. The words ca
 on March 4, he was born" from "The firm, founded in 1880, on January 3 opened a store".
 
 A span of dates has only its two ends if it has over 31 days, or if an end has the wrong weekday or
-doesn't exist. So has any span just after "moved from", "changed from" or "postponed from". A span
-of weekdays needs a week, dates, or words before it that place it, such as "next" or "was held". In
-"open Monday to Friday", only the ends are dated.
+doesn't exist (but "Feb. 27 to 30", with only a number for its end, keeps the 28th). So has any span
+just after "moved from", "changed from" or "postponed from". A span of weekdays needs a week, dates,
+or words before it that place it, such as "next" or "was held". In "open Monday to Friday", only the
+ends are dated. Weekdays with only commas between them need a week or dates to be a list.
 
 After "her", a phrase with "last" or "next" is dated as usual and is marked uncertain, since the
 words can't always tell "a party for her last Tuesday" from "her last Sunday in the parish". Any
@@ -73,9 +74,12 @@ Proved, once a phrase has been recognized:
 - "Next Friday", "last Friday" and their like give only Fridays, on the side that the phrase says,
   and always include both the nearest one and the one in the next (or last) calendar week.
 - "Tuesday of last week", and each day of "Monday to Friday of last week", can only give a date with
-  that weekday.
+  that weekday. So can each day of "next Monday to Friday".
+- From a first date that has one reading, a span of dates goes on a day at a time, across any month
+  end or leap day, for at most 31 days. If its last date has a numbered year and no weekday, it stops
+  on just that day. Where any other span stops is only tested.
 - A month or a date with a numbered year comes out the same whenever it was printed, and "March 4,
-  1851" is that very day.
+  1851" is that very day. "In 1851, on March 4" always has that day among its dates.
 - A phrase with more than one date counts as uncertain.
 - A vague week, month or year never becomes an exact day, and "the 31st of last month" gives only
   the month if that's too short.
@@ -84,10 +88,11 @@ Proved, once a phrase has been recognized:
 - No day falls between one week's anniversary and the next week's.
 
 Only tested: finding the phrases in English text, which is by rules of thumb and can miss or misread
-one. That includes finding every day of a run, telling a count from a day, joining a year to its
-date, and noticing "or", "about" and "her". Also only tested: the dates of all the other kinds of
-phrase; reading files; matching words; the lists of years and months; and all that's drawn,
-including the highlighting, the uncertain mark and its note.
+one. That includes finding every day of a run however it's punctuated, joining the ends of a span,
+telling a count from a day, joining a year to its date, and noticing "or", "about", "her" and
+"postponed from". Also only tested: the dates of all the other kinds of phrase; filing a span's days
+once they're worked out; reading files; matching words; the lists of years and months; and all
+that's drawn, including the highlighting, the uncertain mark and its note.
 
 Enforced as it runs: it can't write any file, and reads only what you name and the time zone.
 
