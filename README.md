@@ -76,8 +76,8 @@ Proved, once a phrase has been recognized:
 - "Tuesday of last week", and each day of "Monday to Friday of last week", can only give a date with
   that weekday. So can each day of "next Monday to Friday".
 - From a first date that has one reading, a span of dates goes on a day at a time, across any month
-  end or leap day, for at most 31 days. If its last date has a numbered year and no weekday, it stops
-  on just that day. Where any other span stops is only tested.
+  end or leap day, for at most 31 days. If its last date has a numbered year and no weekday, it
+  stops on just that day. Where any other span stops is only tested.
 - A month or a date with a numbered year comes out the same whenever it was printed, and "March 4,
   1851" is that very day. "In 1851, on March 4" always has that day among its dates.
 - A phrase with more than one date counts as uncertain.

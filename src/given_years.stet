@@ -110,18 +110,21 @@ data ListedDate { month: Month?, has_day: Bool }
 // Passes over a day, a month or both, and any weekday before them.
 fn Reader.listed_date(edit self) -> ListedDate? {
   if @weekday_and_time() is not none { _ = @accept(",") }
-  has_day = @attempt((edit r) => {
-    _ = r.accept("the")
-    r.day_number()
-  }) is not none
-
+  has_day = @accept_day()
   month = @attempt((edit r) => {
     if has_day { _ = r.accept("of") or r.accept_all(["day", "of"]) }
     r.month_word()
   })
 
   if month is none and not has_day { return none }
-  ListedDate { month, has_day: has_day or @attempt((edit r) => r.day_number()) is not none }
+  ListedDate { month, has_day: has_day or @accept_day() }
+}
+
+fn Reader.accept_day(edit self) -> Bool {
+  @attempt((edit r) => {
+    _ = r.accept("the")
+    r.day_number()
+  }) is not none
 }
 
 // The same, but not a month by itself.

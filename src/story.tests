@@ -365,6 +365,8 @@ test "the year at the end of a list dates all of it" {
   expect filed("It rained in May and June in 1902.") == "1902-05 1902-06"
   expect filed("It was Friday, March 7, and Saturday, March 8, 1851.") == "1851-03-07 1851-03-08"
   expect filed("He was born on March 4 or 5, 1851.") == "1851-03-04"
+  expect filed("It ran from January the 1st to January the 3rd, 1900.")
+    == "1900-01-01 1900-01-02 1900-01-03"
   expect filed("It rained from March to June of that year.") == "no date"
 }
 
