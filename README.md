@@ -74,7 +74,7 @@ Proved, once a phrase has been recognized:
 - "Next Friday", "last Friday" and their like give only Fridays, on the side that the phrase says,
   and always include both the nearest one and the one in the next (or last) calendar week.
 - "Tuesday of last week", and each day of "Monday to Friday of last week", can only give a date with
-  that weekday. So can each day of "next Monday to Friday".
+  that weekday. The same goes for "next Monday to Friday".
 - From a first date that has one reading, a span of dates goes on a day at a time, across any month
   end or leap day, for at most 31 days. If its last date has a numbered year and no weekday, it
   stops on just that day. Where any other span stops is only tested.
