@@ -28,6 +28,7 @@ pub fn Shift.apply(self, base: Dating) -> Dating {
     result.readings == [:day(to)]
   }
 
+  prove if not @is_rough { @counts() == [i32(@count)] }
   var moved = Dating { readings: [], flaws: base.flaws }
   for count in @counts() {
     for when in base.readings {
@@ -46,6 +47,10 @@ fn Shift.counts(self) -> List<i32> {
 }
 
 fn move(when: When, unit: Unit, count: i32) -> When? {
+  claim if when is :day(from) and unit.months == 0 {
+    result == from.plus_days(Int(unit.days) * count).map(to => When.day(to))
+  }
+
   claim if result is some(:day(to)) {
     when is :day(from)
       and if unit.months == 0 {
