@@ -2,7 +2,7 @@
 import time { Date, Day, Month, Year, YearMonth, days_between }
 import ./when { Weekday, When }
 
-part week_dating, month_dating
+part dating_rules, week_dating, month_dating
 
 // Which Friday, say, the writer meant.
 pub type Which =
@@ -94,6 +94,32 @@ pub fn resolve(meaning: Meaning, published: Date) -> Dating {
       reading is :day(date) and date.weekday() == weekday.number()
     }
   }
+
+  // "Tuesday of last week" is the Tuesday in that week, and no other.
+  claim if meaning is :weekday_of_week(weekday, weeks) {
+    every date: Date {
+      result.readings.has(:day(date))
+        == (date.weekday() == weekday.number() and is_in_week(date, weeks, published))
+    }
+  }
+
+  // "Last week" and "next year" are just that week and that year.
+  claim if meaning is :week(weeks) {
+    every date: Date {
+      result.readings.has(:week(date))
+        == (date.weekday() == 1 and is_in_week(date, weeks, published))
+    }
+  }
+
+  claim if meaning is :year(name) {
+    every year: Year {
+      result.readings.has(:year(year)) == is_year_named(year, name, published)
+    }
+  }
+
+  // Only a numbered day can be a misprint.
+  claim result.flaws.is_empty()
+    or meaning is :date(_, _, _) | :bare_date(_, _, _) | :date_after_year(_, _, _, _)
 
   // A vague month stays vague, and so does a week or a year.
   claim if meaning is :week(_) {
@@ -215,33 +241,6 @@ pub proof fn given_year_ignores_publication(meaning: Meaning, one: Date, another
     if resolve(meaning, one) returns first {
       if resolve(meaning, another) returns second { first == second }
     }
-  }
-}
-
-spec fn is_within_reach(which: Which, gap: Int) -> Bool {
-  match which {
-    :last => -13 <= gap <= -1
-    :next => 1 <= gap <= 13
-    :past => -7 <= gap <= -1
-    :coming => 1 <= gap <= 7
-    :by_now => -7 <= gap <= 0
-    :from_now => 0 <= gap <= 7
-    :this | :unsaid => -7 <= gap <= 7
-  }
-}
-
-// The nearest day on the writer's side is plausible. For "last" and "next", so is the one in the
-// calendar week before or after the paper's.
-spec fn is_plausible(which: Which, printed_on: Int, gap: Int) -> Bool {
-  match which {
-    :last => -7 <= gap <= -1 or -6 <= printed_on + gap <= 0
-    :next => 1 <= gap <= 7 or 8 <= printed_on + gap <= 14
-    :past => -7 <= gap <= -1
-    :coming => 1 <= gap <= 7
-    :by_now => -7 <= gap <= 0
-    :from_now => 0 <= gap <= 7
-    :this => 0 <= gap < 7 or 1 <= printed_on + gap <= 7
-    :unsaid => -7 <= gap <= 7
   }
 }
 

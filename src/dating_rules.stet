@@ -1,0 +1,45 @@
+// Which dates each kind of phrase can mean. These are only for the claims, and share nothing with
+// the code that works the dates out.
+part of dating
+
+spec fn is_within_reach(which: Which, gap: Int) -> Bool {
+  match which {
+    :last => -13 <= gap <= -1
+    :next => 1 <= gap <= 13
+    :past => -7 <= gap <= -1
+    :coming => 1 <= gap <= 7
+    :by_now => -7 <= gap <= 0
+    :from_now => 0 <= gap <= 7
+    :this | :unsaid => -7 <= gap <= 7
+  }
+}
+
+// The nearest day on the writer's side is plausible. For "last" and "next", so is the one in the
+// calendar week before or after the paper's.
+spec fn is_plausible(which: Which, printed_on: Int, gap: Int) -> Bool {
+  match which {
+    :last => -7 <= gap <= -1 or -6 <= printed_on + gap <= 0
+    :next => 1 <= gap <= 7 or 8 <= printed_on + gap <= 14
+    :past => -7 <= gap <= -1
+    :coming => 1 <= gap <= 7
+    :by_now => -7 <= gap <= 0
+    :from_now => 0 <= gap <= 7
+    :this => 0 <= gap < 7 or 1 <= printed_on + gap <= 7
+    :unsaid => -7 <= gap <= 7
+  }
+}
+
+// Whether a date is in the week that's `weeks` from the paper's, if weeks run from Monday to Sunday
+// or if they run from Sunday to Saturday.
+spec fn is_in_week(date: Date, weeks: Int, published: Date) -> Bool {
+  gap = days_between(published, date) - 7 * weeks
+  1 <= published.weekday() + gap <= 7 or 0 <= published.weekday() % 7 + gap <= 6
+}
+
+spec fn is_year_named(year: Int, name: YearName, published: Date) -> Bool {
+  match name {
+    :away(years) => year - published.year == years
+    :numbered(number) => year == number
+    :unknown => false
+  }
+}
