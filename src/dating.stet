@@ -77,14 +77,19 @@ pub fn resolve(meaning: Meaning, published: Date) -> Dating {
     }
   }
 
-  // No plausible day of that name is left out.
+  // It gives every plausible day of that name, and no other.
   claim if meaning is :weekday(weekday, which) {
-    every gap in -13..14 {
-      if published.plus_days(gap) is some(date)
-          and date.weekday() == weekday.number()
-          and is_plausible(which, published.weekday(), gap) {
-        result.readings.has(:day(date))
-      }
+    every date: Date {
+      result.readings.has(:day(date))
+        == (date.weekday() == weekday.number()
+          and is_plausible(which, published.weekday(), days_between(published, date)))
+    }
+  }
+
+  // A weekend is under both days of each weekend that it can mean, and nothing else.
+  claim if meaning is :weekend(which) {
+    every when: When {
+      result.readings.has(when) == (when is :day(date) and is_in_weekend(date, which, published))
     }
   }
 
@@ -201,29 +206,50 @@ pub fn count_from(meaning: Meaning, offset: Offset, published: Date) -> Dating {
     }
   }
 
-  // It's exactly that far from each date that its end can have.
+  // It's exactly that far from each date that its end can have, and has no other date.
   claim if meaning is :weekday(_, _) | :weekday_of_week(_, _) {
-    every reading in resolve(meaning, published).readings {
-      if reading is :day(end) and end.plus_days(offset) is some(date) {
-        result.readings.has(:day(date))
-      }
+    every date: Date {
+      result.readings.has(:day(date))
+        == (date.plus_days(-offset) is some(end)
+          and resolve(meaning, published).readings.has(:day(end)))
     }
   }
+
+  // So is each day of "Monday to Friday, Jan. 14", from whichever dates have the Friday.
+  claim if offset != 0 and meaning is :date(_, _, some(weekday)) | :bare_date(_, _, some(weekday)) {
+    every date: Date {
+      result.readings.has(:day(date))
+        == (date.plus_days(-offset) is some(end)
+          and end.weekday() == weekday.number()
+          and resolve(meaning, published).readings.has(:day(end)))
+    }
+  }
+
+  claim result.flaws == resolve(meaning, published).flaws
 
   named = resolve(meaning, published)
   if offset == 0 { return named }
-  weekday = weekday_in(meaning)
-  var readings = List<When>()
-  for reading in named.readings {
-    if reading is not :day(_) { readings.push(reading) }
-    if reading is :day(end)
-        and weekday?.number() == end.weekday()
-        and end.plus_days(offset) is some(date) {
-      readings.push(:day(date))
-    }
+  Dating { readings: count_on(named.readings, weekday_in(meaning), offset), flaws: named.flaws }
+}
+
+// Counts from each of `ends` that has this weekday. A vague one stays as it is.
+fn count_on(ends: [When], weekday: Weekday?, offset: Offset) -> List<When> {
+  claim every when: When {
+    result.has(when)
+      == if when is :day(date) {
+        date.plus_days(-offset) is some(end)
+          and weekday?.number() == end.weekday()
+          and ends.has(:day(end))
+      } else {
+        ends.has(when)
+      }
   }
 
-  Dating { readings, flaws: named.flaws }
+  ends.filter_map(when => match when {
+    :day(end) if weekday?.number() == end.weekday() => :day(try end.plus_days(offset))
+    :day(_) => none
+    else => when
+  })
 }
 
 fn weekday_in(meaning: Meaning) -> Weekday? {
@@ -245,9 +271,11 @@ pub proof fn given_year_ignores_publication(meaning: Meaning, one: Date, another
 }
 
 fn days_from(published: Date, offsets: [Int]) -> List<When> {
-  claim every offset in offsets {
-    if published.plus_days(offset) is some(date) { result.has(:day(date)) }
+  claim every when: When {
+    result.has(when) == (when is :day(date) and offsets.has(days_between(published, date)))
   }
+
+  claim result.size <= offsets.size
 
   var days = List<When>()
   for offset in offsets {
@@ -258,10 +286,11 @@ fn days_from(published: Date, offsets: [Int]) -> List<When> {
 }
 
 fn weekday_dates(published: Date, weekday: Weekday, which: Which) -> List<When> {
-  claim every reading in result {
-    reading is :day(date)
-      and date.weekday() == weekday.number()
-      and is_within_reach(which, days_between(published, date))
+  claim every when: When {
+    result.has(when)
+      == (when is :day(date)
+        and date.weekday() == weekday.number()
+        and is_plausible(which, published.weekday(), days_between(published, date)))
   }
 
   days_from(published, weekday_offsets(published.weekday(), weekday.number(), which))
@@ -275,6 +304,7 @@ fn weekday_offsets(printed_on: Int, named: Int, which: Which) -> List<Int> {
     (printed_on + gap + 14 - named) % 7 == 0 and is_within_reach(which, gap)
   }
 
+  claim every gap in result { is_plausible(which, printed_on, gap) }
   claim every gap in -13..14 {
     if (printed_on + gap + 14 - named) % 7 == 0 and is_plausible(which, printed_on, gap) {
       result.has(gap)

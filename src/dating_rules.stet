@@ -15,11 +15,11 @@ spec fn is_within_reach(which: Which, gap: Int) -> Bool {
 }
 
 // The nearest day on the writer's side is plausible. For "last" and "next", so is the one in the
-// calendar week before or after the paper's.
+// calendar week before or after the paper's, and the one a week beyond yesterday or tomorrow.
 spec fn is_plausible(which: Which, printed_on: Int, gap: Int) -> Bool {
   match which {
-    :last => -7 <= gap <= -1 or -6 <= printed_on + gap <= 0
-    :next => 1 <= gap <= 7 or 8 <= printed_on + gap <= 14
+    :last => -8 <= gap <= -1 or -6 <= printed_on + gap <= 0
+    :next => 1 <= gap <= 8 or 8 <= printed_on + gap <= 14
     :past => -7 <= gap <= -1
     :coming => 1 <= gap <= 7
     :by_now => -7 <= gap <= 0
@@ -27,6 +27,17 @@ spec fn is_plausible(which: Which, printed_on: Int, gap: Int) -> Bool {
     :this => 0 <= gap < 7 or 1 <= printed_on + gap <= 7
     :unsaid => -7 <= gap <= 7
   }
+}
+
+// A weekend goes by its Saturday, except that "last weekend" is never one that's still going on.
+spec fn is_in_weekend(date: Date, which: Which, published: Date) -> Bool {
+  saturday = days_between(published, date) - (date.weekday() - 6)
+  date.weekday() >= 6
+    and if published.weekday() == 7 and which is :last | :past {
+      saturday == -8
+    } else {
+      is_plausible(which, published.weekday(), saturday)
+    }
 }
 
 // Whether a date is in the week that's `weeks` from the paper's, if weeks run from Monday to Sunday

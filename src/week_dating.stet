@@ -17,6 +17,10 @@ fn days_in_week(published: Date, weekday: Weekday, weeks: i16) -> List<When> {
 
 // Something that happened over a weekend may have been on its Saturday or its Sunday.
 fn weekend_days(published: Date, which: Which) -> List<When> {
+  claim every when: When {
+    result.has(when) == (when is :day(date) and is_in_weekend(date, which, published))
+  }
+
   // A Sunday paper's "last weekend" isn't the one that's still going on.
   if published.weekday() == 7 and which is :last | :past { return days_from(published, [-8, -7]) }
 
