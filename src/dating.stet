@@ -139,6 +139,13 @@ pub fn resolve(meaning: Meaning, published: Date) -> Dating {
     every reading in result.readings { reading is :year(_) }
   }
 
+  // "In March" is under every March that it can mean, and no other.
+  claim if meaning is :month(name) {
+    every month: YearMonth {
+      result.readings.has(:month(month)) == is_month_named(month, name, none, published)
+    }
+  }
+
   // "Last month" is the month before the article's own, whatever the day or the year.
   claim if meaning is :month(:away(months)) and published.plus_months(months) is some(date) {
     result.readings == [:month(date.year_month())] and not result.is_uncertain()

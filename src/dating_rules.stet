@@ -54,3 +54,43 @@ spec fn is_year_named(year: Int, name: YearName, published: Date) -> Bool {
     :unknown => false
   }
 }
+
+// `day` is the day that's named with the month, if there is one.
+spec fn is_month_named(month: YearMonth, name: MonthName, day: Day?, published: Date) -> Bool {
+  gap = (month.year - published.year) * 12 + month.month - published.month
+  match name {
+    :away(months) => gap == months
+    :named(number, which) =>
+      month.month == number and is_plausible_month(which, gap, day, published)
+    :of_year(number, year) => month.month == number and is_year_named(month.year, year, published)
+  }
+}
+
+// Whether "March" or "March 4" can mean the one that's `gap` months from publication.
+spec fn is_plausible_month(which: Which, gap: Int, day: Day?, published: Date) -> Bool {
+  a_year_earlier = side_of(gap - 12, day, published)
+  side = side_of(gap, day, published)
+  a_year_later = side_of(gap + 12, day, published)
+
+  match which {
+    :past => side < 0 <= a_year_later
+    :coming => a_year_earlier <= 0 < side
+    :by_now => side <= 0 < a_year_later
+    :from_now => a_year_earlier < 0 <= side
+    :unsaid => -8 <= gap <= 8
+    :this => -8 <= gap <= 8 or is_this_year(gap, published)
+
+    // These two may skip one that's in the same year and within three months.
+    :last =>
+      side < 0 and (a_year_later >= 0 or (gap + 12 >= -3 and is_this_year(gap + 12, published)))
+    :next =>
+      side > 0 and (a_year_earlier <= 0 or (gap - 12 <= 3 and is_this_year(gap - 12, published)))
+  }
+}
+
+// Negative before publication, and positive after it.
+spec fn side_of(months: Int, day: Day?, published: Date) -> Int {
+  if months == 0 and day is some(number) { number - published.day } else { months }
+}
+
+spec fn is_this_year(months: Int, published: Date) -> Bool { 1 <= published.month + months <= 12 }

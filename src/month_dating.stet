@@ -21,6 +21,10 @@ fn year_named(name: YearName, published: Date) -> Year? {
 
 // `day` is the day that's named with the month, if there is one.
 fn months_named(name: MonthName, published: Date, day: Day?) -> List<YearMonth> {
+  claim every month: YearMonth {
+    result.has(month) == is_month_named(month, name, day, published)
+  }
+
   match name {
     :away(months) => if month_from(published, months) is some(month) { [month] } else { [] }
     :named(month, which) => month_offsets(published, month, day, which)
@@ -39,6 +43,12 @@ fn month_from(published: Date, months: Int) -> YearMonth? {
 
 // Returns how many months from publication a named month may be, in rising order.
 fn month_offsets(published: Date, month: Month, day: Day?, which: Which) -> List<Int> {
+  claim every gap: Int {
+    result.has(gap)
+      == ((published.month + gap - month) % 12 == 0
+        and is_plausible_month(which, gap, day, published))
+  }
+
   // The offset of this month in the paper's own year, and which side of publication that's on.
   in_year = month - published.month
   side = if in_year == 0 and day is some(number) { number - published.day } else { in_year }
