@@ -151,6 +151,40 @@ pub fn resolve(meaning: Meaning, published: Date) -> Dating {
     result.readings == [:month(date.year_month())] and not result.is_uncertain()
   }
 
+  // "Jan. 14" or "on the 3rd" is under every date that it can mean, and no other. A weekday beside
+  // it chooses among them.
+  claim if meaning is :date(_, _, weekday) | :bare_date(_, _, weekday) and any date: Date {
+    is_date_named(date, meaning, published) and fits(weekday, date)
+  } {
+    result.flaws.is_empty() and every when: When {
+      result.readings.has(when)
+        == (when is :day(date) and is_date_named(date, meaning, published) and fits(weekday, date))
+    }
+  }
+
+  // If the weekday fits none of them, it's under each one and the nearest such weekday.
+  claim if meaning is :date(_, _, some(weekday)) | :bare_date(_, _, some(weekday))
+      and any date: Date { is_date_named(date, meaning, published) }
+      and not any date: Date {
+        is_date_named(date, meaning, published) and fits(weekday, date)
+      } {
+    result.flaws == [:wrong_weekday] and every when: When {
+      result.readings.has(when)
+        == (when is :day(date) and any named: Date {
+          is_date_named(named, meaning, published) and is_correction(date, named, weekday)
+        })
+    }
+  }
+
+  // If there's no such day, it's only under the months.
+  claim if meaning is :date(day, name, _)
+      and not any date: Date { is_date_named(date, meaning, published) } {
+    result.flaws == [:no_such_day] and every when: When {
+      result.readings.has(when)
+        == (when is :month(month) and is_month_named(month, name, day, published))
+    }
+  }
+
   // "The third of last month" is that very day. If that month is too short, it's only the month.
   claim if meaning is :date(day, :away(months), none)
       and published.plus_months(months) is some(near) {
@@ -192,7 +226,16 @@ pub fn resolve(meaning: Meaning, published: Date) -> Dating {
     :month(name) => Dating {
       readings: months_named(name, published, none).map(month => :month(month)),
     }
-    :date(day, name, weekday) => day_in_months(day, months_named(name, published, day), weekday)
+    :date(day, name, weekday) => {
+      months = months_named(name, published, day)
+      prove every month in months {
+        if Date.of(month.year, month.month, day) is some(date) {
+          is_date_named(date, meaning, published)
+        }
+      }
+
+      day_in_months(day, months, weekday)
+    }
     :bare_date(day, which, weekday) => check_weekday(days_numbered(day, published, which), weekday)
     :date_after_year(day, month, weekday, year) => in_either_year(
       day_in_months(day, months_named(:of_year(month, year), published, day), weekday),
@@ -267,6 +310,37 @@ fn weekday_in(meaning: Meaning) -> Weekday? {
   }
 }
 
+// "In 1851, on March 4" has the dates of "March 4, 1851" and those of "March 4", and no other.
+pub proof fn year_before_gives_both(
+  day: Day,
+  month: Month,
+  weekday: Weekday?,
+  year: YearName,
+  published: Date,
+) {
+  claim if resolve(:date_after_year(day, month, weekday, year), published) returns both {
+    if resolve(:date(day, :of_year(month, year), weekday), published) returns given {
+      if resolve(:date(day, :named(month, :unsaid), weekday), published) returns usual {
+        every when: When {
+          both.readings.has(when) == (given.readings.has(when) or usual.readings.has(when))
+        }
+      }
+    }
+  }
+}
+
+// A paper that prints "Jan. 14" for a day within three months has it filed there and nowhere else.
+pub proof fn nearby_date_is_kept(date: Date, published: Date) {
+  require -3 <= published.year_month().months_until(date.year_month()) <= 3
+
+  claim if resolve(:date(date.day, :named(date.month, :unsaid), none), published) returns dating {
+    dating.flaws.is_empty()
+      and every when: When { dating.readings.has(when) == (when == :day(date)) }
+  }
+
+  prove is_date_named(date, :date(date.day, :named(date.month, :unsaid), none), published)
+}
+
 // A month or a date that's given a year is never counted from the publication day.
 pub proof fn given_year_ignores_publication(meaning: Meaning, one: Date, another: Date) {
   claim if meaning is :month(:of_year(_, year)) | :date(_, :of_year(_, year), _)
@@ -282,7 +356,7 @@ fn days_from(published: Date, offsets: [Int]) -> List<When> {
     result.has(when) == (when is :day(date) and offsets.has(days_between(published, date)))
   }
 
-  claim result.size <= offsets.size
+  claim if offsets is [only] and published.plus_days(only) is some(date) { result == [:day(date)] }
 
   var days = List<When>()
   for offset in offsets {

@@ -57,6 +57,8 @@ spec fn is_year_named(year: Int, name: YearName, published: Date) -> Bool {
 
 // `day` is the day that's named with the month, if there is one.
 spec fn is_month_named(month: YearMonth, name: MonthName, day: Day?, published: Date) -> Bool {
+  opaque
+
   gap = (month.year - published.year) * 12 + month.month - published.month
   match name {
     :away(months) => gap == months
@@ -94,3 +96,46 @@ spec fn side_of(months: Int, day: Day?, published: Date) -> Int {
 }
 
 spec fn is_this_year(months: Int, published: Date) -> Bool { 1 <= published.month + months <= 12 }
+
+// Whether the figures in "Friday, Jan. 14" or "the 3rd" can mean this date, whatever its weekday.
+spec fn is_date_named(date: Date, meaning: Meaning, published: Date) -> Bool {
+  match meaning {
+    :date(day, name, _) =>
+      date.day == day and is_month_named(date.year_month(), name, day, published)
+    :bare_date(day, which, _) => date.day == day and is_plausible_day(which, date, published)
+    else => false
+  }
+}
+
+// Whether a day's number, with no month, can mean this date.
+spec fn is_plausible_day(which: Which, date: Date, published: Date) -> Bool {
+  opaque
+
+  gap = days_between(published, date)
+  is_nearest = is_nearest_with_its_number(date, published)
+  is_today_first = if date.day == published.day { gap == 0 } else { is_nearest }
+  match which {
+    :last | :past => gap < 0 and is_nearest
+    :next | :coming => gap > 0 and is_nearest
+    :by_now => gap <= 0 and is_today_first
+    :from_now => gap >= 0 and is_today_first
+    :this | :unsaid => is_today_first
+  }
+}
+
+spec fn is_nearest_with_its_number(date: Date, published: Date) -> Bool {
+  gap = days_between(published, date)
+  every other: Date {
+    other_gap = days_between(published, other)
+    if 0 < other_gap < gap or gap < other_gap < 0 { other.day != date.day }
+  }
+}
+
+spec fn fits(printed: Weekday?, date: Date) -> Bool {
+  printed is none or printed?.number() == date.weekday()
+}
+
+// A date that has the wrong weekday may be right, or may stand for the nearest day of that name.
+spec fn is_correction(date: Date, printed: Date, weekday: Weekday) -> Bool {
+  date == printed or (fits(weekday, date) and -3 <= days_between(printed, date) <= 3)
+}

@@ -71,9 +71,23 @@ fn month_offsets(published: Date, month: Month, day: Day?, which: Which) -> List
 
 // A day that none of the months has is never moved to one that exists. Only the month is kept.
 fn day_in_months(day: Day, months: [YearMonth], weekday: Weekday?) -> Dating {
-  dates = months.filter_map(month => Date.of(month.year, month.month, day))
+  claim if every month in months { Date.of(month.year, month.month, day) is none } {
+    result.flaws == [:no_such_day] and every when: When {
+      result.readings.has(when) == (when is :month(month) and months.has(month))
+    }
+  }
+
+  dates = dates_in(months, day)
   if not dates.is_empty() { return check_weekday(dates, weekday) }
   Dating { readings: months.map(month => :month(month)), flaws: [:no_such_day] }
+}
+
+fn dates_in(months: [YearMonth], day: Day) -> List<Date> {
+  claim every date: Date {
+    result.has(date) == (date.day == day and months.has(date.year_month()))
+  }
+
+  months.filter_map(month => Date.of(month.year, month.month, day))
 }
 
 // The words can't tell "In 1851, on March 4, he was born" from "The firm, founded in 1880, on
@@ -94,6 +108,10 @@ fn in_either_year(given: Dating, usual: Dating) -> Dating {
 
 // Returns the nearest days that have this number, skipping any month that's too short.
 fn days_numbered(day: Day, published: Date, which: Which) -> List<Date> {
+  claim every date: Date {
+    result.has(date) == (date.day == day and is_plausible_day(which, date, published))
+  }
+
   steps: List<i8> = match which {
     :last | :past => [-1]
     :next | :coming => [1]
@@ -107,7 +125,20 @@ fn days_numbered(day: Day, published: Date, which: Which) -> List<Date> {
 }
 
 fn nearest_numbered(day: Day, published: Date, step: i8) -> Date? {
+  require step == -1 or step == 1
+
+  claim every date: Date {
+    (result == date)
+      == (date.day == day
+        and days_between(published, date) * step > 0
+        and is_nearest_with_its_number(date, published))
+  }
+
   for days in 1..=longest_wait {
+    invariant every passed: Date {
+      if 0 < days_between(published, passed) * step < days { passed.day != day }
+    }
+
     date = try published.plus_days(days * step)
     if date.day == day { return date }
   }
@@ -118,6 +149,19 @@ fn nearest_numbered(day: Day, published: Date, step: i8) -> Date? {
 // A weekday that's printed with a date chooses among its readings. If it fits none of them, either
 // could be the misprint, so the nearest day of that name is plausible too.
 fn check_weekday(dates: [Date], printed: Weekday?) -> Dating {
+  claim if printed is none or any date in dates { fits(printed, date) } {
+    result.flaws.is_empty() and every when: When {
+      result.readings.has(when) == (when is :day(date) and dates.has(date) and fits(printed, date))
+    }
+  }
+
+  claim if printed is some(weekday) and not any date in dates { fits(printed, date) } {
+    result.flaws == [:wrong_weekday] and every when: When {
+      result.readings.has(when)
+        == (when is :day(date) and any named in dates { is_correction(date, named, weekday) })
+    }
+  }
+
   weekday = printed else return Dating { readings: dates.map(date => :day(date)) }
   agreeing = dates.filter(date => date.weekday() == weekday.number())
   if not agreeing.is_empty() { return Dating { readings: agreeing.map(date => :day(date)) } }

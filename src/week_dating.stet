@@ -3,6 +3,11 @@
 part of dating
 
 fn weeks_away(published: Date, weeks: i16) -> List<When> {
+  claim every when: When {
+    result.has(when)
+      == (when is :week(date) and date.weekday() == 1 and is_in_week(date, weeks, published))
+  }
+
   monday = 7 * Int(weeks) + 1 - published.weekday()
   offsets: List<Int> = if published.weekday() == 7 { [monday, monday + 7] } else { [monday] }
   offsets.filter_map(days => published.plus_days(days)).map(date => :week(date))
