@@ -55,9 +55,11 @@ pub table Flaw   | message: Str {
 pub data Dating { readings: List<When>, flaws: List<Flaw> = [] }
 
 pub fn Dating.is_uncertain(self) -> Bool {
-  claim if @readings.size > 1 { result }
+  claim every one in @readings {
+    every another in @readings { one == another or result }
+  }
 
-  @readings.size > 1 or not @flaws.is_empty()
+  @readings.any(when => when != @readings[0]) or not @flaws.is_empty()
 }
 
 pub fn resolve(meaning: Meaning, published: Date) -> Dating {

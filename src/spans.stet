@@ -36,7 +36,17 @@ pub fn days(opening: Dating, first: Meaning, last: Meaning, published: Date) -> 
 
   if opening.flaws.has(:no_such_day) or opening.flaws.has(:wrong_weekday) { return none }
   readings = try ends_of(opening.readings, first, last, published)
-  each_day(readings).map(day => Dating { readings: day, flaws: opening.flaws })
+  each_day(readings).map(day => Dating { readings: without_repeats(day), flaws: opening.flaws })
+}
+
+// Two readings of a span may end on the same day, as in "the 1st of the month to March 2".
+fn without_repeats(readings: [When]) -> List<When> {
+  claim every when: When { result.has(when) == readings.has(when) }
+  claim if readings.size == 1 { result == readings }
+
+  var kept = List<When>()
+  for when in readings { kept.push_unique(when) }
+  kept
 }
 
 // Returns the ends of a span from each of `starts`, or none if it can't be listed in full.

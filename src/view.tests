@@ -105,6 +105,14 @@ test "an uncertain entry's note gives every reason" {
     == "? uncertain: the year just before this date may or may not go with it; could also be Friday 4 March 1927"
 }
 
+// It may have been moved from 1 February or from 1 March, but there's only one 2 March.
+test "a day that both readings of a span agree on isn't marked" {
+  paper = "Published: 1927-02-10\nFair\nIt was moved from the 1st of the month to March 2."
+  keys = "{to_years}\r{down}\r{down}\r"
+  expect body_after(keys, paper)[2..] == ["It was moved from the 1st of the month to March 2."]
+  expect body_after("{keys}\r", paper).last() == "March 2 → Wednesday 2 March 1927"
+}
+
 test "a phrase in the headline is highlighted there" {
   paper = "Published: 1927-01-06\nDance tonight\nAll are welcome."
   expect body_after("{to_years}\r\r\r", paper)
