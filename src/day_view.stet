@@ -4,6 +4,8 @@ part of view
 // It's underlined too, so that it still stands out without color.
 const phrase_style = Style { color: :black, background: :yellow, underline: true }
 
+const doubt_mark = "? uncertain: "
+
 table section_title(timing: Timing) -> Str {
   :advance_notice => "Advance notices"
   :at_the_time    => "Printed at the time"
@@ -35,6 +37,13 @@ fn shelf_list(edit app: App, shelf: Shelf) {
 fn story_in(app: App, row: Size) -> read Story { app.archive.stories[app.rows[row].stories[0]] }
 
 fn entry(story: Story, shelf: Shelf, is_selected: Bool) {
+  // An entry that's uncertain is drawn with its note, and no other has one.
+  claim if doubt_note(story, shelf) is some(note) {
+    any ui.text(content: drawn) returned _ { drawn == note }
+  }
+
+  claim if not story.is_uncertain_on(shelf) { ui.text never called }
+
   ui.column(padding: (2, 0), () => {
     date = Run {
       text: "{when.date_title(story.article.published)}  ",
@@ -50,12 +59,28 @@ fn entry(story: Story, shelf: Shelf, is_selected: Bool) {
 }
 
 fn doubt_note(story: Story, shelf: Shelf) -> Text? {
+  claim (result is not none) == story.is_uncertain_on(shelf)
+
+  // The mark is always followed by a reason.
+  claim if result is some(note) { note.starts_with(doubt_mark) and note.size > doubt_mark.size }
+
   dating = (try story.evidence(shelf)).dating
   if not dating.is_uncertain() { return none }
+  doubt_mark + reasons_for_doubt(dating, shelf).join("; ")
+}
+
+fn reasons_for_doubt(dating: Dating, shelf: Shelf) -> List<Text> {
+  claim if dating.is_uncertain() { result.size > 0 }
+  claim every reason in result { reason.size > 0 }
+  claim every flaw in dating.flaws { result.has(flaw.message) }
+  claim if any when in dating.readings { shelf != :dated(when) } {
+    result.last() is some(reason) and reason.starts_with("could also be ")
+  }
+
   others = dating.readings.filter(when => shelf != :dated(when)).map(when => when.title())
   var reasons = dating.flaws.map(flaw => Text(flaw.message))
   if not others.is_empty() { reasons.push("could also be {others.join(" or ")}") }
-  "? uncertain: {reasons.join("; ")}"
+  reasons
 }
 
 fn whole_story(story: Story, shelf: Shelf) {

@@ -4,6 +4,7 @@ import extra/term_ui as ui
 import extra/tui { Run, Style }
 import ./app { App }
 import ./archive { Page, Row }
+import ./dating { Dating }
 import ./excerpts
 import ./story { Shelf, Story }
 import ./when { Timing, month_name, weekday_name }
@@ -203,6 +204,11 @@ fn headlines(app: App, row: Row) -> Text {
 }
 
 fn uncertain_count(app: App, row: Row) -> Text {
+  claim if row.opens is :shelf(shelf) {
+    result.is_empty()
+      == every id in row.stories { not app.archive.stories[id].is_uncertain_on(shelf) }
+  }
+
   :shelf(shelf) = row.opens else return ""
   count = row.stories.count(id => app.archive.stories[id].is_uncertain_on(shelf))
   if count == 0 { "" } else { "{count} uncertain  " }
