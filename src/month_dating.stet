@@ -69,6 +69,18 @@ fn month_offsets(published: Date, month: Month, day: Day?, which: Which) -> List
   }
 }
 
+// Dates the same day and month, each of `counts` years from where they'd be by themselves.
+pub fn in_other_years(day: Day, name: MonthName, counts: [i32], published: Date) -> Dating {
+  var months = List<YearMonth>()
+  for count in counts {
+    for month in months_named(name, published, day) {
+      if month.plus_months(12 * Int(count)) is some(moved) { months.push_unique(moved) }
+    }
+  }
+
+  day_in_months(day, months, none)
+}
+
 // A day that none of the months has is never moved to one that exists. Only the month is kept.
 fn day_in_months(day: Day, months: [YearMonth], weekday: Weekday?) -> Dating {
   claim if every month in months { Date.of(month.year, month.month, day) is none } {

@@ -36,8 +36,12 @@ pub fn Phrase.resolve(self, published: Date) -> Dating {
     every when in result.readings { when is not :day(_) }
   }
 
-  base = dating.count_from(@meaning, @offset, published)
-  dated = if @shift is some(shift) { shift.apply(base) } else { base }
+  dated = if @shift is some(shift) {
+    shift.resolve(@meaning, @offset, published)
+  } else {
+    dating.count_from(@meaning, @offset, published)
+  }
+
   Dating { ..dated, flaws: dated.flaws + @flaws }
 }
 
@@ -47,9 +51,14 @@ pub data Passage { phrases: List<Phrase>, is_move: Bool } where not phrases.is_e
 // Returns a dating for each day of a span. If it's none, each phrase has to be dated by itself.
 pub fn Passage.days(self, published: Date) -> List<Dating>? {
   [first, .., last] = @phrases else return none
-  opening = Phrase { ..first, shift: none }.resolve(published)
-  days = try spans.days(opening, first.meaning, last.meaning, published)
-  if first.shift is some(shift) { days.map(day => shift.apply(day)) } else { days }
+
+  // One year may have a leap day that another lacks, so "a year ago" moves the ends, and not the
+  // days between them.
+  shift = if first.shift?.unit is :year { first.shift } else { none }
+  opening = Phrase { ..first, shift }.resolve(published)
+  closing = Phrase { ..last, shift, flaws: [] }.resolve(published)
+  days = try spans.days(opening, first.meaning, last.meaning, closing)
+  if shift is none and first.shift is some(step) { days.map(day => step.apply(day)) } else { days }
 }
 
 // One of the dates that a rule has read. If it's joined, a span runs on to it from the one before.

@@ -1,6 +1,6 @@
 // Moves a date by a stated length of time, as in "three days ago" or "a week from Friday".
 import time { Date, days_between }
-import ./dating { Dating }
+import ./dating { Dating, Meaning, Offset }
 import ./when { When }
 
 pub table Unit | days: i16 | months: i16 {
@@ -13,6 +13,16 @@ pub table Unit | days: i16 | months: i16 {
 
 // `count` is negative for "ago". A rough shift, as in "about ten days ago", may be out by one.
 pub data Shift { count: i16, unit: Unit, is_rough: Bool = false }
+
+// Dates a phrase that this shift is part of.
+pub fn Shift.resolve(self, meaning: Meaning, offset: Offset, published: Date) -> Dating {
+  // In "a year ago Feb. 29", it's only the year before that has to have such a day.
+  if @unit is :year and meaning is :date(day, name, none) {
+    return dating.in_other_years(day, name, @counts(), published)
+  }
+
+  @apply(dating.count_from(meaning, offset, published))
+}
 
 pub fn Shift.apply(self, base: Dating) -> Dating {
   // Moving something vague never makes it an exact day.

@@ -9,9 +9,9 @@ const most_days = 31
 // One reading of a span.
 data Ends { first: Date, last: Date } where days_between(first, last) > 0
 
-// Returns a dating for each day in turn, or none if the span has only its ends. `opening` is the
-// dating of its `first` date.
-pub fn days(opening: Dating, first: Meaning, last: Meaning, published: Date) -> List<Dating>? {
+// Returns a dating for each day in turn, or none if the span has only its ends. `opening` and
+// `closing` are how its `first` and `last` dates would be dated by themselves.
+pub fn days(opening: Dating, first: Meaning, last: Meaning, closing: Dating) -> List<Dating>? {
   // From a first date with one reading, a span goes on a day at a time, and is as sure as that
   // date.
   claim if opening.readings is [:day(start)] and result is some(all) {
@@ -25,8 +25,9 @@ pub fn days(opening: Dating, first: Meaning, last: Meaning, published: Date) -> 
   // "Feb. 27 to March 1, 1924" stops on just that day, and is listed unless it has over 31 days.
   claim if opening.readings is [:day(start)]
       and opening.flaws.is_empty()
-      and last is :date(day, :of_year(month, :numbered(year)), none)
-      and Date.of(year, month, day) is some(end) {
+      and last is :date(_, :of_year(_, _) | :away(_), _)
+      and closing.readings is [:day(end)]
+      and closing.flaws.is_empty() {
     if 0 < days_between(start, end) < 31 {
       result is some(all) and all.size == days_between(start, end) + 1
     } else {
@@ -35,7 +36,7 @@ pub fn days(opening: Dating, first: Meaning, last: Meaning, published: Date) -> 
   }
 
   if opening.flaws.has(:no_such_day) or opening.flaws.has(:wrong_weekday) { return none }
-  readings = try ends_of(opening.readings, first, last, published)
+  readings = try ends_of(opening.readings, first, last, closing)
   each_day(readings).map(day => Dating { readings: without_repeats(day), flaws: opening.flaws })
 }
 
@@ -50,9 +51,9 @@ fn without_repeats(readings: [When]) -> List<When> {
 }
 
 // Returns the ends of a span from each of `starts`, or none if it can't be listed in full.
-fn ends_of(starts: [When], first: Meaning, last: Meaning, published: Date) -> List<Ends>? {
+fn ends_of(starts: [When], first: Meaning, last: Meaning, closing: Dating) -> List<Ends>? {
   claim if starts is [:day(start)] {
-    if closing_date(start, first, last, published) is some(end) and days_between(start, end) < 31 {
+    if closing_date(start, first, last, closing) is some(end) and days_between(start, end) < 31 {
       result is some([ends]) and ends.first == start and ends.last == end
     } else {
       result is none
@@ -64,7 +65,7 @@ fn ends_of(starts: [When], first: Meaning, last: Meaning, published: Date) -> Li
     :day(start) = when else return none
 
     // As with any date, its weekday or its being a leap day may choose among the years.
-    end = closing_date(start, first, last, published) else continue
+    end = closing_date(start, first, last, closing) else continue
     if days_between(start, end) >= most_days { return none }
     readings.push(Ends { first: start, last: end })
   }
@@ -73,9 +74,10 @@ fn ends_of(starts: [When], first: Meaning, last: Meaning, published: Date) -> Li
 }
 
 // Returns where a span that begins on `start` ends, or none if there's no such day.
-fn closing_date(start: Date, first: Meaning, last: Meaning, published: Date) -> Date? {
-  claim if last is :date(day, :of_year(month, :numbered(year)), none)
-      and Date.of(year, month, day) is some(end) {
+fn closing_date(start: Date, first: Meaning, last: Meaning, closing: Dating) -> Date? {
+  claim if last is :date(_, :of_year(_, _) | :away(_), _)
+      and closing.readings is [:day(end)]
+      and closing.flaws.is_empty() {
     if 0 < days_between(start, end) < 31 { result == end } else { result is none }
   }
 
@@ -85,7 +87,7 @@ fn closing_date(start: Date, first: Meaning, last: Meaning, published: Date) -> 
       if which is :unsaid | :by_now | :from_now or share_month(first, last) =>
         (next_dated(start, month, day), weekday)
     :date_after_year(day, month, weekday, _) => (next_dated(start, month, day), weekday)
-    else => return own_date(start, dating.resolve(last, published))
+    else => return own_date(start, closing)
   }
 
   end = try date

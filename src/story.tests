@@ -957,3 +957,37 @@ test "after a year and on, a date is both in that year and where it would be, an
     }
   }
 }
+
+test "a leap day that's a year ago is that day" {
+  expect filed("It was a year ago Feb. 29.", Date { year: 1929, month: 3, day: 7 }) == "1928-02-29"
+  expect filed("It was a year ago Feb. 29.", Date { year: 1928, month: 3, day: 8 }) == "1927-02?"
+}
+
+test "a span that's a year ago has the days of its own February" {
+  sentence = "It was a year ago Feb. 27 to March 1."
+  expect filed(sentence, Date { year: 1929, month: 3, day: 7 })
+    == "1928-02-27 1928-02-28 1928-02-29 1928-03-01"
+  expect filed(sentence, Date { year: 1928, month: 3, day: 8 })
+    == "1927-02-27 1927-02-28 1927-03-01"
+  expect filed("It was a year ago Jan. 11 to Friday, Jan. 15.")
+    == from_to("1926-01-11", "1926-01-15")
+  expect filed("It was a year ago the 30th ult. to the 2nd inst.")
+    == from_to("1925-12-30", "1926-01-02")
+  expect filed("It runs a week from Jan. 10 to 14.") == from_to("1927-01-17", "1927-01-21")
+}
+
+test "a span that's some years ago is filed as if it gave that year" (
+  year: u8,
+  years_ago: u8,
+  start: u8,
+  length: u8,
+) {
+  // Around the end of February, since that's where years differ.
+  published = Date { year: 1890 + year, month: 3, day: 7 }
+  count = 2 + years_ago % 30
+  first = after(Date { year: published.year - count, month: 2, day: 1 }, start % 32)
+  last = after(first, 1 + length % 30)
+  span = "{when.month_name(first.month)} {first.day} to {when.month_name(last.month)} {last.day}"
+  expect filed("It was {count} years ago {span}.", published)
+    == on_days(first.through(last), is_certain: true)
+}
