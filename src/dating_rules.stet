@@ -131,7 +131,7 @@ spec fn is_nearest_with_its_number(date: Date, published: Date) -> Bool {
   }
 }
 
-spec fn fits(printed: Weekday?, date: Date) -> Bool {
+pub spec fn fits(printed: Weekday?, date: Date) -> Bool {
   printed is none or printed?.number() == date.weekday()
 }
 

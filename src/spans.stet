@@ -1,7 +1,9 @@
 // Fills in the days between the two ends of a span of dates.
 import time { Date, Day, Month, days_between }
-import ./dating { Dating, Meaning }
+import ./dating { Dating, Flaw, Meaning }
 import ./when { When }
+
+part span_rules
 
 // A longer span has only its ends.
 const most_days = 31
@@ -22,22 +24,68 @@ pub fn days(opening: Dating, first: Meaning, last: Meaning, closing: Dating) -> 
     }
   }
 
-  // "Feb. 27 to March 1, 1924" stops on just that day, and is listed unless it has over 31 days.
-  claim if opening.readings is [:day(start)]
-      and opening.flaws.is_empty()
-      and last is :date(_, :of_year(_, _) | :away(_), _)
-      and closing.readings is [:day(end)]
-      and closing.flaws.is_empty() {
-    if 0 < days_between(start, end) < 31 {
-      result is some(all) and all.size == days_between(start, end) + 1
-    } else {
-      result is none
+  // It stops on just the day that its last date names. It's listed if there's such a day within 31,
+  // unless its first date is a misprint.
+  claim if opening.readings is [:day(start)] {
+    (result is not none)
+      == (not is_misprint(opening) and any end: Date { is_span(start, end, first, last, closing) })
+  }
+
+  claim if opening.readings is [:day(start)] and result is some(all) {
+    every end: Date {
+      if is_span(start, end, first, last, closing) { all.size == days_between(start, end) + 1 }
     }
+  }
+
+  // A span with several readings is listed if each of them would be.
+  claim if not is_misprint(opening) and are_all_spans(opening.readings, first, last, closing) {
+    result is not none
+  }
+
+  // However many readings it has, it's on every day between the ends of each, and nothing else.
+  claim if result is some(all) {
+    every when: When {
+      (any day in all { day.readings.has(when) })
+        == (when is :day(date) and is_in_span(date, opening.readings, first, last, closing))
+    }
+  }
+
+  claim if result is some(all) {
+    all.size >= 2 and every day in all { day.flaws == opening.flaws }
   }
 
   if opening.flaws.has(:no_such_day) or opening.flaws.has(:wrong_weekday) { return none }
   readings = try ends_of(opening.readings, first, last, closing)
-  each_day(readings).map(day => Dating { readings: without_repeats(day), flaws: opening.flaws })
+  prove every start: Date {
+    every end: Date {
+      if opening.readings.has(:day(start)) and is_span(start, end, first, last, closing) {
+        days_between(start, end) > 0 and readings.has(Ends { first: start, last: end })
+      }
+    }
+  }
+
+  datings_of(readings, opening.flaws)
+}
+
+fn datings_of(readings: [Ends], flaws: [Flaw]) -> List<Dating> {
+  claim every ends in readings {
+    every date: Date {
+      gap = days_between(ends.first, date)
+      if 0 <= gap <= days_between(ends.first, ends.last) {
+        gap < result.size and result[gap].readings.has(:day(date))
+      }
+    }
+  }
+
+  claim every day in result {
+    day.flaws == flaws and every when in day.readings {
+      when is :day(date) and any ends in readings {
+        0 <= days_between(ends.first, date) <= days_between(ends.first, ends.last)
+      }
+    }
+  }
+
+  each_day(readings).map(day => Dating { readings: without_repeats(day), flaws })
 }
 
 // Two readings of a span may end on the same day, as in "the 1st of the month to March 2".
@@ -53,10 +101,14 @@ fn without_repeats(readings: [When]) -> List<When> {
 // Returns the ends of a span from each of `starts`, or none if it can't be listed in full.
 fn ends_of(starts: [When], first: Meaning, last: Meaning, closing: Dating) -> List<Ends>? {
   claim if starts is [:day(start)] {
-    if closing_date(start, first, last, closing) is some(end) and days_between(start, end) < 31 {
-      result is some([ends]) and ends.first == start and ends.last == end
-    } else {
-      result is none
+    (result is not none) == any end: Date { is_span(start, end, first, last, closing) }
+  }
+
+  claim if are_all_spans(starts, first, last, closing) { result is not none }
+  claim if result is some(all) {
+    0 < all.size <= starts.size and every ends: Ends {
+      all.has(ends)
+        == (starts.has(:day(ends.first)) and is_span(ends.first, ends.last, first, last, closing))
     }
   }
 
@@ -75,10 +127,9 @@ fn ends_of(starts: [When], first: Meaning, last: Meaning, closing: Dating) -> Li
 
 // Returns where a span that begins on `start` ends, or none if there's no such day.
 fn closing_date(start: Date, first: Meaning, last: Meaning, closing: Dating) -> Date? {
-  claim if last is :date(_, :of_year(_, _) | :away(_), _)
-      and closing.readings is [:day(end)]
-      and closing.flaws.is_empty() {
-    if 0 < days_between(start, end) < 31 { result == end } else { result is none }
+  claim if result is some(end) { days_between(start, end) > 0 }
+  claim every end: Date {
+    is_span(start, end, first, last, closing) == (result == end and days_between(start, end) < 31)
   }
 
   (date, weekday) = match last {
@@ -100,11 +151,27 @@ fn share_month(first: Meaning, last: Meaning) -> Bool {
 }
 
 fn next_dated(start: Date, month: Month, day: Day) -> Date? {
+  claim if result is some(end) {
+    end.month == month and end.day == day and days_between(start, end) > 0
+  }
+
+  claim every end: Date {
+    if end.month == month and end.day == day and 0 < days_between(start, end) < 31 { result == end }
+  }
+
   year = if (month, day) > (start.month, start.day) { start.year } else { start.year + 1 }
   Date.of(year, month, day)
 }
 
 fn next_numbered(start: Date, day: Day) -> Date? {
+  claim if result is some(end) { days_between(start, end) > 0 }
+  claim every end: Date {
+    (result == end)
+      == (end.day == day
+        and start.year_month().months_until(end.year_month())
+          == if day > start.day { 0 } else { 1 })
+  }
+
   month = if day > start.day { start.year_month() } else { try start.year_month().plus_months(1) }
   Date.of(month.year, month.month, day)
 }
