@@ -50,6 +50,14 @@ pub data Passage { phrases: List<Phrase>, is_move: Bool } where not phrases.is_e
 
 // Returns a dating for each day of a span. If it's none, each phrase has to be dated by itself.
 pub fn Passage.days(self, published: Date) -> List<Dating>? {
+  claim if result is some(days) { @phrases.size >= 2 and days.size >= 2 }
+
+  // Its days are those between its first and last dates, once any "a year ago" has moved them.
+  claim if @phrases is [first, .., last] and (first.shift is none or first.shift?.unit is :year) {
+    closing = Phrase { ..last, shift: first.shift, flaws: [] }.resolve(published)
+    result == spans.days(first.resolve(published), first.meaning, last.meaning, closing)
+  }
+
   [first, .., last] = @phrases else return none
 
   // One year may have a leap day that another lacks, so "a year ago" moves the ends, and not the

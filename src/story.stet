@@ -33,6 +33,20 @@ fn mentions_of(passage: Passage, published: Date) -> List<Mention> {
     })
   }
 
+  // Each day of a span is filed just as it was worked out, with all of the span's words.
+  claim if passage.days(published) is some(days) and passage.phrases is [first, .., last] {
+    if passage.is_move {
+      // A move has only its ends, each with its own words.
+      result is [from, to]
+        and (from.start, from.end, from.dating) == (first.start, first.end, days[0])
+        and (to.start, to.end, to.dating) == (last.start, last.end, days[days.size - 1])
+    } else {
+      result.size == days.size and every at, mention in result {
+        (mention.start, mention.end, mention.dating) == (first.start, last.end, days[at])
+      }
+    }
+  }
+
   days = passage.days(published) else return passage.phrases.map(phrase => Mention {
     start: phrase.start,
     end: phrase.end,
@@ -48,6 +62,25 @@ fn mentions_of(passage: Passage, published: Date) -> List<Mention> {
     Mention { start: first.start, end: first.end, dating: days[0] },
     Mention { start: last.start, end: last.end, dating: days[days.size - 1] },
   ]
+}
+
+// From end to end: "Jan. 10 to 14" or "Jan. 30 to Feb. 2" is filed under each day from its first to
+// its last, and nothing else.
+pub proof fn span_is_filed(passage: Passage, published: Date, start: Date, end: Date) {
+  require 0 < time.days_between(start, end) < 31 and not passage.is_move
+
+  claim if passage.phrases is [first, .., last]
+      and first.shift is none
+      and first.resolve(published) == Dating { readings: [:day(start)] }
+      and last.meaning == :date(end.day, :named(end.month, :unsaid), none) {
+    if mentions_of(passage, published) returns mentions {
+      every when: When {
+        (any mention in mentions { mention.dating.readings.has(when) })
+          == (when is :day(date)
+            and 0 <= time.days_between(start, date) <= time.days_between(start, end))
+      }
+    }
+  }
 }
 
 // A shelf is listed again for each phrase that points to it.
