@@ -115,6 +115,14 @@ pub fn find(text: Str) -> List<Passage> {
 
 // The reader has just read the whole phrase. Returns whether its last term gave a date.
 fn Reader.add_phrases(self, edit passages: List<Passage>, terms: [Term], shift: Shift?) -> Bool {
+  // A phrase's place in the text is that of the words that it was read from.
+  claim every passage in passages {
+    every phrase in passage.phrases {
+      (phrase.start == @tokens[@first].start and phrase.end == @tokens[@at - 1].end)
+        or any earlier in old passages { earlier.phrases.has(phrase) }
+    }
+  }
+
   (start, end) = (@tokens[@first].start, @tokens[@at - 1].end)
   tense = tense_before(@tokens[..@first])
   shared_flaws = @flaws_in_wording()
