@@ -52,7 +52,11 @@ test "n and p turn to the neighboring day, and stop at the ends" {
 }
 
 fn phrases_after(keys: Str, paper: Str = samples.paper) -> List<Text> {
-  runs = frame_after(keys, paper).runs().flat_map(line => copy line)
+  phrases_in(frame_after(keys, paper))
+}
+
+fn phrases_in(frame: tui.Frame) -> List<Text> {
+  runs = frame.runs().flat_map(line => copy line)
   runs.filter(run => run.style.background == phrase_style.background).map(run => run.text)
 }
 
@@ -95,6 +99,8 @@ test "an uncertain entry's note gives every reason" {
     == "? uncertain: the article gives a choice of days"
   expect first_note("It was Sunday or Monday of last week.")
     == "? uncertain: the article gives a choice of days; could also be Sunday 2 January 1927"
+  expect first_note("It is Friday, Jan. 15.")
+    == "? uncertain: the weekday doesn't match the date; could also be Saturday 15 January 1927"
   expect first_note("It will open about March 1.")
     == "? uncertain: the article only gives the date roughly"
   expect first_note("It will open around February 30.")
@@ -118,6 +124,78 @@ test "a phrase in the headline is highlighted there" {
   expect body_after("{to_years}\r\r\r", paper)
     == ["Printed at the time", "6 January 1927  Dance tonight", "All are welcome."]
   expect phrases_after("{to_years}\r\r\r", paper) == ["tonight"]
+}
+
+// A sentence, the words in it that give its dates, and the reason that they're always uncertain.
+table Sentence | frame: Str            | words: Str                       | reason: Str {
+  day          | "Zoë’s café shut _."  | "yesterday"                      | ""
+  weekday      | "It is on _ at noon." | "Friday"                         | "could also be"
+  next         | "It is _."            | "next Friday"                    | ""
+  week         | "It rained _."        | "last week"                      | ""
+  month        | "It is in _."         | "July"                           | ""
+  list         | "It is _."            | "Monday and Friday of this week" | ""
+  choice       | "It is _."            | "Tuesday or Friday of next week" | "a choice of days"
+  span         | "It runs from _."     | "Jan. 4 to Jan. 7"               | ""
+  weekend      | "It is _."            | "this weekend"                   | "could also be"
+  rough        | "It is about _."      | "the 5th inst"                   | "roughly"
+  rough_shift  | "It was about _."     | "three days ago"                 | "could also be"
+  her          | "We called on her _." | "last night"                     | "after \"her\""
+  no_such_day  | "It is _."            | "Feb. 30"                        | "no such day"
+}
+
+fn Sentence.text(self) -> Text { @frame.replace("_", @words) }
+
+fn paper_with(sentences: [Sentence], published: time.Date) -> Text {
+  "Published: {published}\nNews\n{sentences.map(sentence => sentence.text()).join(" ")}"
+}
+
+// Descends to a shelf by the first rows that lead there.
+fn open_shelf(edit app: App, shelf: Shelf) {
+  :dated(when) = shelf else panic("every sentence has a date")
+  date = when.first_day()
+  for page in [Page.year(date.year), :month(date.year_month()), :shelf(shelf)] {
+    app.select(app.rows.find_where(row => row.opens == page) else panic("{page} isn't listed"))
+    app.open_selected()
+  }
+}
+
+fn wide_frame(edit app: App) -> tui.Frame {
+  var session = ui.Session.new((200, 12), theme)
+  render(edit session, edit app)
+}
+
+test "under each of its dates, a story shows just the words that gave it, and any doubt" (
+  first: Sentence,
+  second: Sentence,
+  day: u8,
+) {
+  published = time.Date { year: 1927, month: 1, day: 1 + day % 14 }
+  sentences = [first, second]
+  archive = samples.archive_of(paper_with(sentences, published))
+  alone = sentences.map(one => (one, samples.archive_of(paper_with([one], published)).stories[0]))
+
+  for shelf in Set.of(alone.flat_map(((_, story)) => story.shelves())) {
+    giving = alone.filter(((_, story)) => story.shelves().has(shelf))
+    words = giving.map(((sentence, _)) => Text(sentence.words))
+    var app = App.new(archive, [], today)
+    open_shelf(edit app, shelf)
+    entry_frame = wide_frame(edit app)
+    expect phrases_in(entry_frame) == words
+
+    note = entry_frame.text().cut_text("? uncertain: ").1.map(rest => Text(rest.cut('\n').0.trim()))
+    if giving.all(((_, story)) => story.is_uncertain_on(shelf)) {
+      (sentence, story) = giving[0]
+      expect note is some(reasons) and reasons != "" and reasons.contains(sentence.reason)
+      for when in story.evidence(shelf)?.dating.readings else [] {
+        expect (note else "").contains(when.title()) == (shelf != :dated(when))
+      }
+    } else {
+      expect note is none and giving.any(((sentence, _)) => sentence.reason == "")
+    }
+
+    app.open_selected()
+    expect phrases_in(wide_frame(edit app)) == words
+  }
 }
 
 test "Enter opens the whole story, with all of its dates" {
