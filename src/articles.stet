@@ -23,7 +23,7 @@ pub data Parsed { articles: List<Article> = [], skipped: List<Skipped> = [] }
 
 // Reads every article in a file. A faulty one is reported, and doesn't affect the others.
 pub fn parse(file: Str, contents: Str) -> Parsed {
-  lines = contents.trim_prefix(byte_order_mark).lines()
+  lines = contents.lines()
   var parsed = Parsed {}, start = 0
   for end in 1..=lines.size {
     if end == lines.size or date_field(lines[end]) is not none {
@@ -36,7 +36,8 @@ pub fn parse(file: Str, contents: Str) -> Parsed {
 }
 
 fn date_field(line: Str) -> Str? {
-  trimmed = line.trim()
+  // Files that were joined into one may each have begun with this mark.
+  trimmed = line.trim_prefix(byte_order_mark).trim()
   label = try trimmed.slice(0, date_label.size)
   if label.equals_no_case_ascii(date_label) { trimmed[label.size..].trim() } else { none }
 }

@@ -16,6 +16,13 @@ test "a file from Windows reads the same" {
   expect texts("\u{feff}Published: 1927-01-07\r\nFire\r\nIt burned.\r\n") == ["Fire\nIt burned."]
 }
 
+test "files from Windows that were joined into one keep their articles apart" {
+  parsed =
+    parse("a.txt", "\u{feff}Published: 1927-01-07\r\nFire\r\n\u{feff}Published: 1977-02-03\r\nFair")
+  expect parsed.articles.map(each => "{each.published} {each.text}")
+    == ["1927-01-07 Fire", "1977-02-03 Fair"]
+}
+
 test "each faulty part is reported, and the rest is kept" {
   parsed = parse(
     "a.txt",
