@@ -23,9 +23,33 @@ pub data Parsed { articles: List<Article> = [], skipped: List<Skipped> = [] }
 
 // Reads every article in a file. A faulty one is reported, and doesn't affect the others.
 pub fn parse(file: Str, contents: Str) -> Parsed {
+  // Each date line gives an article that was published on that day, or else a report.
+  claim every at, line in contents.lines() {
+    if date_field(line) is some(field) { result.accounts_for(at + 1, Date.parse(field)) }
+  }
+
+  // One that has a real date, and a headline below it, always gives an article.
+  claim every at in 0..contents.lines().size {
+    if begins_article(contents.lines(), at) {
+      any article in result.articles { article.line == at + 1 }
+    }
+  }
+
   lines = contents.lines()
   var parsed = Parsed {}, start = 0
-  for end in 1..=lines.size {
+  for end in 1..lines.size + 1 {
+    invariant start < end and (end <= lines.size or start == lines.size)
+    invariant every at in start + 1..min(end, lines.size) { date_field(lines[at]) is none }
+    invariant every at in 0..start {
+      if begins_article(lines, at) {
+        any article in parsed.articles { article.line == at + 1 }
+      }
+    }
+
+    invariant every at in 0..start {
+      if date_field(lines[at]) is some(field) { parsed.accounts_for(at + 1, Date.parse(field)) }
+    }
+
     if end == lines.size or date_field(lines[end]) is not none {
       parsed.add_section(file, start + 1, lines[start..end])
       start = end
@@ -35,7 +59,22 @@ pub fn parse(file: Str, contents: Str) -> Parsed {
   parsed
 }
 
+spec fn begins_article(lines: [Str], at: Int) -> Bool {
+  0 <= at < lines.size - 1
+    and date_field(lines[at]) is some(field)
+    and Date.parse(field) is not none
+    and date_field(lines[at + 1]) is none
+    and not lines[at + 1].is_blank()
+}
+
+spec fn Parsed.accounts_for(self, line: Int, published: Date?) -> Bool {
+  (any article in @articles { article.line == line and article.published == published })
+    or any skipped in @skipped { skipped.line == line }
+}
+
 fn date_field(line: Str) -> Str? {
+  claim if line.starts_with("Published:") { result is not none }
+
   // Files that were joined into one may each have begun with this mark.
   trimmed = line.trim_prefix(byte_order_mark).trim()
   label = try trimmed.slice(0, date_label.size)
@@ -44,6 +83,24 @@ fn date_field(line: Str) -> Str? {
 
 // `lines` runs from a date line, or the top of the file, to just before the next date line.
 fn Parsed.add_section(edit self, file: Str, line: Size, lines: [Str]) {
+  require lines.size > 0
+
+  claim (old @articles).is_prefix_of(@articles) and (old @skipped).is_prefix_of(@skipped)
+  claim if date_field(lines[0]) is some(field) { @accounts_for(line, Date.parse(field)) }
+
+  // It's only left out if it has no real date or no text, and only goes unreported if it's blank.
+  claim if date_field(lines[0]) is some(field)
+      and Date.parse(field) is not none
+      and any below in lines[1..] { not below.is_blank() } {
+    @articles.size == old @articles.size + 1
+      and @articles.last()?.line == line
+      and @skipped == old @skipped
+  }
+
+  claim if any below in lines { not below.is_blank() } {
+    @articles.size + @skipped.size == old @articles.size + old @skipped.size + 1
+  }
+
   field = date_field(lines[0]) else {
     if lines.find_where(stray => not stray.is_blank()) is some(at) {
       @skipped.push(Skipped { line: line + at, fault: :no_date })
@@ -60,6 +117,8 @@ fn Parsed.add_section(edit self, file: Str, line: Size, lines: [Str]) {
 
 // Undoes the column's line breaks, so that a phrase is found even if it was split over two lines.
 fn join_paragraphs(lines: [Str]) -> Text {
+  claim result.is_empty() == every line in lines { line.is_blank() }
+
   var text = "", separator: Str = ""
   for line in lines {
     if line.is_blank() {

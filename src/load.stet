@@ -7,6 +7,9 @@ pub data Loaded { articles: List<Article> = [], problems: List<Text> = [] }
 
 // Adds a file, or all the .txt files in and below a folder. Fails if `path` itself can't be read.
 pub fn Loaded.add_path(edit self, name: Str, path: Path) {
+  // Nothing that was loaded or reported before is lost.
+  claim (old @articles).is_prefix_of(@articles) and (old @problems).is_prefix_of(@problems)
+
   if io.stat(path)?.kind != :folder { return @add_file(name, path) }
 
   var unreadable = List<Text>()
@@ -17,21 +20,41 @@ pub fn Loaded.add_path(edit self, name: Str, path: Path) {
   )
   @problems.append(unreadable)
 
-  for entry in entries {
-    if entry.stat.kind is :folder or is_hidden(entry.name) { continue }
-    file = "{name.trim_suffix("/")}/{entry.name}"
-    if not entry.name.lower_ascii().ends_with(".txt") {
-      @problems.push("{file}: only .txt files are read from a folder")
-      continue
-    }
+  for entry in entries { @add_entry(name, entry) }
+}
 
-    @add_file(file, entry.path) catch e { @problems.push("{e.unquoted()}") }
+fn Loaded.add_entry(edit self, folder: Str, entry: io.WalkEntry) {
+  // A file that isn't hidden is either read or reported.
+  claim entry.stat.kind is :folder
+    or is_hidden(entry.name)
+    or @problems.size > old @problems.size
+    or any Loaded.add_file(path: file) returned _ { file == entry.path }
+
+  claim (old @articles).is_prefix_of(@articles) and (old @problems).is_prefix_of(@problems)
+
+  if entry.stat.kind is :folder or is_hidden(entry.name) { return }
+  file = "{folder.trim_suffix("/")}/{entry.name}"
+  if not entry.name.lower_ascii().ends_with(".txt") {
+    return @problems.push("{file}: only .txt files are read from a folder")
   }
+
+  @add_file(file, entry.path) catch e { @problems.push("{e.unquoted()}") }
 }
 
 fn is_hidden(path: Str) -> Bool { path.starts_with(".") or path.contains("/.") }
 
 fn Loaded.add_file(edit self, name: Str, path: Path) {
+  // All of the file's articles are added, and each part that was left out is reported.
+  claim if succeeds {
+    any io.read_text(from, _) returned contents {
+      from == path
+        and @articles == old @articles + articles.parse(name, contents).articles
+        and @problems.size == old @problems.size + articles.parse(name, contents).skipped.size
+    }
+  }
+
+  claim (old @articles).is_prefix_of(@articles) and (old @problems).is_prefix_of(@problems)
+
   parsed = articles.parse(name, io.read_text(path))
   for skipped in parsed.skipped {
     @problems.push("{name}, line {skipped.line}: {skipped.fault.message}")

@@ -67,6 +67,37 @@ test "whatever is left out of a folder is reported" {
   ]
 }
 
+test "whatever the disk does, each file is loaded or reported" {
+  Fs.files["paper/1927/fair.txt"] = copy "Published: 1927-01-14\nFair".bytes
+  Fs.files["paper/1977/flood.txt"] = copy "Published: 1977-01-06\nFlood".bytes
+  var loaded = Loaded {}
+  was_read = simulate(() => {
+    loaded.add_path("paper", "paper") catch _ { return false }
+    true
+  })
+
+  // If the folder itself can't be read, main says so and stops.
+  if not was_read { return }
+  for (folder, name) in [("1927", "fire"), ("1927", "fair"), ("1977", "flood")] {
+    file = "paper/{folder}/{name}.txt"
+    is_reported = loaded.problems.any(problem => {
+      problem.starts_with("{file}: ") or problem.starts_with("paper/{folder}: ")
+    })
+
+    expect loaded.articles.count(article => article.file == file) == if is_reported { 0 } else { 1 }
+  }
+}
+
+test "every path that's named reaches the list of years" {
+  run_as_written()
+  Fs.files["more/a/b/flood.txt"] = copy "Published: 1977-01-06\nFlood".bytes
+  Fs.files["notes.doc"] = copy "Published: 1902-05-01\nParade\nPublished: 2002-05-02\nRegatta".bytes
+  Env.arguments = ["paper", "notes.doc", "more"]
+  Stdin.after(1s, "q")
+  expect main() == 0 and not Stdout.out.contains("left out")
+  expect ["Fire at the mill", "Flood", "Parade", "Regatta"].all(name => Stdout.out.contains(name))
+}
+
 test "an archive with no articles is an error" {
   run_as_written()
   Fs.files["paper/1927/fire.txt"] = copy "Fire".bytes
