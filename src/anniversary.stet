@@ -36,6 +36,13 @@ fn same_day(date: Date, years_ago: u8) -> Date? {
 
 // A whole month or year is too vague to belong to one week.
 pub fn Anniversary.includes(self, when: When) -> Bool {
+  claim result == match when {
+    :day(date) => time.days_between(@first, date) >= 0 and time.days_between(date, @last) >= 0
+    :week(monday) =>
+      time.days_between(@first, monday) >= -6 and time.days_between(monday, @last) >= 0
+    :month(_) | :year(_) => false
+  }
+
   when is :day(_) | :week(_) and when.first_day() <= @last and @first <= when.last_day()
 }
 

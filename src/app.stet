@@ -78,6 +78,9 @@ fn App.go_to(edit self, page: Page, selecting: Page?) {
 }
 
 pub fn App.rows_of(self, page: Page) -> List<Row> {
+  // The screen has all of the archive's rows for the page.
+  claim every row in @archive.rows(page, @query) { result.has(row) }
+
   rows = @archive.rows(page, @query)
   if page is not :years { return rows }
   weeks = anniversary.column_years.filter_map(years => Anniversary.of(@monday, years))

@@ -83,6 +83,14 @@ pub proof fn span_is_filed(passage: Passage, published: Date, start: Date, end: 
   }
 }
 
+pub spec fn Story.is_on(self, shelf: Shelf) -> Bool {
+  match shelf {
+    :dated(when) => any mention in @mentions { mention.dating.readings.has(when) }
+    :undated(month) => month == @article.published.year_month()
+      and every mention in @mentions { mention.dating.readings.size == 0 }
+  }
+}
+
 // A shelf is listed again for each phrase that points to it.
 pub fn Story.shelves(self) -> List<Shelf> {
   // No article goes missing.
@@ -93,11 +101,20 @@ pub fn Story.shelves(self) -> List<Shelf> {
     result.has(:dated(when)) == any mention in @mentions { mention.dating.readings.has(when) }
   }
 
+  claim every shelf: Shelf { result.has(shelf) == @is_on(shelf) }
+
   var shelves = List<Shelf>()
   for mention in @mentions {
+    invariant every shelf in shelves { shelf is :dated(_) }
+
     for when in mention.dating.readings { shelves.push(:dated(when)) }
   }
 
+  prove every mention in @mentions {
+    if mention.dating.readings.first() is some(when) { shelves.has(:dated(when)) }
+  }
+
+  prove if shelves.first() is some(:dated(when)) { @is_on(:dated(when)) }
   if shelves.is_empty() { shelves.push(:undated(@article.published.year_month())) }
   shelves
 }

@@ -3,7 +3,7 @@ import unicode
 import ./tokens { word_end }
 
 // For each word, the stories that have it, in rising order.
-pub type WordIndex { postings: Map<Text, List<u32>>, story_count: Size }
+pub type WordIndex { postings: Map<Text, List<u32>>, pub readonly story_count: Size }
 
 pub fn WordIndex.new() -> WordIndex { WordIndex { postings: Map(), story_count: 0 } }
 
@@ -29,6 +29,12 @@ fn WordIndex.post(edit self, word: Str, story: u32) {
 
 // Says for each story whether every word of the query begins one of its words.
 pub fn WordIndex.search(self, query: Str) -> List<Bool> {
+  // With no words, nothing is hidden.
+  claim result.size == @story_count
+  claim if query == "" {
+    every is_match in result { is_match }
+  }
+
   var matches = List.filled(@story_count, true)
   folded = fold(query)
   each_word(folded, (start, end) => {
