@@ -107,6 +107,19 @@ spec fn is_date_named(date: Date, meaning: Meaning, published: Date) -> Bool {
   }
 }
 
+// Whether a date is `years` from a month that the name can mean, and has that day's number.
+pub spec fn is_in_other_year(
+  date: Date,
+  day: Day,
+  name: MonthName,
+  years: Int,
+  published: Date,
+) -> Bool {
+  date.day == day
+    and Year.of(date.year - years) is some(year)
+    and is_month_named(YearMonth { year, month: date.month }, name, day, published)
+}
+
 // Whether a day's number, with no month, can mean this date.
 spec fn is_plausible_day(which: Which, date: Date, published: Date) -> Bool {
   opaque

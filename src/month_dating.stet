@@ -71,14 +71,37 @@ fn month_offsets(published: Date, month: Month, day: Day?, which: Which) -> List
 
 // Dates the same day and month, each of `counts` years from where they'd be by themselves.
 pub fn in_other_years(day: Day, name: MonthName, counts: [i32], published: Date) -> Dating {
+  claim every date: Date {
+    result.readings.has(:day(date))
+      == any count in counts { is_in_other_year(date, day, name, count, published) }
+  }
+
   var months = List<YearMonth>()
-  for count in counts {
-    for month in months_named(name, published, day) {
-      if month.plus_months(12 * Int(count)) is some(moved) { months.push_unique(moved) }
+  for done, count in counts {
+    invariant every month: YearMonth {
+      months.has(month) == any earlier in counts[..done] {
+        Year.of(month.year - earlier) is some(year)
+          and is_month_named(YearMonth { year, month: month.month }, name, day, published)
+      }
     }
+
+    add_moved(edit months, months_named(name, published, day), count)
   }
 
   day_in_months(day, months, none)
+}
+
+fn add_moved(edit months: List<YearMonth>, from: [YearMonth], years: i32) {
+  claim every month: YearMonth {
+    months.has(month)
+      == ((old months).has(month)
+        or (Year.of(month.year - years) is some(year)
+          and from.has(YearMonth { year, month: month.month })))
+  }
+
+  for month in from {
+    if Year.of(month.year + years) is some(year) { months.push_unique(YearMonth { ..month, year }) }
+  }
 }
 
 // A day that none of the months has is never moved to one that exists. Only the month is kept.

@@ -29,6 +29,11 @@ pub fn Phrase.resolve(self, published: Date) -> Dating {
       and result.flaws == dating.count_from(@meaning, @offset, published).flaws + @flaws
   }
 
+  claim if @shift is some(shift) {
+    result.readings == shift.resolve(@meaning, @offset, published).readings
+      and result.flaws == shift.resolve(@meaning, @offset, published).flaws + @flaws
+  }
+
   claim if not @flaws.is_empty() { result.is_uncertain() }
 
   // However it's shifted, a phrase that names no day never gives one.
