@@ -84,6 +84,35 @@ test "a day of a relative month" {
   expect dates("the 2d prox") == "1927-02-02"
 }
 
+const days_in_words = """
+  first second third fourth fifth sixth seventh eighth ninth tenth eleventh twelfth thirteenth
+  fourteenth fifteenth sixteenth seventeenth eighteenth nineteenth twentieth twenty-first
+  twenty-second twenty-third twenty-fourth twenty-fifth twenty-sixth twenty-seventh twenty-eighth
+  twenty-ninth thirtieth thirty-first
+  """
+
+test "every day of the month, in words" {
+  for at, day in days_in_words.words().list() {
+    expect dates("the {day} of last month") == "1926-12-{(at + 1).zero_pad(2)}"
+  }
+}
+
+test "every month, in full and cut short" {
+  names = "Jan. Feb. Mar. Apr. May Jun. Jul. Aug. Sep. Oct. Nov. Dec.".words().list()
+  for at, short in names {
+    for name in [short, time.month_names[at]] {
+      expect dates("{name} 14, 1902") == "1902-{(at + 1).zero_pad(2)}-14"
+    }
+  }
+}
+
+test "the one before last" {
+  expect dates("the night before last") == "1927-01-04"
+  expect dates("the week before last") == "week 1926-12-20"
+  expect dates("the month before last") == "1926-11"
+  expect dates("the year before last") == "1925"
+}
+
 test "a date in any of its usual forms" {
   expect dates(
     each(
@@ -187,6 +216,11 @@ test "a verb just before a phrase says which side of publication it's on" {
   expect read("He died Thursday") == "Thursday = 1926-12-30 1927-01-06?"
 }
 
+test "so does a verb of two words" {
+  expect read("It {each("took place", "broke out", "passed away")} Monday") == "Monday = 1927-01-03"
+  expect read("It {each("will", "shall")} take place on Monday") == "Monday = 1927-01-10"
+}
+
 test "any other verb leaves both sides plausible" {
   expect read(
     each(
@@ -212,6 +246,17 @@ test "a length of time is as vague as its unit" {
   expect dates("twenty-five years ago") == "1902"
   expect dates("one hundred and ten years ago") == "1817"
   expect dates("5000 years ago") == ""
+}
+
+test "every count below a hundred, in words" {
+  ones = "one two three four five six seven eight nine".words().list()
+  teens = "ten eleven twelve thirteen fourteen fifteen sixteen seventeen eighteen nineteen"
+  var counts = (ones + teens.words().list()).map(count => Text(count))
+  for tens in "twenty thirty forty fifty sixty seventy eighty ninety".words() {
+    counts += [Text(tens)] + ones.map(one => "{tens}-{one}")
+  }
+
+  for at, count in counts { expect dates("{count} years ago") == "{1926 - at}" }
 }
 
 test "a length of time can count from a day" {

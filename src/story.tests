@@ -353,6 +353,7 @@ test "a year that's counted from another event gives no date, however it's worde
       "He wed on March 4 the following year.",
       "He wed in March of that same year.",
       "He wed on March 4 in the year of the flood.",
+      "He wed on March 4 in the year 51.",
       "He wed on the 4th in that year.",
       "He wed on Friday and Saturday, the 14th and 15th, '51.",
     )
@@ -625,6 +626,8 @@ test "a span whose end is misprinted has only its ends" {
     == "1927-01-10? 1927-01-11? 1927-01-14"
   expect filed(each("It runs Feb. 25 to Feb. 30.", "It runs the 25th to the 30th of February."))
     == "1927-02-25 1927-02?"
+  expect filed("It ran March 3 to Monday, March 7, 1902.") == "1902-03-03 1902-03-07? 1902-03-10?"
+  expect filed("It ran March 7, 1902, to March 3, 1902.") == "1902-03-03 1902-03-07"
   expect filed("It runs Feb. 29 to March 3.") == "1927-02? 1927-03-03"
   expect filed("It runs Jan. 14 to Jan. 10.") == "1927-01-10 1927-01-14"
   expect filed("It runs Feb. 27 to 30.") == "1927-02-27 1927-02-28 1927-02?"

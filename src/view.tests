@@ -41,6 +41,13 @@ test "Enter descends by year, month and day" {
   expect title_after("{to_years}\r\r\r") == "Friday 31 December 1926"
 }
 
+test "a vague week, and a story with no date, are titled as such" {
+  thaw = "Published: 1927-01-13\nThaw\nIt thawed last week."
+  expect body_after("{to_years}\r\r", thaw) == ["Week of 3 Jan  1 article       Thaw"]
+  expect title_after("{to_years}{down}\r\r\rnnn")
+    == "Printed in January 1927, with no date in the text"
+}
+
 test "going back selects the row that was opened" {
   frame = frame_after("{to_years}{down}\r\r{down}\r{left}")
   expect ui.highlighted_text(frame).contains("Sat  8 Jan")
