@@ -55,9 +55,10 @@ pub table Flaw   | message: Str {
 pub data Dating { readings: List<When>, flaws: List<Flaw> = [] }
 
 pub fn Dating.is_uncertain(self) -> Bool {
-  claim every one in @readings {
-    every another in @readings { one == another or result }
-  }
+  claim result
+    == (@flaws.size > 0 or any one in @readings {
+      any another in @readings { one != another }
+    })
 
   @readings.any(when => when != @readings[0]) or not @flaws.is_empty()
 }

@@ -7,6 +7,11 @@ pub data Loaded { articles: List<Article> = [], problems: List<Text> = [] }
 
 // Adds a file, or all the .txt files in and below a folder. Fails if `path` itself can't be read.
 pub fn Loaded.add_path(edit self, name: Str, path: Path) {
+  // No entry of a folder is passed over.
+  claim if succeeds {
+    every io.walk(_, _, _) returned entries { Loaded.add_entry.calls.size == entries.size }
+  }
+
   // Nothing that was loaded or reported before is lost.
   claim (old @articles).is_prefix_of(@articles) and (old @problems).is_prefix_of(@problems)
 
