@@ -340,8 +340,6 @@ pub proof fn nearby_date_is_kept(date: Date, published: Date) {
     dating.flaws.is_empty()
       and every when: When { dating.readings.has(when) == (when == :day(date)) }
   }
-
-  prove is_date_named(date, :date(date.day, :named(date.month, :unsaid), none), published)
 }
 
 // A month or a date that's given a year is never counted from the publication day.

@@ -113,7 +113,13 @@ fn ends_of(starts: [When], first: Meaning, last: Meaning, closing: Dating) -> Li
   }
 
   var readings = List<Ends>()
-  for when in starts {
+  for done, when in starts {
+    invariant every ends: Ends {
+      readings.has(ends)
+        == (starts[..done].has(:day(ends.first))
+          and is_span(ends.first, ends.last, first, last, closing))
+    }
+
     :day(start) = when else return none
 
     // As with any date, its weekday or its being a leap day may choose among the years.

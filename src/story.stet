@@ -110,11 +110,6 @@ pub fn Story.shelves(self) -> List<Shelf> {
     for when in mention.dating.readings { shelves.push(:dated(when)) }
   }
 
-  prove every mention in @mentions {
-    if mention.dating.readings.first() is some(when) { shelves.has(:dated(when)) }
-  }
-
-  prove if shelves.first() is some(:dated(when)) { @is_on(:dated(when)) }
   if shelves.is_empty() { shelves.push(:undated(@article.published.year_month())) }
   shelves
 }
