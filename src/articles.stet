@@ -73,7 +73,8 @@ spec fn Parsed.accounts_for(self, line: Int, published: Date?) -> Bool {
 }
 
 fn date_field(line: Str) -> Str? {
-  claim if line.starts_with("Published:") { result is not none }
+  claim if line.starts_with("Published:") { result == line.trim()[10..].trim() }
+  claim if result is not none { line.bytes.has(':') }
 
   // Files that were joined into one may each have begun with this mark.
   trimmed = line.trim_prefix(byte_order_mark).trim()

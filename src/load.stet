@@ -7,7 +7,8 @@ pub data Loaded { articles: List<Article> = [], problems: List<Text> = [] }
 
 // Adds a file, or all the .txt files in and below a folder. Fails if `path` itself can't be read.
 pub fn Loaded.add_path(edit self, name: Str, path: Path) {
-  // No entry of a folder is passed over.
+  // It reads the file or the folder, and passes over none of a folder's entries.
+  claim if succeeds { io.walk returned _ or Loaded.add_file returned _ }
   claim if succeeds {
     every io.walk(_, _, _) returned entries { Loaded.add_entry.calls.size == entries.size }
   }
@@ -25,7 +26,12 @@ pub fn Loaded.add_path(edit self, name: Str, path: Path) {
   )
   @problems.append(unreadable)
 
-  for entry in entries { @add_entry(name, entry) }
+  for done, entry in entries {
+    invariant Loaded.add_entry.calls.size == done
+    invariant every io.walk(_, _, _) returned found { found.size == entries.size }
+
+    @add_entry(name, entry)
+  }
 }
 
 fn Loaded.add_entry(edit self, folder: Str, entry: io.WalkEntry) {

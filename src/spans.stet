@@ -92,6 +92,7 @@ fn datings_of(readings: [Ends], flaws: [Flaw]) -> List<Dating> {
 fn without_repeats(readings: [When]) -> List<When> {
   claim every when: When { result.has(when) == readings.has(when) }
   claim if readings.size == 1 { result == readings }
+  claim every when in result { result.count_of(when) == 1 }
 
   var kept = List<When>()
   for when in readings { kept.push_unique(when) }
