@@ -13,6 +13,10 @@
   Should those be spans?
 - A span with a misprinted end has only its ends, yet "Feb. 27 to 30" and "Tuesday, Jan. 10 to 14"
   keep the days between, since dropping them would lose true days. Should they?
+- A span that has only its ends doesn't pass its first date's year on. In a paper of January 1927,
+  "from Dec. 30, 1901, to March 2" ends on 2 March 1927, and so does "a year ago Jan. 10 to March
+  2". That may break rule 8, but in "he served from Jan. 10, 1902, to January 3" it's what is meant.
+  Should the last date be listed in both years, uncertain?
 - Every date is taken as Gregorian, and an article as written on the day it was published.
 
 ## Rules that must always hold
@@ -58,7 +62,10 @@
 - Dates after a span of weekdays are those of its ends, and a single date is its last day's. If
   that one has the wrong weekday, the rest are counted back from the weekday, and all are uncertain.
 - A span of dates with no year takes its years, and any doubt, from its first date. The last date's
-  weekday may choose among them. A last date with no month is the next day with that number.
+  weekday may choose among them. A last date with no month is the next day with that number. If
+  every reading ends on the same day, having several casts no doubt on that day.
+- With "a year ago" or its like, it's the year that is reached that decides whether there's a 29
+  February, which days a span has, and which weekday its last date should be.
 - A span that's listed in full is highlighted whole. Otherwise each end that has its own month is
   highlighted by itself.
 - Nothing is filled in between two lists or two spans, as in "from Jan. 10-11 to Jan. 17-18".
@@ -92,5 +99,6 @@
   and the reports.
 - An anniversary lists the days and the vague weeks that touch it, but not vague months or years.
 - Each word that's typed has to begin some word in the article. Case and accents don't matter.
+- A byte order mark before "Published:" is ignored anywhere in a file, so files can be joined.
 - In a folder, names that begin with a dot are passed over without a report.
 - It exits with 1 if a path that's named can't be read, or if no article is found.

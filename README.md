@@ -68,31 +68,56 @@ other phrase, such as "this Friday", is dated as it is after "him". "His last Su
 [NOTES.md](NOTES.md) says when else a phrase is uncertain.
 
 ## How sure it is
-Proved, once a phrase has been recognized:
-- It's counted from its own article's publication day. "Yesterday", "ten days ago", "last month" and
-  "the third of last month" come out exactly, across any month end or leap year.
-- "Next Friday", "last Friday" and their like give only Fridays, on the side that the phrase says,
-  and always include both the nearest one and the one in the next (or last) calendar week.
-- "Tuesday of last week", and each day of "Monday to Friday of last week", can only give a date with
-  that weekday. The same goes for "next Monday to Friday".
-- From a first date that has one reading, a span of dates goes on a day at a time, across any month
-  end or leap day, for at most 31 days. If its last date has a numbered year and no weekday, it
-  stops on just that day. Where any other span stops is only tested.
+Proved of dates, once a phrase has been recognized:
+- It's counted from its own article's publication day. "Yesterday", "ten days ago", "last month",
+  "two months ago", "next year" and "the third of last month" come out exactly, across any month end
+  or leap year. So does "a year ago Feb. 29", if that year has one.
+- "Next Friday", "Tuesday of last week", "last week", "this weekend", "in March", "Jan. 14" and "on
+  the 3rd" each give every date that NOTES.md says they can mean, and no other. "Jan. 14" within
+  three months of publication is that day alone.
+- A weekday beside a date chooses among its readings. If it fits none, the date and the nearest such
+  weekday are both given, and are uncertain.
 - A month or a date with a numbered year comes out the same whenever it was printed, and "March 4,
-  1851" is that very day. "In 1851, on March 4" always has that day among its dates.
-- A phrase with more than one date counts as uncertain.
+  1851" is that very day. "In 1851, on March 4" has that day and those of "March 4", and no other.
 - A vague week, month or year never becomes an exact day, and "the 31st of last month" gives only
   the month if that's too short.
-- A day's list has every article that a phrase can put there and no other, among those that match
-  your words. One printed earlier is an advance notice, and one printed later is a later report.
-- No day falls between one week's anniversary and the next week's.
+- Each day of "next Monday to Friday", "Monday to Friday of last week" or "Monday to Friday, Jan.
+  14" is just so many days from each date of the end that places it, and has no other date. Working
+  out how many days, from the two weekdays, is only tested.
+- A span of dates that's listed in full is filed under every day from each reading of its first date
+  to the day that its last date names, and no other. That covers "Jan. 10 to 14", "Jan. 30 to the
+  2nd" and "a year ago Feb. 27 to March 1". It's listed in full if each reading has such a last day,
+  within 31 days, and its first date is no misprint. A move has only its two ends. A span that's
+  shifted by days, weeks or months, as in "a week from Jan. 10 to 14", is only tested.
+
+Proved of what's loaded and shown:
+- Every line that begins with "Published:" gives an article with that date, or a report. With a real
+  date and a headline below it, it gives an article. All of a file's articles are loaded, and each
+  of its reports is kept. Each file that's found in a folder is read or reported, unless it's
+  hidden. Joining an article's lines, reporting a subfolder that can't be read, and handing what was
+  loaded to the screen are only tested.
+- Every article that the archive is given becomes one story. Each list of years, months, days or
+  articles has just the stories that are filed below it, among those that match your words. With no
+  words, every story can be reached from the list of years, under each of its dates.
+- An article printed before a day is an advance notice, and one printed after it is a later report.
+- A phrase is uncertain just when it has two different dates, or something else casts doubt on it.
+  An entry on a day is drawn with a note just when all of its phrases for that day are uncertain.
+  The note has the mark and at least one reason. Its wording is only tested.
+- A headline, a paragraph or an excerpt is the article's own text, and just those parts of it that
+  are in a phrase for that date are marked for highlighting. An excerpt has its whole phrase, unless
+  that's in the headline. Where a phrase begins and ends, the colors, and that no paragraph is left
+  out are only tested.
+- No day falls between one week's anniversary and the next week's, and an anniversary lists just the
+  days and weeks that touch it.
+
+These are about calls that finish. That the program doesn't crash is only tested.
 
 Only tested: finding the phrases in English text, which is by rules of thumb and can miss or misread
 one. That includes finding every day of a run however it's punctuated, joining the ends of a span,
 telling a count from a day, joining a year to its date, and noticing "or", "about", "her" and
-"postponed from". Also only tested: the dates of all the other kinds of phrase; filing a span's days
-once they're worked out; reading files; matching words; the lists of years and months; and all
-that's drawn, including the highlighting, the uncertain mark and its note.
+"postponed from". Also only tested: a day, week or month that's shifted by a longer unit, as in
+"fifty years ago this week"; matching words; the order of the rows, and their counts; the keys; and
+the layout of the screen.
 
 Enforced as it runs: it can't write any file, and reads only what you name and the time zone.
 
