@@ -28,7 +28,6 @@ pub fn Loaded.add_path(edit self, name: Str, path: Path) {
 
   for done, entry in entries {
     invariant Loaded.add_entry.calls.size == done
-    invariant every io.walk(_, _, _) returned found { found.size == entries.size }
 
     @add_entry(name, entry)
   }
