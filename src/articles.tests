@@ -49,3 +49,9 @@ test "every date line gives an article or a report" (sections: List<(Date?, Text
   parsed = parse("a.txt", contents)
   expect parsed.articles.size + parsed.skipped.size == count
 }
+
+test "a file that doesn't end its last line doesn't swallow the one that's joined to it" {
+  parsed = parse("a.txt", "Published: 1927-01-07\nFire\nIt burned.Published: 1977-02-03\nFair")
+  expect parsed.articles.map(each => "{each.published} {each.text}")
+    == ["1927-01-07 Fire\nIt burned.", "1977-02-03 Fair"]
+}
