@@ -55,3 +55,36 @@ test "a file that doesn't end its last line doesn't swallow the one that's joine
   expect parsed.articles.map(each => "{each.published} {each.text}")
     == ["1927-01-07 Fire\nIt burned.", "1977-02-03 Fair"]
 }
+
+// Editors differ in how they end a file, and in what they put at its beginning.
+table Seam      | ending: Str | opening: Str {
+  plain         | "\n"        | ""
+  windows       | "\r\n"      | "\u{feff}"
+  unended       | ""          | ""
+  notepad       | ""          | "\u{feff}"
+  trailing      | " "         | ""
+  hard_indented | "\n"        | "\u{a0}"
+}
+
+test "files that are joined have the same articles as they do apart" (
+  files: List<(Date, Seam, Bool)>,
+) {
+  var joined = "", expected = List<(Date, Text)>()
+  for at, (date, seam, has_body) in files {
+    text = if has_body { "Item {at}\nIt was first published: 1902" } else { "Item {at}" }
+    joined.add("{seam.opening}Published: {date}\n{text}{seam.ending}")
+    expected.push((date, text))
+  }
+
+  parsed = parse("a.txt", joined)
+  expect parsed.articles.map(each => (each.published, each.text)) == expected
+  expect parsed.skipped == []
+}
+
+test "a mistyped date line never becomes part of the article above it" (date: Date) {
+  label = each("Published ", "Published : ", "PUBLISHED:\u{a0}", "\u{1a}Published: ")
+  field = each("{date}", "{date.year}-13-01")
+  parsed = parse("a.txt", "Published: 1927-01-07\nFire\n{label}{field}\nFair")
+  expect not parsed.articles[0].text.contains("Fair")
+  expect parsed.articles.size + parsed.skipped.size == 2
+}
