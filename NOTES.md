@@ -99,6 +99,7 @@
   and the reports.
 - An anniversary lists the days and the vague weeks that touch it, but not vague months or years.
 - Each word that's typed has to begin some word in the article. Case and accents don't matter.
-- A byte order mark before "Published:" is ignored anywhere in a file, so files can be joined.
+- Files can be joined. A byte order mark before "Published:" is ignored, and "Published: 1927-01-07"
+  begins an article even at the end of a line of text. On a line of its own, it may lack its colon.
 - In a folder, names that begin with a dot are passed over without a report.
 - It exits with 1 if a path that's named can't be read, or if no article is found.

@@ -1,8 +1,10 @@
 // The format of the archive's files. An article begins at a line such as "Published: 1927-01-07".
 // Its next line is the headline, and the rest is its text.
 import time { Date }
+import unicode
 
-const date_label = "published:"
+const date_label = "published"
+const date_figures = ascii_set("0123456789-")
 const byte_order_mark = "\u{feff}"
 
 // The first line of `text` is the headline, and each later line is a whole paragraph.
@@ -37,6 +39,10 @@ pub fn parse(file: Str, contents: Str) -> Parsed {
 
   lines = contents.lines()
   var parsed = Parsed {}, start = 0
+  if not text_before_date(lines.first() else "").is_empty() {
+    parsed.skipped.push(Skipped { line: 1, fault: :no_date })
+  }
+
   for end in 1..lines.size + 1 {
     invariant start < end and (end <= lines.size or start == lines.size)
     invariant every at in start + 1..min(end, lines.size) { date_field(lines[at]) is none }
@@ -51,7 +57,8 @@ pub fn parse(file: Str, contents: Str) -> Parsed {
     }
 
     if end == lines.size or date_field(lines[end]) is not none {
-      parsed.add_section(file, start + 1, lines[start..end])
+      last_words = text_before_date(lines.get(end) else "")
+      parsed.add_section(file, start + 1, lines[start..end] + [last_words])
       start = end
     }
   }
@@ -74,15 +81,38 @@ spec fn Parsed.accounts_for(self, line: Int, published: Date?) -> Bool {
 
 fn date_field(line: Str) -> Str? {
   claim if line.starts_with("Published:") { result == line.trim()[10..].trim() }
-  claim if result is not none { line.bytes.has(':') }
+  claim if result is not none { line.bytes.has(':') or line.bytes.has('-') }
 
-  // Files that were joined into one may each have begun with this mark.
-  trimmed = line.trim_prefix(byte_order_mark).trim()
-  label = try trimmed.slice(0, date_label.size)
-  if label.equals_no_case_ascii(date_label) { trimmed[label.size..].trim() } else { none }
+  (try cut_date_line(line)).1
 }
 
-// `lines` runs from a date line, or the top of the file, to just before the next date line.
+// If a file doesn't end its last line, the first date line of one that's joined to it is there too.
+fn text_before_date(line: Str) -> Str { cut_date_line(line)?.0 else "" }
+
+// Returns what comes before the label, and the field after it.
+fn cut_date_line(line: Str) -> (Str, Str)? {
+  // Files that were joined into one may each have begun with this mark.
+  trimmed = line.trim_prefix(byte_order_mark).trim()
+  if trimmed.cut(':') is (label, some(field)) and label.equals_no_case_ascii(date_label) {
+    return ("", field.trim())
+  }
+
+  // Any other line has to end with figures like a date's, or it could be a part of a sentence.
+  words = trimmed.trim_end_chars(date_figures)
+  figures = trimmed[words.size..]
+  if figures.count("-") != 2 { return none }
+  has_colon = unicode.trim(words).ends_with(":")
+  labeled = unicode.trim(unicode.trim(words).trim_suffix(":"))
+  label = labeled.last_bytes(date_label.size)
+  before = unicode.trim(labeled.trim_suffix(label).trim_suffix(byte_order_mark))
+  if label.equals_no_case_ascii(date_label) and (has_colon or before.is_empty()) {
+    (before, figures)
+  } else {
+    none
+  }
+}
+
+// `lines` runs from a date line, or the top of the file, to just before the next one's label.
 fn Parsed.add_section(edit self, file: Str, line: Size, lines: [Str]) {
   require lines.size > 0
 
