@@ -994,3 +994,14 @@ test "a span that's some years ago is filed as if it gave that year" (
   expect filed("It was {count} years ago {span}.", published)
     == on_days(first.through(last), is_certain: true)
 }
+
+test "a count doesn't make a day of a month that's only named in passing" {
+  expect filed(
+    each(
+      "In December 12 to 15 families were on relief.",
+      "Throughout December 12 births were recorded.",
+      "At the close of December 12 families were on relief.",
+      "In December 1/2 the crop was sold.",
+    )
+  ) == "1926-12"
+}
