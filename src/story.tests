@@ -1005,3 +1005,26 @@ test "a count doesn't make a day of a month that's only named in passing" {
     )
   ) == "1926-12"
 }
+
+test "a month after any word for a stretch of time stays a month, whatever count follows" (
+  month: time.Month,
+  count: u8,
+  day: u16,
+) {
+  published = printed_on(day)
+  name = when.month_name(month)
+  number = 1 + count % 31
+  var leads: List<Text> = ["In", "Then in", "During", "Early in", "Throughout"]
+  for part in ["close", "latter part", "first half", "rest", "remainder", "course", "whole"] {
+    leads.push("In the {part} of")
+  }
+
+  for lead in leads {
+    for figures in [
+      "_", "_ to 40", "_ or 40", "_ or more", "_ in all", "_/40 of the", "_ per cent",
+    ] {
+      sentence = "{lead} {name} {figures.replace("_", "{number}")} sheep were sold."
+      expect filed(sentence, published) == filed("In {name}.", published)
+    }
+  }
+}
