@@ -84,8 +84,10 @@
 - A day that doesn't exist, such as 30 February, is under its month and is uncertain.
 - If a weekday doesn't match the date beside it, the article is under that date and under the
   nearest such weekday, and is uncertain.
-- After "month of", "beginning of", "middle of" or "end of", a month stays a month, whatever count
-  follows. "Week end of" is the weekend, and isn't one of those.
+- After "month of", or a part such as "end of", "close of" or "half of", a month stays a month,
+  whatever count follows. "Week end of" is the weekend, and isn't one of those.
+- After "in", "during" or "throughout", a month's number is a day only if it stands by itself, as in
+  "sworn in March 4 at noon". It's a count in "in March 4 to 6 men" or "in March 4 or more".
 - "The first Monday in March" is only filed under March.
 - A year may follow its month or date after "in", "in the year" or "A. D.". If a day has no month,
   as in "on the 4th in 1851", only the year is filed.

@@ -15,7 +15,13 @@ const counted_things: [Str] = [
 const names_of_people: [Month] = [3, 4, 5, 6, 8]
 
 const time_prepositions: [Str] = [
-  "in", "during", "since", "until", "till", "through", "early", "mid",
+  "in", "during", "since", "until", "till", "through", "throughout", "early", "mid",
+]
+
+// After one of these and "of", a month stays a month.
+const parts_of_month: [Str] = [
+  "month", "beginning", "middle", "end", "close", "part", "half", "rest", "remainder", "course",
+  "whole",
 ]
 
 // "The 3rd" is a date only if no noun comes next, as one does in "the 3rd floor".
@@ -126,7 +132,7 @@ fn Reader.follows_part_of_month(self) -> Bool {
   if not @follows(["of"]) { return false }
   match @tokens[..@first].last_items(3).map(token => token.text)[..] {
     ["week", "end", _] => false  // Old papers print "weekend" as two words.
-    [.., "month" | "beginning" | "middle" | "end", _] => true
+    [.., part, _] => parts_of_month.has(part)
     else => false
   }
 }
@@ -251,13 +257,21 @@ fn Reader.month_then_day(
   could_be_count = has_the
     or @previous_kind() is :ordinal_word(_)
     or which is not :unsaid
-    or @follows(["in", "during", "since", "early", "late"])
+    or @follows(["in", "during", "throughout", "since", "early", "late"])
   name = @qualify(month, which)
-  if could_be_count and expected.is_empty() and name is :named(_, _) and not @is_end_of_date() {
-    none
-  } else {
-    (days, name)
+  if not could_be_count or not expected.is_empty() or name is not :named(_, _) {
+    return (days, name)
   }
+
+  if @is_end_of_date() and not @is_inside_count() { (days, name) } else { none }
+}
+
+// Whether the number that was just read goes on as a count does: "12 to 15 families", "12 or more",
+// "12 in all", "1/2".
+fn Reader.is_inside_count(self) -> Bool {
+  var ahead = copy self
+  if ahead.accept_all(["or", "more"]) or ahead.accept_all(["in", "all"]) { return true }
+  ahead.accept_any(["to", "or", "/"]) and ahead.next_kind() is :number(_)
 }
 
 fn Reader.day_then_month(edit self, expected: [Weekday] = []) -> (List<ListedDay>, MonthName)? {

@@ -1028,3 +1028,5 @@ test "a month after any word for a stretch of time stays a month, whatever count
     }
   }
 }
+
+expect filed("He was sworn in January 3 to a third term.") == "1927-01-03"
