@@ -1030,3 +1030,17 @@ test "a month after any word for a stretch of time stays a month, whatever count
 }
 
 expect filed("He was sworn in January 3 to a third term.") == "1927-01-03"
+
+test "a span or a list of days keeps them all, though the sentence goes on" {
+  expect filed(
+    each(
+      "The revival runs Jan. 10 to 14 inclusive.",
+      "The revival runs Jan. 10-14 under the elms.",
+      "The Jan. 10-14 revival is full.",
+    )
+  ) == from_to("1927-01-10", "1927-01-14")
+  expect filed("The fair is Jan. 10 and 11 on the green.") == "1927-01-10 1927-01-11"
+  expect filed("Dances are Jan. 10, 17, 24 and 31.")
+    == "1927-01-10 1927-01-17 1927-01-24 1927-01-31"
+  expect filed("It is on the 10th and the 17th of March.") == "1927-03-10 1927-03-17"
+}
