@@ -1044,3 +1044,42 @@ test "a span or a list of days keeps them all, though the sentence goes on" {
     == "1927-01-10 1927-01-17 1927-01-24 1927-01-31"
   expect filed("It is on the 10th and the 17th of March.") == "1927-03-10 1927-03-17"
 }
+
+const sentence_ends: [Str] = [
+  ".", " at noon.", " inclusive.", " on the green.", " under the elms.", " from noon.",
+  " if it is dry.", " as planned.", " unless it rains.", " is the date.", " are the dates.",
+  " we hear.", " this time.", " only.",
+]
+
+test "days with no weekdays before them are all kept, however the sentence goes on" (
+  start: u8,
+  gap: u8,
+  gaps: List<u8>,
+  day: u16,
+) {
+  published = printed_on(day)
+  dates = dates_near(published, start, [gap] + gaps)
+  style = each(Style.commas, Style.all_commas, Style.ands)
+  for ending in sentence_ends {
+    for list in ways_to_list(dates, style) {
+      expect filed("It is on {list}{ending}", published) == on_days(dates, is_certain: true)
+    }
+
+    for ends in ways_to_write(dates[..2]) {
+      expect filed("It runs {ends.join(span_links[start % span_links.size])}{ending}", published)
+        == on_days(dates[0].through(dates[1]), is_certain: true)
+    }
+  }
+}
+
+test "times and counts after a date aren't a list of days" {
+  expect filed(
+    each(
+      "It is shown Jan. 3, 7 and 9 p.m.",
+      "It is shown Jan. 3, 8 to 10.",
+      "It burned Jan. 3 and 12 were hurt.",
+      "It burned Jan. 3, and 12 in all fled.",
+      "It burned Jan. 3 - 12 men fled.",
+    )
+  ) == "1927-01-03"
+}
