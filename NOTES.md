@@ -46,6 +46,9 @@
   the words that the list shares. With "or", all are uncertain. The whole run is highlighted.
 - Between weekdays or dates, "&" means "and". "Until", "till", "through", "thru", a hyphen and an en
   dash mean "to". But three or more that are joined by dashes, all spaced alike, are a list.
+- A further number after a date, as in "Jan. 10 to 14" or "Jan. 10, 17 and 24", is a day if
+  punctuation or a small word such as "on" or "if" comes next, or if it's joined by a dash with no
+  spaces. Before any other word, as in "Jan. 3 and 12 were hurt", it's taken for a count.
 - Weekdays with only commas between them are a list if a week or a date follows.
 - A comma may stand for the "of" in "Tuesday of last week", but not in "Tuesday, last week's paper
   said", or if the week has a weekday of its own after it.

@@ -30,6 +30,14 @@ const words_after_dates: [Str] = [
   "he", "she", "it", "they", "there",
 ]
 
+// The second number in "Jan. 10 to 14" needs less evidence, so these will do after it too. None of
+// them is likely to follow a count, as "were" and "of" are.
+const words_after_further_days: [Str] = [
+  "on", "from", "under", "over", "near", "during", "before", "after", "beginning", "if", "unless",
+  "as", "while", "where", "which", "that", "because", "so", "is", "has", "an", "this", "last",
+  "next", "his", "her", "its", "their", "we", "inclusive", "only", "respectively", "here",
+]
+
 // A day's number. If it's joined, a span runs on to it from the day before.
 data ListedDay { day: Day, weekday: Weekday? = none, is_joined: Bool = false }
 
@@ -167,6 +175,11 @@ fn Reader.day_numbers(
       }
     }
 
+    if @attempt((edit r) => r.rest_of_list(previous, is_day)) is some(rest) {
+      days.append(rest)
+      continue
+    }
+
     is_expected_range = is_expected and @is_at(range_words)
     more = @attempt((edit r) => {
       further = r.attempt((edit s) => s.further_days(previous)) else [try r.closing_day(previous)]
@@ -190,16 +203,49 @@ fn Reader.expected_day(edit self, previous: Day, gap: Int, is_day: fn(Reader) ->
   if is_listed and day > previous { day } else { none }
 }
 
+// Reads on to the end of a list, as in ", 17, 24 and 31" or "and the 17th".
+fn Reader.rest_of_list(edit self, previous: Day, is_day: fn(Reader) -> Bool) -> List<ListedDay>? {
+  var rest = List<ListedDay>(), latest = previous
+  while @attempt((edit r) => if r.accept(",") { r.day_after(latest) } else { none }) is some(day) {
+    rest.push(ListedDay { day })
+    latest = day
+  }
+
+  last = @attempt((edit r) => {
+    if r.is_at_new_clause() { return none }
+    _ = r.accept(",")
+    if not r.accept("and") { return none }
+    day = try r.day_after(latest)
+    if is_day(r) { day } else { none }
+  })
+
+  if last is some(day) { return rest + [ListedDay { day }] }
+
+  // One comma is weak evidence, since "March 3, 12 in all" has one too.
+  is_list = rest.size > 1 or (rest.size == 1 and @is_before_month())
+  if is_list and is_day(self) { rest } else { none }
+}
+
+fn Reader.day_after(edit self, previous: Day) -> Day? {
+  _ = @accept("the")
+  day = try @day_number()
+  if day > previous { day } else { none }
+}
+
+// Whether a list's own month comes next, or its next date is in another month.
+fn Reader.is_before_month(self) -> Bool {
+  var ahead = copy self
+  if ahead.accept("of") { return true }
+  not ahead.is_at(range_words) and ahead.accept_link() and ahead.listed_day()?.month is not none
+}
+
 fn Reader.further_days(edit self, previous: Day) -> List<ListedDay>? {
   is_range = @accept_any(range_words)
-  has_comma = not is_range and @accept(",")
-  has_and = not is_range and @accept("and")
-  if not (is_range or has_comma or has_and) { return none }
-
+  if not (is_range or @accept(",")) { return none }
   day = try @day_number()
 
-  // A comma alone is weak evidence, since "March 3, 12 in all" has one too.
-  if day <= previous or (not is_range and not has_and and day != previous + 1) { return none }
+  // After a comma alone, only the very next day is likely to be one.
+  if day <= previous or (not is_range and day != previous + 1) { return none }
   if not is_range { return [ListedDay { day }] }
   List.filled_by(day - previous, at => ListedDay { day: previous + 1 + at, is_joined: true })
 }
@@ -248,10 +294,7 @@ fn Reader.month_then_day(
 ) -> (List<ListedDay>, MonthName)? {
   month = try @month_word()
   has_the = @accept("the")
-
-  // Not the 5 in "sentenced on March 3 to 5 years".
-  days =
-    try @day_numbers(expected, r => r.is_end_of_date() or r.is_at(range_words) or r.is_at_year())
+  days = try @day_numbers(expected, r => r.is_after_further_day())
 
   // "In March the first shipment came", "last March 30 men were hired"
   could_be_count = has_the
@@ -264,6 +307,26 @@ fn Reader.month_then_day(
   }
 
   if @is_end_of_date() and not @is_inside_count() { (days, name) } else { none }
+}
+
+// Whether the number that was just read is another of its month's days. The 5 in "sentenced on
+// March 3 to 5 years" isn't.
+fn Reader.is_after_further_day(self) -> Bool {
+  var ahead = copy self
+  @is_end_of_date()
+    or @is_at(range_words)
+    or @is_at(words_after_further_days)
+    or @is_at_year()
+    or (ahead.accept_any(["are", "were"]) and ahead.is_at(["the"]))
+    or @is_after_close_dash()
+}
+
+// "The Jan. 10-14 revival"
+fn Reader.is_after_close_dash(self) -> Bool {
+  dashes.has(@tokens[@at - 2].text)
+    and not @is_spaced(@at - 2)
+    and not @is_spaced(@at - 1)
+    and @tokens.get(@at)?.kind is :word
 }
 
 // Whether the number that was just read goes on as a count does: "12 to 15 families", "12 or more",

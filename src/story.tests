@@ -1083,3 +1083,6 @@ test "times and counts after a date aren't a list of days" {
     )
   ) == "1927-01-03"
 }
+
+expect filed("It is on Jan. 23, 27, Feb. 1, and 2.")
+  == "1927-01-23 1927-01-27 1927-02-01 1927-02-02"
