@@ -100,7 +100,7 @@ fn cut_date_line(line: Str) -> (Str, Str)? {
   // Any other line has to end with figures like a date's, or it could be a part of a sentence.
   words = trimmed.trim_end_chars(date_figures)
   figures = trimmed[words.size..]
-  if figures.count("-") != 2 { return none }
+  if figures.count("-") != 2 or figures.split('-').any(part => part.is_empty()) { return none }
   has_colon = unicode.trim(words).ends_with(":")
   labeled = unicode.trim(unicode.trim(words).trim_suffix(":"))
   label = labeled.last_bytes(date_label.size)

@@ -42,7 +42,7 @@ test "every date line gives an article or a report" (sections: List<(Date?, Text
   var contents = "", count = 0
   for (date, text) in sections {
     contents.add(if date is some(day) { "Published: {day}\n" } else { "Published: soon\n" })
-    contents.add("{text.replace(":", "")}\n")
+    contents.add("{text.replace(":", "").replace("-", "")}\n")
     count += 1
   }
 
@@ -88,3 +88,5 @@ test "a mistyped date line never becomes part of the article above it" (date: Da
   expect not parsed.articles[0].text.contains("Fair")
   expect parsed.articles.size + parsed.skipped.size == 2
 }
+
+expect texts("Published: 1927-01-07\nBooks\nPublished--") == ["Books\nPublished--"]
