@@ -1093,3 +1093,34 @@ test "a list of months, years or days with no month keeps them all" {
   expect filed("It flooded in 1890 and 1895.") == "1890 1895"
   expect filed("It is on the 10th and 11th.") == "1926-12-10? 1926-12-11? 1927-01-10? 1927-01-11?"
 }
+
+test "each month, year or day of a list is dated as if it had the word before the list" (
+  first: time.Month,
+  count: u8,
+  day: u16,
+) {
+  published = printed_on(day)
+  steps = List.filled_by(2 + count % 3, at => at)
+  months = steps.map(at => Text(when.month_name((first + at - 1) % 12 + 1)))
+  lists: List<(Text, List<Text>)> = [
+    ("It is in _ at the hall.", months),
+    ("It was held in _.", months),
+    ("It will be held in _.", months),
+    ("It was in _.", steps.map(at => "{1851 + first * at}")),
+    ("It is on _ at noon.", steps.map(at => "the {first + 3 + at}th")),
+  ]
+
+  for (frame, items) in lists {
+    alone = items.flat_map(item => story_of(frame.replace("_", item), published).shelves())
+    for style in [Style.commas, Style.all_commas, Style.ands] {
+      expect Set.of(story_of(frame.replace("_", style.list(items)), published).shelves())
+        == Set.of(alone)
+    }
+  }
+}
+
+test "a name or a count after a month or a year isn't a part of a list" {
+  expect filed(each("It is in March and June Smith sings.", "In March, June went away."))
+    == "1927-03"
+  expect filed("It burned in 1890 and 1900 sheep died.") == "1890"
+}
