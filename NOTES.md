@@ -49,6 +49,8 @@
 - A further number after a date, as in "Jan. 10 to 14" or "Jan. 10, 17 and 24", is a day if
   punctuation or a small word such as "on" or "if" comes next, or if it's joined by a dash with no
   spaces. Before any other word, as in "Jan. 3 and 12 were hurt", it's taken for a count.
+- In a list of months, years or days with no month, the word before the first does for them all, as
+  in "in March, April and May". Months are all on the side of publication that the first one is given.
 - Weekdays with only commas between them are a list if a week or a date follows.
 - A comma may stand for the "of" in "Tuesday of last week", but not in "Tuesday, last week's paper
   said", or if the week has a weekday of its own after it.

@@ -67,7 +67,7 @@ fn Reader.year_name(edit self) -> YearName? {
 }
 
 fn Reader.year_phrase(edit self) -> Meaning? {
-  is_introduced = @follows(time_prepositions) or @follows(["of", "year"])
+  is_introduced = @follows(time_prepositions) or @follows(["of", "year"]) or @lead is :list(_)
   name = try @year_name()
   if name is :away(_) or is_introduced { :year(name) } else { none }
 }
@@ -97,7 +97,7 @@ fn Reader.qualify(edit self, month: Month, which: Which) -> MonthName {
 fn Reader.month_phrase(edit self) -> Meaning? {
   if @units_away("month") is some(months) { return :month(:away(months)) }
 
-  is_introduced = @accept_all(["mid", "-"]) or @follows(time_prepositions)
+  is_introduced = @accept_all(["mid", "-"]) or @follows(time_prepositions) or @lead is :list(_)
   which = @leading_which()
   is_short = @tokens.get(@at)?.kind is :short_month(_)
   month = try @month_word()
@@ -300,6 +300,7 @@ fn Reader.month_then_day(
   could_be_count = has_the
     or @previous_kind() is :ordinal_word(_)
     or which is not :unsaid
+    or @lead is :list(_)
     or @follows(["in", "during", "throughout", "since", "early", "late"])
   name = @qualify(month, which)
   if not could_be_count or not expected.is_empty() or name is not :named(_, _) {
@@ -366,11 +367,12 @@ fn Reader.day_then_month(edit self, expected: [Weekday] = []) -> (List<ListedDay
 fn Reader.day_alone(edit self, is_introduced: Bool) -> Day? {
   // "Jan. 30 to the 2nd" ends in February. But a move may be to an earlier day of the same month.
   closes_span = @lead is :span(opening) and not opening.is_move
-  if not @accept("the") and not closes_span { return none }
+  is_led = closes_span or @lead is :list(_)
+  if not @accept("the") and not is_led { return none }
   day = try @day_number()
   if @previous_kind() is :number(_) { return none }
   if @accept_all(["of", "the", "month"]) { return day }
-  if (is_introduced or closes_span) and @is_end_of_date() { return day }
+  if (is_introduced or is_led) and @is_end_of_date() { return day }
 
   // "From the 10th to the 14th of the month"
   ahead = try @past_span()

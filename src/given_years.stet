@@ -162,8 +162,10 @@ fn Phrase.year(self) -> YearName? {
   }
 }
 
-// A year and "on" may give their year to a date that says nothing of its own.
+// A year and "on" may give their year to a date that says nothing of its own, and a month may give
+// its tense to the next one in a list.
 fn Lead.apply(self, meaning: Meaning) -> Meaning {
+  if self is :list(item) and meaning is :month(_) { return with_tense(meaning, side_of(item)) }
   if self is :year(year) and meaning is :date(day, :named(month, :unsaid), weekday) {
     :date_after_year(day, month, weekday, year)
   } else {

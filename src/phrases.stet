@@ -11,6 +11,7 @@ import ./when { Weekday }
 
 part reader, punctuation, tense, wording
 part day_phrases, weekday_runs, paired_dates, date_phrases, date_spans, given_years, shift_phrases
+part lists
 
 // `start..end` is where the phrase is in the text.
 pub data Phrase {
@@ -88,6 +89,7 @@ type Lead =
   | nothing
   | span(Opening)   // "Jan. 30 to"
   | year(YearName)  // "in 1851, on"
+  | list(Meaning)   // "in March and"
 
 data Opening { is_one_date: Bool, is_move: Bool }
 
@@ -165,6 +167,7 @@ fn Reader.lead_from(edit self, passages: [Passage], terms: [Term]) -> Lead? {
   passage = passages[passages.size - 1]
   phrase = passage.phrases[passage.phrases.size - 1]
   if @accept("on") or @accept_all([",", "on"]) { return :year(try phrase.year()) }
+  if phrase.shift is none and @accept_list_link(phrase.meaning) { return :list(phrase.meaning) }
 
   // "Two weeks from Jan. 10 to Jan. 24" isn't a span that begins on the 24th.
   is_ahead = phrase.shift is some(shift) and shift.count > 0

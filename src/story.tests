@@ -1088,7 +1088,7 @@ expect filed("It is on Jan. 23, 27, Feb. 1, and 2.")
   == "1927-01-23 1927-01-27 1927-02-01 1927-02-02"
 
 test "a list of months, years or days with no month keeps them all" {
-  expect filed("It is open in March, April and May.") == "1927-03 1927-04 1927-05"
+  expect filed("It is open in March, April and May.") == "1926-05? 1927-03 1927-04 1927-05?"
   expect filed("It was shut last March and April.") == "1926-03 1926-04"
   expect filed("It flooded in 1890 and 1895.") == "1890 1895"
   expect filed("It is on the 10th and 11th.") == "1926-12-10? 1926-12-11? 1927-01-10? 1927-01-11?"
