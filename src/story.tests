@@ -1124,3 +1124,10 @@ test "a name or a count after a month or a year isn't a part of a list" {
     == "1927-03"
   expect filed("It burned in 1890 and 1900 sheep died.") == "1890"
 }
+
+test "a choice of dates is under each one, and is uncertain" {
+  expect filed(each("It is on March 4 or 5.", "It is on the 4th or 5th of March."))
+    == "1927-03-04? 1927-03-05?"
+  expect filed("It is today or tomorrow.") == "1927-01-06? 1927-01-07?"
+  expect filed("It is in March or April.") == "1927-03? 1927-04?"
+}
