@@ -1131,3 +1131,38 @@ test "a choice of dates is under each one, and is uncertain" {
   expect filed("It is today or tomorrow.") == "1927-01-06? 1927-01-07?"
   expect filed("It is in March or April.") == "1927-03? 1927-04?"
 }
+
+test "dates with or between them are where they'd be with and, but all uncertain" (
+  start: u8,
+  gap: u8,
+  gaps: List<u8>,
+  day: u16,
+) {
+  published = printed_on(day)
+  dates = dates_near(published, start, [gap] + gaps)
+  lists = ways_to_write(dates) + [
+    dates.map(date => "{when.weekday_name(date)}, {when.month_name(date.month)} {date.day}"),
+    dates.map(date => "next {when.weekday_name(date)}"),
+    ["yesterday", "today", "tomorrow"],
+    ["this week", "next week"],
+    ["March", "April", "May"],
+    ["March", "in April"],
+    ["1851", "1852"],
+    ["Jan. 10 to Jan. 12", "Jan. 17 to Jan. 19"],
+  ]
+
+  for items in lists {
+    frame = if items[0] is "March" | "1851" { "It is in _." } else { "It is _." }
+    shelves = story_of(frame.replace("_", Style.ands.list(items)), published).shelves()
+    for list in [Style.choice.list(items), items.join(" or ")] {
+      story = story_of(frame.replace("_", list), published)
+      expect Set.of(story.shelves()) == Set.of(shelves)
+      expect shelves.all(shelf => story.is_uncertain_on(shelf))
+    }
+  }
+}
+
+test "an or that offers no other date casts no doubt" {
+  expect filed(each("Pay on Jan. 10 or be fined.", "Pay on or before Jan. 10.")) == "1927-01-10"
+  expect filed("Pay on Jan. 10 or 20 cents is added.") == "1927-01-10"
+}
