@@ -214,7 +214,7 @@ fn Reader.rest_of_list(edit self, previous: Day, is_day: fn(Reader) -> Bool) -> 
   last = @attempt((edit r) => {
     if r.is_at_new_clause() { return none }
     _ = r.accept(",")
-    if not r.accept("and") { return none }
+    if not r.accept_any(["and", "or"]) { return none }
     day = try r.day_after(latest)
     if is_day(r) { day } else { none }
   })

@@ -42,13 +42,13 @@ pub type MonthName =
   | of_year(Month, YearName)  // "March 1926"
 
 // Why a phrase can't be taken as it's printed.
-pub table Flaw   | message: Str {
-  no_such_day    | "that month has no such day"
-  wrong_weekday  | "the weekday doesn't match the date"
-  choice_of_days | "the article gives a choice of days"
-  rough_date     | "the article only gives the date roughly"
-  after_her      | "after \"her\" this may not be a date, as in \"her last Sunday here\""
-  after_year     | "the year just before this date may or may not go with it"
+pub table Flaw    | message: Str {
+  no_such_day     | "that month has no such day"
+  wrong_weekday   | "the weekday doesn't match the date"
+  choice_of_dates | "the article gives a choice of dates"
+  rough_date      | "the article only gives the date roughly"
+  after_her       | "after \"her\" this may not be a date, as in \"her last Sunday here\""
+  after_year      | "the year just before this date may or may not go with it"
 }
 
 // Each of `readings` is a plausible date. There are none if the date is off the calendar.

@@ -117,6 +117,7 @@ pub fn find(text: Str) -> List<Passage> {
     at = reader.at
   }
 
+  mark_choices(edit passages, lowered)
   passages
 }
 

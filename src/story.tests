@@ -365,7 +365,7 @@ test "the year at the end of a list dates all of it" {
   expect filed("It rained in March, April, and May of 1902.") == "1902-03 1902-04 1902-05"
   expect filed("It rained in May and June in 1902.") == "1902-05 1902-06"
   expect filed("It was Friday, March 7, and Saturday, March 8, 1851.") == "1851-03-07 1851-03-08"
-  expect filed("He was born on March 4 or 5, 1851.") == "1851-03-04"
+  expect filed("He was born on March 4 or 5, 1851.") == "1851-03-04? 1851-03-05?"
   expect filed("It ran from January the 1st to January the 3rd, 1900.")
     == "1900-01-01 1900-01-02 1900-01-03"
   expect filed("It rained from March to June of that year.") == "no date"
@@ -402,7 +402,7 @@ fn ways_to_name(dates: [Date], style: Style) -> List<(Text, Text)> {
   }
 
   in_full = dates.map(each => "{when.month_name(each.month)} {each.day}")
-  ways.push((style.list(in_full), on_days(dates, is_certain: true)))
+  ways.push((style.list(in_full), on_days(dates, is_certain: not style.is_choice)))
   ways
 }
 
@@ -1166,3 +1166,5 @@ test "an or that offers no other date casts no doubt" {
   expect filed(each("Pay on Jan. 10 or be fined.", "Pay on or before Jan. 10.")) == "1927-01-10"
   expect filed("Pay on Jan. 10 or 20 cents is added.") == "1927-01-10"
 }
+
+expect filed("It is Jan. 24, 25, Feb. 1 or 2.") == "1927-01-24? 1927-01-25? 1927-02-01? 1927-02-02?"

@@ -103,9 +103,9 @@ fn first_note(sentence: Str) -> Text {
 
 test "an uncertain entry's note gives every reason" {
   expect first_note("It was Monday or Tuesday of last week.")
-    == "? uncertain: the article gives a choice of days"
+    == "? uncertain: the article gives a choice of dates"
   expect first_note("It was Sunday or Monday of last week.")
-    == "? uncertain: the article gives a choice of days; could also be Sunday 2 January 1927"
+    == "? uncertain: the article gives a choice of dates; could also be Sunday 2 January 1927"
   expect first_note("It is Friday, Jan. 15.")
     == "? uncertain: the weekday doesn't match the date; could also be Saturday 15 January 1927"
   expect first_note("It will open about March 1.")
@@ -141,7 +141,7 @@ table Sentence | frame: Str            | words: Str                       | reas
   week         | "It rained _."        | "last week"                      | ""
   month        | "It is in _."         | "July"                           | ""
   list         | "It is _."            | "Monday and Friday of this week" | ""
-  choice       | "It is _."            | "Tuesday or Friday of next week" | "a choice of days"
+  choice       | "It is _."            | "Tuesday or Friday of next week" | "a choice of dates"
   span         | "It runs from _."     | "Jan. 4 to Jan. 7"               | ""
   weekend      | "It is _."            | "this weekend"                   | "could also be"
   rough        | "It is about _."      | "the 5th inst"                   | "roughly"

@@ -4,7 +4,7 @@ part of phrases
 // The reader has just read the whole phrase.
 fn Reader.flaws_in_wording(self) -> List<Flaw> {
   var flaws = List<Flaw>()
-  if @has_read(["or"]) { flaws.push(:choice_of_days) }
+  if @has_read(["or"]) { flaws.push(:choice_of_dates) }
   if @follows(["her"]) and @has_read(["last", "next"]) { flaws.push(:after_her) }
   flaws
 }
@@ -15,5 +15,27 @@ fn Reader.is_rough_day(self, meaning: Meaning) -> Bool {
     // Not in "talk about yesterday's fire".
     :days_away(_) | :weekday(_, _) | :weekday_of_week(_, _) => not @is_at_possessive()
     :weekend(_) | :week(_) | :month(_) | :year(_) => false
+  }
+}
+
+// In "today or tomorrow" or "Jan. 30, Jan. 31 or Feb. 1", each date is a phrase of its own.
+fn mark_choices(edit passages: List<Passage>, lowered: Str) {
+  var offered = Set<Size>()  // where each such phrase starts
+  for at in reverse 1..passages.size {
+    before = passages[at - 1].phrases[passages[at - 1].phrases.size - 1]
+    after = passages[at].phrases[0]
+    link = (lowered.slice(before.end, after.start) else continue).trim()
+    is_choice = link.trim_prefix(",").trim() is "or" | "or on" | "or in"
+
+    // "May 24, 25, June 1 or 2"
+    ends_choice = after.flaws.has(:choice_of_dates) and after.meaning is :date(_, _, none)
+    if is_choice or (link == "," and (ends_choice or offered.has(after.start))) {
+      offered.extend([passages[at - 1].phrases[0].start, before.start, after.start])
+    }
+  }
+
+  for edit passage in passages {
+    if not passage.phrases.any(phrase => offered.has(phrase.start)) { continue }
+    for edit phrase in passage.phrases { phrase.flaws.push_unique(:choice_of_dates) }
   }
 }
