@@ -1168,3 +1168,10 @@ test "an or that offers no other date casts no doubt" {
 }
 
 expect filed("It is Jan. 24, 25, Feb. 1 or 2.") == "1927-01-24? 1927-01-25? 1927-02-01? 1927-02-02?"
+
+test "a date that comes before its years ago is in that year" {
+  expect filed("He died on March 4, fifty years ago.") == "1877-03-04"
+  expect filed("He died in March two years ago.") == "1925-03"
+  expect filed("It was March 3 years ago.") == "1924-03"
+  expect filed("He died Tuesday a week ago.") == "1926-12-28"
+}
