@@ -1175,3 +1175,41 @@ test "a date that comes before its years ago is in that year" {
   expect filed("It was March 3 years ago.") == "1924-03"
   expect filed("He died Tuesday a week ago.") == "1926-12-28"
 }
+
+test "a length of time moves a date just as far, whichever of them comes first" (
+  start: u8,
+  count: u8,
+  weekday: Weekday,
+  day: u16,
+) {
+  published = printed_on(day)
+  first = after(published, Int(start) - 128)
+  last = after(first, 1 + count % 20)
+  (from, to) = (when.month_name(first.month), when.month_name(last.month))
+  years = each("a year ago", "{2 + count % 99} years ago", "about fifty years ago")
+  pairs: List<(Text, Text)> = [
+    ("{from} {first.day}", years),
+    ("the {first.day}th of {from}", years),
+    ("{from} {first.day} to {to} {last.day}", years),
+    ("in {from}", years),
+    ("last {from}", years),
+    ("this week", years),
+    ("today", years),
+    (weekday.title, "two weeks ago"),
+    ("yesterday", "a fortnight ago"),
+  ]
+
+  for (date, length) in pairs {
+    for link in [" ", ", "] {
+      expect filed("It was {date}{link}{length}.", published)
+        == filed("It was {length} {date}.", published)
+    }
+  }
+}
+
+test "a length of time that belongs to the next clause leaves a date alone" {
+  expect filed("He died Jan. 3, ten years ago he was mayor.") == "1917 1927-01-03"
+  expect filed("It fell on Jan. 3, fifty years ago today.") == "1877-01-06 1927-01-03"
+  expect filed("He died Monday, three days ago.") == "1927-01-03"
+  expect filed("He was born March 4, 1877, fifty years ago.") == "1877 1877-03-04"
+}
