@@ -70,6 +70,8 @@
 - A span of dates with no year takes its years, and any doubt, from its first date. The last date's
   weekday may choose among them. A last date with no month is the next day with that number. If
   every reading ends on the same day, having several casts no doubt on that day.
+- "March 4, fifty years ago" and "Tuesday a week ago" are dated as they are with the "ago" first. A
+  weekday beside such a date isn't checked. After a comma, the clause has to end at "ago".
 - With "a year ago" or its like, it's the year that is reached that decides whether there's a 29
   February, which days a span has, and which weekday its last date should be.
 - A span that's listed in full is highlighted whole. Otherwise each end that has its own month is

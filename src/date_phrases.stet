@@ -295,6 +295,7 @@ fn Reader.month_then_day(
   month = try @month_word()
   has_the = @accept("the")
   days = try @day_numbers(expected, r => r.is_after_further_day())
+  if @is_inside_shift() { return none }
 
   // "In March the first shipment came", "last March 30 men were hired"
   could_be_count = has_the

@@ -134,7 +134,8 @@ fn Reader.add_phrases(self, edit passages: List<Passage>, terms: [Term], shift: 
   (start, end) = (@tokens[@first].start, @tokens[@at - 1].end)
   tense = tense_before(@tokens[..@first])
   shared_flaws = @flaws_in_wording()
-  closes_span = shift is none and @lead.is_closed_by(terms)
+  closes_span = @lead.is_closed_by(terms)
+    and (shift is none or shift == passages[passages.size - 1].phrases[0].shift)
   var was_added = false
   for at, term in terms {
     is_joined = if at == 0 { closes_span } else { term.is_joined and was_added }
@@ -180,7 +181,10 @@ fn Reader.lead_from(edit self, passages: [Passage], terms: [Term]) -> Lead? {
 fn Reader.phrase(edit self) -> (List<Term>, Shift?)? {
   if @attempt((edit r) => r.shifted_phrase()) is some((terms, shift)) { return (terms, shift) }
 
-  (try @plain_phrase(), none)
+  terms = try @plain_phrase()
+  if @attempt((edit r) => r.shift_after(terms)) is some((anchor, shift)) { return (anchor, shift) }
+
+  (terms, none)
 }
 
 // Returns an empty list for words that look like a date and aren't one, so that they're passed

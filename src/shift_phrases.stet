@@ -65,13 +65,17 @@ table present(unit: Unit) -> Meaning {
   :year               => :year(:away(0))
 }
 
-// Reads what a shift counts from. That has to be finer than the unit, because in "two days ago on
-// Tuesday" or "ten years ago in 1917" it only says the same thing again.
+// Reads what a shift counts from.
 fn Reader.anchor(edit self, unit: Unit, side: Which, is_optional: Bool) -> List<Term>? {
   if unit is :day and is_optional { return none }
   _ = @accept_any(["on", "in"])
   @first = @at
-  terms = try @plain_phrase()
+  as_anchor(try @plain_phrase(), unit, side, is_optional)
+}
+
+// An anchor has to be finer than the unit, because in "two days ago on Tuesday" or "ten years ago
+// in 1917" it only says the same thing again.
+fn as_anchor(terms: [Term], unit: Unit, side: Which, is_optional: Bool) -> List<Term>? {
   is_finer = match (try terms.first()).meaning {
     :days_away(_) | :weekday(_, _) | :weekend(_) => true
     :week(_) => unit.months > 0
@@ -83,4 +87,50 @@ fn Reader.anchor(edit self, unit: Unit, side: Which, is_optional: Bool) -> List<
   if not is_finer { return none }
   if unit.months > 0 { return terms }
   terms.map(term => Term { ..term, meaning: with_tense(term.meaning, side) })
+}
+
+// Reads the end of "March 4, fifty years ago" or "Tuesday a week ago", and returns the same as for
+// "fifty years ago on March 4". The reader has just read `terms`.
+fn Reader.shift_after(edit self, terms: [Term]) -> (List<Term>, Shift)? {
+  shift = try (@attempt((edit r) => r.trailing_shift()) else @shared_shift(terms))
+
+  // A date's weekday is that of the year that's reached, so it can't choose among the paper's.
+  dates = terms.map(term => match term.meaning {
+    :date(day, month, _) => Term { ..term, meaning: :date(day, month, none) }
+    else => term
+  })
+
+  (try as_anchor(dates, shift.unit, :by_now, is_optional: true), shift)
+}
+
+fn Reader.trailing_shift(edit self) -> Shift? {
+  has_comma = @accept(",")
+  is_rough = @accept_any(["about", "some", "nearly", "almost", "around", "over"])
+  count = try @count()
+  unit = try @unit()
+  if count == 0 or unit is :day or not @accept("ago") { return none }
+
+  // Not in "He died Jan. 3, ten years ago he was mayor".
+  if has_comma and @tokens.get(@at) is some(next) and next.kind is not :mark { return none }
+  Shift { count: -count, unit, is_rough }
+}
+
+// In "Jan. 30 to Feb. 2, a year ago", the shift is the first date's too. This only looks ahead, and
+// leaves the later dates to be read on their own.
+fn Reader.shared_shift(self, terms: [Term]) -> Shift? {
+  if terms.last()?.meaning is not :date(_, _, _) | :month(_) { return none }
+  var ahead = copy self
+  for _ in 1..most_days_in_year {
+    if ahead.is_at_new_clause() or not ahead.accept_link() { return none }
+    _ = try ahead.listed_date()
+    if ahead.attempt((edit r) => r.trailing_shift()) is some(shift) { return shift }
+  }
+
+  none
+}
+
+// Whether the number that was just read is that of "3 years ago".
+fn Reader.is_inside_shift(self) -> Bool {
+  var ahead = copy self
+  @previous_kind() is :number(_) and ahead.unit() is not none and ahead.accept("ago")
 }

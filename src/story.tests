@@ -1172,7 +1172,9 @@ expect filed("It is Jan. 24, 25, Feb. 1 or 2.") == "1927-01-24? 1927-01-25? 1927
 test "a date that comes before its years ago is in that year" {
   expect filed("He died on March 4, fifty years ago.") == "1877-03-04"
   expect filed("He died in March two years ago.") == "1925-03"
-  expect filed("It was March 3 years ago.") == "1924-03"
+  expect filed("It was December 3 years ago.") == "1923-12"
+  expect filed("It was March 3 years ago.") == "1924"
+  expect filed("It was Thursday, Jan. 4, ten years ago.") == "1917-01-04"
   expect filed("He died Tuesday a week ago.") == "1926-12-28"
 }
 
@@ -1187,10 +1189,9 @@ test "a length of time moves a date just as far, whichever of them comes first" 
   last = after(first, 1 + count % 20)
   (from, to) = (when.month_name(first.month), when.month_name(last.month))
   years = each("a year ago", "{2 + count % 99} years ago", "about fifty years ago")
-  pairs: List<(Text, Text)> = [
+  var pairs: List<(Text, Text)> = [
     ("{from} {first.day}", years),
     ("the {first.day}th of {from}", years),
-    ("{from} {first.day} to {to} {last.day}", years),
     ("in {from}", years),
     ("last {from}", years),
     ("this week", years),
@@ -1198,6 +1199,11 @@ test "a length of time moves a date just as far, whichever of them comes first" 
     (weekday.title, "two weeks ago"),
     ("yesterday", "a fortnight ago"),
   ]
+
+  // If a span has only its ends, an "ago" before it doesn't reach the last. See NOTES.md.
+  if [first, last].all(end => (end.month, end.day) != (2, 29)) {
+    pairs.push(("{from} {first.day} to {to} {last.day}", years))
+  }
 
   for (date, length) in pairs {
     for link in [" ", ", "] {
@@ -1212,4 +1218,10 @@ test "a length of time that belongs to the next clause leaves a date alone" {
   expect filed("It fell on Jan. 3, fifty years ago today.") == "1877-01-06 1927-01-03"
   expect filed("He died Monday, three days ago.") == "1927-01-03"
   expect filed("He was born March 4, 1877, fifty years ago.") == "1877 1877-03-04"
+}
+
+test "a length of time after a span reaches both of its ends, even if it has no others" {
+  expect filed("It was Feb. 22 to Feb. 29, a year ago.", Date { year: 1928, month: 5, day: 3 })
+    == "1927-02-22 1927-02?"
+  expect filed("It was Jan. 10 to March 2, a year ago.") == "1926-01-10 1926-03-02"
 }
