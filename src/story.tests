@@ -1225,3 +1225,10 @@ test "a length of time after a span reaches both of its ends, even if it has no 
     == "1927-02-22 1927-02?"
   expect filed("It was Jan. 10 to March 2, a year ago.") == "1926-01-10 1926-03-02"
 }
+
+test "the past, the coming or the current year or week places its date" {
+  expect filed("It was on March 4 of the past year.") == "1926-03-04"
+  expect filed("It is on December 20 of the coming year.") == "1927-12-20"
+  expect filed("It is on December 20 of the current year.") == "1927-12-20"
+  expect filed("He died Tuesday of the past week.") == "1926-12-28? 1927-01-04?"
+}
