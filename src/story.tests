@@ -1232,3 +1232,30 @@ test "the past, the coming or the current year or week places its date" {
   expect filed("It is on December 20 of the current year.") == "1927-12-20"
   expect filed("He died Tuesday of the past week.") == "1926-12-28? 1927-01-04?"
 }
+
+test "a date of the past year or week is never ahead, and one of the coming is never behind" (
+  date: Date,
+  weekday: Weekday,
+  day: u16,
+) {
+  published = printed_on(day)
+  month = when.month_name(date.month)
+  dates: List<(Text, Text)> = [
+    ("{month} {min(date.day, 28)}", "year"),
+    ("the month of {month}", "year"),
+    ("{weekday.title}", "week"),
+    ("{weekday.title} evening", "week"),
+  ]
+
+  for (words, unit) in dates {
+    for which in ["the past", "this past", "the coming", "this coming"] {
+      timing: when.Timing = if which.ends_with("past") { :later_report } else { :advance_notice }
+      for shelf in story_of("It is {words} of {which} {unit}.", published).shelves() {
+        expect shelf is :dated(found) and found.timing(published) == timing
+      }
+    }
+
+    expect filed("It is {words} of the current {unit}.", published)
+      == filed("It is {words} of this {unit}.", published)
+  }
+}
