@@ -40,6 +40,8 @@
 ## Other rules
 - "Last Tuesday" and "next Friday" mean the nearest such day. If that's in the paper's own week
   (Monday to Sunday), or only a day away, they may also mean the one a week further off.
+- "Tuesday of the past week" and "March 4 of the past year" are dated as they are with "last", and
+  "of the coming" as with "next". "The current" week, month or year is this one.
 - "This Friday" is the one in the paper's week, or if that has gone by, that one or the coming one.
 - A weekday by itself, or "on the 3rd", may be the one before publication or the one after.
 - In a list of weekdays that ends with "and" or "or", each day is dated as if it stood alone with

@@ -43,7 +43,8 @@ data ListedDay { day: Day, weekday: Weekday? = none, is_joined: Bool = false }
 
 // Reads "last month" or "the year after next", and returns how many of that unit away it is.
 fn Reader.units_away(edit self, unit: Str) -> i16? {
-  if @accept_all(["this", unit]) or @accept_all(["the", "present", unit]) { return 0 }
+  if @accept_all(["this", unit]) { return 0 }
+  if @accept_all(["the", "present", unit]) or @accept_all(["the", "current", unit]) { return 0 }
   if not @is_after(determiners) {
     if @accept_all(["last", unit]) { return -1 }
     if @accept_all(["next", unit]) { return 1 }
@@ -90,7 +91,11 @@ fn Reader.qualify(edit self, month: Month, which: Which) -> MonthName {
   if year is some(name) { return :of_year(month, name) }
   :named(
     month,
-    if which is :unsaid { @attempt((edit r) => r.trailing_which()) else which } else { which },
+    if which is :unsaid {
+      @attempt((edit r) => r.trailing_which("year")) else which
+    } else {
+      which
+    },
   )
 }
 
@@ -255,7 +260,7 @@ fn Reader.date_phrase(edit self) -> List<Term>? {
   var which = @leading_which()
   run = @loose_run() else []
   if not run.is_empty() {
-    which = @attempt((edit r) => r.trailing_which()) else which
+    which = @attempt((edit r) => r.trailing_which("week")) else which
     _ = @accept(",")
   }
 

@@ -44,8 +44,16 @@ fn Reader.leading_which(edit self) -> Which {
   if @accept("this") { :this } else { :unsaid }
 }
 
-// The same, for "Friday last" and "March next".
-fn Reader.trailing_which(edit self) -> Which? {
+// The same, for "Friday last", "March next" or "Friday of the past week". `unit` is how often the
+// day or the month comes round.
+fn Reader.trailing_which(edit self, unit: Str) -> Which? {
+  // "The past week" may be last week or the last seven days, which are the readings of "last".
+  if @accept("of") {
+    if not @accept_any(["the", "this"]) { return none }
+    if @accept_all(["past", unit]) { return :last }
+    return if @accept_all(["coming", unit]) { :next } else { none }
+  }
+
   which: Which = if @accept("last") { :last } else if @accept("next") { :next } else { return none }
 
   // In "on Friday next door" or "in March last year", the word belongs to what follows it.
@@ -67,7 +75,7 @@ fn Reader.weekday_phrase(edit self) -> List<Term>? {
 
     // "the Friday before Christmas"
     if @follows(["the"]) and @is_at(["before", "after", "following", "preceding"]) { return [] }
-    which = @attempt((edit r) => r.trailing_which()) else :unsaid
+    which = @attempt((edit r) => r.trailing_which("week")) else :unsaid
   } else if @follows(determiners) {
     return []
   }

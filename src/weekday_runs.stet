@@ -55,7 +55,7 @@ fn Reader.spans_after_words(edit self, leading: Which) -> List<Term>? {
   if which is :unsaid {
     tense = tense_before(@tokens[..if @follows(["from"]) { @first - 1 } else { @first }])
     if tense is :unsaid { return none }
-    which = @attempt((edit r) => r.trailing_which()) else tense
+    which = @attempt((edit r) => r.trailing_which("week")) else tense
   }
 
   run.flat_map(span => if which is :last | :past | :by_now {
