@@ -1259,3 +1259,14 @@ test "a date of the past year or week is never ahead, and one of the coming is n
       == filed("It is {words} of this {unit}.", published)
   }
 }
+
+test "a day that's counted from another event isn't counted from the paper" {
+  expect filed(
+    each(
+      "He came in 1880 and died on Tuesday of that week.",
+      "He came in 1880 and wed the following March 4.",
+      "He came in 1880 and wed the previous December.",
+    )
+  ) == "1880"
+  expect filed("It meets on the 1st Monday in March.") == "1927-03"
+}
