@@ -1270,3 +1270,31 @@ test "a day that's counted from another event isn't counted from the paper" {
   ) == "1880"
   expect filed("It meets on the 1st Monday in March.") == "1927-03"
 }
+
+test "a day or a month that's counted from another event gives nothing, and hides nothing else" (
+  date: Date,
+  weekday: Weekday,
+  day: u16,
+) {
+  month = when.month_name(date.month)
+  var phrases = ["1st", "2d", "3rd", "4th", "5th"].map(nth => "the {nth} {weekday.title}")
+  for other in ["the following", "the previous", "the preceding", "the same"] {
+    phrases += ["{other} {month}", "{other} {month} {date.day}", "{other} {weekday.title}"]
+  }
+
+  for other in ["that", "the following", "the previous", "the same", "that same", "the next"] {
+    for more in ["", " and Monday", " to Monday"] {
+      phrases += ["{weekday.title}{more} of {other} week", "{weekday.title}{more} in {other} week"]
+    }
+  }
+
+  for phrase in phrases {
+    expect highlighted("He died {phrase}, we heard yesterday.", printed_on(day)) == ["yesterday"]
+  }
+}
+
+test "a date keeps its own year or weekday after the following" {
+  expect filed("He wed the following March 4, 1881.") == "1881-03-04"
+  expect filed("It opens the following Monday, March 7.") == "1927-03-07"
+  expect filed("It shuts in the days following March 4.") == "1927-03-04"
+}
