@@ -98,7 +98,8 @@
   whatever count follows. "Week end of" is the weekend, and isn't one of those.
 - After "in", "during" or "throughout", a month's number is a day only if it stands by itself, as in
   "sworn in March 4 at noon". It's a count in "in March 4 to 6 men" or "in March 4 or more".
-- "The first Monday in March" is only filed under March.
+- "The first Monday in March", or "the 1st Monday", is only filed under March.
+- "Tuesday of that week", "the following March 4" and "the previous December" give no date.
 - A year may follow its month or date after "in", "in the year" or "A. D.". If a day has no month,
   as in "on the 4th in 1851", only the year is filed.
 - The year at the end of a list of months or dates is that of them all, allowing for a New Year.

@@ -89,6 +89,7 @@ fn Reader.qualify(edit self, month: Month, which: Which) -> MonthName {
   year = @attempt((edit r) => r.trailing_year()) else @shared_year(month)
 
   if year is some(name) { return :of_year(month, name) }
+  if @follows_other_time() { return :of_year(month, :unknown) }
   :named(
     month,
     if which is :unsaid {

@@ -62,11 +62,12 @@ fn Reader.trailing_which(edit self, unit: Str) -> Which? {
 
 fn Reader.weekday_phrase(edit self) -> List<Term>? {
   var which = @leading_which()
+  if @attempt((edit r) => r.weekdays_of_other_week()) is not none { return [] }
   if which is :unsaid and @attempt((edit r) => r.weekdays_of_week()) is some(days) { return days }
   if @attempt((edit r) => r.spans_after_words(which)) is some(days) { return days }
   var weekdays = try @weekdays()
   if which is :unsaid {
-    if @follows(weekday_spoilers) { return [] }
+    if @follows(weekday_spoilers) or @follows_nth() { return [] }
 
     // "Sunday school" is no day, and doesn't hide the rest of a list.
     if @is_at(["school", "schools"]) and (weekdays.size == 1 or weekdays.last() == :sunday) {
@@ -82,6 +83,9 @@ fn Reader.weekday_phrase(edit self) -> List<Term>? {
 
   weekdays.map(weekday => Term { meaning: :weekday(weekday, which) })
 }
+
+// "The 2nd Tuesday" is like "the second Tuesday".
+fn Reader.follows_nth(self) -> Bool { @tokens.get(@first - 1)?.kind is :ordinal(1..=5) }
 
 // Reads the end of "Tuesday of last week" or "Tuesday, last week".
 fn Reader.week_after_weekday(edit self) -> i16? {

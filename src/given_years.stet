@@ -1,8 +1,8 @@
 // The year that goes with a month or a date: ", 1851", "in the year 1851", "of that year".
 part of phrases
 
-// These count a year from some other event, as in "the following year".
-const other_years: [Str] = ["same", "following", "next", "previous", "preceding"]
+// These count from some other event, as in "the following year".
+const other_times: [Str] = ["same", "following", "next", "previous", "preceding"]
 
 // No list of dates that share a year is longer.
 const most_days_in_year = 366
@@ -44,14 +44,27 @@ fn Reader.accept_short_year(edit self) -> Bool {
 
 // Reads "that year", "the same year", or the beginning of "the year of the flood".
 fn Reader.accept_other_year(edit self) -> Bool {
-  if @accept_all(["that", "year"]) { return true }
   if @accept_all(["the", "year"]) {
     return @accept_short_year()
       or @accept_any(["of", "before", "after", "following"])
       or @next_kind() is :number(_) | :number_word(_)
   }
 
-  @accept_any(["the", "that"]) and @accept_any(other_years) and @accept("year")
+  @accept_other("year")
+}
+
+// Reads "that week" or "the following week", or the same with another unit.
+fn Reader.accept_other(edit self, unit: Str) -> Bool {
+  @accept_all(["that", unit])
+    or (@accept_any(["the", "that"]) and @accept_any(other_times) and @accept(unit))
+}
+
+// Whether the phrase is the month or the date in "the following March 4".
+fn Reader.follows_other_time(self) -> Bool {
+  @tokens[@first].kind is :month(_) | :short_month(_)
+    and @tokens[..@first] is [.., the, other]
+    and the.text == "the"
+    and other_times.has(other.text)
 }
 
 fn Reader.is_at_year(self) -> Bool {

@@ -44,6 +44,12 @@ fn Reader.weekdays_of_week(edit self) -> List<Term>? {
   run.flat_map(span => @count_back(span, :weekday_of_week(span.last, weeks)))
 }
 
+// Reads "Tuesday of that week", which is counted from some other event.
+fn Reader.weekdays_of_other_week(edit self) -> List<Span>? {
+  run = try @loose_run()
+  if @accept_any(["of", "in"]) and @accept_other("week") { run } else { none }
+}
+
 // Reads the span in "last Monday to Wednesday" or "will be held from Monday to Friday". With no
 // such words before it, its ends are left to be read by themselves.
 fn Reader.spans_after_words(edit self, leading: Which) -> List<Term>? {
