@@ -1298,3 +1298,10 @@ test "a date keeps its own year or weekday after the following" {
   expect filed("It opens the following Monday, March 7.") == "1927-03-07"
   expect filed("It shuts in the days following March 4.") == "1927-03-04"
 }
+
+// When a column's lines are joined, the hyphen stays in the word.
+test "a word that's broken at a hyphen doesn't change a date" {
+  expect filed("It was the day be-fore yesterday.") == "1927-01-04"
+  expect filed("It was Tuesday eve-ning of last week.") == "1926-12-28"
+  expect filed("It was twenty\u{2011}five years ago.") == "1902"
+}
