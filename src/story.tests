@@ -1305,3 +1305,52 @@ test "a word that's broken at a hyphen doesn't change a date" {
   expect filed("It was Tuesday eve-ning of last week.") == "1926-12-28"
   expect filed("It was twenty\u{2011}five years ago.") == "1902"
 }
+
+const breakable: [Str] = [
+  "the day before yesterday",
+  "the day after tomorrow",
+  "last evening",
+  "Tuesday afternoon of the present week",
+  "Monday and Tuesday mornings of last week",
+  "Monday through Friday of the coming week",
+  "one hundred and ten years ago",
+  "about ten days ago",
+  "two months hence",
+  "the 4th instant",
+  "the 28th ultimo",
+  "postponed from Jan. 10 until Jan. 14",
+  "during December 12 births",
+  "the beginning of December 12 births",
+  "every Tuesday",
+  "the following Monday",
+  "March 4 of the previous year",
+  "their last Sunday",
+  "was married suddenly Monday",
+  "will be given Monday",
+  "will return Monday",
+  "occurred Monday",
+  "passed away Monday",
+  "Sunday school",
+  "around March 4",
+  "Jan. 10 to 14 inclusive",
+  "on January 3, 1500 people",
+]
+
+const hyphens: [Str] = ["-", "\u{2010}", "\u{2011}"]
+
+test "wherever a word is broken, and with whichever hyphen, the dates are the same" {
+  for words in breakable {
+    for at in 1..words.size {
+      if not (words[at - 1].is_letter() and words[at].is_letter()) { continue }
+      if words[..at].bytes is [.., digit, _] and digit.is_digit() { continue }  // "4th"
+      for hyphen in hyphens {
+        expect (words, filed("It {words[..at]}{hyphen}{words[at..]}."))
+          == (words, filed("It {words}."))
+      }
+    }
+  }
+
+  for words in ["the twenty-first of March", "Jan. 10-14", "mid-March", "next Monday-Friday"] {
+    for hyphen in hyphens { expect filed(words.replace("-", hyphen)) == filed(words) }
+  }
+}
