@@ -54,6 +54,7 @@
 - In a list of months, years or days with no month, the word before the first does for them all, as
   in "in March, April and May". Months are all on the side of publication that the first one is given.
 - Any dates with "or" between them are all uncertain, as in "March 4 or 5" and "today or tomorrow".
+- A word that a phrase depends on may be broken once at a hyphen, whether that's plain or typeset.
 - Weekdays with only commas between them are a list if a week or a date follows.
 - A comma may stand for the "of" in "Tuesday of last week", but not in "Tuesday, last week's paper
   said", or if the week has a weekday of its own after it.

@@ -11,7 +11,7 @@ import ./when { Weekday }
 
 part reader, punctuation, tense, wording
 part day_phrases, weekday_runs, paired_dates, date_phrases, date_spans, given_years, shift_phrases
-part lists
+part lists, broken_words
 
 // `start..end` is where the phrase is in the text.
 pub data Phrase {
@@ -97,7 +97,7 @@ data Opening { is_one_date: Bool, is_move: Bool }
 // give a phrase for each.
 pub fn find(text: Str) -> List<Passage> {
   lowered = text.lower_ascii()
-  var all = tokens.split(text, lowered)
+  var all = tokens.split(text, lowered, mendable)
   respell_ands(edit all)
   var passages = List<Passage>(), at = 0, lead: Lead = :nothing
   while at < all.size {

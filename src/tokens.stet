@@ -57,18 +57,22 @@ fn vocabulary() -> Map<Text, Kind> {
   words
 }
 
-// Old papers print "to-morrow", and a narrow column may break any word at a hyphen.
-const mendable: List<Text> = ["today", "tonight", "tomorrow", "yesterday", "weekend"] + kinds.keys()
+// The names, numbers and units.
+pub const date_words: List<Text> = kinds.keys()
 
-// `lowered` is `text` with its ASCII letters in lower case, which moves nothing.
-pub fn split(text: [u8], lowered: Str) -> List<Token> {
+// `lowered` is `text` with its ASCII letters in lower case, which moves nothing. Any of `mendable`
+// is one token even with a hyphen in it.
+pub fn split(text: [u8], lowered: Str, mendable: [Text]) -> List<Token> {
   var tokens = List<Token>(), start = 0
   while lowered.decode_char(start) is some((char, size)) {
     var end = word_end(lowered, start)
     if end > start {
       end = figures_end(lowered, end)
       var word = lowered[start..end]
-      if mend(lowered, start, end) is some((whole, whole_end)) { (word, end) = (whole, whole_end) }
+      if mend(lowered, start, end, mendable) is some((whole, whole_end)) {
+        (word, end) = (whole, whole_end)
+      }
+
       is_capitalized = text[start] is 'A'..='Z'
       tokens.push(Token {
         text: word,
@@ -83,7 +87,7 @@ pub fn split(text: [u8], lowered: Str) -> List<Token> {
       // The end of a paragraph is a mark, so that no phrase runs across it.
       if char == '\n' or not char.is_space() {
         tokens.push(Token {
-          text: lowered[start..end],
+          text: if is_hyphen(char) { "-" } else { lowered[start..end] },
           kind: :mark,
           is_capitalized: false,
           start,
@@ -136,17 +140,20 @@ fn is_word_char(char: Char) -> Bool {
   if Int(char) < 128 { char is 'a'..='z' | 'A'..='Z' | '0'..='9' } else { unicode.is_letter(char) }
 }
 
+fn is_hyphen(char: Char) -> Bool { char is '-' | '\u{2010}' | '\u{2011}' }
+
 // Returns the whole word and its end, if `start..end` is the first half of a hyphenated one.
-fn mend(lowered: Str, start: Size, end: Size) -> (Str, Size)? {
-  if lowered.get(end) != '-' { return none }
-  whole_end = word_end(lowered, end + 1)
-  if whole_end == end + 1 { return none }
-  joined = lowered[start..end] + lowered[end + 1..whole_end]
+fn mend(lowered: Str, start: Size, end: Size, mendable: [Text]) -> (Str, Size)? {
+  (char, size) = try lowered.decode_char(end)
+  if not is_hyphen(char) { return none }
+  whole_end = word_end(lowered, end + size)
+  if whole_end == end + size { return none }
+  joined = lowered[start..end] + lowered[end + size..whole_end]
   (try mendable.first_where(word => word == joined), whole_end)
 }
 
 fn words_of(text: Str) -> List<Text> {
-  split(text, text.lower_ascii()).map(token => Text(token.text))
+  split(text, text.lower_ascii(), date_words + ["today"]).map(token => Text(token.text))
 }
 
 test "words are mended at a hyphen only if they belong to dates" {

@@ -1,0 +1,37 @@
+// Old papers print "to-morrow", and a narrow column may break any word at a hyphen.
+part of phrases
+
+// Every word that a rule looks for belongs here.
+const mendable: List<Text> = tokens.date_words + grammar_words()
+
+// The words that are in none of the rules' lists.
+const other_words = """
+  today tonight tomorrow yesterday weekend past coming present current hundred ago hence now of
+  inst instant ult ultimo prox proximo shall take took place broke out passed away be are were been
+  being have school schools door lord more all
+  """
+
+fn grammar_words() -> List<Text> {
+  lists: [[Str]] = [
+    times_of_day,
+    plural_times,
+    determiners,
+    weekday_spoilers,
+    counted_things,
+    time_prepositions,
+    parts_of_month,
+    words_after_dates,
+    words_after_further_days,
+    range_words,
+    moving_verbs,
+    other_times,
+    hedges,
+    past_verbs,
+    future_verbs,
+    participles,
+    fillers,
+  ]
+
+  lists.flat_map(words => words.map(word => Text(word)))
+    + other_words.words().map(word => Text(word))
+}
