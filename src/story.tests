@@ -1354,3 +1354,7 @@ test "wherever a word is broken, and with whichever hyphen, the dates are the sa
     for hyphen in hyphens { expect filed(words.replace("-", hyphen)) == filed(words) }
   }
 }
+
+test "a length of time can count from a date that has just gone by" {
+  expect filed("Claims are due thirty days from Jan. 3.") == "1927-02-02"
+}
