@@ -1358,3 +1358,20 @@ test "wherever a word is broken, and with whichever hyphen, the dates are the sa
 test "a length of time can count from a date that has just gone by" {
   expect filed("Claims are due thirty days from Jan. 3.") == "1927-02-02"
 }
+
+test "days or weeks from a date are counted from wherever that date is by itself" (
+  start: u16,
+  count: u8,
+  day: u16,
+) {
+  published = printed_on(day)
+  date = after(published, start % 366 - 183)
+  words = "{when.month_name(date.month)} {min(date.day, 28)}"
+  alone = story_of("It is {words}.", published).mentions[0].dating
+  length = 1 + count % 90
+  for (unit, days) in [("days", 1), ("weeks", 7)] {
+    ends = alone.readings.map(reading => after(reading.first_day(), length * days))
+    expect filed("It is {length} {unit} from {words}.", published)
+      == on_days(ends, is_certain: not alone.is_uncertain())
+  }
+}
