@@ -85,7 +85,9 @@ fn as_anchor(terms: [Term], unit: Unit, side: Which, is_optional: Bool) -> List<
   }
 
   if not is_finer { return none }
-  if unit.months > 0 { return terms }
+
+  // "A week from Friday" is counted from the coming one, but a date may have gone by.
+  if unit.months > 0 or terms[0].is_date() { return terms }
   terms.map(term => Term { ..term, meaning: with_tense(term.meaning, side) })
 }
 
