@@ -1375,3 +1375,13 @@ test "days or weeks from a date are counted from wherever that date is by itself
       == on_days(ends, is_certain: not alone.is_uncertain())
   }
 }
+
+test "the end of a longer length of time isn't certain" {
+  expect filed("It was a year and two days ago.") == "1927-01-04?"
+  expect filed("It was two years and three months ago.") == "1926-10?"
+  expect filed("It was 2 1/2 years ago.") == "1925?"
+}
+
+test "a rate isn't a length of time" {
+  expect filed("He is paid $5 a week from next Monday.") == "1927-01-10"
+}
