@@ -1385,3 +1385,55 @@ test "the end of a longer length of time isn't certain" {
 test "a rate isn't a length of time" {
   expect filed("He is paid $5 a week from next Monday.") == "1927-01-10"
 }
+
+test "whatever count runs on into a length of time, its date is uncertain" (
+  first: u8,
+  second: u8,
+  day: u16,
+) {
+  published = printed_on(day)
+  (large, small) = (2 + first % 40, 2 + second % 40)
+  befores: List<Text> = [
+    "{large} years and ",
+    "{large} years, ",
+    "{large} years ",
+    "a month and ",
+    "two thousand ",
+    "a thousand and ",
+    "{large} 1/",
+    "{large}-",
+    "{large}–",
+  ]
+
+  for unit in ["days", "weeks", "months"] {
+    for direction in ["ago", "hence", "from today"] {
+      length = "{small} {unit} {direction}"
+      for before in befores {
+        story = story_of("It is {before}{length}.", published)
+        expect story.shelves() == story_of("It is {length}.", published).shelves()
+        expect story.shelves().all(shelf => story.is_uncertain_on(shelf))
+      }
+    }
+  }
+}
+
+test "a rate begins on the day that it's from" (amount: u8, weekday: Weekday, day: u16) {
+  published = printed_on(day)
+  rates: List<Text> = [
+    "${amount}",
+    "${amount}.50",
+    "{amount} cents",
+    "ten dollars",
+    "twice",
+    "3 times",
+  ]
+  for rate in rates {
+    for unit in ["day", "week", "month", "year"] {
+      expect filed("It is {rate} a {unit} from next {weekday.title}.", published)
+        == filed("It is from next {weekday.title}.", published)
+    }
+  }
+
+  expect filed("It is at 8 a week from today.") == "1927-01-13"
+  expect filed("It was $5 a year ago.") == "1926"
+}
