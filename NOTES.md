@@ -90,6 +90,8 @@
   Sunday and with weeks that begin on Monday.
 - A weekend is under its Saturday and its Sunday, and "about ten days ago" is under nine, ten and
   eleven days ago. Both are uncertain.
+- Only the last part of "two years and three days ago", "2 1/2 years ago" or "10-15 years ago" is
+  counted, and it's uncertain. "$5 a week from Monday" and "twice a day from Monday" are on Monday.
 - A day just after "about" or "around" stays where it is, and is uncertain. That goes for "about
   next Tuesday" too, but not for "about yesterday's fire".
 - A day that doesn't exist, such as 30 February, is under its month and is uncertain.

@@ -133,7 +133,7 @@ fn Reader.add_phrases(self, edit passages: List<Passage>, terms: [Term], shift: 
 
   (start, end) = (@tokens[@first].start, @tokens[@at - 1].end)
   tense = tense_before(@tokens[..@first])
-  shared_flaws = @flaws_in_wording()
+  shared_flaws = @flaws_in_wording(shift)
   closes_span = @lead.is_closed_by(terms)
     and (shift is none or shift == passages[passages.size - 1].phrases[0].shift)
   var was_added = false

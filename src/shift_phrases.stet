@@ -3,6 +3,9 @@ part of phrases
 
 const hedges: [Str] = ["about", "some", "nearly", "almost", "around", "over", "than", "or", "to"]
 
+// After one of these, "a week" means each week.
+const rate_words: [Str] = ["dollar", "dollars", "cents", "once", "twice", "times"]
+
 // Reads a number in figures or in words, such as "a", "twenty-five" or "one hundred and ten".
 fn Reader.count(edit self) -> i16? {
   var count: Int = if @accept("a") { 1 } else { try @simple_count() }
@@ -50,11 +53,16 @@ fn Reader.shifted_phrase(edit self) -> (List<Term>, Shift)? {
     return (anchor else terms_of([present(unit)]), Shift { count: -count, unit, is_rough })
   }
 
-  // "For a week from Monday" begins on Monday.
-  if @follows(["for"]) { return none }
+  // "For a week from Monday" and "$5 a week from Monday" begin on Monday.
+  if @follows(["for"]) or @is_rate() { return none }
   shift = Shift { count, unit, is_rough }
   if @accept("hence") or @accept_all(["from", "now"]) { return (terms_of([present(unit)]), shift) }
   if @accept("from") { (try @anchor(unit, :from_now, is_optional: false), shift) } else { none }
+}
+
+fn Reader.is_rate(self) -> Bool {
+  is_price = @tokens[..@first] is [.., sign, _] and sign.text == "$"
+  @tokens[@first].text == "a" and (is_price or @follows(rate_words))
 }
 
 // What a shift counts from if the phrase doesn't say. It's as vague as the unit.

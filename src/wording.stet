@@ -2,11 +2,30 @@
 part of phrases
 
 // The reader has just read the whole phrase.
-fn Reader.flaws_in_wording(self) -> List<Flaw> {
+fn Reader.flaws_in_wording(self, shift: Shift?) -> List<Flaw> {
   var flaws = List<Flaw>()
   if @has_read(["or"]) { flaws.push(:choice_of_dates) }
   if @follows(["her"]) and @has_read(["last", "next"]) { flaws.push(:after_her) }
+  if shift is not none and @follows_count() { flaws.push(:part_of_length) }
   flaws
+}
+
+// The words can't tell "two years and three days ago" from "he was ill two years and three days ago
+// he died". "2 1/2 years ago" and "10-15 years ago" aren't read whole either.
+fn Reader.follows_count(self) -> Bool {
+  var ahead = Reader { ..self, at: @first }
+  if ahead.count() is none or ahead.unit() is none { return false }
+
+  var before = @tokens[..@first]
+  is_in_figures = @follows(dashes) or @follows(["/"])
+  if is_in_figures or @follows(["and", ","]) { before = before[..before.size - 1] }
+  match before {
+    [.., number] if is_in_figures => number.kind is :number(_) | :number_word(_)
+    [.., last] if last.text == "thousand" => true
+    [.., count, unit] =>
+      unit.kind is :unit(_) and (count.kind is :number(_) | :number_word(_) or count.text == "a")
+    else => false
+  }
 }
 
 fn Reader.is_rough_day(self, meaning: Meaning) -> Bool {
