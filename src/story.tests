@@ -1437,3 +1437,12 @@ test "a rate begins on the day that it's from" (amount: u8, weekday: Weekday, da
   expect filed("It is at 8 a week from today.") == "1927-01-13"
   expect filed("It was $5 a year ago.") == "1926"
 }
+
+test "a postponement in other words isn't on the days between" {
+  expect filed(
+    each(
+      "They postponed the dance from Jan. 10 to Jan. 14.",
+      "The dance was put off from Jan. 10 to Jan. 14.",
+    )
+  ) == "1927-01-10 1927-01-14"
+}
