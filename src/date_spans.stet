@@ -5,10 +5,29 @@ part of phrases
 const range_words: [Str] = ["-", "–", "to", "through", "thru", "until", "till"]
 
 // After one of these and "from", nothing happened on the days between a span's ends.
-const moving_verbs: [Str] = ["moved", "changed", "postponed"]
+const moving_verbs: [Str] = ["moved", "changed", "postponed", "postpone", "deferred"]
+
+// How many words may stand between the verb and "from", as "the date of the fair" does.
+const longest_object = 5
 
 fn Reader.is_move(self) -> Bool {
-  @tokens[..@first] is [.., verb, from] and from.text == "from" and moving_verbs.has(verb.text)
+  if not @follows(["from"]) { return false }
+  words = @tokens[..@first - 1].last_items(longest_object + 2)
+  for at in reverse 0..words.size {
+    is_verb = moving_verbs.has(words[at].text)
+      or (words[at].text == "off" and words.get(at - 1)?.text == "put")
+    if is_verb { return is_object(words[at + 1..]) }
+  }
+
+  false
+}
+
+// Whether these words may only name what was moved, as in "postponed the dance from".
+fn is_object(words: [Token]) -> Bool {
+  first = words.first() else return true
+  if first.text == "it" { return words.size == 1 }
+  (determiners.has(first.text) or first.text == "her")
+    and words.all(word => word.kind is :word and word.text is not "and" | "but" | "to" | "that")
 }
 
 // Reads what stands between the ends of a span, as in "the 28th ult., to the 3rd inst."
