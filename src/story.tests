@@ -1460,3 +1460,8 @@ test "however a move is worded, it has only its ends" (start: u8, gap: u8, day: 
       == on_days(ends[0].through(ends[1]), is_certain: true)
   }
 }
+
+test "a date doesn't take the hour before it, or the first word of the next sentence" {
+  expect filed("The meeting is at 8 March 7.") == "1927-03-07"
+  expect filed("He came on 3 Dec. Next day he left.") == "1926-12-03"
+}
