@@ -1465,3 +1465,29 @@ test "a date doesn't take the hour before it, or the first word of the next sent
   expect filed("The meeting is at 8 March 7.") == "1927-03-07"
   expect filed("He came on 3 Dec. Next day he left.") == "1926-12-03"
 }
+
+test "a date is the same with any hour before it, and any sentence after it" (
+  start: u8,
+  hour: u8,
+  day: u16,
+) {
+  published = printed_on(day)
+  date = after(published, Int(start) - 128)
+  for names in ways_to_write([date]) {
+    expected = filed("It is {names[0]}.", published)
+    if not names[0].starts_with("the") {
+      expect filed("It is at {1 + hour % 12} {names[0]}.", published) == expected
+    }
+  }
+
+  ending = "{date.day} {when.month_name(date.month)[..3]}."
+  for sentence in [
+    "Next day he left.",
+    "Last of all he left.",
+    "In 1851 he left.",
+    "Of the past year, no more.",
+  ] {
+    expect filed("It is {ending} {sentence}", published)
+      == filed("It is {ending}\n{sentence}", published)
+  }
+}
