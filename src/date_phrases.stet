@@ -86,6 +86,7 @@ fn Reader.month_word(edit self) -> Month? {
 
 // Reads whatever says which March is meant, such as ", 1926", "of last year" or "next".
 fn Reader.qualify(edit self, month: Month, which: Which) -> MonthName {
+  if @is_at_sentence() { return :named(month, which) }
   year = @attempt((edit r) => r.trailing_year()) else @shared_year(month)
 
   if year is some(name) { return :of_year(month, name) }
@@ -366,6 +367,10 @@ fn Reader.day_then_month(edit self, expected: [Weekday] = []) -> (List<ListedDay
     which: Which = if has_of { @leading_which() } else { :unsaid }
     @qualify(try @month_word(), which)
   }
+
+  // The 8 in "at 8 March 7" is the hour.
+  var ahead = copy self
+  if kind is :number(_) and @follows(["at"]) and ahead.day_number() is not none { return none }
 
   // "the first of last month's concerts"
   if has_of and @is_at_possessive() { none } else { (days, name) }

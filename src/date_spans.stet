@@ -35,8 +35,7 @@ fn Reader.accept_range(edit self) -> Bool {
   var ahead = copy self
   if ahead.is_after(["inst", "ult", "prox"]) { _ = ahead.accept(".") }
   _ = ahead.accept(",")
-  begins_sentence = ahead.is_after(["."]) and @tokens.get(ahead.at)?.is_capitalized == true
-  if begins_sentence or not ahead.accept_any(range_words) { return false }
+  if ahead.is_at_sentence() or not ahead.accept_any(range_words) { return false }
   @at = ahead.at
   true
 }

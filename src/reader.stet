@@ -39,6 +39,11 @@ fn Reader.is_at_possessive(self) -> Bool {
   @is_at(["'", "’"]) and @tokens.get(@at + 1)?.text == "s"
 }
 
+// A full stop may also belong to a short word, as in "Dec. last".
+fn Reader.is_at_sentence(self) -> Bool {
+  @is_after(["."]) and @tokens.get(@at)?.is_capitalized == true
+}
+
 // Whether one of these words comes just before the phrase.
 fn Reader.follows(self, words: [Str]) -> Bool {
   @tokens.get(@first - 1) is some(token) and words.has(token.text)
