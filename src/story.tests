@@ -1491,3 +1491,7 @@ test "a date is the same with any hour before it, and any sentence after it" (
       == filed("It is {ending}\n{sentence}", published)
   }
 }
+
+test "a date in brackets is that of the weekday before it" {
+  expect filed("The dance will be held Friday (Jan. 21).") == "1927-01-21"
+}
