@@ -1495,3 +1495,22 @@ test "a date is the same with any hour before it, and any sentence after it" (
 test "a date in brackets is that of the weekday before it" {
   expect filed("The dance will be held Friday (Jan. 21).") == "1927-01-21"
 }
+
+test "a weekday's date is the same in brackets as after a comma" (
+  start: u8,
+  weekday: Weekday,
+  day: u16,
+) {
+  published = printed_on(day)
+  date = after(published, Int(start) - 128)
+  for name in [weekday.title, when.weekday_name(date)] {
+    for names in ways_to_write([date]) {
+      for lead in ["It is", "It was held", "It will be held on", "It is next"] {
+        expect filed("{lead} {name} evening ({names[0]}) at the hall.", published)
+          == filed("{lead} {name} evening, {names[0]}, at the hall.", published)
+      }
+    }
+  }
+
+  expect filed("He died Monday (March 4 is the sale).") == "1927-01-03 1927-03-04"
+}
