@@ -267,6 +267,11 @@ fn Reader.date_phrase(edit self) -> List<Term>? {
   }
 
   if run.size > 1 or run.any(span => span.length > 0) { return @paired_dates(run, which) }
+  if run.size == 1 and @is_at(["("]) {
+    dates = @paired_dates(run, which)
+    return if @is_after([")"]) { dates } else { none }
+  }
+
   weekday = run.first()?.first
 
   // In "next Friday, January 14", it's the Friday that's next.
