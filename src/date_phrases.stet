@@ -212,8 +212,10 @@ fn Reader.expected_day(edit self, previous: Day, gap: Int, is_day: fn(Reader) ->
 
 // Reads on to the end of a list, as in ", 17, 24 and 31" or "and the 17th".
 fn Reader.rest_of_list(edit self, previous: Day, is_day: fn(Reader) -> Bool) -> List<ListedDay>? {
+  kind = @previous_kind()
   var rest = List<ListedDay>(), latest = previous
-  while @attempt((edit r) => if r.accept(",") { r.day_after(latest) } else { none }) is some(day) {
+  while @attempt((edit r) => if r.accept(",") { r.day_after(latest, kind) } else { none })
+      is some(day) {
     rest.push(ListedDay { day })
     latest = day
   }
@@ -222,7 +224,7 @@ fn Reader.rest_of_list(edit self, previous: Day, is_day: fn(Reader) -> Bool) -> 
     if r.is_at_new_clause() { return none }
     _ = r.accept(",")
     if not r.accept_any(["and", "or"]) { return none }
-    day = try r.day_after(latest)
+    day = try r.day_after(latest, kind)
     if is_day(r) { day } else { none }
   })
 
@@ -233,17 +235,21 @@ fn Reader.rest_of_list(edit self, previous: Day, is_day: fn(Reader) -> Bool) -> 
   if is_list and is_day(self) { rest } else { none }
 }
 
-fn Reader.day_after(edit self, previous: Day) -> Day? {
-  _ = @accept("the")
+// A day with "the" has to be written as the first one is. "Jan. 1 and the second" has no list.
+fn Reader.day_after(edit self, previous: Day, first: Kind) -> Day? {
+  has_the = @accept("the")
   day = try @day_number()
-  if day > previous { day } else { none }
+  is_alike =
+    (first, @previous_kind()) is (:ordinal(_), :ordinal(_)) | (:ordinal_word(_), :ordinal_word(_))
+  if day > previous and (is_alike or not has_the) { day } else { none }
 }
 
-// Whether a list's own month comes next, or its next date is in another month.
+// Whether a list goes on into another month, as "Jan. 23, 28 and Feb. 1" does after the 28.
 fn Reader.is_before_month(self) -> Bool {
   var ahead = copy self
-  if ahead.accept("of") { return true }
-  not ahead.is_at(range_words) and ahead.accept_link() and ahead.listed_day()?.month is not none
+  has_month = ahead.accept("of") and ahead.month_word() is not none
+  if ahead.is_at(range_words) or not ahead.accept_link() { return false }
+  ahead.listed_day() is some(next) and (has_month or next.month is not none)
 }
 
 fn Reader.further_days(edit self, previous: Day) -> List<ListedDay>? {
@@ -326,6 +332,7 @@ fn Reader.month_then_day(
 // Whether the number that was just read is another of its month's days. The 5 in "sentenced on
 // March 3 to 5 years" isn't.
 fn Reader.is_after_further_day(self) -> Bool {
+  if @is_after_amount() { return false }
   var ahead = copy self
   @is_end_of_date()
     or @is_at(range_words)
@@ -335,20 +342,28 @@ fn Reader.is_after_further_day(self) -> Bool {
     or @is_after_close_dash()
 }
 
-// "The Jan. 10-14 revival"
+// "12 or more", "12 in all", "11 a.m."
+fn Reader.is_after_amount(self) -> Bool {
+  var ahead = copy self
+  ahead.accept_all(["or", "more"])
+    or ahead.accept_all(["in", "all"])
+    or ahead.accept_all(["a", ".", "m"])
+}
+
+// "The Jan. 10-14 revival", but not the dateline in "Boston, Jan. 3-12 men died".
 fn Reader.is_after_close_dash(self) -> Bool {
   dashes.has(@tokens[@at - 2].text)
+    and not @follows([","])
     and not @is_spaced(@at - 2)
     and not @is_spaced(@at - 1)
     and @tokens.get(@at)?.kind is :word
 }
 
-// Whether the number that was just read goes on as a count does: "12 to 15 families", "12 or more",
-// "12 in all", "1/2".
+// Whether the number that was just read goes on as a count does, as in "12 to 15 families" or
+// "1/2".
 fn Reader.is_inside_count(self) -> Bool {
   var ahead = copy self
-  if ahead.accept_all(["or", "more"]) or ahead.accept_all(["in", "all"]) { return true }
-  ahead.accept_any(["to", "or", "/"]) and ahead.next_kind() is :number(_)
+  @is_after_amount() or (ahead.accept_any(["to", "or", "/"]) and ahead.next_kind() is :number(_))
 }
 
 fn Reader.day_then_month(edit self, expected: [Weekday] = []) -> (List<ListedDay>, MonthName)? {

@@ -1514,3 +1514,18 @@ test "a weekday's date is the same in brackets as after a comma" (
 
   expect filed("He died Monday (March 4 is the sale).") == "1927-01-03 1927-03-04"
 }
+
+test "hours, counts and places in a series stay out of a list of days" {
+  expect filed(
+    each(
+      "Masses are Jan. 3, 9 and 11 a.m.",
+      "It burned Jan. 3 and 12 or more were hurt.",
+      "BOSTON, Jan. 3-12 men died.",
+      "It was Jan. 3 and the fourth is to come.",
+      "It was Jan. 3, the fourth, they say.",
+      "He came on the 3rd and the second at noon.",
+    )
+  ) == "1927-01-03"
+  expect filed("He came on the 3rd, the 5th of March being the sale.") == "1927-01-03 1927-03-05"
+  expect filed("It fell in 1890 and 1500 in all died.") == "1890"
+}
