@@ -86,7 +86,8 @@ fn Reader.month_word(edit self) -> Month? {
 
 // Reads whatever says which March is meant, such as ", 1926", "of last year" or "next".
 fn Reader.qualify(edit self, month: Month, which: Which) -> MonthName {
-  if @is_at_sentence() { return :named(month, which) }
+  // A sentence may end at "3 Dec.", but doesn't begin with "A. D."
+  if @is_at_sentence() and not @is_at(["a", "ad"]) { return :named(month, which) }
   year = @attempt((edit r) => r.trailing_year()) else @shared_year(month)
 
   if year is some(name) { return :of_year(month, name) }

@@ -115,13 +115,17 @@ fn Reader.shift_after(edit self, terms: [Term]) -> (List<Term>, Shift)? {
 
 fn Reader.trailing_shift(edit self) -> Shift? {
   has_comma = @accept(",")
-  is_rough = @accept_any(["about", "some", "nearly", "almost", "around", "over"])
+  is_rough = @accept_any(["about", "some", "nearly", "almost", "around"])
   count = try @count()
   unit = try @unit()
   if count == 0 or unit is :day or not @accept("ago") { return none }
 
   // Not in "He died Jan. 3, ten years ago he was mayor".
   if has_comma and @tokens.get(@at) is some(next) and next.kind is not :mark { return none }
+
+  // "Fifty years ago today" has a day of its own to count from.
+  var ahead = copy self
+  if ahead.anchor(unit, :by_now, is_optional: true) is not none { return none }
   Shift { count: -count, unit, is_rough }
 }
 

@@ -1529,3 +1529,10 @@ test "hours, counts and places in a series stay out of a list of days" {
   expect filed("He came on the 3rd, the 5th of March being the sale.") == "1927-01-03 1927-03-05"
   expect filed("It fell in 1890 and 1500 in all died.") == "1890"
 }
+
+test "a length of time doesn't take a date that it's compared with, or lose its own" {
+  expect filed("Sales rose in December over a year ago.") == "1925? 1926-12 1926?"
+  expect filed("It fell on Jan. 3 fifty years ago today.") == "1877-01-06 1927-01-03"
+}
+
+expect filed("He was born the 4th of Dec. A. D. 1851.") == "1851-12-04"
