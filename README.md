@@ -46,7 +46,7 @@ It doesn't read feasts (Christmas), seasons, dates all in figures (3/4/27), or d
 from another event (the following Monday). It doesn't guess at a year: a month or a date gives no
 date if it's followed by "of" or "in" and then "that year", "the same year", "the following year",
 "the next year" or "the previous year", or by a year that's cut short ('51). The article's other
-phrases still count.
+phrases still count. The open questions in [NOTES.md](NOTES.md) list wordings that it misreads.
 
 A number is taken for a year only from 1000 to 2199, and a count in that range may be taken for one
 too: "the end of December 1200 families" is under December 1200. Only a few nouns, such as "people"
@@ -88,19 +88,22 @@ Proved of dates, once a phrase has been recognized:
 - A span of dates that's listed in full is filed under every day from each reading of its first date
   to the day that its last date names, and no other. That covers "Jan. 10 to 14", "Jan. 30 to the
   2nd" and "a year ago Feb. 27 to March 1". It's listed in full if each reading has such a last day,
-  within 31 days, and its first date is no misprint. A move has only its two ends. A span that's
-  shifted by days, weeks or months, as in "a week from Jan. 10 to 14", is only tested.
+  within 31 days, and its first date is no misprint. A move between two such dates has only its
+  ends. Any other move is only tested, and so is a span that's shifted by days, weeks or months, as
+  in "a week from Jan. 10 to 14".
 
 Proved of what's loaded and shown:
 - Every line that begins with "Published:" gives an article with that date, or a report. With a real
   date and a headline below it, it gives an article. All of a file's articles are loaded, and each
   of its reports is kept. Each file that's found in a folder is read or reported, unless it's
-  hidden. Joining an article's lines, reporting a subfolder that can't be read, and handing what was
-  loaded to the screen are only tested.
+  hidden. Finding a date line that's mistyped or follows other text, joining an article's lines,
+  reporting a subfolder that can't be read, and handing what was loaded to the screen are only
+  tested.
 - Every article that the archive is given becomes one story. Each list of years, months, days or
   articles has just the stories that are filed below it, among those that match your words. With no
   words, every story can be reached from the list of years, under each of its dates.
 - An article printed before a day is an advance notice, and one printed after it is a later report.
+  Drawing each one, and under the right heading, is only tested.
 - A phrase is uncertain just when it has two different dates, or something else casts doubt on it.
   An entry on a day is drawn with a note just when all of its phrases for that day are uncertain.
   The note has the mark and at least one reason. Its wording is only tested.
