@@ -17,6 +17,29 @@
   "from Dec. 30, 1901, to March 2" ends on 2 March 1927, and so does "a year ago Jan. 10 to March
   2". That may break rule 8, but in "he served from Jan. 10, 1902, to January 3" it's what is meant.
   Should the last date be listed in both years, uncertain?
+- Only a few verbs settle which side of publication a date is on. In a January paper, "he was born
+  March 4" and "shut since March" are certain for the coming March. So is the second date in "last
+  Feb. 4 and March 4". Should the March before be listed too, uncertain?
+- A count from 1000 to 2199 can be taken for a year, and then hides the true day. "Jan. 3, 2000
+  bushels were sold" is certain in the year 2000, even in a paper of 1927. Should a year that's far
+  ahead of the paper be taken for a count?
+- These are read as if some of their words weren't there, and so may be certain on a wrong day:
+  "Tuesday week", "a week next Tuesday", "two days before yesterday", "the night before last
+  Tuesday", "by March 20 men were hired", and "Smith's last Sunday in the parish" (which has the
+  words of "dinner at Smith's last Sunday"). Which does the paper use enough to need a rule?
+- A weekday or a day's number is dated by itself if it's parted from what places it, and so gains a
+  false day or lacks its true one: "Friday at 8 p.m., Jan. 21", "tomorrow (Friday)", "last week, on
+  Tuesday", "last month on the 3rd". Should those be joined?
+- "It runs a week from Jan. 10 to 17" is taken to begin on the 17th, though it may say how long it
+  runs. "Ten to fifteen years ago" is only under fourteen to sixteen, and the parts of "two years
+  and three months ago" aren't added up. Should all of their readings be listed?
+- An em dash or "--" doesn't join a span, since it also ends a dateline. So "Jan. 10—14" is only on
+  the 10th. "Tues.", "from 1890 to 1895", and words with a soft hyphen or a ligature ("ﬁrst") aren't
+  read. Does the archive have those?
+- A file that's named twice, by itself and by its folder or through a link, is loaded twice, and its
+  articles are listed twice. Should the second be left out?
+- A line of an article that happens to begin with "published:" ends the article there. The rest is
+  left out, and reported as having a bad date. Should it be kept as text if it has no figures?
 - Every date is taken as Gregorian, and an article as written on the day it was published.
 
 ## Rules that must always hold
@@ -49,10 +72,11 @@
 - Between weekdays or dates, "&" means "and". "Until", "till", "through", "thru", a hyphen and an en
   dash mean "to". But three or more that are joined by dashes, all spaced alike, are a list.
 - A further number after a date, as in "Jan. 10 to 14" or "Jan. 10, 17 and 24", is a day if
-  punctuation or a small word such as "on" or "if" comes next, or if it's joined by a dash with no
-  spaces. Before any other word, as in "Jan. 3 and 12 were hurt", it's taken for a count.
+  punctuation or a small word such as "on" or "if" comes next. So is the 14 in "the Jan. 10-14
+  revival". Before any other word, as in "Jan. 3 and 12 were hurt", it's taken for a count.
 - In a list of months, years or days with no month, the word before the first does for them all, as
-  in "in March, April and May". Months are all on the side of publication that the first one is given.
+  in "in March, April and May". If words put the first month on one side of publication, the rest
+  are on that side too.
 - Any dates with "or" between them are all uncertain, as in "March 4 or 5" and "today or tomorrow".
 - A word that a phrase depends on may be broken once at a hyphen, whether that's plain or typeset.
 - Weekdays with only commas between them are a list if a week or a date follows.
