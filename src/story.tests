@@ -1536,3 +1536,17 @@ test "a length of time doesn't take a date that it's compared with, or lose its 
 }
 
 expect filed("He was born the 4th of Dec. A. D. 1851.") == "1851-12-04"
+
+test "a date that's well ahead may be last year's, after words of the past" {
+  expect filed("He was born March 4") == "1926-03-04? 1927-03-04?"
+  expect filed("The mill has been shut since March") == "1926-03? 1927-03?"
+  expect filed("The sale was put off to Feb. 7") == "1926-02-07? 1927-02-07?"
+  expect filed("The sale was put off to Feb. 6") == "1927-02-06"
+  expect filed(
+    each(
+      "The election is March 4",
+      "The date was set for Friday, March 4",
+      "It was said that he will be at the hall March 4",
+    )
+  ) == "1927-03-04"
+}
