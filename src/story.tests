@@ -1550,3 +1550,65 @@ test "a date that's well ahead may be last year's, after words of the past" {
     )
   ) == "1927-03-04"
 }
+
+// What comes before a date, and whether the words of its own sentence may put it in the past.
+const sentence_starts: [(Str, Bool)] = [
+  ("He was born", true),
+  ("They were at the hall", true),
+  ("She had a son", true),
+  ("It is shut since the fire of", true),
+  ("Its last sale:", true),
+  ("He died at home", true),
+  ("It took place at home", true),
+  ("He was wed to Mrs. J. Smith at St. Paul's", true),
+  ("It was at 8 p.m.", true),
+  ("It will rain. He was born", true),
+  ("It will be at 8 p.m. He was born", true),
+  ("It is", false),
+  ("It is to be opened to all", false),
+  ("It was said that he will be here", false),
+  ("We shall hear who was best", false),
+  ("It was wet. Voting is", false),
+  ("“It was wet.” Voting is", false),
+  ("Was it wet? 20 men vote", false),
+  ("It was wet\nvoting is", false),
+]
+
+test "after words of the past, a near date that's over 31 days ahead is a year earlier too" (
+  ahead: u8,
+  day: u16,
+) {
+  published = printed_on(day)
+  date = after(published, ahead % 150 - 30)
+  if published.year_month().months_until(date.year_month()) > 3 { return }
+  earlier = Date.of(date.year - 1, date.month, date.day)
+  (month, opening) = (when.month_name(date.month), Date { ..date, day: 1 })
+  for (start, may_be_past) in sentence_starts {
+    var days: List<Date> = [date]
+    if may_be_past and date > after(published, 31) and earlier is some(past) { days.push(past) }
+    for names in ways_to_write([date]) {
+      expect filed("{start} {names[0]}.", published) == on_days(days, is_certain: days.size == 1)
+      for meant in days {
+        expect filed("{start} {when.weekday_name(meant)}, {names[0]}.", published) == "{meant}"
+      }
+    }
+
+    expect filed("{start} early in the month of {month}.", published)
+      == if may_be_past and opening > after(published, 31) {
+        "{date.year - 1}-{date.month.zero_pad(2)}? {date.year_month()}?"
+      } else {
+        "{date.year_month()}"
+      }
+  }
+}
+
+test "the year earlier reaches whatever is counted from a date, unless other words place it" {
+  expect filed("It was March 4 to March 5.") == "1926-03-04? 1926-03-05? 1927-03-04? 1927-03-05?"
+  expect filed("It was March 4 or 5.") == "1926-03-04? 1926-03-05? 1927-03-04? 1927-03-05?"
+  expect filed("It was ten days from March 4.") == "1926-03-14? 1927-03-14?"
+  expect filed("It is last Feb. 4 and March 4.") == "1926-02-04 1926-03-04? 1927-03-04?"
+  expect filed("It was ten years ago March 4.") == "1917-03-04"
+  expect filed(each("He was told it is to open March 4.", "It was set for March 4 of this year."))
+    == "1927-03-04"
+  expect filed("He died March 4.") == "1926-03-04"
+}
