@@ -17,9 +17,6 @@
   "from Dec. 30, 1901, to March 2" ends on 2 March 1927, and so does "a year ago Jan. 10 to March
   2". That may break rule 8, but in "he served from Jan. 10, 1902, to January 3" it's what is meant.
   Should the last date be listed in both years, uncertain?
-- Only a few verbs settle which side of publication a date is on. In a January paper, "he was born
-  March 4" and "shut since March" are certain for the coming March. So is the second date in "last
-  Feb. 4 and March 4". Should the March before be listed too, uncertain?
 - A count from 1000 to 2199 can be taken for a year, and then hides the true day. "Jan. 3, 2000
   bushels were sold" is certain in the year 2000, even in a paper of 1927. Should a year that's far
   ahead of the paper be taken for a count?
@@ -108,7 +105,12 @@
 - A month or a date with no year is certain within three months of publication. Further off, it may
   be the one before or the one after.
 - A plain verb just before any of those, as in "died Monday" or "will be held on July 4", settles
-  which side it's on. Nothing else in the sentence does.
+  which side it's on. Other words of the sentence can only cast doubt, as README.md says.
+- That doubt reaches a rough date, a choice of dates, a span by its first date, and whatever is
+  counted from a date, except by "ago". It doesn't reach a date after a year and "on". A 29 February
+  isn't listed in a year that has none.
+- A sentence ends with its paragraph, or at ".", "?" or "!" before a capital or a number. After an
+  initial or a short form such as "Mrs." or "p.m.", it takes a word such as "The" or "He" to end it.
 - "Last March" and "next March" may skip a March that's in the same year and within three months.
 - "Sunday of last week", or "last week" in a Sunday paper, is read both with weeks that begin on
   Sunday and with weeks that begin on Monday.

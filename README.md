@@ -56,6 +56,13 @@ When only "on", with or without a comma, stands between a year and a date that h
 listed both in that year and as usual, and is uncertain under each. The words can't tell "In 1851,
 on March 4, he was born" from "The firm, founded in 1880, on January 3 opened a store".
 
+A month or a date with no year is certain within three months of publication. But if it begins over
+31 days ahead, it's listed a year earlier too, and is uncertain under each, when the earlier words
+of its sentence include "was", "were", "had", "since", "last" or a plain verb of the past, and no
+"will" or "shall". A weekday beside it still chooses. This is only a rule of thumb. In a paper of 6
+January, "the sale was put off to Feb. 7" gains a false day, while "he was born Feb. 6", "born March
+4, he was a farmer" and "Will Smith was born March 4" are certain for the coming one.
+
 A span of dates has only its two ends if it has over 31 days, or if an end has the wrong weekday or
 doesn't exist (but "Feb. 27 to 30", with only a number for its end, keeps the 28th). So has a move:
 "moved", "changed", "postponed", "deferred" or "put off", then perhaps what was moved, and "from". A
@@ -75,7 +82,8 @@ Proved of dates, once a phrase has been recognized:
   or leap year. So does "a year ago Feb. 29", if that year has one.
 - "Next Friday", "Tuesday of last week", "last week", "this weekend", "in March", "Jan. 14" and "on
   the 3rd" each give every date that NOTES.md says they can mean, and no other. "Jan. 14" within
-  three months of publication is that day alone.
+  three months of publication is that day alone. After words of the past, one that's over 31 days
+  ahead is that day and the same date a year earlier. Noticing those words is only tested.
 - A weekday beside a date chooses among its readings. If it fits none, the date and the nearest such
   weekday are both given, and are uncertain.
 - A month or a date with a numbered year comes out the same whenever it was printed, and "March 4,

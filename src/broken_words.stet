@@ -31,6 +31,7 @@ fn grammar_words() -> List<Text> {
     future_verbs,
     participles,
     fillers,
+    past_words,
   ]
 
   lists.flat_map(words => words.map(word => Text(word)))

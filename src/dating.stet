@@ -6,14 +6,15 @@ part dating_rules, week_dating, month_dating
 
 // Which Friday, say, the writer meant.
 pub type Which =
-  | last      // "last Friday"
-  | next      // "next Friday"
-  | this      // "this Friday"
-  | past      // "this past Friday"
-  | coming    // "this coming Friday"
-  | by_now    // "died on Friday"
-  | from_now  // "will meet on Friday"
-  | unsaid    // "on Friday"
+  | last        // "last Friday"
+  | next        // "next Friday"
+  | this        // "this Friday"
+  | past        // "this past Friday"
+  | coming      // "this coming Friday"
+  | by_now      // "died on Friday"
+  | from_now    // "will meet on Friday"
+  | unsaid      // "on Friday"
+  | maybe_past  // "was born March 4"
 
 // What a phrase says, apart from any publication date.
 pub type Meaning =
@@ -333,13 +334,33 @@ pub proof fn year_before_gives_both(
   }
 }
 
-// A paper that prints "Jan. 14" for a day within three months has it filed there and nowhere else.
+// A paper that prints "Jan. 14" for a day within three months has it filed there and nowhere else,
+// unless other words bear on it.
 pub proof fn nearby_date_is_kept(date: Date, published: Date) {
   require -3 <= published.year_month().months_until(date.year_month()) <= 3
 
   claim if resolve(:date(date.day, :named(date.month, :unsaid), none), published) returns dating {
     dating.flaws.is_empty()
       and every when: When { dating.readings.has(when) == (when == :day(date)) }
+  }
+}
+
+// After words of the past it's still filed there. If it's over 31 days ahead, it's on the same date
+// a year earlier too, and it has no other.
+pub proof fn nearby_date_may_be_past(date: Date, published: Date) {
+  require -3 <= published.year_month().months_until(date.year_month()) <= 3
+
+  claim if resolve(
+    :date(date.day, :named(date.month, :maybe_past), none),
+    published,
+  ) returns dating {
+    every when: When {
+      dating.readings.has(when)
+        == (when is :day(found)
+          and (found.month, found.day) == (date.month, date.day)
+          and (found.year == date.year
+            or (found.year == date.year - 1 and days_between(published, date) > 31)))
+    }
   }
 }
 
@@ -408,6 +429,6 @@ fn weekday_offsets(printed_on: Int, named: Int, which: Which) -> List<Int> {
     :coming => [after]
     :by_now => if in_week == 0 { [before, 0] } else { [before] }
     :from_now => if in_week == 0 { [0, after] } else { [after] }
-    :unsaid => if in_week == 0 { [before, 0, after] } else { [before, after] }
+    :unsaid | :maybe_past => if in_week == 0 { [before, 0, after] } else { [before, after] }
   }
 }

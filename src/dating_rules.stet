@@ -10,7 +10,7 @@ spec fn is_within_reach(which: Which, gap: Int) -> Bool {
     :coming => 1 <= gap <= 7
     :by_now => -7 <= gap <= 0
     :from_now => 0 <= gap <= 7
-    :this | :unsaid => -7 <= gap <= 7
+    :this | :unsaid | :maybe_past => -7 <= gap <= 7
   }
 }
 
@@ -25,7 +25,7 @@ spec fn is_plausible(which: Which, printed_on: Int, gap: Int) -> Bool {
     :by_now => -7 <= gap <= 0
     :from_now => 0 <= gap <= 7
     :this => 0 <= gap < 7 or 1 <= printed_on + gap <= 7
-    :unsaid => -7 <= gap <= 7
+    :unsaid | :maybe_past => -7 <= gap <= 7
   }
 }
 
@@ -80,6 +80,7 @@ spec fn is_plausible_month(which: Which, gap: Int, day: Day?, published: Date) -
     :by_now => side <= 0 < a_year_later
     :from_now => a_year_earlier < 0 <= side
     :unsaid => -8 <= gap <= 8
+    :maybe_past => -8 <= gap <= 8 or (gap + 12 <= 3 and is_well_ahead(gap + 12, day, published))
     :this => -8 <= gap <= 8 or is_this_year(gap, published)
 
     // These two may skip one that's in the same year and within three months.
@@ -88,6 +89,15 @@ spec fn is_plausible_month(which: Which, gap: Int, day: Day?, published: Date) -
     :next =>
       side > 0 and (a_year_earlier <= 0 or (gap - 12 <= 3 and is_this_year(gap - 12, published)))
   }
+}
+
+// Whether this day of the month that's `months` from publication, or else its first day, is over 31
+// days ahead.
+spec fn is_well_ahead(months: Int, day: Day?, published: Date) -> Bool {
+  months > 0
+    and published.year_month().plus_months(months) is some(month)
+    and Date.of(month.year, month.month, day else 1) is some(date)
+    and days_between(published, date) > 31
 }
 
 // Negative before publication, and positive after it.
@@ -132,7 +142,7 @@ spec fn is_plausible_day(which: Which, date: Date, published: Date) -> Bool {
     :next | :coming => gap > 0 and is_nearest
     :by_now => gap <= 0 and is_today_first
     :from_now => gap >= 0 and is_today_first
-    :this | :unsaid => is_today_first
+    :this | :unsaid | :maybe_past => is_today_first
   }
 }
 

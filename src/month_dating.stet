@@ -5,6 +5,9 @@ part of dating
 // months of publication is certain.
 const farthest_months = 8
 
+// After words of the past, it's only certain if it begins within this many days.
+const surest_days_ahead = 31
+
 // "Last March" may skip a March that's in the same year and at most this many months ago.
 const skippable_months = 3
 
@@ -65,8 +68,18 @@ fn month_offsets(published: Date, month: Month, day: Day?, which: Which) -> List
     :by_now => [before]
     :from_now => [after]
     :this => [before, after].filter(months => months.abs() <= farthest_months or months == in_year)
-    :unsaid => [before, after].filter(months => months.abs() <= farthest_months)
+    :maybe_past if after <= farthest_months and begins_late(published, after, day) => [
+      before,
+      after,
+    ]
+    :unsaid | :maybe_past => [before, after].filter(months => months.abs() <= farthest_months)
   }
+}
+
+fn begins_late(published: Date, months: Int, day: Day?) -> Bool {
+  month = month_from(published, months) else return false
+  Date.of(month.year, month.month, day else 1) is some(first)
+    and days_between(published, first) > surest_days_ahead
 }
 
 // Dates the same day and month, each of `counts` years from where they'd be by themselves.
@@ -153,7 +166,7 @@ fn days_numbered(day: Day, published: Date, which: Which) -> List<Date> {
     _ if day == published.day => return [published]
     :by_now => [-1]
     :from_now => [1]
-    :this | :unsaid => [-1, 1]
+    :this | :unsaid | :maybe_past => [-1, 1]
   }
 
   steps.filter_map(step => nearest_numbered(day, published, step))

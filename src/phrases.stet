@@ -9,7 +9,7 @@ import ./spans
 import ./tokens { Kind, Token }
 import ./when { Weekday }
 
-part reader, punctuation, tense, wording
+part reader, punctuation, tense, sentences, wording
 part day_phrases, weekday_runs, paired_dates, date_phrases, date_spans, given_years, shift_phrases
 part day_lists, lists, broken_words
 
@@ -99,7 +99,7 @@ pub fn find(text: Str) -> List<Passage> {
   lowered = text.lower_ascii()
   var all = tokens.split(text, lowered, mendable)
   respell_ands(edit all)
-  var passages = List<Passage>(), at = 0, lead: Lead = :nothing
+  var passages = List<Passage>(), at = 0, lead: Lead = :nothing, sentence = Sentence {}
   while at < all.size {
     var reader = Reader { tokens: all, first: at, at, lead }
     lead = :nothing
@@ -109,7 +109,8 @@ pub fn find(text: Str) -> List<Passage> {
     }
 
     reader.first = at
-    has_last = reader.add_phrases(edit passages, terms, shift)
+    sentence.read_to(all, at)
+    has_last = reader.add_phrases(edit passages, terms, shift, sentence)
     if has_last {
       lead = reader.attempt((edit r) => r.lead_from(passages, terms)) else :nothing
     }
@@ -122,7 +123,13 @@ pub fn find(text: Str) -> List<Passage> {
 }
 
 // The reader has just read the whole phrase. Returns whether its last term gave a date.
-fn Reader.add_phrases(self, edit passages: List<Passage>, terms: [Term], shift: Shift?) -> Bool {
+fn Reader.add_phrases(
+  self,
+  edit passages: List<Passage>,
+  terms: [Term],
+  shift: Shift?,
+  sentence: Sentence,
+) -> Bool {
   // A phrase's place in the text is that of the words that it was read from.
   claim every passage in passages {
     every phrase in passage.phrases {
@@ -136,17 +143,20 @@ fn Reader.add_phrases(self, edit passages: List<Passage>, terms: [Term], shift: 
   shared_flaws = @flaws_in_wording(shift)
   closes_span = @lead.is_closed_by(terms)
     and (shift is none or shift == passages[passages.size - 1].phrases[0].shift)
+  is_ago = shift is some(length) and length.count < 0
   var was_added = false
   for at, term in terms {
     is_joined = if at == 0 { closes_span } else { term.is_joined and was_added }
     was_added =
       term.meaning is not :month(:of_year(_, :unknown)) | :date(_, :of_year(_, :unknown), _)
     if not was_added { continue }
-    meaning = if shift is none {
+    var meaning = if shift is none {
       @lead.apply(with_tense(term.meaning, tense))
     } else {
       term.meaning
     }
+
+    if sentence.may_be_past() and not is_ago { meaning = as_maybe_past(meaning) }
 
     // A rough length of time is spread over several dates instead.
     var flaws = copy shared_flaws

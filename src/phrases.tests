@@ -149,7 +149,6 @@ test "a number beside a vague month doesn't make it a day" {
   expect read(
     each(
       "In March 30 men were hired",
-      "Since March 30 families have left",
       "In March 3,000 men were hired",
       "In March the first shipment comes",
       "in March, 12 new houses",
@@ -165,6 +164,7 @@ test "a number beside a vague month doesn't make it a day" {
   ) == "last month = 1926-12"
 }
 
+expect read("Since March 30 families have left") == "March = 1926-03 1927-03?"
 expect read("Last March 30 men were hired") == "Last March = 1926-03"
 
 test "names, verbs and quantities aren't dates" {

@@ -24,7 +24,7 @@ pub spec fn is_span(
 
     // "Jan. 30 to Feb. 2", "last March 3 to 10"
     :date(day, :named(month, which), weekday)
-      if which is :unsaid | :by_now | :from_now
+      if which is :unsaid | :maybe_past | :by_now | :from_now
         or (first is :date(_, name, _) and name == :named(month, which)) =>
           end.day == day and end.month == month and dating.fits(weekday, end)
     :date_after_year(day, month, weekday, _) =>

@@ -142,7 +142,7 @@ fn closing_date(start: Date, first: Meaning, last: Meaning, closing: Dating) -> 
   (date, weekday) = match last {
     :bare_date(day, _, weekday) => (next_numbered(start, day), weekday)
     :date(day, :named(month, which), weekday)
-      if which is :unsaid | :by_now | :from_now or share_month(first, last) =>
+      if which is :unsaid | :maybe_past | :by_now | :from_now or share_month(first, last) =>
         (next_dated(start, month, day), weekday)
     :date_after_year(day, month, weekday, _) => (next_dated(start, month, day), weekday)
     else => return own_date(start, closing)

@@ -87,7 +87,7 @@ test "dates after a list pair with its weekdays" {
   dates = each(" (Jan. 21 and 22)", ", on Jan. 21 and 22", "—Jan. 21 and 22")
   expect filed("It will be given Friday and Saturday{dates}.") == "1927-01-21 1927-01-22"
   expect filed("It was held Monday and Tuesday (March 4 is next).")
-    == "1927-01-03 1927-01-04 1927-03-04"
+    == "1926-03-04? 1927-01-03 1927-01-04 1927-03-04?"
   expect filed("It was Friday and Saturday, the 31st and 1st.") == "1926-12-31 1927-01-01"
   expect filed("It was held Monday and Tuesday, the first at the hall.") == "1927-01-03 1927-01-04"
 }
@@ -792,7 +792,7 @@ test "other dates that place a span of weekdays" {
   expect filed("It is Monday to Wednesday and Thursday, Jan. 17-20.")
     == from_to("1927-01-17", "1927-01-20")
   expect filed("It was held Monday to Tuesday (March 4 is next).")
-    == "1927-01-03 1927-01-04 1927-03-04"
+    == "1926-03-04? 1927-01-03 1927-01-04 1927-03-04?"
 }
 
 test "a span of weekdays whose dates disagree with it is uncertain" {
@@ -1512,7 +1512,7 @@ test "a weekday's date is the same in brackets as after a comma" (
     }
   }
 
-  expect filed("He died Monday (March 4 is the sale).") == "1927-01-03 1927-03-04"
+  expect filed("He died Monday (March 4 is the sale).") == "1926-03-04? 1927-01-03 1927-03-04?"
 }
 
 test "hours, counts and places in a series stay out of a list of days" {
@@ -1526,7 +1526,8 @@ test "hours, counts and places in a series stay out of a list of days" {
       "He came on the 3rd and the second at noon.",
     )
   ) == "1927-01-03"
-  expect filed("He came on the 3rd, the 5th of March being the sale.") == "1927-01-03 1927-03-05"
+  expect filed("He came on the 3rd, the 5th of March being the sale.")
+    == "1926-03-05? 1927-01-03 1927-03-05?"
   expect filed("It fell in 1890 and 1500 in all died.") == "1890"
 }
 
