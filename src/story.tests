@@ -1613,3 +1613,9 @@ test "the year earlier reaches whatever is counted from a date, unless other wor
     == "1927-03-04"
   expect filed("He died March 4.") == "1926-03-04"
 }
+
+test "a weekday in brackets goes with today or tomorrow" {
+  expect filed("The dance is tomorrow (Friday)") == "1927-01-07"
+  expect filed("The dance is this (Thursday) evening") == "1927-01-06"
+  expect filed("The dance is tomorrow (Saturday)") == "1927-01-07? 1927-01-08?"
+}
