@@ -1619,3 +1619,39 @@ test "a weekday in brackets goes with today or tomorrow" {
   expect filed("The dance is this (Thursday) evening") == "1927-01-06"
   expect filed("The dance is tomorrow (Saturday)") == "1927-01-07? 1927-01-08?"
 }
+
+// Words with a place for a weekday, and how many days from publication they are.
+const nearby_days: [(Str, Int)] = [
+  ("today (_)", 0),
+  ("to-night (_)", 0),
+  ("this (_) evening", 0),
+  ("this morning (_)", 0),
+  ("tomorrow (_)", 1),
+  ("tomorrow evening (_)", 1),
+  ("tomorrow (_ night)", 1),
+  ("yesterday (_)", -1),
+  ("last night (_)", -1),
+  ("the day after tomorrow (_)", 2),
+]
+
+test "a weekday in brackets after a nearby day is checked as it is beside that day's date" (
+  weekday: Weekday,
+  day: u16,
+) {
+  published = printed_on(day)
+  for (frame, days) in nearby_days {
+    date = after(published, days)
+    for name in [weekday.title, when.weekday_name(date)] {
+      words = frame.replace("_", name)
+      in_full = "{name}, {when.month_name(date.month)} {date.day}, {date.year}"
+      for lead in ["It is", "It is about", "It was held"] {
+        expect filed("{lead} {words}.", published) == filed("{lead} {in_full}.", published)
+      }
+
+      expect highlighted("It is {words}.", published) == [words]
+    }
+  }
+
+  expect filed("It is a week from tomorrow (Friday).") == "1927-01-14"
+  expect filed("It is today (Monday is shut).") == "1927-01-03? 1927-01-06 1927-01-10?"
+}
