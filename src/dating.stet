@@ -18,7 +18,8 @@ pub type Which =
 
 // What a phrase says, apart from any publication date.
 pub type Meaning =
-  | days_away(i16)  // "yesterday" is -1
+  | days_away(i16)              // "yesterday" is -1
+  | days_away_on(i16, Weekday)  // "tomorrow (Friday)"
   | weekday(Weekday, Which)
   | week(i16)                      // "last week" is -1
   | weekday_of_week(Weekday, i16)  // "Tuesday of last week"
@@ -71,6 +72,13 @@ pub fn resolve(meaning: Meaning, published: Date) -> Dating {
     result.readings is [:day(date)]
       and days_between(published, date) == days
       and not result.is_uncertain()
+  }
+
+  // "Tomorrow (Friday)" is that day too. If that's no Friday, the nearest one is given as well.
+  claim if meaning is :days_away_on(days, weekday) and published.plus_days(days) is some(named) {
+    result.flaws.is_empty() == fits(weekday, named) and every when: When {
+      result.readings.has(when) == (when is :day(date) and is_correction(date, named, weekday))
+    }
   }
 
   // A named weekday only ever gives days of that name, on the side that the writer said.
@@ -127,8 +135,9 @@ pub fn resolve(meaning: Meaning, published: Date) -> Dating {
     }
   }
 
-  // Only a numbered day can be a misprint.
+  // Only a numbered day, or a weekday that's given to a day, can be a misprint.
   claim result.flaws.is_empty()
+    or meaning is :days_away_on(_, _)
     or meaning is :date(_, _, _) | :bare_date(_, _, _) | :date_after_year(_, _, _, _)
 
   // A vague month stays vague, and so does a week or a year.
@@ -221,6 +230,11 @@ pub fn resolve(meaning: Meaning, published: Date) -> Dating {
 
   match meaning {
     :days_away(days) => Dating { readings: days_from(published, [days]) }
+    :days_away_on(days, weekday) => if published.plus_days(days) is some(date) {
+      check_weekday([date], weekday)
+    } else {
+      Dating { readings: [] }
+    }
     :weekday(weekday, which) => Dating { readings: weekday_dates(published, weekday, which) }
     :week(weeks) => Dating { readings: weeks_away(published, weeks) }
     :weekday_of_week(weekday, weeks) => Dating { readings: days_in_week(published, weekday, weeks) }
@@ -309,7 +323,7 @@ fn count_on(ends: [When], weekday: Weekday?, offset: Offset) -> List<When> {
 
 fn weekday_in(meaning: Meaning) -> Weekday? {
   match meaning {
-    :weekday(weekday, _) | :weekday_of_week(weekday, _) => weekday
+    :weekday(weekday, _) | :weekday_of_week(weekday, _) | :days_away_on(_, weekday) => weekday
     :date(_, _, weekday) | :bare_date(_, _, weekday) | :date_after_year(_, _, weekday, _) => weekday
     :days_away(_) | :week(_) | :weekend(_) | :year(_) | :month(_) => none
   }

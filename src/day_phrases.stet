@@ -15,6 +15,27 @@ const weekday_spoilers: [Str] = [
   "maundy", "whit",
 ]
 
+// Reads "tomorrow", "tomorrow (Friday)" or "this (Thursday) evening".
+fn Reader.nearby_phrase(edit self) -> Meaning? {
+  if @attempt((edit r) => if r.accept("this") { r.weekday_in_brackets() } else { none })
+      is some(weekday) {
+    _ = @accept_any(times_of_day)
+    return :days_away_on(0, weekday)
+  }
+
+  days = try @nearby_day()
+  weekday = @attempt((edit r) => r.weekday_in_brackets()) else return :days_away(days)
+  :days_away_on(days, weekday)
+}
+
+// A time of day may come first, as in "tomorrow evening (Friday)".
+fn Reader.weekday_in_brackets(edit self) -> Weekday? {
+  _ = @accept_any(times_of_day)
+  if not @accept("(") { return none }
+  weekday = try @weekday_and_time()
+  if @accept(")") { weekday } else { none }
+}
+
 // Returns how many days from publication "yesterday" and its like are.
 fn Reader.nearby_day(edit self) -> i16? {
   if @accept_any(["today", "tonight"]) { return 0 }

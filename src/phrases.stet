@@ -200,7 +200,7 @@ fn Reader.phrase(edit self) -> (List<Term>, Shift?)? {
 // Returns an empty list for words that look like a date and aren't one, so that they're passed
 // over whole.
 fn Reader.plain_phrase(edit self) -> List<Term>? {
-  if @attempt((edit r) => r.nearby_day()) is some(days) { return terms_of([:days_away(days)]) }
+  if @attempt((edit r) => r.nearby_phrase()) is some(day) { return terms_of([day]) }
   if @attempt((edit r) => r.month_before_count()) is some(month) { return terms_of([month]) }
   if @attempt((edit r) => r.date_phrase()) is some(dates) { return dates }
   if @attempt((edit r) => r.weekday_phrase()) is some(weekdays) { return weekdays }

@@ -85,7 +85,7 @@ fn Reader.anchor(edit self, unit: Unit, side: Which, is_optional: Bool) -> List<
 // in 1917" it only says the same thing again.
 fn as_anchor(terms: [Term], unit: Unit, side: Which, is_optional: Bool) -> List<Term>? {
   is_finer = match (try terms.first()).meaning {
-    :days_away(_) | :weekday(_, _) | :weekend(_) => true
+    :days_away(_) | :days_away_on(_, _) | :weekday(_, _) | :weekend(_) => true
     :week(_) => unit.months > 0
     :month(:away(_) | :named(_, _)) => unit is :year
     :date(_, :away(_) | :named(_, _), none) => unit is :year or not is_optional

@@ -32,7 +32,8 @@ fn Reader.is_rough_day(self, meaning: Meaning) -> Bool {
   @follows(["about", "around"]) and match meaning {
     :date(_, _, _) | :bare_date(_, _, _) | :date_after_year(_, _, _, _) => true
     // Not in "talk about yesterday's fire".
-    :days_away(_) | :weekday(_, _) | :weekday_of_week(_, _) => not @is_at_possessive()
+    :days_away(_) | :days_away_on(_, _) | :weekday(_, _) | :weekday_of_week(_, _) =>
+      not @is_at_possessive()
     :weekend(_) | :week(_) | :month(_) | :year(_) => false
   }
 }
