@@ -1655,3 +1655,7 @@ test "a weekday in brackets after a nearby day is checked as it is beside that d
   expect filed("It is a week from tomorrow (Friday).") == "1927-01-14"
   expect filed("It is today (Monday is shut).") == "1927-01-03? 1927-01-06 1927-01-10?"
 }
+
+test "an hour doesn't part a weekday from its date" {
+  expect filed("The meeting will be held Friday at 8 p.m., Jan. 21") == "1927-01-21"
+}
