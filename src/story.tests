@@ -1659,3 +1659,66 @@ test "a weekday in brackets after a nearby day is checked as it is beside that d
 test "an hour doesn't part a weekday from its date" {
   expect filed("The meeting will be held Friday at 8 p.m., Jan. 21") == "1927-01-21"
 }
+
+const hours: [Str] = [
+  " at _ p.m.,",
+  " at _ P. M.",
+  ", at _ a.m.,",
+  ", _ pm,",
+  " at _am,",
+  " at _,",
+  " at _:30,",
+  ", _:15,",
+  " at _.30 p.m.,",
+  " at _ o'clock,",
+  " evening at eight o’clock,",
+  " at half past _,",
+  " at _ o'clock in the evening,",
+  " at seven-thirty,",
+  " at noon,",
+  " at midnight",
+]
+
+test "with any hour between them, a weekday and its date are dated as they are side by side" (
+  start: u8,
+  gap: u8,
+  hour: u8,
+  weekday: Weekday,
+  day: u16,
+) {
+  published = printed_on(day)
+  dates = dates_near(published, start, [gap])
+  (first, last) = (when.weekday_name(dates[0]), when.weekday_name(dates[1]))
+  single = ways_to_write(dates[..1])[start % 3][0]
+  both = ways_to_write(dates)[gap % 3]
+  closing = "{when.month_name(dates[1].month)} {dates[1].day}"
+  phrases: List<Text> = [
+    "{first}_ {single}",
+    "{weekday.title}_ {single}",
+    "{first}_ ({single})",
+    "{first} and {last}_ {both.join(" and ")}",
+    "{first} to {last}_ {both.join(" to ")}",
+    "{single} to {last}_ {closing}, {dates[1].year}",
+  ]
+
+  for phrase in phrases {
+    for way in hours {
+      words = phrase.replace("_", way.replace("_", "{1 + hour % 12}"))
+      expect filed("It will be held {words}.", published)
+        == filed("It will be held {phrase.replace("_", ",")}.", published)
+      expect highlighted("It will be held {words}.", published)
+        .any(one => one.contains(way.cut('_').0))
+    }
+  }
+}
+
+test "more than an hour does part a weekday from a date" {
+  expect filed(
+    each(
+      "It will be held Friday at 8. Jan. 21 is the ball.",
+      "It will be held Friday at 8 p.m. and Jan. 21.",
+      "It will be held Friday at 8 Elm Street, Jan. 21 being taken.",
+      "It will be held Friday at 8 p.m. The 21st of January is the ball.",
+    )
+  ) == "1927-01-07 1927-01-21"
+}
