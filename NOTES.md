@@ -25,8 +25,8 @@
   Tuesday", "by March 20 men were hired", and "Smith's last Sunday in the parish" (which has the
   words of "dinner at Smith's last Sunday"). Which does the paper use enough to need a rule?
 - A weekday or a day's number is dated by itself if it's parted from what places it, and so gains a
-  false day or lacks its true one: "Friday at 8 p.m., Jan. 21", "last week, on Tuesday", "last month
-  on the 3rd". Should those be joined?
+  false day or lacks its true one: "last week, on Tuesday", "last month on the 3rd". Should those be
+  joined?
 - "It runs a week from Jan. 10 to 17" is taken to begin on the 17th, though it may say how long it
   runs. "Ten to fifteen years ago" is only under fourteen to sixteen, and the parts of "two years
   and three months ago" aren't added up. Should all of their readings be listed?
@@ -123,8 +123,8 @@
 - A day that doesn't exist, such as 30 February, is under its month and is uncertain.
 - If a weekday doesn't match the date beside it, the article is under that date and under the
   nearest such weekday, and is uncertain.
-- A weekday stands beside its date if it's in brackets after "this", "today", "tonight", "tomorrow",
-  "yesterday" or "last night".
+- A weekday stands beside its date if only an hour parts them, or if it's in brackets after "this",
+  "today", "tonight", "tomorrow", "yesterday" or "last night".
 - After "month of", or a part such as "end of", "close of" or "half of", a month stays a month,
   whatever count follows. "Week end of" is the weekend, and isn't one of those.
 - After "in", "during" or "throughout", a month's number is a day only if it stands by itself, as in

@@ -158,7 +158,7 @@ fn Reader.date_phrase(edit self) -> List<Term>? {
   run = @loose_run() else []
   if not run.is_empty() {
     which = @attempt((edit r) => r.trailing_which("week")) else which
-    _ = @accept(",")
+    @pass_to_date()
   }
 
   if run.size > 1 or run.any(span => span.length > 0) { return @paired_dates(run, which) }

@@ -46,7 +46,7 @@ fn Reader.closing_day(edit self, previous: Day) -> ListedDay? {
   if @at == @first + 1 and @previous_kind() is :number(_) { return none }
   if not @accept_range() { return none }
   weekday = @weekday_and_time()
-  if weekday is not none { _ = @accept(",") }
+  if weekday is not none { @pass_to_date() }
   has_the = @accept("the")
   day = try @day_number()
   if day <= previous or (weekday is none and not has_the) { return none }

@@ -122,7 +122,7 @@ data ListedDate { month: Month?, has_day: Bool }
 
 // Passes over a day, a month or both, and any weekday before them.
 fn Reader.listed_date(edit self) -> ListedDate? {
-  if @weekday_and_time() is not none { _ = @accept(",") }
+  if @weekday_and_time() is not none { @pass_to_date() }
   has_day = @accept_day()
   month = @attempt((edit r) => {
     if has_day { _ = r.accept("of") or r.accept_all(["day", "of"]) }

@@ -11,7 +11,7 @@ import ./when { Weekday }
 
 part reader, punctuation, tense, sentences, wording
 part day_phrases, weekday_runs, paired_dates, date_phrases, date_spans, given_years, shift_phrases
-part day_lists, lists, broken_words
+part day_lists, lists, hours, broken_words
 
 // `start..end` is where the phrase is in the text.
 pub data Phrase {
