@@ -1722,3 +1722,8 @@ test "more than an hour does part a weekday from a date" {
     )
   ) == "1927-01-07 1927-01-21"
 }
+
+test "a day after its week or its month is in it" {
+  expect filed("It happened last week, on Tuesday") == "1926-12-28"
+  expect filed("It happened last month on the 3rd") == "1926-12-03"
+}
