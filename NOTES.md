@@ -24,9 +24,6 @@
   "Tuesday week", "a week next Tuesday", "two days before yesterday", "the night before last
   Tuesday", "by March 20 men were hired", and "Smith's last Sunday in the parish" (which has the
   words of "dinner at Smith's last Sunday"). Which does the paper use enough to need a rule?
-- A weekday or a day's number is dated by itself if it's parted from what places it, and so gains a
-  false day or lacks its true one: "last week, on Tuesday", "last month on the 3rd". Should those be
-  joined?
 - "It runs a week from Jan. 10 to 17" is taken to begin on the 17th, though it may say how long it
   runs. "Ten to fifteen years ago" is only under fourteen to sixteen, and the parts of "two years
   and three months ago" aren't added up. Should all of their readings be listed?
@@ -79,6 +76,8 @@
 - Weekdays with only commas between them are a list if a week or a date follows.
 - A comma may stand for the "of" in "Tuesday of last week", but not in "Tuesday, last week's paper
   said", or if the week has a weekday of its own after it.
+- "Last week, on Tuesday" and "last month on the 3rd" are dated as they are with "of", unless the
+  day has a week, a month or a date of its own after it.
 - "Monday to Wednesday of last week" covers every day, counted back from the last one named. The
   week is that last day's, and "Monday to Monday" is eight days.
 - With the week before it, as in "next week Friday to Monday", the week is the first day's.

@@ -113,6 +113,22 @@ fn Reader.month_phrase(edit self) -> Meaning? {
   if is_month and not is_short and not @follows(["every", "each"]) { :month(name) } else { none }
 }
 
+// Reads "last month on the 3rd", and returns the same as for "the 3rd of last month".
+fn Reader.days_after_month(edit self) -> List<Term>? {
+  months = try @units_away("month")
+  _ = @accept(",")
+  if not @accept("on") { return none }
+  weekday = @weekday_and_time()
+  if weekday is not none { @pass_to_date() }
+  if not @accept("the") { return none }
+  days = try @day_numbers([], r => r.previous_kind() is not :number(_))
+  if @previous_kind() is :number(_) or not @is_end_of_date() or @is_at_distant_year() {
+    return none
+  }
+
+  dates_of(days, :away(months), weekday)
+}
+
 // Reads the month in "the end of December 12 families", where the number would pass for a day.
 fn Reader.month_before_count(edit self) -> Meaning? {
   if not @follows_part_of_month() { return none }

@@ -116,15 +116,21 @@ fn Reader.week_after_weekday(edit self) -> i16? {
 
   // "He died Tuesday, last week's paper said", "It met Tuesday, next week on Friday it meets again"
   var ahead = copy self
-  _ = ahead.accept("on")
+  _ = ahead.accept("on") or ahead.accept_all([",", "on"])
   if has_comma and (@is_at_possessive() or ahead.weekday() is not none) { none } else { weeks }
 }
 
 fn Reader.week_phrase(edit self) -> List<Term>? {
   if @units_away("week") is some(weeks) {
-    // "last week Tuesday", "next week on Friday"
+    // "last week Tuesday", "next week, on Friday"
     run = @attempt((edit r) => {
-      _ = r.accept("on")
+      // "A year ago" can move a week, but not a day that's named in one.
+      if not r.follows(["ago"]) and r.accept_all([",", "on"]) {
+        if r.is_at_placed_weekday() { return none }
+      } else {
+        _ = r.accept("on")
+      }
+
       r.weekday_run()
     }) else return terms_of([:week(weeks)])
 
@@ -134,4 +140,12 @@ fn Reader.week_phrase(edit self) -> List<Term>? {
   which = @leading_which()
   if which is :unsaid or @follows(determiners) or not @accept("weekend") { return none }
   terms_of([:weekend(which)])
+}
+
+// Whether a weekday comes next that has its own week or date, as in "on Tuesday next he leaves".
+fn Reader.is_at_placed_weekday(self) -> Bool {
+  if not @is_at_weekday() { return false }
+  var ahead = Reader { ..self, first: @at }
+  terms = ahead.plain_phrase() else return false
+  terms.any(term => term.meaning is not :weekday(_, :unsaid))
 }

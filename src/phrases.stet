@@ -205,6 +205,7 @@ fn Reader.plain_phrase(edit self) -> List<Term>? {
   if @attempt((edit r) => r.date_phrase()) is some(dates) { return dates }
   if @attempt((edit r) => r.weekday_phrase()) is some(weekdays) { return weekdays }
   if @attempt((edit r) => r.week_phrase()) is some(week) { return week }
+  if @attempt((edit r) => r.days_after_month()) is some(dates) { return dates }
   if @attempt((edit r) => r.month_phrase()) is some(month) { return terms_of([month]) }
   terms_of([try @attempt((edit r) => r.year_phrase())])
 }
