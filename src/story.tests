@@ -1770,3 +1770,10 @@ test "a week or a month stays vague before a day that isn't in it" {
   ) == "1927-01-11 week 1926-12-27"
   expect filed("It met Tuesday, next week, on Friday, it meets.") == "1927-01-04 1927-01-14"
 }
+
+test "days before or after a day are counted from it" {
+  expect filed("It was two days before yesterday") == "1927-01-03"
+  expect highlighted("It was two days before yesterday") == ["two days before yesterday"]
+  expect filed("It is due ten days after Jan. 3") == "1927-01-13"
+  expect filed("It burned the night before last Tuesday") == "1926-12-27? 1927-01-03?"
+}
