@@ -1777,3 +1777,78 @@ test "days before or after a day are counted from it" {
   expect filed("It is due ten days after Jan. 3") == "1927-01-13"
   expect filed("It burned the night before last Tuesday") == "1926-12-27? 1927-01-03?"
 }
+
+// What `filed` gives for a story that's so many days from each reading of a sentence's one phrase.
+fn moved_by(days: Int, sentence: Str, published: Date) -> Text {
+  alone = story_of(sentence, published).mentions[0].dating
+  dates = alone.readings.map(reading => after(reading.first_day(), days))
+  on_days(dates, is_certain: not alone.is_uncertain())
+}
+
+test "days or weeks before or after any day are counted from each of its readings" (
+  start: u16,
+  count: u8,
+  weekday: Weekday,
+  day: u16,
+) {
+  published = printed_on(day)
+  date = after(published, start % 366 - 183)
+  words = "{when.month_name(date.month)} {min(date.day, 28)}"
+  days: List<Text> = [
+    "yesterday",
+    "tomorrow ({weekday.title})",
+    weekday.title,
+    "last {weekday.title}",
+    "next {weekday.title}",
+    "{weekday.title} of last week",
+    "a week ago {weekday.title}",
+    "the 3rd of last month",
+    words,
+    "last {words}",
+    "{weekday.title}, {words}",
+    "{words}, 1851",
+    "{words}, fifty years ago",
+  ]
+
+  lengths: List<(Text, Int)> = [
+    ("{2 + count % 99} days", 2 + count % 99),
+    ("{2 + count % 9} weeks", 7 * (2 + count % 9)),
+    ("a fortnight", 14),
+    ("the day", 1),
+    ("the night", 1),
+  ]
+
+  lead = each("It is", "It was")
+  for named in days {
+    for (length, size) in lengths {
+      for (side, sign) in [("before", -1), ("after", 1)] {
+        sentence = "{lead} {length} {side} {named}."
+        expect filed(sentence, published) == moved_by(sign * size, "{lead} {named}.", published)
+        expect highlighted(sentence, published) == ["{length} {side} {named}"]
+      }
+    }
+  }
+}
+
+test "nothing is counted from an event, a vague time or a rate" {
+  for words in ["Monday's fire", "yesterday morning's fire", "last Tuesday’s fire", "last week"] {
+    for length in ["two days after", "the night before"] {
+      if words == "last week" and length == "the night before" { continue }  // It's "before last".
+      expect filed("It is {length} {words}.") == filed("It is about {words}.")
+    }
+  }
+
+  expect filed(each("It is $5 a day after Jan. 3.", "They work eight hours a day after Jan. 3."))
+    == "1927-01-03"
+}
+
+test "the words around a count of days bear on it" {
+  expect filed("It is about ten days after Jan. 3.") == "1927-01-12? 1927-01-13? 1927-01-14?"
+  expect filed("It is a year and two days after Jan. 3.") == "1927-01-05?"
+  expect filed("It is put off to the day after Jan. 10.") == "1927-01-11"
+  expect filed("It is shut for ten days after Jan. 3.") == "1927-01-03? 1927-01-13?"
+  expect filed("He died two days before Friday.") == "1926-12-29? 1927-01-05?"
+  expect filed("It is shut from two days before Jan. 10 to {each("Jan. 12", "12")}.")
+    == from_to("1927-01-08", "1927-01-12")
+  expect filed("It is shut from Jan. 3 to two days after Jan. 10.") == "1927-01-03 1927-01-12"
+}
