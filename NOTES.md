@@ -21,9 +21,9 @@
   bushels were sold" is certain in the year 2000, even in a paper of 1927. Should a year that's far
   ahead of the paper be taken for a count?
 - These are read as if some of their words weren't there, and so may be certain on a wrong day:
-  "Tuesday week", "a week next Tuesday", "two days before yesterday", "the night before last
-  Tuesday", "by March 20 men were hired", and "Smith's last Sunday in the parish" (which has the
-  words of "dinner at Smith's last Sunday"). Which does the paper use enough to need a rule?
+  "Tuesday week", "a week next Tuesday", "by March 20 men were hired", and "Smith's last Sunday in
+  the parish" (which has the words of "dinner at Smith's last Sunday"). Which does the paper use
+  enough to need a rule?
 - "It runs a week from Jan. 10 to 17" is taken to begin on the 17th, though it may say how long it
   runs. "Ten to fifteen years ago" is only under fourteen to sixteen, and the parts of "two years
   and three months ago" aren't added up. Should all of their readings be listed?
@@ -117,6 +117,10 @@
   eleven days ago. Both are uncertain.
 - Only the last part of "two years and three days ago", "2 1/2 years ago" or "10-15 years ago" is
   counted, and it's uncertain. "$5 a week from Monday" and "twice a day from Monday" are on Monday.
+- Days or weeks, "the day" or "the night", "before" or "after" a day are counted from each of that
+  day's readings, and a verb before the count settles nothing. "Two days after Monday's fire" and
+  "eight hours a day after Monday" stay on Monday. Of a span of dates, only the first is moved.
+- "For ten days after Jan. 3" may say when or how long, so it's uncertain on the 3rd and the 13th.
 - A day just after "about" or "around" stays where it is, and is uncertain. That goes for "about
   next Tuesday" too, but not for "about yesterday's fire".
 - A day that doesn't exist, such as 30 February, is under its month and is uncertain.

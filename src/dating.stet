@@ -51,6 +51,7 @@ pub table Flaw    | message: Str {
   rough_date      | "the article only gives the date roughly"
   after_her       | "after \"her\" this may not be a date, as in \"her last Sunday here\""
   part_of_length  | "this may be only the end of a longer length of time"
+  after_for       | "after \"for\" this may say how long, and not when"
   after_year      | "the year just before this date may or may not go with it"
 }
 

@@ -51,7 +51,12 @@ fn Reader.nearby_day(edit self) -> i16? {
 
   _ = @accept("the")
   if @accept_all(["day", "before", "yesterday"]) { return -2 }
-  if @accept_all(["night", "before", "last"]) { return -2 }
+  if @accept_all(["night", "before", "last"]) {
+    // Not in "the night before last Tuesday" or "the night before last March 4".
+    var ahead = copy self
+    return if @is_at_weekday() or ahead.month_then_day(:unsaid) is not none { none } else { -2 }
+  }
+
   if @accept_all(["day", "after", "tomorrow"]) { return 2 }
   none
 }

@@ -11,28 +11,41 @@ import ./when { Weekday }
 
 part reader, punctuation, tense, sentences, wording
 part day_phrases, weekday_runs, paired_dates, date_phrases, date_spans, given_years, shift_phrases
-part day_lists, lists, hours, broken_words
+part counted_days, day_lists, lists, hours, broken_words
 
-// `start..end` is where the phrase is in the text.
+// `start..end` is where the phrase is in the text. `step` is taken last, as the ten days are in
+// "ten days after March 4, fifty years ago".
 pub data Phrase {
   start: Size,
   end: Size,
   meaning: Meaning,
   offset: Offset,
   shift: Shift?,
+  step: Shift?,
   flaws: List<Flaw>,
 }
 
 pub fn Phrase.resolve(self, published: Date) -> Dating {
   // Its wording can make a phrase uncertain, and changes nothing else.
-  claim if @shift is none {
+  claim if @shift is none and @step is none {
     result.readings == dating.count_from(@meaning, @offset, published).readings
       and result.flaws == dating.count_from(@meaning, @offset, published).flaws + @flaws
   }
 
-  claim if @shift is some(shift) {
+  claim if @shift is some(shift) and @step is none {
     result.readings == shift.resolve(@meaning, @offset, published).readings
       and result.flaws == shift.resolve(@meaning, @offset, published).flaws + @flaws
+  }
+
+  // A step is taken from whatever the phrase would mean without it.
+  claim if @shift is none and @step is some(step) {
+    stepped = step.apply(dating.count_from(@meaning, @offset, published))
+    result.readings == stepped.readings and result.flaws == stepped.flaws + @flaws
+  }
+
+  claim if @shift is some(shift) and @step is some(step) {
+    stepped = step.apply(shift.resolve(@meaning, @offset, published))
+    result.readings == stepped.readings and result.flaws == stepped.flaws + @flaws
   }
 
   claim if not @flaws.is_empty() { result.is_uncertain() }
@@ -42,12 +55,13 @@ pub fn Phrase.resolve(self, published: Date) -> Dating {
     every when in result.readings { when is not :day(_) }
   }
 
-  dated = if @shift is some(shift) {
+  named = if @shift is some(shift) {
     shift.resolve(@meaning, @offset, published)
   } else {
     dating.count_from(@meaning, @offset, published)
   }
 
+  dated = if @step is some(step) { step.apply(named) } else { named }
   Dating { ..dated, flaws: dated.flaws + @flaws }
 }
 
@@ -76,7 +90,7 @@ pub fn Passage.days(self, published: Date) -> List<Dating>? {
 }
 
 // One of the dates that a rule has read. If it's joined, a span runs on to it from the one before.
-data Term { meaning: Meaning, offset: Offset = 0, is_joined: Bool = false }
+data Term { meaning: Meaning, offset: Offset = 0, step: Shift? = none, is_joined: Bool = false }
 
 fn terms_of(meanings: [Meaning]) -> List<Term> { meanings.map(meaning => Term { meaning }) }
 
@@ -139,9 +153,13 @@ fn Reader.add_phrases(
   }
 
   (start, end) = (@tokens[@first].start, @tokens[@at - 1].end)
-  tense = tense_before(@tokens[..@first])
-  shared_flaws = @flaws_in_wording(shift)
-  closes_span = @lead.is_closed_by(terms)
+
+  // "He died two days before Friday" doesn't say which side of publication the Friday is on.
+  is_counted = terms.any(term => term.step is not none)
+  tense: Which = if is_counted { :unsaid } else { tense_before(@tokens[..@first]) }
+  shared_flaws = @flaws_in_wording(shift, is_counted)
+  closes_span = not is_counted
+    and @lead.is_closed_by(terms)
     and (shift is none or shift == passages[passages.size - 1].phrases[0].shift)
   is_ago = shift is some(length) and length.count < 0
   var was_added = false
@@ -161,7 +179,7 @@ fn Reader.add_phrases(
     // A rough length of time is spread over several dates instead.
     var flaws = copy shared_flaws
     if shift is none and @is_rough_day(meaning) { flaws.push(:rough_date) }
-    phrase = Phrase { start, end, meaning, offset: term.offset, shift, flaws }
+    phrase = Phrase { start, end, meaning, offset: term.offset, shift, step: term.step, flaws }
     if is_joined {
       edit span = passages[passages.size - 1]
       if span.is_move { span.phrases.truncate(1) }
@@ -189,6 +207,10 @@ fn Reader.lead_from(edit self, passages: [Passage], terms: [Term]) -> Lead? {
 }
 
 fn Reader.phrase(edit self) -> (List<Term>, Shift?)? {
+  @attempt((edit r) => r.counted_days()) else @uncounted_phrase()
+}
+
+fn Reader.uncounted_phrase(edit self) -> (List<Term>, Shift?)? {
   if @attempt((edit r) => r.shifted_phrase()) is some((terms, shift)) { return (terms, shift) }
 
   terms = try @plain_phrase()

@@ -4,7 +4,9 @@ part of phrases
 const hedges: [Str] = ["about", "some", "nearly", "almost", "around", "over", "than", "or", "to"]
 
 // After one of these, "a week" means each week.
-const rate_words: [Str] = ["dollar", "dollars", "cents", "once", "twice", "times"]
+const rate_words: [Str] = [
+  "dollar", "dollars", "cents", "once", "twice", "times", "hours", "days", "nights",
+]
 
 // Reads a number in figures or in words, such as "a", "twenty-five" or "one hundred and ten".
 fn Reader.count(edit self) -> i16? {
@@ -42,20 +44,24 @@ fn Reader.unit(edit self) -> Unit? {
   unit
 }
 
-fn Reader.shifted_phrase(edit self) -> (List<Term>, Shift)? {
+// Reads "ten days", and returns it as a shift forward.
+fn Reader.length(edit self) -> Shift? {
   count = try @count()
   unit = try @unit()
   if count == 0 or @follows(["half"]) { return none }
-  is_rough = @follows(hedges)
+  Shift { count, unit, is_rough: @follows(hedges) }
+}
 
+fn Reader.shifted_phrase(edit self) -> (List<Term>, Shift)? {
+  shift = try @length()
+  unit = shift.unit
   if @accept("ago") {
     anchor = @attempt((edit r) => r.anchor(unit, :by_now, is_optional: true))
-    return (anchor else terms_of([present(unit)]), Shift { count: -count, unit, is_rough })
+    return (anchor else terms_of([present(unit)]), Shift { ..shift, count: -shift.count })
   }
 
   // "For a week from Monday" and "$5 a week from Monday" begin on Monday.
   if @follows(["for"]) or @is_rate() { return none }
-  shift = Shift { count, unit, is_rough }
   if @accept("hence") or @accept_all(["from", "now"]) { return (terms_of([present(unit)]), shift) }
   if @accept("from") { (try @anchor(unit, :from_now, is_optional: false), shift) } else { none }
 }

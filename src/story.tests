@@ -1796,7 +1796,8 @@ test "days or weeks before or after any day are counted from each of its reading
   words = "{when.month_name(date.month)} {min(date.day, 28)}"
   days: List<Text> = [
     "yesterday",
-    "tomorrow ({weekday.title})",
+    "tomorrow",
+    "today ({weekday.title})",
     weekday.title,
     "last {weekday.title}",
     "next {weekday.title}",
@@ -1834,7 +1835,7 @@ test "nothing is counted from an event, a vague time or a rate" {
   for words in ["Monday's fire", "yesterday morning's fire", "last Tuesday’s fire", "last week"] {
     for length in ["two days after", "the night before"] {
       if words == "last week" and length == "the night before" { continue }  // It's "before last".
-      expect filed("It is {length} {words}.") == filed("It is about {words}.")
+      expect filed("It is {length} {words}.") == filed("It is {words}.")
     }
   }
 
@@ -1845,7 +1846,8 @@ test "nothing is counted from an event, a vague time or a rate" {
 test "the words around a count of days bear on it" {
   expect filed("It is about ten days after Jan. 3.") == "1927-01-12? 1927-01-13? 1927-01-14?"
   expect filed("It is a year and two days after Jan. 3.") == "1927-01-05?"
-  expect filed("It is put off to the day after Jan. 10.") == "1927-01-11"
+  expect filed("It is two to three days after Jan. 3.") == "1927-01-05? 1927-01-06? 1927-01-07?"
+  expect filed("It is put off to {each("the day", "one day")} after Jan. 10.") == "1927-01-11"
   expect filed("It is shut for ten days after Jan. 3.") == "1927-01-03? 1927-01-13?"
   expect filed("He died two days before Friday.") == "1926-12-29? 1927-01-05?"
   expect filed("It is shut from two days before Jan. 10 to {each("Jan. 12", "12")}.")

@@ -2,11 +2,12 @@
 part of phrases
 
 // The reader has just read the whole phrase.
-fn Reader.flaws_in_wording(self, shift: Shift?) -> List<Flaw> {
+fn Reader.flaws_in_wording(self, shift: Shift?, is_counted: Bool) -> List<Flaw> {
   var flaws = List<Flaw>()
   if @has_read(["or"]) { flaws.push(:choice_of_dates) }
   if @follows(["her"]) and @has_read(["last", "next"]) { flaws.push(:after_her) }
-  if shift is not none and @follows_count() { flaws.push(:part_of_length) }
+  if (shift is not none or is_counted) and @follows_count() { flaws.push(:part_of_length) }
+  if is_counted and @may_be_duration() { flaws.push(:after_for) }
   flaws
 }
 
