@@ -1854,3 +1854,9 @@ test "the words around a count of days bear on it" {
     == from_to("1927-01-08", "1927-01-12")
   expect filed("It is shut from Jan. 3 to two days after Jan. 10.") == "1927-01-03 1927-01-12"
 }
+
+test "Tuesday week, and a week next Tuesday, are a week beyond Tuesday" {
+  expect filed(each("He will come a week next Tuesday", "He will come Tuesday week"))
+    == "1927-01-18"
+  expect filed("He died Monday week") == "1926-12-27"
+}
