@@ -1860,3 +1860,56 @@ test "Tuesday week, and a week next Tuesday, are a week beyond Tuesday" {
     == "1927-01-18"
   expect filed("He died Monday week") == "1926-12-27"
 }
+
+test "a weekday with week after it is a week further from publication, on each side" (
+  weekday: Weekday,
+  day: u16,
+) {
+  published = printed_on(day)
+  verbs: List<(Text, List<Int>)> = [("It is", [-7, 7]), ("He died", [-7]), ("He will come", [7])]
+  for (verb, from_today) in verbs {
+    for which in ["", "last ", "next ", "this "] {
+      words = "{which}{weekday.title}"
+      var dates = List<Date>()
+      for reading in story_of("{verb} {words}.", published).mentions[0].dating.readings {
+        date = reading.first_day()
+        if date < published { dates.push(after(date, -7)) }
+        if date > published { dates.push(after(date, 7)) }
+        if date == published { dates += from_today.map(days => after(date, days)) }
+      }
+
+      expect filed("{verb} {words} week.", published) == on_days(dates, is_certain: dates.size == 1)
+      expect highlighted("{verb} {words} week.", published) == ["{words} week"]
+    }
+  }
+}
+
+test "weeks just before next and a weekday are counted from it" (weekday: Weekday, day: u16) {
+  published = printed_on(day)
+  for (length, days) in [("a week", 7), ("three weeks", 21), ("a fortnight", 14)] {
+    words = "{length} next {weekday.title}"
+    expect filed("It is {words}.", published)
+      == moved_by(days, "It is next {weekday.title}.", published)
+    expect highlighted("It is {words}.", published) == [words]
+  }
+}
+
+test "a week that belongs to something else moves no weekday" {
+  expect filed(
+    each(
+      "He will come Tuesday weeks late.",
+      "It will open Tuesday week days only.",
+      "He leaves for a week next Tuesday.",
+      "He gets $5 a week next Tuesday.",
+    )
+  ) == "1927-01-11"
+  expect filed("He died Tuesday week before last.") == "1926-12-21"
+}
+
+test "Tuesday week goes with other words as Tuesday does" {
+  expect filed("It will be held Monday and Tuesday week.") == "1927-01-17 1927-01-18"
+  expect filed("It will be held Monday to Wednesday week.") == from_to("1927-01-17", "1927-01-19")
+  expect filed("It is two days after next Tuesday week.") == "1927-01-20"
+  expect filed("It is a week from Tuesday week.") == "1927-01-25"
+  expect filed("It will open about next Tuesday week.") == "1927-01-18?"
+}
