@@ -20,10 +20,9 @@
 - A count from 1000 to 2199 can be taken for a year, and then hides the true day. "Jan. 3, 2000
   bushels were sold" is certain in the year 2000, even in a paper of 1927. Should a year that's far
   ahead of the paper be taken for a count?
-- These are read as if some of their words weren't there, and so may be certain on a wrong day:
-  "Tuesday week", "a week next Tuesday", "by March 20 men were hired", and "Smith's last Sunday in
-  the parish" (which has the words of "dinner at Smith's last Sunday"). Which does the paper use
-  enough to need a rule?
+- These are read as if some of their words weren't there, and so may be certain on a wrong day: "by
+  March 20 men were hired", and "Smith's last Sunday in the parish" (which has the words of "dinner
+  at Smith's last Sunday"). Which does the paper use enough to need a rule?
 - "It runs a week from Jan. 10 to 17" is taken to begin on the 17th, though it may say how long it
   runs. "Ten to fifteen years ago" is only under fourteen to sixteen, and the parts of "two years
   and three months ago" aren't added up. Should all of their readings be listed?
@@ -60,6 +59,8 @@
 - "Tuesday of the past week" and "March 4 of the past year" are dated as they are with "last", and
   "of the coming" as with "next". "The current" week, month or year is this one.
 - "This Friday" is the one in the paper's week, or if that has gone by, that one or the coming one.
+- "Tuesday week" is a week further from publication than "Tuesday". The paper's own day moves both
+  ways, unless a verb settles it. "A week next Tuesday" is "a week from next Tuesday".
 - A weekday by itself, or "on the 3rd", may be the one before publication or the one after.
 - In a list of weekdays that ends with "and" or "or", each day is dated as if it stood alone with
   the words that the list shares. With "or", all are uncertain. The whole run is highlighted.

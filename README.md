@@ -34,7 +34,7 @@ under both 8 and 15 January.
 
 | Filed under | Phrases such as |
 |-|-|
-| A day | yesterday, to-morrow, last night, next Friday, Tuesday of last week, ten days ago, a week from today, two days before yesterday, the third of last month, the 4th inst., Jan. 14, March 3-5, 1902, March 4 in the year 1851 |
+| A day | yesterday, to-morrow, last night, next Friday, Tuesday week, Tuesday of last week, ten days ago, a week from today, two days before yesterday, the third of last month, the 4th inst., Jan. 14, March 3-5, 1902, March 4 in the year 1851 |
 | Each day of a run | next Friday and Saturday; Monday, Tuesday or Wednesday; Monday to Friday of last week; Friday & Saturday, Dec. 31 & Jan. 1; Sunday-Monday-Tuesday, Jan. 16-17-18 |
 | Each day of a span | January 10 to January 14; Jan. 30-Feb. 2; the 10th to the 14th of January; Monday, Jan. 10, to Friday, Jan. 14; next Monday-Friday; Monday to Wednesday, Jan. 17 to 19 |
 | "Week of …" | last week, a fortnight ago |

@@ -21,8 +21,9 @@ pub type Meaning =
   | days_away(i16)              // "yesterday" is -1
   | days_away_on(i16, Weekday)  // "tomorrow (Friday)"
   | weekday(Weekday, Which)
-  | week(i16)                      // "last week" is -1
-  | weekday_of_week(Weekday, i16)  // "Tuesday of last week"
+  | weekday_week(Weekday, Which, tense: Which)  // "this Tuesday week"
+  | week(i16)                                   // "last week" is -1
+  | weekday_of_week(Weekday, i16)               // "Tuesday of last week"
   | weekend(Which)
   | year(YearName)
   | month(MonthName)
@@ -97,6 +98,16 @@ pub fn resolve(meaning: Meaning, published: Date) -> Dating {
       result.readings.has(:day(date))
         == (date.weekday() == weekday.number()
           and is_plausible(which, published.weekday(), days_between(published, date)))
+    }
+  }
+
+  // "Tuesday week" is a week further off than each day that "Tuesday" can mean, and nothing else.
+  claim if meaning is :weekday_week(weekday, which, tense) {
+    every when: When {
+      result.readings.has(when)
+        == (when is :day(date)
+          and date.weekday() == weekday.number()
+          and is_week_further(which, tense, published.weekday(), days_between(published, date)))
     }
   }
 
@@ -237,6 +248,9 @@ pub fn resolve(meaning: Meaning, published: Date) -> Dating {
       Dating { readings: [] }
     }
     :weekday(weekday, which) => Dating { readings: weekday_dates(published, weekday, which) }
+    :weekday_week(weekday, which, tense) => Dating {
+      readings: days_a_week_further(published, weekday, which, tense),
+    }
     :week(weeks) => Dating { readings: weeks_away(published, weeks) }
     :weekday_of_week(weekday, weeks) => Dating { readings: days_in_week(published, weekday, weeks) }
     :weekend(which) => Dating { readings: weekend_days(published, which) }
@@ -324,7 +338,8 @@ fn count_on(ends: [When], weekday: Weekday?, offset: Offset) -> List<When> {
 
 fn weekday_in(meaning: Meaning) -> Weekday? {
   match meaning {
-    :weekday(weekday, _) | :weekday_of_week(weekday, _) | :days_away_on(_, weekday) => weekday
+    :weekday(weekday, _) | :weekday_of_week(weekday, _) | :weekday_week(weekday, _, _) => weekday
+    :days_away_on(_, weekday) => weekday
     :date(_, _, weekday) | :bare_date(_, _, weekday) | :date_after_year(_, _, weekday, _) => weekday
     :days_away(_) | :week(_) | :weekend(_) | :year(_) | :month(_) => none
   }

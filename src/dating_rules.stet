@@ -29,6 +29,12 @@ spec fn is_plausible(which: Which, printed_on: Int, gap: Int) -> Bool {
   }
 }
 
+// A week either way from the paper's own day is plausible, unless the verb says which way.
+spec fn is_week_further(which: Which, tense: Which, printed_on: Int, gap: Int) -> Bool {
+  (gap <= -7 and is_plausible(which, printed_on, gap + 7) and (gap < -7 or tense is not :from_now))
+    or (gap >= 7 and is_plausible(which, printed_on, gap - 7) and (gap > 7 or tense is not :by_now))
+}
+
 // A weekend goes by its Saturday, except that "last weekend" is never one that's still going on.
 spec fn is_in_weekend(date: Date, which: Which, published: Date) -> Bool {
   saturday = days_between(published, date) - (date.weekday() - 6)

@@ -90,7 +90,7 @@ fn Reader.weekday_phrase(edit self) -> List<Term>? {
   var which = @leading_which()
   if @attempt((edit r) => r.weekdays_of_other_week()) is not none { return [] }
   if which is :unsaid and @attempt((edit r) => r.weekdays_of_week()) is some(days) { return days }
-  if @attempt((edit r) => r.spans_after_words(which)) is some(days) { return days }
+  if @attempt((edit r) => r.spans_after_words(which)) is some(days) { return @with_week(days) }
   var weekdays = try @weekdays()
   if which is :unsaid {
     if @follows(weekday_spoilers) or @follows_nth() { return [] }
@@ -107,7 +107,28 @@ fn Reader.weekday_phrase(edit self) -> List<Term>? {
     return []
   }
 
-  weekdays.map(weekday => Term { meaning: :weekday(weekday, which) })
+  @with_week(weekdays.map(weekday => Term { meaning: :weekday(weekday, which) }))
+}
+
+// Reads the end of "Tuesday week", if it's there.
+fn Reader.with_week(edit self, terms: [Term]) -> List<Term> {
+  var ahead = copy self
+  if not ahead.accept("week") or ahead.is_at(["-", "day", "days", "end", "ends", "of"]) {
+    return terms
+  }
+
+  @at = ahead.at
+  terms.map(term => match term.meaning {
+    :weekday(weekday, which) => Term {
+      ..term,
+      meaning: :weekday_week(
+        weekday,
+        which,
+        if which is :by_now | :from_now { which } else { :unsaid },
+      ),
+    }
+    else => term
+  })
 }
 
 // "The 2nd Tuesday" is like "the second Tuesday".

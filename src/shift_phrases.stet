@@ -63,7 +63,11 @@ fn Reader.shifted_phrase(edit self) -> (List<Term>, Shift)? {
   // "For a week from Monday" and "$5 a week from Monday" begin on Monday.
   if @follows(["for"]) or @is_rate() { return none }
   if @accept("hence") or @accept_all(["from", "now"]) { return (terms_of([present(unit)]), shift) }
-  if @accept("from") { (try @anchor(unit, :from_now, is_optional: false), shift) } else { none }
+
+  // "A week next Tuesday" needs no "from".
+  is_at_next_weekday = @is_at(["next"]) and @tokens.get(@at + 1)?.kind is :weekday(_)
+  if not (@accept("from") or (unit is :week | :fortnight and is_at_next_weekday)) { return none }
+  (try @anchor(unit, :from_now, is_optional: false), shift)
 }
 
 fn Reader.is_rate(self) -> Bool {
@@ -92,6 +96,7 @@ fn Reader.anchor(edit self, unit: Unit, side: Which, is_optional: Bool) -> List<
 fn as_anchor(terms: [Term], unit: Unit, side: Which, is_optional: Bool) -> List<Term>? {
   is_finer = match (try terms.first()).meaning {
     :days_away(_) | :days_away_on(_, _) | :weekday(_, _) | :weekend(_) => true
+    :weekday_week(_, _, _) => true
     :week(_) => unit.months > 0
     :month(:away(_) | :named(_, _)) => unit is :year
     :date(_, :away(_) | :named(_, _), none) => unit is :year or not is_optional

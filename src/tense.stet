@@ -44,6 +44,8 @@ fn tense_before(before: [Token]) -> Which {
 fn with_tense(meaning: Meaning, tense: Which) -> Meaning {
   match meaning {
     :weekday(weekday, :unsaid) => :weekday(weekday, tense)
+    :weekday_week(weekday, :unsaid, _) => :weekday_week(weekday, tense, tense)
+    :weekday_week(weekday, which, :unsaid) => :weekday_week(weekday, which, tense)
     :month(:named(month, :unsaid)) => :month(:named(month, tense))
     :date(day, :named(month, :unsaid), weekday) => :date(day, :named(month, tense), weekday)
     :bare_date(day, :unsaid, weekday) => :bare_date(day, tense, weekday)

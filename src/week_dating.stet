@@ -20,6 +20,25 @@ fn days_in_week(published: Date, weekday: Weekday, weeks: i16) -> List<When> {
   days_from(published, [min(from_monday, from_sunday), max(from_monday, from_sunday)])
 }
 
+fn days_a_week_further(
+  published: Date,
+  weekday: Weekday,
+  which: Which,
+  tense: Which,
+) -> List<When> {
+  claim every when: When {
+    result.has(when)
+      == (when is :day(date)
+        and date.weekday() == weekday.number()
+        and is_week_further(which, tense, published.weekday(), days_between(published, date)))
+  }
+
+  near = weekday_offsets(published.weekday(), weekday.number(), which)
+  behind = near.filter(days => days < 0 or (days == 0 and tense is not :from_now))
+  ahead = near.filter(days => days > 0 or (days == 0 and tense is not :by_now))
+  days_from(published, behind.map(days => days - 7) + ahead.map(days => days + 7))
+}
+
 // Something that happened over a weekend may have been on its Saturday or its Sunday.
 fn weekend_days(published: Date, which: Which) -> List<When> {
   claim every when: When {
