@@ -1913,3 +1913,9 @@ test "Tuesday week goes with other words as Tuesday does" {
   expect filed("It is a week from Tuesday week.") == "1927-01-25"
   expect filed("It will open about next Tuesday week.") == "1927-01-18?"
 }
+
+test "a length of time before a span says how long it is" {
+  expect filed(each("It runs a week from Jan. 10 to 17", "It runs a week from Jan. 10 to Jan. 17"))
+    == from_to("1927-01-10", "1927-01-17")
+  expect filed("It was postponed one week from Jan. 10 to Jan. 17") == "1927-01-10 1927-01-17"
+}
