@@ -1919,3 +1919,42 @@ test "a length of time before a span says how long it is" {
     == from_to("1927-01-10", "1927-01-17")
   expect filed("It was postponed one week from Jan. 10 to Jan. 17") == "1927-01-10 1927-01-17"
 }
+
+test "a span or a move is dated the same with any length of time before its from" (
+  start: u8,
+  length: u8,
+  count: u8,
+  day: u16,
+) {
+  published = printed_on(day)
+  first = after(published, Int(start % 84) - 42)
+  last = after(first, 1 + length % 40)
+  (opening, closing) = (when.weekday_name(first), when.weekday_name(last))
+  var ways = ways_to_span(first, last)
+  ways += ["{opening}_{closing}", "next {opening}_{closing}", "{opening}_{closing} of next week"]
+  lengths: List<Text> = [
+    "a week",
+    "{1 + count} days",
+    "about twenty-one days",
+    "for a fortnight",
+    "two or three months",
+    "one year",
+  ]
+
+  for way in ways {
+    span = way.replace("_", span_links[count % span_links.size])
+    for verb in ["It runs", "It is postponed", "They put off the dance"] {
+      for time in lengths {
+        sentence = "{verb} {time} from {span}."
+        expect filed(sentence, published) == filed("{verb} from {span}.", published)
+        expect highlighted(sentence, published) == highlighted("{verb} from {span}.", published)
+      }
+    }
+  }
+}
+
+test "a length of time still counts from a day that begins no span" {
+  expect filed(
+    each("It is put off a week from Jan. 10.", "He goes a week from next Monday to Boston.")
+  ) == "1927-01-17"
+}
