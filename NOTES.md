@@ -23,9 +23,8 @@
 - These are read as if some of their words weren't there, and so may be certain on a wrong day: "by
   March 20 men were hired", and "Smith's last Sunday in the parish" (which has the words of "dinner
   at Smith's last Sunday"). Which does the paper use enough to need a rule?
-- "It runs a week from Jan. 10 to 17" is taken to begin on the 17th, though it may say how long it
-  runs. "Ten to fifteen years ago" is only under fourteen to sixteen, and the parts of "two years
-  and three months ago" aren't added up. Should all of their readings be listed?
+- "Ten to fifteen years ago" is only under fourteen to sixteen, and the parts of "two years and
+  three months ago" aren't added up. Should all of their readings be listed?
 - An em dash or "--" doesn't join a span, since it also ends a dateline. So "Jan. 10—14" is only on
   the 10th. "Tues.", "from 1890 to 1895", and words with a soft hyphen or a ligature ("ﬁrst") aren't
   read. Does the archive have those?
@@ -101,6 +100,8 @@
 - A span that's listed in full is highlighted whole. Otherwise each end that has its own month is
   highlighted by itself.
 - Nothing is filled in between two lists or two spans, as in "from Jan. 10-11 to Jan. 17-18".
+- A length of time just before "from" and a span, of dates or of weekdays, shifts nothing, and a
+  move is still a move. So "a week from Jan. 10 to 17" begins on the 10th.
 - "Monday, and Friday" is taken for two clauses, unless the sentence ends there or with a week.
 - A month or a date with no year is certain within three months of publication. Further off, it may
   be the one before or the one after.

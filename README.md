@@ -97,8 +97,7 @@ Proved of dates, once a phrase has been recognized:
   to the day that its last date names, and no other. That covers "Jan. 10 to 14", "Jan. 30 to the
   2nd" and "a year ago Feb. 27 to March 1". It's listed in full if each reading has such a last day,
   within 31 days, and its first date is no misprint. A move between two such dates has only its
-  ends. Any other move is only tested, and so is a span that's shifted by days, weeks or months, as
-  in "a week from Jan. 10 to 14".
+  ends. Any other move is only tested.
 
 Proved of what's loaded and shown:
 - Every line that begins with "Published:" gives an article with that date, or a report. With a real

@@ -8,7 +8,7 @@ const mendable: List<Text> = tokens.date_words + grammar_words()
 const other_words = """
   today tonight tomorrow yesterday weekend past coming present current hundred ago hence now of
   inst instant ult ultimo prox proximo shall take took place broke out passed away be are were been
-  being have school schools door lord more all thousand put off midnight clock
+  being have school schools door lord more all thousand put off midnight clock another several
   """
 
 fn grammar_words() -> List<Text> {

@@ -12,7 +12,7 @@ const longest_object = 5
 
 fn Reader.is_move(self) -> Bool {
   if not @follows(["from"]) { return false }
-  words = @tokens[..@first - 1].last_items(longest_object + 2)
+  words = without_length(@tokens[..@first - 1]).last_items(longest_object + 2)
   for at in reverse 0..words.size {
     is_verb = moving_verbs.has(words[at].text)
       or (words[at].text == "off" and words.get(at - 1)?.text == "put")
@@ -20,6 +20,19 @@ fn Reader.is_move(self) -> Bool {
   }
 
   false
+}
+
+// Leaves out the end of "postponed one week" or "put off for two or three days".
+fn without_length(words: [Token]) -> [Token] {
+  if words.last()?.kind is not :unit(_) { return words }
+  last = words.find_last_where(word => not is_part_of_length(word)) else return words[..0]
+  words[..last + 1]
+}
+
+fn is_part_of_length(token: Token) -> Bool {
+  token.kind is :unit(_) | :number(_) | :number_word(_)
+    or hedges.has(token.text)
+    or token.text is "a" | "-" | "hundred" | "and" | "for" | "by" | "another" | "few" | "several"
 }
 
 // Whether these words may only name what was moved, as in "postponed the dance from".
@@ -65,6 +78,15 @@ fn Reader.past_span(self) -> Reader? {
   }
 
   if ahead.date_phrase() is some([_, ..]) { ahead } else { none }
+}
+
+// Whether the terms that were just read are a span of dates or weekdays, or the first end of one.
+fn Reader.begins_span(self, terms: [Term]) -> Bool {
+  var ahead = copy self
+  last = terms.last() else return false
+  terms.any(term => term.is_joined or term.offset != 0)
+    or (last.is_date() and @past_span() is not none)
+    or (last.meaning is :weekday(_, _) and ahead.closing_weekday() is not none)
 }
 
 // Whether a phrase with these terms begins with the last date of the span that leads up to it. In

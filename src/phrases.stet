@@ -73,7 +73,7 @@ pub fn Passage.days(self, published: Date) -> List<Dating>? {
   claim if result is some(days) { @phrases.size >= 2 and days.size >= 2 }
 
   // Its days are those between its first and last dates, once any "a year ago" has moved them.
-  claim if @phrases is [first, .., last] and (first.shift is none or first.shift?.unit is :year) {
+  claim if @phrases is [first, .., last] {
     closing = Phrase { ..last, shift: first.shift, flaws: [] }.resolve(published)
     result == spans.days(first.resolve(published), first.meaning, last.meaning, closing)
   }
@@ -82,11 +82,8 @@ pub fn Passage.days(self, published: Date) -> List<Dating>? {
 
   // One year may have a leap day that another lacks, so "a year ago" moves the ends, and not the
   // days between them.
-  shift = if first.shift?.unit is :year { first.shift } else { none }
-  opening = Phrase { ..first, shift }.resolve(published)
-  closing = Phrase { ..last, shift, flaws: [] }.resolve(published)
-  days = try spans.days(opening, first.meaning, last.meaning, closing)
-  if shift is none and first.shift is some(step) { days.map(day => step.apply(day)) } else { days }
+  closing = Phrase { ..last, shift: first.shift, flaws: [] }.resolve(published)
+  spans.days(first.resolve(published), first.meaning, last.meaning, closing)
 }
 
 // One of the dates that a rule has read. If it's joined, a span runs on to it from the one before.
@@ -199,9 +196,7 @@ fn Reader.lead_from(edit self, passages: [Passage], terms: [Term]) -> Lead? {
   if @accept("on") or @accept_all([",", "on"]) { return :year(try phrase.year()) }
   if phrase.shift is none and @accept_list_link(phrase.meaning) { return :list(phrase.meaning) }
 
-  // "Two weeks from Jan. 10 to Jan. 24" isn't a span that begins on the 24th.
-  is_ahead = phrase.shift is some(shift) and shift.count > 0
-  can_open = passage.phrases.size == 1 and terms[terms.size - 1].is_date() and not is_ahead
+  can_open = passage.phrases.size == 1 and terms[terms.size - 1].is_date()
   if not can_open or not @accept_range() { return none }
   :span(Opening { is_one_date: terms.size == 1, is_move: @is_move() })
 }

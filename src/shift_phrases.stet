@@ -67,7 +67,11 @@ fn Reader.shifted_phrase(edit self) -> (List<Term>, Shift)? {
   // "A week next Tuesday" needs no "from".
   is_at_next_weekday = @is_at(["next"]) and @tokens.get(@at + 1)?.kind is :weekday(_)
   if not (@accept("from") or (unit is :week | :fortnight and is_at_next_weekday)) { return none }
-  (try @anchor(unit, :from_now, is_optional: false), shift)
+  has_from = @is_after(["from"])
+  terms = try @anchor(unit, :from_now, is_optional: false)
+
+  // "A week from Jan. 10 to 17" only says how long the span is.
+  if has_from and @begins_span(terms) { none } else { (terms, shift) }
 }
 
 fn Reader.is_rate(self) -> Bool {

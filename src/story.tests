@@ -661,7 +661,6 @@ test "dates that only look like the ends of a span have nothing between them" {
   expect filed("It shut on 3 Jan. Until 14 Jan. it is dark.") == "1927-01-03 1927-01-14"
   expect filed("It is Jan. 10-Jan. 12-Jan. 14.") == "1927-01-10 1927-01-12 1927-01-14"
   expect filed("It is open from 9 until the 14th of January.") == "1927-01-14"
-  expect filed("It runs two weeks from Jan. 10 to Jan. 24.") == "1927-01-24"
   expect filed("He went on Jan. 3 to the 5th floor.") == "1927-01-03"
   expect filed("It was moved from Jan. 14 to the 10th.") == "1927-01-14"
 }
@@ -811,7 +810,7 @@ test "other words that place a span of weekdays" {
       "It is next week on Monday to Wednesday.",
     )
   ) == "1927-01-10 1927-01-11 1927-01-12"
-  expect filed("It is a week from next Monday to Tuesday.") == "1927-01-17 1927-01-18"
+  expect filed("It is a week from next Monday to Tuesday.") == "1927-01-10 1927-01-11"
   expect filed("It was moved from Monday to Friday of last week.") == "1926-12-27 1926-12-31"
   expect filed("It was postponed from next Monday to Friday.") == "1927-01-10 1927-01-14"
 }
@@ -976,7 +975,7 @@ test "a span that's a year ago has the days of its own February" {
     == from_to("1926-01-11", "1926-01-15")
   expect filed("It was a year ago the 30th ult. to the 2nd inst.")
     == from_to("1925-12-30", "1926-01-02")
-  expect filed("It runs a week from Jan. 10 to 14.") == from_to("1927-01-17", "1927-01-21")
+  expect filed("It runs a week from Jan. 10 to 14.") == from_to("1927-01-10", "1927-01-14")
 }
 
 test "a span that's some years ago is filed as if it gave that year" (
@@ -1917,6 +1916,7 @@ test "Tuesday week goes with other words as Tuesday does" {
 test "a length of time before a span says how long it is" {
   expect filed(each("It runs a week from Jan. 10 to 17", "It runs a week from Jan. 10 to Jan. 17"))
     == from_to("1927-01-10", "1927-01-17")
+  expect filed("It runs two weeks from Jan. 10 to Jan. 24.") == from_to("1927-01-10", "1927-01-24")
   expect filed("It was postponed one week from Jan. 10 to Jan. 17") == "1927-01-10 1927-01-17"
 }
 
@@ -1934,7 +1934,7 @@ test "a span or a move is dated the same with any length of time before its from
   ways += ["{opening}_{closing}", "next {opening}_{closing}", "{opening}_{closing} of next week"]
   lengths: List<Text> = [
     "a week",
-    "{1 + count} days",
+    "{1 + Int(count)} days",
     "about twenty-one days",
     "for a fortnight",
     "two or three months",
