@@ -1958,3 +1958,7 @@ test "a length of time still counts from a day that begins no span" {
     each("It is put off a week from Jan. 10.", "He goes a week from next Monday to Boston.")
   ) == "1927-01-17"
 }
+
+test "an adjournment isn't on the days between" {
+  expect filed("The court adjourned from Jan. 10 to Jan. 14") == "1927-01-10 1927-01-14"
+}
