@@ -1451,7 +1451,9 @@ test "however a move is worded, it has only its ends" (start: u8, gap: u8, day: 
   ends = dates_near(published, start, [gap])
   span = ways_to_write(ends)[start % 3].join(" to ")
   for object in ["", " it", " the dance", " their annual meeting", " the date of the fair"] {
-    for verb in ["moved", "changed", "postponed", "will postpone", "deferred", "put off"] {
+    for verb in [
+      "moved", "changed", "postponed", "will postpone", "deferred", "put off", "adjourned",
+    ] {
       expect filed("They {verb}{object} from {span}.", published) == on_days(ends, is_certain: true)
     }
 
