@@ -6,8 +6,6 @@
   many and marks both uncertain, since the editor can dismiss a date but can't find a missing one.
 - The spec doesn't say what "this week" is in a past year. It's the same calendar dates as this
   Monday to Sunday, whatever weekdays they were then.
-- "Adjourned" doesn't mark a move, so "adjourned from Jan. 10 to Jan. 14" is on all five days, as a
-  recess would be. Should it have only its ends?
 - A first day with no month of its own isn't always read. "From the 30th to the 2nd of February" is
   only on the 2nd. "From the 10th to the 14th" gives no date, though with "till" it gives the 14th.
   Should those be spans?

@@ -65,10 +65,10 @@ January, "the sale was put off to Feb. 7" gains a false day, while "he was born 
 
 A span of dates has only its two ends if it has over 31 days, or if an end has the wrong weekday or
 doesn't exist (but "Feb. 27 to 30", with only a number for its end, keeps the 28th). So has a move:
-"moved", "changed", "postponed", "deferred" or "put off", then perhaps what was moved, and "from". A
-span of weekdays needs a week, dates, or words before it that place it, such as "next" or "was
-held". In "open Monday to Friday", only the ends are dated. Weekdays with only commas between them
-need a week or dates to be a list.
+"moved", "changed", "postponed", "deferred", "adjourned" or "put off", then perhaps what was moved or
+for how long, and "from". A span of weekdays needs a week, dates, or words before it that place it,
+such as "next" or "was held". In "open Monday to Friday", only the ends are dated. Weekdays with
+only commas between them need a week or dates to be a list.
 
 After "her", a phrase with "last" or "next" is dated as usual and is marked uncertain, since the
 words can't always tell "a party for her last Tuesday" from "her last Sunday in the parish". Any

@@ -5,7 +5,7 @@ part of phrases
 const range_words: [Str] = ["-", "–", "to", "through", "thru", "until", "till"]
 
 // After one of these and "from", nothing happened on the days between a span's ends.
-const moving_verbs: [Str] = ["moved", "changed", "postponed", "postpone", "deferred"]
+const moving_verbs: [Str] = ["moved", "changed", "postponed", "postpone", "deferred", "adjourned"]
 
 // How many words may stand between the verb and "from", as "the date of the fair" does.
 const longest_object = 5
