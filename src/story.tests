@@ -1964,3 +1964,9 @@ test "a length of time still counts from a day that begins no span" {
 test "an adjournment isn't on the days between" {
   expect filed("The court adjourned from Jan. 10 to Jan. 14") == "1927-01-10 1927-01-14"
 }
+
+test "the far end of a span may follow its first date's year" {
+  expect filed("The mill stood idle from Dec. 30, 1901, to March 2")
+    == "1901-12-30 1902-03-02? 1927-03-02?"
+  expect filed("It is closed from Dec. 20, 1926, to March 2") == "1926-12-20 1927-03-02"
+}
