@@ -1970,3 +1970,50 @@ test "the far end of a span may follow its first date's year" {
     == "1901-12-30 1902-03-02? 1927-03-02?"
   expect filed("It is closed from Dec. 20, 1926, to March 2") == "1926-12-20 1927-03-02"
 }
+
+test "a long span with only a first year ends both after its start and as usual" (
+  years_ago: u8,
+  start: u16,
+  length: u16,
+  day: u16,
+) {
+  published = printed_on(day)
+  first = after(published, start % 366 - 365 * Int(years_ago % 60) - 183)
+  last = after(first, 31 + length % 330)
+  opening = "{when.month_name(first.month)} {first.day}"
+  var openings: List<Text> = ["{opening}, {first.year},", "{opening} in the year {first.year}"]
+  if first.year == published.year - 1 { openings.push("{opening} of last year") }
+  for lead in ["It is", "It was shut", "It is moved"] {
+    for names in ways_to_write([last]) {
+      usual = story_of("{lead} by {names[0]}.", published).shelves()
+      ends = Set.of(usual + [:dated(:day(last))])
+      for words in openings {
+        story = story_of("{lead} from {words} to {names[0]}.", published)
+        expect story.mentions is [from, to]
+          and from.dating == Dating { readings: [:day(first)] }
+          and to.dating.readings.size == ends.size
+          and ends.all(shelf => to.points_to(shelf))
+          and story.article.text[to.start..to.end] == names[0]
+        if ends.size > 1 { expect story.mentions[1].dating.is_uncertain() }
+        if usual == [:dated(:day(last))] { expect not story.mentions[1].dating.is_uncertain() }
+      }
+    }
+  }
+}
+
+test "any way of giving a span's first year reaches its far end" {
+  expect filed("It is a year ago Jan. 10 to March 2.") == "1926-01-10 1926-03-02? 1927-03-02?"
+  expect filed("In 1851, on Jan. 10 to March 2, it snowed.")
+    == "1851 1851-01-10? 1851-03-02? 1927-01-10? 1927-03-02?"
+  expect filed("It ran from Jan. 10, 1902, to the 10th.")
+    == "1902-01-10 1902-02-10? 1926-12-10? 1927-01-10?"
+  expect filed("It ran from Dec. 30, 1901, to Feb. 29.") == "1901-12-30 1904-02-29? 1927-02?"
+  expect filed("It ran from Dec. 30, 1901, to Feb. 30.") == "1901-12-30 1902-02? 1927-02?"
+  expect filed("It ran from Feb. 30, 1902, to March 2.") == "1902-02? 1902-03-02? 1927-03-02?"
+}
+
+test "a last date that's placed by its own words, or by a short span, has no other" {
+  expect filed("It ran from Dec. 30, 1901, to March 2, 1905.") == "1901-12-30 1905-03-02"
+  expect filed("It ran from Dec. 30, 1901, to March 2 last.") == "1901-12-30 1926-03-02"
+  expect filed("It is moved from Dec. 30, 1901, to Jan. 2.") == "1901-12-30 1902-01-02"
+}
