@@ -11,10 +11,6 @@
   Should those be spans?
 - A span with a misprinted end has only its ends, yet "Feb. 27 to 30" and "Tuesday, Jan. 10 to 14"
   keep the days between, since dropping them would lose true days. Should they?
-- A span that has only its ends doesn't pass its first date's year on. In a paper of January 1927,
-  "from Dec. 30, 1901, to March 2" ends on 2 March 1927, and so does "a year ago Jan. 10 to March
-  2". That may break rule 8, but in "he served from Jan. 10, 1902, to January 3" it's what is meant.
-  Should the last date be listed in both years, uncertain?
 - A count from 1000 to 2199 can be taken for a year, and then hides the true day. "Jan. 3, 2000
   bushels were sold" is certain in the year 2000, even in a paper of 1927. Should a year that's far
   ahead of the paper be taken for a count?
@@ -91,6 +87,8 @@
 - A span of dates with no year takes its years, and any doubt, from its first date. The last date's
   weekday may choose among them. A last date with no month is the next day with that number. If
   every reading ends on the same day, having several casts no doubt on that day.
+- "A year ago" and "in 1851, on" give a span's first date a year too. The last date of a span with
+  only its ends doesn't follow that year if its own words place it, as in "to March 2 last".
 - "March 4, fifty years ago" and "Tuesday a week ago" are dated as they are with the "ago" first. A
   weekday beside such a date isn't checked. After a comma, the clause has to end at "ago".
 - With "a year ago" or its like, it's the year that is reached that decides whether there's a 29

@@ -70,6 +70,11 @@ for how long, and "from". A span of weekdays needs a week, dates, or words befor
 such as "next" or "was held". In "open Monday to Friday", only the ends are dated. Weekdays with
 only commas between them need a week or dates to be a list.
 
+If a span has only its ends, and only its first date is given a year, the last is listed both as the
+first such day after the start and as usual, and is uncertain if those differ. So "from Dec. 30,
+1901, to March 2" ends in 1902 or in the paper's own time. A move of up to 31 days just ends after
+its start.
+
 After "her", a phrase with "last" or "next" is dated as usual and is marked uncertain, since the
 words can't always tell "a party for her last Tuesday" from "her last Sunday in the parish". Any
 other phrase, such as "this Friday", is dated as it is after "him". "His last Sunday" gives no date.
@@ -97,7 +102,7 @@ Proved of dates, once a phrase has been recognized:
   to the day that its last date names, and no other. That covers "Jan. 10 to 14", "Jan. 30 to the
   2nd" and "a year ago Feb. 27 to March 1". It's listed in full if each reading has such a last day,
   within 31 days, and its first date is no misprint. A move between two such dates has only its
-  ends. Any other move is only tested.
+  ends. Any other move is only tested, and so is finding the far end of a span from its first year.
 
 Proved of what's loaded and shown:
 - Every line that begins with "Published:" gives an article with that date, or a report. With a real

@@ -175,6 +175,10 @@ fn Phrase.year(self) -> YearName? {
   }
 }
 
+fn Phrase.has_year(self) -> Bool {
+  @shift?.unit is :year or @meaning is :date(_, :of_year(_, _), _) | :date_after_year(_, _, _, _)
+}
+
 // A year and "on" may give their year to a date that says nothing of its own, and a month may give
 // its tense to the next one in a list.
 fn Lead.apply(self, meaning: Meaning) -> Meaning {

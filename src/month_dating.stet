@@ -140,7 +140,7 @@ fn dates_in(months: [YearMonth], day: Day) -> List<Date> {
 
 // The words can't tell "In 1851, on March 4, he was born" from "The firm, founded in 1880, on
 // January 3 opened a store". There's no doubt only if both come to the same thing.
-fn in_either_year(given: Dating, usual: Dating) -> Dating {
+pub fn in_either_year(given: Dating, usual: Dating) -> Dating {
   claim every when: When {
     result.readings.has(when) == (given.readings.has(when) or usual.readings.has(when))
   }

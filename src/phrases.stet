@@ -68,7 +68,7 @@ pub fn Phrase.resolve(self, published: Date) -> Dating {
 // One phrase, or the dates of a span in order. A move, as in "postponed from", has only its ends.
 pub data Passage { phrases: List<Phrase>, is_move: Bool } where not phrases.is_empty()
 
-// Returns a dating for each day of a span. If it's none, each phrase has to be dated by itself.
+// Returns a dating for each day of a span. If it's none, there are only the phrases' own dates.
 pub fn Passage.days(self, published: Date) -> List<Dating>? {
   claim if result is some(days) { @phrases.size >= 2 and days.size >= 2 }
 
@@ -84,6 +84,26 @@ pub fn Passage.days(self, published: Date) -> List<Dating>? {
   // days between them.
   closing = Phrase { ..last, shift: first.shift, flaws: [] }.resolve(published)
   spans.days(first.resolve(published), first.meaning, last.meaning, closing)
+}
+
+// Dates the last phrase of a span that has only its ends, if only its first is given a year. The
+// words can't tell "idle from Dec. 30, 1901, to March 2" from "served from Jan. 10, 1902, to
+// January 3", so that's both the first such day after the start and the usual one.
+pub fn Passage.far_end(self, published: Date) -> Dating? {
+  // No usual reading is lost, and it's uncertain if it has any other.
+  claim if result is some(end) {
+    @phrases is [first, .., last] and first.has_year() and last.shift is none and {
+      usual = dating.count_from(last.meaning, last.offset, published)
+      (every when in usual.readings { end.readings.has(when) })
+        and (end.readings == usual.readings or end.is_uncertain())
+    }
+  }
+
+  [first, .., last] = @phrases else return none
+  if not first.has_year() or last.shift is not none { return none }
+  following = try spans.far_end(first.resolve(published), last.meaning)
+  both = dating.in_either_year(following, dating.count_from(last.meaning, last.offset, published))
+  Dating { ..both, flaws: both.flaws + last.flaws }
 }
 
 // One of the dates that a rule has read. If it's joined, a span runs on to it from the one before.

@@ -8,6 +8,9 @@ part span_rules
 // A longer span has only its ends.
 const most_days = 31
 
+// Even 29 February comes round within this many years.
+const most_years: i16 = 8
+
 // One reading of a span.
 data Ends { first: Date, last: Date } where days_between(first, last) > 0
 
@@ -65,6 +68,38 @@ pub fn days(opening: Dating, first: Meaning, last: Meaning, closing: Dating) -> 
   }
 
   datings_of(readings, opening.flaws)
+}
+
+// Dates the last date of a span that has only its ends, as the first such day after each reading of
+// `opening`. Returns none if its own words say which one it is, as in "to March 2 last".
+pub fn far_end(opening: Dating, last: Meaning) -> Dating? {
+  var all = Dating { readings: [] }
+  for when in opening.readings {
+    start = when.last_day()
+    end = dating.resolve(try as_first_after(start, last), start)
+    for reading in end.readings { all.readings.push_unique(reading) }
+    for flaw in end.flaws { all.flaws.push_unique(flaw) }
+  }
+
+  if all.readings.is_empty() { none } else { all }
+}
+
+// Rewords a date so that, counted from `start`, it means the first such day after that.
+fn as_first_after(start: Date, last: Meaning) -> Meaning? {
+  match last {
+    :bare_date(day, :unsaid, weekday) => :bare_date(day, :coming, weekday)
+    :date(day, :named(month, :unsaid | :maybe_past), weekday) => {
+      for years in 0..=most_years {
+        if Date.of(start.year + years, month, day) is some(date) and days_between(start, date) > 0 {
+          return :date(day, :of_year(month, :away(years)), weekday)
+        }
+      }
+
+      // There's never such a day, so it will only give its month.
+      :date(day, :named(month, :coming), weekday)
+    }
+    else => none
+  }
 }
 
 fn datings_of(readings: [Ends], flaws: [Flaw]) -> List<Dating> {

@@ -25,12 +25,21 @@ pub fn Story.new(take article: Article) -> Story {
 
 fn mentions_of(passage: Passage, published: Date) -> List<Mention> {
   // Outside a span, each phrase keeps its own words and its own dates.
-  claim if passage.phrases.size == 1 or passage.days(published) is none {
+  claim if passage.phrases.size == 1
+      or (passage.days(published) is none and passage.far_end(published) is none) {
     result == passage.phrases.map(phrase => Mention {
       start: phrase.start,
       end: phrase.end,
       dating: phrase.resolve(published),
     })
+  }
+
+  // So do the ends of a long span, except that the last may follow the first one's year.
+  claim if passage.days(published) is none and passage.far_end(published) is some(far) {
+    result.size == passage.phrases.size and every at, phrase in passage.phrases {
+      (result[at].start, result[at].end) == (phrase.start, phrase.end)
+        and result[at].dating == if at == result.size - 1 { far } else { phrase.resolve(published) }
+    }
   }
 
   // Each day of a span is filed just as it was worked out, with all of the span's words.
@@ -47,11 +56,16 @@ fn mentions_of(passage: Passage, published: Date) -> List<Mention> {
     }
   }
 
-  days = passage.days(published) else return passage.phrases.map(phrase => Mention {
-    start: phrase.start,
-    end: phrase.end,
-    dating: phrase.resolve(published),
-  })
+  days = passage.days(published) else {
+    var mentions = passage.phrases.map(phrase => Mention {
+      start: phrase.start,
+      end: phrase.end,
+      dating: phrase.resolve(published),
+    })
+
+    if passage.far_end(published) is some(far) { mentions[mentions.size - 1].dating = far }
+    return mentions
+  }
 
   (first, last) = (passage.phrases[0], passage.phrases[passage.phrases.size - 1])
   if not passage.is_move {

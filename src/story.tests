@@ -1199,7 +1199,7 @@ test "a length of time moves a date just as far, whichever of them comes first" 
     ("yesterday", "a fortnight ago"),
   ]
 
-  // If a span has only its ends, an "ago" before it doesn't reach the last. See NOTES.md.
+  // If a span has only its ends, an "ago" before it may not be the last's. See README.md.
   if [first, last].all(end => (end.month, end.day) != (2, 29)) {
     pairs.push(("{from} {first.day} to {to} {last.day}", years))
   }
