@@ -2017,3 +2017,8 @@ test "a last date that's placed by its own words, or by a short span, has no oth
   expect filed("It ran from Dec. 30, 1901, to March 2 last.") == "1901-12-30 1926-03-02"
   expect filed("It is moved from Dec. 30, 1901, to Jan. 2.") == "1901-12-30 1902-01-02"
 }
+
+test "an em dash joins a span, but not a dateline to a count" {
+  expect filed("The revival is Jan. 10—12") == "1927-01-10 1927-01-11 1927-01-12"
+  expect filed("DOVER, Jan. 3—14 men were hurt") == "1927-01-03"
+}
