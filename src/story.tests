@@ -2022,3 +2022,58 @@ test "an em dash joins a span, but not a dateline to a count" {
   expect filed("The revival is Jan. 10—12") == "1927-01-10 1927-01-11 1927-01-12"
   expect filed("DOVER, Jan. 3—14 men were hurt") == "1927-01-03"
 }
+
+const long_dashes: [Str] = ["—", "--", " — ", " -- "]
+
+test "before a day's number, an em dash or two hyphens join what a hyphen does" (
+  start: u8,
+  gap: u8,
+  day: u16,
+) {
+  published = printed_on(day)
+  dates = dates_near(published, start, [gap, gap / 7])
+  (first, last) = (dates[0], dates[1])
+  (from, to) = (when.month_name(first.month), when.month_name(last.month))
+  weekdays = "{when.weekday_name(first)} to {when.weekday_name(last)}"
+  var ways: List<Text> = [
+    "{first.day} {from}_{last.day} {to}",
+    "{from} {first.day}_{last.day}th",
+    "the {first.day}th of {from}_the {last.day}th of {to}",
+  ]
+
+  if first.month == dates[2].month {
+    ways += [
+      "{from} {first.day}_{last.day}",
+      "{from} {first.day}_{last.day}, 1902",
+      "{from} {first.day}_{last.day}_{dates[2].day}",
+      "{first.day}_{last.day} {to}",
+      "{weekdays}, {from} {first.day}_{last.day}",
+    ]
+  }
+
+  for way in ways {
+    for frame in [
+      "It is _.",
+      "The _ revival is full.",
+      "It is moved from _.",
+      "DOVER, _ were hurt.",
+    ] {
+      for dash in long_dashes {
+        hyphen = if dash.starts_with(" ") { " - " } else { "-" }
+        (long, short) =
+          (frame.replace("_", way.replace("_", dash)), frame.replace("_", way.replace("_", hyphen)))
+        expect (long, filed(long, published)) == (long, filed(short, published))
+        expect highlighted(long, published).map(words => words.replace(dash, hyphen))
+          == highlighted(short, published)
+      }
+    }
+  }
+}
+
+test "a long dash before anything else ends a dateline" {
+  dash = long_dashes[each(0..4)]
+  expect filed("Jan. 3{dash}14 men were hurt.") == "1927-01-03"
+  expect filed("DOVER, Jan. 3{dash}The 14th of January is set.") == "1927-01-03 1927-01-14"
+  expect filed("DOVER, Jan. 3{dash}Jan. 14 is set.") == "1927-01-03 1927-01-14"
+  expect filed("DOVER, Jan. 3{dash}14 years ago it burned.") == "1913 1927-01-03"
+}
