@@ -19,9 +19,8 @@
   at Smith's last Sunday"). Which does the paper use enough to need a rule?
 - "Ten to fifteen years ago" is only under fourteen to sixteen, and the parts of "two years and
   three months ago" aren't added up. Should all of their readings be listed?
-- An em dash or "--" doesn't join a span, since it also ends a dateline. So "Jan. 10—14" is only on
-  the 10th. "Tues.", "from 1890 to 1895", and words with a soft hyphen or a ligature ("ﬁrst") aren't
-  read. Does the archive have those?
+- "Tues.", "from 1890 to 1895", and words with a soft hyphen or a ligature ("ﬁrst") aren't read.
+  Does the archive have those?
 - A file that's named twice, by itself and by its folder or through a link, is loaded twice, and its
   articles are listed twice. Should the second be left out?
 - A line of an article that happens to begin with "published:" ends the article there. The rest is
@@ -59,6 +58,8 @@
   the words that the list shares. With "or", all are uncertain. The whole run is highlighted.
 - Between weekdays or dates, "&" means "and". "Until", "till", "through", "thru", a hyphen and an en
   dash mean "to". But three or more that are joined by dashes, all spaced alike, are a list.
+- Between a date and a day's number in figures, an em dash or "--" is a hyphen. It isn't before a
+  month, as in "Jan. 3—Jan. 14", or a plain count, as in "Jan. 3—14 men", since it ends datelines.
 - A further number after a date, as in "Jan. 10 to 14" or "Jan. 10, 17 and 24", is a day if
   punctuation or a small word such as "on" or "if" comes next. So is the 14 in "the Jan. 10-14
   revival". Before any other word, as in "Jan. 3 and 12 were hurt", it's taken for a count.

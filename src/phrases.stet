@@ -129,6 +129,7 @@ data Opening { is_one_date: Bool, is_move: Bool }
 pub fn find(text: Str) -> List<Passage> {
   lowered = text.lower_ascii()
   var all = tokens.split(text, lowered, mendable)
+  respell_long_dashes(edit all)
   respell_ands(edit all)
   var passages = List<Passage>(), at = 0, lead: Lead = :nothing, sentence = Sentence {}
   while at < all.size {

@@ -4,6 +4,32 @@ part of phrases
 
 const dashes: [Str] = ["-", "–"]
 
+// An em dash or "--" also ends a dateline, so it's only one of `dashes` before a day's number.
+fn respell_long_dashes(edit all: List<Token>) {
+  for at in 0..all.size {
+    if all[at].kind is not :mark { continue }
+    is_double =
+      all[at].text == "-" and all.get(at + 1)?.text == "-" and all[at].end == all[at + 1].start
+    last = if is_double { at + 1 } else { at }
+    if (is_double or all[at].text == "—") and begins_with_day(all[last + 1..]) {
+      all[last] = Token { ..all[last], text: "" }
+      all[at] = Token { ..all[at], text: "–", end: all[last].end }
+    }
+  }
+
+  all.retain(token => token.text != "")
+}
+
+// Not "14 men", "14 years ago", or a sentence such as "The 14th is set".
+fn begins_with_day(after: [Token]) -> Bool {
+  match after {
+    [the, day, ..] if the.text == "the" => not the.is_capitalized and day.kind is :ordinal(1..=31)
+    [_, noun, ..] if noun.kind is :unit(_) or counted_things.has(noun.text) => false
+    [day, ..] => day.kind is :number(1..=31) | :ordinal(1..=31)
+    [] => false
+  }
+}
+
 fn respell_ands(edit all: List<Token>) {
   for at in marks_for_and(all) { all[at] = Token { ..all[at], text: "and", kind: :word } }
 }
