@@ -20,11 +20,15 @@ fn respell_long_dashes(edit all: List<Token>) {
   all.retain(token => token.text != "")
 }
 
-// Not "14 men", "14 years ago", or a sentence such as "The 14th is set".
+// Not "14 men", "14 years ago", "8 p.m.", or a sentence such as "The 14th is set".
 fn begins_with_day(after: [Token]) -> Bool {
+  var ahead = Reader { tokens: after, first: 0, at: 0 }
+  if ahead.accept_hour() { return false }
   match after {
     [the, day, ..] if the.text == "the" => not the.is_capitalized and day.kind is :ordinal(1..=31)
-    [_, noun, ..] if noun.kind is :unit(_) or counted_things.has(noun.text) => false
+    [_, noun, ..]
+      if noun.kind is :unit(_) or counted_things.has(noun.text) or rate_words.has(noun.text) =>
+        false
     [day, ..] => day.kind is :number(1..=31) | :ordinal(1..=31)
     [] => false
   }

@@ -2072,7 +2072,7 @@ test "before a day's number, an em dash or two hyphens join what a hyphen does" 
 
 test "a long dash before anything else ends a dateline" {
   dash = long_dashes[each(0..4)]
-  expect filed("Jan. 3{dash}14 men were hurt.") == "1927-01-03"
+  expect filed("Jan. 3{dash}{each("14 men were hurt", "8 p.m.", "25 cents")}.") == "1927-01-03"
   expect filed("DOVER, Jan. 3{dash}The 14th of January is set.") == "1927-01-03 1927-01-14"
   expect filed("DOVER, Jan. 3{dash}Jan. 14 is set.") == "1927-01-03 1927-01-14"
   expect filed("DOVER, Jan. 3{dash}14 years ago it burned.") == "1913 1927-01-03"
