@@ -2077,3 +2077,10 @@ test "a long dash before anything else ends a dateline" {
   expect filed("DOVER, Jan. 3{dash}Jan. 14 is set.") == "1927-01-03 1927-01-14"
   expect filed("DOVER, Jan. 3{dash}14 years ago it burned.") == "1913 1927-01-03"
 }
+
+test "a ligature or a soft hyphen doesn't change a date" {
+  sentence = "It was twenty-\u{fb01}ve years ago today"
+  expect filed(sentence) == "1902-01-06"
+  expect highlighted(sentence) == ["twenty-\u{fb01}ve years ago today"]
+  expect filed("It was the day be\u{ad}fore yesterday") == "1927-01-04"
+}
