@@ -90,3 +90,9 @@ test "a mistyped date line never becomes part of the article above it" (date: Da
 }
 
 expect texts("Published: 1927-01-07\nBooks\nPublished--") == ["Books\nPublished--"]
+
+test "a word that ends its line with a soft hyphen, or a ligature and a hyphen, is joined up" {
+  (opening, closing) = each(("be\u{ad}", "fore"), ("ye\u{fb06}-", "erday"))
+  expect parse("a.txt", "Published: 1927-01-06\nNews\n{opening}\n{closing}").articles[0].text
+    == "News\n{opening}{closing}"
+}

@@ -2084,3 +2084,47 @@ test "a ligature or a soft hyphen doesn't change a date" {
   expect highlighted(sentence) == ["twenty-\u{fb01}ve years ago today"]
   expect filed("It was the day be\u{ad}fore yesterday") == "1927-01-04"
 }
+
+const ligatures: [(Str, Str)] = [
+  ("ffi", "\u{fb03}"),
+  ("ffl", "\u{fb04}"),
+  ("ff", "\u{fb00}"),
+  ("fi", "\u{fb01}"),
+  ("fl", "\u{fb02}"),
+  ("st", "\u{fb05}"),
+  ("st", "\u{fb06}"),
+]
+
+const typeset_phrases: [Str] = [
+  "fifty-five years ago yesterday",
+  "the twenty-first of last August",
+  "the 21st inst",
+  "the twelfth of March, 1851",
+  "was put off from Jan. 10 to 14",
+  "Friday at 8 o'clock, Jan. 21",
+  "today or tomorrow",
+  "was born March 4",
+  "in Maynard",
+]
+
+test "with any ligature, or a soft hyphen anywhere, the dates and their words are the same" {
+  for words in breakable + typeset_phrases {
+    sentence = "It {words}."
+    var prints = ligatures.map(((letters, ligature)) => sentence.replace(letters, ligature))
+    for at in 0..=sentence.size { prints.push("{sentence[..at]}\u{ad}{sentence[at..]}") }
+    prints.push(sentence.char_list().map(char => "{char}\u{ad}").join(""))
+    prints.push(sentence.replace("fi", "\u{fb01}-"))
+    for print in prints {
+      expect (print, filed(print)) == (print, filed(sentence))
+      expect highlighted(print).map(found => in_plain_letters(found)) == highlighted(sentence)
+    }
+  }
+
+  expect filed("It was twenty\u{ad}five years ago today.") == "1902-01-06"
+}
+
+fn in_plain_letters(print: Str) -> Text {
+  var plain = print.replace("\u{ad}", "").replace("\u{fb01}-", "fi")
+  for (letters, ligature) in ligatures { plain = plain.replace(ligature, letters) }
+  plain
+}
