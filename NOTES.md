@@ -19,8 +19,7 @@
   at Smith's last Sunday"). Which does the paper use enough to need a rule?
 - "Ten to fifteen years ago" is only under fourteen to sixteen, and the parts of "two years and
   three months ago" aren't added up. Should all of their readings be listed?
-- "Tues.", "from 1890 to 1895", and words with a soft hyphen or a ligature ("ﬁrst") aren't read.
-  Does the archive have those?
+- "Tues." and "from 1890 to 1895" aren't read. Does the archive have those?
 - A file that's named twice, by itself and by its folder or through a link, is loaded twice, and its
   articles are listed twice. Should the second be left out?
 - A line of an article that happens to begin with "published:" ends the article there. The rest is
@@ -68,6 +67,8 @@
   are on that side too.
 - Any dates with "or" between them are all uncertain, as in "March 4 or 5" and "today or tomorrow".
 - A word that a phrase depends on may be broken once at a hyphen, whether that's plain or typeset.
+- In a phrase, a ligature is read as its letters and a soft hyphen is passed over, even at the end
+  of a line. Both are shown as they were printed.
 - Weekdays with only commas between them are a list if a week or a date follows.
 - A comma may stand for the "of" in "Tuesday of last week", but not in "Tuesday, last week's paper
   said", or if the week has a weekday of its own after it.

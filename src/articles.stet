@@ -2,6 +2,7 @@
 // Its next line is the headline, and the rest is its text.
 import time { Date }
 import unicode
+import ./tokens { is_ligature, soft_hyphen }
 
 const date_label = "published"
 const date_figures = ascii_set("0123456789-")
@@ -166,4 +167,11 @@ fn join_paragraphs(lines: [Str]) -> Text {
   text
 }
 
-fn ends_mid_word(text: Str) -> Bool { text.bytes is [.., letter, '-'] and letter.is_letter() }
+fn ends_mid_word(text: Str) -> Bool {
+  if text.bytes is [.., letter, '-'] and letter.is_letter() { return true }
+  match text.last_bytes(4).char_list()[..] {
+    [.., letter, '-'] => is_ligature(letter)
+    [.., last] => last == soft_hyphen
+    [] => false
+  }
+}

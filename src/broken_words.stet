@@ -8,7 +8,8 @@ const mendable: List<Text> = tokens.date_words + grammar_words()
 const other_words = """
   today tonight tomorrow yesterday weekend past coming present current hundred ago hence now of
   inst instant ult ultimo prox proximo shall take took place broke out passed away be are were been
-  being have school schools door lord more all thousand put off midnight clock another several
+  being have school schools door lord more all thousand put off midnight clock another several few half
+  mid am pm ad a d m o p s
   """
 
 fn grammar_words() -> List<Text> {
@@ -32,6 +33,8 @@ fn grammar_words() -> List<Text> {
     participles,
     fillers,
     past_words,
+    abbreviations,
+    sentence_openers,
   ]
 
   lists.flat_map(words => words.map(word => Text(word)))

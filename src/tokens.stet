@@ -61,31 +61,34 @@ fn vocabulary() -> Map<Text, Kind> {
 pub const date_words: List<Text> = kinds.keys()
 
 // `lowered` is `text` with its ASCII letters in lower case, which moves nothing. Any of `mendable`
-// is one token even with a hyphen in it.
+// is one token even with a hyphen in it, and is spelled plainly however it's typeset.
 pub fn split(text: [u8], lowered: Str, mendable: [Text]) -> List<Token> {
   var tokens = List<Token>(), start = 0
   while lowered.decode_char(start) is some((char, size)) {
     var end = word_end(lowered, start)
     if end > start {
-      end = figures_end(lowered, end)
+      end = figures_end(lowered, past_soft_hyphens(lowered, start, end))
       var word = lowered[start..end]
       if mend(lowered, start, end, mendable) is some((whole, whole_end)) {
         (word, end) = (whole, whole_end)
       }
 
       is_capitalized = text[start] is 'A'..='Z'
-      tokens.push(Token {
-        text: word,
-        kind: kind_of(word, is_capitalized),
-        is_capitalized,
-        start,
-        end,
-      })
+      var kind = kind_of(word, is_capitalized)
+      if not word.is_ascii() {
+        plain = spell_plainly(word)
+        kind = kind_of(plain, is_capitalized)
+        if plain != word {
+          word = mendable.first_where(known => known == plain) else word
+        }
+      }
+
+      tokens.push(Token { text: word, kind, is_capitalized, start, end })
     } else {
       end = start + size
 
       // The end of a paragraph is a mark, so that no phrase runs across it.
-      if char == '\n' or not char.is_space() {
+      if char == '\n' or not (char.is_space() or char == soft_hyphen) {
         tokens.push(Token {
           text: if is_hyphen(char) { "-" } else { lowered[start..end] },
           kind: :mark,
@@ -140,15 +143,49 @@ fn is_word_char(char: Char) -> Bool {
   if Int(char) < 128 { char is 'a'..='z' | 'A'..='Z' | '0'..='9' } else { unicode.is_letter(char) }
 }
 
+pub const soft_hyphen = '\u{ad}'
+
+pub fn is_ligature(char: Char) -> Bool { char is '\u{fb00}'..='\u{fb06}' }
+
+// Writes each ligature as its letters, and leaves out soft hyphens.
+pub fn spell_plainly(text: Str) -> Text {
+  if text.is_ascii() { return text }
+  var plain = ""
+  for char in text.chars {
+    if is_ligature(char) {
+      plain.add(unicode.nfkd("{char}"))
+    } else if char != soft_hyphen {
+      plain.push_char(char)
+    }
+  }
+
+  plain
+}
+
+// Returns the end of the word that begins with `start..end`.
+fn past_soft_hyphens(text: Str, start: Size, end: Size) -> Size {
+  var whole_end = end
+  while text.decode_char(whole_end) is some((char, size)) and char == soft_hyphen {
+    // "Twenty-five" is still two words if its hyphen is a soft one.
+    if whole_end == end and kinds.get(spell_plainly(text[start..end])) is :number_word(20..=90) {
+      break
+    }
+
+    whole_end = word_end(text, whole_end + size)
+  }
+
+  whole_end
+}
+
 fn is_hyphen(char: Char) -> Bool { char is '-' | '\u{2010}' | '\u{2011}' }
 
 // Returns the whole word and its end, if `start..end` is the first half of a hyphenated one.
 fn mend(lowered: Str, start: Size, end: Size, mendable: [Text]) -> (Str, Size)? {
   (char, size) = try lowered.decode_char(end)
   if not is_hyphen(char) { return none }
-  whole_end = word_end(lowered, end + size)
+  whole_end = past_soft_hyphens(lowered, end + size, word_end(lowered, end + size))
   if whole_end == end + size { return none }
-  joined = lowered[start..end] + lowered[end + size..whole_end]
+  joined = spell_plainly(lowered[start..end] + lowered[end + size..whole_end])
   (try mendable.first_where(word => word == joined), whole_end)
 }
 

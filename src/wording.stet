@@ -46,7 +46,8 @@ fn mark_choices(edit passages: List<Passage>, lowered: Str) {
   for at in reverse 1..passages.size {
     before = passages[at - 1].phrases[passages[at - 1].phrases.size - 1]
     after = passages[at].phrases[0]
-    link = (lowered.slice(before.end, after.start) else continue).trim()
+    between = tokens.spell_plainly(lowered.slice(before.end, after.start) else continue)
+    link = between.trim()
     is_choice = link.trim_prefix(",").trim() is "or" | "or on" | "or in"
 
     // "May 24, 25, June 1 or 2"
