@@ -2,6 +2,7 @@
 import sockets { FakeSignals }
 import system { FakeDisk, FakeEnv, FakeLog, FakeStdin, FakeStdout }
 import unix { FakeTerminal }
+import extra/tui
 
 const fire = "Published: 1927-01-07\nFire at the mill\nIt burned yesterday."
 
@@ -119,4 +120,45 @@ test "the first screen says that something was left out, and ! says what" {
   Stdin.after(2s, "q")
   expect main() == 0 and Stdout.out.contains("1 file or article was left out")
   expect Stdout.out.contains("paper/typo.txt, line 1: the publication date")
+}
+
+// Loads these paths, opens 14 January 1927, and gives its headings and the first line of each
+// entry.
+fn dance_day(paths: [Text]) -> List<Text> {
+  notices = [1, 2, 3, 4, 5].map(day => "Published: 1927-01-0{day}\nBall\nThe dance is on Jan. 14\n")
+  paper = notices.join("") + "Published: 1927-01-20\nBall\nThe dance was on Jan. 14\n"
+  Fs.files["paper/a.txt"] = copy paper.bytes
+  Fs.files["copy.txt"] = copy paper.bytes
+  Env.arguments = paths + ["--week", "2027-01-14"]
+  Terminal.rows = 50
+  Stdin.after(1s, "\x1b[B\x1b[B\r\r")
+  Stdin.after(2s, "q")
+  expect main() == 0
+
+  // The screen is read just before it's put back.
+  var screen = tui.Pane.new(80, 50, 0)
+  _ = screen.push(Stdout.out.cut_bytes("\x1b[?1049l").0)
+  text = screen.frame(0).text()
+  text.lines()
+    .map(line => Text(line.trim()))
+    .filter(line => line.ends_with("Ball") or line is "Advance notices" | "Later reports")
+}
+
+test "a file that's named by itself and by its folder is listed once" {
+  run_as_written()
+  expect dance_day(["paper", "paper/a.txt"]) == [
+    "Advance notices",
+    "1 January 1927  Ball",
+    "2 January 1927  Ball",
+    "3 January 1927  Ball",
+    "4 January 1927  Ball",
+    "5 January 1927  Ball",
+    "Later reports",
+    "20 January 1927  Ball",
+  ]
+}
+
+test "a copy of a file is listed as well" {
+  run_as_written()
+  expect dance_day(["paper", "paper/a.txt", "copy.txt"]).count(line => line.ends_with("Ball")) == 12
 }
