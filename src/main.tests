@@ -1,4 +1,5 @@
 // These tests run the real main on a fake terminal. Time is simulated, so waiting takes no time.
+import file_details
 import sockets { FakeSignals }
 import system { FakeDisk, FakeEnv, FakeLog, FakeStdin, FakeStdout }
 import unix { FakeTerminal }
@@ -161,4 +162,45 @@ test "a file that's named by itself and by its folder is listed once" {
 test "a copy of a file is listed as well" {
   run_as_written()
   expect dance_day(["paper", "paper/a.txt", "copy.txt"]).count(line => line.ends_with("Ball")) == 12
+}
+
+// A name for the command line, and the files that it reaches. Each has a name and an identity.
+fn reached_by(route: u8) -> (Text, Path, List<(Text, Int)>) {
+  match route % 8 {
+    0 => (
+      "paper",
+      "paper",
+      [("paper/1927/fire.txt", 1), ("paper/copy.txt", 2), ("paper/link.txt", 1)],
+    )
+    1 => ("paper/1927", "paper/1927", [("paper/1927/fire.txt", 1)])
+    2 => ("paper/1927/fire.txt", "paper/1927/fire.txt", [("paper/1927/fire.txt", 1)])
+    3 => ("./paper/copy.txt", "./paper/copy.txt", [("./paper/copy.txt", 2)])
+    4 => ("paper/link.txt", "paper/link.txt", [("paper/link.txt", 1)])
+    5 => ("hard", "hard", [("hard", 2)])
+    6 => ("year", "year", [("year/fire.txt", 1)])
+    else => ("other.txt", "other.txt", [("other.txt", 3)])
+  }
+}
+
+test "however often a file is reached, it's loaded once, under its first name" (routes: List<u8>) {
+  run_as_written()
+
+  // All three have the same text, with an article and a fault.
+  for name in ["paper/1927/fire.txt", "paper/copy.txt", "other.txt"] {
+    Fs.files[name] = copy "{fire}\nPublished: 1927-02-30\nFair".bytes
+  }
+
+  file_details.make_symlink("1927/fire.txt", "paper/link.txt")
+  file_details.make_symlink("paper/1927", "year")
+  file_details.make_hard_link("paper/copy.txt", "hard")
+
+  var loaded = Loaded {}, first_names = Map<Int, Text>()
+  for route in routes.first_items(8) {
+    (name, path, files) = reached_by(route)
+    loaded.add_path(name, path)
+    for (file, identity) in files { _ = first_names.get_or_insert(identity, file) }
+  }
+
+  expect loaded.articles.map(article => article.file) == first_names.values()
+  expect loaded.problems.map(problem => Text(problem.cut(',').0)) == first_names.values()
 }
