@@ -20,8 +20,6 @@
 - "Ten to fifteen years ago" is only under fourteen to sixteen, and the parts of "two years and
   three months ago" aren't added up. Should all of their readings be listed?
 - "Tues." and "from 1890 to 1895" aren't read. Does the archive have those?
-- A file that's named twice, by itself and by its folder or through a link, is loaded twice, and its
-  articles are listed twice. Should the second be left out?
 - A line of an article that happens to begin with "published:" ends the article there. The rest is
   left out, and reported as having a bad date. Should it be kept as text if it has no figures?
 - Every date is taken as Gregorian, and an article as written on the day it was published.
@@ -35,7 +33,8 @@
 4. A day shows every article that points to it: those printed before as advance notices, and those
    printed after as later reports.
 5. The words that are highlighted are the words that gave the date.
-6. No article goes missing without my being told, and my files are never changed.
+6. No article goes missing without my being told, and my files are never changed. Every article is
+   loaded once, and shown whole, under the right heading.
 7. Every day of a run of weekdays is listed, each under a date with that weekday. README.md says
    when a span has only its ends.
 8. A date that's given another year is never counted from the publication day.

@@ -6,8 +6,11 @@ dates, and opens a day into its advance notices and its later reports, with the 
     stet build -o past-years
     ./past-years sample --week 2027-01-08
 
-Name any number of files, or folders of `.txt` files. Without `--week` it starts at this week. The
-first screen has that week 25, 50 and 100 years ago, and then every year in the archive.
+Name any number of files, or folders of `.txt` files. A file that's reached twice, by name, folder
+or link, is loaded once, under its first name. Two separate files with the same text both load.
+
+Without `--week` it starts at this week. The first screen has that week 25, 50 and 100 years ago,
+and then every year in the archive.
 
 | Key | What it does |
 |-|-|

@@ -3,7 +3,12 @@ import io
 import ./articles { Article }
 
 // Each of `problems` tells the editor about something that was left out.
-pub data Loaded { articles: List<Article> = [], problems: List<Text> = [] }
+// `files` has the device and inode of each file that was read, which are the same by any name.
+pub data Loaded {
+  articles: List<Article> = [],
+  problems: List<Text> = [],
+  files: Set<(Int, Int)> = Set(),
+}
 
 // Adds a file, or all the .txt files in and below a folder. Fails if `path` itself can't be read.
 pub fn Loaded.add_path(edit self, name: Str, path: Path) {
@@ -54,18 +59,28 @@ fn Loaded.add_entry(edit self, folder: Str, entry: io.WalkEntry) {
 fn is_hidden(path: Str) -> Bool { path.starts_with(".") or path.contains("/.") }
 
 fn Loaded.add_file(edit self, name: Str, path: Path) {
-  // All of the file's articles are added, and each part that was left out is reported.
+  // Unless this very file was read before, all of its articles are added, and each part that was
+  // left out is reported.
   claim if succeeds {
-    any io.read_text(from, _) returned contents {
-      from == path
-        and @articles == old @articles + articles.parse(name, contents).articles
-        and @problems.size == old @problems.size + articles.parse(name, contents).skipped.size
-    }
+    (any io.stat(from) returned found {
+      from == path and found is some(stat) and (old @files).has((stat.device, stat.inode))
+    })
+      or any io.read_text(from, _) returned contents {
+        from == path
+          and @articles == old @articles + articles.parse(name, contents).articles
+          and @problems.size == old @problems.size + articles.parse(name, contents).skipped.size
+      }
   }
+
+  // A file that couldn't be read isn't taken for one that was.
+  claim if fails { @files == old @files }
 
   claim (old @articles).is_prefix_of(@articles) and (old @problems).is_prefix_of(@problems)
 
+  identity = io.stat(path).map(stat => (stat.device, stat.inode))
+  if identity is some(file) and @files.has(file) { return }
   parsed = articles.parse(name, io.read_text(path))
+  if identity is some(file) { @files.add(file) }
   for skipped in parsed.skipped {
     @problems.push("{name}, line {skipped.line}: {skipped.fault.message}")
   }
