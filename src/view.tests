@@ -259,3 +259,48 @@ test "no run of keys breaks the screen, at any size" (choices: List<u8>, columns
     expect app.rows.value == app.rows_of(app.page)
   }
 }
+
+// The lines of the first day's page, or of the page that these keys lead to from there, on a screen
+// that's tall enough for all of it.
+fn whole_page(paper: Str, keys: Str = "") -> List<Text> {
+  var app = App.new(samples.archive_of(paper), [], today)
+  var session = ui.Session.new((120, 500), theme)
+  session.send_keys("{to_years}\r\r\r{keys}")
+  text = render(edit session, edit app).text()
+  body = text.lines()[2..]
+  end = body.find_where(line => line.contains("──")) else panic("the lower rule is missing")
+  body[..end].filter(line => not line.is_blank()).map(line => Text(line.trim()))
+}
+
+test "however many entries a day has, each is shown once, under its own heading" (
+  notices: u8,
+  at_the_time: u8,
+  reports: u8,
+) {
+  sections = [
+    ("Advance notices", 7, notices % 50),
+    ("Printed at the time", 14, at_the_time % 50),
+    ("Later reports", 21, 1 + reports % 50),
+  ]
+
+  var paper = "", expected = List<Text>()
+  for (title, day, count) in sections {
+    if count > 0 { expected.push(title) }
+    for number in 0..count {
+      paper.add("Published: 1927-01-{Int(day).zero_pad(2)}\nItem {number}\nIt is Jan. 14.\n")
+      expected += ["{day} January 1927  Item {number}", "It is Jan. 14."]
+    }
+  }
+
+  expect whole_page(paper) == expected
+}
+
+test "a report that's far down a day is still under its own heading" {
+  notices = "Published: 1927-01-07\nNotice\nIt is Jan. 14.\n".repeat(1000)
+  paper = "{notices}Published: 1927-01-21\nReport\nIt was Jan. 14."
+  lines = frame_after("{to_years}\r\r\r\x1b[F", paper)
+    .text()
+    .cut_text("Later reports").1
+    .map(rest => Text(rest))
+  expect lines is some(rest) and rest.contains("Report") and not rest.contains("Notice")
+}
