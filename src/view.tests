@@ -304,3 +304,28 @@ test "a report that's far down a day is still under its own heading" {
     .map(rest => Text(rest))
   expect lines is some(rest) and rest.contains("Report") and not rest.contains("Notice")
 }
+
+test "an article's page has all of its paragraphs, and then its dates" {
+  paragraphs: List<Text> = [
+    "Ann sang.",
+    "Bo ran.",
+    "Cy rode.",
+    "Di swam.",
+    "Ed slept.",
+    "It will open about March 1",
+  ]
+  expect whole_page("Published: 1927-01-06\nNews\n{paragraphs.join("\n\n")}", "\r")[2..]
+    == paragraphs + ["Dates in this article", "March 1 → Tuesday 1 March 1927 (uncertain)"]
+}
+
+test "however long an article is, its page has every word of it, in order" (
+  sizes: List<u8>,
+  more: u8,
+) {
+  // Some paragraphs take several lines, and there are up to 150 of them.
+  lengths = sizes.first_items(20) + List.filled(1 + more % 130, u8(0))
+  paragraphs = List.filled_by(lengths.size, at => "Part{at}{" café".repeat(lengths[at])}.")
+  shown = whole_page("Published: 1927-01-06\nNews\n{paragraphs.join("\n\n")}", "\r")[2..]
+  expect shown.join(" ") == paragraphs.join(" ")
+  expect shown.count(line => line.starts_with("Part")) == paragraphs.size
+}
