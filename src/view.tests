@@ -264,7 +264,7 @@ test "no run of keys breaks the screen, at any size" (choices: List<u8>, columns
 // that's tall enough for all of it.
 fn whole_page(paper: Str, keys: Str = "") -> List<Text> {
   var app = App.new(samples.archive_of(paper), [], today)
-  var session = ui.Session.new((120, 500), theme)
+  var session = ui.Session.new((200, 500), theme)
   session.send_keys("{to_years}\r\r\r{keys}")
   text = render(edit session, edit app).text()
   body = text.lines()[2..]
@@ -328,4 +328,24 @@ test "however long an article is, its page has every word of it, in order" (
   shown = whole_page("Published: 1927-01-06\nNews\n{paragraphs.join("\n\n")}", "\r")[2..]
   expect shown.join(" ") == paragraphs.join(" ")
   expect shown.count(line => line.starts_with("Part")) == paragraphs.size
+}
+
+test "an article's list of dates marks a phrase just when it's uncertain, for any reason" (
+  sentences: List<Sentence>,
+  day: u8,
+) {
+  published = time.Date { year: 1927, month: 1, day: 1 + day % 14 }
+  for shown in [Sentence.all.map(one => one), sentences.first_items(10) + [:rough]] {
+    paper = paper_with(shown, published)
+    lines = whole_page(paper, "\r").filter(line => line.contains(" → "))
+    mentions = samples.archive_of(paper).stories[0].mentions
+    expect lines.map(line => line.ends_with(" (uncertain)"))
+      == mentions.map(mention => mention.dating.is_uncertain())
+
+    // These are in doubt whenever they're printed, though some have only one reading.
+    for sentence in shown.filter(one => one.reason != "") {
+      own = lines.filter(line => line.starts_with("{sentence.words} → "))
+      expect not own.is_empty() and own.all(line => line.ends_with(" (uncertain)"))
+    }
+  }
 }
