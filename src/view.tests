@@ -18,9 +18,13 @@ fn frame_after(keys: Str, paper: Str = samples.paper) -> tui.Frame {
   render(edit session, edit app)
 }
 
-// The lines between the two rules, without the blank ones.
 fn body_after(keys: Str, paper: Str = samples.paper) -> List<Text> {
-  text = frame_after(keys, paper).text()
+  body_of(frame_after(keys, paper))
+}
+
+// The lines between the two rules, without the blank ones.
+fn body_of(frame: tui.Frame) -> List<Text> {
+  text = frame.text()
   body = text.lines()[2..]
   end = body.find_where(line => line.contains("──")) else panic("the lower rule is missing")
   body[..end].filter(line => not line.is_blank()).map(line => Text(line.trim()))
@@ -266,10 +270,7 @@ fn whole_page(paper: Str, keys: Str = "") -> List<Text> {
   var app = App.new(samples.archive_of(paper), [], today)
   var session = ui.Session.new((200, 500), theme)
   session.send_keys("{to_years}\r\r\r{keys}")
-  text = render(edit session, edit app).text()
-  body = text.lines()[2..]
-  end = body.find_where(line => line.contains("──")) else panic("the lower rule is missing")
-  body[..end].filter(line => not line.is_blank()).map(line => Text(line.trim()))
+  body_of(render(edit session, edit app))
 }
 
 test "however many entries a day has, each is shown once, under its own heading" (
