@@ -72,8 +72,13 @@ fn Loaded.add_file(edit self, name: Str, path: Path) {
       }
   }
 
-  // A file that couldn't be read isn't taken for one that was.
-  claim if fails { @files == old @files }
+  // No other file, and none that couldn't be read, is taken for one that was read.
+  claim every file in @files {
+    (old @files).has(file)
+      or (succeeds and any io.stat(from) returned found {
+        from == path and found is some(stat) and file == (stat.device, stat.inode)
+      })
+  }
 
   claim (old @articles).is_prefix_of(@articles) and (old @problems).is_prefix_of(@problems)
 
