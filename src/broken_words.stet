@@ -8,7 +8,7 @@ const mendable: List<Text> = tokens.date_words + grammar_words()
 const other_words = """
   today tonight tomorrow yesterday weekend past coming present current hundred ago hence now of
   inst instant ult ultimo prox proximo shall take took place broke out passed away be are were been
-  being have school schools door lord more all thousand put off midnight clock another several few half
+  being have school schools door lord more all thousand put off midnight clock half sharp
   mid am pm ad a d m o p s
   """
 
@@ -25,6 +25,7 @@ fn grammar_words() -> List<Text> {
     words_after_further_days,
     range_words,
     moving_verbs,
+    words_in_lengths,
     other_times,
     hedges,
     rate_words,

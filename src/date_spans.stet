@@ -7,6 +7,11 @@ const range_words: [Str] = ["-", "–", "to", "through", "thru", "until", "till"
 // After one of these and "from", nothing happened on the days between a span's ends.
 const moving_verbs: [Str] = ["moved", "changed", "postponed", "postpone", "deferred", "adjourned"]
 
+// Besides numbers, units and hedges, these may be in "for a full week" or "one more day".
+const words_in_lengths: [Str] = [
+  "a", "-", "hundred", "and", "for", "by", "another", "few", "several", "more", "full", "whole",
+]
+
 // How many words may stand between the verb and "from", as "the date of the fair" does.
 const longest_object = 5
 
@@ -24,15 +29,16 @@ fn Reader.is_move(self) -> Bool {
 
 // Leaves out the end of "postponed one week" or "put off for two or three days".
 fn without_length(words: [Token]) -> [Token] {
-  if words.last()?.kind is not :unit(_) { return words }
-  last = words.find_last_where(word => not is_part_of_length(word)) else return words[..0]
+  before = if words.last()?.text == "," { words[..words.size - 1] } else { words }
+  if before.last()?.kind is not :unit(_) { return words }
+  last = before.find_last_where(word => not is_part_of_length(word)) else return words[..0]
   words[..last + 1]
 }
 
 fn is_part_of_length(token: Token) -> Bool {
   token.kind is :unit(_) | :number(_) | :number_word(_)
     or hedges.has(token.text)
-    or token.text is "a" | "-" | "hundred" | "and" | "for" | "by" | "another" | "few" | "several"
+    or words_in_lengths.has(token.text)
 }
 
 // Whether these words may only name what was moved, as in "postponed the dance from".

@@ -168,10 +168,11 @@ fn Reader.week_phrase(edit self) -> List<Term>? {
   terms_of([:weekend(which)])
 }
 
-// Whether a weekday comes next that has its own week or date, as in "on Tuesday next he leaves".
+// Whether a weekday comes next that has its own week or date, as in "on Tuesday next he leaves", or
+// that's no day at all.
 fn Reader.is_at_placed_weekday(self) -> Bool {
   if not @is_at_weekday() { return false }
   var ahead = Reader { ..self, first: @at }
   terms = ahead.plain_phrase() else return false
-  terms.any(term => term.meaning is not :weekday(_, :unsaid))
+  terms.is_empty() or terms.any(term => term.meaning is not :weekday(_, :unsaid))
 }

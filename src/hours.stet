@@ -18,6 +18,7 @@ fn Reader.pass_to_date(edit self) {
 fn Reader.accept_hour(edit self) -> Bool {
   has_at = @accept("at")
   if has_at and @accept_any(["noon", "midnight"]) { return true }
+  _ = @accept("about")
   _ = @accept_all(["half", "past"]) or @accept_all(["half", "-", "past"])
   token = @tokens.get(@at) else return false
   @at += 1
@@ -32,6 +33,7 @@ fn Reader.accept_hour(edit self) -> Bool {
     or @accept_any(["am", "pm", "noon"])
     or @accept_all(["at", "night"])
     or times_of_day.any(part => @accept_all(["in", "the", part]))
+  _ = @accept("sharp")
   has_at or is_clock_time or has_clock or has_half
 }
 

@@ -11,7 +11,11 @@ fn respell_long_dashes(edit all: List<Token>) {
     is_double =
       all[at].text == "-" and all.get(at + 1)?.text == "-" and all[at].end == all[at + 1].start
     last = if is_double { at + 1 } else { at }
-    if (is_double or all[at].text == "—") and begins_with_day(all[last + 1..]) {
+    if not is_double and all[at].text != "—" { continue }
+
+    // The date before it has a number too, though words may follow that, as in "the 3rd of March".
+    if all[..at].last_items(4).any(token => token.kind.is_numeric())
+        and begins_with_day(all[last + 1..]) {
       all[last] = Token { ..all[last], text: "" }
       all[at] = Token { ..all[at], text: "–", end: all[last].end }
     }

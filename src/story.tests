@@ -1678,6 +1678,8 @@ const hours: [Str] = [
   " at seven-thirty,",
   " at noon,",
   " at midnight",
+  " at about _ p.m.,",
+  " at _ o'clock sharp,",
 ]
 
 test "with any hour between them, a weekday and its date are dated as they are side by side" (
@@ -1760,6 +1762,7 @@ test "a day is dated the same after its week or month and on, as before of" (
 
 test "a week or a month stays vague before a day that isn't in it" {
   expect filed("It fell last month on the 3rd floor.") == "1926-12"
+  expect filed("He spoke last week, on Sunday school work.") == "week 1926-12-27"
   expect filed("He came last month, on the 3rd of March he leaves.")
     == "1926-03-03? 1926-12 1927-03-03?"
   expect filed(
@@ -1941,6 +1944,8 @@ test "a span or a move is dated the same with any length of time before its from
     "for a fortnight",
     "two or three months",
     "one year",
+    "a full week",
+    "one more day,",
   ]
 
   for way in ways {
@@ -2074,6 +2079,7 @@ test "a long dash before anything else ends a dateline" {
   dash = long_dashes[each(0..4)]
   expect filed("Jan. 3{dash}{each("14 men were hurt", "8 p.m.", "25 cents")}.") == "1927-01-03"
   expect filed("DOVER, Jan. 3{dash}The 14th of January is set.") == "1927-01-03 1927-01-14"
+  expect filed("It is in March—14 January, 1902, was the first.") == "1902-01-14 1927-03"
   expect filed("DOVER, Jan. 3{dash}Jan. 14 is set.") == "1927-01-03 1927-01-14"
   expect filed("DOVER, Jan. 3{dash}14 years ago it burned.") == "1913 1927-01-03"
 }
