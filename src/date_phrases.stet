@@ -171,6 +171,7 @@ fn Reader.day_number(edit self) -> Day? {
 // Reads a date, and the weekday before it if there is one.
 fn Reader.date_phrase(edit self) -> List<Term>? {
   var which = @leading_which()
+  if @attempt((edit r) => r.dates_after_hours(which)) is some(dates) { return dates }
   run = @loose_run() else []
   if not run.is_empty() {
     which = @attempt((edit r) => r.trailing_which("week")) else which

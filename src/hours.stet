@@ -14,6 +14,21 @@ fn Reader.pass_to_date(edit self) {
   _ = @accept(",")
 }
 
+// Reads "Friday at 8 and Saturday at 2, Jan. 21 and 22", where the 21st isn't the Saturday's. It
+// takes a date for each weekday, and there are at most seven.
+fn Reader.dates_after_hours(edit self, which: Which) -> List<Term>? {
+  var run = List<Span>()
+  while run.size < Weekday.all.size and @weekday_and_time() is some(weekday) {
+    run.push(Span { first: weekday, last: weekday })
+    @pass_to_date()
+    if @accept_any(["and", "or"]) and not @is_at_weekday() { return none }
+  }
+
+  if run.size < 2 or not @has_read(["at"]) { return none }
+  dates = @run_dates(run.map(span => span.first))
+  if dates.size == run.size { @pair(run, dates, which) } else { none }
+}
+
 // A number by itself needs "at", since the 8 in "Friday, 8 January" is the day.
 fn Reader.accept_hour(edit self) -> Bool {
   has_at = @accept("at")

@@ -1715,6 +1715,13 @@ test "with any hour between them, a weekday and its date are dated as they are s
   }
 }
 
+test "weekdays that each have an hour pair with their dates" {
+  expect filed("It will be held Friday at 8 p.m. and Saturday at 2 p.m., Jan. 21 and 22.")
+    == "1927-01-21 1927-01-22"
+  expect filed("He died Monday at 3, and Friday at 2, Jan. 14, is the service.")
+    == "1927-01-03 1927-01-14"
+}
+
 test "more than an hour does part a weekday from a date" {
   expect filed(
     each(
