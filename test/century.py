@@ -92,7 +92,9 @@ browse("lists.txt", [("", "Timetables")])
 # So does each span, and each mark that may stand for "and".
 runs = ["Monday-Tuesday, ", "Monday to Friday and ", "Friday-", "Friday & ", "Jan. 7-", "the 7th to ",
         "Jan. 30 to Feb. 2, ", "in 1851, on March 4 ", "March, April and ", "today or ",
-        "Jan. 1, 4, 9, ", "Friday (", "March 4, 2 years ago, "]
+        "Jan. 1, 4, 9, ", "Friday (", "March 4, 2 years ago, ", "was March 4 ", "Friday at 8, ",
+        "two days before ", "Jan. 7--", "a week from Jan. 10 to ", "last week, on Friday, ", "be\xad",
+        "Dec. 30, 1901, to March 2, "]
 with open("runs.txt", "w", encoding="utf-8") as lists:
     lists.write("Published: 1927-01-06\nCalendars\n" + "\n\n".join(run * 20_000 for run in runs))
 browse("runs.txt", [("", "Calendars")])
