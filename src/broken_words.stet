@@ -4,6 +4,8 @@ part of phrases
 // Every word that a rule looks for belongs here.
 const mendable: List<Text> = tokens.date_words + grammar_words()
 
+const known_words: Set<Text> = Set.of(mendable)
+
 // The words that are in none of the rules' lists.
 const other_words = """
   today tonight tomorrow yesterday weekend past coming present current hundred ago hence now of

@@ -135,7 +135,7 @@ pub fn find(text: Str) -> List<Passage> {
   while at < all.size {
     var reader = Reader { tokens: all, first: at, at, lead }
     lead = :nothing
-    (terms, shift) = reader.phrase() else {
+    (terms, shift) = (if may_begin_phrase(all[at]) { reader.phrase() } else { none }) else {
       at += 1
       continue
     }
@@ -152,6 +152,12 @@ pub fn find(text: Str) -> List<Passage> {
 
   mark_choices(edit passages, lowered)
   passages
+}
+
+// Most of an article's words are ones that no rule looks for, and trying every rule on each is
+// slow.
+fn may_begin_phrase(token: Token) -> Bool {
+  token.kind is not :word | :mark or known_words.has(token.text)
 }
 
 // The reader has just read the whole phrase. Returns whether its last term gave a date.
