@@ -6,22 +6,6 @@
   many and marks both uncertain, since the editor can dismiss a date but can't find a missing one.
 - The spec doesn't say what "this week" is in a past year. It's the same calendar dates as this
   Monday to Sunday, whatever weekdays they were then.
-- A first day with no month of its own isn't always read. "From the 30th to the 2nd of February" is
-  only on the 2nd. "From the 10th to the 14th" gives no date, though with "till" it gives the 14th.
-  Should those be spans?
-- A span with a misprinted end has only its ends, yet "Feb. 27 to 30" and "Tuesday, Jan. 10 to 14"
-  keep the days between, since dropping them would lose true days. Should they?
-- A count from 1000 to 2199 can be taken for a year, and then hides the true day. "Jan. 3, 2000
-  bushels were sold" is certain in the year 2000, even in a paper of 1927. Should a year that's far
-  ahead of the paper be taken for a count?
-- These are read as if some of their words weren't there, and so may be certain on a wrong day: "by
-  March 20 men were hired", and "Smith's last Sunday in the parish" (which has the words of "dinner
-  at Smith's last Sunday"). Which does the paper use enough to need a rule?
-- "Ten to fifteen years ago" is only under fourteen to sixteen, and the parts of "two years and
-  three months ago" aren't added up. Should all of their readings be listed?
-- "Tues." and "from 1890 to 1895" aren't read. Does the archive have those?
-- A line of an article that happens to begin with "published:" ends the article there. The rest is
-  left out, and reported as having a bad date. Should it be kept as text if it has no figures?
 - Every date is taken as Gregorian, and an article as written on the day it was published.
 
 ## Rules that must always hold
@@ -32,7 +16,7 @@
    one that does.
 4. A day shows every article that points to it: those printed before as advance notices, and those
    printed after as later reports.
-5. The words that are highlighted are the words that gave the date.
+5. The words that are highlighted are the words that gave the date, just as they were printed.
 6. No article goes missing without my being told, and my files are never changed. Every article is
    loaded once, and shown whole, under the right heading.
 7. Every day of a run of weekdays is listed, each under a date with that weekday. README.md says
@@ -56,8 +40,8 @@
   the words that the list shares. With "or", all are uncertain. The whole run is highlighted.
 - Between weekdays or dates, "&" means "and". "Until", "till", "through", "thru", a hyphen and an en
   dash mean "to". But three or more that are joined by dashes, all spaced alike, are a list.
-- Between a date and a day's number in figures, an em dash or "--" is a hyphen. It isn't before a
-  month, as in "Jan. 3—Jan. 14", or a plain count, as in "Jan. 3—14 men", since it ends datelines.
+- Between a date and a day's number in figures, an em dash or "--" is a hyphen. It isn't before an
+  hour or a plain count, as in "Jan. 3—8 p.m." or "Jan. 3—14 men".
 - A further number after a date, as in "Jan. 10 to 14" or "Jan. 10, 17 and 24", is a day if
   punctuation or a small word such as "on" or "if" comes next. So is the 14 in "the Jan. 10-14
   revival". Before any other word, as in "Jan. 3 and 12 were hurt", it's taken for a count.
@@ -71,8 +55,8 @@
 - Weekdays with only commas between them are a list if a week or a date follows.
 - A comma may stand for the "of" in "Tuesday of last week", but not in "Tuesday, last week's paper
   said", or if the week has a weekday of its own after it.
-- "Last week, on Tuesday" and "last month on the 3rd" are dated as they are with "of", unless the
-  day has a week, a month or a date of its own after it.
+- "Last week, on Tuesday" and "last month on the 3rd" are dated as they are with "of". They aren't
+  joined in "last week, on Tuesday next" or "last month, on the 3rd of March".
 - "Monday to Wednesday of last week" covers every day, counted back from the last one named. The
   week is that last day's, and "Monday to Monday" is eight days.
 - With the week before it, as in "next week Friday to Monday", the week is the first day's.
@@ -104,9 +88,9 @@
   be the one before or the one after.
 - A plain verb just before any of those, as in "died Monday" or "will be held on July 4", settles
   which side it's on. Other words of the sentence can only cast doubt, as README.md says.
-- That doubt reaches a rough date, a choice of dates, a span by its first date, and whatever is
-  counted from a date, except by "ago". It doesn't reach a date after a year and "on". A 29 February
-  isn't listed in a year that has none.
+- That doubt reaches a rough date, a choice of dates, a full span by its first date, each end of any
+  other span, and whatever is counted from a date, except by "ago". It doesn't reach a date after a
+  year and "on". A 29 February isn't listed in a year that has none.
 - A sentence ends with its paragraph, or at ".", "?" or "!" before a capital or a number. After an
   initial or a short form such as "Mrs." or "p.m.", it takes a word such as "The" or "He" to end it.
 - "Last March" and "next March" may skip a March that's in the same year and within three months.
@@ -126,7 +110,8 @@
 - If a weekday doesn't match the date beside it, the article is under that date and under the
   nearest such weekday, and is uncertain.
 - A weekday stands beside its date if only an hour parts them, or if it's in brackets after "this",
-  "today", "tonight", "tomorrow", "yesterday" or "last night".
+  "today", "tonight", "tomorrow", "yesterday" or "last night". Weekdays that each have an hour pair
+  with their dates if there's one for each.
 - After "month of", or a part such as "end of", "close of" or "half of", a month stays a month,
   whatever count follows. "Week end of" is the weekend, and isn't one of those.
 - After "in", "during" or "throughout", a month's number is a day only if it stands by itself, as in

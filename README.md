@@ -49,7 +49,7 @@ It doesn't read feasts (Christmas), seasons, dates all in figures (3/4/27), or d
 from another event (the following Monday). It doesn't guess at a year: a month or a date gives no
 date if it's followed by "of" or "in" and then "that year", "the same year", "the following year",
 "the next year" or "the previous year", or by a year that's cut short ('51). The article's other
-phrases still count. The open questions in [NOTES.md](NOTES.md) list wordings that it misreads.
+phrases still count.
 
 A number is taken for a year only from 1000 to 2199, and a count in that range may be taken for one
 too: "the end of December 1200 families" is under December 1200. Only a few nouns, such as "people"
@@ -68,9 +68,9 @@ January, "the sale was put off to Feb. 7" gains a false day, while "he was born 
 
 A span of dates has only its two ends if it has over 31 days, or if an end has the wrong weekday or
 doesn't exist (but "Feb. 27 to 30", with only a number for its end, keeps the 28th). So has a move:
-"moved", "changed", "postponed", "deferred", "adjourned" or "put off", then perhaps what was moved or
-for how long, and "from". A span of weekdays needs a week, dates, or words before it that place it,
-such as "next" or "was held". In "open Monday to Friday", only the ends are dated. Weekdays with
+"moved", "changed", "postponed", "deferred", "adjourned" or "put off", then perhaps what was moved
+or for how long, and "from". A span of weekdays needs a week, dates, or words before it that place
+it, such as "next" or "was held". In "open Monday to Friday", only the ends are dated. Weekdays with
 only commas between them need a week or dates to be a list.
 
 If a span has only its ends, and only its first date is given a year, the last is listed both as the
@@ -83,17 +83,36 @@ words can't always tell "a party for her last Tuesday" from "her last Sunday in 
 other phrase, such as "this Friday", is dated as it is after "him". "His last Sunday" gives no date.
 [NOTES.md](NOTES.md) says when else a phrase is uncertain.
 
+## Other limits
+- A first day with no month isn't always read. "From the 30th to the 2nd of February" is only on the
+  2nd, and "from the 10th to the 14th" gives no date.
+- "Feb. 27 to 30" and "Tuesday, Jan. 10 to 14" keep the days between, though an end is misprinted.
+- A count can hide the true day. "Jan. 3, 2000 bushels" is certain in the year 2000, and "by March
+  20 men were hired" on 20 March.
+- "Smith's last Sunday in the parish" is dated like "dinner at Smith's last Sunday".
+- "Ten to fifteen years ago" is only under fourteen to sixteen, and the parts of "two years and
+  three months ago" aren't added up.
+- "Tues." and "from 1890 to 1895" aren't read.
+- "Tomorrow week", "the week after Monday" and "a month before Jan. 3" stay on the day that they
+  name.
+- An em dash before a month joins nothing, so "Jan. 30—Feb. 2" has only its ends. One before a
+  number may join too much, as in the dateline "Jan. 3—14 on the train were hurt".
+- A line of prose that begins with "published:" ends its article. The rest is left out, and is
+  reported as having a bad date.
+
 ## How sure it is
 Proved of dates, once a phrase has been recognized:
 - It's counted from its own article's publication day. "Yesterday", "ten days ago", "last month",
   "two months ago", "next year" and "the third of last month" come out exactly, across any month end
   or leap year. So does "a year ago Feb. 29", if that year has one.
-- "Next Friday", "Tuesday of last week", "last week", "this weekend", "in March", "Jan. 14" and "on
-  the 3rd" each give every date that NOTES.md says they can mean, and no other. "Jan. 14" within
-  three months of publication is that day alone. After words of the past, one that's over 31 days
-  ahead is that day and the same date a year earlier. Noticing those words is only tested.
+- "Next Friday", "Tuesday week", "Tuesday of last week", "last week", "this weekend", "in March",
+  "Jan. 14" and "on the 3rd" each give every date that NOTES.md says they can mean, and no other.
+  "Jan. 14" within three months of publication is that day alone, except that after words of the
+  past, one that's over 31 days ahead is on the same date a year earlier too. Noticing those words,
+  and where their sentence begins, is only tested.
+- "Two days before" or "after" a day is just so far from each of that day's readings.
 - A weekday beside a date chooses among its readings. If it fits none, the date and the nearest such
-  weekday are both given, and are uncertain.
+  weekday are both given, and are uncertain. That goes for "tomorrow (Friday)" too.
 - A month or a date with a numbered year comes out the same whenever it was printed, and "March 4,
   1851" is that very day. "In 1851, on March 4" has that day and those of "March 4", and no other.
 - A vague week, month or year never becomes an exact day, and "the 31st of last month" gives only
@@ -105,15 +124,17 @@ Proved of dates, once a phrase has been recognized:
   to the day that its last date names, and no other. That covers "Jan. 10 to 14", "Jan. 30 to the
   2nd" and "a year ago Feb. 27 to March 1". It's listed in full if each reading has such a last day,
   within 31 days, and its first date is no misprint. A move between two such dates has only its
-  ends. Any other move is only tested, and so is finding the far end of a span from its first year.
+  ends. Any other move is only tested.
+- Where a span has only its ends, its last date keeps every usual reading, and is uncertain if it
+  gains one from the first date's year. Finding that further reading is only tested.
 
 Proved of what's loaded and shown:
 - Every line that begins with "Published:" gives an article with that date, or a report. With a real
   date and a headline below it, it gives an article. All of a file's articles are loaded, and each
-  of its reports is kept. Each file that's found in a folder is read or reported, unless it's
-  hidden. Finding a date line that's mistyped or follows other text, joining an article's lines,
-  reporting a subfolder that can't be read, and handing what was loaded to the screen are only
-  tested.
+  of its reports is kept. Each file that's found in a folder is read or reported, unless it's hidden
+  or that very file was read already. That none is loaded twice is only tested. Finding a date line
+  that's mistyped or follows other text, joining an article's lines, reporting a subfolder that
+  can't be read, and handing what was loaded to the screen are only tested too.
 - Every article that the archive is given becomes one story. Each list of years, months, days or
   articles has just the stories that are filed below it, among those that match your words. With no
   words, every story can be reached from the list of years, under each of its dates.
@@ -121,7 +142,8 @@ Proved of what's loaded and shown:
   Drawing each one, and under the right heading, is only tested.
 - A phrase is uncertain just when it has two different dates, or something else casts doubt on it.
   An entry on a day is drawn with a note just when all of its phrases for that day are uncertain.
-  The note has the mark and at least one reason. Its wording is only tested.
+  The note has the mark and at least one reason. Its wording is only tested, and so are the marks in
+  an article's list of dates.
 - A headline, a paragraph or an excerpt is the article's own text, and just those parts of it that
   are in a phrase for that date are marked for highlighting. An excerpt has its whole phrase, unless
   that's in the headline. Where a phrase begins and ends, the colors, and that no paragraph is left
