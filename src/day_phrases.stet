@@ -113,21 +113,18 @@ fn Reader.weekday_phrase(edit self) -> List<Term>? {
 // Reads the end of "Tuesday week", if it's there.
 fn Reader.with_week(edit self, terms: [Term]) -> List<Term> {
   var ahead = copy self
-  if not ahead.accept("week") or ahead.is_at(["-", "day", "days", "end", "ends", "of"]) {
-    return terms
-  }
+  if not ahead.accept("week") { return terms }
 
-  @at = ahead.at
-  terms.map(term => match term.meaning {
-    :weekday(weekday, which) => Term {
-      ..term,
-      meaning: :weekday_week(
-        weekday,
-        which,
-        if which is :by_now | :from_now { which } else { :unsaid },
-      ),
-    }
-    else => term
+  // Not in "Tuesday week-days" or "Tuesday week of Jan. 10".
+  _ = ahead.accept("-")
+  if ahead.is_at(["day", "days", "end", "ends"]) { return terms }
+  if ahead.accept("of") and ahead.listed_day() is not none { return terms }
+
+  @at += 1
+  terms.map(term => {
+    :weekday(weekday, which) = term.meaning else return term
+    tense: Which = if which is :by_now | :from_now { which } else { :unsaid }
+    Term { ..term, meaning: :weekday_week(weekday, which, tense) }
   })
 }
 

@@ -1910,6 +1910,8 @@ test "a week that belongs to something else moves no weekday" {
     each(
       "He will come Tuesday weeks late.",
       "It will open Tuesday week days only.",
+      "It will open Tuesday week-days only.",
+      "It will open Tuesday week of Jan. 11.",
       "He leaves for a week next Tuesday.",
       "He gets $5 a week next Tuesday.",
     )
@@ -1921,6 +1923,8 @@ test "Tuesday week goes with other words as Tuesday does" {
   expect filed("It will be held Monday and Tuesday week.") == "1927-01-17 1927-01-18"
   expect filed("It will be held Monday to Wednesday week.") == from_to("1927-01-17", "1927-01-19")
   expect filed("It is two days after next Tuesday week.") == "1927-01-20"
+  expect filed("He died Monday week{each(" of pneumonia", "--at home", " - at home")}.")
+    == "1926-12-27"
   expect filed("It is a week from Tuesday week.") == "1927-01-25"
   expect filed("It will open about next Tuesday week.") == "1927-01-18?"
 }
