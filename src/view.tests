@@ -350,3 +350,10 @@ test "an article's list of dates marks a phrase just when it's uncertain, for an
     }
   }
 }
+
+test "a phrase is shown and highlighted with its ligature" {
+  words = "twenty-\u{fb01}ve years ago today"
+  paper = "Published: 1927-01-06\nNews\nIt was {words}"
+  expect whole_page(paper).last() == "It was {words}"
+  expect phrases_after("{to_years}\r\r\r{each("", "\r")}", paper) == [words]
+}
