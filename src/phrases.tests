@@ -322,7 +322,7 @@ const soup = """
   31st 3 0 1926 32767 99999999999999999999 hundred day week month years today night inst about died
   or her that same end until evenings 51 ( & thru moved Monday 14th will held
   ) / $ past coming following put off at 4 10 2nd May
-  was before after for tomorrow p m 7:30 — -- adjourned \u{ad} \u{fb01}ve night ! Mr
+  was before after for tomorrow p m 7:30 — -- adjourned \u{ad} \u{fb01}ve night ! Mr Jan.10-14 Jan.30 -Feb.2
   """
 
 test "any run of date words gives phrases that are in order" (picks: List<u8>, published: Date) {
