@@ -717,7 +717,7 @@ test "a span of up to 31 dates has every day between its ends, and no other" (
       }
 
       verb = ["moved", "changed", "postponed"][start % 3]
-      expect filed("It was {verb} from {span}.", published) == ends
+      expect filed("It is {verb} from {span}.", published) == ends
     }
   }
 }
@@ -1607,6 +1607,8 @@ test "after words of the past, a near date that's over 31 days ahead is a year e
 test "the year earlier reaches whatever is counted from a date, unless other words place it" {
   expect filed("It was March 4 to March 5.") == "1926-03-04? 1926-03-05? 1927-03-04? 1927-03-05?"
   expect filed("It was March 4 or 5.") == "1926-03-04? 1926-03-05? 1927-03-04? 1927-03-05?"
+  expect filed("It was moved from Jan. 6 to Feb. 7.") == "1926-02-07? 1927-01-06 1927-02-07?"
+  expect filed("It is from July 2 of last year to Feb. 7.") == "1926-02-07? 1926-07-02 1927-02-07?"
   expect filed("It was ten days from March 4.") == "1926-03-14? 1927-03-14?"
   expect filed("It is last Feb. 4 and March 4.") == "1926-02-04 1926-03-04? 1927-03-04?"
   expect filed("It was ten years ago March 4.") == "1917-03-04"
@@ -2001,9 +2003,10 @@ test "a long span with only a first year ends both after its start and as usual"
   if first.year == published.year - 1 { openings.push("{opening} of last year") }
   for lead in ["It is", "It was shut", "It is moved"] {
     for names in ways_to_write([last]) {
-      usual = story_of("{lead} by {names[0]}.", published).shelves()
-      ends = Set.of(usual + [:dated(:day(last))])
       for words in openings {
+        alone = story_of("{lead} from {words} and by {names[0]}.", published).mentions[1].dating
+        usual = alone.readings.map(when => Shelf.dated(when))
+        ends = Set.of(usual + [:dated(:day(last))])
         story = story_of("{lead} from {words} to {names[0]}.", published)
         expect story.mentions is [from, to]
           and from.dating == Dating { readings: [:day(first)] }
