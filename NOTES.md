@@ -6,6 +6,9 @@
   many and marks both uncertain, since the editor can dismiss a date but can't find a missing one.
 - The spec doesn't say what "this week" is in a past year. It's the same calendar dates as this
   Monday to Sunday, whatever weekdays they were then.
+- A span's far end is also dated "as usual", and after words of the past that includes the year
+  earlier. So in January 1927, "it was closed from Dec. 20, 1926, to March 2" is uncertain on 2
+  March 1926 too, before it began. Should a reading that's before the start be dropped?
 - Every date is taken as Gregorian, and an article as written on the day it was published.
 
 ## Rules that must always hold
