@@ -6,15 +6,18 @@
   many and marks both uncertain, since the editor can dismiss a date but can't find a missing one.
 - The spec doesn't say what "this week" is in a past year. It's the same calendar dates as this
   Monday to Sunday, whatever weekdays they were then.
-- A span's far end is also dated "as usual", and after words of the past that includes the year
-  earlier. So in January 1927, "it was closed from Dec. 20, 1926, to March 2" is uncertain on 2
-  March 1926 too, before it began. Should a reading that's before the start be dropped?
+- The "year-earlier reading" that a span's last date can lose is taken to be the one that follows
+  words of the past. So in January 1927, "it was closed from Dec. 20 to June 2" ends in 1927 alone,
+  but "it is closed from Dec. 20 to June 2" is uncertain on 2 June 1926 too. Should that go as well?
+- `s` moves a settlement only from an entry that's ruled out. If the entry has other phrases, it
+  settles just those, so that no settlement is undone unseen. Should it move the rest too?
 - Every date is taken as Gregorian, and an article as written on the day it was published.
 
 ## Rules that must always hold
 1. A phrase like "yesterday" is counted from the day its own article was printed, and comes out
    right across month ends and leap years.
-2. A phrase that could mean several dates is under every one of them, and is marked uncertain.
+2. A phrase that could mean several dates is under every one of them, and is marked uncertain until
+   I settle it.
 3. A vague month is never turned into an exact day, and a day that doesn't exist is never moved to
    one that does.
 4. A day shows every article that points to it: those printed before as advance notices, and those
@@ -29,6 +32,11 @@
 10. However a run is punctuated, it has the same days.
 11. A span that's listed in full has every day between its ends, across month ends and leap days,
     and no other.
+12. Nothing that I keep or settle is lost, or lands on another article, even if the program is
+    killed or my files are rearranged. Each change is saved before it's shown.
+13. A draft has just what I kept for that week, and never gives a date as surer or more exact than
+    the screen does.
+14. Nothing is written outside the desk. My drafts are never changed, and no mark hides an article.
 
 ## Other rules
 - "Last Tuesday" and "next Friday" mean the nearest such day. If that's in the paper's own week
@@ -94,6 +102,8 @@
 - That doubt reaches a rough date, a choice of dates, a full span by its first date, each end of any
   other span, and whatever is counted from a date, except by "ago". It doesn't reach a date after a
   year and "on". A 29 February isn't listed in a year that has none.
+- A span's last date loses that year-earlier reading if it's before every reading of the first,
+  unless the span is a move. A weekday that fitted only that year is then taken for a misprint.
 - A sentence ends with its paragraph, or at ".", "?" or "!" before a capital or a number. After an
   initial or a short form such as "Mrs." or "p.m.", it takes a word such as "The" or "He" to end it.
 - "Last March" and "next March" may skip a March that's in the same year and within three months.
@@ -128,7 +138,8 @@
   one that the date has anyway, it's certain. "On March 4 last" is only dated as usual.
 - Other years that are counted from an event, as in "March 4 the following year" or "March 4 in the
   year of the flood", give no date, like those that README.md lists.
-- An article is uncertain on a day only if all of its phrases for that day are.
+- An article is uncertain on a day only if all of its phrases for that day are, leaving out those
+  that are settled elsewhere, and none is settled there.
 - An article that was printed on the day itself is under "Printed at the time", between the notices
   and the reports.
 - An anniversary lists the days and the vague weeks that touch it, but not vague months or years.
@@ -137,3 +148,14 @@
   begins an article even at the end of a line of text. On a line of its own, it may lack its colon.
 - In a folder, names that begin with a dot are passed over without a report.
 - It exits with 1 if a path that's named can't be read, or if no article is found.
+- The desk is made only once the archive has loaded. Links are followed in telling whether it
+  overlaps the archive. If it's moved or replaced during a run, nothing more is saved.
+- A mark goes by its article's publication day and text, so where its lines break doesn't matter.
+- An entry that's certain by one phrase can still have its uncertain ones settled, and then says
+  "Settled by you". With none to settle, `s` says so.
+- A phrase that's settled elsewhere isn't highlighted, unless the entry is ruled out.
+- "Ruled out" gives each date once, earliest first. Such an entry can be kept, and stays kept.
+- Undoing a settlement that was moved leaves the phrase uncertain. It doesn't move back.
+- In counting marks that aren't in use, all that's settled on one date in one article is one mark.
+- A draft takes the first name that's free. A headline isn't one of the paragraphs that it quotes.
+- What a key has to say stays on the screen until the selection or the page changes.
