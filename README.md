@@ -76,7 +76,8 @@ only commas between them need a week or dates to be a list.
 If a span has only its ends, and only its first date is given a year, the last is listed both as the
 first such day after the start and as usual, and is uncertain if those differ. So "from Dec. 30,
 1901, to March 2" ends in 1902 or in the paper's own time. A move of up to 31 days just ends after
-its start.
+its start. After words of the past, a span's last date isn't listed a year earlier if that's before
+every reading of its first, but a move's is.
 
 After "her", a phrase with "last" or "next" is dated as usual and is marked uncertain, since the
 words can't always tell "a party for her last Tuesday" from "her last Sunday in the parish". Any
@@ -125,8 +126,9 @@ Proved of dates, once a phrase has been recognized:
   2nd" and "a year ago Feb. 27 to March 1". It's listed in full if each reading has such a last day,
   within 31 days, and its first date is no misprint. A move between two such dates has only its
   ends. Any other move is only tested.
-- Where a span has only its ends, its last date keeps every usual reading, and is uncertain if it
-  gains one from the first date's year. Finding that further reading is only tested.
+- Where a span has only its ends, its last date keeps every usual reading but the year-earlier one,
+  and is uncertain if it gains one from the first date's year. Finding that further reading, and when
+  the year-earlier one is dropped, are only tested.
 
 Proved of what's loaded and shown:
 - Every line that begins with "Published:" gives an article with that date, or a report. With a real

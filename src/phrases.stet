@@ -86,24 +86,51 @@ pub fn Passage.days(self, published: Date) -> List<Dating>? {
   spans.days(first.resolve(published), first.meaning, last.meaning, closing)
 }
 
-// Dates the last phrase of a span that has only its ends, if only its first is given a year. The
-// words can't tell "idle from Dec. 30, 1901, to March 2" from "served from Jan. 10, 1902, to
-// January 3", so that's both the first such day after the start and the usual one.
+// Dates the last phrase of a span that has only its ends, if the first bears on it. That's so if it
+// loses its year-earlier reading, or if only the first is given a year. The words can't tell "idle
+// from Dec. 30, 1901, to March 2" from "served from Jan. 10, 1902, to January 3", so that's both
+// the first such day after the start and the usual one.
 pub fn Passage.far_end(self, published: Date) -> Dating? {
-  // No usual reading is lost, and it's uncertain if it has any other.
+  // No usual reading is lost, other than that one, and it's uncertain if it has any other.
   claim if result is some(end) {
-    @phrases is [first, .., last] and first.has_year() and last.shift is none and {
-      usual = dating.count_from(last.meaning, last.offset, published)
+    @phrases is [first, .., last] and last.shift is none and {
+      meaning = @without_year_earlier(published) else last.meaning
+      usual = dating.count_from(meaning, last.offset, published)
       (every when in usual.readings { end.readings.has(when) })
-        and (end.readings == usual.readings or end.is_uncertain())
+        and (end.readings == usual.readings or (first.has_year() and end.is_uncertain()))
     }
   }
 
   [first, .., last] = @phrases else return none
-  if not first.has_year() or last.shift is not none { return none }
-  following = try spans.far_end(first.resolve(published), last.meaning)
-  both = dating.in_either_year(following, dating.count_from(last.meaning, last.offset, published))
-  Dating { ..both, flaws: both.flaws + last.flaws }
+  if last.shift is not none { return none }
+  narrowed = @without_year_earlier(published)
+  following = if first.has_year() {
+    spans.far_end(first.resolve(published), last.meaning)
+  } else {
+    none
+  }
+
+  if narrowed is none and following is none { return none }
+
+  usual = dating.count_from(narrowed else last.meaning, last.offset, published)
+  end = if following is some(given) { dating.in_either_year(given, usual) } else { usual }
+  Dating { ..end, flaws: end.flaws + last.flaws }
+}
+
+// After words of the past, "March 4" may be a year earlier too, but a span doesn't end before it
+// begins. Returns what its last date means without that reading, or none if it loses nothing.
+fn Passage.without_year_earlier(self, published: Date) -> Meaning? {
+  // A date can be moved to an earlier one.
+  claim if @is_move { result is none }
+
+  [first, .., last] = @phrases else return none
+  :date(day, :named(month, :maybe_past), weekday) = last.meaning else return none
+  if @is_move { return none }
+
+  either_year = dating.resolve(:date(day, :named(month, :maybe_past), none), published)
+  [earlier, _] = either_year.readings else return none
+  begins = try first.resolve(published).readings.map(when => when.first_day()).min()
+  if earlier.last_day() < begins { :date(day, :named(month, :coming), weekday) } else { none }
 }
 
 // One of the dates that a rule has read. If it's joined, a span runs on to it from the one before.

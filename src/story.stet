@@ -34,7 +34,7 @@ fn mentions_of(passage: Passage, published: Date) -> List<Mention> {
     })
   }
 
-  // So do the ends of a long span, except that the last may follow the first one's year.
+  // So do the ends of a long span, except that the first may bear on the last one's year.
   claim if passage.days(published) is none and passage.far_end(published) is some(far) {
     result.size == passage.phrases.size and every at, phrase in passage.phrases {
       (result[at].start, result[at].end) == (phrase.start, phrase.end)

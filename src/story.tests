@@ -1608,7 +1608,8 @@ test "the year earlier reaches whatever is counted from a date, unless other wor
   expect filed("It was March 4 to March 5.") == "1926-03-04? 1926-03-05? 1927-03-04? 1927-03-05?"
   expect filed("It was March 4 or 5.") == "1926-03-04? 1926-03-05? 1927-03-04? 1927-03-05?"
   expect filed("It was moved from Jan. 6 to Feb. 7.") == "1926-02-07? 1927-01-06 1927-02-07?"
-  expect filed("It is from July 2 of last year to Feb. 7.") == "1926-02-07? 1926-07-02 1927-02-07?"
+  expect filed("It is from July 2 of last year to Feb. 7.") == "1926-07-02 1927-02-07"
+  expect filed("It is from Jan. 2 of last year to Feb. 7.") == "1926-01-02 1926-02-07? 1927-02-07?"
   expect filed("It was ten days from March 4.") == "1926-03-14? 1927-03-14?"
   expect filed("It is last Feb. 4 and March 4.") == "1926-02-04 1926-03-04? 1927-03-04?"
   expect filed("It was ten years ago March 4.") == "1917-03-04"
@@ -2005,7 +2006,12 @@ test "a long span with only a first year ends both after its start and as usual"
     for names in ways_to_write([last]) {
       for words in openings {
         alone = story_of("{lead} from {words} and by {names[0]}.", published).mentions[1].dating
-        usual = alone.readings.map(when => Shelf.dated(when))
+        var usual = alone.readings.map(when => Shelf.dated(when))
+        may_be_past = lead == "It was shut" or (lead == "It is" and words.contains("last"))
+        if may_be_past and usual is [:dated(earlier), _] and earlier.last_day() < first {
+          usual.remove(0)
+        }
+
         ends = Set.of(usual + [:dated(:day(last))])
         story = story_of("{lead} from {words} to {names[0]}.", published)
         expect story.mentions is [from, to]
@@ -2017,6 +2023,51 @@ test "a long span with only a first year ends both after its start and as usual"
         if usual == [:dated(:day(last))] { expect not story.mentions[1].dating.is_uncertain() }
       }
     }
+  }
+}
+
+test "a span doesn't end a year earlier, before it began" {
+  expect filed("It was closed from Dec. 20{each(", 1926,", "")} to March 2")
+    == "1926-12-20 1927-03-02"
+  expect filed("It was closed from Feb. 10 to April 2")
+    == "1926-02-10? 1926-04-02? 1927-02-10? 1927-04-02?"
+  expect filed("It was moved from Jan. 10 to March 2") == "1926-03-02? 1927-01-10 1927-03-02?"
+  expect filed("It was moved from Dec. 20, 1926, to March 2")
+    == "1926-03-02? 1926-12-20 1927-03-02?"
+}
+
+test "only the year-earlier reading is dropped, and only if it's before the span" {
+  expect filed("It was closed from Dec. 20 to June 2") == "1926-12-20 1927-06-02"
+  expect filed("It is closed from Dec. 20 to June 2") == "1926-06-02? 1926-12-20 1927-06-02?"
+  expect filed("It was closed from Dec. 20 to Nov. 2") == "1926-11-02 1926-12-20"
+  expect filed("It was closed from March 2, 1926, to March 2") == "1926-03-02 1927-03-02?"
+  expect filed("It was closed from Dec. 20 to Wednesday, March 2") == "1926-12-20 1927-03-02"
+  expect filed("It was closed from Dec. 20 to Tuesday, March 2")
+    == "1926-12-20 1927-03-01? 1927-03-02?"
+}
+
+test "a long span's last date is dated as if alone, less a year-earlier day before every start" (
+  start: u16,
+  length: u8,
+  day: u16,
+) {
+  published = printed_on(day)
+  first = after(published, start % 366 - 183)
+  last = after(first, 33 + length)
+  (from, to) = (ways_to_write([first])[0][0], ways_to_write([last])[0][0])
+  for verb in ["shut", "moved"] {
+    [opening, closing] = story_of("It was {verb} from {from} and by {to}.", published).mentions
+      else panic("it has two dates")
+    var ends = copy closing.dating.readings
+    if verb == "shut"
+        and ends is [:day(earlier), :day(later)]
+        and later > after(published, 31)
+        and opening.dating.readings.all(when => earlier < when.first_day()) {
+      ends.remove(0)
+    }
+
+    expect story_of("It was {verb} from {from} to {to}.", published).mentions.map(one => one.dating)
+      == [opening.dating, Dating { ..closing.dating, readings: ends }]
   }
 }
 
