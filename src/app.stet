@@ -2,6 +2,7 @@
 import time { Date }
 import ./anniversary { Anniversary }
 import ./archive { Archive, Page, Row }
+import ./desk { Desk }
 
 pub type Mode = browsing | typing_words | reading_problems
 
@@ -16,6 +17,7 @@ pub type App {
   pub readonly rows: Frozen<List<Row>>,
   pub readonly selected: Size = 0,
   pub readonly query: Text = "",
+  pub readonly desk: Desk? = none,
   pub mode: Mode = :browsing,
 }
 
@@ -30,6 +32,8 @@ pub fn App.new(take archive: Archive, take problems: List<Text>, today: Date) ->
   app.go_to(:years, selecting: none)
   app
 }
+
+pub fn App.use_desk(edit self, take desk: Desk) { @desk = desk }
 
 pub fn App.select(edit self, row: Size) { @selected = row }
 

@@ -11,6 +11,7 @@ import zone
 import extra/term_ui as ui
 import ./app { App }
 import ./archive { Archive }
+import ./desk { Desk, Refusal }
 import ./load { Loaded }
 import ./view
 
@@ -18,11 +19,14 @@ import ./view
 data Options {
   paths: Paths,      // files of articles, or folders of .txt files
   week: time.Date?,  // start at the week that has this day, and not at this week
+  desk: cli.File?,   // save marks and drafts in this folder, which is made if it's missing
 }
 
 type Paths = List<cli.File> where it.size > 0
 
-Options is cli.Cli { paths as "PATH", week as "--week YYYY-MM-DD" }
+Options is cli.Cli {
+  paths as "PATH", week as "--week YYYY-MM-DD", desk as "--desk FOLDER"
+}
 
 // How long the program has to finish after a signal such as SIGTERM.
 const time_to_stop = 5s
@@ -45,7 +49,12 @@ fn run_on_screen(edit app: App) -> ui.Ending {
 
 fn local_date() -> time.Date { zone.local(system.time_zone()).to_local(Clock.now()).date }
 
-fn main() -> u8 {
+fn open_desk(folder: cli.File, archive: [cli.File]) -> (Desk, io.Lock) {
+  for file in archive { desk.refuse_overlap(folder.path(), file.path()) }
+  Desk.open(folder.path())
+}
+
+pub fn main() -> u8 {
   options = cli.read<Options>("past-years") catch e { return cli.report(e) }
   today = options.week else (local_date() catch e { return io.report(2, "past-years: {e}") })
   var loaded = Loaded {}
@@ -59,10 +68,24 @@ fn main() -> u8 {
   }
 
   var app = App.new(Archive.new(loaded.articles), loaded.problems, today)
+  var desk_lock: io.Lock? = none
+  if options.desk is some(folder) {
+    (opened, lock) = open_desk(folder, options.paths) catch e {
+      return match e {
+        Refusal(refusal) => io.report(1, "past-years: {folder.text()}: {refusal.message}")
+        io.Error(error) => io.report(1, "past-years: can't use the desk: {error}")
+      }
+    }
+
+    app.use_desk(opened)
+    desk_lock = lock
+  }
+
   ending = run_on_screen(edit app) catch e {
     return io.report(1, "past-years: can't use the terminal: {e}")
   }
 
+  _ = take desk_lock
   match ending {
     :quit => 0
     :interrupted => 130  // as a shell reports Ctrl-C
