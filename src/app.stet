@@ -2,9 +2,14 @@
 import time { Date }
 import ./anniversary { Anniversary }
 import ./archive { Archive, Page, Row }
+import ./articles { Article }
 import ./desk { Desk }
+import ./marks { Marks, no_marks }
+import ./story { Shelf }
 
 pub type Mode = browsing | typing_words | reading_problems
+
+const needs_desk = "That needs a desk. Start the program with --desk FOLDER."
 
 // The state is copied for each key, so the large parts are shared. `trail` has the pages that led
 // to `page`, and `monday` begins the week that the column is for.
@@ -18,6 +23,7 @@ pub type App {
   pub readonly selected: Size = 0,
   pub readonly query: Text = "",
   pub readonly desk: Desk? = none,
+  pub readonly notice: Text = "",  // what the last key had to say
   pub mode: Mode = :browsing,
 }
 
@@ -35,7 +41,10 @@ pub fn App.new(take archive: Archive, take problems: List<Text>, today: Date) ->
 
 pub fn App.use_desk(edit self, take desk: Desk) { @desk = desk }
 
-pub fn App.select(edit self, row: Size) { @selected = row }
+pub fn App.select(edit self, row: Size) {
+  if row != @selected { @notice = "" }
+  @selected = row
+}
 
 pub fn App.open_selected(edit self) {
   row = @rows.get(@selected) else return
@@ -75,7 +84,44 @@ pub fn App.narrow(edit self, query: Str) {
   @go_to(@page, selecting: @rows.get(@selected)?.opens)
 }
 
+pub fn App.marks_on(self, article: Article) -> read Marks {
+  desk = @desk else return no_marks
+  desk.book.on(article)
+}
+
+// The entry that's selected, or that the open article was opened from.
+pub fn App.selected_entry(self) -> (Shelf, Size)? {
+  if @page is :story(shelf, id) { return (shelf, id) }
+  :story(shelf, id) = (try @rows.get(@selected)).opens else return none
+  (shelf, id)
+}
+
+// Keeps the selected entry, or lets it go.
+pub fn App.keep(edit self) {
+  if @desk is none { return @say(needs_desk) }
+  (shelf, id) = @selected_entry() else return
+  :dated(when) = shelf else return @say("An article with no date can't be kept.")
+  if when is :year(_) { return @say("An entry can't be kept under a whole year.") }
+
+  var marks = copy @marks_on(@archive.stories[id].article)
+  marks.toggle_kept(when)
+  @save_marks(id, marks)
+}
+
+fn App.save_marks(edit self, id: Size, marks: Marks) {
+  edit desk = @desk else panic("only a desk has marks")
+  var book = copy desk.book.value
+  book.put(@archive.stories[id].article, marks)
+  @notice = ""
+  desk.save(book) catch e {
+    @notice = "Couldn't save, so nothing has changed: {e.unquoted()}"
+  }
+}
+
+fn App.say(edit self, notice: Str) { @notice = notice }
+
 fn App.go_to(edit self, page: Page, selecting: Page?) {
+  @notice = ""
   @page = page
   @rows = Frozen.of(@rows_of(page))
   @selected = @rows.find_where(row => row.opens == selecting) else 0

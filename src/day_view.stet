@@ -27,7 +27,8 @@ fn shelf_list(edit app: App, shelf: Shelf) {
         }
       }
 
-      entry(story_in(app, at), shelf, is_selected: at == app.selected)
+      story = story_in(app, at)
+      entry(story, app.marks_on(story.article), shelf, is_selected: at == app.selected)
     },
   )
 
@@ -36,7 +37,7 @@ fn shelf_list(edit app: App, shelf: Shelf) {
 
 fn story_in(app: App, row: Size) -> read Story { app.archive.stories[app.rows[row].stories[0]] }
 
-fn entry(story: Story, shelf: Shelf, is_selected: Bool) {
+fn entry(story: Story, marks: Marks, shelf: Shelf, is_selected: Bool) {
   // An entry that's uncertain is drawn with its note, and no other has one.
   claim if doubt_note(story, shelf) is some(note) {
     any ui.text(content: drawn) returned _ { drawn == note }
@@ -54,8 +55,13 @@ fn entry(story: Story, shelf: Shelf, is_selected: Bool) {
     ui.styled_text([date] + headline)
     ui.styled_text(runs(excerpts.excerpt(story, shelf), Style {}))
     if doubt_note(story, shelf) is some(note) { ui.text(note, style: doubt) }
+    kept_line(marks, shelf)
     ui.label("")
   })
+}
+
+fn kept_line(marks: Marks, shelf: Shelf) {
+  if shelf is :dated(when) and marks.kept.has(when) { ui.label("Kept", style: marked) }
 }
 
 fn doubt_note(story: Story, shelf: Shelf) -> Text? {
@@ -83,8 +89,11 @@ fn reasons_for_doubt(dating: Dating, shelf: Shelf) -> List<Text> {
   reasons
 }
 
-fn whole_story(story: Story, shelf: Shelf) {
+fn whole_story(story: Story, marks: Marks, shelf: Shelf) {
   article = story.article
+
+  // This is above the part that scrolls, so that a key's effect is always in sight.
+  kept_line(marks, shelf)
   ui.scroll("{article.file}:{article.line}", () => ui.column(gap: 1, () => {
     ui.column(() => {
       ui.styled_text(runs(excerpts.headline(story, shelf), Style { bold: true }))

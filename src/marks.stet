@@ -7,7 +7,11 @@ import ./when { When }
 // Her marks on one article.
 pub data Marks { kept: Set<When> = Set() }
 
-const no_marks = Marks {}
+pub const no_marks = Marks {}
+
+pub fn Marks.toggle_kept(edit self, when: When) {
+  if @kept.has(when) { @kept.swap_remove(when) } else { @kept.add(when) }
+}
 
 // An article is known by its publication day and its whole text, so its marks follow it to any file
 // or line, and can't be taken for another's.

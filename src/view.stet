@@ -6,6 +6,7 @@ import ./app { App }
 import ./archive { Page, Row }
 import ./dating { Dating }
 import ./excerpts
+import ./marks { Marks }
 import ./story { Shelf, Story }
 import ./when { Timing, month_name, weekday_name }
 
@@ -16,6 +17,7 @@ pub const theme = ui.Theme { selection: Style {}, inactive_selection: Style {} }
 
 const heading = Style { bold: true, color: :cyan }
 const muted = Style { dim: true }
+const marked = Style { bold: true, color: :green }
 const doubt = Style { color: :magenta }
 
 // How many headlines a row gives as a taste of what's below it.
@@ -60,7 +62,10 @@ fn archive_screen(edit app: App) {
 
     ui.separator()
     match app.page {
-      :story(shelf, id) => whole_story(app.archive.stories[id], shelf)
+      :story(shelf, id) => {
+        story = app.archive.stories[id]
+        whole_story(story, app.marks_on(story.article), shelf)
+      }
       _ if app.rows.is_empty() => ui.column(height: :fill, () => ui.text(empty_message(app)))
       :years | :anniversary(_) | :year(_) | :month(_) => date_list(edit app)
       :shelf(shelf) => shelf_list(edit app, shelf)
@@ -68,6 +73,7 @@ fn archive_screen(edit app: App) {
 
     ui.separator()
     problem_line(edit app)
+    if not app.notice.is_empty() { ui.text(app.notice, style: doubt) }
     query_line(edit app)
     if app.mode is :typing_words { typing_keys(edit app) } else { browsing_keys(edit app) }
     ui.key_help()
@@ -119,7 +125,14 @@ fn browsing_keys(edit app: App) {
     if not app.query.is_empty() and ui.is_pressed(:char('c'), help: "clear") { app.narrow("") }
   }
 
+  desk_keys(edit app)
   if ui.is_pressed(:char('q'), help: "quit") { ui.quit() }
+}
+
+// With no desk these aren't listed, but on any page they say that they need one.
+fn desk_keys(edit app: App) {
+  is_on_entry = app.desk is not none and app.selected_entry() is not none
+  if ui.is_pressed(:char('k'), help: if is_on_entry { "keep" } else { "" }) { app.keep() }
 }
 
 fn empty_message(app: App) -> Str {
