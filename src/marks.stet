@@ -2,15 +2,49 @@
 import bytes { Bytes }
 import time { Date }
 import ./articles { Article }
+import ./story { Story }
 import ./when { When }
 
+// The days of a run share their words, so `nth` tells them apart.
+pub data PhraseId { start: Size, nth: Size }
+
 // Her marks on one article.
-pub data Marks { kept: Set<When> = Set() }
+pub data Marks { kept: Set<When> = Set(), settled: Map<PhraseId, When> = Map() }
 
 pub const no_marks = Marks {}
 
 pub fn Marks.toggle_kept(edit self, when: When) {
   if @kept.has(when) { @kept.swap_remove(when) } else { @kept.add(when) }
+}
+
+// Gives the date that each of the story's mentions is settled on, if any. A later version may read
+// a phrase differently, so a date counts only while the phrase can mean it.
+pub fn Marks.settlements(self, story: Story) -> List<When?> {
+  if @settled.is_empty() { return List.filled(story.mentions.size, none) }
+  ids = phrase_ids(story)
+  List.filled_by(story.mentions.size, at => {
+    when = try @settled.get(ids[at])
+    if story.mentions[at].dating.readings.has(when) { when } else { none }
+  })
+}
+
+// Settles the mentions at these positions on a date, or with none, leaves them unsettled.
+pub fn Marks.settle(edit self, story: Story, positions: [Size], on: When?) {
+  ids = phrase_ids(story)
+  for at in positions {
+    if on is some(when) { @settled[ids[at]] = when } else { @settled.swap_remove(ids[at]) }
+  }
+}
+
+fn phrase_ids(story: Story) -> List<PhraseId> {
+  var ids = List<PhraseId>(), counts = Map<Size, Size>()
+  for mention in story.mentions {
+    nth = counts.get(mention.start) else 0
+    ids.push(PhraseId { start: mention.start, nth })
+    counts[mention.start] = nth + 1
+  }
+
+  ids
 }
 
 // An article is known by its publication day and its whole text, so its marks follow it to any file
