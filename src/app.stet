@@ -4,6 +4,7 @@ import ./anniversary { Anniversary }
 import ./archive { Archive, Page, Row }
 import ./articles { Article }
 import ./desk { Desk }
+import ./entries { Standing }
 import ./marks { Marks, no_marks }
 import ./story { Shelf }
 
@@ -89,6 +90,11 @@ pub fn App.marks_on(self, article: Article) -> read Marks {
   desk.book.on(article)
 }
 
+pub fn App.standing(self, id: Size, shelf: Shelf) -> Standing {
+  story = @archive.stories[id]
+  entries.standing(story, @marks_on(story.article), shelf)
+}
+
 // The entry that's selected, or that the open article was opened from.
 pub fn App.selected_entry(self) -> (Shelf, Size)? {
   if @page is :story(shelf, id) { return (shelf, id) }
@@ -105,6 +111,17 @@ pub fn App.keep(edit self) {
 
   var marks = copy @marks_on(@archive.stories[id].article)
   marks.toggle_kept(when)
+  @save_marks(id, marks)
+}
+
+// Settles the selected entry on its date, or undoes that.
+pub fn App.settle(edit self) {
+  if @desk is none { return @say(needs_desk) }
+  (shelf, id) = @selected_entry() else return
+  :dated(when) = shelf else return @say("An article with no date has nothing to settle.")
+  story = @archive.stories[id]
+  marks = entries.toggle_settled(story, @marks_on(story.article), when)
+    else return @say("This entry is certain, so there's nothing to settle.")
   @save_marks(id, marks)
 }
 

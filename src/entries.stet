@@ -4,9 +4,13 @@ import ./marks { Marks }
 import ./story { Shelf, Story }
 import ./when { When }
 
+const doubt_mark = "? uncertain: "
+
+pub type Doubtful = Dating where it.is_uncertain()
+
 pub type Standing =
   | certain
-  | uncertain(Dating)  // of its first phrase that isn't settled elsewhere
+  | uncertain(Doubtful)  // of its first phrase that isn't settled elsewhere
   | settled
   | ruled_out(List<When>)  // the dates that its phrases are settled on
 
@@ -24,6 +28,12 @@ pub fn standing(story: Story, marks: Marks, shelf: Shelf) -> Standing {
 
   if phrases.any(at => not story.mentions[at].dating.is_uncertain()) { return :certain }
   :uncertain(story.mentions[first].dating)
+}
+
+// The story with only the phrases that its entry goes by, which are those to highlight and quote.
+pub fn as_listed(story: Story, marks: Marks, shelf: Shelf) -> Story {
+  :dated(when) = shelf else return story
+  story.with_only(phrases_for(story, marks.settlements(story), when))
 }
 
 // The positions of the mentions that an entry goes by. Those that are settled elsewhere are left
@@ -51,4 +61,34 @@ pub fn toggle_settled(story: Story, take marks: Marks, when: When) -> Marks? {
   if uncertain.is_empty() { return none }
   marks.settle(story, uncertain, on: when)
   marks
+}
+
+pub fn Standing.note(self, shelf: Shelf) -> Text? {
+  claim (result is none) == (self is :certain)
+
+  // The mark is always followed by a reason.
+  claim if self is :uncertain(_) {
+    result is some(note) and note.starts_with(doubt_mark) and note.size > doubt_mark.size
+  }
+
+  match self {
+    :certain => none
+    :uncertain(dating) => doubt_mark + reasons_for_doubt(dating, shelf).join("; ")
+    :settled => "Settled by you"
+    :ruled_out(dates) => "Ruled out: you settled on {dates.map(date => date.title()).join(" and ")}"
+  }
+}
+
+fn reasons_for_doubt(dating: Dating, shelf: Shelf) -> List<Text> {
+  claim if dating.is_uncertain() { result.size > 0 }
+  claim every reason in result { reason.size > 0 }
+  claim every flaw in dating.flaws { result.has(flaw.message) }
+  claim if any when in dating.readings { shelf != :dated(when) } {
+    result.last() is some(reason) and reason.starts_with("could also be ")
+  }
+
+  others = dating.readings.filter(when => shelf != :dated(when)).map(when => when.title())
+  var reasons = dating.flaws.map(flaw => Text(flaw.message))
+  if not others.is_empty() { reasons.push("could also be {others.join(" or ")}") }
+  reasons
 }

@@ -59,10 +59,10 @@ fn go(run: HostProcess, texts: [Str]) {
 
 fn selection(run: HostProcess) -> Text { ui.highlighted_text(frame(run)) }
 
-// The lines of the selected entry that come after its headline.
+// The lines of the selected entry that come after its headline, without any scroll bar.
 fn entry(run: HostProcess) -> List<Text> {
   text = screen(run)
-  lines = text.lines().map(line => Text(line.trim()))
+  lines = text.lines().map(line => Text(line.replace("┃", "").replace("│", "").trim()))
   top = lines.find(selection(run).trim()) else panic("no entry is selected in {text}")
   copy lines[top + 1..].split_where(line => line.is_empty() or line.contains("──"))[0]
 }
@@ -185,9 +185,104 @@ test "with no desk, each of its keys says that it needs one, and nothing is writ
     before = everything()
     run = start("sample --week 2027-01-08")
     if each(true, false) { go_to_day(run, 8) }
-    press(run, "k")
+    press(run, each("k", "s"))
     expect screen(run).contains("needs a desk") and not screen(run).contains("Kept")
     quit(run)
     expect everything() == before
+  })
+}
+
+fn note_on_day(run: HostProcess, day: Int, headline: Str = fire) -> Text? {
+  go_to_day(run, day, headline)
+  entry(run)
+    .first_where(line => ["? ", "Settled", "Ruled"].any(word => line.starts_with(word)))
+    .map(line => copy line)
+}
+
+fn highlighted(run: HostProcess) -> List<Text> {
+  runs = frame(run).runs().flat_map(line => copy line)
+  runs.filter(part => part.style.underline).map(part => part.text)
+}
+
+test "s settles a date, moves the settlement and undoes it, and the entry stays kept" {
+  with_sample(() => {
+    run = start()
+    go_to_day(run, 5)
+    fifth = screen(run)
+    go_to_day(run, 8)
+    press(run, "k")
+    go_to_day(run, 15)
+    press(run, "s")
+    expect entry(run).last() == "Settled by you" and not screen(run).contains("uncertain")
+
+    expect note_on_day(run, 8) == "Ruled out: you settled on Saturday 15 January 1927"
+    expect highlighted(run).has("next Saturday")
+    press(run, left)
+    expect selection(run).contains("4 articles") and not selection(run).contains("uncertain")
+    go_to_day(run, 5)
+    expect screen(run) == fifth
+
+    go_to_day(run, 8)
+    press(run, "\rs")
+    expect screen(run).contains("Settled by you")
+    expect screen(run).contains("next Saturday → Saturday 8 January 1927 (settled by you)")
+    expect note_on_day(run, 15) == "Ruled out: you settled on Saturday 8 January 1927"
+
+    go_to_day(run, 8)
+    press(run, "s")
+    expect entry(run).last_items(2)
+      == ["? uncertain: could also be Saturday 15 January 1927", "Kept"]
+    expect note_on_day(run, 15) == "? uncertain: could also be Saturday 8 January 1927"
+  })
+}
+
+const mill_and_fair = """
+  Published: 1927-01-06
+  Mill
+  The mill will open next Saturday
+
+  The band comes Jan. 15
+  Published: 1927-01-06
+  Fair
+  The fair runs next Friday to Sunday
+  """
+
+test "an entry is shown by its remaining phrases, and a run is settled a day at a time" {
+  with_sample(() => {
+    write_file("paper.txt", mill_and_fair)
+    run = start("paper.txt --week 2027-01-11 --desk desk")
+    go_to_day(run, 8, "Mill")
+    press(run, "s")
+    go_to_day(run, 15, "Mill")
+    expect entry(run) == ["The band comes Jan. 15"]
+    press(run, "\rs")
+    expect highlighted(run) == ["Jan. 15"] and screen(run).contains("nothing to settle")
+
+    go_to_day(run, 7, "Fair")
+    press(run, "s")
+    expect note_on_day(run, 14, "Fair") == "Ruled out: you settled on Friday 7 January 1927"
+    for day in [8, 9, 15, 16] {
+      expect note_on_day(run, day, "Fair") is some(note) and note.starts_with("? uncertain: ")
+    }
+  })
+}
+
+test "a month that's settled stays a month, and a year can be settled too" {
+  with_sample(() => {
+    write_file(
+      "paper.txt",
+      "Published: 1927-01-06\nAbbott\nHe was born in March. He came about ten years ago.",
+    )
+    run = start("paper.txt --week 2027-01-11 --desk desk")
+    go(run, ["1926", "March", "Sometime in March", "Abbott"])
+    press(run, "s")
+    expect screen(run).contains("Sometime in March 1926") and entry(run).last() == "Settled by you"
+    go(run, ["1927  ", "March", "Sometime in March", "Abbott"])
+    expect entry(run).last() == "Ruled out: you settled on March 1926"
+
+    go(run, ["1917", "Sometime in 1917", "Abbott"])
+    press(run, "s")
+    go(run, ["1918", "Sometime in 1918", "Abbott"])
+    expect entry(run).last() == "Ruled out: you settled on 1917"
   })
 }

@@ -23,6 +23,10 @@ pub fn Story.new(take article: Article) -> Story {
   Story { article, mentions }
 }
 
+pub fn Story.with_only(self, positions: [Size]) -> Story {
+  Story { article: @article, mentions: positions.map(at => @mentions[at]) }
+}
+
 fn mentions_of(passage: Passage, published: Date) -> List<Mention> {
   // Outside a span, each phrase keeps its own words and its own dates.
   claim if passage.phrases.size == 1

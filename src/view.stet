@@ -5,10 +5,11 @@ import extra/tui { Run, Style }
 import ./app { App }
 import ./archive { Page, Row }
 import ./dating { Dating }
+import ./entries { Standing }
 import ./excerpts
 import ./marks { Marks }
 import ./story { Shelf, Story }
-import ./when { Timing, month_name, weekday_name }
+import ./when { Timing, When, month_name, weekday_name }
 
 part day_view
 
@@ -133,6 +134,7 @@ fn browsing_keys(edit app: App) {
 fn desk_keys(edit app: App) {
   is_on_entry = app.desk is not none and app.selected_entry() is not none
   if ui.is_pressed(:char('k'), help: if is_on_entry { "keep" } else { "" }) { app.keep() }
+  if ui.is_pressed(:char('s'), help: if is_on_entry { "settle" } else { "" }) { app.settle() }
 }
 
 fn empty_message(app: App) -> Str {
@@ -218,11 +220,10 @@ fn headlines(app: App, row: Row) -> Text {
 
 fn uncertain_count(app: App, row: Row) -> Text {
   claim if row.opens is :shelf(shelf) {
-    result.is_empty()
-      == every id in row.stories { not app.archive.stories[id].is_uncertain_on(shelf) }
+    result.is_empty() == every id in row.stories { app.standing(id, shelf) is not :uncertain(_) }
   }
 
   :shelf(shelf) = row.opens else return ""
-  count = row.stories.count(id => app.archive.stories[id].is_uncertain_on(shelf))
+  count = row.stories.count(id => app.standing(id, shelf) is :uncertain(_))
   if count == 0 { "" } else { "{count} uncertain  " }
 }
