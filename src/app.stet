@@ -7,6 +7,7 @@ import ./desk { Desk }
 import ./entries { Standing }
 import ./marks { Marks, no_marks }
 import ./story { Shelf }
+import ./unused_marks
 
 pub type Mode = browsing | typing_words | reading_problems
 
@@ -24,6 +25,7 @@ pub type App {
   pub readonly selected: Size = 0,
   pub readonly query: Text = "",
   pub readonly desk: Desk? = none,
+  pub readonly unused_marks: Frozen<List<Text>>,
   pub readonly notice: Text = "",  // what the last key had to say
   pub mode: Mode = :browsing,
 }
@@ -34,13 +36,17 @@ pub fn App.new(take archive: Archive, take problems: List<Text>, today: Date) ->
     problems: Frozen.of(problems),
     monday: today.monday(),
     rows: Frozen.of([]),
+    unused_marks: Frozen.of([]),
   }
 
   app.go_to(:years, selecting: none)
   app
 }
 
-pub fn App.use_desk(edit self, take desk: Desk) { @desk = desk }
+pub fn App.use_desk(edit self, take desk: Desk) {
+  @unused_marks = Frozen.of(unused_marks.list(desk.book, @archive))
+  @desk = desk
+}
 
 pub fn App.select(edit self, row: Size) {
   if row != @selected { @notice = "" }
@@ -126,13 +132,15 @@ pub fn App.settle(edit self) {
 }
 
 fn App.save_marks(edit self, id: Size, marks: Marks) {
-  edit desk = @desk else panic("only a desk has marks")
+  var desk = copy @desk else panic("only a desk has marks")
   var book = copy desk.book.value
   book.put(@archive.stories[id].article, marks)
-  @notice = ""
   desk.save(book) catch e {
-    @notice = "Couldn't save, so nothing has changed: {e.unquoted()}"
+    return @say("Couldn't save, so nothing has changed: {e.unquoted()}")
   }
+
+  @use_desk(desk)
+  @notice = ""
 }
 
 fn App.say(edit self, notice: Str) { @notice = notice }

@@ -68,6 +68,18 @@ pub proof fn story_can_be_reached(archive: Archive, id: Size, shelf: Shelf) {
   }
 }
 
+// Finds the first story that has just this publication day and text.
+pub fn Archive.find(self, published: Date, text: Str) -> Size? {
+  first = @stories.partition_point(story => story.article.published < published)
+  for id in first..@stories.size {
+    article = @stories[id].article
+    if article.published != published { break }
+    if article.text == text { return id }
+  }
+
+  none
+}
+
 // The row that leads to an anniversary. It's there even if it has no stories.
 pub fn Archive.anniversary_row(self, week: Anniversary, query: Str) -> Row {
   var stories = @rows(:anniversary(week), query).flat_map(row => row.stories).sorted()

@@ -36,6 +36,19 @@ pub fn Marks.settle(edit self, story: Story, positions: [Size], on: When?) {
   }
 }
 
+// The marks whose date the story doesn't have.
+pub fn Marks.unused_by(self, story: Story) -> Marks {
+  var unused = copy self
+  shelves = story.shelves()
+  unused.kept.retain(when => not shelves.has(:dated(when)))
+  ids = phrase_ids(story)
+  for at, settled in @settlements(story) {
+    if settled is not none { unused.settled.swap_remove(ids[at]) }
+  }
+
+  unused
+}
+
 fn phrase_ids(story: Story) -> List<PhraseId> {
   var ids = List<PhraseId>(), counts = Map<Size, Size>()
   for mention in story.mentions {

@@ -2,8 +2,8 @@
 import extra/term_ui as ui
 import extra/tui
 import server/scenarios {
-  HostProcess, becomes_true, main_host, read_file_bytes, run_command, set_disk_fault, start_command,
-  wait, write_file,
+  HostProcess, becomes_true, main_host, power_loss, read_file_bytes, run_command, set_disk_fault,
+  start_command, wait, write_file,
 }
 import ./main
 
@@ -284,5 +284,82 @@ test "a month that's settled stays a month, and a year can be settled too" {
     press(run, "s")
     go(run, ["1918", "Sometime in 1918", "Abbott"])
     expect entry(run).last() == "Ruled out: you settled on 1917"
+  })
+}
+
+// The sample's three files in one, last first.
+fn joined() -> Text {
+  sample
+    .sorted_by(((name, _)) => name)
+    .reversed()
+    .map(((_, contents)) => contents.utf8_lossy())
+    .join("")
+}
+
+fn expect_both_marks_on_fire(run: HostProcess) {
+  expect not screen(run).contains("in use")
+  go_to_day(run, 5)
+  expect entry(run).last() == "Kept"
+  expect note_on_day(run, 8) == "Settled by you"
+}
+
+test "marks outlast a kill, follow their article to any file, and wait for it if it's gone" {
+  with_sample(() => {
+    first = start()
+    go_to_day(first, 5)
+    press(first, "k")
+    go_to_day(first, 8)
+    press(first, "s")
+    expect entry(first).last() == "Settled by you"
+    if each(true, false) {
+      first.signal(:kill)
+    } else {
+      power_loss()
+      main_host().start()
+    }
+
+    alone = "all.txt --week 2027-01-08 --desk desk"
+    write_file("all.txt", joined())
+    moved = start(alone)
+    expect_both_marks_on_fire(moved)
+    quit(moved)
+
+    write_file("all.txt", joined().replace("buckets", "pails"))
+    changed = start(alone)
+    expect screen(changed).contains("2 marks aren't in use")
+    press(changed, "!")
+    expect screen(changed).count("{fire}, published 6 January 1927") == 2
+    press(changed, left)
+    go_to_day(changed, 5)
+    expect not screen(changed).contains("Kept")
+    expect note_on_day(changed, 8) == "? uncertain: could also be Saturday 15 January 1927"
+    go_to_day(changed, 4, "Dance Draws")
+    press(changed, "k")
+    quit(changed)
+
+    write_file("all.txt", joined())
+    restored = start(alone)
+    expect_both_marks_on_fire(restored)
+    go_to_day(restored, 4, "Dance Draws")
+    expect entry(restored).last() == "Kept"
+  })
+}
+
+test "! lists unused marks below what was left out" {
+  with_sample(() => {
+    first = start()
+    go_to_day(first, 5)
+    press(first, "k")
+    quit(first)
+
+    write_file("other.txt", "Stray\nPublished: 1927-01-06\n{fire}")
+    run = start("other.txt --desk desk")
+    expect screen(run).contains("1 file or article was left out")
+    expect screen(run).contains("1 mark isn't in use")
+    press(run, "!")
+    text = screen(run)
+    expect text.cut_text("Marks that aren't in use") is (above, some(below))
+      and above.contains("other.txt, line 1")
+      and below.contains("{fire}, published 6 January 1927: kept under Wednesday 5")
   })
 }

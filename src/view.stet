@@ -21,6 +21,8 @@ const muted = Style { dim: true }
 const marked = Style { bold: true, color: :green }
 const doubt = Style { color: :magenta }
 
+const unused_title = "Marks that aren't in use, since their article or date is gone"
+
 // How many headlines a row gives as a taste of what's below it.
 const headlines_in_row = 4
 
@@ -31,9 +33,17 @@ pub fn show(edit app: App) {
 
 fn problem_screen(edit app: App) {
   ui.column(padding: (1, 0), () => {
-    ui.label("Left out of the archive", style: heading)
+    ui.label(
+      if app.problems.is_empty() { unused_title } else { "Left out of the archive" },
+      style: heading,
+    )
     ui.separator()
-    ui.scroll_list("problems", app.problems.size, at => ui.text(app.problems[at]))
+    ui.scroll_list("problems", app.problems.size + app.unused_marks.size, at => {
+      if at < app.problems.size { return ui.text(app.problems[at]) }
+      if at > 0 and at == app.problems.size { ui.text("\n{unused_title}", style: heading) }
+      ui.text(app.unused_marks[at - app.problems.size])
+    })
+
     ui.separator()
     if is_back_pressed() { app.mode = :browsing }
     if ui.is_pressed(:char('q'), help: "quit") { ui.quit() }
@@ -45,10 +55,18 @@ fn is_back_pressed() -> Bool {
   ui.is_pressed(:escape, help: "back") or ui.is_pressed(:left) or ui.is_pressed(:backspace)
 }
 
-fn problem_line(edit app: App) {
-  if app.problems.is_empty() or app.page is not :years { return }
-  count = app.problems.size.with_noun("file or article was", "files or articles were")
-  ui.label("{count} left out. Press ! to see why.", style: doubt)
+fn problem_lines(edit app: App) {
+  if app.page is not :years or (app.problems.is_empty() and app.unused_marks.is_empty()) { return }
+  if not app.problems.is_empty() {
+    count = app.problems.size.with_noun("file or article was", "files or articles were")
+    ui.label("{count} left out. Press ! to see why.", style: doubt)
+  }
+
+  if not app.unused_marks.is_empty() {
+    count = app.unused_marks.size.with_noun("mark isn't", "marks aren't")
+    ui.label("{count} in use. Press ! to see which.", style: doubt)
+  }
+
   if ui.is_pressed(:char('!')) { app.mode = :reading_problems }
 }
 
@@ -73,7 +91,7 @@ fn archive_screen(edit app: App) {
     }
 
     ui.separator()
-    problem_line(edit app)
+    problem_lines(edit app)
     if not app.notice.is_empty() { ui.text(app.notice, style: doubt) }
     query_line(edit app)
     if app.mode is :typing_words { typing_keys(edit app) } else { browsing_keys(edit app) }
