@@ -3,7 +3,7 @@ import time { Date }
 import ./when { When, date_title, month_name }
 
 // The ages that the column looks back to.
-pub const column_years: [u8] = [25, 50, 100]
+const column_years: [u8] = [25, 50, 100]
 
 // The days from `first` to `last`, whose anniversaries fall in one week.
 pub data Anniversary { years_ago: u8, first: Date, last: Date }
@@ -22,6 +22,11 @@ pub fn Anniversary.of(start: Date, years_ago: u8) -> Anniversary? {
   first = try same_day(start, years_ago)
   next_first = try same_day(try start.plus_days(7), years_ago)
   Anniversary { years_ago, first, last: try next_first.plus_days(-1) }
+}
+
+// The anniversaries for the column whose week begins on `monday`.
+pub fn of_column(monday: Date) -> List<Anniversary> {
+  column_years.filter_map(years => Anniversary.of(monday, years))
 }
 
 // A week that begins on 29 February begins on 1 March in a year that has no such day.
@@ -43,10 +48,16 @@ pub fn Anniversary.includes(self, when: When) -> Bool {
     :month(_) | :year(_) => false
   }
 
-  when is :day(_) | :week(_) and when.first_day() <= @last and @first <= when.last_day()
+  when is :day(_) | :week(_) and @touches(when)
 }
 
-pub fn Anniversary.dates(self) -> Text {
+pub fn Anniversary.touches(self, when: When) -> Bool {
+  when.first_day() <= @last and @first <= when.last_day()
+}
+
+pub fn Anniversary.title(self) -> Text { "{@years_ago} years ago: {@dates()}" }
+
+fn Anniversary.dates(self) -> Text {
   from = if @first.year != @last.year {
     "{date_title(@first)} "
   } else if @first.month != @last.month {

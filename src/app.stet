@@ -158,6 +158,6 @@ pub fn App.rows_of(self, page: Page) -> List<Row> {
 
   rows = @archive.rows(page, @query)
   if page is not :years { return rows }
-  weeks = anniversary.column_years.filter_map(years => Anniversary.of(@monday, years))
+  weeks = anniversary.of_column(@monday)
   weeks.map(week => @archive.anniversary_row(week, @query)) + rows
 }

@@ -218,7 +218,7 @@ fn page_toward(page: Page, shelf: Shelf, date: Date) -> Page? {
 }
 
 // Exact days come first, and then ever vaguer shelves.
-fn place_in_list(page: Page) -> (Int, Int) {
+pub fn place_in_list(page: Page) -> (Int, Int) {
   match page {
     :year(year) => (0, year)
     :month(month) => (0, month.month)

@@ -3,7 +3,7 @@ import time { Date, YearMonth }
 import ./articles { Article }
 import ./dating { Dating }
 import ./phrases { Passage }
-import ./when { When }
+import ./when { When, date_title, month_name, weekday_name }
 
 // A dating phrase, at `start..end` in the article's text.
 pub data Mention { start: Size, end: Size, dating: Dating }
@@ -12,6 +12,14 @@ pub type Story { pub readonly article: Article, pub readonly mentions: List<Ment
 
 // Where a story is filed. One that gives no date is kept with the month it was printed in.
 pub type Shelf = dated(When) | undated(YearMonth)
+
+pub fn Shelf.title(self) -> Text {
+  match self {
+    :dated(:day(date)) => "{weekday_name(date)} {date_title(date)}"
+    :dated(vague) => "Sometime in {vague.title()}"
+    :undated(month) => "Printed in {month_name(month.month)} {month.year}, with no date in the text"
+  }
+}
 
 pub fn Story.new(take article: Article) -> Story {
   // Every phrase is counted from the day that this very article was published.

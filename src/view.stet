@@ -166,18 +166,10 @@ fn empty_message(app: App) -> Str {
 fn page_title(page: Page) -> Text {
   match page {
     :years => "This Week in Past Years"
-    :anniversary(week) => "{week.years_ago} years ago: {week.dates()}"
+    :anniversary(week) => week.title()
     :year(year) => "{year}"
     :month(month) => "{month_name(month.month)} {month.year}"
-    :shelf(shelf) | :story(shelf, _) => shelf_title(shelf)
-  }
-}
-
-fn shelf_title(shelf: Shelf) -> Text {
-  match shelf {
-    :dated(:day(date)) => "{weekday_name(date)} {when.date_title(date)}"
-    :dated(vague) => "Sometime in {vague.title()}"
-    :undated(month) => "Printed in {month_name(month.month)} {month.year}, with no date in the text"
+    :shelf(shelf) | :story(shelf, _) => shelf.title()
   }
 }
 
