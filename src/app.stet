@@ -4,6 +4,7 @@ import ./anniversary { Anniversary }
 import ./archive { Archive, Page, Row }
 import ./articles { Article }
 import ./desk { Desk }
+import ./draft
 import ./entries { Standing }
 import ./marks { Marks, no_marks }
 import ./story { Shelf }
@@ -141,6 +142,18 @@ fn App.save_marks(edit self, id: Size, marks: Marks) {
 
   @use_desk(desk)
   @notice = ""
+}
+
+pub fn App.write_draft(edit self) {
+  desk = @desk else return @say(needs_desk)
+  if @page is not :years | :anniversary(_) { return }
+  text = draft.text(@archive, desk.book, @monday)
+    else return @say("There are no items for this week, so nothing was written.")
+  name = desk.add_draft(@monday, text) catch e {
+    return @say("Couldn't save the draft: {e.unquoted()}")
+  }
+
+  @say("Wrote {name} in the desk.")
 }
 
 fn App.say(edit self, notice: Str) { @notice = notice }

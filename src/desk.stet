@@ -1,7 +1,9 @@
-// The folder where the editor's marks are saved. Nothing else in the program writes a file.
+// The folder where the editor's marks and drafts are saved. Nothing else in the program writes a
+// file.
 import bytes
 import crc
 import io
+import time { Date }
 import ./marks { MarkBook }
 
 const marks_file = "marks.dat"
@@ -38,6 +40,21 @@ pub fn Desk.save(edit self, take book: MarkBook) {
   }
 
   @book = Frozen.of(book)
+}
+
+// Saves a draft under the first name that's free, and returns that name.
+pub fn Desk.add_draft(self, monday: Date, text: Str) -> Text {
+  folder = @folder()
+  var name = "column-{monday}.txt", number = 1
+  loop {
+    folder.save_new(name, text) catch io.Error { reason: :exists, .. } {
+      number += 1
+      name = "column-{monday}-{number}.txt"
+      continue
+    }
+
+    return name
+  }
 }
 
 // The lock doesn't cover another folder that has taken the desk's name, and that may have marks of

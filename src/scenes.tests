@@ -2,8 +2,8 @@
 import extra/term_ui as ui
 import extra/tui
 import server/scenarios {
-  HostProcess, becomes_true, main_host, power_loss, read_file_bytes, run_command, set_disk_fault,
-  start_command, wait, write_file,
+  HostProcess, becomes_true, main_host, power_loss, read_file, read_file_bytes, run_command,
+  set_disk_fault, start_command, wait, write_file,
 }
 import ./main
 
@@ -70,6 +70,14 @@ fn entry(run: HostProcess) -> List<Text> {
 fn quit(run: HostProcess) {
   run.type_text("q")
   expect run.wait_for_exit(1s) == 0
+}
+
+// Presses `d` on the first screen, and reads the file that it names.
+fn new_draft(run: HostProcess) -> Text? {
+  press(run, left.repeat(5))
+  press(run, "d")
+  text = screen(run)
+  read_file("desk/{try text.words().first_where(word => word.starts_with("column-"))}")
 }
 
 // The names of all the machine's files and folders, and what the files hold.
@@ -185,7 +193,7 @@ test "with no desk, each of its keys says that it needs one, and nothing is writ
     before = everything()
     run = start("sample --week 2027-01-08")
     if each(true, false) { go_to_day(run, 8) }
-    press(run, each("k", "s"))
+    press(run, each("k", "s", "d"))
     expect screen(run).contains("needs a desk") and not screen(run).contains("Kept")
     quit(run)
     expect everything() == before
@@ -221,12 +229,17 @@ test "s settles a date, moves the settlement and undoes it, and the entry stays 
     expect selection(run).contains("4 articles") and not selection(run).contains("uncertain")
     go_to_day(run, 5)
     expect screen(run) == fifth
+    before = everything()
+    expect new_draft(run) is none and screen(run).contains("nothing was written")
+    expect everything() == before
 
     go_to_day(run, 8)
     press(run, "\rs")
     expect screen(run).contains("Settled by you")
     expect screen(run).contains("next Saturday → Saturday 8 January 1927 (settled by you)")
     expect note_on_day(run, 15) == "Ruled out: you settled on Saturday 8 January 1927"
+    draft = new_draft(run) else ""
+    expect draft.count(fire) == 1 and draft.ends_with("next Saturday.\nSettled by you\n")
 
     go_to_day(run, 8)
     press(run, "s")
@@ -257,6 +270,8 @@ test "an entry is shown by its remaining phrases, and a run is settled a day at 
     expect entry(run) == ["The band comes Jan. 15"]
     press(run, "\rs")
     expect highlighted(run) == ["Jan. 15"] and screen(run).contains("nothing to settle")
+    press(run, "k")
+    expect new_draft(run) is some(draft) and draft.ends_with("line 1)\nThe band comes Jan. 15\n")
 
     go_to_day(run, 7, "Fair")
     press(run, "s")
@@ -322,6 +337,7 @@ test "marks outlast a kill, follow their article to any file, and wait for it if
     write_file("all.txt", joined())
     moved = start(alone)
     expect_both_marks_on_fire(moved)
+    expect new_draft(moved) is some(draft) and draft.contains("1927 (all.txt, line 47)\nFire broke")
     quit(moved)
 
     write_file("all.txt", joined().replace("buckets", "pails"))
@@ -361,5 +377,102 @@ test "! lists unused marks below what was left out" {
     expect text.cut_text("Marks that aren't in use") is (above, some(below))
       and above.contains("other.txt, line 1")
       and below.contains("{fire}, published 6 January 1927: kept under Wednesday 5")
+  })
+}
+
+const first_column = """
+  25 years ago: 4–10 January 2002
+
+  Wednesday 9 January 2002
+  Children Take Over New Wing
+  Later report, published 10 January 2002 (sample/2002.txt, line 6)
+  Three days ago the shelves were full. By yesterday, 600 books had gone home.
+
+  100 years ago: 4–10 January 1927
+
+  Wednesday 5 January 1927
+  Fire at the Woolen Mill
+  Later report, published 6 January 1927 (sample/1926-1927.txt, line 20)
+  Fire broke out yesterday in the picker room of the woolen mill, and was checked only by a line of buckets from the race. The mill was inspected on the third of last month. Mr. Abbott expects to have the looms running next Saturday.
+
+  Saturday 8 January 1927
+  Fire at the Woolen Mill
+  Advance notice, published 6 January 1927 (sample/1926-1927.txt, line 20)
+  Fire broke out yesterday in the picker room of the woolen mill, and was checked only by a line of buckets from the race. The mill was inspected on the third of last month. Mr. Abbott expects to have the looms running next Saturday.
+  ? uncertain: could also be Saturday 15 January 1927
+
+  """
+
+test "d writes what was kept, whatever words are typed, and never over a draft" {
+  with_sample(() => {
+    first = start()
+    go(first, ["25 years ago", " 9 Jan  ", "Children Take Over New Wing"])
+    press(first, "k")
+    for day in [8, 5] {
+      go_to_day(first, day)
+      press(first, "k")
+    }
+
+    quit(first)
+    run = start()
+    press(run, "/bridge\rd")
+    expect screen(run).contains("column-2027-01-04.txt")
+    expect read_file("desk/column-2027-01-04.txt") == first_column
+
+    write_file("desk/column-2027-01-04.txt", "My edit")
+    press(run, "d")
+    expect screen(run).contains("column-2027-01-04-2.txt")
+    press(run, "\rd")
+    expect screen(run).contains("25 years ago: ")
+      and screen(run).contains("column-2027-01-04-3.txt")
+    expect read_file("desk/column-2027-01-04.txt") == "My edit"
+    expect read_file("desk/column-2027-01-04-{each(2, 3)}.txt") == first_column
+  })
+}
+
+// The lines of each item in a draft that has one anniversary.
+fn items_in(draft: Text?) -> List<List<Text>> {
+  text = draft else panic("no draft was written")
+  text.split_text("\n\n").list()[1..].map(item => item.lines().map(line => Text(line)))
+}
+
+test "a draft has days, then weeks, then months, each with only its own paragraphs" {
+  with_sample(() => {
+    run = start()
+    for (month, row, headline) in [
+      ("January", "Sometime in January", "Mill Fire Laid to Hot Bearing"),
+      ("January", "Week of 3 Jan", "Bridge Opened With Band and Speeches"),
+      ("January", " 4 Jan  ", "Dance Draws Two Hundred"),
+      ("February", "Sometime in February", "Dance Draws Two Hundred"),
+    ] {
+      go(run, ["1927  ", month, row, headline])
+      press(run, "k")
+    }
+
+    items = items_in(new_draft(run))
+    expect items.map(item => item[0]) == [
+      "Tuesday 4 January 1927",
+      "Sometime in the week of 3 January 1927",
+      "Sometime in January 1927",
+    ]
+    expect items[0][3..] is [only] and only.starts_with("The Grange dance")
+    quit(run)
+
+    press(start("sample --week 2027-02-03 --desk desk"), "d")
+    expect items_in(read_file("desk/column-2027-02-01.txt")) is [[title, _, _, quote]]
+      and title == "Sometime in February 1927"
+      and quote == "The proceeds will go toward a new stove, to be bought next month."
+  })
+}
+
+test "a draft that can't be saved isn't written in part" {
+  with_sample(() => {
+    run = start()
+    go_to_day(run, 5)
+    press(run, "k")
+    before = everything()
+    set_disk_fault(:full)
+    expect new_draft(run) is none and screen(run).contains("Couldn't save the draft")
+    expect everything() == before
   })
 }

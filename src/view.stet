@@ -153,6 +153,9 @@ fn desk_keys(edit app: App) {
   is_on_entry = app.desk is not none and app.selected_entry() is not none
   if ui.is_pressed(:char('k'), help: if is_on_entry { "keep" } else { "" }) { app.keep() }
   if ui.is_pressed(:char('s'), help: if is_on_entry { "settle" } else { "" }) { app.settle() }
+
+  is_on_week = app.desk is not none and app.page is :years | :anniversary(_)
+  if ui.is_pressed(:char('d'), help: if is_on_week { "draft" } else { "" }) { app.write_draft() }
 }
 
 fn empty_message(app: App) -> Str {
