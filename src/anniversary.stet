@@ -52,6 +52,12 @@ pub fn Anniversary.includes(self, when: When) -> Bool {
 }
 
 pub fn Anniversary.touches(self, when: When) -> Bool {
+  claim if when is :month(month) {
+    result
+      == (@first.year_month().months_until(month) >= 0
+        and month.months_until(@last.year_month()) >= 0)
+  }
+
   when.first_day() <= @last and @first <= when.last_day()
 }
 

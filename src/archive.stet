@@ -70,6 +70,18 @@ pub proof fn story_can_be_reached(archive: Archive, id: Size, shelf: Shelf) {
 
 // Finds the first story that has just this publication day and text.
 pub fn Archive.find(self, published: Date, text: Str) -> Size? {
+  claim every id, story in @stories {
+    if story.article.published == published and story.article.text == text {
+      result is some(first) and first <= id
+    }
+  }
+
+  claim if result is some(id) {
+    id < @stories.size
+      and @stories[id].article.published == published
+      and @stories[id].article.text == text
+  }
+
   first = @stories.partition_point(story => story.article.published < published)
   for id in first..@stories.size {
     article = @stories[id].article

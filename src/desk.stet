@@ -29,6 +29,18 @@ pub fn Desk.open(path: Path) -> (Desk, io.Lock) {
 }
 
 pub fn Desk.save(edit self, take book: MarkBook) {
+  // A change is shown only once it's saved.
+  claim if fails { identical(@book, old @book) }
+  claim if succeeds {
+    @book.value == old book and any io.Folder.save(path: name, data: saved) returned _ {
+      name == marks_file and saved == encode(old book)
+    }
+  }
+
+  // No draft is ever replaced.
+  claim before io.Folder.save(_, name, _, _, _) { name == marks_file }
+  claim never uses files except [files.read, Desk.folder, io.Folder.save]
+
   folder = @folder()
   folder.save(marks_file, encode(book)) catch e {
     // The new file may be in place, if only its sync failed.
@@ -44,6 +56,8 @@ pub fn Desk.save(edit self, take book: MarkBook) {
 
 // Saves a draft under the first name that's free, and returns that name.
 pub fn Desk.add_draft(self, monday: Date, text: Str) -> Text {
+  claim never uses files except [files.read, Desk.folder, io.Folder.save_new]
+
   folder = @folder()
   var name = "column-{monday}.txt", number = 1
   loop {

@@ -32,11 +32,40 @@ pub fn text(archive: Archive, book: MarkBook, monday: Date) -> Text? {
   if parts.is_empty() { none } else { "{parts.join("\n\n")}\n" }
 }
 
+// Whether it was kept for that week, and belongs in the draft.
+spec fn is_due(archive: Archive, book: MarkBook, week: Anniversary, item: Item) -> Bool {
+  archive.stories.get(item.id) is some(story)
+    and book.on(story.article).kept.has(item.when)
+    and week.touches(item.when)
+    and story.is_on(:dated(item.when))
+    and not entries.is_ruled_out(story, book.on(story.article), item.when)
+    and is_first_copy(archive, item.id)
+}
+
+spec fn is_first_copy(archive: Archive, id: Size) -> Bool {
+  archive.stories.get(id) is some(story) and every earlier in 0..id {
+    archive.stories[earlier].article.published != story.article.published
+      or archive.stories[earlier].article.text != story.article.text
+  }
+}
+
 fn items(archive: Archive, book: MarkBook, week: Anniversary) -> List<Item> {
+  claim every item: Item { result.has(item) == is_due(archive, book, week, item) }
+
   var found = List<Item>()
   for id, story in archive.stories {
+    invariant every item: Item {
+      found.has(item) == (item.id < id and is_due(archive, book, week, item))
+    }
+
     marks = book.on(story.article)
     for when in marks.kept {
+      invariant every item: Item {
+        found.has(item)
+          == (is_due(archive, book, week, item)
+            and (item.id < id or (item.id == id and not _rest.has(item.when))))
+      }
+
       if week.touches(when) and is_item(archive, id, marks, when) { found.push(Item { when, id }) }
     }
   }
@@ -47,6 +76,13 @@ fn items(archive: Archive, book: MarkBook, week: Anniversary) -> List<Item> {
 
 // Identical articles share their marks, and the first stands for them all.
 fn is_item(archive: Archive, id: Size, marks: Marks, when: When) -> Bool {
+  require id < archive.stories.size
+
+  claim result
+    == (archive.stories[id].is_on(:dated(when))
+      and not entries.is_ruled_out(archive.stories[id], marks, when)
+      and is_first_copy(archive, id))
+
   story = archive.stories[id]
   archive.find(story.article.published, story.article.text) == id
     and story.shelves().has(:dated(when))
@@ -54,6 +90,12 @@ fn is_item(archive: Archive, id: Size, marks: Marks, when: When) -> Bool {
 }
 
 fn item_lines(story: Story, marks: Marks, when: When) -> List<Text> {
+  // Its date is given as on the screen, and with the same note.
+  claim result.first() == Shelf.dated(when).title()
+  claim if entries.standing(story, marks, :dated(when)).note(:dated(when)) is some(note) {
+    result.last() == note
+  }
+
   (article, shelf) = (story.article, Shelf.dated(when))
   kind = source_kind(when.timing(article.published))
   var lines: List<Text> = [

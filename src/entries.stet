@@ -15,6 +15,15 @@ pub type Standing =
   | ruled_out(List<When>)  // the dates that its phrases are settled on
 
 pub fn standing(story: Story, marks: Marks, shelf: Shelf) -> Standing {
+  claim if shelf is :dated(when) and story.is_on(shelf) {
+    (result is :settled) == is_settled(story, marks, when)
+      and (result is :ruled_out(_)) == is_ruled_out(story, marks, when)
+      and (result is :certain) == (is_sure(story, when) and not is_settled(story, marks, when))
+  }
+
+  // Until something in it is settled, a story is as uncertain as its words leave it.
+  claim if marks.settled.is_empty() { (result is :uncertain(_)) == story.is_uncertain_on(shelf) }
+
   :dated(when) = shelf else return :certain
   settled = marks.settlements(story)
   if settled.has(when) { return :settled }
@@ -30,6 +39,26 @@ pub fn standing(story: Story, marks: Marks, shelf: Shelf) -> Standing {
   :uncertain(story.mentions[first].dating)
 }
 
+spec fn is_settled(story: Story, marks: Marks, when: When) -> Bool {
+  any at in 0..story.mentions.size { marks.settled_on(story, at) == when }
+}
+
+// Whether every phrase that can mean this date is settled on another.
+pub spec fn is_ruled_out(story: Story, marks: Marks, when: When) -> Bool {
+  every at, mention in story.mentions {
+    if mention.dating.readings.has(when) {
+      marks.settled_on(story, at) is some(other) and other != when
+    }
+  }
+}
+
+// Whether the article's own words leave no doubt of this date.
+spec fn is_sure(story: Story, when: When) -> Bool {
+  any mention in story.mentions {
+    mention.dating.readings.has(when) and not mention.dating.is_uncertain()
+  }
+}
+
 // The story with only the phrases that its entry goes by, which are those to highlight and quote.
 pub fn as_listed(story: Story, marks: Marks, shelf: Shelf) -> Story {
   :dated(when) = shelf else return story
@@ -39,6 +68,17 @@ pub fn as_listed(story: Story, marks: Marks, shelf: Shelf) -> Story {
 // The positions of the mentions that an entry goes by. Those that are settled elsewhere are left
 // out, unless it has no others.
 fn phrases_for(story: Story, settled: [When?], when: When) -> List<Size> {
+  require settled.size == story.mentions.size
+
+  claim every at in result { at < story.mentions.size }
+  claim every at, mention in story.mentions {
+    result.has(at)
+      == (mention.dating.readings.has(when)
+        and (settled[at] is none or settled[at] == when or every other, one in story.mentions {
+          if one.dating.readings.has(when) { settled[other] is some(date) and date != when }
+        }))
+  }
+
   var remaining = List<Size>(), elsewhere = List<Size>()
   for at, mention in story.mentions {
     if not mention.dating.readings.has(when) { continue }
@@ -50,6 +90,14 @@ fn phrases_for(story: Story, settled: [When?], when: When) -> List<Size> {
 
 // Settles the entry's uncertain phrases on its date, or undoes that. Returns none if it has none.
 pub fn toggle_settled(story: Story, take marks: Marks, when: When) -> Marks? {
+  // Nothing that's kept is let go, and no phrase that can't mean this date is touched.
+  claim if result is some(after) {
+    identical(after.kept, old marks.kept) and every at, mention in story.mentions {
+      mention.dating.readings.has(when)
+        or after.settled_on(story, at) == (old marks).settled_on(story, at)
+    }
+  }
+
   settled = marks.settlements(story)
   phrases = phrases_for(story, settled, when)
   if settled.has(when) {

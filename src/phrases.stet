@@ -94,7 +94,7 @@ pub fn Passage.far_end(self, published: Date) -> Dating? {
   // No usual reading is lost, other than that one, and it's uncertain if it has any other.
   claim if result is some(end) {
     @phrases is [first, .., last] and last.shift is none and {
-      meaning = @without_year_earlier(published) else last.meaning
+      meaning = @without_year_earlier(first.resolve(published), published) else last.meaning
       usual = dating.count_from(meaning, last.offset, published)
       (every when in usual.readings { end.readings.has(when) })
         and (end.readings == usual.readings or (first.has_year() and end.is_uncertain()))
@@ -103,13 +103,9 @@ pub fn Passage.far_end(self, published: Date) -> Dating? {
 
   [first, .., last] = @phrases else return none
   if last.shift is not none { return none }
-  narrowed = @without_year_earlier(published)
-  following = if first.has_year() {
-    spans.far_end(first.resolve(published), last.meaning)
-  } else {
-    none
-  }
-
+  opening = first.resolve(published)
+  narrowed = @without_year_earlier(opening, published)
+  following = if first.has_year() { spans.far_end(opening, last.meaning) } else { none }
   if narrowed is none and following is none { return none }
 
   usual = dating.count_from(narrowed else last.meaning, last.offset, published)
@@ -119,17 +115,17 @@ pub fn Passage.far_end(self, published: Date) -> Dating? {
 
 // After words of the past, "March 4" may be a year earlier too, but a span doesn't end before it
 // begins. Returns what its last date means without that reading, or none if it loses nothing.
-fn Passage.without_year_earlier(self, published: Date) -> Meaning? {
+fn Passage.without_year_earlier(self, opening: Dating, published: Date) -> Meaning? {
   // A date can be moved to an earlier one.
   claim if @is_move { result is none }
 
-  [first, .., last] = @phrases else return none
+  last = @phrases[@phrases.size - 1]
   :date(day, :named(month, :maybe_past), weekday) = last.meaning else return none
   if @is_move { return none }
 
   either_year = dating.resolve(:date(day, :named(month, :maybe_past), none), published)
   [earlier, _] = either_year.readings else return none
-  begins = try first.resolve(published).readings.map(when => when.first_day()).min()
+  begins = try opening.readings.map(when => when.first_day()).min()
   if earlier.last_day() < begins { :date(day, :named(month, :coming), weekday) } else { none }
 }
 
