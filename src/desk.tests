@@ -1,4 +1,5 @@
 import file_details
+import sim
 import system { FakeDisk }
 import time { Date }
 import ./articles { Article }
@@ -64,4 +65,20 @@ test "a link doesn't hide that the desk overlaps the archive" {
   expect refuse_overlap("link", "sample") fails Refusal.overlaps_archive
   expect refuse_overlap("link/desk", "sample") fails Refusal.overlaps_archive
   expect refuse_overlap("sample/desk", "link") fails Refusal.overlaps_archive
+}
+
+test "whatever fails, an old draft stays as it is, and a new one is whole" {
+  io.make_folders("desk")
+  io.save("desk/column-1927-01-06.txt", "My edit")
+  written = simulate(() => sim.with_crashes(() => {
+    (desk, _lock) = Desk.open("desk") catch _ { return none }
+    some(desk.add_draft(published, "The draft") catch _ { return none })
+  }))
+
+  Disk.restart(Sim.below(9))
+  expect io.read_text("desk/column-1927-01-06.txt") == "My edit"
+  if written is some(name) { expect io.read_text("desk/{name}") == "The draft" }
+  for name in io.list_names("desk").filter(name => name.starts_with("column-1927-01-06-")) {
+    expect io.read_text("desk/{name}") == "The draft"
+  }
 }

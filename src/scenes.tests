@@ -476,3 +476,27 @@ test "a draft that can't be saved isn't written in part" {
     expect everything() == before
   })
 }
+
+test "whatever fails while she works, the desk has all that the screen has shown" {
+  with_sample(() => {
+    run = start()
+    go_to_day(run, 5)
+    press(run, "k")
+    go_to_day(run, 8)
+    simulate(() => {
+      press(run, "k")
+      press(run, "s")
+    })
+
+    shown = screen(run)
+    run.signal(:kill)
+    again = start()
+    expect not screen(again).contains("in use")
+    go_to_day(again, 5)
+    expect entry(again).last() == "Kept"
+    go_to_day(again, 8)
+    for mark in ["Kept", "Settled by you"] {
+      if shown.contains(mark) { expect entry(again).has(mark) }
+    }
+  })
+}

@@ -1,4 +1,7 @@
 // A Session runs the view with no terminal.
+import system { FakeDisk }
+import ./desk { Desk }
+import ./draft
 import ./samples
 
 const today = time.Date { year: 2027, month: 1, day: 8 }
@@ -262,6 +265,58 @@ test "no run of keys breaks the screen, at any size" (choices: List<u8>, columns
     expect app.rows.is_empty() or app.selected < app.rows.size
     expect app.rows.value == app.rows_of(app.page)
   }
+}
+
+// Each entry of a day in the column's week, as its headline and the lines below its excerpt.
+fn marked_entries(take app: App, day: time.Day) -> List<(Text, List<Text>)> {
+  app.narrow("")
+  app.mode = :browsing
+  while not app.trail.is_empty() { app.go_back() }
+  open_shelf(edit app, :dated(:day(time.Date { year: 1927, month: 1, day })))
+  var session = ui.Session.new((200, 60), theme), found = List<(Text, List<Text>)>()
+  for line in body_of(render(edit session, edit app)) {
+    if line.cut_text(" 1927  ").1 is some(headline) {
+      found.push((headline, []))
+    } else if ["Kept", "Settled", "Ruled", "? "].any(word => line.starts_with(word)) {
+      found[found.size - 1].1.push(line)
+    }
+  }
+
+  found
+}
+
+test "after any keys, the desk and the draft agree with the screen, and no entry is hidden" (
+  choices: List<u8>,
+) with Fs, Disk, FileInfo, FileControl = FakeDisk.new() {
+  run_as_written()
+  var app = App.new(samples.archive_of(samples.paper), [], today)
+  var session = ui.Session.new((80, 24), theme)
+  (desk, lock) = Desk.open("desk")
+  app.use_desk(desk)
+  session.send_keys("{to_years}{down}\r\r{down}\r")
+  keys = ["k", "s", "k", "s", "n", "p", down, "\r", left, "d", "/dance\r", "/mill\r", "c"]
+  for choice in choices.first_items(20) { session.send_keys(keys[choice % keys.size]) }
+  _ = render(edit session, edit app)
+
+  _ = take lock
+  held = Desk.open("desk")
+  saved = held.0.book
+  expect saved == app.desk?.book and app.unused_marks.is_empty()
+
+  var expected = List<(Text, Text?)>()
+  for (day, headlines) in [(7, 1), (8, 2)] {
+    listed = marked_entries(app, day)
+    expect listed.size == headlines
+    for (headline, lines) in listed {
+      if lines.has("Kept") and not lines[0].starts_with("Ruled") {
+        expected.push((headline, if lines.size > 1 { lines[0] } else { none }))
+      }
+    }
+  }
+
+  text = draft.text(app.archive, saved, today.monday()) else ""
+  items = text.split_text("\n\n").list()[1..].map(item => item.lines())
+  expect items.map(lines => (Text(lines[1]), lines.get(4).map(note => Text(note)))) == expected
 }
 
 // The lines of the first day's page, or of the page that these keys lead to from there, on a screen
