@@ -5,12 +5,15 @@ It prints how long each screen took, and fails if one doesn't appear.
 """
 import datetime
 import fcntl
+import filecmp
 import os
 import pty
 import random
 import re
 import select
+import signal
 import struct
+import subprocess
 import termios
 import time
 
@@ -42,11 +45,11 @@ def letters(output):
     return re.sub(rb"\x1b\[[0-9;?]*[A-Za-z]|\s", b"", output)
 
 
-def browse(path, steps):
+def start(path, steps, *options):
     pid, terminal = pty.fork()
     if pid == 0:
         fcntl.ioctl(0, termios.TIOCSWINSZ, struct.pack("HHHH", 24, 80, 0, 0))
-        os.execv(os.environ["PROGRAM"], ["past-years", path, "--week", "2027-01-08"])
+        os.execv(os.environ["PROGRAM"], ["past-years", path, "--week", "2027-01-08", *options])
 
     for keys, expected in steps:
         began, output = time.monotonic(), b""
@@ -56,7 +59,11 @@ def browse(path, steps):
             assert select.select([terminal], [], [], 120)[0], f"{expected} wasn't shown: {output}"
             output += os.read(terminal, 1 << 16)
         print(f"{time.monotonic() - began:6.2f} s  {expected}")
+    return pid, terminal
 
+
+def browse(path, steps, *options):
+    pid, terminal = start(path, steps, *options)
     os.write(terminal, b"q")
     try:
         while os.read(terminal, 1 << 16):
@@ -76,6 +83,20 @@ browse("century", [
     (ENTER + DOWN * 3 + ENTER * 3, "Wednesday 29 February 1928"),
 ])
 
+# The lock and the kill are the system's own here.
+pid, _ = start("century", [
+    ("", "100 years ago"),
+    (DOWN * 2 + ENTER * 2 + ("k" + DOWN) * 10, "Kept"),
+    (LEFT * 2 + "d", "column-2027-01-04.txt"),
+], "--desk", "desk")
+second = subprocess.run([os.environ["PROGRAM"], "century/needle.txt", "--desk", "desk"], capture_output=True)
+assert second.returncode == 1 and b"in use" in second.stderr, second
+os.kill(pid, signal.SIGKILL)
+os.waitpid(pid, 0)
+browse("century/needle.txt", [("", "marks aren't in use")], "--desk", "desk")
+browse("century", [("", "100 years ago"), ("d", "column-2027-01-04-2.txt")], "--desk", "desk")
+assert filecmp.cmp("desk/column-2027-01-04.txt", "desk/column-2027-01-04-2.txt", shallow=False)
+
 with open("long.txt", "w", encoding="utf-8") as long:
     long.write("Published: 1927-01-06\nThe Whole Year\n" + "".join(paragraphs) + "The end of it all.")
 browse("long.txt", [
@@ -83,6 +104,12 @@ browse("long.txt", [
     (DOWN * 2 + ENTER * 3, "long.txt, line 1"),
     ("\x1b[F", "→"),
 ])
+browse("long.txt", [
+    ("", "100 years ago"),
+    (DOWN * 2 + ENTER + DOWN * 2 + ENTER + "s", "Settled by you"),
+    ("k", "Kept"),
+    (LEFT + "d", "column-2027-01-04-3.txt"),
+], "--desk", "desk")
 
 # Each item of a list that never ends makes the reader look ahead.
 with open("lists.txt", "w", encoding="utf-8") as lists:
@@ -97,4 +124,9 @@ runs = ["Monday-Tuesday, ", "Monday to Friday and ", "Friday-", "Friday & ", "Ja
         "Dec. 30, 1901, to March 2, "]
 with open("runs.txt", "w", encoding="utf-8") as lists:
     lists.write("Published: 1927-01-06\nCalendars\n" + "\n\n".join(run * 20_000 for run in runs))
-browse("runs.txt", [("", "Calendars")])
+browse("runs.txt", [
+    ("", "Calendars"),
+    (DOWN * 2 + ENTER * 2 + "s", "Settled by you"),
+    ("k", "Kept"),
+    (LEFT + "d", "column-2027-01-04-4.txt"),
+], "--desk", "desk")
