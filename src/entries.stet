@@ -1,7 +1,7 @@
 // How a story stands under one of its dates, given what the editor has settled.
 import ./dating { Dating }
 import ./marks { Marks }
-import ./story { Shelf, Story }
+import ./story { Mention, Shelf, Story }
 import ./when { When }
 
 const doubt_mark = "? uncertain: "
@@ -61,6 +61,18 @@ spec fn is_sure(story: Story, when: When) -> Bool {
 
 // The story with only the phrases that its entry goes by, which are those to highlight and quote.
 pub fn as_listed(story: Story, marks: Marks, shelf: Shelf) -> Story {
+  claim result.article == story.article
+  claim if shelf is :dated(when) {
+    every mention: Mention {
+      result.mentions.has(mention)
+        == (mention.dating.readings.has(when) and any at, own in story.mentions {
+          own == mention
+            and ((marks.settled_on(story, at) else when) == when
+              or is_ruled_out(story, marks, when))
+        })
+    }
+  }
+
   :dated(when) = shelf else return story
   story.with_only(phrases_for(story, marks.settlements(story), when))
 }
