@@ -4,7 +4,7 @@ Browses a weekly paper's archive by when events happened. It turns phrases like 
 dates, and opens a day into its advance notices and its later reports, with the phrase highlighted.
 
     stet build -o past-years
-    ./past-years sample --week 2027-01-08
+    ./past-years sample --week 2027-01-08 --desk desk
 
 Name any number of files, or folders of `.txt` files. A file that's reached twice, by name, folder
 or link, is loaded once, under its first name. Two separate files with the same text both load.
@@ -20,8 +20,31 @@ and then every year in the archive.
 | `n`, `p` | Turn to the next or previous year, month, day or article |
 | `/`, `c` | Narrow by words, or clear them |
 | `[`, `]` | Look back from an earlier or a later week |
-| `!` | On the first screen, list anything that couldn't be loaded |
+| `k` | Keep an entry for the column, or let it go |
+| `s` | Settle an uncertain entry on this date, or undo that |
+| `d` | On the first screen or an anniversary, write the week's draft |
+| `!` | On the first screen, list anything that couldn't be loaded, and marks that aren't in use |
 | `q` | Quit |
+
+## The desk
+`k`, `s` and `d` need `--desk FOLDER`, which is made if it's missing. It holds your drafts, and your
+marks in `marks.dat`. The program exits with 1 if the desk is damaged, is in use by another run, or
+is, holds or lies inside a path of the archive. Each change is saved before it's shown. If it can't
+be, the screen says so and nothing changes.
+
+- **Keeping.** `k` works on an entry, or the article opened from it, under a day, a week or a month.
+- **Settling.** `s` works there and under a year. It settles the entry's uncertain phrases on that
+  date, and each day of a run by itself. Under their other readings the article stays listed, and
+  goes by its remaining phrases. With none left it's "Ruled out", and `s` there moves the
+  settlement.
+- **The draft.** `d` writes `column-2027-01-04.txt`, named for the column's Monday, or `-2`, `-3`
+  and so on if that's taken. It has each kept entry whose day, week or month touches one of the
+  three anniversaries, unless it's ruled out, whatever words you've typed. An item has its date,
+  headline and source, the paragraphs that give that date, and any note.
+
+A mark goes by its article's publication day and text, so you can rename, join or split your files,
+and identical articles share marks. If you change an article's text, its marks stay in the desk and
+the first screen counts them, until that text returns.
 
 ## Articles
 Files are UTF-8 text, and hold one article or many. Each begins with its publication date. The next
@@ -127,8 +150,8 @@ Proved of dates, once a phrase has been recognized:
   within 31 days, and its first date is no misprint. A move between two such dates has only its
   ends. Any other move is only tested.
 - Where a span has only its ends, its last date keeps every usual reading but the year-earlier one,
-  and is uncertain if it gains one from the first date's year. Finding that further reading, and when
-  the year-earlier one is dropped, are only tested.
+  and is uncertain if it gains one from the first date's year. Finding that further reading, and
+  when the year-earlier one is dropped, are only tested.
 
 Proved of what's loaded and shown:
 - Every line that begins with "Published:" gives an article with that date, or a report. With a real
@@ -143,15 +166,29 @@ Proved of what's loaded and shown:
 - An article printed before a day is an advance notice, and one printed after it is a later report.
   Drawing each one, and under the right heading, is only tested.
 - A phrase is uncertain just when it has two different dates, or something else casts doubt on it.
-  An entry on a day is drawn with a note just when all of its phrases for that day are uncertain.
-  The note has the mark and at least one reason. Its wording is only tested, and so are the marks in
-  an article's list of dates.
+  An entry is settled just when a phrase is settled on its date, and ruled out just when all of its
+  phrases for that date are settled elsewhere. Otherwise it's uncertain just when all of them are.
+  It's drawn with a note in just those three cases, and an uncertain one's has the mark and at least
+  one reason. The wording is only tested, and so are the marks in an article's list of dates.
 - A headline, a paragraph or an excerpt is the article's own text, and just those parts of it that
-  are in a phrase for that date are marked for highlighting. An excerpt has its whole phrase, unless
-  that's in the headline. Where a phrase begins and ends, the colors, and that no paragraph is left
-  out are only tested.
+  are in a phrase for that date are marked for highlighting. That leaves out a phrase that's settled
+  elsewhere, unless the entry is ruled out. An excerpt has its whole phrase, unless that's in the
+  headline. Where a phrase begins and ends, the colors, and that no paragraph is left out are only
+  tested.
 - No day falls between one week's anniversary and the next week's, and an anniversary lists just the
   days and weeks that touch it.
+
+Proved of the desk:
+- A change to an article's marks reaches just the articles with the same publication day and text.
+  Keeping changes only that date. Settling lets nothing go that's kept, and touches no phrase that
+  can't mean that date. Which of the others it settles is only tested.
+- The desk's marks change only once they've been saved, and not if saving fails. Saving replaces no
+  file but `marks.dat`, and a draft is only saved under a free name. That marks read back, outlast a
+  kill or a power cut, and are listed when they aren't in use is only tested. So is refusing a desk.
+- An anniversary's items are just the kept entries that touch it and aren't ruled out, from the
+  first of any identical articles. Each begins with its page's title, and ends with the note that
+  the screen has. Their order, sources and paragraphs, and joining them into a file, are only
+  tested.
 
 These are about calls that finish. That the program doesn't crash is only tested.
 
@@ -162,7 +199,8 @@ telling a count from a day, joining a year to its date, and noticing "or", "abou
 "fifty years ago this week"; matching words; the order of the rows, and their counts; the keys; and
 the layout of the screen.
 
-Enforced as it runs: it can't write any file, and reads only what you name and the time zone.
+Enforced as it runs: it can't write outside the desk, and reads only what you name and the time
+zone.
 
 A century of issues (104,000 articles, 140 MB) loads in about 4 seconds on four cores and takes
 about 550 MB. After that, opening a page takes up to about a tenth of a second.
