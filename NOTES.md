@@ -1,16 +1,15 @@
 # Notes
 
 ## Open questions
+- No date may change, so dates are still read from the words as the printer broke them. "Yesterday"
+  is shown whole but gives no date if it's broken twice, or at a typeset hyphen that ends a line.
+  And "in May-/or Hill's office" is still under May, with just the "May" of "Mayor" highlighted and
+  listed. Should dates be read from the whole words? That would move some articles.
 - The spec doesn't say what form the articles come in. They're read from plain text files.
 - The spec doesn't say which phrases are ambiguous. Where in doubt, the program lists one date too
   many and marks both uncertain, since the editor can dismiss a date but can't find a missing one.
 - The spec doesn't say what "this week" is in a past year. It's the same calendar dates as this
   Monday to Sunday, whatever weekdays they were then.
-- The "year-earlier reading" that a span's last date can lose is taken to be the one that follows
-  words of the past. So in January 1927, "it was closed from Dec. 20 to June 2" ends in 1927 alone,
-  but "it is closed from Dec. 20 to June 2" is uncertain on 2 June 1926 too. Should that go as well?
-- `s` moves a settlement only from an entry that's ruled out. If the entry has other phrases, it
-  settles just those, so that no settlement is undone unseen. Should it move the rest too?
 - Every date is taken as Gregorian, and an article as written on the day it was published.
 
 ## Rules that must always hold
@@ -22,7 +21,8 @@
    one that does.
 4. A day shows every article that points to it: those printed before as advance notices, and those
    printed after as later reports.
-5. The words that are highlighted are the words that gave the date, just as they were printed.
+5. The words that are highlighted are the words that gave the date, just as they were printed,
+   except that a broken word is whole.
 6. No article goes missing without my being told, and my files are never changed. Every article is
    loaded once, and shown whole, under the right heading.
 7. Every day of a run of weekdays is listed, each under a date with that weekday. README.md says
@@ -37,6 +37,9 @@
 13. A draft has just what I kept for that week, and never gives a date as surer or more exact than
     the screen does.
 14. Nothing is written outside the desk. My drafts are never changed, and no mark hides an article.
+15. A word that the printer broke reads the same on every screen and in the draft, and no letter is
+    added or lost.
+16. Making a word whole changes none of an article's dates, nor how certain it is under each.
 
 ## Other rules
 - "Last Tuesday" and "next Friday" mean the nearest such day. If that's in the paper's own week
@@ -62,7 +65,12 @@
 - Any dates with "or" between them are all uncertain, as in "March 4 or 5" and "today or tomorrow".
 - A word that a phrase depends on may be broken once at a hyphen, whether that's plain or typeset.
 - In a phrase, a ligature is read as its letters and a soft hyphen is passed over, even at the end
-  of a line. Both are shown as they were printed.
+  of a line. Both are shown as they were printed, unless that hyphen is where a word is broken.
+- A word is broken if a line ends with a letter and one hyphen (plain, typeset or soft), and the
+  paragraph's next line begins with a lower-case letter. It's shown with no hyphen or space. Spaces
+  of any kind at the ends of lines don't matter, and a letter may have a combining accent.
+- After "twenty" to "ninety" the hyphen stays, and a soft one is shown as a plain one. The number
+  may be in capitals, have a ligature or be broken itself, as in "twen-/ty-/five".
 - Weekdays with only commas between them are a list if a week or a date follows.
 - A comma may stand for the "of" in "Tuesday of last week", but not in "Tuesday, last week's paper
   said", or if the week has a weekday of its own after it.
@@ -104,6 +112,8 @@
   year and "on". A 29 February isn't listed in a year that has none.
 - A span's last date loses that year-earlier reading if it's before every reading of the first,
   unless the span is a move. A weekday that fitted only that year is then taken for a misprint.
+  That's only after words of the past, so in January 1927 "it is closed from Dec. 20 to June 2" is
+  uncertain on 2 June 1926 too.
 - A sentence ends with its paragraph, or at ".", "?" or "!" before a capital or a number. After an
   initial or a short form such as "Mrs." or "p.m.", it takes a word such as "The" or "He" to end it.
 - "Last March" and "next March" may skip a March that's in the same year and within three months.
@@ -143,14 +153,19 @@
 - An article that was printed on the day itself is under "Printed at the time", between the notices
   and the reports.
 - An anniversary lists the days and the vague weeks that touch it, but not vague months or years.
-- Each word that's typed has to begin some word in the article. Case and accents don't matter.
+- Each word that's typed has to begin some word in the article. Case and accents don't matter. A
+  broken word is found whole, and by each of its parts.
 - Files can be joined. A byte order mark before "Published:" is ignored, and "Published: 1927-01-07"
   begins an article even at the end of a line of text. On a line of its own, it may lack its colon.
 - In a folder, names that begin with a dot are passed over without a report.
 - It exits with 1 if a path that's named can't be read, or if no article is found.
 - The desk is made only once the archive has loaded. Links are followed in telling whether it
   overlaps the archive. If it's moved or replaced during a run, nothing more is saved.
-- A mark goes by its article's publication day and text, so where its lines break doesn't matter.
+- A mark goes by its article's publication day and text, with its hyphens as they were printed, so
+  where its lines break between words doesn't matter. Copies that differ only in "well-known" and
+  "well-/known" share their marks, and the draft reads as the first of them does.
+- `s` moves a settlement only from an entry that's ruled out. If the entry has other phrases, it
+  settles just those.
 - An entry that's certain by one phrase can still have its uncertain ones settled, and then says
   "Settled by you". With none to settle, `s` says so.
 - A phrase that's settled elsewhere isn't highlighted, unless the entry is ruled out.
