@@ -2,16 +2,37 @@
 // Its next line is the headline, and the rest is its text.
 import time { Date }
 import unicode
+import ./line_breaks { Break }
 import ./tokens { is_ligature, soft_hyphen }
 
 const date_label = "published"
 const date_figures = ascii_set("0123456789-")
 const byte_order_mark = "\u{feff}"
 
-// The first line of `text` is the headline, and each later line is a whole paragraph.
-pub data Article { published: Date, text: Text, file: Text, line: Size }
+// The first line of `text` is the headline, and each later line is a whole paragraph. It has
+// the printer's hyphens, since dates and saved marks go by it. `whole` gives what to show.
+pub data Article { published: Date, text: Text, breaks: List<Break> = [], file: Text, line: Size }
 
 pub fn Article.headline(self) -> Str { @text.cut('\n').0 }
+
+// This part of the text, with its broken words made whole.
+pub fn Article.whole(self, from: Size, to: Size) -> Text {
+  require from <= to <= @text.size
+
+  var shown = "", done = from
+  for gap in @breaks[@breaks.partition_point(gap => gap.end <= from)..] {
+    if gap.start >= to { break }
+    if gap.start >= from {
+      shown.add(@text[done..gap.start])
+      shown.add(gap.joint)
+    }
+
+    done = min(gap.end, to)
+  }
+
+  shown.add(@text[done..to])
+  shown
+}
 
 pub table Fault | message: Str {
   no_date       | "this text has no \"Published:\" line above it"
@@ -142,16 +163,18 @@ fn Parsed.add_section(edit self, file: Str, line: Size, lines: [Str]) {
   }
 
   published = Date.parse(field) else return @skipped.push(Skipped { line, fault: :bad_date })
-  text = join_paragraphs(lines[1..])
+  (text, edges) = join_paragraphs(lines[1..])
   if text.is_empty() { return @skipped.push(Skipped { line, fault: :no_text }) }
-  @articles.push(Article { published, text, file, line })
+  breaks = line_breaks.find(text, edges)
+  @articles.push(Article { published, text, breaks, file, line })
 }
 
 // Undoes the column's line breaks, so that a phrase is found even if it was split over two lines.
-fn join_paragraphs(lines: [Str]) -> Text {
-  claim result.is_empty() == every line in lines { line.is_blank() }
+// Also returns where each line begins in the text, and where the last one ends.
+fn join_paragraphs(lines: [Str]) -> (Text, List<Size>) {
+  claim result.0.is_empty() == every line in lines { line.is_blank() }
 
-  var text = "", separator: Str = ""
+  var text = "", separator: Str = "", edges = List<Size>()
   for line in lines {
     if line.is_blank() {
       if not text.is_empty() { separator = "\n" }
@@ -160,13 +183,16 @@ fn join_paragraphs(lines: [Str]) -> Text {
 
     is_headline = text.is_empty()
     text.add(separator)
+    edges.push(text.size)
     text.add(line.trim())
     separator = if is_headline { "\n" } else if ends_mid_word(text) { "" } else { " " }
   }
 
-  text
+  edges.push(text.size)
+  (text, edges)
 }
 
+// This isn't the rule for showing a word whole. Changing it would part articles from their marks.
 fn ends_mid_word(text: Str) -> Bool {
   if text.bytes is [.., letter, '-'] and letter.is_letter() { return true }
   match text.last_bytes(4).char_list()[..] {

@@ -96,3 +96,16 @@ test "a word that ends its line with a soft hyphen, or a ligature and a hyphen, 
   expect parse("a.txt", "Published: 1927-01-06\nNews\n{opening}\n{closing}").articles[0].text
     == "News\n{opening}{closing}"
 }
+
+fn letters_of(text: Str) -> List<Char> {
+  text.char_list().filter(char => unicode.is_letter(char) or char.is_digit())
+}
+
+test "no letter is added or lost, whatever the lines have" (drawn: List<(Text, u8)>, day: Date) {
+  endings: [Str] = ["", "-", "a-", "é\u{2010} ", " twenty\u{ad}"]
+  lines = drawn.map(((text, ending)) => text + endings[ending % 5])
+  (text, edges) = join_paragraphs(lines.map(line => line[..]))
+  breaks = line_breaks.find(text, edges)
+  article = Article { published: day, text, breaks, file: "a.txt", line: 1 }
+  expect letters_of(article.whole(0, text.size)) == letters_of(lines.join(""))
+}

@@ -32,7 +32,10 @@ const one_to_nineteen = """
   one two three four five six seven eight nine ten eleven twelve thirteen fourteen fifteen sixteen
   seventeen eighteen nineteen
   """
-const twenty_to_ninety = "twenty thirty forty fifty sixty seventy eighty ninety"
+
+pub const tens: [Str] = [
+  "twenty", "thirty", "forty", "fifty", "sixty", "seventy", "eighty", "ninety",
+]
 
 const kinds: Map<Text, Kind> = vocabulary()
 
@@ -48,7 +51,7 @@ fn vocabulary() -> Map<Text, Kind> {
   for at, word in first_to_twentieth.words().list() { words[word] = :ordinal_word(at + 1) }
   words["thirtieth"] = :ordinal_word(30)
   for at, word in one_to_nineteen.words().list() { words[word] = :number_word(at + 1) }
-  for at, word in twenty_to_ninety.words().list() { words[word] = :number_word(20 + 10 * at) }
+  for at, word in tens { words[word] = :number_word(20 + 10 * at) }
   for unit in Unit.all {
     words[unit.name] = :unit(unit)
     words["{unit.name}s"] = :unit(unit)
@@ -139,7 +142,7 @@ pub fn word_end(text: Str, start: Size) -> Size {
   end
 }
 
-fn is_word_char(char: Char) -> Bool {
+pub fn is_word_char(char: Char) -> Bool {
   if Int(char) < 128 { char is 'a'..='z' | 'A'..='Z' | '0'..='9' } else { unicode.is_letter(char) }
 }
 
@@ -177,7 +180,7 @@ fn past_soft_hyphens(text: Str, start: Size, end: Size) -> Size {
   whole_end
 }
 
-fn is_hyphen(char: Char) -> Bool { char is '-' | '\u{2010}' | '\u{2011}' }
+pub fn is_hyphen(char: Char) -> Bool { char is '-' | '\u{2010}' | '\u{2011}' }
 
 // Returns the whole word and its end, if `start..end` is the first half of a hyphenated one.
 fn mend(lowered: Str, start: Size, end: Size, mendable: [Text]) -> (Str, Size)? {

@@ -1,0 +1,129 @@
+import ./articles { Article }
+
+// A slash marks where a line of the file ends.
+fn article_of(lines: Str) -> Article {
+  articles.parse("a.txt", "Published: 1927-01-06\n{lines.replace("/", "\n")}").articles[0]
+}
+
+fn whole_text(article: Article) -> Text { article.whole(0, article.text.size) }
+
+fn reading(body: Str) -> Text { whole_text(article_of("News/{body}")).trim_prefix("News\n") }
+
+const hyphens: [Str] = ["-", "\u{2010}", "\u{2011}", "\u{ad}"]
+
+test "a broken word is whole, with any hyphen, letters and spaces" {
+  for hyphen in hyphens {
+    for space in ["", "  ", "\t", "\u{a0} "] {
+      for (first, last) in [("wool", "en"), ("dé", "but"), ("de\u{301}", "but"), ("R", "élu")] {
+        expect reading("A {first}{hyphen}{space}/{space}{last}.") == "A {first}{last}."
+      }
+    }
+
+    expect reading("su{hyphen}/perin{hyphen}/tendent") == "superintendent"
+    expect reading("o\u{fb00}{hyphen}/\u{fb01}ce") == "o\u{fb00}\u{fb01}ce"
+  }
+}
+
+test "the hyphen stays after twenty to ninety, and can be seen" {
+  numbers = "twenty Thirty forty \u{fb01}fty six\u{ad}ty SEVENTY eighty Ninety"
+  for number in numbers.words() {
+    for hyphen in hyphens {
+      expect reading("({number}{hyphen} / five)") == "({number}{hyphen.replace("\u{ad}", "-")}five)"
+    }
+  }
+
+  expect reading("twen-/ty-/five, six-/ty-/sev-/en") == "twenty-five, sixty-seven"
+  expect reading("a wool-/en twenty-/twenty-/one") == "a woolen twenty-twenty-one"
+  expect reading("twenti-/eth, ten-/fold, a-/forty-/two, éforty-/two, twen/ty-/two")
+    == "twentieth, tenfold, afortytwo, éfortytwo, twen tytwo"
+}
+
+test "any other hyphen is as it was" {
+  article = article_of(
+    each(
+      "News/A well-known lady, first- and second-class, be\u{ad}fore",
+      "News/Anglo-/American, Anglo\u{2010}/Émigré, Anglo\u{ad}/American, mid-/1920s, so-/\"called\"",
+      "News/Jan. 10-/14, 10-/day, fares--/both, more -/later, wool\u{ad}-/en, to\u{2013}/day",
+      "Mill Re-/opened by the hy-//draulic com-",
+    )
+  )
+  expect whole_text(article) == article.text
+}
+
+test "an article that ends at another's date line has its last word whole" {
+  expect reading("A wool-/en mill.Published: 1927-01-13/Fair") == "A woolen mill."
+}
+
+// What lines are made of.
+table Scrap | text: Str {
+  word      | "mill"
+  capital   | "Ab"
+  accented  | "é"
+  twenty    | "Twenty"
+  six       | "six"
+  ty        | "ty"
+  figure    | "4"
+  stop      | "."
+  space     | " "
+  hard      | "\u{a0}"
+  plain     | "-"
+  typeset   | "\u{2010}"
+  soft      | "\u{ad}"
+}
+
+// Most lines end in a hyphen, or few words would be broken.
+fn lines_of(drawn: [(List<Scrap>, u8)]) -> List<Text> {
+  drawn.map(((scraps, ending)) => {
+    scraps.first_items(3).map(scrap => scrap.text).join("") + (hyphens.get(ending % 5) else "")
+  })
+}
+
+// The ticket's rule, a line at a time. Lines that break no word are joined as they always were.
+fn model(lines: [Text]) -> Text {
+  var shown = "News", above: Str = "", word = ""
+  for line in lines {
+    ending = unicode.trim(above).char_list()
+    if line.is_blank() {
+      above = ""
+      continue
+    }
+
+    if ending[..] is [.., letter, hyphen]
+        and unicode.is_letter(letter)
+        and hyphens.has("{hyphen}")
+        and unicode.is_lower(unicode.trim(line).char_list()[0]) {
+      shown = Text(unicode.trim(shown).trim_suffix("{hyphen}"))
+      word = Text(unicode.trim(word).trim_suffix("{hyphen}"))
+      last = unicode
+        .split_suffix_where(
+          word.replace("\u{ad}", ""),
+          char => unicode.is_letter(char) or char.is_digit(),
+        ).1
+        .lower_ascii()
+      joint = if last is "twenty" | "sixty" { "{hyphen}".replace("\u{ad}", "-") } else { "" }
+      rest = joint + unicode.split_prefix_where(line.trim(), char => char.is_space()).1
+      shown.add(rest)
+      word.add(rest)
+    } else {
+      is_tight = above.ends_with("\u{ad}") or (above.bytes is [.., byte, '-'] and byte.is_letter())
+      shown.add(if above.is_empty() { "\n" } else if is_tight { "" } else { " " })
+      shown.add(line.trim())
+      word = Text(line.trim())
+    }
+
+    above = line.trim()
+  }
+
+  shown
+}
+
+test "any lines read as a plain model has them, wherever they're cut in two" (
+  drawn: List<(List<Scrap>, u8)>,
+) {
+  lines = lines_of(drawn.first_items(30))
+  article = article_of("News/{lines.join("/")}")
+  expect whole_text(article) == model(lines)
+  for (at, _) in unicode.char_indices(article.text) {
+    expect article.whole(0, at) + article.whole(at, article.text.size) == whole_text(article)
+  }
+}
