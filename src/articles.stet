@@ -34,6 +34,28 @@ pub fn Article.whole(self, from: Size, to: Size) -> Text {
   shown
 }
 
+// Whether this byte parts two words or paragraphs. A space in a broken word doesn't.
+pub fn Article.is_word_edge(self, at: Size) -> Bool {
+  if @text[at] is not ' ' | '\n' { return false }
+  next = @breaks.get(@breaks.partition_point(gap => gap.end <= at)) else return true
+  at < next.start
+}
+
+// Each word that was broken, made whole, with any punctuation that touches it.
+pub fn Article.mended_words(self) -> List<Text> {
+  var words = List<Text>(), end = 0
+  for gap in @breaks {
+    if gap.start < end { continue }
+    var start = gap.start
+    end = gap.end
+    while not @is_word_edge(start - 1) { start -= 1 }
+    while end < @text.size and not @is_word_edge(end) { end += 1 }
+    words.push(@whole(start, end))
+  }
+
+  words
+}
+
 pub table Fault | message: Str {
   no_date       | "this text has no \"Published:\" line above it"
   bad_date      | "the publication date isn't a real date written like 1927-01-07"

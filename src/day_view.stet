@@ -92,7 +92,7 @@ fn dates_in(story: Story, marks: Marks) {
   ui.label("Dates in this article", style: heading)
   settlements = marks.settlements(story)
   for at, mention in story.mentions {
-    words = story.article.text[mention.start..mention.end]
+    words = story.article.whole(mention.start, mention.end)
     ui.styled_text(
       [Run { text: words, style: Style { bold: true } }] + dates_of(mention.dating, settlements[at])
     )

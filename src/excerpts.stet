@@ -1,4 +1,5 @@
 // Cuts a story's text into pieces, so that the phrases for one shelf can be highlighted.
+import ./articles { Article }
 import ./story { Shelf, Story }
 
 part excerpt_rules
@@ -68,19 +69,27 @@ fn excerpt_place(story: Story, shelf: Shelf) -> (Size, Size)? {
     (start, end, reach) = (mention.start, mention.end, context)
   }
 
-  (widen_left(text, start), widen_right(text, end, reach))
+  (widen_left(story.article, start), widen_right(story.article, end, reach))
 }
 
 // These two stop at the paragraph's edge, and never inside a word.
-fn widen_left(text: Str, start: Size) -> Size {
+fn widen_left(article: Article, start: Size) -> Size {
   var from = start
-  while text[from - 1] != '\n' and (start - from < context or text[from - 1] != ' ') { from -= 1 }
+  while article.text[from - 1] != '\n' {
+    if start - from >= context and article.is_word_edge(from - 1) { break }
+    from -= 1
+  }
+
   from
 }
 
-fn widen_right(text: Str, end: Size, reach: Size) -> Size {
+fn widen_right(article: Article, end: Size, reach: Size) -> Size {
   var to = end
-  while to < text.size and text[to] != '\n' and (to - end < reach or text[to] != ' ') { to += 1 }
+  while to < article.text.size and article.text[to] != '\n' {
+    if to - end >= reach and article.is_word_edge(to) { break }
+    to += 1
+  }
+
   to
 }
 
@@ -89,23 +98,23 @@ fn pieces(story: Story, shelf: Shelf, from: Size, to: Size) -> List<Piece> {
 
   claim shows(result, story, shelf, from, to)
 
-  text = story.article.text
+  article = story.article
   var cut = List<Piece>(), done = from
   places = phrase_places(story, shelf, from, to)
   for count, (start, end) in places {
-    invariant from <= done <= to and text_of(cut) == text.bytes[from..done]
+    invariant from <= done <= to and text_of(cut) == article.text.bytes[from..done]
     invariant highlights(cut).size == done - from
     invariant every at in from..done { highlights(cut)[at - from] == is_in(places, at) }
     invariant every place in places[..count] { place.1 <= done }
 
     if end <= done { continue }
     begin = max(start, done)
-    add_piece(edit cut, text[done..begin], is_phrase: false)
-    add_piece(edit cut, text[begin..end], is_phrase: true)
+    add_piece(edit cut, article.whole(done, begin), is_phrase: false)
+    add_piece(edit cut, article.whole(begin, end), is_phrase: true)
     done = end
   }
 
-  add_piece(edit cut, text[done..to], is_phrase: false)
+  add_piece(edit cut, article.whole(done, to), is_phrase: false)
   cut
 }
 

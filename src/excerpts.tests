@@ -1,5 +1,6 @@
 import time { Date }
 import ./articles { Article }
+import ./samples
 
 const published = Date { year: 1927, month: 1, day: 6 }
 const day_before: Shelf = :dated(:day(Date { year: 1927, month: 1, day: 5 }))
@@ -29,4 +30,20 @@ test "highlighting marks just the phrase, and loses no text" (before: Text, afte
   expect lines.map(line => line.map(piece => piece.text).join("")).join("\n") == text
   expect lines.any(line => line.has(Piece { text: "Yesterday", is_phrase: true }))
   expect excerpt(story, day_before).any(piece => piece.is_phrase)
+}
+
+test "an excerpt never begins or ends inside a broken word" {
+  word = "dé-\nbu\u{2010}\nta\u{ad}\u{a0} \n\u{a0} nte "
+  for size in 0..25 {
+    padding = "x".repeat(size)
+    filler = word.repeat(9)
+    paper = "Published: 1927-01-06\nBall\n{filler}{padding}, yesterday, {padding} {filler}"
+    shown = marked(excerpt(samples.archive_of(paper).stories[0], day_before))
+    expect shown.starts_with("… débutante ") and shown.ends_with(" débutante …")
+  }
+}
+
+test "a phrase that ends inside a broken word takes no letter from it" {
+  story = samples.archive_of("Published: 1927-01-06\nNews\nSo yesterday\u{2010}\nish").stories[0]
+  expect marked(excerpt(story, day_before)) == "So [yesterday]ish"
 }

@@ -500,3 +500,121 @@ test "whatever fails while she works, the desk has all that the screen has shown
     }
   })
 }
+
+// Starts on articles of 6 January 1927. A slash marks where a line of the file ends.
+fn start_on(articles: [Str]) -> HostProcess {
+  paper = articles.map(lines => "Published: 1927-01-06\n{lines.replace("/", "\n")}\n").join("")
+  write_file("paper.txt", paper)
+  start("paper.txt --week 2027-01-08 --desk desk")
+}
+
+// The lines of the open article's page below its source, without the blank ones.
+fn page(run: HostProcess) -> List<Text> {
+  text = screen(run)
+  lines = text.lines()[4..].split_where(line => line.contains("──"))[0]
+  lines.filter(line => not line.is_blank()).map(line => Text(line.trim()))
+}
+
+test "a broken word is whole in an entry, on its page, in its list of dates and in the draft" {
+  with_sample(() => {
+    run = start_on(["Fire/Fire broke out yes-/terday in the wool-/en mill."])
+    sentence = "Fire broke out yesterday in the woolen mill."
+    go_to_day(run, 5, "Fire")
+    expect entry(run) == [sentence] and highlighted(run) == ["yesterday"]
+    press(run, "\r")
+    expect page(run) == [sentence, "Dates in this article", "yesterday → Wednesday 5 January 1927"]
+    expect highlighted(run) == ["yesterday"]
+    press(run, "k")
+    expect new_draft(run) is some(draft) and draft.ends_with("line 1)\n{sentence}\n")
+  })
+}
+
+// Which of these headlines the first screen has once it's narrowed.
+fn found_by(run: HostProcess, words: Str, headlines: [Str]) -> List<Text> {
+  press(run, left.repeat(5))
+  press(run, "c/{words}\r")
+  headlines.filter(headline => screen(run).contains(headline)).map(headline => Text(headline))
+}
+
+test "a word that's broken twice is whole" {
+  with_sample(() => {
+    run = start_on(["Talk/The su-/perin-/tendent spoke today."])
+    go_to_day(run, 6, "Talk")
+    expect entry(run) == ["The superintendent spoke today."] and highlighted(run) == ["today"]
+    for words in ["superintendent", "super", "tendent"] {
+      expect found_by(run, words, ["Talk"]) == ["Talk"]
+    }
+
+    expect found_by(run, "superintendents", ["Talk"]) == []
+  })
+}
+
+test "a phrase is highlighted whole, and twenty keeps its hyphen" {
+  with_sample(() => {
+    run = start_on([
+      "Mill/It was inspected on the twenty-/first of last month. It opens next Sat-/urday.",
+      "Fire/Twenty-/five years ago it burned.",
+    ])
+    text = "It was inspected on the twenty-first of last month. It opens next Saturday."
+    go(run, ["1926", "December", "21 Dec", "Mill"])
+    expect entry(run).join(" ") == text
+    expect highlighted(run) == ["the twenty-first of last month"]
+    for (day, other) in [(8, 15), (15, 8)] {
+      expect note_on_day(run, day, "Mill")
+        == "? uncertain: could also be Saturday {other} January 1927"
+      expect highlighted(run) == ["next", "Saturday"]  // The screen wraps between them.
+    }
+
+    go(run, ["1902", "Sometime in 1902", "Fire"])
+    expect entry(run) == ["Twenty-five years ago it burned."]
+  })
+}
+
+test "a hyphen stays before a capital or a figure, and in a dash" {
+  with_sample(() => {
+    run = start_on([
+      "Band/The Anglo-/American band plays Jan. 10-/14. First- and second-class fares--/both of them--are cut.",
+    ])
+    for day in 10..=14 {
+      go_to_day(run, day, "Band")
+      expect entry(run).join(" ")
+        == "The Anglo-American band plays Jan. 10- 14. First- and second-class fares-- both of them--are cut."
+    }
+  })
+}
+
+test "a word loses its own hyphen only if the line breaks there" {
+  with_sample(() => {
+    run = start_on(["Man/A well-/known man came to-/day.", "Lady/A well-known lady left to-day."])
+    go_to_day(run, 6, "Man")
+    expect entry(run) == ["A wellknown man came today."]
+    go_to_day(run, 6, "Lady")
+    expect entry(run) == ["A well-known lady left to-day."]
+    for words in ["known", "well-known", "wellknown"] {
+      expect found_by(run, words, ["Man", "Lady"]) == ["Man", "Lady"]
+    }
+  })
+}
+
+test "accents, spaces and typeset or soft hyphens leave nothing behind" {
+  with_sample(() => {
+    run = start_on(["Ball/Her dé-  /  but in cot\u{2010}/ton and wool\u{ad}/len was yesterday."])
+    sentence = "Her début in cotton and woollen was yesterday."
+    go_to_day(run, 5, "Ball")
+    expect entry(run) == [sentence] and highlighted(run) == ["yesterday"]
+    press(run, "k")
+    expect new_draft(run) is some(draft) and draft.ends_with("line 1)\n{sentence}\n")
+    expect found_by(run, "debut cotton woollen", ["Ball"]) == ["Ball"]
+  })
+}
+
+test "a headline and a paragraph keep the hyphen that they end with" {
+  with_sample(() => {
+    run = start_on(["Mill Re-/opened today by the hy-//draulic company."])
+    go_to_day(run, 6, "Mill Re-")
+    expect entry(run) == ["opened today by the hy-"]
+    press(run, "\r")
+    expect screen(run).lines()[2].trim() == "Mill Re-"
+    expect page(run)[..2] == ["opened today by the hy-", "draulic company."]
+  })
+}

@@ -1,21 +1,27 @@
 // Finds the stories that have certain words, quickly enough to do it at each key.
 import unicode
-import ./tokens { word_end }
+import ./tokens { spell_plainly, word_end }
 
 // For each word, the stories that have it, in rising order.
 pub type WordIndex { postings: Map<Text, List<u32>>, pub readonly story_count: Size }
 
 pub fn WordIndex.new() -> WordIndex { WordIndex { postings: Map(), story_count: 0 } }
 
-// Stories are numbered from 0, in the order in which they're added.
-pub fn WordIndex.add(edit self, text: Str) {
+// Stories are numbered from 0, in the order in which they're added. `mended` has the whole words
+// that `text` has only in parts.
+pub fn WordIndex.add(edit self, text: Str, mended: [Text] = []) {
   story = u32(@story_count)
   @story_count += 1
+  @post_words(text, story)
+  for word in mended { @post_words(spell_plainly(word), story) }
+}
+
+fn WordIndex.post_words(edit self, text: Str, story: u32) {
   folded = fold(text)
   each_word(folded, (start, end) => {
     @post(folded[start..end], story)
 
-    // A word that was broken at the end of a line is found whole too.
+    // "To-day" is found by "today" too.
     if folded.get(end) == '-' {
       @post(folded[start..end] + folded[end + 1..word_end(folded, end + 1)], story)
     }

@@ -1,3 +1,5 @@
+import ./samples
+
 fn search_in(texts: [Text], query: Str) -> List<Bool> {
   var index = WordIndex.new()
   for text in texts { index.add(text) }
@@ -25,4 +27,30 @@ test "it agrees with looking through every story" (stories: List<List<Word>>, qu
   })
 
   expect search_in(texts, query.map(word => word.name).join(" ")) == expected
+}
+
+// A slash marks where a line of the file ends.
+fn finds(query: Str, body: Str) -> Bool {
+  archive = samples.archive_of("Published: 1927-01-06\nNews\n{body.replace("/", "\n")}")
+  not archive.rows(:years, query).is_empty()
+}
+
+test "a broken word is found whole, and by its parts" {
+  hyphen = each("-", "\u{2010}", "\u{2011}", "\u{ad}", "-\u{a0}")
+  body = "The su{hyphen}/perin{hyphen}/tendent's dé{hyphen}/but"
+  for query in ["superintendent", "super", "perin", "tendent", "debut", "but"] {
+    expect finds(query, body)
+  }
+
+  expect not finds("thesu", body) and not finds("rintendent", body)
+}
+
+test "a broken word is found by what found it before, and through its other hyphens" {
+  expect finds("perintendent", "su-/perin-/tendent")
+  expect finds("twentyfive", "twenty-/five") and finds("twenty-five", "twen\u{2010}/ty\u{ad}/five")
+  expect finds("tomorrow", "to-mor-/row") and finds("superintendent", "su\u{ad}perin-/tendent")
+}
+
+test "nothing is joined across a headline or a paragraph" {
+  expect not finds("hydraulic", "the hy-//draulic company")
 }
