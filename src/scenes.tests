@@ -1,4 +1,5 @@
 // These tests run the real main on a simulated machine, which starts with the sample archive.
+import codec
 import extra/term_ui as ui
 import extra/tui
 import server/scenarios {
@@ -616,5 +617,26 @@ test "a headline and a paragraph keep the hyphen that they end with" {
     press(run, "\r")
     expect screen(run).lines()[2].trim() == "Mill Re-"
     expect page(run)[..2] == ["opened today by the hy-", "draulic company."]
+  })
+}
+
+// This was saved before words were made whole, with the article below kept and settled on the 8th.
+const earlier_marks = """
+  14945bac81d4506239543d6258364d696c6c0a54686520776f6f6c2d656e20636f74e2809020746f6e206d696c6c206f
+  70656e73206e657874205361742d75726461792e82c66738af6282f461a1eb182700c1b2c539523d61c1b2c539523d
+  """
+
+test "marks that an earlier version saved stay on an article with broken words" {
+  with_sample(() => {
+    saved = codec.from_hex(earlier_marks.replace("\n", "")) else panic("it isn't hex")
+    write_file("desk/marks.dat", saved)
+    run = start_on(["Mill/The wool-/en cot\u{2010}/ton mill opens next Sat-/urday."])
+    expect not screen(run).contains("in use")
+    sentence = "The woolen cotton mill opens next Saturday."
+    go_to_day(run, 8, "Mill")
+    expect entry(run) == [sentence, "Settled by you", "Kept"]
+    press(run, "\r")
+    expect screen(run).contains("next Saturday → Saturday 8 January 1927 (settled by you)")
+    expect new_draft(run) is some(draft) and draft.ends_with("{sentence}\nSettled by you\n")
   })
 }

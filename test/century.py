@@ -130,3 +130,19 @@ browse("runs.txt", [
     ("k", "Kept"),
     (LEFT + "d", "column-2027-01-04-4.txt"),
 ], "--desk", "desk")
+
+# One word that's broken on every line, and then a great many broken words and phrases.
+with open("narrow.txt", "w", encoding="utf-8") as narrow:
+    narrow.write("Published: 1927-01-06\nNarrow\nIt was to-\nday.\n\n")
+    for hyphen in "-\u2010\xad":
+        narrow.write(f"la{hyphen}\n" * 100_000 + "st.\n\n")
+    narrow.write("The wool\u2010\nen mill shut to-\nday. " * 100_000)
+browse("narrow.txt", [
+    ("", "Narrow"),
+    ("/woolen lalala" + ENTER + DOWN * 2 + ENTER * 2 + "k", "Kept"),
+    (ENTER, "It was today."),
+    ("\x1b[F", "today →"),
+    (LEFT * 2 + "d", "column-2027-01-04.txt"),
+], "--desk", "narrow-desk")
+with open("narrow-desk/column-2027-01-04.txt", encoding="utf-8") as draft:
+    assert draft.read().count("The woolen mill shut today.") == 100_000
