@@ -2,8 +2,10 @@
 // Its next line is the headline, and the rest is its text.
 import time { Date }
 import unicode
-import ./line_breaks { Break }
+import ./line_breaks { Breaks }
 import ./tokens { is_ligature, soft_hyphen }
+
+part article_rules
 
 const date_label = "published"
 const date_figures = ascii_set("0123456789-")
@@ -11,7 +13,7 @@ const byte_order_mark = "\u{feff}"
 
 // The first line of `text` is the headline, and each later line is a whole paragraph. It has
 // the printer's hyphens, since dates and saved marks go by it. `whole` gives what to show.
-pub data Article { published: Date, text: Text, breaks: List<Break> = [], file: Text, line: Size }
+pub data Article { published: Date, text: Text, breaks: Breaks = [], file: Text, line: Size }
 
 pub fn Article.headline(self) -> Str { @text.cut('\n').0 }
 
@@ -19,17 +21,29 @@ pub fn Article.headline(self) -> Str { @text.cut('\n').0 }
 pub fn Article.whole(self, from: Size, to: Size) -> Text {
   require from <= to <= @text.size
 
+  claim result.bytes == @shown(from, to)
+
   var shown = "", done = from
-  for gap in @breaks[@breaks.partition_point(gap => gap.end <= from)..] {
+  first = @breaks.partition_point(gap => gap.end <= from)
+  for at in first..@breaks.size {
+    invariant from <= done <= to and shown.bytes == @shown(from, done)
+    invariant done == to or every gap in @breaks[..at] { gap.end <= done }
+    invariant at == first or done <= @breaks[at - 1].end
+    invariant at > first or done == from
+
+    gap = @breaks[at]
     if gap.start >= to { break }
     if gap.start >= from {
+      proof @plain_part(from, done, gap.start)
       shown.add(@text[done..gap.start])
       shown.add(gap.joint)
     }
 
+    proof @broken_part(from, at, min(gap.end, to))
     done = min(gap.end, to)
   }
 
+  proof @plain_part(from, done, to)
   shown.add(@text[done..to])
   shown
 }

@@ -1,13 +1,35 @@
 // What it means for a story to be highlighted rightly. These are only for the claims.
 part of excerpts
 
-// Whether the pieces are just this part of the story's text, and each byte is highlighted if, and
-// only if, it's in a phrase that gives this shelf's date.
+// Whether the pieces are just this part of the story's text, with its broken words whole, and each
+// byte is highlighted if, and only if, it comes from a phrase that gives this shelf's date.
 spec fn shows(cut: [Piece], story: Story, shelf: Shelf, from: Int, to: Int) -> Bool {
   0 <= from <= to <= story.article.text.size
-    and text_of(cut) == story.article.text.bytes[from..to]
-    and highlights(cut).size == to - from
-    and every at in from..to { highlights(cut)[at - from] == is_in_phrase(story, shelf, at) }
+    and text_of(cut) == story.article.shown(from, to)
+    and highlights(cut) == due_highlights(story, shelf, from, to)
+}
+
+spec fn due_highlights(story: Story, shelf: Shelf, from: Int, to: Int) -> [Bool] {
+  decreases max(to - from, 0)
+
+  if to <= from { return [] }
+  due_highlights(story, shelf, from, to - 1)
+    + story.article.shown_for(to - 1).map(_ => is_in_phrase(story, shelf, to - 1))
+}
+
+// What's shown grows by a run of bytes that are all in a phrase, or all outside one.
+proof fn add_run(story: Story, shelf: Shelf, from: Int, start: Int, end: Int, is_phrase: Bool) {
+  require from <= start <= end
+  require every at in start..end { is_in_phrase(story, shelf, at) == is_phrase }
+
+  claim story.article.shown(from, end)
+    == story.article.shown(from, start) + story.article.shown(start, end)
+  claim due_highlights(story, shelf, from, end)
+    == due_highlights(story, shelf, from, start)
+      + story.article.shown(start, end).map(_ => is_phrase)
+  decreases end - start
+
+  if start < end { add_run(story, shelf, from, start, end - 1, is_phrase) }
 }
 
 spec fn shows_part(cut: [Piece], story: Story, shelf: Shelf) -> Bool {

@@ -102,28 +102,28 @@ fn pieces(story: Story, shelf: Shelf, from: Size, to: Size) -> List<Piece> {
   var cut = List<Piece>(), done = from
   places = phrase_places(story, shelf, from, to)
   for count, (start, end) in places {
-    invariant from <= done <= to and text_of(cut) == article.text.bytes[from..done]
-    invariant highlights(cut).size == done - from
-    invariant every at in from..done { highlights(cut)[at - from] == is_in(places, at) }
+    invariant from <= done <= to and text_of(cut) == article.shown(from, done)
+    invariant highlights(cut) == due_highlights(story, shelf, from, done)
+    invariant every at in done..to { is_in(places, at) == is_in(places[count..], at) }
     invariant every place in places[..count] { place.1 <= done }
 
     if end <= done { continue }
     begin = max(start, done)
+    proof add_run(story, shelf, from, done, begin, false)
+    proof add_run(story, shelf, from, begin, end, true)
     add_piece(edit cut, article.whole(done, begin), is_phrase: false)
     add_piece(edit cut, article.whole(begin, end), is_phrase: true)
     done = end
   }
 
+  proof add_run(story, shelf, from, done, to, false)
   add_piece(edit cut, article.whole(done, to), is_phrase: false)
   cut
 }
 
 fn add_piece(edit cut: List<Piece>, text: Str, is_phrase: Bool) {
   claim text_of(cut) == text_of(old cut) + text.bytes
-  claim highlights(cut).size == highlights(old cut).size + text.size
-  claim every at, is_highlighted in highlights(cut) {
-    is_highlighted == (highlights(old cut).get(at) else is_phrase)
-  }
+  claim highlights(cut) == highlights(old cut) + text.bytes.map(_ => is_phrase)
 
   cut.push(Piece { text, is_phrase })
 }

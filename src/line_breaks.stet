@@ -3,10 +3,12 @@ import unicode
 import ./tokens { is_hyphen, is_word_char, soft_hyphen, spell_plainly }
 
 // `start..end` is the hyphen and any spaces after it, and `joint` is shown in their place.
-pub data Break { start: Size, end: Size, joint: Text }
+pub data Break { start: Size, end: Size, joint: Text } where start < end
+
+pub type Breaks = List<Break> where every at in 1..it.size { it[at - 1].end <= it[at].start }
 
 // Each line of `text` runs from one of `edges` to the next. A paragraph's last line ends with "\n".
-pub fn find(text: Str, edges: [Size]) -> List<Break> {
+pub fn find(text: Str, edges: [Size]) -> Breaks {
   var breaks = List<Break>(), word = ""  // as much of a broken word as has been read
   for at in 2..edges.size {
     (line, next) = (text[edges[at - 2]..edges[at - 1]], text[edges[at - 1]..edges[at]])
