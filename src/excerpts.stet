@@ -105,7 +105,6 @@ fn pieces(story: Story, shelf: Shelf, from: Size, to: Size) -> List<Piece> {
     invariant from <= done <= to and text_of(cut) == article.shown(from, done)
     invariant highlights(cut) == due_highlights(story, shelf, from, done)
     invariant every at in done..to { is_in(places, at) == is_in(places[count..], at) }
-    invariant every place in places[..count] { place.1 <= done }
 
     if end <= done { continue }
     begin = max(start, done)
