@@ -58,6 +58,12 @@ line is its headline, and blank lines separate its paragraphs.
 That Thursday's article is filed under 5 January, under 3 December 1926, and, marked uncertain,
 under both 8 and 15 January.
 
+A word is broken if a line ends with a letter and one hyphen (plain, typeset or soft), and the
+paragraph's next line begins with a lower-case letter. It's shown whole on every screen and in the
+draft, and narrowing finds it whole or by its parts. The hyphen stays only after "twenty" to
+"ninety", so "well-known" becomes "wellknown" if the line breaks there. Every other hyphen is shown
+as it was printed.
+
 | Filed under | Phrases such as |
 |-|-|
 | A day | yesterday, to-morrow, last night, next Friday, Tuesday week, Tuesday of last week, ten days ago, a week from today, two days before yesterday, the third of last month, the 4th inst., Jan. 14, March 3-5, 1902, March 4 in the year 1851 |
@@ -121,6 +127,9 @@ other phrase, such as "this Friday", is dated as it is after "him". "His last Su
   name.
 - An em dash before a month joins nothing, so "Jan. 30—Feb. 2" has only its ends. One before a
   number may join too much, as in the dateline "Jan. 3—14 on the train were hurt".
+- Dates are read from words as the printer broke them. "Yesterday" gives no date if it's broken
+  twice at plain hyphens, or at a typeset one that ends a line, though it's shown whole. And "in
+  Mayor Hill's office" is under May if the line breaks after "May".
 - A line of prose that begins with "published:" ends its article. The rest is left out, and is
   reported as having a bad date.
 
@@ -170,11 +179,15 @@ Proved of what's loaded and shown:
   phrases for that date are settled elsewhere. Otherwise it's uncertain just when all of them are.
   It's drawn with a note in just those three cases, and an uncertain one's has the mark and at least
   one reason. The wording is only tested, and so are the marks in an article's list of dates.
-- A headline, a paragraph or an excerpt is the article's own text, and just those parts of it that
-  are in a phrase for that date are marked for highlighting. That leaves out a phrase that's settled
-  elsewhere, unless the entry is ruled out. An excerpt has its whole phrase, unless that's in the
-  headline. Where a phrase begins and ends, the colors, and that no paragraph is left out are only
-  tested.
+- A headline, a paragraph or an excerpt is the article's own text, changed only at the breaks that
+  were found in its words, and just those parts of it that are in a phrase for that date are marked
+  for highlighting. That leaves out a phrase that's settled elsewhere, unless the entry is ruled
+  out. An excerpt has its whole phrase, unless that's in the headline. Where a phrase begins and
+  ends, the colors, and that no paragraph is left out are only tested.
+- An article's dates go by its printed text and publication day alone, so the breaks that were found
+  change none of them. Finding the breaks, that closing one loses no letter, which hyphens stay, and
+  that an excerpt never stops inside a word are only tested. So are the words in the list of
+  dates.
 - No day falls between one week's anniversary and the next week's, and an anniversary lists just the
   days and weeks that touch it.
 
