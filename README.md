@@ -140,9 +140,10 @@ Proved of dates, once a phrase has been recognized:
   or leap year. So does "a year ago Feb. 29", if that year has one.
 - "Next Friday", "Tuesday week", "Tuesday of last week", "last week", "this weekend", "in March",
   "Jan. 14" and "on the 3rd" each give every date that NOTES.md says they can mean, and no other.
-  "Jan. 14" within three months of publication is that day alone, except that after words of the
-  past, one that's over 31 days ahead is on the same date a year earlier too. Noticing those words,
-  and where their sentence begins, is only tested.
+- "Jan. 14" within three months of publication is that day alone, unless other words bear on it. A
+  plain verb just before it says whether it's past or coming, so in a paper of 6 January, "died Jan.
+  14" is in the year before. After other words of the past, a date that's over 31 days ahead is
+  listed a year earlier too.
 - "Two days before" or "after" a day is just so far from each of that day's readings.
 - A weekday beside a date chooses among its readings. If it fits none, the date and the nearest such
   weekday are both given, and are uncertain. That goes for "tomorrow (Friday)" too.
@@ -151,43 +152,42 @@ Proved of dates, once a phrase has been recognized:
 - A vague week, month or year never becomes an exact day, and "the 31st of last month" gives only
   the month if that's too short.
 - Each day of "next Monday to Friday", "Monday to Friday of last week" or "Monday to Friday, Jan.
-  14" is just so many days from each date of the end that places it, and has no other date. Working
-  out how many days, from the two weekdays, is only tested.
+  14" is counted exactly from the end that the words date. Working out how many days to count, from
+  the two weekdays, is only tested.
 - A span of dates that's listed in full is filed under every day from each reading of its first date
   to the day that its last date names, and no other. That covers "Jan. 10 to 14", "Jan. 30 to the
   2nd" and "a year ago Feb. 27 to March 1". It's listed in full if each reading has such a last day,
   within 31 days, and its first date is no misprint. A move between two such dates has only its
   ends. Any other move is only tested.
-- Where a span has only its ends, its last date keeps every usual reading but the year-earlier one,
-  and is uncertain if it gains one from the first date's year. Finding that further reading, and
-  when the year-earlier one is dropped, are only tested.
+- Where a span has only its ends, the first date's year takes no reading away from the last date,
+  and makes it uncertain if it adds one. Finding that further reading is only tested. So is which
+  readings the last date keeps after words of the past.
 
 Proved of what's loaded and shown:
-- Every line that begins with "Published:" gives an article with that date, or a report. With a real
-  date and a headline below it, it gives an article. All of a file's articles are loaded, and each
-  of its reports is kept. Each file that's found in a folder is read or reported, unless it's hidden
-  or that very file was read already. That none is loaded twice is only tested. Finding a date line
-  that's mistyped or follows other text, joining an article's lines, reporting a subfolder that
-  can't be read, and handing what was loaded to the screen are only tested too.
-- Every article that the archive is given becomes one story. Each list of years, months, days or
-  articles has just the stories that are filed below it, among those that match your words. With no
-  words, every story can be reached from the list of years, under each of its dates.
+- Every line that begins with "Published:" gives an article with that date, or is reported. With a
+  real date and a headline below it, it gives an article. Finding any other date line, and joining
+  an article's lines into its text, are only tested.
+- Each file that's found in a folder is read or reported, unless it's hidden or was read already.
+  Reading it adds all of its articles and reports. Telling which files are hidden, loading none
+  twice, and reporting a subfolder that can't be read are only tested.
+- Each list of years, months, days or articles has just the articles that are filed below it, among
+  those that match your words. With no words, every article can be reached from the list of years,
+  under each of its dates.
 - An article printed before a day is an advance notice, and one printed after it is a later report.
-  Drawing each one, and under the right heading, is only tested.
 - A phrase is uncertain just when it has two different dates, or something else casts doubt on it.
-  An entry is settled just when a phrase is settled on its date, and ruled out just when all of its
-  phrases for that date are settled elsewhere. Otherwise it's uncertain just when all of them are.
-  It's drawn with a note in just those three cases, and an uncertain one's has the mark and at least
-  one reason. The wording is only tested, and so are the marks in an article's list of dates.
-- A headline, a paragraph or an excerpt is the article's own text, changed only at the breaks that
-  were found in its words, and just those parts of it that are in a phrase for that date are marked
-  for highlighting. That leaves out a phrase that's settled elsewhere, unless the entry is ruled
-  out. An excerpt has its whole phrase, unless that's in the headline. Where a phrase begins and
-  ends, the colors, and that no paragraph is left out are only tested.
-- An article's dates go by its printed text and publication day alone, so the breaks that were found
-  change none of them. Finding the breaks, that closing one loses no letter, which hyphens stay, and
-  that an excerpt never stops inside a word are only tested. So are the words in the list of
-  dates.
+- An entry, which is an article under one date, is settled just when one of its phrases is settled
+  on that date. It's ruled out just when all of its phrases for that date are settled elsewhere.
+  Otherwise it's uncertain just when all of them are.
+- In a list of entries, just those that are settled, ruled out or uncertain have a note. An
+  uncertain one's says "uncertain", and gives a reason. The rest of a note, including the dates that
+  it names, is only tested.
+- A headline, a paragraph or an excerpt is a stretch of the article's own text, changed only where a
+  broken word was found. An excerpt has its whole phrase, unless that's in the headline. That no
+  paragraph is left out or cut short, and that no excerpt stops inside a word, are only tested.
+- Just the phrases for the entry's date are highlighted. One that's settled elsewhere isn't, unless
+  the entry is ruled out.
+- Making broken words whole changes none of an article's dates. Finding those words, losing no
+  letter of them, and which hyphens stay are only tested.
 - No day falls between one week's anniversary and the next week's, and an anniversary lists just the
   days and weeks that touch it.
 
@@ -195,22 +195,28 @@ Proved of the desk:
 - A change to an article's marks reaches just the articles with the same publication day and text.
   Keeping changes only that date. Settling lets nothing go that's kept, and touches no phrase that
   can't mean that date. Which of the others it settles is only tested.
-- The desk's marks change only once they've been saved, and not if saving fails. Saving replaces no
-  file but `marks.dat`, and a draft is only saved under a free name. That marks read back, outlast a
-  kill or a power cut, and are listed when they aren't in use is only tested. So is refusing a desk.
-- An anniversary's items are just the kept entries that touch it and aren't ruled out, from the
-  first of any identical articles. Each begins with its page's title, and ends with the note that
-  the screen has. Their order, sources and paragraphs, and joining them into a file, are only
-  tested.
+- A change to your marks takes effect only once it's saved. That a failed save leaves `marks.dat` as
+  it was is only tested. So is that marks read back, outlast a kill or a power cut, and are listed
+  when they aren't in use.
+- Saving marks replaces no file but `marks.dat`, and a draft is only saved under a free name.
+- For each anniversary, a draft's items are just the kept entries that touch it and aren't ruled
+  out. Identical articles count once. Each item begins with its date as the screen gives it, and
+  ends with the entry's note, if there is one. Their order, sources and paragraphs, and joining them
+  into a file, are only tested.
 
-These are about calls that finish. That the program doesn't crash is only tested.
+The rest of the screen is only tested: that each key does its job, and that what was loaded and
+worked out is all drawn, under the right heading and in the right colors. That includes the notes
+and the list of dates on an article's own page.
 
-Only tested: finding the phrases in English text, which is by rules of thumb and can miss or misread
-one. That includes finding every day of a run however it's punctuated, joining the ends of a span,
-telling a count from a day, joining a year to its date, and noticing "or", "about", "her" and
-"postponed from". Also only tested: a day, week or month that's shifted by a longer unit, as in
-"fifty years ago this week"; matching words; the order of the rows, and their counts; the keys; and
-the layout of the screen.
+Finding the phrases in English text is only tested too. That covers where a phrase begins and ends,
+finding every day of a run, joining the ends of a span, telling a count from a day, joining a
+weekday or a year to its date, and noticing verbs, words of the past, "or", "about", "her" and
+"postponed from". It goes by rules of thumb, so it can miss a phrase, or misread one and give a
+wrong date as certain.
+
+Also only tested: that the program doesn't crash; a day, week or month that's shifted by a longer
+unit, as in "fifty years ago this week"; matching words; the order of the rows, and their counts;
+and refusing a desk.
 
 Enforced as it runs: it can't write outside the desk, and reads only what you name and the time
 zone.
