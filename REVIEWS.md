@@ -75,3 +75,80 @@ a phrase can be misread, but none of these is among its limits.
   while the program is open, and press `k`. The restored marks are gone, with no warning.
 - **A link in a folder to a .txt file outside it isn't loaded.** It's reported, but as "access is
   denied", and the terminal gets a message about package.stet that the editor can't act on.
+
+## 9 January 2027, second review, at 83477bd
+The code hasn't changed since the review above, so its bugs stand, and aren't repeated. All of this
+was seen in the built program, on a terminal. Articles are again of Thursday 6 January 1927, and
+dates are in 1927 unless they say otherwise.
+
+### What I tried
+- About 350 more sentences: passive verbs, other numbers beside a date, lengths of time, legal
+  notices and headlines. All of the bugs came from these.
+- Long lists and articles, with paging, `n`, `p` and narrowing; pasted text, keys in a burst,
+  resizing, signals, a closed terminal and time zones.
+- Saves and drafts that are cut short by a file size limit, 60 kills amid a burst of `k`, a deleted
+  marks.dat, a folder or a dangling link at a draft's name, and odd desk paths. Nothing was lost.
+- A draft's order and titles across New Year, and items that are dated only by their headlines.
+- Odd file names, linked subfolders, form feeds, UTF-16 and bare CRs. Each was loaded or reported.
+- A century in one file of 140 MB. It loaded in about six seconds. Turning 52 weeks took under four,
+  and 300 presses of `k` and a draft took under one.
+
+### Bugs, worst first
+Each gives a wrong date as certain, so nothing warns the editor, and `s` can't move it. README.md
+says that a phrase can be misread, but none of these is among its limits.
+
+1. **A coming event is filed in the past if a word parts "will be" from "opened".** "Will" puts each
+   of these after publication, as it does in "will be opened on Saturday".
+   - "The new bridge will be formally opened on Saturday." should be an advance notice on 8 January.
+     It's only on 1 January, and so is missing from its week. Kept, it's drafted as a "Later report"
+     of that day, with no note.
+   - "Sealed bids will be publicly opened on Jan. 14." (or "received and opened") should be on 14
+     January. It's only on 14 January 1926. So is "All books must be promptly returned on Jan. 14."
+   - "The library will be re-opened Monday." should be on 10 January. It's only on the 3rd.
+   - A weekday doesn't rescue it. "The bridge will be formally opened Saturday, Jan. 15." is
+     uncertain on 15 and 16 January 1926, and isn't in 1927.
+2. **A vague month becomes an exact day, which SPEC.md says never happens.**
+   - "In March the 3rd and 4th grades will give a play." should be "Sometime in March", as it is
+     with "the 3rd grade". It's only on 3 March.
+   - "In December the 7th and 8th grades gave a play." is only on 7 December 1926, and "In December
+     5 and 10 cent goods sold well." is only on the 5th. Both should be under the month.
+   - With no month, "Fire broke out on the 2nd and 3rd floors." is on 2 January. It should give no
+     date, as "on the 2nd floor" does.
+3. **A number just before "Jan. 5" is taken for the day, and the printed day is dropped.**
+   - "The crash on Route 9 Jan. 5 hurt two." should be on 5 January. It's only on the 9th.
+   - "The meeting of School District No. 4 Jan. 14 will choose a clerk." should be on 14 January.
+     It's only on the 4th.
+   - "The polls are open from 10 to 12 Jan. 15." should be on 15 January. It's on the 10th, 11th and
+     12th, and not on the 15th.
+4. **"A century ago today" is today.** "The mill burned a century ago today." should be on 6 January
+   1827, as it is with "a hundred years", or else give no date (rule 8 of NOTES.md).
+   - It's on 6 January 1927, the one year that the words rule out. So are "half a century", "a
+     decade", "a dozen years", "a few years" and "25 yrs." before "ago today".
+   - "The mill burned many years ago on Jan. 4." is on 4 January 1927.
+   - "Five and twenty years ago today" should be in 1902. It's only in 1907.
+5. **A day ignores the week, month or year that its own sentence gives it.** Each should be on the
+   day that's meant, or at least be uncertain, as "In 1851, on March 4" is.
+   - "Next week the club will meet on Friday." means 14 January. Its only day is the 7th.
+   - "Last week the club met on Tuesday." means 28 December 1926. Its only day is 4 January.
+   - "Last month the club met on the 3rd." means 3 December 1926. Its only day is 3 January.
+   - "In 1902 he died on Jan. 4." and "He fell ill in 1902 and died the following year on Jan. 4."
+     are both on 4 January 1927, against rule 8.
+   - "The dance will be held Friday, two weeks from now." means 21 January. Its only day is the 7th.
+6. **The verb "last" is read as in "last Friday".** "The sale will last Friday and Saturday." should
+   be on 7 and 8 January. It's only on 31 December 1926 and 1 January. "The revival will last Monday
+   through Friday." is on 27 to 31 December 1926, and not 10 to 14 January.
+7. **Hours after a date become further days.** "The supper is Feb. 4, 5-7 p.m." names one day. It's
+   on each of 4 to 7 February, though the same notice with "Feb. 3" is right. Likewise "Jan. 5, 6 to
+   8 p.m." gains the 6th.
+
+### Gaps that could hurt, for the owner to decide
+- **"The week of" a date is an exact day.** "Court will sit sometime in the week of March 7." is
+  certain on 7 March, and isn't under "Week of 7 Mar". A test expects the day for a like phrase.
+- **A headline's "march" is a month.** "SCOUTS MARCH 10 MILES" is certain on 10 March, and "Veterans
+  Refuse to March" is certain under March.
+- **A year in words isn't read.** "He was born on the fourth day of January, eighteen hundred and
+  fifty-one." is certain on 4 January 1927.
+- **A street number is a year**, as README.md warns of counts. "The club will meet Jan. 14, 1130 Elm
+  street." is only on 14 January 1130, and certain.
+- **Narrowing doesn't take "æ" or "œ" for two letters, or "ø" for "o".** "Encyclopaedia",
+  "manoeuvres" and "soren" miss "Encyclopædia", "manœuvres" and "Søren".
