@@ -2199,3 +2199,17 @@ fn in_plain_letters(print: Str) -> Text {
   for (letters, ligature) in ligatures { plain = plain.replace(ligature, letters) }
   plain
 }
+
+test "a word between be and its verb doesn't put a coming event in the past" {
+  expect filed("The bridge {each("will", "is to")} be formally opened on Saturday") == "1927-01-08"
+  expect filed(
+    each(
+      "Bids will be received and opened on Jan. 14",
+      "All books must be promptly returned on Jan. 14",
+    )
+  ) == "1927-01-14"
+  expect filed("The library will be re-opened Monday") == "1927-01-10"
+  expect filed("The bridge will be formally opened Saturday, Jan. 15") == "1927-01-15"
+  expect filed("The bridge was formally opened on Saturday") == "1927-01-01"
+  expect filed("He will be buried near his wife who died Monday") == "1927-01-03"
+}
