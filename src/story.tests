@@ -2213,3 +2213,69 @@ test "a word between be and its verb doesn't put a coming event in the past" {
   expect filed("The bridge was formally opened on Saturday") == "1927-01-01"
   expect filed("He will be buried near his wife who died Monday") == "1927-01-03"
 }
+
+const forms_of_be: [Str] = [
+  "will be", "shall be", "is to be", "are to be", "must be", "would be", "was to be", "has been",
+  "is being", "is", "are", "was", "were",
+]
+
+const words_before_verbs: [Str] = [
+  "formally ",
+  "Officially ",
+  "o\u{fb03}\u{ad}cially ",
+  "re-",
+  "re\u{2010}",
+  "received and ",
+  "read and ",
+  "rebuilt and ",
+  "taken and ",
+  "publicly re-",
+  "re-examined and ",
+  "duly and promptly ",
+  "duly received and publicly ",
+  "received, read and ",
+  "received, read, and ",
+]
+
+test "a verb after be dates a phrase the same, whatever adverb, re- or other verb is before it" (
+  start: u8,
+  weekday: Weekday,
+  day: u16,
+) {
+  published = printed_on(day)
+  date = after(published, Int(start) - 128)
+  month = when.month_name(date.month)
+  phrases: List<Text> = [
+    weekday.title,
+    "here on {month} {date.day}",
+    "on the {date.day}th",
+    "in {month}",
+    "from {weekday.title} to Friday",
+    "at the hall {month} {date.day}",
+  ]
+
+  verbs = ["opened", "returned", "met", "burned", "visited", "held", "married", "painted"]
+  phrase = phrases[day % phrases.size]
+  for be in forms_of_be {
+    for verb in verbs {
+      expected = filed("It {be} {verb} {phrase}.", published)
+      for words in words_before_verbs {
+        sentence = "It {be} {words}{verb} {phrase}."
+        expect (sentence, filed(sentence, published)) == (sentence, expected)
+      }
+    }
+  }
+}
+
+test "a verb of the past still counts if it doesn't go with the be before it" {
+  expect filed(
+    each(
+      "He is well and returned Monday",
+      "They are farmers and came Monday",
+      "He is elderly and fell Monday",
+      "The man who is injured, returned Monday",
+      "He finally arrived Monday",
+      "He sickened and died Monday",
+    )
+  ) == "1927-01-03"
+}
