@@ -115,6 +115,8 @@
   unless the span is a move. A weekday that fitted only that year is then taken for a misprint.
   That's only after words of the past, so in January 1927 "it is closed from Dec. 20 to June 2" is
   uncertain on 2 June 1926 too.
+- A verb after any form of "be" counts the same with an adverb in "-ly", "re-", or other verbs and
+  "and" before it, as in "will be received and publicly opened".
 - A sentence ends with its paragraph, or at ".", "?" or "!" before a capital or a number. After an
   initial or a short form such as "Mrs." or "p.m.", it takes a word such as "The" or "He" to end it.
 - "Last March" and "next March" may skip a March that's in the same year and within three months.
