@@ -2279,3 +2279,12 @@ test "a verb of the past still counts if it doesn't go with the be before it" {
     )
   ) == "1927-01-03"
 }
+
+test "a list of grades, prices or floors doesn't begin with a day" {
+  expect filed("In March the 3rd and 4th grades will give a play") == "1927-03"
+  expect filed("In December 5 and 10 cent goods sold well") == "1926-12"
+  expect filed("Fire broke out on the 2nd and 3rd floors") == "no date"
+  expect filed("On Friday the 3rd and 4th grades gave a play") == "1926-12-31? 1927-01-07?"
+  expect filed("The club met on the 3rd and 200 attended") == "1927-01-03"
+  expect filed("The club will meet on March 3rd and 4th") == "1927-03-03 1927-03-04"
+}
