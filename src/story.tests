@@ -2288,3 +2288,64 @@ test "a list of grades, prices or floors doesn't begin with a day" {
   expect filed("The club met on the 3rd and 200 attended") == "1927-01-03"
   expect filed("The club will meet on March 3rd and 4th") == "1927-03-03 1927-03-04"
 }
+
+const ordinals_in_words: [Str] = [
+  "first", "second", "third", "eighth", "twelfth", "thirteenth", "twentieth", "twenty-first",
+  "thirty-second",
+]
+
+test "a list of counts is filed just as its last count would be by itself" (
+  first: u8,
+  second: u8,
+  others: List<u8>,
+  month: time.Month,
+  weekday: Weekday,
+  day: u16,
+) {
+  published = printed_on(day)
+  name = when.month_name(month)
+  numbers = ([first, second] + others.first_items(2)).map(number => 1 + number % 45)
+  figures = numbers.map(number => "{number}")
+  ordinals = numbers.map(number => "{number}th")
+  words = numbers.map(number => Text(ordinals_in_words[number % ordinals_in_words.size]))
+  frames: List<Text> = [
+    "In {name} _",
+    "During last {name} _",
+    "Throughout {name} _",
+    "In early {name} _",
+    "In January and {name} _",
+    "It burned on _",
+    "It is shut until _",
+    "On {weekday.title} _",
+    "On {weekday.title} and Monday _",
+    "Last month on _",
+  ]
+
+  for frame in frames {
+    for (the, items) in [("", figures), ("the ", ordinals), ("the ", words)] {
+      var lists = Style.all.map(style => style.list(items))
+      lists += [items.join(" & "), items.join(" and {the}"), items.join(" to ")]
+      expected = filed(frame.replace("_", "{the}{items[items.size - 1]} grades met."), published)
+      for list in lists {
+        sentence = frame.replace("_", "{the}{list} grades met.")
+        expect (sentence, filed(sentence, published)) == (sentence, expected)
+      }
+    }
+  }
+}
+
+test "a count that isn't in a day's list leaves the day alone" {
+  expect filed(
+    each(
+      "He came on the 3rd, and the 4th grade sang.",
+      "When he came on the 3rd, 5th grade pupils sang.",
+      "When he came on the 3rd, the 4th and 5th grades sang.",
+      "He went on the 3rd to the 5th floor.",
+      "It burned on Jan. 3 and 12 men fled.",
+      "He was sworn in January 3 and the 4th ward cheered.",
+    )
+  ) == "1927-01-03"
+  expect filed("He came on the 30th and 2nd of January.") == "1926-12-30 1927-01-02"
+  expect filed("He was sworn in January 3 and 4 at noon.") == "1927-01-03 1927-01-04"
+  expect filed("The fairs that opened on the 3rd and 4th were full.") == "1927-01-03"
+}
