@@ -142,6 +142,9 @@
   whatever count follows. "Week end of" is the weekend, and isn't one of those.
 - After "in", "during" or "throughout", a month's number is a day only if it stands by itself, as in
   "sworn in March 4 at noon". It's a count in "in March 4 to 6 men" or "in March 4 or more".
+- There, or with no month, numbers of one kind in a list or a range are all counts if the last is,
+  as in "on the 2nd and 3rd floors". The kinds are "3", "3rd" and "third". There's no list in "on the
+  3rd, 5th grade pupils sang", "on the 3rd, and the 4th grade sang" or "on the 3rd to the 5th floor".
 - "The first Monday in March", or "the 1st Monday", is only filed under March.
 - "Tuesday of that week", "the following March 4" and "the previous December" give no date.
 - A year may follow its month or date after "in", "in the year" or "A. D.". If a day has no month,

@@ -25,6 +25,7 @@ fn grammar_words() -> List<Text> {
     parts_of_month,
     words_after_dates,
     words_after_further_days,
+    plural_verbs,
     range_words,
     moving_verbs,
     words_in_lengths,

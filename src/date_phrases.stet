@@ -120,7 +120,7 @@ fn Reader.days_after_month(edit self) -> List<Term>? {
   if not @accept("on") { return none }
   weekday = @weekday_and_time()
   if weekday is not none { @pass_to_date() }
-  if not @accept("the") { return none }
+  if not @accept("the") or @is_at_counts() { return none }
   days = try @day_numbers([], r => r.previous_kind() is not :number(_))
   if @previous_kind() is :number(_) or not @is_end_of_date() or @is_at_distant_year() {
     return none
@@ -218,6 +218,7 @@ fn Reader.month_then_day(
 ) -> (List<ListedDay>, MonthName)? {
   month = try @month_word()
   has_the = @accept("the")
+  is_at_counts = @follows_in() and @is_at_counts_in_month()
   days = try @day_numbers(expected, r => r.is_after_further_day())
   if @is_inside_shift() { return none }
 
@@ -232,8 +233,17 @@ fn Reader.month_then_day(
     return (days, name)
   }
 
-  if @is_end_of_date() and not @is_inside_count() { (days, name) } else { none }
+  if @is_end_of_day() and not is_at_counts { (days, name) } else { none }
 }
+
+// "In March", "during early March", "in February and March"
+fn Reader.follows_in(self) -> Bool {
+  before = @tokens.get(if @follows(["early", "late"]) { @first - 2 } else { @first - 1 })
+  before?.text is "in" | "during" | "throughout" or @lead is :list(_)
+}
+
+// Whether the number that was just read is a day, though its month could have done without one.
+fn Reader.is_end_of_day(self) -> Bool { @is_end_of_date() and not @is_inside_count() }
 
 // Whether the number that was just read goes on as a count does, as in "12 to 15 families" or
 // "1/2".
@@ -276,7 +286,7 @@ fn Reader.day_alone(edit self, is_introduced: Bool) -> Day? {
   // "Jan. 30 to the 2nd" ends in February. But a move may be to an earlier day of the same month.
   closes_span = @lead is :span(opening) and not opening.is_move
   is_led = closes_span or @lead is :list(_)
-  if not @accept("the") and not is_led { return none }
+  if (not @accept("the") and not is_led) or @is_at_counts() { return none }
   day = try @day_number()
   if @previous_kind() is :number(_) { return none }
   if @accept_all(["of", "the", "month"]) { return day }

@@ -61,6 +61,7 @@ fn Reader.days_in_one_month(edit self, expected: [Weekday]) -> (List<ListedDay>,
   if named is some((days, month)) { return (days, month) }
 
   _ = @accept("the")
+  if @is_at_counts() { return none }
   days = try @day_numbers(expected, _ => true)
   if @previous_kind() is :number(_) { return none }
   if @accept_all(["of", "the", "month"]) or @is_end_of_date() { (days, none) } else { none }
