@@ -2349,3 +2349,24 @@ test "a count that isn't in a day's list leaves the day alone" {
   expect filed("He was sworn in January 3 and 4 at noon.") == "1927-01-03 1927-01-04"
   expect filed("The fairs that opened on the 3rd and 4th were full.") == "1927-01-03"
 }
+
+test "a weekday's own date is read, whatever preposition or conjunction comes next" {
+  expect filed(
+    each(
+      "The dance will be held Friday the 21st under the auspices of the Grange",
+      "The club will meet on Friday the 21st if it is fine",
+      "It will be held Friday the twenty-first in the hall",
+      "It will be held Friday, 21st.",
+    )
+  ) == "1927-01-21"
+  expect filed(
+    each("He died Monday the 20th of pneumonia", "He died on the 20th after a long illness")
+  ) == "1926-12-20"
+  expect filed(
+    each(
+      "On Friday the first of a series of dances will be held",
+      "On Friday the 21st annual ball was held",
+    )
+  ) == "1926-12-31? 1927-01-07?"
+  expect filed("It was held Friday the 21st of that month") == "no date"
+}
