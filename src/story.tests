@@ -2370,3 +2370,124 @@ test "a weekday's own date is read, whatever preposition or conjunction comes ne
   ) == "1926-12-31? 1927-01-07?"
   expect filed("It was held Friday the 21st of that month") == "no date"
 }
+
+const joining_words = """
+  about above across after against along among around as before behind below beside between beyond
+  by despite down during except following for from in inside into near off on opposite out outside
+  over past since through throughout till to toward under until up upon with within without although
+  and because but if nor once or provided so that though unless when whenever where whereas whether
+  while yet
+  """
+
+fn ordinal_in_words(day: time.Day) -> Text {
+  words = """
+    first second third fourth fifth sixth seventh eighth ninth tenth eleventh twelfth thirteenth
+    fourteenth fifteenth sixteenth seventeenth eighteenth nineteenth twentieth
+    """.words()
+    .list()
+  match day {
+    30 => "thirtieth"
+    31 => "thirty-first"
+    21..=29 => "twenty-{words[day - 21]}"
+    else => words[day - 1]
+  }
+}
+
+test "a day with no month is read before any mark, preposition or conjunction as it is before at" (
+  number: time.Day,
+  weekday: Weekday,
+  day: u16,
+) {
+  published = printed_on(day)
+  var ordinals: List<Text> = ["{number}th"]
+  if number > 12 { ordinals.push(ordinal_in_words(number)) }
+  endings = joining_words.words().map(word => " {word} them.")
+    + ["", ".", ", they say.", "; so.", " (wet).", "—all come.", "--all come.", " - all come."]
+  lead = ["It is", "It was held", "It will be held"][day % 3]
+  for ordinal in ordinals {
+    forms: List<(Text, Text)> = [
+      ("{weekday.title} the {ordinal}", "{weekday.title} the {number}th"),
+      ("{weekday.title} evening, the {ordinal}", "{weekday.title} the {number}th"),
+      ("{weekday.title}, {ordinal}", "{weekday.title} the {number}th"),
+      ("on the {ordinal}", "on the {number}th"),
+      ("last month on the {ordinal}", "the {number}th of last month"),
+      ("on the 1st and {number}th", "on the 1st and {number}th"),
+      ("Monday to {weekday.title} the {ordinal}", "Monday to {weekday.title} the {number}th"),
+    ]
+
+    for (words, plain) in forms {
+      expected = filed("{lead} {plain} at noon.", published)
+      has_weekday = words.contains(weekday.title)
+      for ending in endings + if has_weekday { [" of pneumonia."] } else { [] } {
+        sentence = "{lead} {words}{ending}"
+        expect (sentence, filed(sentence, published)) == (sentence, expected)
+      }
+
+      if has_weekday {
+        expect highlighted("{lead} {words} under them.", published) == [words]
+      }
+    }
+  }
+}
+
+test "an ordinal that may be a count doesn't date a weekday" (
+  number: time.Day,
+  weekday: Weekday,
+  day: u16,
+) {
+  published = printed_on(day)
+  small = ordinal_in_words(1 + number % 12)
+  for count in [
+    "{number}th annual ball",
+    "{ordinal_in_words(number)} annual ball",
+    "{number}th-grade play",
+    "{number}th after-dinner talk",
+    "{number}th and 14th grades",
+    "{small} of a series",
+    "{small} in a series",
+    "{small} under new rules",
+  ] {
+    for link in [" the ", ", the ", ", "] {
+      expect filed("On {weekday.title}{link}{count} was held.", published)
+        == filed("On {weekday.title} it was held.", published)
+    }
+
+    expect filed("He spoke on the {count}.", published) == "no date"
+  }
+
+  expect filed("He spoke on the {number}th of the rules.", published) == "no date"
+}
+
+test "a day of a month or a year that's counted from another event gives no date" (
+  number: time.Day,
+  weekday: Weekday,
+  day: u16,
+) {
+  for words in [
+    "{weekday.title} the {number}th",
+    "{weekday.title} the {ordinal_in_words(number)}",
+    "{weekday.title}, {number}th",
+    "{weekday.title} the {number}th and 31st",
+    "{weekday.title} and Monday, the {number}th and 31st",
+    "on the {number}th",
+    "on the {number}th and 31st",
+  ] {
+    for other in [
+      "of that month",
+      "in that month",
+      "of the same month",
+      "of the following month",
+      "of the next month",
+      "of the previous month",
+      "of said month",
+      "of every month",
+      "of that week",
+      "of that year",
+    ] {
+      sentence = "It was held {words} {other}, we heard yesterday."
+      expect (sentence, highlighted(sentence, printed_on(day))) == (sentence, ["yesterday"])
+    }
+  }
+
+  expect filed("It was held {weekday.title} the {number}th of 1902.", printed_on(day)) == "1902"
+}
