@@ -145,8 +145,11 @@
 - There, or with no month, numbers of one kind in a list or a range are all counts if the last is,
   as in "on the 2nd and 3rd floors". The kinds are "3", "3rd" and "third". There's no list in "on the
   3rd, 5th grade pupils sang", "on the 3rd, and the 4th grade sang" or "on the 3rd to the 5th floor".
+- After a weekday and "the" or a comma, or after "on the", an ordinal is a day before punctuation, a
+  preposition or a conjunction. Before "of" it needs the weekday. README.md has the limits.
 - "The first Monday in March", or "the 1st Monday", is only filed under March.
-- "Tuesday of that week", "the following March 4" and "the previous December" give no date.
+- "Tuesday of that week", "Friday the 21st of that month" (or "of said month", "of each month" and
+  their like), "the following March 4" and "the previous December" give no date.
 - A year may follow its month or date after "in", "in the year" or "A. D.". If a day has no month,
   as in "on the 4th in 1851", only the year is filed.
 - The year at the end of a list of months or dates is that of them all, allowing for a New Year.

@@ -25,6 +25,8 @@ fn grammar_words() -> List<Text> {
     parts_of_month,
     words_after_dates,
     words_after_further_days,
+    joining_words,
+    words_before_other_months,
     plural_verbs,
     range_words,
     moving_verbs,

@@ -16,6 +16,8 @@ fn Reader.is_at_counts(self) -> Bool {
   if last.is_at_day_with_month() { return false }
   if last.day_number() is none { return true }
   not (last.is_end_of_date()
+    or last.is_at_joint()
+    or last.is_at_distant_time()
     or last.is_at(words_after_dates)
     or last.is_at(words_after_further_days)
     or last.is_at(plural_verbs)

@@ -122,9 +122,9 @@ fn Reader.days_after_month(edit self) -> List<Term>? {
   if weekday is not none { @pass_to_date() }
   if not @accept("the") or @is_at_counts() { return none }
   days = try @day_numbers([], r => r.previous_kind() is not :number(_))
-  if @previous_kind() is :number(_) or not @is_end_of_date() or @is_at_distant_year() {
-    return none
-  }
+  is_day =
+    @previous_kind() is not :number(_) and @is_after_lone_day(has_weekday: weekday is not none)
+  if not is_day or @is_at_distant_time() { return none }
 
   dates_of(days, :away(months), weekday)
 }
@@ -197,10 +197,7 @@ fn Reader.date_phrase(edit self) -> List<Term>? {
     return dates_of(days, month, weekday)
   }
 
-  day = try @day_alone(
-    is_introduced: weekday is not none or @follows(["on", "until", "till", "since"])
-  )
-  if @is_at_distant_year() { [] } else { terms_of([:bare_date(day, which, weekday)]) }
+  @day_alone(which, weekday)
 }
 
 // `weekday` is the first day's.
@@ -280,25 +277,6 @@ fn Reader.day_then_month(edit self, expected: [Weekday] = []) -> (List<ListedDay
 
   // "the first of last month's concerts"
   if has_of and @is_at_possessive() { none } else { (days, name) }
-}
-
-fn Reader.day_alone(edit self, is_introduced: Bool) -> Day? {
-  // "Jan. 30 to the 2nd" ends in February. But a move may be to an earlier day of the same month.
-  closes_span = @lead is :span(opening) and not opening.is_move
-  is_led = closes_span or @lead is :list(_)
-  if (not @accept("the") and not is_led) or @is_at_counts() { return none }
-  day = try @day_number()
-  if @previous_kind() is :number(_) { return none }
-  if @accept_all(["of", "the", "month"]) { return day }
-  if (is_introduced or is_led) and @is_end_of_date() { return day }
-
-  // "From the 10th to the 14th of the month"
-  ahead = try @past_span()
-  if @tokens[..ahead.at] is [.., the, month] and the.text == "the" and month.text == "month" {
-    day
-  } else {
-    none
-  }
 }
 
 // Whether the day that was just read stands by itself. One that's spelled out is more often an

@@ -79,14 +79,6 @@ fn Reader.is_at_in(self) -> Bool {
   ahead.accept("in")
 }
 
-// "On the 4th in 1851" has no month, and isn't in the paper's own. But the number in "on the 4th,
-// 1200 sheep were sold" isn't a year.
-fn Reader.is_at_distant_year(self) -> Bool {
-  var ahead = copy self
-  year = ahead.trailing_year()
-  year is :unknown or (year is :numbered(_) and @is_at_in())
-}
-
 // In "December 30 to January 2, 1926", or "March 4 or 5, 1851", the year at the end dates the first
 // day too. This only looks ahead, and leaves the later dates to be read on their own.
 fn Reader.shared_year(self, month: Month) -> YearName? {

@@ -22,7 +22,7 @@ fn Reader.paired_dates(edit self, run: [Span], which: Which) -> List<Term>? {
   if dates.size < run.size and not is_only_ends and (is_loose or last.month is none) { return none }
   if dates.size == 1 and is_loose and not @is_end_of_date() { return none }
   if has_bracket { _ = @accept(")") }
-  if last.month is none and @is_at_distant_year() { return [] }
+  if last.month is none and @is_at_distant_time() { return [] }
   if is_only_ends { between_ends(run, dates[0], last, which) } else { @pair(run, dates, which) }
 }
 
@@ -64,7 +64,8 @@ fn Reader.days_in_one_month(edit self, expected: [Weekday]) -> (List<ListedDay>,
   if @is_at_counts() { return none }
   days = try @day_numbers(expected, _ => true)
   if @previous_kind() is :number(_) { return none }
-  if @accept_all(["of", "the", "month"]) or @is_end_of_date() { (days, none) } else { none }
+  is_date = @accept_all(["of", "the", "month"]) or @is_after_lone_day(has_weekday: true)
+  if is_date { (days, none) } else { none }
 }
 
 // Pairs them in order. A weekday that's left over goes with the last date, and so is looked for

@@ -11,7 +11,7 @@ import ./when { Weekday }
 
 part reader, punctuation, tense, sentences, wording
 part day_phrases, weekday_runs, paired_dates, date_phrases, date_spans, given_years, shift_phrases
-part counted_days, day_lists, count_lists, lists, hours, broken_words
+part counted_days, day_lists, lone_days, count_lists, lists, hours, broken_words
 
 // `start..end` is where the phrase is in the text. `step` is taken last, as the ten days are in
 // "ten days after March 4, fifty years ago".

@@ -1,0 +1,119 @@
+// A day with no month: "on the 20th", "Friday the 21st", "Friday, 21st".
+part of phrases
+
+// Prepositions and conjunctions. "Of" isn't here, since "on the 20th of the rules" has no date.
+const joining_words: [Str] = [
+  "aboard", "about", "above", "across", "after", "against", "along", "alongside", "amid", "amidst",
+  "among", "amongst", "around", "as", "at", "atop", "barring", "before", "beginning", "behind",
+  "below", "beneath", "beside", "besides", "between", "beyond", "by", "commencing", "concerning",
+  "despite", "down", "during", "except", "excepting", "following", "for", "from", "in", "including",
+  "inside", "into", "like", "near", "notwithstanding", "off", "on", "onto", "opposite", "out",
+  "outside", "over", "owing", "past", "pending", "per", "plus", "prior", "regarding", "round",
+  "since", "through", "throughout", "thru", "till", "to", "toward", "towards", "under",
+  "underneath", "unlike", "until", "unto", "up", "upon", "versus", "via", "with", "within",
+  "without", "according", "although", "and", "because", "but", "if", "inasmuch", "instead", "lest",
+  "nor", "once", "or", "provided", "providing", "so", "than", "that", "though", "unless", "when",
+  "whenever", "where", "whereas", "whereupon", "wherever", "whether", "while", "whilst", "yet",
+]
+
+// Besides `other_times`, these may say which month, as in "of the said month".
+const words_before_other_months: [Str] = ["that", "said", "each", "every", "past", "coming"]
+
+// Up to this one, an ordinal in words is too often a place in a series.
+const last_small_ordinal = 12
+
+fn Reader.day_alone(edit self, which: Which, weekday: Weekday?) -> List<Term>? {
+  // "Jan. 30 to the 2nd" ends in February. But a move may be to an earlier day of the same month.
+  closes_span = @lead is :span(opening) and not opening.is_move
+  is_led = closes_span or @lead is :list(_)
+  is_introduced = is_led or weekday is not none or @follows(["on", "until", "till", "since"])
+  needs_the = not is_led and not (weekday is not none and @is_after([","]))
+  has_the = @accept("the")
+  if needs_the and not has_the { return none }
+  if is_introduced and @accept_distant_days() { return [] }
+  if @is_at_counts() { return none }
+
+  day = try @day_number()
+  if @previous_kind() is :number(_) { return none }
+  if @is_after_small_ordinal() and not (has_the or is_led) { return none }
+  is_date = @accept_all(["of", "the", "month"])
+    or (is_introduced and @is_after_lone_day(has_weekday: weekday is not none))
+    or @spans_to_day_of_the_month()
+  if not is_date { return none }
+  if @is_at_distant_time() { [] } else { terms_of([:bare_date(day, which, weekday)]) }
+}
+
+// "From the 10th to the 14th of the month"
+fn Reader.spans_to_day_of_the_month(self) -> Bool {
+  ahead = @past_span() else return false
+  @tokens[..ahead.at] is [.., the, month] and the.text == "the" and month.text == "month"
+}
+
+// Whether the ordinal that was just read is a day, though no month goes with it.
+fn Reader.is_after_lone_day(self, has_weekday: Bool) -> Bool {
+  if @is_end_of_date() or @is_at_other_month() { return true }
+  not @is_after_small_ordinal() and (@is_at_joint() or (has_weekday and @is_at(["of"])))
+}
+
+fn Reader.is_after_small_ordinal(self) -> Bool {
+  :ordinal_word(number) = @previous_kind() else return false
+  is_after_tens = match @tokens[..@at - 1] {
+    [.., tens, hyphen] if hyphen.text == "-" => tens.kind is :number_word(20 | 30)
+    [.., tens] => tens.kind is :number_word(20 | 30)
+    [] => false
+  }
+
+  number <= last_small_ordinal and not is_after_tens
+}
+
+// Whether a preposition, a conjunction or a dash comes next. None does in "3rd-grade" or "3rd
+// after-dinner talk".
+fn Reader.is_at_joint(self) -> Bool {
+  var ahead = copy self
+  if ahead.accept_any(joining_words) { return not ahead.is_inside_compound() }
+  @is_at(["-"]) and not @is_inside_compound()
+}
+
+fn Reader.is_inside_compound(self) -> Bool {
+  @tokens[@at..] is [hyphen, next, ..]
+    and hyphen.text == "-"
+    and next.kind is not :mark
+    and not @is_spaced(@at)
+    and not @is_spaced(@at + 1)
+}
+
+// Reads the days in "the 21st and 22nd of that month" or "the 4th in 1851".
+fn Reader.accept_distant_days(edit self) -> Bool {
+  var last = @at_last_in_list(is_after_month: false) else copy self
+  if last.numeral() is none | :figures or not last.is_at_distant_time() { return false }
+  @at = last.at
+  true
+}
+
+// "On the 4th in 1851" has no month, and isn't in the paper's own. But the number in "on the 4th,
+// 1200 sheep were sold" isn't a year.
+fn Reader.is_at_distant_time(self) -> Bool {
+  var ahead = copy self
+  year = ahead.trailing_year() else return @is_at_other_month()
+  year is :unknown
+    or (year is :numbered(_) and @is_at_in())
+    or (@is_at(["of"]) and not ahead.is_at_possessive())
+}
+
+// "Of that month", "of the following March", "of that week"
+fn Reader.is_at_other_month(self) -> Bool {
+  var ahead = copy self
+  if ahead.accept("in") {
+    return ahead.accept_other("month") and not ahead.is_at_possessive()
+  }
+
+  if not ahead.accept("of") { return false }
+  _ = ahead.accept("the") or ahead.accept_all(["that", "same"])
+  is_other = ahead.is_after(["same"])
+    or ahead.accept_any(other_times)
+    or ahead.accept_any(words_before_other_months)
+  is_week = not ahead.is_after(["next", "past", "coming"]) and ahead.accept("week")
+  is_other
+    and (is_week or ahead.accept("month") or ahead.month_word() is not none)
+    and not ahead.is_at_possessive()
+}
