@@ -2491,3 +2491,17 @@ test "a day of a month or a year that's counted from another event gives no date
 
   expect filed("It was held {weekday.title} the {number}th of 1902.", printed_on(day)) == "1902"
 }
+
+test "times of day or a dash don't part a weekday from its date" {
+  words = each(
+    "Friday afternoon and evening, Jan. 21",
+    "Friday eve., Jan. 21",
+    "Friday p.m., Jan. 21",
+    "Friday at 8 p.m. on Jan. 21",
+    "Friday - Jan. 21",
+  )
+  expect filed("It will be held {words}") == "1927-01-21"
+  expect highlighted("It will be held {words}") == [words]
+  expect filed("It will be held Friday afternoon and evening, Jan. 20") == "1927-01-20? 1927-01-21?"
+  expect filed("It will be held Friday and on Jan. 21") == "1927-01-07 1927-01-21"
+}
