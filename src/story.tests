@@ -2505,3 +2505,109 @@ test "times of day or a dash don't part a weekday from its date" {
   expect filed("It will be held Friday afternoon and evening, Jan. 20") == "1927-01-20? 1927-01-21?"
   expect filed("It will be held Friday and on Jan. 21") == "1927-01-07 1927-01-21"
 }
+
+table TimeOfDay | text: Str {
+  morning       | "morning"
+  evening       | "evening"
+  eve           | "eve."
+  letters       | "p.m."
+  capitals      | "A. M."
+  in_the        | "in the afternoon"
+  at_night      | "at night"
+  hour          | "at 8"
+  minutes       | "7:30"
+  noon          | "at noon"
+  clock         | "at two o'clock"
+  two_hours     | "at 2 and 8 p.m."
+  from_to       | "from 2 to 5"
+  dashed        | "2-5 p.m."
+  between       | "between 7 and 9 o'clock"
+  to_midnight   | "from 8 p.m. until midnight"
+}
+
+test "with any times of day and on between them, weekdays and dates are as they are side by side" (
+  first_time: TimeOfDay,
+  other_times: List<TimeOfDay>,
+  start: u8,
+  gap: u8,
+  weekday: Weekday,
+  day: u16,
+) {
+  published = printed_on(day)
+  dates = dates_near(published, start, [gap])
+  (first, last) = (when.weekday_name(dates[0]), when.weekday_name(dates[1]))
+  single = ways_to_write(dates[..1])[start % 3][0]
+  both = ways_to_write(dates)[gap % 3]
+  closing = "{when.month_name(dates[1].month)} {dates[1].day}"
+  phrases: List<Text> = [
+    "{first}_ {single}",
+    "{weekday.title}_ {single}",
+    "{weekday.title}_ the {dates[0].day}th",
+    "{first} and {last}_ {both.join(" and ")}",
+    "{first} to {last}_ {both.join(" to ")}",
+    "{single} to {last}_ {closing}, {dates[1].year}",
+  ]
+
+  times = ([first_time] + other_times.first_items(2)).map(time => Text(time.text))
+  var lists: List<Text> = [times.join(" and "), times.join(", ")]
+  if times.size > 1 {
+    lists += [Style.commas.list(times), Style.all_commas.list(times)]
+  }
+
+  for list in lists {
+    for ending in [",", " on", ", on"] {
+      for phrase in phrases {
+        sentence = "It will be held {phrase.replace("_", " {list}{ending}")}."
+        expect (sentence, filed(sentence, published))
+          == (sentence, filed("It will be held {phrase.replace("_", ",")}.", published))
+        expect highlighted(sentence, published).any(words => words.contains(list))
+      }
+
+      expect filed(
+        "It is {first} {list} and {last} {list}{ending} {both.join(" and ")}.",
+        published,
+      ) == on_days(dates, is_certain: true)
+    }
+  }
+}
+
+test "across a dash, a weekday goes with a date just when it fits" (
+  start: u16,
+  weekday: Weekday,
+  day: u16,
+) {
+  published = printed_on(day)
+  date = after(published, start % 732 - 366)
+  written = ways_to_write([date])[start % 3][0]
+  for name in [weekday.title, when.weekday_name(date)] {
+    for words in [written, "{written}, {date.year}"] {
+      for lead in ["It is", "It was held", "It will be held", "He was born", "It is next"] {
+        side_by_side = story_of("{lead} {name}, {words}.", published)
+        fits = side_by_side.mentions[0].dating.flaws.is_empty()
+        for time in ["", " evening", " at 8 p.m."] {
+          expected = filed("{lead} {name}{time}{if fits { "," } else { ";" }} {words}.", published)
+          for dash in [" - ", "-", "–", " — ", "—", "--"] {
+            sentence = "{lead} {name}{time}{dash}{words}."
+            expect (sentence, filed(sentence, published)) == (sentence, expected)
+          }
+        }
+      }
+    }
+  }
+}
+
+test "more than times of day does part a weekday from a date" {
+  expect filed(
+    each(
+      "It will be held Friday and at noon on Jan. 21.",
+      "It will be held Friday evening, and at noon on Jan. 21.",
+      "It will be held Friday evening and on Jan. 21.",
+      "It will be held Friday evening at the hall on Jan. 21.",
+      "It will be held Friday eve. On Jan. 21 is the ball.",
+      "It will be held Friday at 8 p.m. On Jan. 21 is the ball.",
+    )
+  ) == "1927-01-07 1927-01-21"
+  expect filed("It will be held Friday at 8 on the {each("3rd floor", "2nd and 3rd floors")}.")
+    == "1927-01-07"
+  expect filed("He will speak Friday on the 14th of the amendments.") == "1927-01-07"
+}
