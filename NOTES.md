@@ -135,8 +135,9 @@
 - A day that doesn't exist, such as 30 February, is under its month and is uncertain.
 - If a weekday doesn't match the date beside it, the article is under that date and under the
   nearest such weekday, and is uncertain.
-- A weekday stands beside its date if only an hour parts them, or if it's in brackets after "this",
-  "today", "tonight", "tomorrow", "yesterday" or "last night". Weekdays that each have an hour pair
+- A weekday stands beside its date if only times of day, "on" or both part them, or if it's in
+  brackets after "this", "today", "tonight", "tomorrow", "yesterday" or "last night". So it does
+  across a dash, if it fits one of that date's readings. Weekdays that each have times of day pair
   with their dates if there's one for each.
 - After "month of", or a part such as "end of", "close of" or "half of", a month stays a month,
   whatever count follows. "Week end of" is the weekend, and isn't one of those.

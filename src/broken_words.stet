@@ -18,6 +18,7 @@ fn grammar_words() -> List<Text> {
   lists: [[Str]] = [
     times_of_day,
     plural_times,
+    short_times,
     determiners,
     weekday_spoilers,
     counted_things,

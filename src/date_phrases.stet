@@ -123,7 +123,7 @@ fn Reader.days_after_month(edit self) -> List<Term>? {
   if not @accept("the") or @is_at_counts() { return none }
   days = try @day_numbers([], r => r.previous_kind() is not :number(_))
   is_day =
-    @previous_kind() is not :number(_) and @is_after_lone_day(has_weekday: weekday is not none)
+    @previous_kind() is not :number(_) and @is_after_lone_day(may_have_of: weekday is not none)
   if not is_day or @is_at_distant_time() { return none }
 
   dates_of(days, :away(months), weekday)

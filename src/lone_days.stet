@@ -28,6 +28,7 @@ fn Reader.day_alone(edit self, which: Which, weekday: Weekday?) -> List<Term>? {
   is_led = closes_span or @lead is :list(_)
   is_introduced = is_led or weekday is not none or @follows(["on", "until", "till", "since"])
   needs_the = not is_led and not (weekday is not none and @is_after([","]))
+  may_have_of = weekday is not none and not @is_after(["on"])
   has_the = @accept("the")
   if needs_the and not has_the { return none }
   if is_introduced and @accept_distant_days() { return [] }
@@ -37,7 +38,7 @@ fn Reader.day_alone(edit self, which: Which, weekday: Weekday?) -> List<Term>? {
   if @previous_kind() is :number(_) { return none }
   if @is_after_small_ordinal() and not (has_the or is_led) { return none }
   is_date = @accept_all(["of", "the", "month"])
-    or (is_introduced and @is_after_lone_day(has_weekday: weekday is not none))
+    or (is_introduced and @is_after_lone_day(may_have_of))
     or @spans_to_day_of_the_month()
   if not is_date { return none }
   if @is_at_distant_time() { [] } else { terms_of([:bare_date(day, which, weekday)]) }
@@ -50,9 +51,9 @@ fn Reader.spans_to_day_of_the_month(self) -> Bool {
 }
 
 // Whether the ordinal that was just read is a day, though no month goes with it.
-fn Reader.is_after_lone_day(self, has_weekday: Bool) -> Bool {
+fn Reader.is_after_lone_day(self, may_have_of: Bool) -> Bool {
   if @is_end_of_date() or @is_at_other_month() { return true }
-  not @is_after_small_ordinal() and (@is_at_joint() or (has_weekday and @is_at(["of"])))
+  not @is_after_small_ordinal() and (@is_at_joint() or (may_have_of and @is_at(["of"])))
 }
 
 fn Reader.is_after_small_ordinal(self) -> Bool {

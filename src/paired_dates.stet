@@ -11,7 +11,7 @@ fn RunDate.meaning(self, which: Which, weekday: Weekday?) -> Meaning {
 
 fn Reader.paired_dates(edit self, run: [Span], which: Which) -> List<Term>? {
   has_bracket = @accept("(")
-  is_loose = has_bracket or @accept_any(["on", ":", "-", "–", "—"])
+  is_loose = has_bracket or @is_after(["on"]) or @accept(":") or @accept_any(any_dashes)
   dates = @run_dates(run.flat_map(span => span.weekdays()))
   last = try dates.last()
   is_only_ends =
@@ -64,7 +64,7 @@ fn Reader.days_in_one_month(edit self, expected: [Weekday]) -> (List<ListedDay>,
   if @is_at_counts() { return none }
   days = try @day_numbers(expected, _ => true)
   if @previous_kind() is :number(_) { return none }
-  is_date = @accept_all(["of", "the", "month"]) or @is_after_lone_day(has_weekday: true)
+  is_date = @accept_all(["of", "the", "month"]) or @is_after_lone_day(may_have_of: true)
   if is_date { (days, none) } else { none }
 }
 

@@ -7,11 +7,11 @@ import ./dating { Dating, Flaw, Meaning, MonthName, Offset, Which, YearName }
 import ./shifts { Shift, Unit }
 import ./spans
 import ./tokens { Kind, Token }
-import ./when { Weekday }
+import ./when { Weekday, When }
 
 part reader, punctuation, tense, sentences, wording
 part day_phrases, weekday_runs, paired_dates, date_phrases, date_spans, given_years, shift_phrases
-part counted_days, day_lists, lone_days, count_lists, lists, hours, broken_words
+part counted_days, day_lists, lone_days, count_lists, lists, hours, dashed_dates, broken_words
 
 // `start..end` is where the phrase is in the text. `step` is taken last, as the ten days are in
 // "ten days after March 4, fifty years ago".
@@ -149,7 +149,7 @@ data Opening { is_one_date: Bool, is_move: Bool }
 
 // Returns the passages in order. Words that name several dates, such as "next Friday and Saturday",
 // give a phrase for each.
-pub fn find(text: Str) -> List<Passage> {
+pub fn find(text: Str, published: Date) -> List<Passage> {
   lowered = text.lower_ascii()
   var all = tokens.split(text, lowered, mendable)
   respell_long_dashes(edit all)
@@ -158,13 +158,17 @@ pub fn find(text: Str) -> List<Passage> {
   while at < all.size {
     var reader = Reader { tokens: all, first: at, at, lead }
     lead = :nothing
-    (terms, shift) = (if may_begin_phrase(all[at]) { reader.phrase() } else { none }) else {
+    var (terms, shift) = (if may_begin_phrase(all[at]) { reader.phrase() } else { none }) else {
       at += 1
       continue
     }
 
     reader.first = at
     sentence.read_to(all, at)
+    if reader.attempt((edit r) => r.date_across_dash(terms, sentence, published)) is some(joined) {
+      (terms, shift) = joined
+    }
+
     has_last = reader.add_phrases(edit passages, terms, shift, sentence)
     if has_last {
       lead = reader.attempt((edit r) => r.lead_from(passages, terms)) else :nothing

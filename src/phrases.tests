@@ -10,13 +10,15 @@ fn brief(when: When) -> Text {
   }
 }
 
-fn phrases_in(text: Str) -> List<Phrase> { find(text).flat_map(passage => passage.phrases) }
+fn phrases_in(text: Str, published: Date) -> List<Phrase> {
+  find(text, published).flat_map(passage => passage.phrases)
+}
 
 // Gives each phrase and its dates, with a question mark if it's uncertain. The usual publication
 // day is a Thursday.
 fn read(text: Str, published: Str = "1927-01-06") -> Text {
   date = Date.parse(published) else panic("that isn't a date")
-  described = phrases_in(text).map(phrase => {
+  described = phrases_in(text, date).map(phrase => {
     dated = phrase.resolve(date)
     mark = if dated.is_uncertain() { "?" } else { "" }
     "{text[phrase.start..phrase.end]} = {dated.readings.map(when => brief(when)).join(" ")}{mark}"
@@ -329,14 +331,14 @@ test "any run of date words gives phrases that are in order" (picks: List<u8>, p
   words = soup.split(' ').list()
   text = picks.map(pick => words[pick % words.size]).join(" ")
   var previous = (0, 0)
-  for phrase in phrases_in(text) {
+  for phrase in phrases_in(text, published) {
     expect phrase.start < phrase.end <= text.size
     expect (phrase.start, phrase.end) == previous or phrase.start >= previous.1
     _ = phrase.resolve(published)
     previous = (phrase.start, phrase.end)
   }
 
-  for passage in find(text) {
+  for passage in find(text, published) {
     if passage.days(published) is some(days) { expect 2 <= days.size <= 31 }
   }
 }

@@ -3,6 +3,7 @@
 part of phrases
 
 const dashes: [Str] = ["-", "–"]
+const any_dashes: [Str] = ["-", "–", "—"]
 
 // An em dash or "--" also ends a dateline, so it's only one of `dashes` before a day's number.
 fn respell_long_dashes(edit all: List<Token>) {
@@ -27,7 +28,7 @@ fn respell_long_dashes(edit all: List<Token>) {
 // Not "14 men", "14 years ago", "8 p.m.", or a sentence such as "The 14th is set".
 fn begins_with_day(after: [Token]) -> Bool {
   var ahead = Reader { tokens: after, first: 0, at: 0 }
-  if ahead.accept_hour() { return false }
+  if ahead.hour() == true { return false }
   match after {
     [the, day, ..] if the.text == "the" => not the.is_capitalized and day.kind is :ordinal(1..=31)
     [_, noun, ..]

@@ -2,7 +2,13 @@
 part of phrases
 
 // The phrase being read began at token `first`, and `at` is the next token to read.
-type Reader { tokens: [Token], first: Size, at: Size, lead: Lead = :nothing }
+type Reader {
+  tokens: [Token],
+  first: Size,
+  at: Size,
+  lead: Lead = :nothing,
+  crosses_dashes: Bool = false,  // between a weekday and its date
+}
 
 // Runs a rule, and goes back to where it began if it doesn't match.
 fn Reader.attempt<T: Owned>(edit self, rule: fn(edit Reader) -> T?) -> T? {

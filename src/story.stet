@@ -24,10 +24,11 @@ pub fn Shelf.title(self) -> Text {
 pub fn Story.new(take article: Article) -> Story {
   // Every phrase is counted from the day that this very article was published.
   claim result.article == old article
-  claim result.mentions == phrases.find(result.article.text)
+  claim result.mentions == phrases.find(result.article.text, result.article.published)
     .flat_map(passage => mentions_of(passage, result.article.published))
 
-  mentions = phrases.find(article.text).flat_map(passage => mentions_of(passage, article.published))
+  mentions = phrases.find(article.text, article.published)
+    .flat_map(passage => mentions_of(passage, article.published))
   Story { article, mentions }
 }
 
