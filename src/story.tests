@@ -2611,3 +2611,21 @@ test "more than times of day does part a weekday from a date" {
     == "1927-01-07"
   expect filed("He will speak Friday on the 14th of the amendments.") == "1927-01-07"
 }
+
+test "a weekday or a day's number may be in the week or the month that opens its sentence" {
+  expect filed("Next week the club will meet on Friday")
+    == "1927-01-07? 1927-01-14? week 1927-01-10"
+  expect filed("Last week the club met Monday and Tuesday")
+    == "1926-12-27? 1926-12-28? 1927-01-03? 1927-01-04? week 1926-12-27"
+  expect filed("Last month the club met on the 3rd") == "1926-12 1926-12-03? 1927-01-03?"
+  expect filed("This week the club will meet on Friday") == "1927-01-07 week 1927-01-03"
+  expect highlighted("Next week the club will meet on Friday") == ["Next week", "Friday"]
+}
+
+test "a date may be in the year that opens its sentence" {
+  expect filed("In 1902 he died on Jan. 4") == "1902 1902-01-04? 1927-01-04?"
+  expect filed("Three years ago{each("", ", on")} Wednesday, Feb. 27, the fair was held")
+    == "1924 1924-02-27? 1927-02-27? 1927-03-02?"
+  expect filed("He fell ill in 1902 and died the following year on Jan. 4") == "1902"
+  expect filed("He was born in 1851 and died Jan. 4") == "1851 1927-01-04"
+}
