@@ -27,7 +27,8 @@
    loaded once, and shown whole, under the right heading.
 7. Every day of a run of weekdays is listed, each under a date with that weekday. README.md says
    when a span has only its ends.
-8. A date that's given another year is never counted from the publication day.
+8. A date that's given another year is never counted from the publication day. If the words leave
+   open whether a year, a month or a week goes with it, it's listed both ways.
 9. Wherever an entry is uncertain, its note says why.
 10. However a run is punctuated, it has the same days.
 11. A span that's listed in full has every day between its ends, across month ends and leap days,
@@ -157,7 +158,13 @@
 - The year before "on" and a date may also be "last year" or "ten years ago". If that year is the
   one that the date has anyway, it's certain. "On March 4 last" is only dated as usual.
 - Other years that are counted from an event, as in "March 4 the following year" or "March 4 in the
-  year of the flood", give no date, like those that README.md lists.
+  year of the flood", give no date, like those that README.md lists. So does a date after such a
+  year and "on". If such a year opens the sentence, its next date is dated as usual, but uncertain.
+- A sentence opens with a week, a month or a year if only small words such as "in", "early", "but" or
+  "the spring of" come first. "Since", "until", "before", "after" and "by" aren't among them. A
+  capital after a dateline's dash or a colon opens one too. "In January 1902" also gives its year.
+- An opening reaches all of the next phrase's run, but not a day after "and on". Each day is certain
+  or not by itself. An opening week is that of a span's first day, and gives it the days between.
 - An article is uncertain on a day only if all of its phrases for that day are, leaving out those
   that are settled elsewhere, and none is settled there.
 - An article that was printed on the day itself is under "Printed at the time", between the notices

@@ -42,6 +42,7 @@ fn grammar_words() -> List<Text> {
     past_words,
     abbreviations,
     sentence_openers,
+    words_before_openings,
   ]
 
   lists.flat_map(words => words.map(word => Text(word)))

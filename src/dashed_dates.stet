@@ -47,5 +47,7 @@ fn Reader.readings_of(
   var passages = List<Passage>()
   unjoined = Reader { ..self, lead: if @lead is :span(_) { :nothing } else { @lead } }
   _ = unjoined.add_phrases(edit passages, terms, shift, sentence)
-  passages.flat_map(passage => passage.phrases[0].resolve(published).readings)
+  (passages + passages.flat_map(passage => passage.within())).flat_map(
+    passage => passage.phrases[0].resolve(published).readings
+  )
 }

@@ -54,6 +54,7 @@ pub table Flaw    | message: Str {
   part_of_length  | "this may be only the end of a longer length of time"
   after_for       | "after \"for\" this may say how long, and not when"
   after_year      | "the year just before this date may or may not go with it"
+  after_opening   | "it may or may not be within the time that its sentence opens with"
 }
 
 // Each of `readings` is a plausible date. There are none if the date is off the calendar.
@@ -271,9 +272,10 @@ pub fn resolve(meaning: Meaning, published: Date) -> Dating {
       day_in_months(day, months, weekday)
     }
     :bare_date(day, which, weekday) => check_weekday(days_numbered(day, published, which), weekday)
-    :date_after_year(day, month, weekday, year) => in_either_year(
+    :date_after_year(day, month, weekday, year) => either(
       day_in_months(day, months_named(:of_year(month, year), published, day), weekday),
       day_in_months(day, months_named(:named(month, :unsaid), published, day), weekday),
+      :after_year,
     )
   }
 }

@@ -59,6 +59,28 @@ fn Reader.accept_other(edit self, unit: Str) -> Bool {
     or (@accept_any(["the", "that"]) and @accept_any(other_times) and @accept(unit))
 }
 
+// Reads "the following year" or "the year before", if it's here. That gives no date, but may have a
+// date after it that isn't in the paper's own year.
+fn Reader.pass_other_year(edit self, edit sentence: Sentence) -> Lead? {
+  var ahead = copy self
+  is_other = if ahead.accept_all(["the", "year"]) {
+    ahead.accept_any(["before", "after", "following"])
+  } else {
+    ahead.accept_other("year")
+  }
+
+  if not is_other or ahead.is_at_possessive() { return none }
+  sentence.read_to(@tokens, @first)
+  if @opens_sentence() { sentence.periods = [:year(:unknown)] }
+  if not (ahead.accept("on") or ahead.accept_all([",", "on"])) { return none }
+  @at = ahead.at
+  :other_year
+}
+
+fn Lead.hides(self, meaning: Meaning) -> Bool {
+  self is :other_year and meaning is :date(_, :named(_, :unsaid), _) | :bare_date(_, :unsaid, _)
+}
+
 // Whether the phrase is the month or the date in "the following March 4".
 fn Reader.follows_other_time(self) -> Bool {
   @tokens[@first].kind is :month(_) | :short_month(_)

@@ -140,7 +140,7 @@ fn dates_in(months: [YearMonth], day: Day) -> List<Date> {
 
 // The words can't tell "In 1851, on March 4, he was born" from "The firm, founded in 1880, on
 // January 3 opened a store". There's no doubt only if both come to the same thing.
-pub fn in_either_year(given: Dating, usual: Dating) -> Dating {
+pub fn either(given: Dating, usual: Dating, doubt: Flaw) -> Dating {
   claim every when: When {
     result.readings.has(when) == (given.readings.has(when) or usual.readings.has(when))
   }
@@ -148,9 +148,10 @@ pub fn in_either_year(given: Dating, usual: Dating) -> Dating {
   claim given == usual or result.is_uncertain()
 
   if given == usual { return usual }
+  flaws = given.flaws + usual.flaws.filter(flaw => not given.flaws.has(flaw))
   Dating {
     readings: given.readings + usual.readings.filter(when => not given.readings.has(when)),
-    flaws: given.flaws + usual.flaws.filter(flaw => not given.flaws.has(flaw)) + [:after_year],
+    flaws: if flaws.has(doubt) { flaws } else { flaws + [doubt] },
   }
 }
 

@@ -2,7 +2,7 @@
 //
 // Each rule of the grammar reads from a `Reader`, and returns what it read, or none. A rule that
 // returns none may have moved its reader, so alternatives are tried through `Reader.attempt`.
-import time { Date, Day, Month }
+import time { Date, Day, Month, YearMonth }
 import ./dating { Dating, Flaw, Meaning, MonthName, Offset, Which, YearName }
 import ./shifts { Shift, Unit }
 import ./spans
@@ -11,10 +11,19 @@ import ./when { Weekday, When }
 
 part reader, punctuation, tense, sentences, wording
 part day_phrases, weekday_runs, paired_dates, date_phrases, date_spans, given_years, shift_phrases
-part counted_days, day_lists, lone_days, count_lists, lists, hours, dashed_dates, broken_words
+part counted_days
+part day_lists
+part lone_days
+part count_lists
+part lists
+part hours
+part dashed_dates
+part openings
+part broken_words
 
 // `start..end` is where the phrase is in the text. `step` is taken last, as the ten days are in
-// "ten days after March 4, fifty years ago".
+// "ten days after March 4, fifty years ago". `within` has its other meanings, if its sentence opens
+// with a period that it may be in.
 pub data Phrase {
   start: Size,
   end: Size,
@@ -23,6 +32,7 @@ pub data Phrase {
   shift: Shift?,
   step: Shift?,
   flaws: List<Flaw>,
+  within: List<Rewording> = [],
 }
 
 pub fn Phrase.resolve(self, published: Date) -> Dating {
@@ -68,6 +78,19 @@ pub fn Phrase.resolve(self, published: Date) -> Dating {
 // One phrase, or the dates of a span in order. A move, as in "postponed from", has only its ends.
 pub data Passage { phrases: List<Phrase>, is_move: Bool } where not phrases.is_empty()
 
+fn Passage.last_phrase(self) -> read Phrase { @phrases[@phrases.size - 1] }
+
+// The same words, as they're read within each period that their sentence may open with.
+pub fn Passage.within(self) -> List<Passage> {
+  List.filled_by(@phrases[0].within.size, at => Passage {
+    ..self,
+    phrases: @phrases.map(phrase => {
+      reworded = phrase.within.get(at) else return phrase
+      Phrase { ..phrase, meaning: reworded.meaning, offset: reworded.offset }
+    }),
+  })
+}
+
 // Returns a dating for each day of a span. If it's none, there are only the phrases' own dates.
 pub fn Passage.days(self, published: Date) -> List<Dating>? {
   claim if result is some(days) { @phrases.size >= 2 and days.size >= 2 }
@@ -109,7 +132,7 @@ pub fn Passage.far_end(self, published: Date) -> Dating? {
   if narrowed is none and following is none { return none }
 
   usual = dating.count_from(narrowed else last.meaning, last.offset, published)
-  end = if following is some(given) { dating.in_either_year(given, usual) } else { usual }
+  end = if following is some(given) { dating.either(given, usual, :after_year) } else { usual }
   Dating { ..end, flaws: end.flaws + last.flaws }
 }
 
@@ -130,7 +153,13 @@ fn Passage.without_year_earlier(self, opening: Dating, published: Date) -> Meani
 }
 
 // One of the dates that a rule has read. If it's joined, a span runs on to it from the one before.
-data Term { meaning: Meaning, offset: Offset = 0, step: Shift? = none, is_joined: Bool = false }
+data Term {
+  meaning: Meaning,
+  offset: Offset = 0,
+  step: Shift? = none,
+  is_joined: Bool = false,
+  in_span: (Weekday, Offset)? = none,  // how far it is from its span's first weekday
+}
 
 fn terms_of(meanings: [Meaning]) -> List<Term> { meanings.map(meaning => Term { meaning }) }
 
@@ -143,6 +172,7 @@ type Lead =
   | nothing
   | span(Opening)   // "Jan. 30 to"
   | year(YearName)  // "in 1851, on"
+  | other_year      // "the following year on"
   | list(Meaning)   // "in March and"
 
 data Opening { is_one_date: Bool, is_move: Bool }
@@ -158,27 +188,43 @@ pub fn find(text: Str, published: Date) -> List<Passage> {
   while at < all.size {
     var reader = Reader { tokens: all, first: at, at, lead }
     lead = :nothing
-    var (terms, shift) = (if may_begin_phrase(all[at]) { reader.phrase() } else { none }) else {
-      at += 1
-      continue
+    if may_begin_phrase(all[at]) {
+      lead = reader.read_on(edit passages, edit sentence, published) else :nothing
     }
 
-    reader.first = at
-    sentence.read_to(all, at)
-    if reader.attempt((edit r) => r.date_across_dash(terms, sentence, published)) is some(joined) {
-      (terms, shift) = joined
-    }
-
-    has_last = reader.add_phrases(edit passages, terms, shift, sentence)
-    if has_last {
-      lead = reader.attempt((edit r) => r.lead_from(passages, terms)) else :nothing
-    }
-
-    at = reader.at
+    at = max(reader.at, at + 1)
   }
 
   mark_choices(edit passages, lowered)
   passages
+}
+
+// Adds the phrase that begins here, if one does, and returns how it bears on what comes next.
+fn Reader.read_on(
+  edit self,
+  edit passages: List<Passage>,
+  edit sentence: Sentence,
+  published: Date,
+) -> Lead? {
+  first = @first
+  var (terms, shift) = @phrase() else return @pass_other_year(edit sentence)
+  @first = first
+  sentence.read_to(@tokens, first)
+  if @attempt((edit r) => r.date_across_dash(terms, sentence, published)) is some(joined) {
+    (terms, shift) = joined
+  } else if shift is none and sentence.periods is [:week(_), ..] {
+    terms = @attempt((edit r) => r.run_in_opening_week(terms)) else terms
+  }
+
+  if @add_phrases(edit passages, terms, shift, sentence) {
+    sentence.pass_phrase(self, passages[passages.size - 1].last_phrase(), published)
+    return @attempt((edit r) => r.lead_from(passages, terms))
+  }
+
+  // The rest of a run is in the same year that can't be known.
+  if @lead is not :other_year { return none }
+  @at = try @rest_of_run()
+  :other_year
 }
 
 // Most of an article's words are ones that no rule looks for, and trying every rule on each is
@@ -216,8 +262,9 @@ fn Reader.add_phrases(
   var was_added = false
   for at, term in terms {
     is_joined = if at == 0 { closes_span } else { term.is_joined and was_added }
-    was_added =
-      term.meaning is not :month(:of_year(_, :unknown)) | :date(_, :of_year(_, :unknown), _)
+    was_added = term.meaning is not :month(:of_year(_, :unknown))
+        | :date(_, :of_year(_, :unknown), _)
+      and not (shift is none and @lead.hides(term.meaning))
     if not was_added { continue }
     var meaning = if shift is none {
       @lead.apply(with_tense(term.meaning, tense))
@@ -230,7 +277,27 @@ fn Reader.add_phrases(
     // A rough length of time is spread over several dates instead.
     var flaws = copy shared_flaws
     if shift is none and @is_rough_day(meaning) { flaws.push(:rough_date) }
-    phrase = Phrase { start, end, meaning, offset: term.offset, shift, step: term.step, flaws }
+    within: List<Rewording> = if shift is none {
+      reword(
+        Term { ..term, meaning },
+        sentence.periods,
+        if is_joined { passages.last() } else { none },
+      )
+    } else {
+      []
+    }
+
+    phrase = Phrase {
+      start,
+      end,
+      meaning,
+      offset: term.offset,
+      shift,
+      step: term.step,
+      flaws,
+      within,
+    }
+
     if is_joined {
       edit span = passages[passages.size - 1]
       if span.is_move { span.phrases.truncate(1) }
@@ -246,7 +313,7 @@ fn Reader.add_phrases(
 // Reads any words that tie the phrase that was just added to the next one.
 fn Reader.lead_from(edit self, passages: [Passage], terms: [Term]) -> Lead? {
   passage = passages[passages.size - 1]
-  phrase = passage.phrases[passage.phrases.size - 1]
+  phrase = passage.last_phrase()
   if @accept("on") or @accept_all([",", "on"]) { return :year(try phrase.year()) }
   if phrase.shift is none and @accept_list_link(phrase.meaning) { return :list(phrase.meaning) }
 

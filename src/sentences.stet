@@ -17,7 +17,13 @@ const sentence_openers: [Str] = [
 ]
 
 // What the first `read` tokens of a text have in their last sentence.
-type Sentence { read: Size = 0, has_past: Bool = false, has_future: Bool = false }
+type Sentence {
+  read: Size = 0,
+  has_past: Bool = false,
+  has_future: Bool = false,
+  periods: List<Period> = [],    // what its opening can mean, until the next phrase has been read
+  run_goes_on_at: Size? = none,  // where more of that phrase would begin
+}
 
 fn Sentence.may_be_past(self) -> Bool { @has_past and not @has_future }
 
@@ -26,7 +32,7 @@ fn Sentence.read_to(edit self, all: [Token], end: Size) {
   for at in @read..end {
     word = all[at].text
     if all[at].kind is :mark {
-      if is_sentence_end(all, at) { (@has_past, @has_future) = (false, false) }
+      if is_sentence_end(all, at) { self = Sentence {} }
     } else if word is "will" | "shall" {
       @has_future = true
     } else if past_words.has(word) or ends_with_past_verb(all[..at + 1]) {
@@ -34,6 +40,7 @@ fn Sentence.read_to(edit self, all: [Token], end: Size) {
     }
   }
 
+  if @run_goes_on_at is some(at) and at < end { (@periods, @run_goes_on_at) = ([], none) }
   @read = end
 }
 

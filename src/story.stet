@@ -25,15 +25,49 @@ pub fn Story.new(take article: Article) -> Story {
   // Every phrase is counted from the day that this very article was published.
   claim result.article == old article
   claim result.mentions == phrases.find(result.article.text, result.article.published)
-    .flat_map(passage => mentions_of(passage, result.article.published))
+    .flat_map(passage => in_every_period(passage, result.article.published))
 
   mentions = phrases.find(article.text, article.published)
-    .flat_map(passage => mentions_of(passage, article.published))
+    .flat_map(passage => in_every_period(passage, article.published))
   Story { article, mentions }
 }
 
 pub fn Story.with_only(self, positions: [Size]) -> Story {
   Story { article: @article, mentions: positions.map(at => @mentions[at]) }
+}
+
+// Dates a passage both as usual, and within each period that its sentence may open with.
+fn in_every_period(passage: Passage, published: Date) -> List<Mention> {
+  var mentions = mentions_of(passage, published)
+  usual_size = mentions.size
+  for within in passage.within() {
+    mentions = with_period(mentions, usual_size, mentions_of(within, published))
+  }
+
+  // A saved mark goes by a day's place among those with the same words, so the usual ones are
+  // first.
+  if mentions.size > usual_size { mentions.sort_by(mention => mention.start) }
+  mentions
+}
+
+// Pairs the first `usual_size` of `mentions` with the days of `within`, from the start, except that
+// the two last days go together. One way may have days that the other lacks, such as a leap day.
+fn with_period(mentions: [Mention], usual_size: Size, within: [Mention]) -> List<Mention> {
+  nothing = Dating { readings: [] }
+  last = within.size - 1
+  paired = List.filled_by(mentions.size, at => {
+    if at >= usual_size { return mentions[at] }
+    given = if at == usual_size - 1 { within.last() } else { within[..last].get(at) }
+    Mention {
+      ..mentions[at],
+      dating: dating.either(given?.dating else nothing, mentions[at].dating, :after_opening),
+    }
+  })
+
+  paired + within[min(usual_size - 1, last)..last].map(day => Mention {
+    ..day,
+    dating: dating.either(day.dating, nothing, :after_opening),
+  })
 }
 
 fn mentions_of(passage: Passage, published: Date) -> List<Mention> {

@@ -953,7 +953,9 @@ test "after a year and on, a date is both in that year and where it would be, an
       }
 
       for link in [", and on ", "; on ", ". On ", ", "] {
-        story = story_of("{year} he left{link}{words}, he came.", published)
+        // A year that opens the date's own sentence would reach it.
+        before = if link == ". On " { "" } else { "We hear that " }
+        story = story_of("{before}{year} he left{link}{words}, he came.", published)
         expect Set.of(story.shelves()) == Set.of(usual + story_of(year, published).shelves())
       }
     }
@@ -2741,7 +2743,10 @@ test "after an opening year, dates are both in it and as usual, and uncertain if
 
     for (words, in_full) in ways {
       verb = plain_verbs[day % plain_verbs.size]
-      expect_both(opening, "{verb} {words}.", ["It is {in_full}."], "{verb} {words}.", published)
+
+      // The "last" of "last year" is a word of the past, and so bears on the usual date.
+      usual = "{if opening == "Last year" { "At last" } else { "So" }} {verb} {words}."
+      expect_both(opening, "{verb} {words}.", ["It is {in_full}."], usual, published)
     }
   }
 }

@@ -73,7 +73,8 @@ fn Reader.spans_after_words(edit self, leading: Which) -> List<Term>? {
 
 // These two give the days of a span, from what one of its ends means.
 fn Reader.count_back(self, span: Span, last: Meaning) -> List<Term> {
-  @listed_days(span).map(days => Term { meaning: last, offset: days - span.length })
+  @listed_days(span)
+    .map(days => Term { meaning: last, offset: days - span.length, in_span: (span.first, days) })
 }
 
 fn Reader.count_forward(self, span: Span, first: Meaning) -> List<Term> {
