@@ -140,3 +140,28 @@ test "any lines read as a plain model has them, wherever they're cut in two" (
     expect article.whole(0, at) + article.whole(at, article.text.size) == whole_text(article)
   }
 }
+
+// Each phrase as it's shown, with its dates.
+fn dates_in(article: Article) -> List<Text> {
+  Story.new(article).mentions.map(mention => {
+    dates = mention.dating.readings.map(when => when.title()).join(" or ")
+    "{article.whole(mention.start, mention.end)}: {dates}{if mention.dating.is_uncertain() { "?" } else { "" }}"
+  })
+}
+
+test "dates are read from broken words as they're shown" {
+  (body, dates) = each(
+    (
+      "It burned the day be\u{2010}/fore yesterday",
+      "the day before yesterday: Tuesday 4 January 1927",
+    ),
+    (
+      "It burned sev\u{2010}/enty-five years ago today",
+      "seventy-five years ago today: Tuesday 6 January 1852",
+    ),
+    ("It opens to-mor-/row", "to-morrow: Friday 7 January 1927"),
+    ("It will be held Friday, Jan-/u-/ary 21", "Friday, January 21: Friday 21 January 1927"),
+    ("They met in May-/or Hill's office", ""),
+  )
+  expect dates_in(article_of("News/{body}")).join("; ") == dates
+}
