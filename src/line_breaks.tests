@@ -165,3 +165,44 @@ test "dates are read from broken words as they're shown" {
   )
   expect dates_in(article_of("News/{body}")).join("; ") == dates
 }
+
+const dated_sentences = """
+  It burned the day before yesterday, and opens to-morrow. Seventy-five years ago today it was built.
+  It will be formally opened on Friday afternoon, January the twenty-first, in Mayor Hill's office.
+  They were marching in Maynard last Tuesday or Wednesday. Next week the café will open on Saturday.
+  It was postponed from February 10 to February 14, and runs Monday through Friday of next week.
+  """
+
+// Breaks the lines of a text before each of the chosen letters that's inside a word.
+fn broken_at(text: Str, cuts: [(u16, u8)]) -> Text {
+  chosen = Map.of(cuts, ((at, hyphen)) => (at % text.size, hyphen))
+  var lines = ""
+  for (at, char) in unicode.char_indices(text) {
+    if chosen.get(at) is some(how) and char is 'a'..='z' and text[at - 1].is_letter() {
+      lines.add("{hyphens[how % hyphens.size]}{["", " ", "\u{a0}"][how % 3]}/")
+    }
+
+    lines.push_char(char)
+  }
+
+  lines
+}
+
+test "however its words are broken, an article has the phrases and dates of what's shown" (
+  cuts: List<(u16, u8)>,
+  every_letter: Bool,
+) {
+  text = dated_sentences.replace("\n", " ")
+  all = if every_letter {
+    List.filled_by(text.size, at => (u16(at), u8(cuts.size % 12)))
+  } else {
+    cuts
+  }
+
+  article = article_of("News/{broken_at(text, all)}")
+  as_shown = Article { ..article, text: whole_text(article), breaks: [] }
+  expect dates_in(article) == dates_in(as_shown)
+  expect Story.new(article).mentions.map(
+    mention => whole_text(article).size - article.whole(mention.start, article.text.size).size
+  ) == Story.new(as_shown).mentions.map(mention => mention.start)
+}
