@@ -1,10 +1,6 @@
 # Notes
 
 ## Open questions
-- No date may change, so dates are still read from the words as the printer broke them. "Yesterday"
-  is shown whole but gives no date if it's broken twice at plain hyphens, or at a typeset one that
-  ends a line. And "in May-/or Hill's office" is still under May, with just the "May" of "Mayor"
-  highlighted and listed. Should dates be read from the whole words? That would move some articles.
 - The spec doesn't say what form the articles come in. They're read from plain text files.
 - The spec doesn't say which phrases are ambiguous. Where in doubt, the program lists one date too
   many and marks both uncertain, since the editor can dismiss a date but can't find a missing one.
@@ -40,7 +36,7 @@
 14. Nothing is written outside the desk. My drafts are never changed, and no mark hides an article.
 15. A word that the printer broke reads the same on every screen and in the draft, and no letter is
     added or lost.
-16. Making a word whole changes none of an article's dates, nor how certain it is under each.
+16. An article has the dates that it would have if its broken words had been printed as they're shown.
 
 ## Other rules
 - "Last Tuesday" and "next Friday" mean the nearest such day. If that's in the paper's own week
@@ -64,8 +60,8 @@
   in "in March, April and May". If words put the first month on one side of publication, the rest
   are on that side too.
 - Any dates with "or" between them are all uncertain, as in "March 4 or 5" and "today or tomorrow".
-- A word that a phrase depends on may be broken once at a hyphen, whether that's plain or typeset,
-  but not at a typeset one that ends a line.
+- A word that a phrase depends on may still have one hyphen once it's shown, whether that's plain or
+  typeset, as "to-morrow" does.
 - In a phrase, a ligature is read as its letters and a soft hyphen is passed over, even at the end
   of a line. Both are shown as they were printed, unless that hyphen is where a word is broken.
 - A word is broken if a line ends with a letter and one hyphen (plain, typeset or soft), and the

@@ -12,7 +12,7 @@ const date_figures = ascii_set("0123456789-")
 const byte_order_mark = "\u{feff}"
 
 // The first line of `text` is the headline, and each later line is a whole paragraph. It has
-// the printer's hyphens, since dates and saved marks go by it. `whole` gives what to show.
+// the printer's hyphens, since saved marks go by it. `whole` gives what to show, and to date.
 pub data Article { published: Date, text: Text, breaks: Breaks = [], file: Text, line: Size }
 
 pub fn Article.headline(self) -> Str { @text.cut('\n').0 }
@@ -46,6 +46,24 @@ pub fn Article.whole(self, from: Size, to: Size) -> Text {
   proof @plain_part(from, done, to)
   shown.add(@text[done..to])
   shown
+}
+
+// Where each break ends, once the broken words are whole.
+pub fn Article.whole_ends(self) -> List<Size> {
+  var ends = List<Size>(), done = 0, size = 0
+  for gap in @breaks {
+    size += gap.start - done + gap.joint.size
+    done = gap.end
+    ends.push(size)
+  }
+
+  ends
+}
+
+// Where a place in the whole text is in the printed one. `ends` is what `whole_ends` gives.
+pub fn Article.printed_place(self, ends: [Size], at: Size) -> Size {
+  passed = ends.partition_point(end => end <= at)
+  if passed == 0 { at } else { @breaks[passed - 1].end + at - ends[passed - 1] }
 }
 
 // Whether this byte parts two words or paragraphs. A space in a broken word doesn't.

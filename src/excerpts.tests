@@ -43,7 +43,9 @@ test "an excerpt never begins or ends inside a broken word" {
   }
 }
 
-test "a phrase that ends inside a broken word takes no letter from it" {
-  story = samples.archive_of("Published: 1927-01-06\nNews\nSo yesterday\u{2010}\nish").stories[0]
-  expect marked(excerpt(story, day_before)) == "So [yesterday]ish"
+test "no part of a broken word is highlighted as a phrase" {
+  paper =
+    "Published: 1927-01-06\nNews\nSo yesterday\u{2010}\nish, so yester\u{2010}\nday\u{2010}\nA"
+  expect marked(excerpt(samples.archive_of(paper).stories[0], day_before))
+    == "So yesterdayish, so [yesterday]\u{2010} A"
 }

@@ -55,14 +55,14 @@ test "an article that ends at another's date line has its last word whole" {
   expect reading("A wool-/en mill.Published: 1927-01-13/Fair") == "A woolen mill."
 }
 
-test "making a word whole neither gives a date nor takes one away" {
+test "a word gives a date, or none, as it does when it's whole" {
   (body, shelf) = each(
     ("It was yes-/terday.", "Wednesday 5 January 1927"),
     ("It was yes\u{ad}/ter\u{ad}/day.", "Wednesday 5 January 1927"),
-    ("It was yes-/ter-/day.", "Printed in January 1927, with no date in the text"),
-    ("It was yes\u{2010}/terday.", "Printed in January 1927, with no date in the text"),
+    ("It was yes-/ter-/day.", "Wednesday 5 January 1927"),
+    ("It was yes\u{2010}/terday.", "Wednesday 5 January 1927"),
     ("It is in Mar-/tin's store.", "Printed in January 1927, with no date in the text"),
-    ("They marched in March-/ing order.", "Sometime in March 1927"),
+    ("They marched in March-/ing order.", "Printed in January 1927, with no date in the text"),
   )
   expect Story.new(article_of("News/{body}")).shelves().map(found => found.title()) == [shelf]
 }

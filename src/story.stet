@@ -22,14 +22,28 @@ pub fn Shelf.title(self) -> Text {
 }
 
 pub fn Story.new(take article: Article) -> Story {
-  // Every phrase is counted from the day that this very article was published.
+  // Its dates are those of its text as it's shown, counted from the day that this very article was
+  // published.
   claim result.article == old article
-  claim result.mentions == phrases.find(result.article.text, result.article.published)
-    .flat_map(passage => in_every_period(passage, result.article.published))
+  claim any shown: Text {
+    shown.bytes == result.article.shown(0, result.article.text.size)
+      and result.mentions.map(mention => mention.dating)
+        == mentions_in(shown, result.article.published).map(mention => mention.dating)
+  }
 
-  mentions = phrases.find(article.text, article.published)
-    .flat_map(passage => in_every_period(passage, article.published))
+  ends = article.whole_ends()
+  mentions = mentions_in(article.whole(0, article.text.size), article.published)
+    .map(mention => Mention {
+      ..mention,
+      start: article.printed_place(ends, mention.start),
+      end: article.printed_place(ends, mention.end),
+    })
+
   Story { article, mentions }
+}
+
+fn mentions_in(text: Str, published: Date) -> List<Mention> {
+  phrases.find(text, published).flat_map(passage => in_every_period(passage, published))
 }
 
 pub fn Story.with_only(self, positions: [Size]) -> Story {
