@@ -176,7 +176,7 @@
   overlaps the archive. If it's moved or replaced during a run, nothing more is saved.
 - A mark goes by its article's publication day and text, with its hyphens as they were printed, so
   where its lines break between words doesn't matter. Copies that differ only in "well-known" and
-  "well-/known" share their marks, and the draft reads as the first of them does.
+  "well-/known" share their marks, and an item reads as the first of them that has its date does.
 - `s` moves a settlement only from an entry that's ruled out. If the entry has other phrases, it
   settles just those.
 - An entry that's certain by one phrase can still have its uncertain ones settled, and then says

@@ -68,22 +68,22 @@ pub proof fn story_can_be_reached(archive: Archive, id: Size, shelf: Shelf) {
   }
 }
 
-// Finds the first story that has just this publication day and text.
-pub fn Archive.find(self, published: Date, text: Str) -> Size? {
+// Finds the first story, from `from` on, that has just this publication day and text.
+pub fn Archive.find(self, published: Date, text: Str, from: Size = 0) -> Size? {
   claim every id, story in @stories {
-    if story.article.published == published and story.article.text == text {
+    if id >= from and story.article.published == published and story.article.text == text {
       result is some(first) and first <= id
     }
   }
 
   claim if result is some(id) {
-    id < @stories.size
+    from <= id < @stories.size
       and @stories[id].article.published == published
       and @stories[id].article.text == text
   }
 
   first = @stories.partition_point(story => story.article.published < published)
-  for id in first..@stories.size {
+  for id in max(first, from)..@stories.size {
     article = @stories[id].article
     if article.published != published { break }
     if article.text == text { return id }

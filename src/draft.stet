@@ -39,13 +39,14 @@ spec fn is_due(archive: Archive, book: MarkBook, week: Anniversary, item: Item) 
     and week.touches(item.when)
     and story.is_on(:dated(item.when))
     and not entries.is_ruled_out(story, book.on(story.article), item.when)
-    and is_first_copy(archive, item.id)
+    and is_first_copy(archive, item.id, item.when)
 }
 
-spec fn is_first_copy(archive: Archive, id: Size) -> Bool {
+spec fn is_first_copy(archive: Archive, id: Size, when: When) -> Bool {
   archive.stories.get(id) is some(story) and every earlier in 0..id {
     archive.stories[earlier].article.published != story.article.published
       or archive.stories[earlier].article.text != story.article.text
+      or not archive.stories[earlier].is_on(:dated(when))
   }
 }
 
@@ -74,19 +75,26 @@ fn items(archive: Archive, book: MarkBook, week: Anniversary) -> List<Item> {
   found.sorted_by(item => place_in_list(:shelf(:dated(item.when))))
 }
 
-// Identical articles share their marks, and the first stands for them all.
+// Identical articles share their marks, and the first with this date stands for them all. They may
+// have different dates, if their lines break differently.
 fn is_item(archive: Archive, id: Size, marks: Marks, when: When) -> Bool {
   require id < archive.stories.size
 
   claim result
     == (archive.stories[id].is_on(:dated(when))
       and not entries.is_ruled_out(archive.stories[id], marks, when)
-      and is_first_copy(archive, id))
+      and is_first_copy(archive, id, when))
 
   story = archive.stories[id]
-  archive.find(story.article.published, story.article.text) == id
-    and story.shelves().has(:dated(when))
-    and entries.standing(story, marks, :dated(when)) is not :ruled_out(_)
+  if not story.shelves().has(:dated(when)) { return false }
+  var from = 0
+  while archive.find(story.article.published, story.article.text, from) is some(other)
+      and other < id {
+    if archive.stories[other].shelves().has(:dated(when)) { return false }
+    from = other + 1
+  }
+
+  entries.standing(story, marks, :dated(when)) is not :ruled_out(_)
 }
 
 fn item_lines(story: Story, marks: Marks, when: When) -> List<Text> {

@@ -79,3 +79,15 @@ test "a kept date that the article no longer has is left out" {
   book.put(archive.stories[0].article, Marks { kept: Set.of([january(7)]) })
   expect text(archive, book, monday) is none
 }
+
+test "of copies whose broken words give them different dates, the first with a date stands for it" {
+  paper = ["yes-ter-day, and to-day", "yes-\nter-\nday, and to-day", "yes-\nter-\nday, and to-day"]
+    .map(words => "Published: 1927-01-06\nFire\nIt burned {words}.\n")
+    .join("")
+  archive = samples.archive_of(paper)
+  draft = text(archive, with_everything_kept(archive), monday) else ""
+  expect draft.lines().filter(line => line.contains("paper.txt")) == [
+    "Later report, published 6 January 1927 (paper.txt, line 4)",
+    "Printed at the time, published 6 January 1927 (paper.txt, line 1)",
+  ]
+}

@@ -8,10 +8,11 @@ pub fn list(book: MarkBook, archive: Archive) -> List<Text> {
   var lines = List<Text>()
   for published in book.by_day.keys().sorted() {
     for text, marks in book.by_day[published] {
-      unused = if archive.find(published, text) is some(id) {
-        marks.unused_by(archive.stories[id])
-      } else {
-        marks
+      // Copies may have different dates, if their lines break differently.
+      var unused = copy marks, from = 0
+      while archive.find(published, text, from) is some(id) {
+        unused = unused.unused_by(archive.stories[id])
+        from = id + 1
       }
 
       article = "{text.cut('\n').0}, published {date_title(published)}"

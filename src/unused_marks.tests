@@ -33,3 +33,12 @@ test "the same text on another day is another article" {
   expect list(book, one) == [] and list(book, other).size == 1
   expect book.on(other.stories[0].article) == Marks {}
 }
+
+test "a mark is in use if any copy of its article has its date" {
+  copies =
+    ["yes-ter-day", "yes-\nter-\nday"].map(word => "Published: 1927-01-06\nFire\nOf {word}\n")
+  archive = samples.archive_of(each(copies, copies.reversed()).join(""))
+  var book = MarkBook.new()
+  book.put(archive.stories[0].article, Marks { kept: Set.of([january(5)]) })
+  expect list(book, archive) == []
+}
