@@ -177,6 +177,8 @@
 - A mark goes by its article's publication day and text, with its hyphens as they were printed, so
   where its lines break between words doesn't matter. Copies that differ only in "well-known" and
   "well-/known" share their marks, and an item reads as the first of them that has its date does.
+- If a later version joins a settled phrase to other words, the settlement stays with it, so long as
+  it still has that date. Otherwise it isn't in use. Only one holds on any phrase.
 - `s` moves a settlement only from an entry that's ruled out. If the entry has other phrases, it
   settles just those.
 - An entry that's certain by one phrase can still have its uncertain ones settled, and then says

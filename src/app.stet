@@ -2,12 +2,11 @@
 import time { Date }
 import ./anniversary { Anniversary }
 import ./archive { Archive, Page, Row }
-import ./articles { Article }
 import ./desk { Desk }
 import ./draft
 import ./entries { Standing }
 import ./marks { Marks, no_marks }
-import ./story { Shelf }
+import ./story { Shelf, Story }
 import ./unused_marks
 
 pub type Mode = browsing | typing_words | reading_problems
@@ -92,14 +91,14 @@ pub fn App.narrow(edit self, query: Str) {
   @go_to(@page, selecting: @rows.get(@selected)?.opens)
 }
 
-pub fn App.marks_on(self, article: Article) -> read Marks {
+pub fn App.marks_on(self, story: Story) -> Marks {
   desk = @desk else return no_marks
-  desk.book.on(article)
+  desk.book.of(story)
 }
 
 pub fn App.standing(self, id: Size, shelf: Shelf) -> Standing {
   story = @archive.stories[id]
-  entries.standing(story, @marks_on(story.article), shelf)
+  entries.standing(story, @marks_on(story), shelf)
 }
 
 // The entry that's selected, or that the open article was opened from.
@@ -116,7 +115,7 @@ pub fn App.keep(edit self) {
   :dated(when) = shelf else return @say("An article with no date can't be kept.")
   if when is :year(_) { return @say("An entry can't be kept under a whole year.") }
 
-  var marks = copy @marks_on(@archive.stories[id].article)
+  var marks = @marks_on(@archive.stories[id])
   marks.toggle_kept(when)
   @save_marks(id, marks)
 }
@@ -127,7 +126,7 @@ pub fn App.settle(edit self) {
   (shelf, id) = @selected_entry() else return
   :dated(when) = shelf else return @say("An article with no date has nothing to settle.")
   story = @archive.stories[id]
-  marks = entries.toggle_settled(story, @marks_on(story.article), when)
+  marks = entries.toggle_settled(story, @marks_on(story), when)
     else return @say("This entry is certain, so there's nothing to settle.")
   @save_marks(id, marks)
 }

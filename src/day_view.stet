@@ -26,7 +26,7 @@ fn shelf_list(edit app: App, shelf: Shelf) {
       }
 
       story = story_in(app, at)
-      entry(story, app.marks_on(story.article), shelf, is_selected: at == app.selected)
+      entry(story, app.marks_on(story), shelf, is_selected: at == app.selected)
     },
   )
 

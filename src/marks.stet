@@ -58,13 +58,39 @@ pub fn Marks.settle(edit self, story: Story, positions: [Size], on: When?) {
   }
 }
 
+// An earlier version may have begun a phrase at another word, as when "Friday p.m., July 4" was
+// two. A settlement whose phrase is gone moves to the one that now has its words, if that has its
+// date.
+fn Marks.following(self, story: Story) -> Marks {
+  var marks = copy self
+  if @settled.is_empty() { return marks }
+  ids = phrase_ids(story)
+  current = Set.of(ids)
+  for id, when in @settled {
+    if current.has(id) { continue }
+    heir = story.mention_at(id.start, when) else continue
+    own = marks.settled.get(ids[heir])
+    if own is some(other) and other != when {
+      // One that's in force stays. One that isn't changes places, so that it's still counted.
+      if story.mentions[heir].dating.readings.has(other) { continue }
+      marks.settled[id] = other
+    } else {
+      marks.settled.swap_remove(id)
+    }
+
+    marks.settled[ids[heir]] = when
+  }
+
+  marks
+}
+
 // The marks whose date the story doesn't have.
 pub fn Marks.unused_by(self, story: Story) -> Marks {
-  var unused = copy self
+  var unused = @following(story)
   shelves = story.shelves()
   unused.kept.retain(when => not shelves.has(:dated(when)))
   ids = phrase_ids(story)
-  for at, settled in @settlements(story) {
+  for at, settled in unused.settlements(story) {
     if settled is not none { unused.settled.swap_remove(ids[at]) }
   }
 
@@ -112,6 +138,9 @@ pub fn MarkBook.on(self, article: Article) -> read Marks {
   texts = @by_day.get(article.published) else return no_marks
   texts.get(article.text) else no_marks
 }
+
+// The marks on a story's article, with each settlement on its phrase as that's now read.
+pub fn MarkBook.of(self, story: Story) -> Marks { @on(story.article).following(story) }
 
 pub fn MarkBook.put(edit self, article: Article, marks: Marks) {
   // The marks land on just the articles with this day and text, and no other's are lost.

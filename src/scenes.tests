@@ -628,8 +628,7 @@ const earlier_marks = """
 
 test "marks that an earlier version saved stay on an article with broken words" {
   with_sample(() => {
-    saved = codec.from_hex(earlier_marks.replace("\n", "")) else panic("it isn't hex")
-    write_file("desk/marks.dat", saved)
+    write_marks(earlier_marks)
     run = start_on(["Mill/The wool-/en cot\u{2010}/ton mill opens next Sat-/urday."])
     expect not screen(run).contains("in use")
     sentence = "The woolen cotton mill opens next Saturday."
@@ -638,5 +637,60 @@ test "marks that an earlier version saved stay on an article with broken words" 
     press(run, "\r")
     expect screen(run).contains("next Saturday → Saturday 8 January 1927 (settled by you)")
     expect new_draft(run) is some(draft) and draft.ends_with("{sentence}\nSettled by you\n")
+  })
+}
+
+fn write_marks(hex: Str) {
+  write_file("desk/marks.dat", codec.from_hex(hex.replace("\n", "")) else panic("it isn't hex"))
+}
+
+// This was saved before dates were read from whole words, with the article below settled on the
+// 15th, and kept there and on the 1st.
+const marks_on_mill = """
+  df92eae381d4506239543d6258794d696c6c0a5468652073752d7065722d696e74656e64656e742063616d6520796573
+  2d7465722d6461792e20546865206d696c6c206f70656e73206e6578742053617475726461792e205468652062726964
+  67652077696c6c20626520666f726d616c6c79206f70656e6564206f6e2053617475726461792e82c66738af6282f461
+  a1eb183b00c1b2c5394b3d62c1b2c5394b3dc1b2c539593d
+  """
+
+test "an earlier version's marks stay with their dates, and one whose date is gone isn't in use" {
+  with_sample(() => {
+    write_marks(marks_on_mill)
+    run = start_on([
+      "Mill/The su-/per-/intendent came yes-/ter-/day. The mill opens next Saturday. The bridge will be formally opened on Saturday.",
+    ])
+    expect screen(run).contains("1 mark isn't in use")
+    press(run, "!")
+    expect screen(run).count("Mill, published") == 1
+      and screen(run).contains("6 January 1927: kept under Saturday 1 January 1927")
+    go_to_day(run, 15, "Mill")
+    expect entry(run).last_items(2) == ["Settled by you", "Kept"]
+    for day in [5, 8] {
+      expect note_on_day(run, day, "Mill") is none and not screen(run).contains("Kept")
+    }
+  })
+}
+
+// So was this, with the article below settled and kept on the 8th. Its phrase was just "Saturday".
+const marks_on_fair = """
+  8b1e4dd581d4506239543d625826466169720a5468652066616972206f70656e73206e65e28090207874205361747572
+  6461792e82c66738af6282f461a1eb181d00c1b2c539523d61c1b2c539523d
+  """
+
+test "a settlement stays with its phrase, though that now begins at an earlier word" {
+  with_sample(() => {
+    write_marks(marks_on_fair)
+    run = start_on(["Fair/The fair opens ne\u{2010}/xt Saturday."])
+    expect not screen(run).contains("in use")
+    expect note_on_day(run, 15, "Fair") == "Ruled out: you settled on Saturday 8 January 1927"
+    expect note_on_day(run, 8, "Fair") == "Settled by you"
+    expect new_draft(run) is some(draft) and draft.ends_with("next Saturday.\nSettled by you\n")
+
+    go_to_day(run, 8, "Fair")
+    press(run, "s")
+    expect entry(run).last_items(2)
+      == ["? uncertain: could also be Saturday 15 January 1927", "Kept"]
+    press(run, left.repeat(5))
+    expect not screen(run).contains("in use")
   })
 }

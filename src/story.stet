@@ -3,6 +3,7 @@ import time { Date, YearMonth }
 import ./articles { Article }
 import ./dating { Dating }
 import ./phrases { Passage }
+import ./tokens
 import ./when { When, date_title, month_name, weekday_name }
 
 // A dating phrase, at `start..end` in the article's text.
@@ -48,6 +49,27 @@ fn mentions_in(text: Str, published: Date) -> List<Mention> {
 
 pub fn Story.with_only(self, positions: [Size]) -> Story {
   Story { article: @article, mentions: positions.map(at => @mentions[at]) }
+}
+
+// Finds the last mention that has this date, and whose words have this place in the text. If that
+// place is in a broken word, as "last" is in "bal-/last Tuesday", they may begin just after it.
+pub fn Story.mention_at(self, place: Size, when: When) -> Size? {
+  if @last_around(place, when) is some(at) { return at }
+  gap = try @article.breaks.get(@article.breaks.partition_point(gap => gap.end < place))
+  if gap.end == place {
+    @last_around(tokens.word_end(@article.text, place) + 1, when)
+  } else {
+    none
+  }
+}
+
+fn Story.last_around(self, place: Size, when: When) -> Size? {
+  begun = @mentions[..@mentions.partition_point(mention => mention.start <= place)]
+  start = (try begun.last()).start
+  first = begun.partition_point(mention => mention.start < start)
+  first + try begun[first..].find_last_where(
+    mention => place < mention.end and mention.dating.readings.has(when)
+  )
 }
 
 // Dates a passage both as usual, and within each period that its sentence may open with.

@@ -83,7 +83,7 @@ fn archive_screen(edit app: App) {
     match app.page {
       :story(shelf, id) => {
         story = app.archive.stories[id]
-        whole_story(story, app.marks_on(story.article), shelf)
+        whole_story(story, app.marks_on(story), shelf)
       }
       _ if app.rows.is_empty() => ui.column(height: :fill, () => ui.text(empty_message(app)))
       :years | :anniversary(_) | :year(_) | :month(_) => date_list(edit app)
