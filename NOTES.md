@@ -141,7 +141,8 @@
 - After "in", "during" or "throughout", a month's number is a day only if it stands by itself, as in
   "sworn in March 4 at noon". It's a count in "in March 4 to 6 men" or "in March 4 or more".
 - There, or with no month, numbers of one kind in a list or a range are all counts if the last is,
-  as in "on the 2nd and 3rd floors". The kinds are "3", "3rd" and "third". There's no list in "on the
+  as in "on the 2nd and 3rd floors". The kinds are "3", "3rd" and "third". Ordinals go so after
+  "last March" or "since March" too. There's no list in "on the
   3rd, 5th grade pupils sang", "on the 3rd, and the 4th grade sang" or "on the 3rd to the 5th floor".
 - After a weekday and "the" or a comma, or after "on the", an ordinal is a day before punctuation, a
   preposition or a conjunction. Before "of" it needs the weekday. README.md has the limits.

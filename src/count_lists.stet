@@ -21,7 +21,8 @@ fn Reader.is_at_counts(self) -> Bool {
     or last.is_at(words_after_dates)
     or last.is_at(words_after_further_days)
     or last.is_at(plural_verbs)
-    or last.accept_all(["of", "the", "month"]))
+    or last.accept_all(["of", "the", "month"])
+    or (last.accept_all(["days", "of"]) and last.month_word() is not none))
 }
 
 fn Reader.is_at_day_with_month(self) -> Bool {

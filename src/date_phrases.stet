@@ -215,16 +215,16 @@ fn Reader.month_then_day(
 ) -> (List<ListedDay>, MonthName)? {
   month = try @month_word()
   has_the = @accept("the")
-  is_at_counts = @follows_in() and @is_at_counts_in_month()
+
+  // "Last March the 3rd and 4th grades sang" has no day, but "last March 3 and 12 men fled" has.
+  is_ordinal = @tokens.get(@at)?.kind is not :number(_)
+  is_in_passing = which is not :unsaid or @follows(["since", "early", "late"])
+  is_at_counts = (@follows_in() or (is_in_passing and is_ordinal)) and @is_at_counts_in_month()
   days = try @day_numbers(expected, r => r.is_after_further_day())
   if @is_inside_shift() { return none }
 
   // "In March the first shipment came", "last March 30 men were hired"
-  could_be_count = has_the
-    or @previous_kind() is :ordinal_word(_)
-    or which is not :unsaid
-    or @lead is :list(_)
-    or @follows(["in", "during", "throughout", "since", "early", "late"])
+  could_be_count = has_the or @previous_kind() is :ordinal_word(_) or is_in_passing or @follows_in()
   name = @qualify(month, which)
   if not could_be_count or not expected.is_empty() or name is not :named(_, _) {
     return (days, name)

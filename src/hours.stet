@@ -12,7 +12,7 @@ fn Reader.pass_to_date(edit self) {
 
     // "Friday evening, and at noon on Jan. 21" has two clauses.
     if has_time and (is_list or not has_comma) {
-      _ = ahead.accept_any(["and", "or"]) or ahead.accept_any(range_words)
+      _ = ahead.accept_any(["and", "&", "or"]) or ahead.accept_any(range_words)
     }
 
     listed_from = if has_time { @at } else { ahead.at }
@@ -57,7 +57,7 @@ fn Reader.accept_hours(edit self) -> Bool {
     if is_surely_hour or (is_introduced and not is_day) { @at = ahead.at }
     if is_introduced and ahead.accept(",") {
       has_comma = true
-    } else if not (ahead.accept_any(["and", "or"]) or ahead.accept_any(range_words)) {
+    } else if not (ahead.accept_any(["and", "&", "or"]) or ahead.accept_any(range_words)) {
       break
     }
 

@@ -52,7 +52,7 @@ fn Reader.spans_to_day_of_the_month(self) -> Bool {
 
 // Whether the ordinal that was just read is a day, though no month goes with it.
 fn Reader.is_after_lone_day(self, may_have_of: Bool) -> Bool {
-  if @is_end_of_date() or @is_at_other_month() { return true }
+  if @is_end_of_date() { return true }
   not @is_after_small_ordinal() and (@is_at_joint() or (may_have_of and @is_at(["of"])))
 }
 
@@ -83,12 +83,22 @@ fn Reader.is_inside_compound(self) -> Bool {
     and not @is_spaced(@at + 1)
 }
 
-// Reads the days in "the 21st and 22nd of that month" or "the 4th in 1851".
+// Reads the days in "the 4th in 1851" or "the 21st and Saturday the 22nd of that month".
 fn Reader.accept_distant_days(edit self) -> Bool {
-  var last = @at_last_in_list(is_after_month: false) else copy self
-  if last.numeral() is none | :figures or not last.is_at_distant_time() { return false }
-  @at = last.at
-  true
+  var ahead = copy self
+  for _ in 0..most_days_in_year {
+    if ahead.numeral() is none | :figures { return false }
+    if ahead.is_at_distant_time() {
+      @at = ahead.at
+      return true
+    }
+
+    if ahead.is_at_new_clause() or not ahead.accept_link() { return false }
+    if ahead.weekday_and_time() is not none { ahead.pass_to_date() }
+    _ = ahead.accept("the")
+  }
+
+  false
 }
 
 // "On the 4th in 1851" has no month, and isn't in the paper's own. But the number in "on the 4th,
@@ -109,6 +119,7 @@ fn Reader.is_at_other_month(self) -> Bool {
   }
 
   if not ahead.accept("of") { return false }
+  if ahead.accept_all(["the", "month"]) { return ahead.is_at(["following", "preceding"]) }
   _ = ahead.accept("the") or ahead.accept_all(["that", "same"])
   is_other = ahead.is_after(["same"])
     or ahead.accept_any(other_times)

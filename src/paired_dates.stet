@@ -64,7 +64,9 @@ fn Reader.days_in_one_month(edit self, expected: [Weekday]) -> (List<ListedDay>,
   if @is_at_counts() { return none }
   days = try @day_numbers(expected, _ => true)
   if @previous_kind() is :number(_) { return none }
-  is_date = @accept_all(["of", "the", "month"]) or @is_after_lone_day(may_have_of: true)
+  is_date = @is_at_other_month()
+    or @accept_all(["of", "the", "month"])
+    or @is_after_lone_day(may_have_of: true)
   if is_date { (days, none) } else { none }
 }
 

@@ -2284,6 +2284,7 @@ test "a verb of the past still counts if it doesn't go with the be before it" {
 
 test "a list of grades, prices or floors doesn't begin with a day" {
   expect filed("In March the 3rd and 4th grades will give a play") == "1927-03"
+  expect filed("Last March the 3rd and 4th grades gave a play") == "1926-03"
   expect filed("In December 5 and 10 cent goods sold well") == "1926-12"
   expect filed("Fire broke out on the 2nd and 3rd floors") == "no date"
   expect filed("On Friday the 3rd and 4th grades gave a play") == "1926-12-31? 1927-01-07?"
@@ -2349,6 +2350,8 @@ test "a count that isn't in a day's list leaves the day alone" {
   ) == "1927-01-03"
   expect filed("He came on the 30th and 2nd of January.") == "1926-12-30 1927-01-02"
   expect filed("He was sworn in January 3 and 4 at noon.") == "1927-01-03 1927-01-04"
+  expect filed("He came on the 3rd and 4th days of January.") == "1927-01 1927-01-03"
+  expect filed("It burned last March 3 and 12 men fled.") == "1926-03-03"
   expect filed("The fairs that opened on the 3rd and 4th were full.") == "1927-01-03"
 }
 
@@ -2471,6 +2474,8 @@ test "a day of a month or a year that's counted from another event gives no date
     "{weekday.title}, {number}th",
     "{weekday.title} the {number}th and 31st",
     "{weekday.title} and Monday, the {number}th and 31st",
+    "{weekday.title} the {number}th and Monday the 31st",
+    "on the {number}th to the 31st",
     "on the {number}th",
     "on the {number}th and 31st",
   ] {
@@ -2481,6 +2486,7 @@ test "a day of a month or a year that's counted from another event gives no date
       "of the following month",
       "of the next month",
       "of the previous month",
+      "of the month following",
       "of said month",
       "of every month",
       "of that week",
@@ -2551,7 +2557,7 @@ test "with any times of day and on between them, weekdays and dates are as they 
   ]
 
   times = ([first_time] + other_times.first_items(2)).map(time => Text(time.text))
-  var lists: List<Text> = [times.join(" and "), times.join(", ")]
+  var lists: List<Text> = [" and ", " & ", " or ", ", "].map(link => times.join(link))
   if times.size > 1 {
     lists += [Style.commas.list(times), Style.all_commas.list(times)]
   }

@@ -4,11 +4,23 @@ part of phrases
 // The reader has just read the whole phrase.
 fn Reader.flaws_in_wording(self, shift: Shift?, is_counted: Bool) -> List<Flaw> {
   var flaws = List<Flaw>()
-  if @has_read(["or"]) { flaws.push(:choice_of_dates) }
+  if @has_read_choice() { flaws.push(:choice_of_dates) }
   if @follows(["her"]) and @has_read(["last", "next"]) { flaws.push(:after_her) }
   if (shift is not none or is_counted) and @follows_count() { flaws.push(:part_of_length) }
   if is_counted and @may_be_duration() { flaws.push(:after_for) }
   flaws
+}
+
+// "Friday afternoon or evening, Jan. 21" offers no choice of dates.
+fn Reader.has_read_choice(self) -> Bool {
+  if not @has_read(["or"]) { return false }
+  var again = Reader { ..self, at: @first }
+  while again.at < @at {
+    if again.is_at(["or"]) { return true }
+    if again.weekday_and_time() is none { again.at += 1 } else { again.pass_to_date() }
+  }
+
+  false
 }
 
 // The words can't tell "two years and three days ago" from "he was ill two years and three days ago
