@@ -131,6 +131,18 @@ browse("runs.txt", [
     (LEFT + "d", "column-2027-01-04-4.txt"),
 ], "--desk", "desk")
 
+# So does each number of a list, each time of day, and each phrase that an opening may reach.
+starts = [("On the", " 2nd and"), ("In March", " 5, 10,"), ("Friday", " at 8,"), ("Friday at", " 1,"),
+          ("It is", " Friday - Jan. 21,"), ("It is", " Friday the 21st and"), ("It will be", " opened and"),
+          ("About ten years ago it is", " Jan. 4 to Jan. 9,"), ("Next week it is", " Monday to Friday,"),
+          ("Last month it met on", " the 3rd and"), ("That year on", " Jan. 4,"), ("In", " the year of")]
+with open("openings.txt", "w", encoding="utf-8") as lists:
+    lists.write("Published: 1927-01-06\nOpenings\n" + "\n\n".join(words + run * 20_000 for words, run in starts))
+browse("openings.txt", [
+    ("", "Openings"),
+    (DOWN * 2 + ENTER + DOWN * 2 + ENTER + "s", "Settled by you"),
+], "--desk", "desk")
+
 # One word that's broken on every line, and then a great many broken words and phrases.
 with open("narrow.txt", "w", encoding="utf-8") as narrow:
     narrow.write("Published: 1927-01-06\nNarrow\nIt was to-\nday.\n\n")
