@@ -83,7 +83,12 @@ pub fn Archive.find(self, published: Date, text: Str, from: Size = 0) -> Size? {
   }
 
   first = @stories.partition_point(story => story.article.published < published)
+  prove every id in 0..first { @stories[id].article.published < published }
   for id in max(first, from)..@stories.size {
+    invariant every earlier in from..min(id, @stories.size) {
+      @stories[earlier].article.published != published or @stories[earlier].article.text != text
+    }
+
     article = @stories[id].article
     if article.published != published { break }
     if article.text == text { return id }

@@ -90,6 +90,12 @@ fn is_item(archive: Archive, id: Size, marks: Marks, when: When) -> Bool {
   var from = 0
   while archive.find(story.article.published, story.article.text, from) is some(other)
       and other < id {
+    invariant from <= id and every earlier in 0..from {
+      archive.stories[earlier].article.published != story.article.published
+        or archive.stories[earlier].article.text != story.article.text
+        or not archive.stories[earlier].is_on(:dated(when))
+    }
+
     if archive.stories[other].shelves().has(:dated(when)) { return false }
     from = other + 1
   }

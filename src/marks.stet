@@ -62,6 +62,12 @@ pub fn Marks.settle(edit self, story: Story, positions: [Size], on: When?) {
 // two. A settlement whose phrase is gone moves to the one that now has its words, if that has its
 // date.
 fn Marks.following(self, story: Story) -> Marks {
+  // Nothing that's kept is touched, and no settlement that's in force.
+  claim identical(result.kept, @kept)
+  claim every at in 0..story.mentions.size {
+    if @settled_on(story, at) is some(when) { result.settled_on(story, at) == when }
+  }
+
   var marks = copy self
   if @settled.is_empty() { return marks }
   ids = phrase_ids(story)

@@ -74,9 +74,43 @@ fn Story.last_around(self, place: Size, when: When) -> Size? {
 
 // Dates a passage both as usual, and within each period that its sentence may open with.
 fn in_every_period(passage: Passage, published: Date) -> List<Mention> {
+  claim if passage.within().is_empty() { result == mentions_of(passage, published) }
+
+  // It has every usual date, and every date within a period, and no other.
+  claim every when: When {
+    gives(result, when)
+      == (gives(mentions_of(passage, published), when)
+        or any within in passage.within() { gives(mentions_of(within, published), when) })
+  }
+
+  // It's only certain of a date that it has both ways.
+  claim every mention in result {
+    mention.dating.is_uncertain() or every when in mention.dating.readings {
+      gives(mentions_of(passage, published), when)
+        and every within in passage.within() { gives(mentions_of(within, published), when) }
+    }
+  }
+
   var mentions = mentions_of(passage, published)
   usual_size = mentions.size
-  for within in passage.within() {
+  periods = passage.within()
+  for done, within in periods {
+    invariant usual_size <= mentions.size
+      and (done > 0 or mentions == mentions_of(passage, published))
+    invariant every when: When {
+      gives(mentions, when)
+        == (gives(mentions_of(passage, published), when)
+          or any earlier in periods[..done] { gives(mentions_of(earlier, published), when) })
+    }
+
+    invariant every at, mention in mentions {
+      mention.dating.is_uncertain() or every when in mention.dating.readings {
+        at < usual_size
+          and gives(mentions_of(passage, published), when)
+          and every earlier in periods[..done] { gives(mentions_of(earlier, published), when) }
+      }
+    }
+
     mentions = with_period(mentions, usual_size, mentions_of(within, published))
   }
 
@@ -86,9 +120,28 @@ fn in_every_period(passage: Passage, published: Date) -> List<Mention> {
   mentions
 }
 
+spec fn gives(mentions: [Mention], when: When) -> Bool {
+  any mention in mentions { mention.dating.readings.has(when) }
+}
+
 // Pairs the first `usual_size` of `mentions` with the days of `within`, from the start, except that
 // the two last days go together. One way may have days that the other lacks, such as a leap day.
 fn with_period(mentions: [Mention], usual_size: Size, within: [Mention]) -> List<Mention> {
+  require 0 < usual_size <= mentions.size and within.size > 0
+
+  claim result.size >= mentions.size
+  claim every when: When {
+    gives(result, when) == (gives(mentions, when) or gives(within, when))
+  }
+
+  claim every at, mention in result {
+    mention.dating.is_uncertain()
+      or (at < mentions.size
+        and mention == mentions[at]
+        and (at >= usual_size or every when in mention.dating.readings { gives(within, when) }))
+      or mention.dating.readings.is_empty()
+  }
+
   nothing = Dating { readings: [] }
   last = within.size - 1
   paired = List.filled_by(mentions.size, at => {
@@ -100,10 +153,25 @@ fn with_period(mentions: [Mention], usual_size: Size, within: [Mention]) -> List
     }
   })
 
-  paired + within[min(usual_size - 1, last)..last].map(day => Mention {
+  others = within[min(usual_size - 1, last)..last].map(day => Mention {
     ..day,
     dating: dating.either(day.dating, nothing, :after_opening),
   })
+
+  // Each day of `within` has a place.
+  prove every at, day in within {
+    place = if at == last {
+      usual_size - 1
+    } else if at < usual_size - 1 {
+      at
+    } else {
+      mentions.size + at - (usual_size - 1)
+    }
+
+    every when in day.dating.readings { (paired + others)[place].dating.readings.has(when) }
+  }
+
+  paired + others
 }
 
 fn mentions_of(passage: Passage, published: Date) -> List<Mention> {
