@@ -1,6 +1,8 @@
 # Notes
 
 ## Open questions
+- Only a year that's counted from another event hides the date after it. Should "the following week
+  on Friday" and "that month on the 3rd" give no date too? They're counted from publication.
 - The spec doesn't say what form the articles come in. They're read from plain text files.
 - The spec doesn't say which phrases are ambiguous. Where in doubt, the program lists one date too
   many and marks both uncertain, since the editor can dismiss a date but can't find a missing one.
@@ -36,7 +38,8 @@
 14. Nothing is written outside the desk. My drafts are never changed, and no mark hides an article.
 15. A word that the printer broke reads the same on every screen and in the draft, and no letter is
     added or lost.
-16. An article has the dates that it would have if its broken words had been printed as they're shown.
+16. An article has the dates that it would have if its broken words had been printed as they're
+    shown.
 
 ## Other rules
 - "Last Tuesday" and "next Friday" mean the nearest such day. If that's in the paper's own week
@@ -142,8 +145,8 @@
   "sworn in March 4 at noon". It's a count in "in March 4 to 6 men" or "in March 4 or more".
 - There, or with no month, numbers of one kind in a list or a range are all counts if the last is,
   as in "on the 2nd and 3rd floors". The kinds are "3", "3rd" and "third". Ordinals go so after
-  "last March" or "since March" too. There's no list in "on the
-  3rd, 5th grade pupils sang", "on the 3rd, and the 4th grade sang" or "on the 3rd to the 5th floor".
+  "last March" or "since March" too. There's no list in "on the 3rd, 5th grade pupils sang", "on the
+  3rd, and the 4th grade sang" or "on the 3rd to the 5th floor".
 - After a weekday and "the" or a comma, or after "on the", an ordinal is a day before punctuation, a
   preposition or a conjunction. Before "of" it needs the weekday. README.md has the limits.
 - "The first Monday in March", or "the 1st Monday", is only filed under March.
@@ -157,8 +160,8 @@
 - Other years that are counted from an event, as in "March 4 the following year" or "March 4 in the
   year of the flood", give no date, like those that README.md lists. So does a date after such a
   year and "on". If such a year opens the sentence, its next date is dated as usual, but uncertain.
-- A sentence opens with a week, a month or a year if only small words such as "in", "early", "but" or
-  "the spring of" come first. "Since", "until", "before", "after" and "by" aren't among them. A
+- A sentence opens with a week, a month or a year if only small words such as "in", "early", "but"
+  or "the spring of" come first. "Since", "until", "before", "after" and "by" aren't among them. A
   capital after a dateline's dash or a colon opens one too. "In January 1902" also gives its year.
 - An opening reaches all of the next phrase's run, but not a day after "and on". Each day is certain
   or not by itself. An opening week is that of a span's first day, and gives it the days between.

@@ -44,7 +44,8 @@ be, the screen says so and nothing changes.
 
 A mark goes by its article's publication day and text, so you can rename, join or split your files,
 and identical articles share marks. If you change an article's text, its marks stay in the desk and
-the first screen counts them, until that text returns.
+the first screen counts them, until that text returns. It also counts a mark whose date the program
+no longer reads in its article.
 
 ## Articles
 Files are UTF-8 text, and hold one article or many. Each begins with its publication date. The next
@@ -62,11 +63,11 @@ A word is broken if a line ends with a letter and one hyphen (plain, typeset or 
 paragraph's next line begins with a lower-case letter. It's shown whole on every screen and in the
 draft, and narrowing finds it whole or by its parts. The hyphen stays only after "twenty" to
 "ninety", so "well-known" becomes "wellknown" if the line breaks there. Every other hyphen is shown
-as it was printed.
+as it was printed. Dates are read from the words as they're shown.
 
 | Filed under | Phrases such as |
 |-|-|
-| A day | yesterday, to-morrow, last night, next Friday, Tuesday week, Tuesday of last week, ten days ago, a week from today, two days before yesterday, the third of last month, the 4th inst., Jan. 14, March 3-5, 1902, March 4 in the year 1851 |
+| A day | yesterday, to-morrow, last night, next Friday, Tuesday week, Tuesday of last week, ten days ago, a week from today, two days before yesterday, the third of last month, the 4th inst., Friday the 21st, Jan. 14, March 3-5, 1902, March 4 in the year 1851 |
 | Each day of a run | next Friday and Saturday; Monday, Tuesday or Wednesday; Monday to Friday of last week; Friday & Saturday, Dec. 31 & Jan. 1; Sunday-Monday-Tuesday, Jan. 16-17-18 |
 | Each day of a span | January 10 to January 14; Jan. 30-Feb. 2; the 10th to the 14th of January; Monday, Jan. 10, to Friday, Jan. 14; next Monday-Friday; Monday to Wednesday, Jan. 17 to 19 |
 | "Week of …" | last week, a fortnight ago |
@@ -87,6 +88,12 @@ and "dollars", show that it's a count.
 When only "on", with or without a comma, stands between a year and a date that has none, the date is
 listed both in that year and as usual, and is uncertain under each. The words can't tell "In 1851,
 on March 4, he was born" from "The firm, founded in 1880, on January 3 opened a store".
+
+So it is when a sentence opens with a week and its next dating phrase is a plain weekday, with a
+month and the next is a day with no month, or with a year and the next is a date that has none. That
+phrase, with its run or span, is listed both within the opening and as usual, and is uncertain if
+those differ. So "Next week the club will meet on Friday" is under that week and on both Fridays.
+"The following year on Jan. 4" gives no date.
 
 A month or a date with no year is certain within three months of publication. But if it begins over
 31 days ahead, it's listed a year earlier too, and is uncertain under each, when the earlier words
@@ -127,9 +134,24 @@ other phrase, such as "this Friday", is dated as it is after "him". "His last Su
   name.
 - An em dash before a month joins nothing, so "Jan. 30—Feb. 2" has only its ends. One before a
   number may join too much, as in the dateline "Jan. 3—14 on the train were hurt".
-- Dates are read from words as the printer broke them. "Yesterday" gives no date if it's broken
-  twice at plain hyphens, or at a typeset one that ends a line, though it's shown whole. And "in
-  Mayor Hill's office" is under May if the line breaks after "May".
+- The words can't settle "Friday the first of a series", so "first" to "twelfth", in words, are only
+  a day before punctuation, "at" or a month. "Friday the fourth in the hall" is on the nearest
+  Friday. So is "Friday 21st", with no "the" or comma, and "Friday the 21st proved wet".
+- Any other ordinal after a weekday or "on the" is a day before a preposition or a conjunction, even
+  in "Friday the 21st of a series" or "on the 18th over par". "On the 20th of pneumonia" has no
+  date.
+- Only times of day and "on" may part a weekday from its date. "Friday at the hall, Jan. 21" is on
+  the nearest Friday too, as is "Friday - Jan. 20", where the weekday doesn't fit. But "will speak
+  Monday on March 4" is taken for one date with a misprint.
+- A list of days is lost if its last looks like a count, as in "on the 3rd and 4th drew crowds".
+- An opening reaches only its next dating phrase. "Next week it meets on Monday and on Friday" lacks
+  next week's Friday, and "In 1902 or 1903 he died on Jan. 4" is certain in the paper's year. So is
+  "He was born in 1851 and died Jan. 4", since only a sentence's opening counts. And "Last week he
+  fell ill and died on Tuesday" gains a false day.
+- A compound that's broken at its own hyphen is shown without it, and may lose its date. If a line
+  ends after "Friday-" in "the Friday-night dance", it reads "Fridaynight", and has none.
+- A verb of the past isn't joined to its "be" across other words than an adverb in "-ly", "re-", or
+  verbs and "and". So "will be again opened on Saturday" is on the Saturday before.
 - A line of prose that begins with "published:" ends its article. The rest is left out, and is
   reported as having a bad date.
 
@@ -149,6 +171,10 @@ Proved of dates, once a phrase has been recognized:
   weekday are both given, and are uncertain. That goes for "tomorrow (Friday)" too.
 - A month or a date with a numbered year comes out the same whenever it was printed, and "March 4,
   1851" is that very day. "In 1851, on March 4" has that day and those of "March 4", and no other.
+- A phrase that an opening reaches has all of its usual dates and all of those within the opening,
+  and no other. It's only certain of a date that it has both ways. Finding the opening, and working
+  out what the phrase says within it, are only tested. The other lines here are about each way
+  alone.
 - A vague week, month or year never becomes an exact day, and "the 31st of last month" gives only
   the month if that's too short.
 - Each day of "next Monday to Friday", "Monday to Friday of last week" or "Monday to Friday, Jan.
@@ -186,8 +212,9 @@ Proved of what's loaded and shown:
   paragraph is left out or cut short, and that no excerpt stops inside a word, are only tested.
 - Just the phrases for the entry's date are highlighted. One that's settled elsewhere isn't, unless
   the entry is ruled out.
-- Making broken words whole changes none of an article's dates. Finding those words, losing no
-  letter of them, and which hyphens stay are only tested.
+- An article's dates are those of its text as it's shown, with its broken words whole. Finding those
+  words, losing no letter of them, which hyphens stay, and placing each phrase among them for its
+  highlight are only tested.
 - No day falls between one week's anniversary and the next week's, and an anniversary lists just the
   days and weeks that touch it.
 
@@ -195,14 +222,16 @@ Proved of the desk:
 - A change to an article's marks reaches just the articles with the same publication day and text.
   Keeping changes only that date. Settling lets nothing go that's kept, and touches no phrase that
   can't mean that date. Which of the others it settles is only tested.
+- Moving an earlier version's settlement to the phrase that now has its words changes nothing that's
+  kept, and no settlement that's in force. Which phrase it moves to is only tested.
 - A change to your marks takes effect only once it's saved. That a failed save leaves `marks.dat` as
   it was is only tested. So is that marks read back, outlast a kill or a power cut, and are listed
   when they aren't in use.
 - Saving marks replaces no file but `marks.dat`, and a draft is only saved under a free name.
 - For each anniversary, a draft's items are just the kept entries that touch it and aren't ruled
-  out. Identical articles count once. Each item begins with its date as the screen gives it, and
-  ends with the entry's note, if there is one. Their order, sources and paragraphs, and joining them
-  into a file, are only tested.
+  out. Identical articles count once, by the first of them that has the date. Each item begins with
+  its date as the screen gives it, and ends with the entry's note, if there is one. Their order,
+  sources and paragraphs, and joining them into a file, are only tested.
 
 The rest of the screen is only tested: that each key does its job, and that what was loaded and
 worked out is all drawn, under the right heading and in the right colors. That includes the notes
