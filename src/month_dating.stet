@@ -139,7 +139,8 @@ fn dates_in(months: [YearMonth], day: Day) -> List<Date> {
 }
 
 // The words can't tell "In 1851, on March 4, he was born" from "The firm, founded in 1880, on
-// January 3 opened a store". There's no doubt only if both come to the same thing.
+// January 3 opened a store". So a phrase may be dated both ways, and there's no doubt only if both
+// come to the same thing.
 pub fn either(given: Dating, usual: Dating, doubt: Flaw) -> Dating {
   claim every when: When {
     result.readings.has(when) == (given.readings.has(when) or usual.readings.has(when))

@@ -11,14 +11,7 @@ import ./when { Weekday, When }
 
 part reader, punctuation, tense, sentences, wording
 part day_phrases, weekday_runs, paired_dates, date_phrases, date_spans, given_years, shift_phrases
-part counted_days
-part day_lists
-part lone_days
-part count_lists
-part lists
-part hours
-part dashed_dates
-part openings
+part counted_days, day_lists, lone_days, count_lists, lists, hours, dashed_dates, openings
 part broken_words
 
 // `start..end` is where the phrase is in the text. `step` is taken last, as the ten days are in
@@ -262,9 +255,9 @@ fn Reader.add_phrases(
   var was_added = false
   for at, term in terms {
     is_joined = if at == 0 { closes_span } else { term.is_joined and was_added }
-    was_added = term.meaning is not :month(:of_year(_, :unknown))
-        | :date(_, :of_year(_, :unknown), _)
-      and not (shift is none and @lead.hides(term.meaning))
+    has_unknown_year =
+      term.meaning is :month(:of_year(_, :unknown)) | :date(_, :of_year(_, :unknown), _)
+    was_added = not has_unknown_year and not (shift is none and @lead.hides(term.meaning))
     if not was_added { continue }
     var meaning = if shift is none {
       @lead.apply(with_tense(term.meaning, tense))

@@ -56,7 +56,7 @@ fn Reader.is_rough_day(self, meaning: Meaning) -> Bool {
 fn mark_choices(edit passages: List<Passage>, lowered: Str) {
   var offered = Set<Size>()  // where each such phrase starts
   for at in reverse 1..passages.size {
-    before = passages[at - 1].phrases[passages[at - 1].phrases.size - 1]
+    before = passages[at - 1].last_phrase()
     after = passages[at].phrases[0]
     between = tokens.spell_plainly(lowered.slice(before.end, after.start) else continue)
     link = between.trim()
