@@ -1,45 +1,29 @@
 # Notes
 
-## Open questions
-- Only a year that's counted from another event hides the date after it. Should "the following week
-  on Friday" and "that month on the 3rd" give no date too? They're counted from publication.
-- The spec doesn't say what form the articles come in. They're read from plain text files.
-- The spec doesn't say which phrases are ambiguous. Where in doubt, the program lists one date too
-  many and marks both uncertain, since the editor can dismiss a date but can't find a missing one.
-- The spec doesn't say what "this week" is in a past year. It's the same calendar dates as this
-  Monday to Sunday, whatever weekdays they were then.
-- Every date is taken as Gregorian, and an article as written on the day it was published.
-
 ## Rules that must always hold
 1. A phrase like "yesterday" is counted from the day its own article was printed, and comes out
    right across month ends and leap years.
 2. A phrase that could mean several dates is under every one of them, and is marked uncertain until
-   I settle it.
+   I settle it. Wherever an entry is uncertain, its note says why.
 3. A vague month is never turned into an exact day, and a day that doesn't exist is never moved to
    one that does.
-4. A day shows every article that points to it: those printed before as advance notices, and those
-   printed after as later reports.
-5. The words that are highlighted are the words that gave the date, just as they were printed,
-   except that a broken word is whole.
-6. No article goes missing without my being told, and my files are never changed. Every article is
-   loaded once, and shown whole, under the right heading.
-7. Every day of a run of weekdays is listed, each under a date with that weekday. README.md says
-   when a span has only its ends.
-8. A date that's given another year is never counted from the publication day. If the words leave
+4. A date that's given another year is never counted from the publication day. If the words leave
    open whether a year, a month or a week goes with it, it's listed both ways.
-9. Wherever an entry is uncertain, its note says why.
-10. However a run is punctuated, it has the same days.
-11. A span that's listed in full has every day between its ends, across month ends and leap days,
-    and no other.
-12. Nothing that I keep or settle is lost, or lands on another article, even if the program is
-    killed or my files are rearranged. Each change is saved before it's shown.
-13. A draft has just what I kept for that week, and never gives a date as surer or more exact than
+5. A run of weekdays, or a span that's listed in full, has every one of its days and no other,
+   however it's punctuated, and across month ends and leap days. Each weekday is under a date that
+   has that weekday. README.md says when a span has only its ends.
+6. A day shows every article that points to it: those printed before as advance notices, and those
+   printed after as later reports.
+7. An article reads the same on every screen and in the draft: as it was printed, except that a
+   broken word is whole, with no letter added or lost. Its dates are those of the words as they're
+   shown, and the words that are highlighted are those that gave the date.
+8. No article goes missing without my being told, and no mark hides one. Every article is loaded
+   once, and shown whole, under the right heading.
+9. Nothing that I keep or settle is lost, or lands on another article, even if the program is killed
+   or my files are rearranged. Each change is saved before it's shown.
+10. A draft has just what I kept for that week, and never gives a date as surer or more exact than
     the screen does.
-14. Nothing is written outside the desk. My drafts are never changed, and no mark hides an article.
-15. A word that the printer broke reads the same on every screen and in the draft, and no letter is
-    added or lost.
-16. An article has the dates that it would have if its broken words had been printed as they're
-    shown.
+11. Nothing is written outside the desk, and my articles and my drafts are never changed.
 
 ## Other rules
 - "Last Tuesday" and "next Friday" mean the nearest such day. If that's in the paper's own week

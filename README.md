@@ -10,7 +10,8 @@ Name any number of files, or folders of `.txt` files. A file that's reached twic
 or link, is loaded once, under its first name. Two separate files with the same text both load.
 
 Without `--week` it starts at this week. The first screen has that week 25, 50 and 100 years ago,
-and then every year in the archive.
+and then every year in the archive. In a past year, "this week" is the same calendar dates as this
+Monday to Sunday, whatever weekdays they were then.
 
 | Key | What it does |
 |-|-|
@@ -57,7 +58,8 @@ line is its headline, and blank lines separate its paragraphs.
     last month, and should be running again next Saturday.
 
 That Thursday's article is filed under 5 January, under 3 December 1926, and, marked uncertain,
-under both 8 and 15 January.
+under both 8 and 15 January. Where it's in doubt, the program lists one date too many, since you can
+dismiss a date but can't find a missing one.
 
 A word is broken if a line ends with a letter and one hyphen (plain, typeset or soft), and the
 paragraph's next line begins with a lower-case letter. It's shown whole on every screen and in the
@@ -121,6 +123,9 @@ other phrase, such as "this Friday", is dated as it is after "him". "His last Su
 [NOTES.md](NOTES.md) says when else a phrase is uncertain.
 
 ## Other limits
+- Every date is taken as Gregorian, and an article as written on the day it was published.
+- Only a year that's counted from another event hides the date after it. "The following week on
+  Friday" and "that month on the 3rd" are counted from publication.
 - A first day with no month isn't always read. "From the 30th to the 2nd of February" is only on the
   2nd, and "from the 10th to the 14th" gives no date.
 - "Feb. 27 to 30" and "Tuesday, Jan. 10 to 14" keep the days between, though an end is misprinted.
