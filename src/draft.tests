@@ -1,8 +1,6 @@
-import ./samples
+import ./samples { january }
 
 const monday = Date { year: 2027, month: 1, day: 4 }
-
-fn january(day: time.Day) -> When { :day(Date { year: 1927, month: 1, day }) }
 
 fn with_everything_kept(archive: Archive) -> MarkBook {
   var book = MarkBook.new()

@@ -1,15 +1,6 @@
-import time { Date }
-import ./articles { Article }
+import time
 import ./marks { PhraseId }
-
-// A Thursday.
-const published = Date { year: 1927, month: 1, day: 6 }
-
-fn story_of(body: Str) -> Story {
-  Story.new(Article { published, text: "News\n{body}", file: "paper.txt", line: 1 })
-}
-
-fn january(day: time.Day) -> When { :day(Date { ..published, day }) }
+import ./samples { january, story_of }
 
 // Presses `s` under each of these days of January, and then gives how the story stands on each day.
 fn after_settling(body: Str, days: [time.Day]) -> Text {

@@ -1,13 +1,6 @@
-import time { Date }
-import ./articles { Article }
-import ./samples
+import ./samples { january, story_with_text }
 
-const published = Date { year: 1927, month: 1, day: 6 }
-const day_before: Shelf = :dated(:day(Date { year: 1927, month: 1, day: 5 }))
-
-fn story_of(text: Str) -> Story {
-  Story.new(Article { published, text, file: "a.txt", line: 1 })
-}
+const day_before: Shelf = :dated(january(5))
 
 fn marked(pieces: [Piece]) -> Text {
   pieces.map(piece => if piece.is_phrase { "[{piece.text}]" } else { piece.text }).join("")
@@ -15,17 +8,17 @@ fn marked(pieces: [Piece]) -> Text {
 
 test "an excerpt is the words around the phrase, within its paragraph" {
   filler = "café ".repeat(30)
-  story = story_of("Fire\nFirst.\n{filler}burned yesterday, not today, {filler}\nLast.")
+  story = story_with_text("Fire\nFirst.\n{filler}burned yesterday, not today, {filler}\nLast.")
   expect marked(excerpt(story, day_before))
     == "… {"café ".repeat(11)}burned [yesterday], not today, {"café ".repeat(10)}…"
-  expect marked(excerpt(story_of("Fire\nA.\nIt was last night.\nB."), day_before))
+  expect marked(excerpt(story_with_text("Fire\nA.\nIt was last night.\nB."), day_before))
     == "It was [last night]."
-  expect excerpt(story_of("Fire yesterday"), day_before) == []
+  expect excerpt(story_with_text("Fire yesterday"), day_before) == []
 }
 
 test "highlighting marks just the phrase, and loses no text" (before: Text, after: Text) {
   text = "Fire\n{before}. Yesterday. {after}"
-  story = story_of(text)
+  story = story_with_text(text)
   lines = [headline(story, day_before)] + body(story, day_before)
   expect lines.map(line => line.map(piece => piece.text).join("")).join("\n") == text
   expect lines.any(line => line.has(Piece { text: "Yesterday", is_phrase: true }))

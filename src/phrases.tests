@@ -1,14 +1,5 @@
 import time { Date }
-import ./when { When }
-
-fn brief(when: When) -> Text {
-  match when {
-    :day(date) => "{date}"
-    :week(monday) => "week {monday}"
-    :month(month) => "{month}"
-    :year(year) => "{year}"
-  }
-}
+import ./samples { brief }
 
 fn phrases_in(text: Str, published: Date) -> List<Phrase> {
   find(text, published).flat_map(passage => passage.phrases)

@@ -1,6 +1,32 @@
-// A small archive for the tests to share.
-import ./articles
+// Dates, stories and a small archive for the tests to share.
+import time { Date }
 import ./archive { Archive }
+import ./articles { Article }
+import ./story { Story }
+import ./when { When }
+
+// A Thursday.
+pub const usual_day = Date { year: 1927, month: 1, day: 6 }
+
+pub fn january(day: time.Day) -> When { :day(Date { ..usual_day, day }) }
+
+pub fn brief(when: When) -> Text {
+  match when {
+    :day(date) => "{date}"
+    :week(monday) => "week {monday}"
+    :month(month) => "{month}"
+    :year(year) => "{year}"
+  }
+}
+
+// The first line of `text` is the headline.
+pub fn story_with_text(text: Str, published: Date = usual_day) -> Story {
+  Story.new(Article { published, text, file: "paper.txt", line: 1 })
+}
+
+pub fn story_of(body: Str, published: Date = usual_day) -> Story {
+  story_with_text("News\n{body}", published)
+}
 
 pub fn archive_of(contents: Str) -> Archive {
   Archive.new(articles.parse("paper.txt", contents).articles)

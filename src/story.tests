@@ -1,29 +1,16 @@
 // Where a sentence is filed, when it's an article of its own.
 import time { Date }
+import ./samples { brief, story_of, usual_day }
 import ./when { Weekday }
-
-// A Thursday.
-const usual_day = Date { year: 1927, month: 1, day: 6 }
-
-fn story_of(sentence: Str, published: Date = usual_day) -> Story {
-  Story.new(Article { published, text: "News\n{sentence}", file: "paper.txt", line: 1 })
-}
-
-fn brief(shelf: Shelf) -> Text {
-  match shelf {
-    :dated(:day(date)) => "{date}"
-    :dated(:week(monday)) => "week {monday}"
-    :dated(:month(month)) => "{month}"
-    :dated(:year(year)) => "{year}"
-    :undated(_) => "no date"
-  }
-}
 
 // Gives every shelf in order, with a question mark where the story is uncertain.
 fn filed(sentence: Str, published: Date = usual_day) -> Text {
   story = story_of(sentence, published)
   var shelves = story.shelves()
-    .map(shelf => "{brief(shelf)}{if story.is_uncertain_on(shelf) { "?" } else { "" }}")
+    .map(shelf => {
+      name = if shelf is :dated(when) { brief(when) } else { "no date" }
+      "{name}{if story.is_uncertain_on(shelf) { "?" } else { "" }}"
+    })
     .sorted()
   shelves.dedup()
   shelves.join(" ")

@@ -1,9 +1,5 @@
-import time { Date }
 import ./marks { Marks, PhraseId }
-import ./samples
-import ./when { When }
-
-fn january(day: time.Day) -> When { :day(Date { year: 1927, month: 1, day }) }
+import ./samples { january }
 
 test "a mark is unused if its article no longer has its date" {
   archive = samples.archive_of("Published: 1927-01-06\nFair\nNext Friday and Saturday.")
