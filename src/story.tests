@@ -1,27 +1,10 @@
 // Where a sentence is filed, when it's an article of its own.
 import time { Date }
-import ./samples { brief, story_of, usual_day }
+import ./samples { story_of }
 import ./when { Weekday }
-
-// Gives every shelf in order, with a question mark where the story is uncertain.
-fn filed(sentence: Str, published: Date = usual_day) -> Text {
-  story = story_of(sentence, published)
-  var shelves = story.shelves()
-    .map(shelf => {
-      name = if shelf is :dated(when) { brief(when) } else { "no date" }
-      "{name}{if story.is_uncertain_on(shelf) { "?" } else { "" }}"
-    })
-    .sorted()
-  shelves.dedup()
-  shelves.join(" ")
-}
-
-// Gives the words of each phrase, once each.
-fn highlighted(sentence: Str, published: Date = usual_day) -> List<Text> {
-  story = story_of(sentence, published)
-  var phrases = story.mentions.map(mention => Text(story.article.text[mention.start..mention.end]))
-  phrases.dedup()
-  phrases
+import ./filing/helpers {
+  Style, after, dates_near, filed, from_to, highlighted, moved_by, on_days, ordinal_in_words,
+  printed_on, span_links, ways_to_list, ways_to_name, ways_to_span, ways_to_write,
 }
 
 test "the days of a list share its words" {
@@ -88,32 +71,6 @@ test "a weekday with no date of its own is looked for near the list's dates" {
     == "1927-01-21? 1927-01-22"
 }
 
-// Any day from 1900 to 2079.
-fn printed_on(day: u16) -> Date { after(Date { year: 1900, month: 1, day: 1 }, day) }
-
-fn after(date: Date, days: Int) -> Date {
-  date.plus_days(days) else panic("that's off the calendar")
-}
-
-// What `filed` gives for a story that's on just these days.
-fn on_days(dates: [Date], is_certain: Bool) -> Text {
-  Set.of(dates).keys().sorted().map(date => "{date}{if is_certain { "" } else { "?" }}").join(" ")
-}
-
-table Style  | between: Str | before_last: Str | is_choice: Bool {
-  commas     | ", "         | " and "          | false
-  all_commas | ", "         | ", and "         | false
-  ands       | " and "      | " and "          | false
-  choice     | ", "         | " or "           | true
-  ors        | ", or "      | ", or "          | true
-}
-
-fn Style.list(self, items: [Text]) -> Text {
-  last = items.size - 1
-  if last == 1 and self is :all_commas { return items.join(" and ") }
-  "{items[..last].join(@between)}{@before_last}{items[last]}"
-}
-
 const shared_words: [Str] = [
   "It is _.",
   "It is last _.",
@@ -164,8 +121,6 @@ test "each day of a list is dated as if it stood alone" (
   }
 }
 
-const span_links: [Str] = [" to ", " until ", " through ", " till ", " thru ", "-", "–", " - "]
-
 test "a span has every day from its first weekday to its last" (
   first: Weekday,
   last: Weekday,
@@ -190,33 +145,6 @@ test "a span has every day from its first weekday to its last" (
       expect highlighted("Court sat from {span}.", published) == [span]
     }
   }
-}
-
-// A first date within six weeks of publication, and then up to five more, each within a week.
-fn dates_near(published: Date, start: u8, gaps: [u8]) -> List<Date> {
-  var dates: List<Date> = [after(published, Int(start % 84) - 42)]
-  for gap in gaps.first_items(5) { dates.push(after(dates[dates.size - 1], 1 + gap % 7)) }
-  dates
-}
-
-// Writes the dates in each of the usual ways. A month is only named once, except in the last way.
-fn ways_to_write(dates: [Date]) -> List<List<Text>> {
-  var month_first = List<Text>(), day_first = List<Text>()
-  for at, date in dates {
-    month = when.month_name(date.month)
-    opens_month = dates.get(at - 1)?.month != date.month
-    closes_month = dates.get(at + 1)?.month != date.month
-    short = if month.size > 4 { "{month[..3]}." } else { "{month}" }
-    month_first.push(if opens_month { "{short} {date.day}" } else { "{date.day}" })
-    day_first.push(if closes_month { "the {date.day}th of {month}" } else { "the {date.day}th" })
-  }
-
-  in_full = dates.map(date => "{when.month_name(date.month)} {date.day}")
-  [month_first, day_first, in_full]
-}
-
-fn ways_to_list(dates: [Date], style: Style) -> List<Text> {
-  ways_to_write(dates).map(names => style.list(names))
 }
 
 test "a list with its dates is on those dates alone" (
@@ -368,29 +296,6 @@ test "a year that belongs to something else leaves a date alone" {
   expect filed("On January 3 the next year's work begins.") == "1927-01-03"
   expect filed("'It was January 3' 20 men said.") == "1927-01-03"
   expect filed("It was held on the 3rd, 1200 sheep being sold.") == "1927-01-03"
-}
-
-// The ways to name these dates, or their months, with the shelves that each must give.
-fn ways_to_name(dates: [Date], style: Style) -> List<(Text, Text)> {
-  date = dates[0]
-  month = when.month_name(date.month)
-  var ways: List<(Text, Text)> = [
-    ("{month} {date.day}", "{date}"),
-    ("the {date.day}th day of {month}", "{date}"),
-    ("{when.weekday_name(date)}, {date.day} {month}", "{date}"),
-    ("the month of {month}", "{date.year_month()}"),
-  ]
-
-  // One year at the end dates the whole list, so here it has to be the first date's too.
-  if dates[dates.size - 1].year != date.year { ways.clear() }
-  weekdays = style.list(dates.map(each => Text(when.weekday_name(each))))
-  for list in ways_to_list(dates, style) {
-    ways.push(("{weekdays}, {list}", on_days(dates, is_certain: not style.is_choice)))
-  }
-
-  in_full = dates.map(each => "{when.month_name(each.month)} {each.day}")
-  ways.push((style.list(in_full), on_days(dates, is_certain: not style.is_choice)))
-  ways
 }
 
 test "a date that's given a year is in that year, whenever it's printed" (
@@ -576,12 +481,6 @@ test "however a list and its dates are punctuated, it's on those dates alone" (
   }
 }
 
-// What `filed` gives for a story that's on every day from `first` to `last`.
-fn from_to(first: Str, last: Str, is_certain: Bool = true) -> Text {
-  (some(start), some(end)) = (Date.parse(first), Date.parse(last)) else panic("that isn't a date")
-  on_days(start.through(end), is_certain)
-}
-
 test "a span of dates keeps its middle" {
   span = each(
     "January 10 to January 14",
@@ -650,33 +549,6 @@ test "dates that only look like the ends of a span have nothing between them" {
   expect filed("It is open from 9 until the 14th of January.") == "1927-01-14"
   expect filed("He went on Jan. 3 to the 5th floor.") == "1927-01-03"
   expect filed("It was moved from Jan. 14 to the 10th.") == "1927-01-14"
-}
-
-// The usual ways to write a span, with "_" for its link.
-fn ways_to_span(first: Date, last: Date) -> List<Text> {
-  (from, to) = (when.month_name(first.month), when.month_name(last.month))
-  (opening, closing) = (when.weekday_name(first), when.weekday_name(last))
-  var ways: List<Text> = [
-    "{from} {first.day}_{to} {last.day}",
-    "{from} the {first.day}th_{to} the {last.day}th",
-    "{first.day} {from}_{last.day} {to}",
-    "the {first.day}th of {from}_the {last.day}th of {to}",
-    "{opening}, {from} {first.day}_{closing}, {to} {last.day}",
-    "{opening}, {from} {first.day},_{closing}, {to} {last.day}",
-    "{from} {first.day}_{closing} evening, {to} {last.day}",
-  ]
-
-  if first.year_month() == last.year_month() {
-    ways += [
-      "{from} {first.day}_{last.day}",
-      "{from} {first.day}_the {last.day}th",
-      "the {first.day}th_the {last.day}th of {to}",
-      "{opening} the {first.day}th_{closing} the {last.day}th of {to}",
-      "{opening} {first.day}_{closing} {last.day} {to}",
-    ]
-  }
-
-  ways
 }
 
 test "a span of up to 31 dates has every day between its ends, and no other" (
@@ -1781,13 +1653,6 @@ test "days before or after a day are counted from it" {
   expect filed("It burned the night before last Tuesday") == "1926-12-27? 1927-01-03?"
 }
 
-// What `filed` gives for a story that's so many days from each reading of a sentence's one phrase.
-fn moved_by(days: Int, sentence: Str, published: Date) -> Text {
-  alone = story_of(sentence, published).mentions[0].dating
-  dates = alone.readings.map(reading => after(reading.first_day(), days))
-  on_days(dates, is_certain: not alone.is_uncertain())
-}
-
 test "days or weeks before or after any day are counted from each of its readings" (
   start: u16,
   count: u8,
@@ -2370,20 +2235,6 @@ const joining_words = """
   and because but if nor once or provided so that though unless when whenever where whereas whether
   while yet
   """
-
-fn ordinal_in_words(day: time.Day) -> Text {
-  words = """
-    first second third fourth fifth sixth seventh eighth ninth tenth eleventh twelfth thirteenth
-    fourteenth fifteenth sixteenth seventeenth eighteenth nineteenth twentieth
-    """.words()
-    .list()
-  match day {
-    30 => "thirtieth"
-    31 => "thirty-first"
-    21..=29 => "twenty-{words[day - 21]}"
-    else => words[day - 1]
-  }
-}
 
 test "a day with no month is read before any mark, preposition or conjunction as it is before at" (
   number: time.Day,
