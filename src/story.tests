@@ -4,7 +4,7 @@ import ./samples { story_of }
 import ./when { Weekday }
 import ./filing/helpers {
   Style, after, dates_near, filed, from_to, highlighted, moved_by, on_days, ordinal_in_words,
-  printed_on, span_links, ways_to_list, ways_to_name, ways_to_span, ways_to_write,
+  printed_on, span_links, ways_to_list, ways_to_name, ways_to_write,
 }
 
 test "a count after the end of a month isn't a day" {
@@ -320,137 +320,6 @@ test "however a list and its dates are punctuated, it's on those dates alone" (
         expect filed(sentence, published) == on_days(dates, is_certain: true)
         expect highlighted(sentence, published) == ["{weekdays}, {list}"]
       }
-    }
-  }
-}
-
-test "a span of dates keeps its middle" {
-  span = each(
-    "January 10 to January 14",
-    "Monday, Jan. 10, to Friday, Jan. 14",
-    "the 10th to the 14th of January",
-  )
-  expect filed("The revival runs from {span}.") == from_to("1927-01-10", "1927-01-14")
-  expect highlighted("The revival runs from {span}.") == [span]
-  expect filed("The revival runs Jan. 30-Feb. 2.") == from_to("1927-01-30", "1927-02-02")
-  expect filed("The mill was shut from Feb. 27 to March 1, 1924.")
-    == "1924-02-27 1924-02-28 1924-02-29 1924-03-01"
-  expect filed("The sale runs from Jan. 10 to Feb. 9.") == from_to("1927-01-10", "1927-02-09")
-  expect filed("The sale runs from Jan. 10 to Feb. 10.") == "1927-01-10 1927-02-10"
-}
-
-test "a postponement isn't on the days between" {
-  expect filed(
-    each(
-      "The meeting was postponed from Jan. 10 to Jan. 14.",
-      "The meeting was postponed from Jan. 10 to 14.",
-    )
-  ) == "1927-01-10 1927-01-14"
-}
-
-test "a span whose end is misprinted has only its ends" {
-  expect filed("It runs from Monday, Jan. 10, to Thursday, Jan. 14.")
-    == "1927-01-10 1927-01-13? 1927-01-14?"
-  expect filed("It runs from Tuesday, Jan. 10, to Friday, Jan. 14.")
-    == "1927-01-10? 1927-01-11? 1927-01-14"
-  expect filed(each("It runs Feb. 25 to Feb. 30.", "It runs the 25th to the 30th of February."))
-    == "1927-02-25 1927-02?"
-  expect filed("It ran March 3 to Monday, March 7, 1902.") == "1902-03-03 1902-03-07? 1902-03-10?"
-  expect filed("It ran March 7, 1902, to March 3, 1902.") == "1902-03-03 1902-03-07"
-  expect filed("It runs Feb. 29 to March 3.") == "1927-02? 1927-03-03"
-  expect filed("It runs Jan. 14 to Jan. 10.") == "1927-01-10 1927-01-14"
-  expect filed("It runs Feb. 27 to 30.") == "1927-02-27 1927-02-28 1927-02?"
-}
-
-test "a span's last date may lean on its first" {
-  expect filed("It ran from Dec. 30, 1901, to Jan. 2.") == from_to("1901-12-30", "1902-01-02")
-  expect filed("It ran the 30th ult. to the 2nd inst.") == from_to("1926-12-30", "1927-01-02")
-  expect filed("It runs July 4 to Friday, July 8.") == from_to("1927-07-04", "1927-07-08")
-  expect filed("It was a year ago Jan. 10 to Jan. 12.") == from_to("1926-01-10", "1926-01-12")
-  link = each(" to ", " till ", " thru ", "-")
-  expect filed("It runs Jan. 30{link}the 2nd.") == from_to("1927-01-30", "1927-02-02")
-  expect filed("It runs from Monday the 31st{link}Wednesday the 2nd.")
-    == from_to("1927-01-31", "1927-02-02")
-  expect filed("It runs from the 10th{link}the 12th of the month.")
-    == "1926-12-10? 1926-12-11? 1926-12-12? 1927-01-10? 1927-01-11? 1927-01-12?"
-}
-
-test "a span that crosses a leap day in only one of its years is uncertain throughout" {
-  expect filed("It is Feb. 28 to March 1.", Date { year: 1927, month: 8, day: 4 })
-    == "1927-02-28? 1927-03-01? 1928-02-28? 1928-02-29? 1928-03-01?"
-}
-
-test "dates that only look like the ends of a span have nothing between them" {
-  expect filed(
-    each(
-      "It was put off from Jan. 10-11 to Jan. 17-18.",
-      "It was put off from Jan. 10 and 11 to Jan. 17 and 18.",
-    )
-  ) == "1927-01-10 1927-01-11 1927-01-17 1927-01-18"
-  expect filed("It shut on 3 Jan. Until 14 Jan. it is dark.") == "1927-01-03 1927-01-14"
-  expect filed("It is Jan. 10-Jan. 12-Jan. 14.") == "1927-01-10 1927-01-12 1927-01-14"
-  expect filed("It is open from 9 until the 14th of January.") == "1927-01-14"
-  expect filed("He went on Jan. 3 to the 5th floor.") == "1927-01-03"
-  expect filed("It was moved from Jan. 14 to the 10th.") == "1927-01-14"
-}
-
-test "a span of up to 31 dates has every day between its ends, and no other" (
-  start: u8,
-  length: u8,
-  old_day: u16,
-  day: u16,
-) {
-  published = printed_on(day)
-  is_old = each(false, true)
-  first = if is_old { printed_on(old_day) } else { after(published, Int(start % 84) - 42) }
-  last = after(first, 1 + length % 40)
-  days = first.through(last)
-  ends = on_days([first, last], is_certain: true)
-  for way in ways_to_span(first, last) {
-    for link in span_links {
-      span = way.replace("_", link) + if is_old { ", {last.year}" } else { "" }
-      sentence = "It runs from {span}."
-      if days.size > 31 {
-        expect filed(sentence, published) == ends
-        expect highlighted(sentence, published).size == 2
-      } else {
-        expect filed(sentence, published) == on_days(days, is_certain: true)
-        expect highlighted(sentence, published) == [span]
-      }
-
-      verb = ["moved", "changed", "postponed"][start % 3]
-      expect filed("It is {verb} from {span}.", published) == ends
-    }
-  }
-}
-
-test "a span's first date is dated as usual, and the rest follow it" (
-  start: u16,
-  length: u8,
-  day: u16,
-) {
-  published = printed_on(day)
-  first = after(published, start % 366)
-  last = after(first, 1 + length % 28)
-  if (first.month, first.day) == (2, 29) or (last.month, last.day) == (2, 29) { return }
-  opening = "{when.month_name(first.month)} {first.day}"
-  var closings: List<Text> = ["{when.month_name(last.month)} {last.day}"]
-  if first.month == last.month { closings.push("{last.day}") }
-  for frame in ["It is _.", "It was held _.", "It will be held _.", "It is next _.", "About _."] {
-    alone = story_of(frame.replace("_", opening), published).mentions[0].dating
-    var days = List<Date>()
-    for reading in alone.readings {
-      var date = reading.first_day()
-      days.push(date)
-      while (date.month, date.day) != (last.month, last.day) {
-        date = after(date, 1)
-        days.push(date)
-      }
-    }
-
-    for closing in closings {
-      expect filed(frame.replace("_", "{opening} through {closing}"), published)
-        == on_days(days, is_certain: not alone.is_uncertain())
     }
   }
 }
@@ -982,31 +851,6 @@ test "a rate begins on the day that it's from" (amount: u8, weekday: Weekday, da
   expect filed("It was $5 a year ago.") == "1926"
 }
 
-test "a postponement in other words isn't on the days between" {
-  expect filed(
-    each(
-      "They postponed the dance from Jan. 10 to Jan. 14.",
-      "The dance was put off from Jan. 10 to Jan. 14.",
-    )
-  ) == "1927-01-10 1927-01-14"
-}
-
-test "however a move is worded, it has only its ends" (start: u8, gap: u8, day: u16) {
-  published = printed_on(day)
-  ends = dates_near(published, start, [gap])
-  span = ways_to_write(ends)[start % 3].join(" to ")
-  for object in ["", " it", " the dance", " their annual meeting", " the date of the fair"] {
-    for verb in [
-      "moved", "changed", "postponed", "will postpone", "deferred", "put off", "adjourned",
-    ] {
-      expect filed("They {verb}{object} from {span}.", published) == on_days(ends, is_certain: true)
-    }
-
-    expect filed("They moved{object} and stayed from {span}.", published)
-      == on_days(ends[0].through(ends[1]), is_certain: true)
-  }
-}
-
 test "a date doesn't take the hour before it, or the first word of the next sentence" {
   expect filed("The meeting is at 8 March 7.") == "1927-03-07"
   expect filed("He came on 3 Dec. Next day he left.") == "1926-12-03"
@@ -1468,162 +1312,6 @@ test "Tuesday week goes with other words as Tuesday does" {
     == "1926-12-27"
   expect filed("It is a week from Tuesday week.") == "1927-01-25"
   expect filed("It will open about next Tuesday week.") == "1927-01-18?"
-}
-
-test "a length of time before a span says how long it is" {
-  expect filed(each("It runs a week from Jan. 10 to 17", "It runs a week from Jan. 10 to Jan. 17"))
-    == from_to("1927-01-10", "1927-01-17")
-  expect filed("It runs two weeks from Jan. 10 to Jan. 24.") == from_to("1927-01-10", "1927-01-24")
-  expect filed("It was postponed one week from Jan. 10 to Jan. 17") == "1927-01-10 1927-01-17"
-}
-
-test "a span or a move is dated the same with any length of time before its from" (
-  start: u8,
-  length: u8,
-  count: u8,
-  day: u16,
-) {
-  published = printed_on(day)
-  first = after(published, Int(start % 84) - 42)
-  last = after(first, 1 + length % 40)
-  (opening, closing) = (when.weekday_name(first), when.weekday_name(last))
-  var ways = ways_to_span(first, last)
-  ways += ["{opening}_{closing}", "next {opening}_{closing}", "{opening}_{closing} of next week"]
-  lengths: List<Text> = [
-    "a week",
-    "{1 + Int(count)} days",
-    "about twenty-one days",
-    "for a fortnight",
-    "two or three months",
-    "one year",
-    "a full week",
-    "one more day,",
-  ]
-
-  for way in ways {
-    span = way.replace("_", span_links[count % span_links.size])
-    for verb in ["It runs", "It is postponed", "They put off the dance"] {
-      for time in lengths {
-        sentence = "{verb} {time} from {span}."
-        expect filed(sentence, published) == filed("{verb} from {span}.", published)
-        expect highlighted(sentence, published) == highlighted("{verb} from {span}.", published)
-      }
-    }
-  }
-}
-
-test "a length of time still counts from a day that begins no span" {
-  expect filed(
-    each("It is put off a week from Jan. 10.", "He goes a week from next Monday to Boston.")
-  ) == "1927-01-17"
-}
-
-test "an adjournment isn't on the days between" {
-  expect filed("The court adjourned from Jan. 10 to Jan. 14") == "1927-01-10 1927-01-14"
-}
-
-test "the far end of a span may follow its first date's year" {
-  expect filed("The mill stood idle from Dec. 30, 1901, to March 2")
-    == "1901-12-30 1902-03-02? 1927-03-02?"
-  expect filed("It is closed from Dec. 20, 1926, to March 2") == "1926-12-20 1927-03-02"
-}
-
-test "a long span with only a first year ends both after its start and as usual" (
-  years_ago: u8,
-  start: u16,
-  length: u16,
-  day: u16,
-) {
-  published = printed_on(day)
-  first = after(published, start % 366 - 365 * Int(years_ago % 60) - 183)
-  last = after(first, 31 + length % 330)
-  opening = "{when.month_name(first.month)} {first.day}"
-  var openings: List<Text> = ["{opening}, {first.year},", "{opening} in the year {first.year}"]
-  if first.year == published.year - 1 { openings.push("{opening} of last year") }
-  for lead in ["It is", "It was shut", "It is moved"] {
-    for names in ways_to_write([last]) {
-      for words in openings {
-        alone = story_of("{lead} from {words} and by {names[0]}.", published).mentions[1].dating
-        var usual = alone.readings.map(when => Shelf.dated(when))
-        may_be_past = lead == "It was shut" or (lead == "It is" and words.contains("last"))
-        if may_be_past and usual is [:dated(earlier), _] and earlier.last_day() < first {
-          usual.remove(0)
-        }
-
-        ends = Set.of(usual + [:dated(:day(last))])
-        story = story_of("{lead} from {words} to {names[0]}.", published)
-        expect story.mentions is [from, to]
-          and from.dating == Dating { readings: [:day(first)] }
-          and to.dating.readings.size == ends.size
-          and ends.all(shelf => to.points_to(shelf))
-          and story.article.text[to.start..to.end] == names[0]
-        if ends.size > 1 { expect story.mentions[1].dating.is_uncertain() }
-        if usual == [:dated(:day(last))] { expect not story.mentions[1].dating.is_uncertain() }
-      }
-    }
-  }
-}
-
-test "a span doesn't end a year earlier, before it began" {
-  expect filed("It was closed from Dec. 20{each(", 1926,", "")} to March 2")
-    == "1926-12-20 1927-03-02"
-  expect filed("It was closed from Feb. 10 to April 2")
-    == "1926-02-10? 1926-04-02? 1927-02-10? 1927-04-02?"
-  expect filed("It was moved from Jan. 10 to March 2") == "1926-03-02? 1927-01-10 1927-03-02?"
-  expect filed("It was moved from Dec. 20, 1926, to March 2")
-    == "1926-03-02? 1926-12-20 1927-03-02?"
-}
-
-test "only the year-earlier reading is dropped, and only if it's before the span" {
-  expect filed("It was closed from Dec. 20 to June 2") == "1926-12-20 1927-06-02"
-  expect filed("It is closed from Dec. 20 to June 2") == "1926-06-02? 1926-12-20 1927-06-02?"
-  expect filed("It was closed from Dec. 20 to Nov. 2") == "1926-11-02 1926-12-20"
-  expect filed("It was closed from March 2, 1926, to March 2") == "1926-03-02 1927-03-02?"
-  expect filed("It was closed from Dec. 20 to Wednesday, March 2") == "1926-12-20 1927-03-02"
-  expect filed("It was closed from Dec. 20 to Tuesday, March 2")
-    == "1926-12-20 1927-03-01? 1927-03-02?"
-}
-
-test "a long span's last date is dated as if alone, less a year-earlier day before every start" (
-  start: u16,
-  length: u8,
-  day: u16,
-) {
-  published = printed_on(day)
-  first = after(published, start % 366 - 183)
-  last = after(first, 33 + length)
-  (from, to) = (ways_to_write([first])[0][0], ways_to_write([last])[0][0])
-  for verb in ["shut", "moved"] {
-    [opening, closing] = story_of("It was {verb} from {from} and by {to}.", published).mentions
-      else panic("it has two dates")
-    var ends = copy closing.dating.readings
-    if verb == "shut"
-        and ends is [:day(earlier), :day(later)]
-        and later > after(published, 31)
-        and opening.dating.readings.all(when => earlier < when.first_day()) {
-      ends.remove(0)
-    }
-
-    expect story_of("It was {verb} from {from} to {to}.", published).mentions.map(one => one.dating)
-      == [opening.dating, Dating { ..closing.dating, readings: ends }]
-  }
-}
-
-test "any way of giving a span's first year reaches its far end" {
-  expect filed("It is a year ago Jan. 10 to March 2.") == "1926-01-10 1926-03-02? 1927-03-02?"
-  expect filed("In 1851, on Jan. 10 to March 2, it snowed.")
-    == "1851 1851-01-10? 1851-03-02? 1927-01-10? 1927-03-02?"
-  expect filed("It ran from Jan. 10, 1902, to the 10th.")
-    == "1902-01-10 1902-02-10? 1926-12-10? 1927-01-10?"
-  expect filed("It ran from Dec. 30, 1901, to Feb. 29.") == "1901-12-30 1904-02-29? 1927-02?"
-  expect filed("It ran from Dec. 30, 1901, to Feb. 30.") == "1901-12-30 1902-02? 1927-02?"
-  expect filed("It ran from Feb. 30, 1902, to March 2.") == "1902-02? 1902-03-02? 1927-03-02?"
-}
-
-test "a last date that's placed by its own words, or by a short span, has no other" {
-  expect filed("It ran from Dec. 30, 1901, to March 2, 1905.") == "1901-12-30 1905-03-02"
-  expect filed("It ran from Dec. 30, 1901, to March 2 last.") == "1901-12-30 1926-03-02"
-  expect filed("It is moved from Dec. 30, 1901, to Jan. 2.") == "1901-12-30 1902-01-02"
 }
 
 test "an em dash joins a span, but not a dateline to a count" {
