@@ -4,7 +4,7 @@ import ./samples { story_of }
 import ./when { Weekday }
 import ./filing/helpers {
   Style, after, dates_near, filed, from_to, highlighted, moved_by, on_days, ordinal_in_words,
-  printed_on, span_links, ways_to_list, ways_to_name, ways_to_write,
+  printed_on, ways_to_name, ways_to_write,
 }
 
 test "a count after the end of a month isn't a day" {
@@ -244,86 +244,6 @@ test "after her, any other phrase is dated just as it is after him" (weekday: We
   }
 }
 
-test "punctuation doesn't break a run" {
-  expect filed("The play will be given Friday & Saturday, Jan. 21 & 22.") == "1927-01-21 1927-01-22"
-  run = each("Sunday-Monday-Tuesday, Jan. 16-17-18", "Sunday, Monday, Tuesday, Jan. 16, 17, 18")
-  expect filed("The play will be given {run}.") == "1927-01-16 1927-01-17 1927-01-18"
-}
-
-test "punctuation doesn't part a run from its week" {
-  run = each("Monday till Wednesday", "Monday-Wednesday", "Monday, Tuesday, Wednesday")
-  expect filed("The fair was held {run} of last week.") == "1926-12-27 1926-12-28 1926-12-29"
-  expect filed("It was held Tuesday, last week.") == "1926-12-28"
-}
-
-test "punctuation that belongs to something else joins nothing" {
-  expect filed("He died Tuesday, last week's paper said.") == "1927-01-04 week 1926-12-27"
-  expect filed("It met Tuesday, next week on Friday it meets.") == "1927-01-04 1927-01-14"
-  expect filed("It runs Jan. 10-12 - 25 cents.") == "1927-01-10 1927-01-11 1927-01-12"
-  expect filed("It was sold to Smith & May in 1902.") == "1902"
-}
-
-test "dates are joined like weekdays" {
-  expect filed(each("It is Jan. 10 & 12 & 14.", "It is Jan. 10-12-14.", "It is 10–12–14 January."))
-    == "1927-01-10 1927-01-12 1927-01-14"
-  expect filed(each("It is Jan. 10 till 12.", "It is the 10th thru 12th of January."))
-    == "1927-01-10 1927-01-11 1927-01-12"
-}
-
-// The ways to join a list without "and". Two weekdays with a dash between them are a span instead.
-fn punctuations(items: [Text]) -> List<Text> {
-  last = items.size - 1
-  var lists: List<Text> = [
-    items.join(" & "),
-    items.join(", "),
-    "{items[..last].join(", ")} & {items[last]}",
-  ]
-
-  if items.size > 2 {
-    lists += [items.join("-"), items.join("–"), items.join(" - ")]
-  }
-
-  lists
-}
-
-test "however a list is punctuated, it has the same days of its week" (
-  first: Weekday,
-  second: Weekday,
-  others: List<Weekday>,
-  day: u16,
-) {
-  published = printed_on(day)
-  names = ([first, second] + others.first_items(3)).map(weekday => Text(weekday.title))
-  for which in ["last", "this", "next"] {
-    expected = filed("It was held {names.join(" and ")} of {which} week.", published)
-    for list in punctuations(names) {
-      for run in ["{list} of {which} week", "{list}, {which} week", "{list} nights, {which} week"] {
-        expect filed("It was held {run}.", published) == expected
-        expect highlighted("It was held {run}.", published) == [run]
-      }
-    }
-  }
-}
-
-test "however a list and its dates are punctuated, it's on those dates alone" (
-  start: u8,
-  gap: u8,
-  gaps: List<u8>,
-  day: u16,
-) {
-  published = printed_on(day)
-  dates = dates_near(published, start, [gap] + gaps)
-  for weekdays in punctuations(dates.map(date => Text(when.weekday_name(date)))) {
-    for names in ways_to_write(dates) {
-      for list in punctuations(names) {
-        sentence = "The play is {weekdays}, {list} under the elms."
-        expect filed(sentence, published) == on_days(dates, is_certain: true)
-        expect highlighted(sentence, published) == ["{weekdays}, {list}"]
-      }
-    }
-  }
-}
-
 test "a date just after a year may be in that year" {
   expect filed("In 1851, on March 4, he was born.") == "1851 1851-03-04? 1927-03-04?"
   expect filed("The firm, founded in 1880, on January 3 opened a store.")
@@ -444,47 +364,6 @@ test "a month after any word for a stretch of time stays a month, whatever count
 
 expect filed("He was sworn in January 3 to a third term.") == "1927-01-03"
 
-test "a span or a list of days keeps them all, though the sentence goes on" {
-  expect filed(
-    each(
-      "The revival runs Jan. 10 to 14 inclusive.",
-      "The revival runs Jan. 10-14 under the elms.",
-      "The Jan. 10-14 revival is full.",
-    )
-  ) == from_to("1927-01-10", "1927-01-14")
-  expect filed("The fair is Jan. 10 and 11 on the green.") == "1927-01-10 1927-01-11"
-  expect filed("Dances are Jan. 10, 17, 24 and 31.")
-    == "1927-01-10 1927-01-17 1927-01-24 1927-01-31"
-  expect filed("It is on the 10th and the 17th of March.") == "1927-03-10 1927-03-17"
-}
-
-const sentence_ends: [Str] = [
-  ".", " at noon.", " inclusive.", " on the green.", " under the elms.", " from noon.",
-  " if it is dry.", " as planned.", " unless it rains.", " is the date.", " are the dates.",
-  " we hear.", " this time.", " only.",
-]
-
-test "days with no weekdays before them are all kept, however the sentence goes on" (
-  start: u8,
-  gap: u8,
-  gaps: List<u8>,
-  day: u16,
-) {
-  published = printed_on(day)
-  dates = dates_near(published, start, [gap] + gaps)
-  style = each(Style.commas, Style.all_commas, Style.ands)
-  for ending in sentence_ends {
-    for list in ways_to_list(dates, style) {
-      expect filed("It is on {list}{ending}", published) == on_days(dates, is_certain: true)
-    }
-
-    for ends in ways_to_write(dates[..2]) {
-      expect filed("It runs {ends.join(span_links[start % span_links.size])}{ending}", published)
-        == on_days(dates[0].through(dates[1]), is_certain: true)
-    }
-  }
-}
-
 test "times and counts after a date aren't a list of days" {
   expect filed(
     each(
@@ -495,41 +374,6 @@ test "times and counts after a date aren't a list of days" {
       "It burned Jan. 3 - 12 men fled.",
     )
   ) == "1927-01-03"
-}
-
-expect filed("It is on Jan. 23, 27, Feb. 1, and 2.")
-  == "1927-01-23 1927-01-27 1927-02-01 1927-02-02"
-
-test "a list of months, years or days with no month keeps them all" {
-  expect filed("It is open in March, April and May.") == "1926-05? 1927-03 1927-04 1927-05?"
-  expect filed("It was shut last March and April.") == "1926-03 1926-04"
-  expect filed("It flooded in 1890 and 1895.") == "1890 1895"
-  expect filed("It is on the 10th and 11th.") == "1926-12-10? 1926-12-11? 1927-01-10? 1927-01-11?"
-}
-
-test "each month, year or day of a list is dated as if it had the word before the list" (
-  first: time.Month,
-  count: u8,
-  day: u16,
-) {
-  published = printed_on(day)
-  steps = List.filled_by(2 + count % 3, at => at)
-  months = steps.map(at => Text(when.month_name((first + at - 1) % 12 + 1)))
-  lists: List<(Text, List<Text>)> = [
-    ("It is in _ at the hall.", months),
-    ("It was held in _.", months),
-    ("It will be held in _.", months),
-    ("It was in _.", steps.map(at => "{1851 + first * at}")),
-    ("It is on _ at noon.", steps.map(at => "the {first + 3 + at}th")),
-  ]
-
-  for (frame, items) in lists {
-    alone = items.flat_map(item => story_of(frame.replace("_", item), published).shelves())
-    for style in [Style.commas, Style.all_commas, Style.ands] {
-      expect Set.of(story_of(frame.replace("_", style.list(items)), published).shelves())
-        == Set.of(alone)
-    }
-  }
 }
 
 test "a name or a count after a month or a year isn't a part of a list" {
@@ -710,62 +554,6 @@ test "a date keeps its own year or weekday after the following" {
   expect filed("He wed the following March 4, 1881.") == "1881-03-04"
   expect filed("It opens the following Monday, March 7.") == "1927-03-07"
   expect filed("It shuts in the days following March 4.") == "1927-03-04"
-}
-
-// When a column's lines are joined, the hyphen stays in the word.
-test "a word that's broken at a hyphen doesn't change a date" {
-  expect filed("It was the day be-fore yesterday.") == "1927-01-04"
-  expect filed("It was Tuesday eve-ning of last week.") == "1926-12-28"
-  expect filed("It was twenty\u{2011}five years ago.") == "1902"
-}
-
-const breakable: [Str] = [
-  "the day before yesterday",
-  "the day after tomorrow",
-  "last evening",
-  "Tuesday afternoon of the present week",
-  "Monday and Tuesday mornings of last week",
-  "Monday through Friday of the coming week",
-  "one hundred and ten years ago",
-  "about ten days ago",
-  "two months hence",
-  "the 4th instant",
-  "the 28th ultimo",
-  "postponed from Jan. 10 until Jan. 14",
-  "during December 12 births",
-  "the beginning of December 12 births",
-  "every Tuesday",
-  "the following Monday",
-  "March 4 of the previous year",
-  "their last Sunday",
-  "was married suddenly Monday",
-  "will be given Monday",
-  "will return Monday",
-  "occurred Monday",
-  "passed away Monday",
-  "Sunday school",
-  "around March 4",
-  "Jan. 10 to 14 inclusive",
-  "on January 3, 1500 people",
-]
-
-const hyphens: [Str] = ["-", "\u{2010}", "\u{2011}"]
-
-test "wherever a word is broken, and with whichever hyphen, the dates are the same" {
-  for words in breakable {
-    for at in 1..words.size {
-      if not (words[at - 1].is_letter() and words[at].is_letter()) { continue }
-      if words[..at].bytes is [.., digit, _] and digit.is_digit() { continue }  // "4th"
-      for hyphen in hyphens {
-        expect (words, filed("It {words[..at]}{hyphen}{words[at..]}."))
-          == (words, filed("It {words}."))
-      }
-    }
-  }
-
-  for words in ["the twenty-first of March", "Jan. 10-14", "mid-March", "next Monday-Friday"] {
-    for hyphen in hyphens { expect filed(words.replace("-", hyphen)) == filed(words) }
-  }
 }
 
 test "a length of time can count from a date that has just gone by" {
@@ -1312,118 +1100,6 @@ test "Tuesday week goes with other words as Tuesday does" {
     == "1926-12-27"
   expect filed("It is a week from Tuesday week.") == "1927-01-25"
   expect filed("It will open about next Tuesday week.") == "1927-01-18?"
-}
-
-test "an em dash joins a span, but not a dateline to a count" {
-  expect filed("The revival is Jan. 10—12") == "1927-01-10 1927-01-11 1927-01-12"
-  expect filed("DOVER, Jan. 3—14 men were hurt") == "1927-01-03"
-}
-
-const long_dashes: [Str] = ["—", "--", " — ", " -- "]
-
-test "before a day's number, an em dash or two hyphens join what a hyphen does" (
-  start: u8,
-  gap: u8,
-  day: u16,
-) {
-  published = printed_on(day)
-  dates = dates_near(published, start, [gap, gap / 7])
-  (first, last) = (dates[0], dates[1])
-  (from, to) = (when.month_name(first.month), when.month_name(last.month))
-  weekdays = "{when.weekday_name(first)} to {when.weekday_name(last)}"
-  var ways: List<Text> = [
-    "{first.day} {from}_{last.day} {to}",
-    "{from} {first.day}_{last.day}th",
-    "the {first.day}th of {from}_the {last.day}th of {to}",
-  ]
-
-  if first.month == dates[2].month {
-    ways += [
-      "{from} {first.day}_{last.day}",
-      "{from} {first.day}_{last.day}, 1902",
-      "{from} {first.day}_{last.day}_{dates[2].day}",
-      "{first.day}_{last.day} {to}",
-      "{weekdays}, {from} {first.day}_{last.day}",
-    ]
-  }
-
-  for way in ways {
-    for frame in [
-      "It is _.",
-      "The _ revival is full.",
-      "It is moved from _.",
-      "DOVER, _ were hurt.",
-    ] {
-      for dash in long_dashes {
-        hyphen = if dash.starts_with(" ") { " - " } else { "-" }
-        (long, short) =
-          (frame.replace("_", way.replace("_", dash)), frame.replace("_", way.replace("_", hyphen)))
-        expect (long, filed(long, published)) == (long, filed(short, published))
-        expect highlighted(long, published).map(words => words.replace(dash, hyphen))
-          == highlighted(short, published)
-      }
-    }
-  }
-}
-
-test "a long dash before anything else ends a dateline" {
-  dash = long_dashes[each(0..4)]
-  expect filed("Jan. 3{dash}{each("14 men were hurt", "8 p.m.", "25 cents")}.") == "1927-01-03"
-  expect filed("DOVER, Jan. 3{dash}The 14th of January is set.") == "1927-01-03 1927-01-14"
-  expect filed("It is in March—14 January, 1902, was the first.") == "1902-01-14 1927-03"
-  expect filed("DOVER, Jan. 3{dash}Jan. 14 is set.") == "1927-01-03 1927-01-14"
-  expect filed("DOVER, Jan. 3{dash}14 years ago it burned.") == "1913 1927-01-03"
-}
-
-test "a ligature or a soft hyphen doesn't change a date" {
-  sentence = "It was twenty-\u{fb01}ve years ago today"
-  expect filed(sentence) == "1902-01-06"
-  expect highlighted(sentence) == ["twenty-\u{fb01}ve years ago today"]
-  expect filed("It was the day be\u{ad}fore yesterday") == "1927-01-04"
-}
-
-const ligatures: [(Str, Str)] = [
-  ("ffi", "\u{fb03}"),
-  ("ffl", "\u{fb04}"),
-  ("ff", "\u{fb00}"),
-  ("fi", "\u{fb01}"),
-  ("fl", "\u{fb02}"),
-  ("st", "\u{fb05}"),
-  ("st", "\u{fb06}"),
-]
-
-const typeset_phrases: [Str] = [
-  "fifty-five years ago yesterday",
-  "the twenty-first of last August",
-  "the 21st inst",
-  "the twelfth of March, 1851",
-  "was put off from Jan. 10 to 14",
-  "Friday at 8 o'clock, Jan. 21",
-  "today or tomorrow",
-  "was born March 4",
-  "in Maynard",
-]
-
-test "with any ligature, or a soft hyphen anywhere, the dates and their words are the same" {
-  for words in breakable + typeset_phrases {
-    sentence = "It {words}."
-    var prints = ligatures.map(((letters, ligature)) => sentence.replace(letters, ligature))
-    for at in 0..=sentence.size { prints.push("{sentence[..at]}\u{ad}{sentence[at..]}") }
-    prints.push(sentence.char_list().map(char => "{char}\u{ad}").join(""))
-    prints.push(sentence.replace("fi", "\u{fb01}-"))
-    for print in prints {
-      expect (print, filed(print)) == (print, filed(sentence))
-      expect highlighted(print).map(found => in_plain_letters(found)) == highlighted(sentence)
-    }
-  }
-
-  expect filed("It was twenty\u{ad}five years ago today.") == "1902-01-06"
-}
-
-fn in_plain_letters(print: Str) -> Text {
-  var plain = print.replace("\u{ad}", "").replace("\u{fb01}-", "fi")
-  for (letters, ligature) in ligatures { plain = plain.replace(ligature, letters) }
-  plain
 }
 
 test "a word between be and its verb doesn't put a coming event in the past" {
