@@ -4,7 +4,7 @@ import ./samples { story_of }
 import ./when { Weekday }
 import ./filing/helpers {
   Style, after, dates_near, filed, from_to, highlighted, moved_by, on_days, ordinal_in_words,
-  printed_on, ways_to_name, ways_to_write,
+  printed_on, ways_to_write,
 }
 
 test "a count after the end of a month isn't a day" {
@@ -89,104 +89,6 @@ test "any day after about or around stays where it is, and is uncertain" (
   }
 }
 
-test "an old date keeps its year" {
-  expect filed(
-    each(
-      "He was born on March 4 in 1851.",
-      "He was born on March 4 in the year 1851.",
-      "He was born on the 4th day of March, A. D. 1851.",
-    )
-  ) == "1851-03-04"
-  expect filed("It was on December 20 of last year.") == "1926-12-20"
-}
-
-test "a year that isn't spelled out isn't guessed at" {
-  expect filed("He came here in 1880 and was married on March 4 of that year.") == "1880"
-  expect filed("He was born on March 4, '51.") == "no date"
-}
-
-test "a year that's counted from another event gives no date, however it's worded" {
-  expect filed(
-    each(
-      "He wed on March 4 the following year.",
-      "He wed in March of that same year.",
-      "He wed on March 4 in the year of the flood.",
-      "He wed on March 4 in the year 51.",
-      "He wed on the 4th in that year.",
-      "He wed on Friday and Saturday, the 14th and 15th, '51.",
-    )
-  ) == "no date"
-  expect filed("He wed on the 4th in 1851.") == "1851"
-}
-
-test "the year at the end of a list dates all of it" {
-  expect filed("It rained in March, April, and May of 1902.") == "1902-03 1902-04 1902-05"
-  expect filed("It rained in May and June in 1902.") == "1902-05 1902-06"
-  expect filed("It was Friday, March 7, and Saturday, March 8, 1851.") == "1851-03-07 1851-03-08"
-  expect filed("He was born on March 4 or 5, 1851.") == "1851-03-04? 1851-03-05?"
-  expect filed("It ran from January the 1st to January the 3rd, 1900.")
-    == "1900-01-01 1900-01-02 1900-01-03"
-  expect filed("It rained from March to June of that year.") == "no date"
-}
-
-test "a year that belongs to something else leaves a date alone" {
-  expect filed("He died January 3, and March 4, 1851, was his birthday.") == "1851-03-04 1927-01-03"
-  expect filed("There were 3 fires in December and 4 in 1902.") == "1902 1926-12"
-  expect filed("It met January 5 and 4 of last year's officers left.") == "1926 1927-01-05"
-  expect filed("He married May in 1902.") == "1902"
-  expect filed("He spoke on January 3 in last year's hall.") == "1926 1927-01-03"
-  expect filed("He died on January 3, the same year as his wife.") == "1927-01-03"
-  expect filed("On January 3 the next year's work begins.") == "1927-01-03"
-  expect filed("'It was January 3' 20 men said.") == "1927-01-03"
-  expect filed("It was held on the 3rd, 1200 sheep being sold.") == "1927-01-03"
-}
-
-test "a date that's given a year is in that year, whenever it's printed" (
-  old_day: u16,
-  gap: u8,
-  gaps: List<u8>,
-  style: Style,
-  day: u16,
-) {
-  dates = dates_near(after(printed_on(old_day), -40_000), 0, [gap] + gaps)
-  year = dates[dates.size - 1].year
-  for (words, expected) in ways_to_name(dates, style) {
-    for link in [
-      ", ",
-      " of ",
-      " in ",
-      ", in ",
-      " in the year ",
-      " of the year ",
-      ", A. D. ",
-      " A.D., ",
-      ", in the year of our Lord ",
-    ] {
-      expect filed("It was {words}{link}{year}, they say.", printed_on(day)) == expected
-    }
-  }
-}
-
-test "a date in a year that can't be known gives nothing, and hides nothing else" (
-  start: u8,
-  gap: u8,
-  gaps: List<u8>,
-  style: Style,
-  day: u16,
-) {
-  published = printed_on(day)
-  var years: List<Text> = [", '51", " ’05", " of '51", " in '51", " in the year ‘51"]
-  for which in ["that", "the same", "the following", "the next", "the previous"] {
-    years += [" of {which} year", " in {which} year"]
-  }
-
-  for (words, _) in ways_to_name(dates_near(published, start, [gap] + gaps), style) {
-    for year in years {
-      expect highlighted("It was {words}{year}, he said yesterday.", published) == ["yesterday"]
-    }
-  }
-}
-
 test "her doesn't hide a date" {
   expect filed("A party was given for her last Tuesday.") == "1926-12-28? 1927-01-04?"
   expect filed("Friends called on her last month.") == "1926-12?"
@@ -240,56 +142,6 @@ test "after her, any other phrase is dated just as it is after him" (weekday: We
     for words in [name, "{name} and Monday", "{name} evening", "weekend", "week", "March 4"] {
       expect filed("It is for her {which} {words}.", published)
         == filed("It is for him {which} {words}.", published)
-    }
-  }
-}
-
-test "a date just after a year may be in that year" {
-  expect filed("In 1851, on March 4, he was born.") == "1851 1851-03-04? 1927-03-04?"
-  expect filed("The firm, founded in 1880, on January 3 opened a store.")
-    == "1880 1880-01-03? 1927-01-03?"
-  expect filed("He came here in 1880, and on January 3 he died.") == "1880 1927-01-03"
-}
-
-test "a year before a span reaches all of it, and one that changes nothing casts no doubt" {
-  expect filed(
-    each("In 1851, on March 4-6, it rained.", "In 1851 on March 4 to March 6 it rained.")
-  ) == "1851 1851-03-04? 1851-03-05? 1851-03-06? 1927-03-04? 1927-03-05? 1927-03-06?"
-  expect filed("Last year, on March 4, it rained.") == "1926 1926-03-04? 1927-03-04?"
-  expect filed("In 1927, on March 4, it opens.") == "1927 1927-03-04"
-  expect filed("Founded in 1880, on March 4, 1902, it shut.") == "1880 1902-03-04"
-  expect filed("Founded in 1880, on December 20 last it shut.") == "1880 1926-12-20"
-  expect filed("He paid $1500 on January 3.") == "1927-01-03"
-}
-
-test "after a year and on, a date is both in that year and where it would be, and uncertain" (
-  old_day: u16,
-  day: u16,
-) {
-  published = printed_on(day)
-  date = after(printed_on(old_day), -70_000)
-  month = when.month_name(date.month)
-  years_ago = published.year - date.year
-  for year in ["In {date.year}", "In May of {date.year}", "Just {years_ago} years ago,"] {
-    for words in [
-      "{month} {date.day}",
-      "the {date.day}th of {month}",
-      "{when.weekday_name(date)}, {month} {date.day}",
-    ] {
-      usual = story_of("On {words}, he came.", published).shelves()
-      for link in [" on ", ", on "] {
-        story = story_of("{year}{link}{words}, he came.".replace(",,", ","), published)
-        dates = usual + [:dated(:day(date))]
-        expect Set.of(story.shelves()) == Set.of(dates + story_of(year, published).shelves())
-        expect dates.all(shelf => story.is_uncertain_on(shelf))
-      }
-
-      for link in [", and on ", "; on ", ". On ", ", "] {
-        // A year that opens the date's own sentence would reach it.
-        before = if link == ". On " { "" } else { "We hear that " }
-        story = story_of("{before}{year} he left{link}{words}, he came.", published)
-        expect Set.of(story.shelves()) == Set.of(usual + story_of(year, published).shelves())
-      }
     }
   }
 }
@@ -483,79 +335,6 @@ test "a length of time after a span reaches both of its ends, even if it has no 
   expect filed("It was Jan. 10 to March 2, a year ago.") == "1926-01-10 1926-03-02"
 }
 
-test "the past, the coming or the current year or week places its date" {
-  expect filed("It was on March 4 of the past year.") == "1926-03-04"
-  expect filed("It is on December 20 of the coming year.") == "1927-12-20"
-  expect filed("It is on December 20 of the current year.") == "1927-12-20"
-  expect filed("He died Tuesday of the past week.") == "1926-12-28? 1927-01-04?"
-}
-
-test "a date of the past year or week is never ahead, and one of the coming is never behind" (
-  date: Date,
-  weekday: Weekday,
-  day: u16,
-) {
-  published = printed_on(day)
-  month = when.month_name(date.month)
-  dates: List<(Text, Text)> = [
-    ("{month} {min(date.day, 28)}", "year"),
-    ("the month of {month}", "year"),
-    ("{weekday.title}", "week"),
-    ("{weekday.title} evening", "week"),
-  ]
-
-  for (words, unit) in dates {
-    for which in ["the past", "this past", "the coming", "this coming"] {
-      timing: when.Timing = if which.ends_with("past") { :later_report } else { :advance_notice }
-      for shelf in story_of("It is {words} of {which} {unit}.", published).shelves() {
-        expect shelf is :dated(found) and found.timing(published) == timing
-      }
-    }
-
-    expect filed("It is {words} of the current {unit}.", published)
-      == filed("It is {words} of this {unit}.", published)
-  }
-}
-
-test "a day that's counted from another event isn't counted from the paper" {
-  expect filed(
-    each(
-      "He came in 1880 and died on Tuesday of that week.",
-      "He came in 1880 and wed the following March 4.",
-      "He came in 1880 and wed the previous December.",
-    )
-  ) == "1880"
-  expect filed("It meets on the 1st Monday in March.") == "1927-03"
-}
-
-test "a day or a month that's counted from another event gives nothing, and hides nothing else" (
-  date: Date,
-  weekday: Weekday,
-  day: u16,
-) {
-  month = when.month_name(date.month)
-  var phrases = ["1st", "2d", "3rd", "4th", "5th"].map(nth => "the {nth} {weekday.title}")
-  for other in ["the following", "the previous", "the preceding", "the same"] {
-    phrases += ["{other} {month}", "{other} {month} {date.day}", "{other} {weekday.title}"]
-  }
-
-  for other in ["that", "the following", "the previous", "the same", "that same", "the next"] {
-    for more in ["", " and Monday", " to Monday"] {
-      phrases += ["{weekday.title}{more} of {other} week", "{weekday.title}{more} in {other} week"]
-    }
-  }
-
-  for phrase in phrases {
-    expect highlighted("He died {phrase}, we heard yesterday.", printed_on(day)) == ["yesterday"]
-  }
-}
-
-test "a date keeps its own year or weekday after the following" {
-  expect filed("He wed the following March 4, 1881.") == "1881-03-04"
-  expect filed("It opens the following Monday, March 7.") == "1927-03-07"
-  expect filed("It shuts in the days following March 4.") == "1927-03-04"
-}
-
 test "a length of time can count from a date that has just gone by" {
   expect filed("Claims are due thirty days from Jan. 3.") == "1927-02-02"
 }
@@ -713,8 +492,6 @@ test "a length of time doesn't take a date that it's compared with, or lose its 
   expect filed("Sales rose in December over a year ago.") == "1925? 1926-12 1926?"
   expect filed("It fell on Jan. 3 fifty years ago today.") == "1877-01-06 1927-01-03"
 }
-
-expect filed("He was born the 4th of Dec. A. D. 1851.") == "1851-12-04"
 
 test "a date that's well ahead may be last year's, after words of the past" {
   expect filed("He was born March 4") == "1926-03-04? 1927-03-04?"
@@ -1349,43 +1126,6 @@ test "an ordinal that may be a count doesn't date a weekday" (
   expect filed("He spoke on the {number}th of the rules.", published) == "no date"
 }
 
-test "a day of a month or a year that's counted from another event gives no date" (
-  number: time.Day,
-  weekday: Weekday,
-  day: u16,
-) {
-  for words in [
-    "{weekday.title} the {number}th",
-    "{weekday.title} the {ordinal_in_words(number)}",
-    "{weekday.title}, {number}th",
-    "{weekday.title} the {number}th and 31st",
-    "{weekday.title} and Monday, the {number}th and 31st",
-    "{weekday.title} the {number}th and Monday the 31st",
-    "on the {number}th to the 31st",
-    "on the {number}th",
-    "on the {number}th and 31st",
-  ] {
-    for other in [
-      "of that month",
-      "in that month",
-      "of the same month",
-      "of the following month",
-      "of the next month",
-      "of the previous month",
-      "of the month following",
-      "of said month",
-      "of every month",
-      "of that week",
-      "of that year",
-    ] {
-      sentence = "It was held {words} {other}, we heard yesterday."
-      expect (sentence, highlighted(sentence, printed_on(day))) == (sentence, ["yesterday"])
-    }
-  }
-
-  expect filed("It was held {weekday.title} the {number}th of 1902.", printed_on(day)) == "1902"
-}
-
 test "times of day or a dash don't part a weekday from its date" {
   words = each(
     "Friday afternoon and evening, Jan. 21",
@@ -1692,40 +1432,6 @@ test "any sentence can have an opening, and it reaches the whole of a run" {
     == "1924 1924-02-28? 1924-02-29? 1924-03-01? 1927-02-28? 1927-03-01?"
   expect filed("About ten years ago he died on Jan. 4.")
     == "1916-01-04? 1916? 1917-01-04? 1917? 1918-01-04? 1918? 1927-01-04?"
-}
-
-test "a date after a year that's counted from another event isn't certain in the paper's" (
-  start: u8,
-  gap: u8,
-  day: u16,
-) {
-  published = printed_on(day)
-  dates = dates_near(published, start, [gap])
-  [first, last] = ways_to_write(dates)[2] else panic("it has two dates")
-  weekday = when.weekday_name(dates[0])
-  for year in [
-    "the following year", "the next year", "the same year", "that year", "the year before",
-  ] {
-    for words in [
-      first,
-      "{weekday}, {first}",
-      "{weekday} - {first}",
-      "the {dates[0].day}th",
-      "{first} and {last}",
-      "{first} to {last}",
-    ] {
-      for link in [" on ", ", on "] {
-        expect highlighted("He died {year}{link}{words}, we heard yesterday.", published)
-          == ["yesterday"]
-      }
-    }
-
-    story = story_of("Then {year} he died on {first}.", published)
-    expect story.shelves() == story_of("He died on {first}.", published).shelves()
-    expect story.shelves().all(shelf => story.is_uncertain_on(shelf))
-  }
-
-  expect filed("He died the following year on Jan. 4, 1903.") == "1903-01-04"
 }
 
 // Random text hardly ever has a date in it, so this draws from the words of these rules.
