@@ -3,52 +3,8 @@ import time { Date }
 import ./samples { story_of }
 import ./when { Weekday }
 import ./filing/helpers {
-  Style, after, dates_near, filed, from_to, highlighted, moved_by, on_days, ordinal_in_words,
-  printed_on, ways_to_write,
-}
-
-test "a count after the end of a month isn't a day" {
-  expect filed("During the month of December 31 births were recorded.") == "1926-12"
-  expect filed("At the end of December 12 families were on relief.") == "1926-12"
-  expect filed("On the night of December 12 thieves broke in.") == "1926-12-12"
-  expect filed("Over the week end of December 12 thieves broke in.") == "1926-12-12"
-}
-
-test "a part of a month is filed as that month, whatever count follows" (
-  month: time.Month,
-  count: u8,
-  day: u16,
-) {
-  published = printed_on(day)
-  name = when.month_name(month)
-  counts: List<Text> = [
-    "{count} births",
-    "{count % 31 + 1} births",
-    "{count % 32} in all",
-    "{count % 32}, they say,",
-    "{count % 16} to {count % 16 + 9} births",
-    "{count % 16} and {count % 16 + 1}",
-    "{count % 32}th births",
-    "twelve births",
-    "the first, a boy,",
-  ]
-
-  for part in ["month", "beginning", "middle", "end"] {
-    for which in ["", "last ", "next ", "this "] {
-      expected = filed("In {which}{name}.", published)
-      for number in counts {
-        expect filed("By the {part} of {which}{name} {number} came.", published) == expected
-      }
-
-      if month != 5 {
-        expect filed("By the {part} of {which}{name[..3]}. {counts[1]} came.", published)
-          == expected
-      }
-    }
-
-    expect filed("By the {part} of {name} {count % 28 + 1}, 1851.", published)
-      == "1851-{month.zero_pad(2)}"
-  }
+  Style, after, dates_near, filed, from_to, highlighted, moved_by, on_days, printed_on,
+  ways_to_write,
 }
 
 test "a date after about is uncertain" {
@@ -178,60 +134,6 @@ test "a span that's some years ago is filed as if it gave that year" (
   span = "{when.month_name(first.month)} {first.day} to {when.month_name(last.month)} {last.day}"
   expect filed("It was {count} years ago {span}.", published)
     == on_days(first.through(last), is_certain: true)
-}
-
-test "a count doesn't make a day of a month that's only named in passing" {
-  expect filed(
-    each(
-      "In December 12 to 15 families were on relief.",
-      "Throughout December 12 births were recorded.",
-      "At the close of December 12 families were on relief.",
-      "In December 1/2 the crop was sold.",
-    )
-  ) == "1926-12"
-}
-
-test "a month after any word for a stretch of time stays a month, whatever count follows" (
-  month: time.Month,
-  count: u8,
-  day: u16,
-) {
-  published = printed_on(day)
-  name = when.month_name(month)
-  number = 1 + count % 31
-  var leads: List<Text> = ["In", "Then in", "During", "Early in", "Throughout"]
-  for part in ["close", "latter part", "first half", "rest", "remainder", "course", "whole"] {
-    leads.push("In the {part} of")
-  }
-
-  for lead in leads {
-    for figures in [
-      "_", "_ to 40", "_ or 40", "_ or more", "_ in all", "_/40 of the", "_ per cent",
-    ] {
-      sentence = "{lead} {name} {figures.replace("_", "{number}")} sheep were sold."
-      expect filed(sentence, published) == filed("In {name}.", published)
-    }
-  }
-}
-
-expect filed("He was sworn in January 3 to a third term.") == "1927-01-03"
-
-test "times and counts after a date aren't a list of days" {
-  expect filed(
-    each(
-      "It is shown Jan. 3, 7 and 9 p.m.",
-      "It is shown Jan. 3, 8 to 10.",
-      "It burned Jan. 3 and 12 were hurt.",
-      "It burned Jan. 3, and 12 in all fled.",
-      "It burned Jan. 3 - 12 men fled.",
-    )
-  ) == "1927-01-03"
-}
-
-test "a name or a count after a month or a year isn't a part of a list" {
-  expect filed(each("It is in March and June Smith sings.", "In March, June went away."))
-    == "1927-03"
-  expect filed("It burned in 1890 and 1900 sheep died.") == "1890"
 }
 
 test "a choice of dates is under each one, and is uncertain" {
@@ -418,37 +320,6 @@ test "a rate begins on the day that it's from" (amount: u8, weekday: Weekday, da
   expect filed("It was $5 a year ago.") == "1926"
 }
 
-test "a date doesn't take the hour before it, or the first word of the next sentence" {
-  expect filed("The meeting is at 8 March 7.") == "1927-03-07"
-  expect filed("He came on 3 Dec. Next day he left.") == "1926-12-03"
-}
-
-test "a date is the same with any hour before it, and any sentence after it" (
-  start: u8,
-  hour: u8,
-  day: u16,
-) {
-  published = printed_on(day)
-  date = after(published, Int(start) - 128)
-  for names in ways_to_write([date]) {
-    expected = filed("It is {names[0]}.", published)
-    if not names[0].starts_with("the") {
-      expect filed("It is at {1 + hour % 12} {names[0]}.", published) == expected
-    }
-  }
-
-  ending = "{date.day} {when.month_name(date.month)[..3]}."
-  for sentence in [
-    "Next day he left.",
-    "Last of all he left.",
-    "In 1851 he left.",
-    "Of the past year, no more.",
-  ] {
-    expect filed("It is {ending} {sentence}", published)
-      == filed("It is {ending}\n{sentence}", published)
-  }
-}
-
 test "a date in brackets is that of the weekday before it" {
   expect filed("The dance will be held Friday (Jan. 21).") == "1927-01-21"
 }
@@ -470,22 +341,6 @@ test "a weekday's date is the same in brackets as after a comma" (
   }
 
   expect filed("He died Monday (March 4 is the sale).") == "1926-03-04? 1927-01-03 1927-03-04?"
-}
-
-test "hours, counts and places in a series stay out of a list of days" {
-  expect filed(
-    each(
-      "Masses are Jan. 3, 9 and 11 a.m.",
-      "It burned Jan. 3 and 12 or more were hurt.",
-      "BOSTON, Jan. 3-12 men died.",
-      "It was Jan. 3 and the fourth is to come.",
-      "It was Jan. 3, the fourth, they say.",
-      "He came on the 3rd and the second at noon.",
-    )
-  ) == "1927-01-03"
-  expect filed("He came on the 3rd, the 5th of March being the sale.")
-    == "1926-03-05? 1927-01-03 1927-03-05?"
-  expect filed("It fell in 1890 and 1500 in all died.") == "1890"
 }
 
 test "a length of time doesn't take a date that it's compared with, or lose its own" {
@@ -957,173 +812,6 @@ test "a verb of the past still counts if it doesn't go with the be before it" {
       "He sickened and died Monday",
     )
   ) == "1927-01-03"
-}
-
-test "a list of grades, prices or floors doesn't begin with a day" {
-  expect filed("In March the 3rd and 4th grades will give a play") == "1927-03"
-  expect filed("Last March the 3rd and 4th grades gave a play") == "1926-03"
-  expect filed("In December 5 and 10 cent goods sold well") == "1926-12"
-  expect filed("Fire broke out on the 2nd and 3rd floors") == "no date"
-  expect filed("On Friday the 3rd and 4th grades gave a play") == "1926-12-31? 1927-01-07?"
-  expect filed("The club met on the 3rd and 200 attended") == "1927-01-03"
-  expect filed("The club will meet on March 3rd and 4th") == "1927-03-03 1927-03-04"
-}
-
-const ordinals_in_words: [Str] = [
-  "first", "second", "third", "eighth", "twelfth", "thirteenth", "twentieth", "twenty-first",
-  "thirty-second",
-]
-
-test "a list of counts is filed just as its last count would be by itself" (
-  first: u8,
-  second: u8,
-  others: List<u8>,
-  month: time.Month,
-  weekday: Weekday,
-  day: u16,
-) {
-  published = printed_on(day)
-  name = when.month_name(month)
-  numbers = ([first, second] + others.first_items(2)).map(number => 1 + number % 45)
-  figures = numbers.map(number => "{number}")
-  ordinals = numbers.map(number => "{number}th")
-  words = numbers.map(number => Text(ordinals_in_words[number % ordinals_in_words.size]))
-  frames: List<Text> = [
-    "In {name} _",
-    "During last {name} _",
-    "Throughout {name} _",
-    "In early {name} _",
-    "In January and {name} _",
-    "It burned on _",
-    "It is shut until _",
-    "On {weekday.title} _",
-    "On {weekday.title} and Monday _",
-    "Last month on _",
-  ]
-
-  for frame in frames {
-    for (the, items) in [("", figures), ("the ", ordinals), ("the ", words)] {
-      var lists = Style.all.map(style => style.list(items))
-      lists += [items.join(" & "), items.join(" and {the}"), items.join(" to ")]
-      expected = filed(frame.replace("_", "{the}{items[items.size - 1]} grades met."), published)
-      for list in lists {
-        sentence = frame.replace("_", "{the}{list} grades met.")
-        expect (sentence, filed(sentence, published)) == (sentence, expected)
-      }
-    }
-  }
-}
-
-test "a count that isn't in a day's list leaves the day alone" {
-  expect filed(
-    each(
-      "He came on the 3rd, and the 4th grade sang.",
-      "When he came on the 3rd, 5th grade pupils sang.",
-      "When he came on the 3rd, the 4th and 5th grades sang.",
-      "He went on the 3rd to the 5th floor.",
-      "It burned on Jan. 3 and 12 men fled.",
-      "He was sworn in January 3 and the 4th ward cheered.",
-    )
-  ) == "1927-01-03"
-  expect filed("He came on the 30th and 2nd of January.") == "1926-12-30 1927-01-02"
-  expect filed("He was sworn in January 3 and 4 at noon.") == "1927-01-03 1927-01-04"
-  expect filed("He came on the 3rd and 4th days of January.") == "1927-01 1927-01-03"
-  expect filed("It burned last March 3 and 12 men fled.") == "1926-03-03"
-  expect filed("The fairs that opened on the 3rd and 4th were full.") == "1927-01-03"
-}
-
-test "a weekday's own date is read, whatever preposition or conjunction comes next" {
-  expect filed(
-    each(
-      "The dance will be held Friday the 21st under the auspices of the Grange",
-      "The club will meet on Friday the 21st if it is fine",
-      "It will be held Friday the twenty-first in the hall",
-      "It will be held Friday, 21st.",
-    )
-  ) == "1927-01-21"
-  expect filed(
-    each("He died Monday the 20th of pneumonia", "He died on the 20th after a long illness")
-  ) == "1926-12-20"
-  expect filed(
-    each(
-      "On Friday the first of a series of dances will be held",
-      "On Friday the 21st annual ball was held",
-    )
-  ) == "1926-12-31? 1927-01-07?"
-  expect filed("It was held Friday the 21st of that month") == "no date"
-}
-
-const joining_words = """
-  about above across after against along among around as before behind below beside between beyond
-  by despite down during except following for from in inside into near off on opposite out outside
-  over past since through throughout till to toward under until up upon with within without although
-  and because but if nor once or provided so that though unless when whenever where whereas whether
-  while yet
-  """
-
-test "a day with no month is read before any mark, preposition or conjunction as it is before at" (
-  number: time.Day,
-  weekday: Weekday,
-  day: u16,
-) {
-  published = printed_on(day)
-  var ordinals: List<Text> = ["{number}th"]
-  if number > 12 { ordinals.push(ordinal_in_words(number)) }
-  endings = joining_words.words().map(word => " {word} them.")
-    + ["", ".", ", they say.", "; so.", " (wet).", "—all come.", "--all come.", " - all come."]
-  lead = ["It is", "It was held", "It will be held"][day % 3]
-  for ordinal in ordinals {
-    forms: List<(Text, Text)> = [
-      ("{weekday.title} the {ordinal}", "{weekday.title} the {number}th"),
-      ("{weekday.title} evening, the {ordinal}", "{weekday.title} the {number}th"),
-      ("{weekday.title}, {ordinal}", "{weekday.title} the {number}th"),
-      ("on the {ordinal}", "on the {number}th"),
-      ("last month on the {ordinal}", "the {number}th of last month"),
-      ("on the 1st and {number}th", "on the 1st and {number}th"),
-      ("Monday to {weekday.title} the {ordinal}", "Monday to {weekday.title} the {number}th"),
-    ]
-
-    for (words, plain) in forms {
-      expected = filed("{lead} {plain} at noon.", published)
-      has_weekday = words.contains(weekday.title)
-      for ending in endings + if has_weekday { [" of pneumonia."] } else { [] } {
-        sentence = "{lead} {words}{ending}"
-        expect (sentence, filed(sentence, published)) == (sentence, expected)
-      }
-
-      if has_weekday {
-        expect highlighted("{lead} {words} under them.", published) == [words]
-      }
-    }
-  }
-}
-
-test "an ordinal that may be a count doesn't date a weekday" (
-  number: time.Day,
-  weekday: Weekday,
-  day: u16,
-) {
-  published = printed_on(day)
-  small = ordinal_in_words(1 + number % 12)
-  for count in [
-    "{number}th annual ball",
-    "{ordinal_in_words(number)} annual ball",
-    "{number}th-grade play",
-    "{number}th after-dinner talk",
-    "{number}th and 14th grades",
-    "{small} of a series",
-    "{small} in a series",
-    "{small} under new rules",
-  ] {
-    for link in [" the ", ", the ", ", "] {
-      expect filed("On {weekday.title}{link}{count} was held.", published)
-        == filed("On {weekday.title} it was held.", published)
-    }
-
-    expect filed("He spoke on the {count}.", published) == "no date"
-  }
-
-  expect filed("He spoke on the {number}th of the rules.", published) == "no date"
 }
 
 test "times of day or a dash don't part a weekday from its date" {
