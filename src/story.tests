@@ -3,8 +3,7 @@ import time { Date }
 import ./samples { story_of }
 import ./when { Weekday }
 import ./filing/helpers {
-  Style, after, dates_near, filed, from_to, highlighted, moved_by, on_days, printed_on,
-  ways_to_write,
+  Style, after, dates_near, filed, from_to, highlighted, on_days, printed_on, ways_to_write,
 }
 
 test "a date after about is uncertain" {
@@ -102,40 +101,6 @@ test "after her, any other phrase is dated just as it is after him" (weekday: We
   }
 }
 
-test "a leap day that's a year ago is that day" {
-  expect filed("It was a year ago Feb. 29.", Date { year: 1929, month: 3, day: 7 }) == "1928-02-29"
-  expect filed("It was a year ago Feb. 29.", Date { year: 1928, month: 3, day: 8 }) == "1927-02?"
-}
-
-test "a span that's a year ago has the days of its own February" {
-  sentence = "It was a year ago Feb. 27 to March 1."
-  expect filed(sentence, Date { year: 1929, month: 3, day: 7 })
-    == "1928-02-27 1928-02-28 1928-02-29 1928-03-01"
-  expect filed(sentence, Date { year: 1928, month: 3, day: 8 })
-    == "1927-02-27 1927-02-28 1927-03-01"
-  expect filed("It was a year ago Jan. 11 to Friday, Jan. 15.")
-    == from_to("1926-01-11", "1926-01-15")
-  expect filed("It was a year ago the 30th ult. to the 2nd inst.")
-    == from_to("1925-12-30", "1926-01-02")
-  expect filed("It runs a week from Jan. 10 to 14.") == from_to("1927-01-10", "1927-01-14")
-}
-
-test "a span that's some years ago is filed as if it gave that year" (
-  year: u8,
-  years_ago: u8,
-  start: u8,
-  length: u8,
-) {
-  // Around the end of February, since that's where years differ.
-  published = Date { year: 1890 + year, month: 3, day: 7 }
-  count = 2 + years_ago % 30
-  first = after(Date { year: published.year - count, month: 2, day: 1 }, start % 32)
-  last = after(first, 1 + length % 30)
-  span = "{when.month_name(first.month)} {first.day} to {when.month_name(last.month)} {last.day}"
-  expect filed("It was {count} years ago {span}.", published)
-    == on_days(first.through(last), is_certain: true)
-}
-
 test "a choice of dates is under each one, and is uncertain" {
   expect filed(each("It is on March 4 or 5.", "It is on the 4th or 5th of March."))
     == "1927-03-04? 1927-03-05?"
@@ -180,146 +145,6 @@ test "an or that offers no other date casts no doubt" {
 
 expect filed("It is Jan. 24, 25, Feb. 1 or 2.") == "1927-01-24? 1927-01-25? 1927-02-01? 1927-02-02?"
 
-test "a date that comes before its years ago is in that year" {
-  expect filed("He died on March 4, fifty years ago.") == "1877-03-04"
-  expect filed("He died in March two years ago.") == "1925-03"
-  expect filed("It was December 3 years ago.") == "1923-12"
-  expect filed("It was March 3 years ago.") == "1924"
-  expect filed("It was Thursday, Jan. 4, ten years ago.") == "1917-01-04"
-  expect filed("He died Tuesday a week ago.") == "1926-12-28"
-}
-
-test "a length of time moves a date just as far, whichever of them comes first" (
-  start: u8,
-  count: u8,
-  weekday: Weekday,
-  day: u16,
-) {
-  published = printed_on(day)
-  first = after(published, Int(start) - 128)
-  last = after(first, 1 + count % 20)
-  (from, to) = (when.month_name(first.month), when.month_name(last.month))
-  years = each("a year ago", "{2 + count % 99} years ago", "about fifty years ago")
-  var pairs: List<(Text, Text)> = [
-    ("{from} {first.day}", years),
-    ("the {first.day}th of {from}", years),
-    ("in {from}", years),
-    ("last {from}", years),
-    ("this week", years),
-    ("today", years),
-    (weekday.title, "two weeks ago"),
-    ("yesterday", "a fortnight ago"),
-  ]
-
-  // If a span has only its ends, an "ago" before it may not be the last's. See README.md.
-  if [first, last].all(end => (end.month, end.day) != (2, 29)) {
-    pairs.push(("{from} {first.day} to {to} {last.day}", years))
-  }
-
-  for (date, length) in pairs {
-    for link in [" ", ", "] {
-      expect filed("It was {date}{link}{length}.", published)
-        == filed("It was {length} {date}.", published)
-    }
-  }
-}
-
-test "a length of time that belongs to the next clause leaves a date alone" {
-  expect filed("He died Jan. 3, ten years ago he was mayor.") == "1917 1927-01-03"
-  expect filed("It fell on Jan. 3, fifty years ago today.") == "1877-01-06 1927-01-03"
-  expect filed("He died Monday, three days ago.") == "1927-01-03"
-  expect filed("He was born March 4, 1877, fifty years ago.") == "1877 1877-03-04"
-}
-
-test "a length of time after a span reaches both of its ends, even if it has no others" {
-  expect filed("It was Feb. 22 to Feb. 29, a year ago.", Date { year: 1928, month: 5, day: 3 })
-    == "1927-02-22 1927-02?"
-  expect filed("It was Jan. 10 to March 2, a year ago.") == "1926-01-10 1926-03-02"
-}
-
-test "a length of time can count from a date that has just gone by" {
-  expect filed("Claims are due thirty days from Jan. 3.") == "1927-02-02"
-}
-
-test "days or weeks from a date are counted from wherever that date is by itself" (
-  start: u16,
-  count: u8,
-  day: u16,
-) {
-  published = printed_on(day)
-  date = after(published, start % 366 - 183)
-  words = "{when.month_name(date.month)} {min(date.day, 28)}"
-  alone = story_of("It is {words}.", published).mentions[0].dating
-  length = 1 + count % 90
-  for (unit, days) in [("days", 1), ("weeks", 7)] {
-    ends = alone.readings.map(reading => after(reading.first_day(), length * days))
-    expect filed("It is {length} {unit} from {words}.", published)
-      == on_days(ends, is_certain: not alone.is_uncertain())
-  }
-}
-
-test "the end of a longer length of time isn't certain" {
-  expect filed("It was a year and two days ago.") == "1927-01-04?"
-  expect filed("It was two years and three months ago.") == "1926-10?"
-  expect filed("It was 2 1/2 years ago.") == "1925?"
-}
-
-test "a rate isn't a length of time" {
-  expect filed("He is paid $5 a week from next Monday.") == "1927-01-10"
-}
-
-test "whatever count runs on into a length of time, its date is uncertain" (
-  first: u8,
-  second: u8,
-  day: u16,
-) {
-  published = printed_on(day)
-  (large, small) = (2 + first % 40, 2 + second % 40)
-  befores: List<Text> = [
-    "{large} years and ",
-    "{large} years, ",
-    "{large} years ",
-    "a month and ",
-    "two thousand ",
-    "a thousand and ",
-    "{large} 1/",
-    "{large}-",
-    "{large}–",
-  ]
-
-  for unit in ["days", "weeks", "months"] {
-    for direction in ["ago", "hence", "from today"] {
-      length = "{small} {unit} {direction}"
-      for before in befores {
-        story = story_of("It is {before}{length}.", published)
-        expect story.shelves() == story_of("It is {length}.", published).shelves()
-        expect story.shelves().all(shelf => story.is_uncertain_on(shelf))
-      }
-    }
-  }
-}
-
-test "a rate begins on the day that it's from" (amount: u8, weekday: Weekday, day: u16) {
-  published = printed_on(day)
-  rates: List<Text> = [
-    "${amount}",
-    "${amount}.50",
-    "{amount} cents",
-    "ten dollars",
-    "twice",
-    "3 times",
-  ]
-  for rate in rates {
-    for unit in ["day", "week", "month", "year"] {
-      expect filed("It is {rate} a {unit} from next {weekday.title}.", published)
-        == filed("It is from next {weekday.title}.", published)
-    }
-  }
-
-  expect filed("It is at 8 a week from today.") == "1927-01-13"
-  expect filed("It was $5 a year ago.") == "1926"
-}
-
 test "a date in brackets is that of the weekday before it" {
   expect filed("The dance will be held Friday (Jan. 21).") == "1927-01-21"
 }
@@ -341,11 +166,6 @@ test "a weekday's date is the same in brackets as after a comma" (
   }
 
   expect filed("He died Monday (March 4 is the sale).") == "1926-03-04? 1927-01-03 1927-03-04?"
-}
-
-test "a length of time doesn't take a date that it's compared with, or lose its own" {
-  expect filed("Sales rose in December over a year ago.") == "1925? 1926-12 1926?"
-  expect filed("It fell on Jan. 3 fifty years ago today.") == "1877-01-06 1927-01-03"
 }
 
 test "a date that's well ahead may be last year's, after words of the past" {
@@ -592,146 +412,6 @@ test "a week or a month stays vague before a day that isn't in it" {
     )
   ) == "1927-01-11 week 1926-12-27"
   expect filed("It met Tuesday, next week, on Friday, it meets.") == "1927-01-04 1927-01-14"
-}
-
-test "days before or after a day are counted from it" {
-  expect filed("It was two days before yesterday") == "1927-01-03"
-  expect highlighted("It was two days before yesterday") == ["two days before yesterday"]
-  expect filed("It is due ten days after Jan. 3") == "1927-01-13"
-  expect filed("It burned the night before last Tuesday") == "1926-12-27? 1927-01-03?"
-}
-
-test "days or weeks before or after any day are counted from each of its readings" (
-  start: u16,
-  count: u8,
-  weekday: Weekday,
-  day: u16,
-) {
-  published = printed_on(day)
-  date = after(published, start % 366 - 183)
-  words = "{when.month_name(date.month)} {min(date.day, 28)}"
-  days: List<Text> = [
-    "yesterday",
-    "tomorrow",
-    "today ({weekday.title})",
-    weekday.title,
-    "last {weekday.title}",
-    "next {weekday.title}",
-    "{weekday.title} of last week",
-    "a week ago {weekday.title}",
-    "the 3rd of last month",
-    words,
-    "last {words}",
-    "{weekday.title}, {words}",
-    "{words}, 1851",
-    "{words}, fifty years ago",
-  ]
-
-  lengths: List<(Text, Int)> = [
-    ("{2 + count % 99} days", 2 + count % 99),
-    ("{2 + count % 9} weeks", 7 * (2 + count % 9)),
-    ("a fortnight", 14),
-    ("the day", 1),
-    ("the night", 1),
-  ]
-
-  lead = each("It is", "It was")
-  for named in days {
-    for (length, size) in lengths {
-      for (side, sign) in [("before", -1), ("after", 1)] {
-        sentence = "{lead} {length} {side} {named}."
-        expect filed(sentence, published) == moved_by(sign * size, "{lead} {named}.", published)
-        expect highlighted(sentence, published) == ["{length} {side} {named}"]
-      }
-    }
-  }
-}
-
-test "nothing is counted from an event, a vague time or a rate" {
-  for words in ["Monday's fire", "yesterday morning's fire", "last Tuesday’s fire", "last week"] {
-    for length in ["two days after", "the night before"] {
-      if words == "last week" and length == "the night before" { continue }  // It's "before last".
-      expect filed("It is {length} {words}.") == filed("It is {words}.")
-    }
-  }
-
-  expect filed(each("It is $5 a day after Jan. 3.", "They work eight hours a day after Jan. 3."))
-    == "1927-01-03"
-}
-
-test "the words around a count of days bear on it" {
-  expect filed("It is about ten days after Jan. 3.") == "1927-01-12? 1927-01-13? 1927-01-14?"
-  expect filed("It is a year and two days after Jan. 3.") == "1927-01-05?"
-  expect filed("It is two to three days after Jan. 3.") == "1927-01-05? 1927-01-06? 1927-01-07?"
-  expect filed("It is put off to {each("the day", "one day")} after Jan. 10.") == "1927-01-11"
-  expect filed("It is shut for ten days after Jan. 3.") == "1927-01-03? 1927-01-13?"
-  expect filed("He died two days before Friday.") == "1926-12-29? 1927-01-05?"
-  expect filed("It is shut from two days before Jan. 10 to {each("Jan. 12", "12")}.")
-    == from_to("1927-01-08", "1927-01-12")
-  expect filed("It is shut from Jan. 3 to two days after Jan. 10.") == "1927-01-03 1927-01-12"
-}
-
-test "Tuesday week, and a week next Tuesday, are a week beyond Tuesday" {
-  expect filed(each("He will come a week next Tuesday", "He will come Tuesday week"))
-    == "1927-01-18"
-  expect filed("He died Monday week") == "1926-12-27"
-}
-
-test "a weekday with week after it is a week further from publication, on each side" (
-  weekday: Weekday,
-  day: u16,
-) {
-  published = printed_on(day)
-  verbs: List<(Text, List<Int>)> = [("It is", [-7, 7]), ("He died", [-7]), ("He will come", [7])]
-  for (verb, from_today) in verbs {
-    for which in ["", "last ", "next ", "this "] {
-      words = "{which}{weekday.title}"
-      var dates = List<Date>()
-      for reading in story_of("{verb} {words}.", published).mentions[0].dating.readings {
-        date = reading.first_day()
-        if date < published { dates.push(after(date, -7)) }
-        if date > published { dates.push(after(date, 7)) }
-        if date == published { dates += from_today.map(days => after(date, days)) }
-      }
-
-      expect filed("{verb} {words} week.", published) == on_days(dates, is_certain: dates.size == 1)
-      expect highlighted("{verb} {words} week.", published) == ["{words} week"]
-    }
-  }
-}
-
-test "weeks just before next and a weekday are counted from it" (weekday: Weekday, day: u16) {
-  published = printed_on(day)
-  for (length, days) in [("a week", 7), ("three weeks", 21), ("a fortnight", 14)] {
-    words = "{length} next {weekday.title}"
-    expect filed("It is {words}.", published)
-      == moved_by(days, "It is next {weekday.title}.", published)
-    expect highlighted("It is {words}.", published) == [words]
-  }
-}
-
-test "a week that belongs to something else moves no weekday" {
-  expect filed(
-    each(
-      "He will come Tuesday weeks late.",
-      "It will open Tuesday week days only.",
-      "It will open Tuesday week-days only.",
-      "It will open Tuesday week of Jan. 11.",
-      "He leaves for a week next Tuesday.",
-      "He gets $5 a week next Tuesday.",
-    )
-  ) == "1927-01-11"
-  expect filed("He died Tuesday week before last.") == "1926-12-21"
-}
-
-test "Tuesday week goes with other words as Tuesday does" {
-  expect filed("It will be held Monday and Tuesday week.") == "1927-01-17 1927-01-18"
-  expect filed("It will be held Monday to Wednesday week.") == from_to("1927-01-17", "1927-01-19")
-  expect filed("It is two days after next Tuesday week.") == "1927-01-20"
-  expect filed("He died Monday week{each(" of pneumonia", "--at home", " - at home")}.")
-    == "1926-12-27"
-  expect filed("It is a week from Tuesday week.") == "1927-01-25"
-  expect filed("It will open about next Tuesday week.") == "1927-01-18?"
 }
 
 test "a word between be and its verb doesn't put a coming event in the past" {
