@@ -96,6 +96,7 @@ test "weekdays that each have an hour pair with their dates" {
     == "1927-01-03 1927-01-14"
 }
 
+// Each has its own punctuation, and "_" for the hour.
 const hours: [Str] = [
   " at _ p.m.,",
   " at _ P. M.",
@@ -117,39 +118,7 @@ const hours: [Str] = [
   " at _ o'clock sharp,",
 ]
 
-test "with any hour between them, a weekday and its date are dated as they are side by side" (
-  start: u8,
-  gap: u8,
-  hour: u8,
-  weekday: Weekday,
-  day: u16,
-) {
-  published = printed_on(day)
-  dates = dates_near(published, start, [gap])
-  (first, last) = (when.weekday_name(dates[0]), when.weekday_name(dates[1]))
-  single = ways_to_write(dates[..1])[start % 3][0]
-  both = ways_to_write(dates)[gap % 3]
-  closing = "{when.month_name(dates[1].month)} {dates[1].day}"
-  phrases: List<Text> = [
-    "{first}_ {single}",
-    "{weekday.title}_ {single}",
-    "{first}_ ({single})",
-    "{first} and {last}_ {both.join(" and ")}",
-    "{first} to {last}_ {both.join(" to ")}",
-    "{single} to {last}_ {closing}, {dates[1].year}",
-  ]
-
-  for phrase in phrases {
-    for way in hours {
-      words = phrase.replace("_", way.replace("_", "{1 + hour % 12}"))
-      expect filed("It will be held {words}.", published)
-        == filed("It will be held {phrase.replace("_", ",")}.", published)
-      expect highlighted("It will be held {words}.", published)
-        .any(one => one.contains(way.cut('_').0))
-    }
-  }
-}
-
+// These can be listed, as in "morning, at noon and 7:30".
 table TimeOfDay | text: Str {
   morning       | "morning"
   evening       | "evening"
@@ -169,7 +138,8 @@ table TimeOfDay | text: Str {
   to_midnight   | "from 8 p.m. until midnight"
 }
 
-test "with any times of day and on between them, weekdays and dates are as they are side by side" (
+test "with any hour or times of day between them, weekdays and dates are as they are side by side" (
+  hour: u8,
   first_time: TimeOfDay,
   other_times: List<TimeOfDay>,
   start: u8,
@@ -187,6 +157,7 @@ test "with any times of day and on between them, weekdays and dates are as they 
     "{first}_ {single}",
     "{weekday.title}_ {single}",
     "{weekday.title}_ the {dates[0].day}th",
+    "{first}_ ({single})",
     "{first} and {last}_ {both.join(" and ")}",
     "{first} to {last}_ {both.join(" to ")}",
     "{single} to {last}_ {closing}, {dates[1].year}",
@@ -198,19 +169,21 @@ test "with any times of day and on between them, weekdays and dates are as they 
     lists += [Style.commas.list(times), Style.all_commas.list(times)]
   }
 
+  listed = lists.flat_map(list => [",", " on", ", on"].map(ending => " {list}{ending}"))
+  for between in hours.map(way => way.replace("_", "{1 + hour % 12}")) + listed {
+    for phrase in phrases {
+      sentence = "It will be held {phrase.replace("_", between)}."
+      expect (sentence, filed(sentence, published))
+        == (sentence, filed("It will be held {phrase.replace("_", ",")}.", published))
+      expect highlighted(sentence, published).any(words => words.contains(between))
+    }
+  }
+
+  // Each weekday may have times of its own.
   for list in lists {
     for ending in [",", " on", ", on"] {
-      for phrase in phrases {
-        sentence = "It will be held {phrase.replace("_", " {list}{ending}")}."
-        expect (sentence, filed(sentence, published))
-          == (sentence, filed("It will be held {phrase.replace("_", ",")}.", published))
-        expect highlighted(sentence, published).any(words => words.contains(list))
-      }
-
-      expect filed(
-        "It is {first} {list} and {last} {list}{ending} {both.join(" and ")}.",
-        published,
-      ) == on_days(dates, is_certain: true)
+      sentence = "It is {first} {list} and {last} {list}{ending} {both.join(" and ")}."
+      expect filed(sentence, published) == on_days(dates, is_certain: true)
     }
   }
 }
