@@ -620,6 +620,66 @@ test "a headline and a paragraph keep the hyphen that they end with" {
   })
 }
 
+const club_notes = "Club Notes/Next week the club will meet on Fri-/day."
+
+const within_opening =
+  "? uncertain: it may or may not be within the time that its sentence opens with"
+
+test "an opening and the day that it reaches each have their own highlight and note" {
+  with_sample(() => {
+    run = start_on([club_notes])
+    go_to_day(run, 7, "Club Notes")
+    expect highlighted(run) == ["Friday"]
+    expect entry(run)[1..].join(" ") == "{within_opening}; could also be Friday 14 January 1927"
+    go(run, ["1927  ", "January", "Week of 10 Jan", "Club Notes"])
+    expect highlighted(run) == ["Next week"]
+    expect entry(run) == ["Next week the club will meet on Friday."]
+  })
+}
+
+const second_column = """
+  100 years ago: 11–17 January 1927
+
+  Friday 14 January 1927
+  Club Notes
+  Advance notice, published 6 January 1927 (a.txt, line 1)
+  Next week the club will meet on Friday.
+  Settled by you
+
+  """
+
+test "a day that's settled within its opening is drafted in that week alone" {
+  with_sample(() => {
+    write_file("a.txt", "Published: 1927-01-06\n{club_notes.replace("/", "\n")}\n")
+    run = start("a.txt --week 2027-01-08 --desk desk")
+    go_to_day(run, 7, "Club Notes")
+    press(run, "k")
+    go_to_day(run, 14, "Club Notes")
+    press(run, "sk")
+    go_to_day(run, 7, "Club Notes")
+    expect entry(run)[1..] == ["Ruled out: you settled on Friday 14 January 1927", "Kept"]
+    expect new_draft(run) is none
+      and screen(run).contains("There are no items for this week, so nothing was written.")
+    press(run, "]d")
+    expect read_file("desk/column-2027-01-11.txt") == second_column
+  })
+}
+
+test "of a date that's kept both within its opening and as usual, the draft has just its week's" {
+  with_sample(() => {
+    run = start_on(["Obituary/In 1902 he died on Jan. 4."])
+    for year in ["1902  ", "1927  "] {
+      go(run, [year, "January", " 4 Jan  ", "Obituary"])
+      press(run, "k")
+      expect entry(run).last() == "Kept"
+    }
+
+    expect items_in(new_draft(run)) is [[title, .., note]]
+      and title == "Tuesday 4 January 1927"
+      and note == "{within_opening}; could also be Saturday 4 January 1902"
+  })
+}
+
 // This was saved before words were made whole, with the article below kept and settled on the 8th.
 const earlier_marks = """
   14945bac81d4506239543d6258364d696c6c0a54686520776f6f6c2d656e20636f74e2809020746f6e206d696c6c206f

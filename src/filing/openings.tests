@@ -1,6 +1,6 @@
 // A week, a month or a year that opens a sentence: "Next week the club will meet on Friday".
 import time { Date }
-import ../samples { story_of }
+import ../samples { story_of, story_with_text }
 import ../when { Weekday }
 import ./helpers { after, filed, highlighted, printed_on, ways_to_write }
 
@@ -20,6 +20,11 @@ test "a date may be in the year that opens its sentence" {
     == "1924 1924-02-27? 1927-02-27? 1927-03-02?"
   expect filed("He fell ill in 1902 and died the following year on Jan. 4") == "1902"
   expect filed("He was born in 1851 and died Jan. 4") == "1851 1927-01-04"
+}
+
+test "a day that its opening month or year may lack is never moved to another" {
+  expect filed("Next month the club will meet on the 30th.") == "1927-01-30? 1927-02"
+  expect filed("In 1904 he died on Feb. 29.") == "1904 1904-02-29? 1926-02?"
 }
 
 // Expects a sentence to have its opening's entries, and to be on the days of both `within` and
@@ -168,6 +173,13 @@ test "an opening reaches no phrase but the next, and none that its own words pla
 
   expect filed("Last week he came Monday{each(" and died", ", and he died")} Tuesday.")
     == "1926-12-27? 1927-01-03? 1927-01-04 week 1926-12-27"
+}
+
+test "a headline is no opening for the text below it" {
+  story = story_with_text("Next Week\nThe club will meet on Friday.")
+  expect story.shelves().map(shelf => shelf.title())
+    == ["Sometime in the week of 10 January 1927", "Friday 7 January 1927"]
+  expect story.shelves().all(shelf => not story.is_uncertain_on(shelf))
 }
 
 test "any sentence can have an opening, and it reaches the whole of a run" {

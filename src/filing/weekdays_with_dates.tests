@@ -89,6 +89,12 @@ test "times of day or a dash don't part a weekday from its date" {
   expect filed("It will be held Friday and on Jan. 21") == "1927-01-07 1927-01-21"
 }
 
+test "times of day don't part a weekday from a day with no month" {
+  words = "Friday afternoon and evening, the 21st"
+  sentence = "The dance will be held {words}, under the auspices of the Grange."
+  expect filed(sentence) == "1927-01-21" and highlighted(sentence) == [words]
+}
+
 test "weekdays that each have an hour pair with their dates" {
   expect filed("It will be held Friday at 8 p.m. and Saturday at 2 p.m., Jan. 21 and 22.")
     == "1927-01-21 1927-01-22"
