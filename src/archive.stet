@@ -32,7 +32,7 @@ pub fn Archive.new(take articles: List<Article>) -> Archive {
 
   articles.sort_by(article => article.published)
   var words = WordIndex.new()
-  for article in articles { words.add(article.text, article.mended_words()) }
+  for article in articles { words.add(article.text, article.broken_words()) }
   stories = parallel.map(articles, article => Story.new(article))
   prove stories.map(story => story.article) == articles
   Archive { stories, words }

@@ -74,7 +74,7 @@ pub fn Article.is_word_edge(self, at: Size) -> Bool {
 }
 
 // Each word that was broken, made whole, with any punctuation that touches it.
-pub fn Article.mended_words(self) -> List<Text> {
+pub fn Article.broken_words(self) -> List<Text> {
   var words = List<Text>(), end = 0
   for gap in @breaks {
     if gap.start < end { continue }

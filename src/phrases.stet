@@ -12,7 +12,7 @@ import ./when { Weekday, When }
 part reader, punctuation, tense, sentences, wording
 part day_phrases, weekday_runs, paired_dates, date_phrases, date_spans, given_years, shift_phrases
 part counted_days, day_lists, lone_days, count_lists, lists, hours, dashed_dates, openings
-part broken_words
+part vocabulary
 
 // `start..end` is where the phrase is in the text. `step` is taken last, as the ten days are in
 // "ten days after March 4, fifty years ago". `within` has its other meanings, if its sentence opens
@@ -174,7 +174,7 @@ data Opening { is_one_date: Bool, is_move: Bool }
 // give a phrase for each.
 pub fn find(text: Str, published: Date) -> List<Passage> {
   lowered = text.lower_ascii()
-  var all = tokens.split(text, lowered, mendable)
+  var all = tokens.split(text, lowered, vocabulary)
   respell_long_dashes(edit all)
   respell_ands(edit all)
   var passages = List<Passage>(), at = 0, lead: Lead = :nothing, sentence = Sentence {}

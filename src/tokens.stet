@@ -37,9 +37,9 @@ pub const tens: [Str] = [
   "twenty", "thirty", "forty", "fifty", "sixty", "seventy", "eighty", "ninety",
 ]
 
-const kinds: Map<Text, Kind> = vocabulary()
+const kinds: Map<Text, Kind> = kinds_of_words()
 
-fn vocabulary() -> Map<Text, Kind> {
+fn kinds_of_words() -> Map<Text, Kind> {
   var words = Map<Text, Kind>()
   for weekday in Weekday.all { words[weekday.name] = :weekday(weekday) }
   for at, name in time.month_names {
@@ -63,16 +63,16 @@ fn vocabulary() -> Map<Text, Kind> {
 // The names, numbers and units.
 pub const date_words: List<Text> = kinds.keys()
 
-// `lowered` is `text` with its ASCII letters in lower case, which moves nothing. Any of `mendable`
-// is one token even with a hyphen in it, and is spelled plainly however it's typeset.
-pub fn split(text: [u8], lowered: Str, mendable: [Text]) -> List<Token> {
+// `lowered` is `text` with its ASCII letters in lower case, which moves nothing. A word of
+// `vocabulary` is one token even with a hyphen in it, and is spelled plainly however it's typeset.
+pub fn split(text: [u8], lowered: Str, vocabulary: [Text]) -> List<Token> {
   var tokens = List<Token>(), start = 0
   while lowered.decode_char(start) is some((char, size)) {
     var end = word_end(lowered, start)
     if end > start {
       end = figures_end(lowered, past_soft_hyphens(lowered, start, end))
       var word = lowered[start..end]
-      if mend(lowered, start, end, mendable) is some((whole, whole_end)) {
+      if known_across_hyphen(lowered, start, end, vocabulary) is some((whole, whole_end)) {
         (word, end) = (whole, whole_end)
       }
 
@@ -82,7 +82,7 @@ pub fn split(text: [u8], lowered: Str, mendable: [Text]) -> List<Token> {
         plain = spell_plainly(word)
         kind = kind_of(plain, is_capitalized)
         if plain != word {
-          word = mendable.first_where(known => known == plain) else word
+          word = vocabulary.first_where(known => known == plain) else word
         }
       }
 
@@ -182,21 +182,22 @@ fn past_soft_hyphens(text: Str, start: Size, end: Size) -> Size {
 
 pub fn is_hyphen(char: Char) -> Bool { char is '-' | '\u{2010}' | '\u{2011}' }
 
-// Returns the whole word and its end, if `start..end` is the first half of a hyphenated one.
-fn mend(lowered: Str, start: Size, end: Size, mendable: [Text]) -> (Str, Size)? {
+// If `start..end`, a hyphen and the letters after it make a word of `vocabulary`, returns that word
+// and its end.
+fn known_across_hyphen(lowered: Str, start: Size, end: Size, vocabulary: [Text]) -> (Str, Size)? {
   (char, size) = try lowered.decode_char(end)
   if not is_hyphen(char) { return none }
   whole_end = past_soft_hyphens(lowered, end + size, word_end(lowered, end + size))
   if whole_end == end + size { return none }
   joined = spell_plainly(lowered[start..end] + lowered[end + size..whole_end])
-  (try mendable.first_where(word => word == joined), whole_end)
+  (try vocabulary.first_where(word => word == joined), whole_end)
 }
 
 fn words_of(text: Str) -> List<Text> {
   split(text, text.lower_ascii(), date_words + ["today"]).map(token => Text(token.text))
 }
 
-test "words are mended at a hyphen only if they belong to dates" {
+test "a word with a hyphen in it is one token only if it's in the vocabulary" {
   expect words_of("to-day's  well-kept\u{a0}café,\nTues-day- ")
     == ["today", "'", "s", "well", "-", "kept", "café", ",", "\n", "tuesday", "-"]
 }

@@ -7,13 +7,13 @@ pub type WordIndex { postings: Map<Text, List<u32>>, pub readonly story_count: S
 
 pub fn WordIndex.new() -> WordIndex { WordIndex { postings: Map(), story_count: 0 } }
 
-// Stories are numbered from 0, in the order in which they're added. `mended` has the whole words
-// that `text` has only in parts.
-pub fn WordIndex.add(edit self, text: Str, mended: [Text] = []) {
+// Stories are numbered from 0, in the order in which they're added. `broken_words` has, whole, the
+// words that `text` has only in parts.
+pub fn WordIndex.add(edit self, text: Str, broken_words: [Text] = []) {
   story = u32(@story_count)
   @story_count += 1
   @post_words(text, story)
-  for word in mended { @post_words(spell_plainly(word), story) }
+  for word in broken_words { @post_words(spell_plainly(word), story) }
 }
 
 fn WordIndex.post_words(edit self, text: Str, story: u32) {

@@ -1,12 +1,16 @@
-// Old papers print "to-morrow", and a narrow column may break any word at a hyphen.
+// The words that the grammar knows. A phrase can only begin at one of these or at a number, and
+// each is recognized with a hyphen, a soft hyphen or a ligature in it, as old papers print
+// "to-morrow". Words that are broken at the end of a line are found by line_breaks.stet.
+//
+// A rule's words belong here unless it has no need of that. `irregular_participles`, "re" and
+// "ends" are left out, and adding a word changes how it's read when it has a hyphen.
 part of phrases
 
-// Every word that a rule looks for belongs here.
-const mendable: List<Text> = tokens.date_words + grammar_words()
+const vocabulary: List<Text> = tokens.date_words + grammar_words()
 
-const known_words: Set<Text> = Set.of(mendable)
+const known_words: Set<Text> = Set.of(vocabulary)
 
-// The words that are in none of the rules' lists.
+// The words that the rules spell out where they use them.
 const other_words = """
   today tonight tomorrow yesterday weekend past coming present current hundred ago hence now of
   inst instant ult ultimo prox proximo shall take took place broke out passed away be are were been
