@@ -50,11 +50,11 @@ fn Reader.accept_hours(edit self) -> Bool {
   var ahead = copy self, has_comma = false
   began = @at
   is_introduced = ahead.accept_any(["from", "between"]) or ahead.is_at(["at"])
-  while ahead.hour() is some(is_surely_hour) {
+  while ahead.hour() is some(hour) {
     // The last numbers in "at 8, 3 and 4 January" and "at 8 - 21 January" are days.
     var next = copy ahead
     is_day = has_comma or (next.month_word() is not none and next.day_number() is none)
-    if is_surely_hour or (is_introduced and not is_day) { @at = ahead.at }
+    if hour is :surely_hour or (is_introduced and not is_day) { @at = ahead.at }
     if is_introduced and ahead.accept(",") {
       has_comma = true
     } else if not (ahead.accept_any(["and", "&", "or"]) or ahead.accept_any(range_words)) {
@@ -87,11 +87,14 @@ fn Reader.dates_after_hours(edit self, which: Which) -> List<Term>? {
   if dates.size == run.size { @pair(run, dates, which) } else { none }
 }
 
-// Reads what may be an hour, and returns whether it surely is. A number by itself needs "at", since
-// the 8 in "Friday, 8 January" is the day.
-fn Reader.hour(edit self) -> Bool? {
+type Hour =
+  | surely_hour  // "at 8", "7:30", "8 p.m.", "noon"
+  | bare_number  // the 8 in "from 8 to 10", which is a day in "Friday, 8 January"
+
+// Reads what may be an hour.
+fn Reader.hour(edit self) -> Hour? {
   has_at = @accept("at")
-  if @accept_any(["noon", "midnight"]) { return true }
+  if @accept_any(["noon", "midnight"]) { return :surely_hour }
   _ = @accept("about")
   _ = @accept_all(["half", "past"]) or @accept_all(["half", "-", "past"])
   token = try @tokens.get(@at)
@@ -103,7 +106,7 @@ fn Reader.hour(edit self) -> Bool? {
   has_clock = @accept_all(["o", "'", "clock"]) or @accept_all(["o", "’", "clock"])
   has_half = @accept_half_of_day()
   _ = @accept("sharp")
-  has_at or is_clock_time or has_clock or has_half
+  if has_at or is_clock_time or has_clock or has_half { :surely_hour } else { :bare_number }
 }
 
 // "p.m.", "in the evening"

@@ -28,7 +28,7 @@ fn respell_long_dashes(edit all: List<Token>) {
 // Not "14 men", "14 years ago", "8 p.m.", or a sentence such as "The 14th is set".
 fn begins_with_day(after: [Token]) -> Bool {
   var ahead = Reader { tokens: after, first: 0, at: 0 }
-  if ahead.hour() == true { return false }
+  if ahead.hour() is :surely_hour { return false }
   match after {
     [the, day, ..] if the.text == "the" => not the.is_capitalized and day.kind is :ordinal(1..=31)
     [_, noun, ..]
