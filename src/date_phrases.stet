@@ -24,12 +24,6 @@ const parts_of_month: [Str] = [
   "whole",
 ]
 
-// "The 3rd" is a date only if no noun comes next, as one does in "the 3rd floor".
-const words_after_dates: [Str] = [
-  "at", "in", "and", "or", "but", "when", "to", "for", "by", "with", "was", "will", "the", "a",
-  "he", "she", "it", "they", "there",
-]
-
 // Reads "last month" or "the year after next", and returns how many of that unit away it is.
 fn Reader.units_away(edit self, unit: Str) -> i16? {
   if @accept_all(["this", unit]) { return 0 }
@@ -123,7 +117,7 @@ fn Reader.days_after_month(edit self) -> List<Term>? {
   if not @accept("the") or @is_at_counts() { return none }
   days = try @day_numbers([], r => r.previous_kind() is not :number(_))
   is_day =
-    @previous_kind() is not :number(_) and @is_after_lone_day(may_have_of: weekday is not none)
+    @previous_kind() is not :number(_) and @is_day_with_no_month(may_have_of: weekday is not none)
   if not is_day or @is_at_distant_time() { return none }
 
   dates_of(days, :away(months), weekday)
@@ -215,38 +209,17 @@ fn Reader.month_then_day(
 ) -> (List<ListedDay>, MonthName)? {
   month = try @month_word()
   has_the = @accept("the")
-
-  // "Last March the 3rd and 4th grades sang" has no day, but "last March 3 and 12 men fled" has.
-  is_ordinal = @tokens.get(@at)?.kind is not :number(_)
-  is_in_passing = which is not :unsaid or @follows(["since", "early", "late"])
-  is_at_counts = (@follows_in() or (is_in_passing and is_ordinal)) and @is_at_counts_in_month()
-  days = try @day_numbers(expected, r => r.is_after_further_day())
+  is_at_counts = @is_at_counts_after_month(which)
+  days = try @day_numbers(expected, r => r.is_further_day())
   if @is_inside_shift() { return none }
 
-  // "In March the first shipment came", "last March 30 men were hired"
-  could_be_count = has_the or @previous_kind() is :ordinal_word(_) or is_in_passing or @follows_in()
+  could_be_count = @could_be_count_after_month(which, has_the)
   name = @qualify(month, which)
   if not could_be_count or not expected.is_empty() or name is not :named(_, _) {
     return (days, name)
   }
 
-  if @is_end_of_day() and not is_at_counts { (days, name) } else { none }
-}
-
-// "In March", "during early March", "in February and March"
-fn Reader.follows_in(self) -> Bool {
-  before = @tokens.get(if @follows(["early", "late"]) { @first - 2 } else { @first - 1 })
-  before?.text is "in" | "during" | "throughout" or @lead is :list(_)
-}
-
-// Whether the number that was just read is a day, though its month could have done without one.
-fn Reader.is_end_of_day(self) -> Bool { @is_end_of_date() and not @is_inside_count() }
-
-// Whether the number that was just read goes on as a count does, as in "12 to 15 families" or
-// "1/2".
-fn Reader.is_inside_count(self) -> Bool {
-  var ahead = copy self
-  @is_after_amount() or (ahead.accept_any(["to", "or", "/"]) and ahead.next_kind() is :number(_))
+  if @is_day_of_vague_month() and not is_at_counts { (days, name) } else { none }
 }
 
 fn Reader.day_then_month(edit self, expected: [Weekday] = []) -> (List<ListedDay>, MonthName)? {
@@ -277,19 +250,4 @@ fn Reader.day_then_month(edit self, expected: [Weekday] = []) -> (List<ListedDay
 
   // "the first of last month's concerts"
   if has_of and @is_at_possessive() { none } else { (days, name) }
-}
-
-// Whether the day that was just read stands by itself. One that's spelled out is more often an
-// adjective, so it needs better evidence.
-fn Reader.is_end_of_date(self) -> Bool {
-  next = @tokens.get(@at) else return true
-  stands_alone = if next.kind is :mark {
-    next.text != "-"
-  } else if @previous_kind() is :ordinal_word(_) {
-    next.text == "at"
-  } else {
-    @is_at(words_after_dates)
-  }
-
-  stands_alone or @past_span() is not none
 }

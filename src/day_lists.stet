@@ -1,14 +1,6 @@
 // Several days of one month: "Jan. 10, 17 and 24", "the 3rd to 5th of March".
 part of phrases
 
-// The second number in "Jan. 10 to 14" needs less evidence, so these will do after it too. None of
-// them is likely to follow a count, as "were" and "of" are.
-const words_after_further_days: [Str] = [
-  "on", "from", "under", "over", "near", "during", "before", "after", "beginning", "if", "unless",
-  "as", "while", "where", "which", "that", "because", "so", "is", "has", "an", "this", "last",
-  "next", "his", "her", "its", "their", "we", "inclusive", "only", "respectively", "here",
-]
-
 // A day's number. If it's joined, a span runs on to it from the day before.
 data ListedDay { day: Day, weekday: Weekday? = none, is_joined: Bool = false }
 
@@ -111,34 +103,4 @@ fn Reader.further_days(edit self, previous: Day) -> List<ListedDay>? {
   if day <= previous or (not is_range and day != previous + 1) { return none }
   if not is_range { return [ListedDay { day }] }
   List.filled_by(day - previous, at => ListedDay { day: previous + 1 + at, is_joined: true })
-}
-
-// Whether the number that was just read is another of its month's days. The 5 in "sentenced on
-// March 3 to 5 years" isn't.
-fn Reader.is_after_further_day(self) -> Bool {
-  if @is_after_amount() { return false }
-  var ahead = copy self
-  @is_end_of_date()
-    or @is_at(range_words)
-    or @is_at(words_after_further_days)
-    or @is_at_year()
-    or (ahead.accept_any(["are", "were"]) and ahead.is_at(["the"]))
-    or @is_after_close_dash()
-}
-
-// "12 or more", "12 in all", "11 a.m."
-fn Reader.is_after_amount(self) -> Bool {
-  var ahead = copy self
-  ahead.accept_all(["or", "more"])
-    or ahead.accept_all(["in", "all"])
-    or ahead.accept_all(["a", ".", "m"])
-}
-
-// "The Jan. 10-14 revival", but not the dateline in "Boston, Jan. 3-12 men died".
-fn Reader.is_after_close_dash(self) -> Bool {
-  dashes.has(@tokens[@at - 2].text)
-    and not @follows([","])
-    and not @is_spaced(@at - 2)
-    and not @is_spaced(@at - 1)
-    and @tokens.get(@at)?.kind is :word
 }

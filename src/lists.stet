@@ -26,7 +26,7 @@ fn Reader.accept_list_link(edit self, item: Meaning) -> Bool {
 fn Reader.accept_like(edit self, item: Meaning) -> Bool {
   match item {
     :month(:named(_, _)) => @month_word() is not none and @tokens.get(@at)?.is_capitalized != true
-    :year(:numbered(_)) => @year_name() is :numbered(_) and @is_after_further_day()
+    :year(:numbered(_)) => @year_name() is :numbered(_) and @is_further_day()
     :bare_date(_, _, none) => @accept_day() and @previous_kind() is :ordinal(_)
     else => false
   }

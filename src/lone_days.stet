@@ -1,26 +1,8 @@
 // A day with no month: "on the 20th", "Friday the 21st", "Friday, 21st".
 part of phrases
 
-// Prepositions and conjunctions. "Of" isn't here, since "on the 20th of the rules" has no date.
-const joining_words: [Str] = [
-  "aboard", "about", "above", "across", "after", "against", "along", "alongside", "amid", "amidst",
-  "among", "amongst", "around", "as", "at", "atop", "barring", "before", "beginning", "behind",
-  "below", "beneath", "beside", "besides", "between", "beyond", "by", "commencing", "concerning",
-  "despite", "down", "during", "except", "excepting", "following", "for", "from", "in", "including",
-  "inside", "into", "like", "near", "notwithstanding", "off", "on", "onto", "opposite", "out",
-  "outside", "over", "owing", "past", "pending", "per", "plus", "prior", "regarding", "round",
-  "since", "through", "throughout", "thru", "till", "to", "toward", "towards", "under",
-  "underneath", "unlike", "until", "unto", "up", "upon", "versus", "via", "with", "within",
-  "without", "according", "although", "and", "because", "but", "if", "inasmuch", "instead", "lest",
-  "nor", "once", "or", "provided", "providing", "so", "than", "that", "though", "unless", "when",
-  "whenever", "where", "whereas", "whereupon", "wherever", "whether", "while", "whilst", "yet",
-]
-
 // Besides `other_times`, these may say which month, as in "of the said month".
 const words_before_other_months: [Str] = ["that", "said", "each", "every", "past", "coming"]
-
-// Up to this one, an ordinal in words is too often a place in a series.
-const last_small_ordinal = 12
 
 fn Reader.day_alone(edit self, which: Which, weekday: Weekday?) -> List<Term>? {
   // "Jan. 30 to the 2nd" ends in February. But a move may be to an earlier day of the same month.
@@ -38,7 +20,7 @@ fn Reader.day_alone(edit self, which: Which, weekday: Weekday?) -> List<Term>? {
   if @previous_kind() is :number(_) { return none }
   if @is_after_small_ordinal() and not (has_the or is_led) { return none }
   is_date = @accept_all(["of", "the", "month"])
-    or (is_introduced and @is_after_lone_day(may_have_of))
+    or (is_introduced and @is_day_with_no_month(may_have_of))
     or @spans_to_day_of_the_month()
   if not is_date { return none }
   if @is_at_distant_time() { [] } else { terms_of([:bare_date(day, which, weekday)]) }
@@ -48,39 +30,6 @@ fn Reader.day_alone(edit self, which: Which, weekday: Weekday?) -> List<Term>? {
 fn Reader.spans_to_day_of_the_month(self) -> Bool {
   ahead = @past_span() else return false
   @tokens[..ahead.at] is [.., the, month] and the.text == "the" and month.text == "month"
-}
-
-// Whether the ordinal that was just read is a day, though no month goes with it.
-fn Reader.is_after_lone_day(self, may_have_of: Bool) -> Bool {
-  if @is_end_of_date() { return true }
-  not @is_after_small_ordinal() and (@is_at_joint() or (may_have_of and @is_at(["of"])))
-}
-
-fn Reader.is_after_small_ordinal(self) -> Bool {
-  :ordinal_word(number) = @previous_kind() else return false
-  is_after_tens = match @tokens[..@at - 1] {
-    [.., tens, hyphen] if hyphen.text == "-" => tens.kind is :number_word(20 | 30)
-    [.., tens] => tens.kind is :number_word(20 | 30)
-    [] => false
-  }
-
-  number <= last_small_ordinal and not is_after_tens
-}
-
-// Whether a preposition, a conjunction or a dash comes next. None does in "3rd-grade" or "3rd
-// after-dinner talk".
-fn Reader.is_at_joint(self) -> Bool {
-  var ahead = copy self
-  if ahead.accept_any(joining_words) { return not ahead.is_inside_compound() }
-  @is_at(["-"]) and not @is_inside_compound()
-}
-
-fn Reader.is_inside_compound(self) -> Bool {
-  @tokens[@at..] is [hyphen, next, ..]
-    and hyphen.text == "-"
-    and next.kind is not :mark
-    and not @is_spaced(@at)
-    and not @is_spaced(@at + 1)
 }
 
 // Reads the days in "the 4th in 1851" or "the 21st and Saturday the 22nd of that month".

@@ -20,7 +20,7 @@ fn Reader.paired_dates(edit self, run: [Span], which: Which) -> List<Term>? {
   // In "Monday and Tuesday, the first at the hall", the number is no date. So it takes a full set
   // of dates to make up for a missing month, or a loose link to the list.
   if dates.size < run.size and not is_only_ends and (is_loose or last.month is none) { return none }
-  if dates.size == 1 and is_loose and not @is_end_of_date() { return none }
+  if dates.size == 1 and is_loose and not @stands_alone() { return none }
   if has_bracket { _ = @accept(")") }
   if last.month is none and @is_at_distant_time() { return [] }
   if is_only_ends { between_ends(run, dates[0], last, which) } else { @pair(run, dates, which) }
@@ -66,7 +66,7 @@ fn Reader.days_in_one_month(edit self, expected: [Weekday]) -> (List<ListedDay>,
   if @previous_kind() is :number(_) { return none }
   is_date = @is_at_other_month()
     or @accept_all(["of", "the", "month"])
-    or @is_after_lone_day(may_have_of: true)
+    or @is_day_with_no_month(may_have_of: true)
   if is_date { (days, none) } else { none }
 }
 

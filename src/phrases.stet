@@ -11,7 +11,15 @@ import ./when { Weekday, When }
 
 part reader, punctuation, tense, sentences, wording
 part day_phrases, weekday_runs, paired_dates, date_phrases, date_spans, given_years, shift_phrases
-part counted_days, day_lists, lone_days, count_lists, lists, hours, dashed_dates, openings
+part counted_days
+part day_lists
+part lone_days
+part day_or_count
+part numeral_lists
+part lists
+part hours
+part dashed_dates
+part openings
 part vocabulary
 
 // `start..end` is where the phrase is in the text. `step` is taken last, as the ten days are in

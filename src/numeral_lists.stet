@@ -1,34 +1,6 @@
-// Numbers of one kind in a list are all counts if the last is, as in "the 3rd and 4th grades".
+// Lists of numbers of one kind, such as "the 3rd and 4th" or "5 and 10", which may be days or
+// counts.
 part of phrases
-
-// No day is read just before one of these, but "the 4th were" has no count in it either.
-const plural_verbs: [Str] = ["are", "were", "have", "had"]
-
-// Whether such a list comes next, just after a month that may be only a month.
-fn Reader.is_at_counts_in_month(self) -> Bool {
-  var last = @at_last_in_list(is_after_month: true) else return false
-  not (last.is_at_day_with_month() or (last.day_number() is not none and last.is_end_of_day()))
-}
-
-// Whether such a list comes next, with no month before it.
-fn Reader.is_at_counts(self) -> Bool {
-  var last = @at_last_in_list(is_after_month: false) else return false
-  if last.is_at_day_with_month() { return false }
-  if last.day_number() is none { return true }
-  not (last.is_end_of_date()
-    or last.is_at_joint()
-    or last.is_at_distant_time()
-    or last.is_at(words_after_dates)
-    or last.is_at(words_after_further_days)
-    or last.is_at(plural_verbs)
-    or last.accept_all(["of", "the", "month"])
-    or (last.accept_all(["days", "of"]) and last.month_word() is not none))
-}
-
-fn Reader.is_at_day_with_month(self) -> Bool {
-  var ahead = Reader { ..self, first: @at }
-  ahead.day_then_month() is not none
-}
 
 // If a list of numbers of one kind comes next, returns a reader that's at its last number.
 fn Reader.at_last_in_list(self, is_after_month: Bool) -> Reader? {

@@ -1,0 +1,186 @@
+// Tells a day's number from a count, as in "on the 3rd at noon" and "on the 3rd floor".
+//
+// It mostly goes by the next word. The less reason there is to expect a day, the fewer words will
+// do:
+//
+//   Where the number is                          What decides
+//   "Jan. 14", "the 14th of January"             nothing, since it's always a day
+//   "in March 4", where the month would do       `is_day_of_vague_month`
+//   "Jan. 10 and 14", after another day          `is_further_day`
+//   "on the 14th", with no month                 `is_day_with_no_month`
+//   "on the 2nd and 3rd", in a list              `is_at_counts`, `is_at_counts_after_month`
+//
+// All of them take a number that `stands_alone` for a day, and each adds what suits its own place.
+part of phrases
+
+// "The 3rd" is a date only if no noun comes next, as one does in "the 3rd floor".
+const words_after_dates: [Str] = [
+  "at", "in", "and", "or", "but", "when", "to", "for", "by", "with", "was", "will", "the", "a",
+  "he", "she", "it", "they", "there",
+]
+
+// The second number in "Jan. 10 to 14" needs less evidence, so these will do after it too. None of
+// them is likely to follow a count, as "were" and "of" are.
+const words_after_further_days: [Str] = [
+  "on", "from", "under", "over", "near", "during", "before", "after", "beginning", "if", "unless",
+  "as", "while", "where", "which", "that", "because", "so", "is", "has", "an", "this", "last",
+  "next", "his", "her", "its", "their", "we", "inclusive", "only", "respectively", "here",
+]
+
+// Prepositions and conjunctions. "Of" isn't here, since "on the 20th of the rules" has no date.
+const joining_words: [Str] = [
+  "aboard", "about", "above", "across", "after", "against", "along", "alongside", "amid", "amidst",
+  "among", "amongst", "around", "as", "at", "atop", "barring", "before", "beginning", "behind",
+  "below", "beneath", "beside", "besides", "between", "beyond", "by", "commencing", "concerning",
+  "despite", "down", "during", "except", "excepting", "following", "for", "from", "in", "including",
+  "inside", "into", "like", "near", "notwithstanding", "off", "on", "onto", "opposite", "out",
+  "outside", "over", "owing", "past", "pending", "per", "plus", "prior", "regarding", "round",
+  "since", "through", "throughout", "thru", "till", "to", "toward", "towards", "under",
+  "underneath", "unlike", "until", "unto", "up", "upon", "versus", "via", "with", "within",
+  "without", "according", "although", "and", "because", "but", "if", "inasmuch", "instead", "lest",
+  "nor", "once", "or", "provided", "providing", "so", "than", "that", "though", "unless", "when",
+  "whenever", "where", "whereas", "whereupon", "wherever", "whether", "while", "whilst", "yet",
+]
+
+// No day is read just before one of these, but "the 4th were" has no count in it either.
+const plural_verbs: [Str] = ["are", "were", "have", "had"]
+
+// Up to this one, an ordinal in words is too often a place in a series.
+const last_small_ordinal = 12
+
+// Whether the number that was just read has no noun to count. One that's spelled out is more often
+// an adjective, so it needs better evidence.
+fn Reader.stands_alone(self) -> Bool {
+  next = @tokens.get(@at) else return true
+  has_no_noun = if next.kind is :mark {
+    next.text != "-"
+  } else if @previous_kind() is :ordinal_word(_) {
+    next.text == "at"
+  } else {
+    @is_at(words_after_dates)
+  }
+
+  has_no_noun or @past_span() is not none
+}
+
+// Whether the month before the number that was just read may be only a month, as it is in "In March
+// the first shipment came" and "last March 30 men were hired".
+fn Reader.could_be_count_after_month(self, which: Which, has_the: Bool) -> Bool {
+  has_the or @previous_kind() is :ordinal_word(_) or @is_month_in_passing(which) or @follows_in()
+}
+
+// Whether the number that was just read is a day, though its month could have done without one.
+fn Reader.is_day_of_vague_month(self) -> Bool { @stands_alone() and not @is_inside_count() }
+
+// Whether the number that was just read is another of its month's days. The 5 in "sentenced on
+// March 3 to 5 years" isn't.
+fn Reader.is_further_day(self) -> Bool {
+  if @is_after_amount() { return false }
+  var ahead = copy self
+  @stands_alone()
+    or @is_at(range_words)
+    or @is_at(words_after_further_days)
+    or @is_at_year()
+    or (ahead.accept_any(["are", "were"]) and ahead.is_at(["the"]))
+    or @is_after_close_dash()
+}
+
+// Whether the ordinal that was just read is a day, though no month goes with it.
+fn Reader.is_day_with_no_month(self, may_have_of: Bool) -> Bool {
+  if @stands_alone() { return true }
+  not @is_after_small_ordinal() and (@is_at_joint() or (may_have_of and @is_at(["of"])))
+}
+
+// Whether a list of counts comes next, with no month before it. Numbers of one kind are all counts
+// if the last is, as in "the 3rd and 4th grades". That loses every day, so any sign of one will do.
+fn Reader.is_at_counts(self) -> Bool {
+  var last = @at_last_in_list(is_after_month: false) else return false
+  if last.is_at_day_with_month() { return false }
+  if last.day_number() is none { return true }
+  not (last.stands_alone()
+    or last.is_at_joint()
+    or last.is_at_distant_time()
+    or last.is_at(words_after_dates)
+    or last.is_at(words_after_further_days)
+    or last.is_at(plural_verbs)
+    or last.accept_all(["of", "the", "month"])
+    or (last.accept_all(["days", "of"]) and last.month_word() is not none))
+}
+
+// The same, just after a month that may be only a month.
+fn Reader.is_at_counts_after_month(self, which: Which) -> Bool {
+  // "Last March the 3rd and 4th grades sang" has no day, but "last March 3 and 12 men fled" has.
+  is_ordinal = @tokens.get(@at)?.kind is not :number(_)
+  if not (@follows_in() or (is_ordinal and @is_month_in_passing(which))) { return false }
+
+  var last = @at_last_in_list(is_after_month: true) else return false
+  if last.is_at_day_with_month() { return false }
+  last.day_number() is none or not last.is_day_of_vague_month()
+}
+
+// "Last March", "since March", "early March"
+fn Reader.is_month_in_passing(self, which: Which) -> Bool {
+  which is not :unsaid or @follows(["since", "early", "late"])
+}
+
+// "In March", "during early March", "in February and March"
+fn Reader.follows_in(self) -> Bool {
+  before = @tokens.get(if @follows(["early", "late"]) { @first - 2 } else { @first - 1 })
+  before?.text is "in" | "during" | "throughout" or @lead is :list(_)
+}
+
+fn Reader.is_at_day_with_month(self) -> Bool {
+  var ahead = Reader { ..self, first: @at }
+  ahead.day_then_month() is not none
+}
+
+// Whether the number that was just read goes on as a count does, as in "12 to 15 families" or
+// "1/2".
+fn Reader.is_inside_count(self) -> Bool {
+  var ahead = copy self
+  @is_after_amount() or (ahead.accept_any(["to", "or", "/"]) and ahead.next_kind() is :number(_))
+}
+
+// "12 or more", "12 in all", "11 a.m."
+fn Reader.is_after_amount(self) -> Bool {
+  var ahead = copy self
+  ahead.accept_all(["or", "more"])
+    or ahead.accept_all(["in", "all"])
+    or ahead.accept_all(["a", ".", "m"])
+}
+
+// "The Jan. 10-14 revival", but not the dateline in "Boston, Jan. 3-12 men died".
+fn Reader.is_after_close_dash(self) -> Bool {
+  dashes.has(@tokens[@at - 2].text)
+    and not @follows([","])
+    and not @is_spaced(@at - 2)
+    and not @is_spaced(@at - 1)
+    and @tokens.get(@at)?.kind is :word
+}
+
+fn Reader.is_after_small_ordinal(self) -> Bool {
+  :ordinal_word(number) = @previous_kind() else return false
+  is_after_tens = match @tokens[..@at - 1] {
+    [.., tens, hyphen] if hyphen.text == "-" => tens.kind is :number_word(20 | 30)
+    [.., tens] => tens.kind is :number_word(20 | 30)
+    [] => false
+  }
+
+  number <= last_small_ordinal and not is_after_tens
+}
+
+// Whether a preposition, a conjunction or a dash comes next. None does in "3rd-grade" or "3rd
+// after-dinner talk".
+fn Reader.is_at_joint(self) -> Bool {
+  var ahead = copy self
+  if ahead.accept_any(joining_words) { return not ahead.is_inside_compound() }
+  @is_at(["-"]) and not @is_inside_compound()
+}
+
+fn Reader.is_inside_compound(self) -> Bool {
+  @tokens[@at..] is [hyphen, next, ..]
+    and hyphen.text == "-"
+    and next.kind is not :mark
+    and not @is_spaced(@at)
+    and not @is_spaced(@at + 1)
+}
