@@ -1,45 +1,55 @@
 // Tells a day's number from a count, as in "on the 3rd at noon" and "on the 3rd floor".
 //
-// It mostly goes by the next word. The less reason there is to expect a day, the fewer words will
-// do:
+// A number beside its month, as in "Jan. 14", needs no evidence. Elsewhere it mostly goes by the
+// next word, and each place has its own rule, which builds on `stands_alone`:
 //
-//   Where the number is                          What decides
-//   "Jan. 14", "the 14th of January"             nothing, since it's always a day
-//   "in March 4", where the month would do       `is_day_of_vague_month`
-//   "Jan. 10 and 14", after another day          `is_further_day`
-//   "on the 14th", with no month                 `is_day_with_no_month`
-//   "on the 2nd and 3rd", in a list              `is_at_counts`, `is_at_counts_after_month`
-//
-// All of them take a number that `stands_alone` for a day, and each adds what suits its own place.
+//   "in March 4", where the month would do   is_day_of_vague_month
+//   "Jan. 10 and 14", after another day      is_further_day
+//   "on the 14th", with no month             is_day_with_no_month
+//   "on the 2nd and 3rd", in a list          is_at_counts, is_at_counts_after_month
 part of phrases
 
-// "The 3rd" is a date only if no noun comes next, as one does in "the 3rd floor".
-const words_after_dates: [Str] = [
-  "at", "in", "and", "or", "but", "when", "to", "for", "by", "with", "was", "will", "the", "a",
-  "he", "she", "it", "they", "there",
-]
+// The words that may come after a day. Each is in just one list, and each rule accepts these:
+//
+//                        stands_alone  is_further_day  is_day_with_no_month  is_at_counts
+//   surest_joints        yes           yes             yes                   yes
+//   clause_words         yes           yes             yes                   yes
+//   common_joints        -             yes             yes                   yes
+//   words_after_runs     -             yes             -                     yes
+//   rarer_joints         -             -               yes                   yes
+//   plural_verbs         -             -               -                     yes
+//
+// A joint is a preposition or a conjunction. Any of them will do after a day with no month, since
+// that's an ordinal, which would otherwise need a noun. A further day may be a plain number, so it
+// takes only words that seldom follow a count, and "Jan. 3 and 12 among them" has one day. "Of" is
+// in no list, since "on the 20th of the rules" has no date.
+//
+// The first two lists differ after an ordinal in words. That only stands alone before "at", but
+// from "thirteenth" on, it's a day with no month before any joint.
+const surest_joints: [Str] = ["at", "in", "and", "or", "but", "when", "to", "for", "by", "with"]
 
-// The second number in "Jan. 10 to 14" needs less evidence, so these will do after it too. None of
-// them is likely to follow a count, as "were" and "of" are.
-const words_after_further_days: [Str] = [
+const clause_words: [Str] = ["was", "will", "the", "a", "he", "she", "it", "they", "there"]
+
+const common_joints: [Str] = [
   "on", "from", "under", "over", "near", "during", "before", "after", "beginning", "if", "unless",
-  "as", "while", "where", "which", "that", "because", "so", "is", "has", "an", "this", "last",
-  "next", "his", "her", "its", "their", "we", "inclusive", "only", "respectively", "here",
+  "as", "while", "where", "that", "because", "so",
 ]
 
-// Prepositions and conjunctions. "Of" isn't here, since "on the 20th of the rules" has no date.
-const joining_words: [Str] = [
-  "aboard", "about", "above", "across", "after", "against", "along", "alongside", "amid", "amidst",
-  "among", "amongst", "around", "as", "at", "atop", "barring", "before", "beginning", "behind",
-  "below", "beneath", "beside", "besides", "between", "beyond", "by", "commencing", "concerning",
-  "despite", "down", "during", "except", "excepting", "following", "for", "from", "in", "including",
-  "inside", "into", "like", "near", "notwithstanding", "off", "on", "onto", "opposite", "out",
-  "outside", "over", "owing", "past", "pending", "per", "plus", "prior", "regarding", "round",
-  "since", "through", "throughout", "thru", "till", "to", "toward", "towards", "under",
-  "underneath", "unlike", "until", "unto", "up", "upon", "versus", "via", "with", "within",
-  "without", "according", "although", "and", "because", "but", "if", "inasmuch", "instead", "lest",
-  "nor", "once", "or", "provided", "providing", "so", "than", "that", "though", "unless", "when",
-  "whenever", "where", "whereas", "whereupon", "wherever", "whether", "while", "whilst", "yet",
+const words_after_runs: [Str] = [
+  "which", "is", "has", "an", "this", "last", "next", "his", "her", "its", "their", "we",
+  "inclusive", "only", "respectively", "here",
+]
+
+const rarer_joints: [Str] = [
+  "aboard", "about", "above", "across", "against", "along", "alongside", "amid", "amidst", "among",
+  "amongst", "around", "atop", "barring", "behind", "below", "beneath", "beside", "besides",
+  "between", "beyond", "commencing", "concerning", "despite", "down", "except", "excepting",
+  "following", "including", "inside", "into", "like", "notwithstanding", "off", "onto", "opposite",
+  "out", "outside", "owing", "past", "pending", "per", "plus", "prior", "regarding", "round",
+  "since", "through", "throughout", "thru", "till", "toward", "towards", "underneath", "unlike",
+  "until", "unto", "up", "upon", "versus", "via", "within", "without", "according", "although",
+  "inasmuch", "instead", "lest", "nor", "once", "provided", "providing", "than", "though",
+  "whenever", "whereas", "whereupon", "wherever", "whether", "whilst", "yet",
 ]
 
 // No day is read just before one of these, but "the 4th were" has no count in it either.
@@ -57,7 +67,7 @@ fn Reader.stands_alone(self) -> Bool {
   } else if @previous_kind() is :ordinal_word(_) {
     next.text == "at"
   } else {
-    @is_at(words_after_dates)
+    @is_at(surest_joints) or @is_at(clause_words)
   }
 
   has_no_noun or @past_span() is not none
@@ -79,7 +89,8 @@ fn Reader.is_further_day(self) -> Bool {
   var ahead = copy self
   @stands_alone()
     or @is_at(range_words)
-    or @is_at(words_after_further_days)
+    or @is_at(common_joints)
+    or @is_at(words_after_runs)
     or @is_at_year()
     or (ahead.accept_any(["are", "were"]) and ahead.is_at(["the"]))
     or @is_after_close_dash()
@@ -100,8 +111,10 @@ fn Reader.is_at_counts(self) -> Bool {
   not (last.stands_alone()
     or last.is_at_joint()
     or last.is_at_distant_time()
-    or last.is_at(words_after_dates)
-    or last.is_at(words_after_further_days)
+    or last.is_at(surest_joints)
+    or last.is_at(clause_words)
+    or last.is_at(common_joints)
+    or last.is_at(words_after_runs)
     or last.is_at(plural_verbs)
     or last.accept_all(["of", "the", "month"])
     or (last.accept_all(["days", "of"]) and last.month_word() is not none))
@@ -169,11 +182,16 @@ fn Reader.is_after_small_ordinal(self) -> Bool {
   number <= last_small_ordinal and not is_after_tens
 }
 
-// Whether a preposition, a conjunction or a dash comes next. None does in "3rd-grade" or "3rd
+// Whether a joint or a dash comes next. None does in "3rd-grade" or "3rd
 // after-dinner talk".
 fn Reader.is_at_joint(self) -> Bool {
   var ahead = copy self
-  if ahead.accept_any(joining_words) { return not ahead.is_inside_compound() }
+  if ahead.accept_any(surest_joints)
+      or ahead.accept_any(common_joints)
+      or ahead.accept_any(rarer_joints) {
+    return not ahead.is_inside_compound()
+  }
+
   @is_at(["-"]) and not @is_inside_compound()
 }
 

@@ -28,11 +28,13 @@ fn grammar_words() -> List<Text> {
     counted_things,
     time_prepositions,
     parts_of_month,
-    words_after_dates,
-    words_after_further_days,
-    joining_words,
-    words_before_other_months,
+    surest_joints,
+    clause_words,
+    common_joints,
+    words_after_runs,
+    rarer_joints,
     plural_verbs,
+    words_before_other_months,
     range_words,
     moving_verbs,
     words_in_lengths,
