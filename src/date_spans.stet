@@ -80,7 +80,7 @@ fn Reader.past_span(self) -> Reader? {
   ahead = Reader {
     ..ahead,
     first: ahead.at,
-    lead: :span(Opening { is_one_date: true, is_move: @is_move() }),
+    lead: :span(SpanStart { is_one_date: true, is_move: @is_move() }),
   }
 
   if ahead.date_phrase() is some([_, ..]) { ahead } else { none }
@@ -98,9 +98,9 @@ fn Reader.begins_span(self, terms: [Term]) -> Bool {
 // Whether a phrase with these terms begins with the last date of the span that leads up to it. In
 // "Jan. 10 and 11 to Jan. 17 and 18", or "Jan. 10 to Jan. 17-18", the days between aren't meant.
 fn Lead.is_closed_by(self, terms: [Term]) -> Bool {
-  self is :span(opening) and match terms {
+  self is :span(start) and match terms {
     [only] => only.is_date()
-    [first, second, ..] => opening.is_one_date and first.is_date() and not second.is_joined
+    [first, second, ..] => start.is_one_date and first.is_date() and not second.is_joined
     [] => false
   }
 }

@@ -6,7 +6,7 @@ const words_before_other_months: [Str] = ["that", "said", "each", "every", "past
 
 fn Reader.day_alone(edit self, which: Which, weekday: Weekday?) -> List<Term>? {
   // "Jan. 30 to the 2nd" ends in February. But a move may be to an earlier day of the same month.
-  closes_span = @lead is :span(opening) and not opening.is_move
+  closes_span = @lead is :span(start) and not start.is_move
   is_led = closes_span or @lead is :list(_)
   is_introduced = is_led or weekday is not none or @follows(["on", "until", "till", "since"])
   needs_the = not is_led and not (weekday is not none and @is_after([","]))

@@ -108,11 +108,11 @@ fn Span.share(self, dates: [RunDate], later_ends: Int) -> Size {
 
 // In "Thursday, Friday and Saturday, March 31-April 2", the Friday is counted from the Thursday.
 fn between_ends(list: [Span], first: RunDate, last: RunDate, which: Which) -> List<Term> {
-  opening = first.meaning(which, list[0].first)
+  beginning = first.meaning(which, list[0].first)
   between = list[1..list.size - 1].map(day => Term {
-    meaning: opening,
+    meaning: beginning,
     offset: list[0].first.days_until(day.first),
   })
 
-  terms_of([opening]) + between + terms_of([last.meaning(which, list[list.size - 1].last)])
+  terms_of([beginning]) + between + terms_of([last.meaning(which, list[list.size - 1].last)])
 }

@@ -127,9 +127,9 @@ pub fn Passage.far_end(self, published: Date) -> Dating? {
 
   [first, .., last] = @phrases else return none
   if last.shift is not none { return none }
-  opening = first.resolve(published)
-  narrowed = @without_year_earlier(opening, published)
-  following = if first.has_year() { spans.far_end(opening, last.meaning) } else { none }
+  beginning = first.resolve(published)
+  narrowed = @without_year_earlier(beginning, published)
+  following = if first.has_year() { spans.far_end(beginning, last.meaning) } else { none }
   if narrowed is none and following is none { return none }
 
   usual = dating.count_from(narrowed else last.meaning, last.offset, published)
@@ -139,7 +139,7 @@ pub fn Passage.far_end(self, published: Date) -> Dating? {
 
 // After words of the past, "March 4" may be a year earlier too, but a span doesn't end before it
 // begins. Returns what its last date means without that reading, or none if it loses nothing.
-fn Passage.without_year_earlier(self, opening: Dating, published: Date) -> Meaning? {
+fn Passage.without_year_earlier(self, beginning: Dating, published: Date) -> Meaning? {
   // A date can be moved to an earlier one.
   claim if @is_move { result is none }
 
@@ -149,7 +149,7 @@ fn Passage.without_year_earlier(self, opening: Dating, published: Date) -> Meani
 
   either_year = dating.resolve(:date(day, :named(month, :maybe_past), none), published)
   [earlier, _] = either_year.readings else return none
-  begins = try opening.readings.map(when => when.first_day()).min()
+  begins = try beginning.readings.map(when => when.first_day()).min()
   if earlier.last_day() < begins { :date(day, :named(month, :coming), weekday) } else { none }
 }
 
@@ -171,12 +171,13 @@ fn Term.is_date(self) -> Bool {
 // How the phrase just before bears on this one.
 type Lead =
   | nothing
-  | span(Opening)   // "Jan. 30 to"
-  | year(YearName)  // "in 1851, on"
-  | other_year      // "the following year on"
-  | list(Meaning)   // "in March and"
+  | span(SpanStart)  // "Jan. 30 to"
+  | year(YearName)   // "in 1851, on"
+  | other_year       // "the following year on"
+  | list(Meaning)    // "in March and"
 
-data Opening { is_one_date: Bool, is_move: Bool }
+// What's known of a span once its first date has been read.
+data SpanStart { is_one_date: Bool, is_move: Bool }
 
 // Returns the passages in order. Words that name several dates, such as "next Friday and Saturday",
 // give a phrase for each.
@@ -320,7 +321,7 @@ fn Reader.lead_from(edit self, passages: [Passage], terms: [Term]) -> Lead? {
 
   can_open = passage.phrases.size == 1 and terms[terms.size - 1].is_date()
   if not can_open or not @accept_range() { return none }
-  :span(Opening { is_one_date: terms.size == 1, is_move: @is_move() })
+  :span(SpanStart { is_one_date: terms.size == 1, is_move: @is_move() })
 }
 
 fn Reader.phrase(edit self) -> (List<Term>, Shift?)? {

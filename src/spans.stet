@@ -14,34 +14,35 @@ const most_years: i16 = 8
 // One reading of a span.
 data Ends { first: Date, last: Date } where days_between(first, last) > 0
 
-// Returns a dating for each day in turn, or none if the span has only its ends. `opening` and
+// Returns a dating for each day in turn, or none if the span has only its ends. `beginning` and
 // `closing` are how its `first` and `last` dates would be dated by themselves.
-pub fn days(opening: Dating, first: Meaning, last: Meaning, closing: Dating) -> List<Dating>? {
+pub fn days(beginning: Dating, first: Meaning, last: Meaning, closing: Dating) -> List<Dating>? {
   // From a first date with one reading, a span goes on a day at a time, and is as sure as that
   // date.
-  claim if opening.readings is [:day(start)] and result is some(all) {
+  claim if beginning.readings is [:day(start)] and result is some(all) {
     all.size <= 31 and every at, day in all {
       day.readings is [:day(date)]
         and days_between(start, date) == at
-        and day.flaws == opening.flaws
+        and day.flaws == beginning.flaws
     }
   }
 
   // It stops on just the day that its last date names. It's listed if there's such a day within 31,
   // unless its first date is a misprint.
-  claim if opening.readings is [:day(start)] {
+  claim if beginning.readings is [:day(start)] {
     (result is not none)
-      == (not is_misprint(opening) and any end: Date { is_span(start, end, first, last, closing) })
+      == (not is_misprint(beginning)
+        and any end: Date { is_span(start, end, first, last, closing) })
   }
 
-  claim if opening.readings is [:day(start)] and result is some(all) {
+  claim if beginning.readings is [:day(start)] and result is some(all) {
     every end: Date {
       if is_span(start, end, first, last, closing) { all.size == days_between(start, end) + 1 }
     }
   }
 
   // A span with several readings is listed if each of them would be.
-  claim if not is_misprint(opening) and are_all_spans(opening.readings, first, last, closing) {
+  claim if not is_misprint(beginning) and are_all_spans(beginning.readings, first, last, closing) {
     result is not none
   }
 
@@ -49,32 +50,32 @@ pub fn days(opening: Dating, first: Meaning, last: Meaning, closing: Dating) -> 
   claim if result is some(all) {
     every when: When {
       (any day in all { day.readings.has(when) })
-        == (when is :day(date) and is_in_span(date, opening.readings, first, last, closing))
+        == (when is :day(date) and is_in_span(date, beginning.readings, first, last, closing))
     }
   }
 
   claim if result is some(all) {
-    all.size >= 2 and every day in all { day.flaws == opening.flaws }
+    all.size >= 2 and every day in all { day.flaws == beginning.flaws }
   }
 
-  if opening.flaws.has(:no_such_day) or opening.flaws.has(:wrong_weekday) { return none }
-  readings = try ends_of(opening.readings, first, last, closing)
+  if beginning.flaws.has(:no_such_day) or beginning.flaws.has(:wrong_weekday) { return none }
+  readings = try ends_of(beginning.readings, first, last, closing)
   prove every start: Date {
     every end: Date {
-      if opening.readings.has(:day(start)) and is_span(start, end, first, last, closing) {
+      if beginning.readings.has(:day(start)) and is_span(start, end, first, last, closing) {
         days_between(start, end) > 0 and readings.has(Ends { first: start, last: end })
       }
     }
   }
 
-  datings_of(readings, opening.flaws)
+  datings_of(readings, beginning.flaws)
 }
 
 // Dates the last date of a span that has only its ends, as the first such day after each reading of
-// `opening`. Returns none if its own words say which one it is, as in "to March 2 last".
-pub fn far_end(opening: Dating, last: Meaning) -> Dating? {
+// `beginning`. Returns none if its own words say which one it is, as in "to March 2 last".
+pub fn far_end(beginning: Dating, last: Meaning) -> Dating? {
   var all = Dating { readings: [] }
-  for when in opening.readings {
+  for when in beginning.readings {
     start = when.last_day()
     end = dating.resolve(try as_first_after(start, last), start)
     for reading in end.readings { all.readings.push_unique(reading) }

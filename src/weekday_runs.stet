@@ -89,14 +89,12 @@ fn Reader.listed_days(self, span: Span) -> List<Int> {
 
 fn Reader.span(edit self) -> Span? {
   first = try @weekday_and_time()
-  opening_time = @time_just_read()
+  first_time = @time_just_read()
   last = @attempt((edit r) => r.closing_weekday()) else return Span { first, last: first }
 
   // "Saturday noon until Saturday night"
-  is_one_day = first == last
-    and opening_time is some(opening)
-    and @time_just_read() is some(closing)
-    and opening < closing
+  is_one_day =
+    first == last and first_time is some(from) and @time_just_read() is some(to) and from < to
   _ = @accept_any(plural_times)
   Span { first, last, length: if is_one_day { 0 } else { first.days_until(last) } }
 }

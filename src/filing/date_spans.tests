@@ -60,11 +60,11 @@ test "a span's first date is dated as usual, and the rest follow it" (
   first = after(published, start % 366)
   last = after(first, 1 + length % 28)
   if (first.month, first.day) == (2, 29) or (last.month, last.day) == (2, 29) { return }
-  opening = "{when.month_name(first.month)} {first.day}"
+  beginning = "{when.month_name(first.month)} {first.day}"
   var closings: List<Text> = ["{when.month_name(last.month)} {last.day}"]
   if first.month == last.month { closings.push("{last.day}") }
   for frame in ["It is _.", "It was held _.", "It will be held _.", "It is next _.", "About _."] {
-    alone = story_of(frame.replace("_", opening), published).mentions[0].dating
+    alone = story_of(frame.replace("_", beginning), published).mentions[0].dating
     var days = List<Date>()
     for reading in alone.readings {
       var date = reading.first_day()
@@ -76,7 +76,7 @@ test "a span's first date is dated as usual, and the rest follow it" (
     }
 
     for closing in closings {
-      expect filed(frame.replace("_", "{opening} through {closing}"), published)
+      expect filed(frame.replace("_", "{beginning} through {closing}"), published)
         == on_days(days, is_certain: not alone.is_uncertain())
     }
   }
@@ -144,9 +144,13 @@ test "a span or a move is dated the same with any length of time before its from
   published = printed_on(day)
   first = after(published, Int(start % 84) - 42)
   last = after(first, 1 + length % 40)
-  (opening, closing) = (when.weekday_name(first), when.weekday_name(last))
+  (beginning, closing) = (when.weekday_name(first), when.weekday_name(last))
   var ways = ways_to_span(first, last)
-  ways += ["{opening}_{closing}", "next {opening}_{closing}", "{opening}_{closing} of next week"]
+  ways += [
+    "{beginning}_{closing}",
+    "next {beginning}_{closing}",
+    "{beginning}_{closing} of next week",
+  ]
   lengths: List<Text> = [
     "a week",
     "{1 + Int(count)} days",

@@ -96,14 +96,14 @@ pub fn ways_to_list(dates: [Date], style: Style) -> List<Text> {
 // The usual ways to write a span, with "_" for its link.
 pub fn ways_to_span(first: Date, last: Date) -> List<Text> {
   (from, to) = (when.month_name(first.month), when.month_name(last.month))
-  (opening, closing) = (when.weekday_name(first), when.weekday_name(last))
+  (beginning, closing) = (when.weekday_name(first), when.weekday_name(last))
   var ways: List<Text> = [
     "{from} {first.day}_{to} {last.day}",
     "{from} the {first.day}th_{to} the {last.day}th",
     "{first.day} {from}_{last.day} {to}",
     "the {first.day}th of {from}_the {last.day}th of {to}",
-    "{opening}, {from} {first.day}_{closing}, {to} {last.day}",
-    "{opening}, {from} {first.day},_{closing}, {to} {last.day}",
+    "{beginning}, {from} {first.day}_{closing}, {to} {last.day}",
+    "{beginning}, {from} {first.day},_{closing}, {to} {last.day}",
     "{from} {first.day}_{closing} evening, {to} {last.day}",
   ]
 
@@ -112,8 +112,8 @@ pub fn ways_to_span(first: Date, last: Date) -> List<Text> {
       "{from} {first.day}_{last.day}",
       "{from} {first.day}_the {last.day}th",
       "the {first.day}th_the {last.day}th of {to}",
-      "{opening} the {first.day}th_{closing} the {last.day}th of {to}",
-      "{opening} {first.day}_{closing} {last.day} {to}",
+      "{beginning} the {first.day}th_{closing} the {last.day}th of {to}",
+      "{beginning} {first.day}_{closing} {last.day} {to}",
     ]
   }
 

@@ -20,12 +20,15 @@ test "a long span with only a first year ends both after its start and as usual"
   published = printed_on(day)
   first = after(published, start % 366 - 365 * Int(years_ago % 60) - 183)
   last = after(first, 31 + length % 330)
-  opening = "{when.month_name(first.month)} {first.day}"
-  var openings: List<Text> = ["{opening}, {first.year},", "{opening} in the year {first.year}"]
-  if first.year == published.year - 1 { openings.push("{opening} of last year") }
+  beginning = "{when.month_name(first.month)} {first.day}"
+  var beginnings: List<Text> = [
+    "{beginning}, {first.year},",
+    "{beginning} in the year {first.year}",
+  ]
+  if first.year == published.year - 1 { beginnings.push("{beginning} of last year") }
   for lead in ["It is", "It was shut", "It is moved"] {
     for names in ways_to_write([last]) {
-      for words in openings {
+      for words in beginnings {
         alone = story_of("{lead} from {words} and by {names[0]}.", published).mentions[1].dating
         var usual = alone.readings.map(when => Shelf.dated(when))
         may_be_past = lead == "It was shut" or (lead == "It is" and words.contains("last"))
@@ -94,17 +97,17 @@ test "a long span's last date is dated as if alone, less a year-earlier day befo
   last = after(first, 33 + length)
   (from, to) = (ways_to_write([first])[0][0], ways_to_write([last])[0][0])
   for verb in ["shut", "moved"] {
-    [opening, closing] = story_of("It was {verb} from {from} and by {to}.", published).mentions
+    [beginning, closing] = story_of("It was {verb} from {from} and by {to}.", published).mentions
       else panic("it has two dates")
     var ends = copy closing.dating.readings
     if verb == "shut"
         and ends is [:day(earlier), :day(later)]
         and later > after(published, 31)
-        and opening.dating.readings.all(when => earlier < when.first_day()) {
+        and beginning.dating.readings.all(when => earlier < when.first_day()) {
       ends.remove(0)
     }
 
     expect story_of("It was {verb} from {from} to {to}.", published).mentions.map(one => one.dating)
-      == [opening.dating, Dating { ..closing.dating, readings: ends }]
+      == [beginning.dating, Dating { ..closing.dating, readings: ends }]
   }
 }

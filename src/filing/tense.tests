@@ -128,7 +128,7 @@ test "after words of the past, a near date that's over 31 days ahead is a year e
   date = after(published, ahead % 150 - 30)
   if published.year_month().months_until(date.year_month()) > 3 { return }
   earlier = Date.of(date.year - 1, date.month, date.day)
-  (month, opening) = (when.month_name(date.month), Date { ..date, day: 1 })
+  (month, first_of_month) = (when.month_name(date.month), Date { ..date, day: 1 })
   for (start, may_be_past) in sentence_starts {
     var days: List<Date> = [date]
     if may_be_past and date > after(published, 31) and earlier is some(past) { days.push(past) }
@@ -140,7 +140,7 @@ test "after words of the past, a near date that's over 31 days ahead is a year e
     }
 
     expect filed("{start} early in the month of {month}.", published)
-      == if may_be_past and opening > after(published, 31) {
+      == if may_be_past and first_of_month > after(published, 31) {
         "{date.year - 1}-{date.month.zero_pad(2)}? {date.year_month()}?"
       } else {
         "{date.year_month()}"
