@@ -27,9 +27,10 @@ pub type Meaning =
   | weekend(Which)
   | year(YearName)
   | month(MonthName)
-  | date(Day, MonthName, Weekday?)                   // "Tuesday, the third of last month"
-  | bare_date(Day, Which, Weekday?)                  // "on the 3rd"
+  | date(Day, MonthName, Weekday?)  // "Tuesday, the third of last month"
+  | bare_date(Day, Which, Weekday?)  // "on the 3rd"
   | date_after_year(Day, Month, Weekday?, YearName)  // "in 1851, on March 4"
+  | no_readings  // a phrase that only has a date when it's read another way
 
 // How far a day of a span is from the weekday that it's counted from.
 pub type Offset = Int where -7 <= it <= 7
@@ -147,6 +148,8 @@ pub fn resolve(meaning: Meaning, published: Date) -> Dating {
       result.readings.has(:year(year)) == is_year_named(year, name, published)
     }
   }
+
+  claim if meaning is :no_readings { result.readings.is_empty() }
 
   // Only a numbered day, or a weekday that's given to a day, can be a misprint.
   claim result.flaws.is_empty()
@@ -277,6 +280,7 @@ pub fn resolve(meaning: Meaning, published: Date) -> Dating {
       day_in_months(day, months_named(:named(month, :unsaid), published, day), weekday),
       :after_year,
     )
+    :no_readings => Dating { readings: [] }
   }
 }
 
@@ -343,7 +347,7 @@ fn weekday_in(meaning: Meaning) -> Weekday? {
     :weekday(weekday, _) | :weekday_of_week(weekday, _) | :weekday_week(weekday, _, _) => weekday
     :days_away_on(_, weekday) => weekday
     :date(_, _, weekday) | :bare_date(_, _, weekday) | :date_after_year(_, _, weekday, _) => weekday
-    :days_away(_) | :week(_) | :weekend(_) | :year(_) | :month(_) => none
+    :days_away(_) | :week(_) | :weekend(_) | :year(_) | :month(_) | :no_readings => none
   }
 }
 

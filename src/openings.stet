@@ -17,9 +17,6 @@ type Period = week(i16) | month(YearMonth) | year(YearName)
 // How a phrase is read within one period.
 pub data Rewording { meaning: Meaning, offset: Offset }
 
-// This has no readings.
-const undated: Meaning = :year(:unknown)
-
 // Takes note of the phrase that was just added, which may open its sentence.
 fn Sentence.pass_phrase(edit self, reader: Reader, phrase: Phrase, published: Date) {
   // A run may be read as several phrases, as in "Jan. 4 and Feb. 5".
@@ -92,7 +89,7 @@ fn reword(term: Term, periods: [Period], span: read Passage?) -> List<Rewording>
 fn Term.in_week(self, weeks: i16) -> Rewording? {
   (first, offset) = match @meaning {
     :weekday(weekday, which) if is_unplaced(which) => @in_span else (weekday, @offset)
-    _ if @meaning == undated => try @in_span
+    :no_readings => try @in_span
     else => return none
   }
 
@@ -108,7 +105,7 @@ fn Period.date(self, meaning: Meaning, is_later: Bool) -> Meaning? {
       :date(day, :of_year(month.month, :numbered(month.year)), weekday)
     }
     (:year(given), :date(day, :named(month, which), weekday)) if is_unplaced(which) => {
-      :numbered(year) = given else return undated
+      :numbered(year) = given else return :no_readings
       :date(day, :of_year(month, :numbered(try time.Year.of(year + step))), weekday)
     }
     else => none
@@ -152,7 +149,7 @@ fn Reader.run_in_opening_week(edit self, terms: [Term]) -> List<Term>? {
     meaning: if days is 0 or days == span.length {
       :weekday(span.weekdays()[days], :unsaid)
     } else {
-      undated
+      :no_readings
     },
     in_span: (span.first, days),
   }))

@@ -48,7 +48,7 @@ fn Reader.is_rough_day(self, meaning: Meaning) -> Bool {
     :days_away(_) | :days_away_on(_, _) | :weekday(_, _) | :weekday_of_week(_, _) =>
       not @is_at_possessive()
     :weekday_week(_, _, _) => true
-    :weekend(_) | :week(_) | :month(_) | :year(_) => false
+    :weekend(_) | :week(_) | :month(_) | :year(_) | :no_readings => false
   }
 }
 
