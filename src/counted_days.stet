@@ -49,3 +49,5 @@ fn Reader.may_be_duration(self) -> Bool { @follows(["for"]) and @tokens[@first].
 fn Term.is_day(self) -> Bool {
   @offset == 0 and @meaning is not :weekend(_) | :week(_) | :month(_) | :year(_)
 }
+
+fn are_counted(terms: [Term]) -> Bool { terms.any(term => term.step is not none) }

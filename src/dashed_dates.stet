@@ -21,8 +21,8 @@ fn Reader.date_across_dash(
   @at = again.at
 
   // A date in a year that can't be known has no readings, and so takes its weekday with it.
-  readings =
-    @readings_of(dates.first_items(1).map(date => date.alone()), shift, sentence, published)
+  first = dates.first() else return (dates, shift)
+  readings = @readings_of(first.alone(), shift, sentence, published)
   fits = readings.any(when => when is :day(date) and date.weekday() == weekday.number())
   if fits or readings.is_empty() { (dates, shift) } else { none }
 }
@@ -34,20 +34,4 @@ fn Term.alone(self) -> Term {
     :bare_date(day, which, _) => Term { meaning: :bare_date(day, which, none) }
     else => self
   }
-}
-
-// What the phrase that was just read would be filed under, if it had these terms.
-fn Reader.readings_of(
-  self,
-  terms: [Term],
-  shift: Shift?,
-  sentence: Sentence,
-  published: Date,
-) -> List<When> {
-  var passages = List<Passage>()
-  unjoined = Reader { ..self, lead: if @lead is :span(_) { :nothing } else { @lead } }
-  _ = unjoined.add_phrases(edit passages, terms, shift, sentence)
-  (passages + passages.flat_map(passage => passage.within())).flat_map(
-    passage => passage.phrases[0].resolve(published).readings
-  )
 }

@@ -97,8 +97,11 @@ fn Reader.begins_span(self, terms: [Term]) -> Bool {
 
 // Whether a phrase with these terms begins with the last date of the span that leads up to it. In
 // "Jan. 10 and 11 to Jan. 17 and 18", or "Jan. 10 to Jan. 17-18", the days between aren't meant.
-fn Lead.is_closed_by(self, terms: [Term]) -> Bool {
-  self is :span(start) and match terms {
+fn Reader.closes_span(self, passages: [Passage], terms: [Term], shift: Shift?) -> Bool {
+  :span(start) = @lead else return false
+  if are_counted(terms) { return false }
+  if shift is not none and shift != passages[passages.size - 1].phrases[0].shift { return false }
+  match terms {
     [only] => only.is_date()
     [first, second, ..] => start.is_one_date and first.is_date() and not second.is_joined
     [] => false

@@ -77,6 +77,13 @@ fn Reader.pass_other_year(edit self, edit sentence: Sentence) -> Lead? {
   :other_year
 }
 
+// After a date in a year that can't be known, the rest of its run is in that year too.
+fn Reader.stay_in_other_year(edit self) -> Lead? {
+  if @lead is not :other_year { return none }
+  @at = try @rest_of_run()
+  :other_year
+}
+
 fn Lead.hides(self, meaning: Meaning) -> Bool {
   self is :other_year and meaning is :date(_, :named(_, :unsaid), _) | :bare_date(_, :unsaid, _)
 }

@@ -17,6 +17,10 @@ type Period = week(i16) | month(YearMonth) | year(YearName)
 // How a phrase is read within one period.
 pub data Rewording { meaning: Meaning, offset: Offset }
 
+fn Phrase.reworded(self, rewording: Rewording) -> Phrase {
+  Phrase { ..self, meaning: rewording.meaning, offset: rewording.offset }
+}
+
 // Takes note of the phrase that was just added, which may open its sentence.
 fn Sentence.pass_phrase(edit self, reader: Reader, phrase: Phrase, published: Date) {
   // A run may be read as several phrases, as in "Jan. 4 and Feb. 5".

@@ -9,18 +9,15 @@ import ./spans
 import ./tokens { Kind, Token }
 import ./when { Weekday, When }
 
-part reader, punctuation, tense, sentences, wording
-part day_phrases, weekday_runs, paired_dates, date_phrases, date_spans, given_years, shift_phrases
-part counted_days
-part day_lists
-part lone_days
-part day_or_count
-part numeral_lists
-part lists
-part hours
-part dashed_dates
-part openings
-part vocabulary
+// Reading the words
+part reader, vocabulary, punctuation, dashed_dates
+
+// The rules for each kind of phrase
+part day_phrases, weekday_runs, paired_dates, hours, date_phrases, day_lists, lone_days, date_spans
+part lists, given_years, shift_phrases, counted_days, day_or_count, numeral_lists
+
+// How the words around a phrase bear on it
+part context, tense, sentences, wording, openings
 
 // `start..end` is where the phrase is in the text. `step` is taken last, as the ten days are in
 // "ten days after March 4, fifty years ago". `within` has its other meanings, if its sentence opens
@@ -81,13 +78,18 @@ pub data Passage { phrases: List<Phrase>, is_move: Bool } where not phrases.is_e
 
 fn Passage.last_phrase(self) -> read Phrase { @phrases[@phrases.size - 1] }
 
+fn Passage.run_on_to(edit self, take phrase: Phrase) {
+  if @is_move { @phrases.truncate(1) }
+  @phrases.push(phrase)
+}
+
 // The same words, as they're read within each period that their sentence may open with.
 pub fn Passage.within(self) -> List<Passage> {
   List.filled_by(@phrases[0].within.size, at => Passage {
     ..self,
     phrases: @phrases.map(phrase => {
-      reworded = phrase.within.get(at) else return phrase
-      Phrase { ..phrase, meaning: reworded.meaning, offset: reworded.offset }
+      rewording = phrase.within.get(at) else return phrase
+      phrase.reworded(rewording)
     }),
   })
 }
@@ -218,15 +220,13 @@ fn Reader.read_on(
     terms = @attempt((edit r) => r.run_in_opening_week(terms)) else terms
   }
 
-  if @add_phrases(edit passages, terms, shift, sentence) {
-    sentence.pass_phrase(self, passages[passages.size - 1].last_phrase(), published)
-    return @attempt((edit r) => r.lead_from(passages, terms))
-  }
+  context = @context(terms, shift, sentence)
+  @add_phrases(edit passages, terms, context)
+  ends_with_date = terms.last() is some(last) and not context.hides(last)
+  if not ends_with_date { return @stay_in_other_year() }
 
-  // The rest of a run is in the same year that can't be known.
-  if @lead is not :other_year { return none }
-  @at = try @rest_of_run()
-  :other_year
+  sentence.pass_phrase(self, passages[passages.size - 1].last_phrase(), published)
+  @attempt((edit r) => r.lead_from(passages, terms))
 }
 
 // Most of an article's words are ones that no rule looks for, and trying every rule on each is
@@ -235,14 +235,8 @@ fn may_begin_phrase(token: Token) -> Bool {
   token.kind is not :word | :mark or known_words.has(token.text)
 }
 
-// The reader has just read the whole phrase. Returns whether its last term gave a date.
-fn Reader.add_phrases(
-  self,
-  edit passages: List<Passage>,
-  terms: [Term],
-  shift: Shift?,
-  sentence: Sentence,
-) -> Bool {
+// Adds a phrase for each term that gives a date. The reader has just read them all.
+fn Reader.add_phrases(self, edit passages: List<Passage>, terms: [Term], context: Context) {
   // A phrase's place in the text is that of the words that it was read from.
   claim every passage in passages {
     every phrase in passage.phrases {
@@ -251,65 +245,22 @@ fn Reader.add_phrases(
     }
   }
 
-  (start, end) = (@tokens[@first].start, @tokens[@at - 1].end)
-
-  // "He died two days before Friday" doesn't say which side of publication the Friday is on.
-  is_counted = terms.any(term => term.step is not none)
-  tense: Which = if is_counted { :unsaid } else { tense_before(@tokens[..@first]) }
-  shared_flaws = @flaws_in_wording(shift, is_counted)
-  closes_span = not is_counted
-    and @lead.is_closed_by(terms)
-    and (shift is none or shift == passages[passages.size - 1].phrases[0].shift)
-  is_ago = shift is some(length) and length.count < 0
-  var was_added = false
   for at, term in terms {
-    is_joined = if at == 0 { closes_span } else { term.is_joined and was_added }
-    has_unknown_year =
-      term.meaning is :month(:of_year(_, :unknown)) | :date(_, :of_year(_, :unknown), _)
-    was_added = not has_unknown_year and not (shift is none and @lead.hides(term.meaning))
-    if not was_added { continue }
-    var meaning = if shift is none {
-      @lead.apply(with_tense(term.meaning, tense))
+    if context.hides(term) { continue }
+    is_joined = if at == 0 {
+      @closes_span(passages, terms, context.shift)
     } else {
-      term.meaning
-    }
-
-    if sentence.may_be_past() and not is_ago { meaning = as_maybe_past(meaning) }
-
-    // A rough length of time is spread over several dates instead.
-    var flaws = copy shared_flaws
-    if shift is none and @is_rough_day(meaning) { flaws.push(:rough_date) }
-    within: List<Rewording> = if shift is none {
-      reword(
-        Term { ..term, meaning },
-        sentence.periods,
-        if is_joined { passages.last() } else { none },
-      )
-    } else {
-      []
-    }
-
-    phrase = Phrase {
-      start,
-      end,
-      meaning,
-      offset: term.offset,
-      shift,
-      step: term.step,
-      flaws,
-      within,
+      term.is_joined and not context.hides(terms[at - 1])
     }
 
     if is_joined {
       edit span = passages[passages.size - 1]
-      if span.is_move { span.phrases.truncate(1) }
-      span.phrases.push(phrase)
+      phrase = @phrase_of(term, context, span)
+      span.run_on_to(phrase)
     } else {
-      passages.push(Passage { phrases: [phrase], is_move: @is_move() })
+      passages.push(Passage { phrases: [@phrase_of(term, context)], is_move: @is_move() })
     }
   }
-
-  was_added
 }
 
 // Reads any words that tie the phrase that was just added to the next one.
