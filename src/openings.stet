@@ -134,27 +134,3 @@ fn Passage.runs_out_of_period(self, later: Meaning) -> Bool? {
 
 // Whether the phrase itself has no word such as "next", though a verb may bear on it.
 fn is_unplaced(which: Which) -> Bool { which is :unsaid | :by_now | :from_now | :maybe_past }
-
-// The reader has just read `terms`. If they begin "Monday to Friday", which usually has only its
-// ends, it reads them again with the days between, since those are dated in the opening week.
-fn Reader.run_in_opening_week(edit self, terms: [Term]) -> List<Term>? {
-  var ahead = copy self
-  if terms.is_empty()
-      or not terms.all(term => term.meaning is :weekday(_, :unsaid))
-      or not ahead.accept_any(range_words)
-      or ahead.is_at_placed_weekday() {
-    return none
-  }
-
-  @at = @first
-  run = try @weekday_run()
-  if @at <= ahead.at { return none }
-  run.flat_map(span => @listed_days(span).map(days => Term {
-    meaning: if days is 0 or days == span.length {
-      :weekday(span.weekdays()[days], :unsaid)
-    } else {
-      :no_readings
-    },
-    in_span: (span.first, days),
-  }))
-}

@@ -10,14 +10,14 @@ import ./tokens { Kind, Token }
 import ./when { Weekday, When }
 
 // Reading the words
-part reader, vocabulary, punctuation, dashed_dates
+part reader, vocabulary, punctuation
 
 // The rules for each kind of phrase
 part day_phrases, weekday_runs, paired_dates, hours, date_phrases, day_lists, lone_days, date_spans
 part lists, given_years, shift_phrases, counted_days, day_or_count, numeral_lists
 
 // How the words around a phrase bear on it
-part context, tense, sentences, wording, openings
+part context, tense, sentences, wording, openings, rereadings
 
 // `start..end` is where the phrase is in the text. `step` is taken last, as the ten days are in
 // "ten days after March 4, fifty years ago". `within` has its other meanings, if its sentence opens
@@ -210,16 +210,8 @@ fn Reader.read_on(
   edit sentence: Sentence,
   published: Date,
 ) -> Lead? {
-  first = @first
-  var (terms, shift) = @phrase() else return @pass_other_year(edit sentence)
-  @first = first
-  sentence.read_to(@tokens, first)
-  if @attempt((edit r) => r.date_across_dash(terms, sentence, published)) is some(joined) {
-    (terms, shift) = joined
-  } else if shift is none and sentence.periods is [:week(_), ..] {
-    terms = @attempt((edit r) => r.run_in_opening_week(terms)) else terms
-  }
-
+  (terms, shift) =
+    @whole_phrase(edit sentence, published) else return @pass_other_year(edit sentence)
   context = @context(terms, shift, sentence)
   @add_phrases(edit passages, terms, context)
   ends_with_date = terms.last() is some(last) and not context.hides(last)
@@ -270,8 +262,8 @@ fn Reader.lead_from(edit self, passages: [Passage], terms: [Term]) -> Lead? {
   if @accept("on") or @accept_all([",", "on"]) { return :year(try phrase.year()) }
   if phrase.shift is none and @accept_list_link(phrase.meaning) { return :list(phrase.meaning) }
 
-  can_open = passage.phrases.size == 1 and terms[terms.size - 1].is_date()
-  if not can_open or not @accept_range() { return none }
+  can_begin_span = passage.phrases.size == 1 and terms[terms.size - 1].is_date()
+  if not can_begin_span or not @accept_range() { return none }
   :span(SpanStart { is_one_date: terms.size == 1, is_move: @is_move() })
 }
 
