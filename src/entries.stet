@@ -1,7 +1,8 @@
 // How a story stands under one of its dates, given what the editor has settled.
 import ./dating { Dating }
 import ./marks { Marks }
-import ./story { Mention, Shelf, Story }
+import ./mentions { Mention }
+import ./story { Shelf, Story }
 import ./when { When }
 
 const doubt_mark = "? uncertain: "

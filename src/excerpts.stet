@@ -139,7 +139,7 @@ fn phrase_places(story: Story, shelf: Shelf, from: Size, to: Size) -> List<(Size
   var places = List<(Size, Size)>()
   for mention in story.mentions {
     (start, end) = (max(mention.start, from), min(mention.end, to))
-    if start < end and mention.points_to(shelf) { places.push((start, end)) }
+    if start < end and shelf.is_meant_by(mention) { places.push((start, end)) }
   }
 
   places.sort_by(place => place.0)

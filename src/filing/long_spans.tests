@@ -41,7 +41,7 @@ test "a long span with only a first year ends both after its start and as usual"
         expect story.mentions is [from, to]
           and from.dating == Dating { readings: [:day(first)] }
           and to.dating.readings.size == ends.size
-          and ends.all(shelf => to.points_to(shelf))
+          and ends.all(shelf => shelf.is_meant_by(to))
           and story.article.text[to.start..to.end] == names[0]
         if ends.size > 1 { expect story.mentions[1].dating.is_uncertain() }
         if usual == [:dated(:day(last))] { expect not story.mentions[1].dating.is_uncertain() }
