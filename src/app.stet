@@ -93,7 +93,7 @@ pub fn App.narrow(edit self, query: Str) {
 
 pub fn App.marks_on(self, story: Story) -> Marks {
   desk = @desk else return no_marks
-  desk.book.of(story)
+  desk.book.up_to_date(story)
 }
 
 pub fn App.standing(self, id: Size, shelf: Shelf) -> Standing {

@@ -25,7 +25,7 @@ pub fn text(archive: Archive, book: MarkBook, monday: Date) -> Text? {
     if not kept.is_empty() { parts.push(week.title()) }
     for item in kept {
       story = archive.stories[item.id]
-      parts.push(item_lines(story, book.of(story), item.when).join("\n"))
+      parts.push(item_lines(story, book.up_to_date(story), item.when).join("\n"))
     }
   }
 
@@ -35,10 +35,10 @@ pub fn text(archive: Archive, book: MarkBook, monday: Date) -> Text? {
 // Whether it was kept for that week, and belongs in the draft.
 spec fn is_due(archive: Archive, book: MarkBook, week: Anniversary, item: Item) -> Bool {
   archive.stories.get(item.id) is some(story)
-    and book.of(story).kept.has(item.when)
+    and book.up_to_date(story).kept.has(item.when)
     and week.touches(item.when)
     and story.is_on(:dated(item.when))
-    and not entries.is_ruled_out(story, book.of(story), item.when)
+    and not entries.is_ruled_out(story, book.up_to_date(story), item.when)
     and is_first_copy(archive, item.id, item.when)
 }
 
@@ -59,7 +59,7 @@ fn items(archive: Archive, book: MarkBook, week: Anniversary) -> List<Item> {
       found.has(item) == (item.id < id and is_due(archive, book, week, item))
     }
 
-    marks = book.of(story)
+    marks = book.up_to_date(story)
     for when in marks.kept {
       invariant every item: Item {
         found.has(item)

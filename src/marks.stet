@@ -3,7 +3,10 @@ import bytes { Bytes }
 import time { Date }
 import ./articles { Article }
 import ./story { Story }
+import ./tokens
 import ./when { When }
+
+part older_desks
 
 // The days of a run share their words, so `nth` tells them apart.
 pub data PhraseId { start: Size, nth: Size }
@@ -58,38 +61,6 @@ pub fn Marks.settle(edit self, story: Story, positions: [Size], on: When?) {
   }
 }
 
-// An earlier version may have begun a phrase at another word, as when "Friday p.m., July 4" was
-// two. A settlement whose phrase is gone moves to the one that now has its words, if that has its
-// date.
-fn Marks.following(self, story: Story) -> Marks {
-  // Nothing that's kept is touched, and no settlement that's in force.
-  claim identical(result.kept, @kept)
-  claim every at in 0..story.mentions.size {
-    if @settled_on(story, at) is some(when) { result.settled_on(story, at) == when }
-  }
-
-  var marks = copy self
-  if @settled.is_empty() { return marks }
-  ids = phrase_ids(story)
-  current = Set.of(ids)
-  for id, when in @settled {
-    if current.has(id) { continue }
-    heir = story.mention_at(id.start, when) else continue
-    own = marks.settled.get(ids[heir])
-    if own is some(other) and other != when {
-      // One that's in force stays. One that isn't changes places, so that it's still counted.
-      if story.mentions[heir].dating.readings.has(other) { continue }
-      marks.settled[id] = other
-    } else {
-      marks.settled.swap_remove(id)
-    }
-
-    marks.settled[ids[heir]] = when
-  }
-
-  marks
-}
-
 // The marks whose date the story doesn't have.
 pub fn Marks.unused_by(self, story: Story) -> Marks {
   var unused = @following(story)
@@ -140,22 +111,25 @@ pub MarkBook is Bytes { is_saved = true }
 
 pub fn MarkBook.new() -> MarkBook { MarkBook {} }
 
-pub fn MarkBook.on(self, article: Article) -> read Marks {
+// An earlier version may have saved these for phrases that it read differently.
+pub fn MarkBook.as_saved(self, article: Article) -> read Marks {
   texts = @by_day.get(article.published) else return no_marks
   texts.get(article.text) else no_marks
 }
 
 // The marks on a story's article, with each settlement on its phrase as that's now read.
-pub fn MarkBook.of(self, story: Story) -> Marks { @on(story.article).following(story) }
+pub fn MarkBook.up_to_date(self, story: Story) -> Marks {
+  @as_saved(story.article).following(story)
+}
 
 pub fn MarkBook.put(edit self, article: Article, marks: Marks) {
   // The marks land on just the articles with this day and text, and no other's are lost.
   claim every other: Article {
-    @on(other)
+    @as_saved(other)
       == if other.published == article.published and other.text == article.text {
         marks
       } else {
-        (old self).on(other)
+        (old self).as_saved(other)
       }
   }
 

@@ -2,7 +2,6 @@
 import time { Date, YearMonth }
 import ./articles { Article }
 import ./mentions { Mention }
-import ./tokens
 import ./when { When, date_title, month_name, weekday_name }
 
 pub type Story { pub readonly article: Article, pub readonly mentions: List<Mention> }
@@ -41,27 +40,6 @@ pub fn Story.new(take article: Article) -> Story {
 
 pub fn Story.with_only(self, positions: [Size]) -> Story {
   Story { article: @article, mentions: positions.map(at => @mentions[at]) }
-}
-
-// Finds the last mention that has this date, and whose words have this place in the text. If that
-// place is in a broken word, as "last" is in "bal-/last Tuesday", they may begin just after it.
-pub fn Story.mention_at(self, place: Size, when: When) -> Size? {
-  if @last_around(place, when) is some(at) { return at }
-  gap = try @article.breaks.get(@article.breaks.partition_point(gap => gap.end < place))
-  if gap.end == place {
-    @last_around(tokens.word_end(@article.text, place) + 1, when)
-  } else {
-    none
-  }
-}
-
-fn Story.last_around(self, place: Size, when: When) -> Size? {
-  begun = @mentions[..@mentions.partition_point(mention => mention.start <= place)]
-  start = (try begun.last()).start
-  first = begun.partition_point(mention => mention.start < start)
-  first + try begun[first..].find_last_where(
-    mention => place < mention.end and mention.dating.readings.has(when)
-  )
 }
 
 pub spec fn Story.is_on(self, shelf: Shelf) -> Bool {

@@ -27,7 +27,7 @@ test "the same text on another day is another article" {
   var book = MarkBook.new()
   book.put(one.stories[0].article, Marks { kept: Set.of([january(14)]) })
   expect list(book, one) == [] and list(book, other).size == 1
-  expect book.on(other.stories[0].article) == Marks {}
+  expect book.as_saved(other.stories[0].article) == Marks {}
 }
 
 test "a mark is in use if any copy of its article has its date" {

@@ -17,7 +17,7 @@ fn settled(body: Str, saved: [(Str, When)]) -> List<Text> {
     ),
   })
 
-  marks = book.of(story)
+  marks = book.up_to_date(story)
   var found = List<Text>()
   for at, settlement in marks.settlements(story) {
     when = settlement else continue
