@@ -229,6 +229,8 @@ fn may_begin_phrase(token: Token) -> Bool {
 
 // Adds a phrase for each term that gives a date. The reader has just read them all.
 fn Reader.add_phrases(self, edit passages: List<Passage>, terms: [Term], context: Context) {
+  require @first < @tokens.size and 0 < @at <= @tokens.size
+
   // A phrase's place in the text is that of the words that it was read from.
   claim every passage in passages {
     every phrase in passage.phrases {
