@@ -6,7 +6,7 @@ import ./articles { Article }
 import ./story { Shelf, Story }
 import ./word_index { WordIndex }
 
-part archive_rules
+part archive_rules, copies
 
 // A story is known by its position in `stories`, which are in order of publication.
 pub type Archive { pub readonly stories: List<Story>, words: WordIndex }
@@ -66,35 +66,6 @@ pub proof fn story_can_be_reached(archive: Archive, id: Size, shelf: Shelf) {
   claim every step in steps_to(shelf, id) {
     if archive.rows(step.0) returns rows { lists(rows, step.1, id) }
   }
-}
-
-// Finds the first story, from `from` on, that has just this publication day and text.
-pub fn Archive.find(self, published: Date, text: Str, from: Size = 0) -> Size? {
-  claim every id, story in @stories {
-    if id >= from and story.article.published == published and story.article.text == text {
-      result is some(first) and first <= id
-    }
-  }
-
-  claim if result is some(id) {
-    from <= id < @stories.size
-      and @stories[id].article.published == published
-      and @stories[id].article.text == text
-  }
-
-  first = @stories.partition_point(story => story.article.published < published)
-  prove every id in 0..first { @stories[id].article.published < published }
-  for id in max(first, from)..@stories.size {
-    invariant every earlier in from..min(id, @stories.size) {
-      @stories[earlier].article.published != published or @stories[earlier].article.text != text
-    }
-
-    article = @stories[id].article
-    if article.published != published { break }
-    if article.text == text { return id }
-  }
-
-  none
 }
 
 // The row that leads to an anniversary. It's there even if it has no stories.

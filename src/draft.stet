@@ -75,8 +75,7 @@ fn items(archive: Archive, book: MarkBook, week: Anniversary) -> List<Item> {
   found.sorted_by(item => place_in_list(:shelf(:dated(item.when))))
 }
 
-// Identical articles share their marks, and the first with this date stands for them all. They may
-// have different dates, if their lines break differently.
+// Identical articles share their marks, and the first with this date stands for them all.
 fn is_item(archive: Archive, id: Size, marks: Marks, when: When) -> Bool {
   require id < archive.stories.size
 
@@ -85,22 +84,11 @@ fn is_item(archive: Archive, id: Size, marks: Marks, when: When) -> Bool {
       and not entries.is_ruled_out(archive.stories[id], marks, when)
       and is_first_copy(archive, id, when))
 
-  story = archive.stories[id]
-  if not story.shelves().has(:dated(when)) { return false }
-  var from = 0
-  while archive.find(story.article.published, story.article.text, from) is some(other)
-      and other < id {
-    invariant from <= id and every earlier in 0..from {
-      archive.stories[earlier].article.published != story.article.published
-        or archive.stories[earlier].article.text != story.article.text
-        or not archive.stories[earlier].is_on(:dated(when))
-    }
-
-    if archive.stories[other].shelves().has(:dated(when)) { return false }
-    from = other + 1
-  }
-
-  entries.standing(story, marks, :dated(when)) is not :ruled_out(_)
+  (story, shelf) = (archive.stories[id], Shelf.dated(when))
+  if not story.shelves().has(shelf) { return false }
+  first = archive.copies(story.article.published, story.article.text)
+    .first_where(other => archive.stories[other].shelves().has(shelf))
+  first == id and entries.standing(story, marks, shelf) is not :ruled_out(_)
 }
 
 fn item_lines(story: Story, marks: Marks, when: When) -> List<Text> {

@@ -8,12 +8,9 @@ pub fn list(book: MarkBook, archive: Archive) -> List<Text> {
   var lines = List<Text>()
   for published in book.by_day.keys().sorted() {
     for text, marks in book.by_day[published] {
-      // Copies may have different dates, if their lines break differently.
-      var unused = copy marks, from = 0
-      while archive.find(published, text, from) is some(id) {
-        unused = unused.unused_by(archive.stories[id])
-        from = id + 1
-      }
+      // A mark is in use if any copy has its date.
+      var unused = copy marks
+      for id in archive.copies(published, text) { unused = unused.unused_by(archive.stories[id]) }
 
       article = "{text.cut('\n').0}, published {date_title(published)}"
       for when in unused.kept { lines.push("{article}: kept under {when.title()}") }
