@@ -30,87 +30,76 @@ fn in_every_period(passage: Passage, published: Date) -> List<Mention> {
     }
   }
 
-  var mentions = mentions_of(passage, published)
-  usual_size = mentions.size
+  var usual = mentions_of(passage, published), added = List<Mention>()
   periods = passage.within()
   for done, within in periods {
-    invariant usual_size <= mentions.size
-      and (done > 0 or mentions == mentions_of(passage, published))
+    invariant done > 0 or (usual == mentions_of(passage, published) and added.is_empty())
     invariant every when: When {
-      gives(mentions, when)
+      (gives(usual, when) or gives(added, when))
         == (gives(mentions_of(passage, published), when)
           or any earlier in periods[..done] { gives(mentions_of(earlier, published), when) })
     }
 
-    invariant every at, mention in mentions {
+    invariant every mention in added { is_never_certain(mention) }
+    invariant every mention in usual {
       mention.dating.is_uncertain() or every when in mention.dating.readings {
-        at < usual_size
-          and gives(mentions_of(passage, published), when)
+        gives(mentions_of(passage, published), when)
           and every earlier in periods[..done] { gives(mentions_of(earlier, published), when) }
       }
     }
 
-    mentions = with_period(mentions, usual_size, mentions_of(within, published))
+    (paired, left_over) = with_period(usual, mentions_of(within, published))
+    usual = paired
+    added.append(left_over)
   }
 
   // A saved mark goes by a day's place among those with the same words, so the usual ones are
   // first.
-  if mentions.size > usual_size { mentions.sort_by(mention => mention.start) }
-  mentions
+  if added.is_empty() { usual } else { (usual + added).sorted_by(mention => mention.start) }
+}
+
+spec fn is_never_certain(mention: Mention) -> Bool {
+  mention.dating.is_uncertain() or mention.dating.readings.is_empty()
 }
 
 spec fn gives(mentions: [Mention], when: When) -> Bool {
   any mention in mentions { mention.dating.readings.has(when) }
 }
 
-// Pairs the first `usual_size` of `mentions` with the days of `within`, from the start, except that
-// the two last days go together. One way may have days that the other lacks, such as a leap day.
-fn with_period(mentions: [Mention], usual_size: Size, within: [Mention]) -> List<Mention> {
-  require 0 < usual_size <= mentions.size and within.size > 0
+// Gives each usual day the dates that it has within a period too, and then returns any days that
+// only the period has. The two last days go together, and the rest are paired from the start, since
+// one way may have a day that the other lacks, such as a leap day.
+fn with_period(usual: [Mention], within: [Mention]) -> (List<Mention>, List<Mention>) {
+  require usual.size > 0 and within.size > 0
 
-  claim result.size >= mentions.size
+  claim result.0.size == usual.size
   claim every when: When {
-    gives(result, when) == (gives(mentions, when) or gives(within, when))
+    (gives(result.0, when) or gives(result.1, when)) == (gives(usual, when) or gives(within, when))
   }
 
-  claim every at, mention in result {
-    mention.dating.is_uncertain()
-      or (at < mentions.size
-        and mention == mentions[at]
-        and (at >= usual_size or every when in mention.dating.readings { gives(within, when) }))
-      or mention.dating.readings.is_empty()
+  // A day is only certain if it's as it was, and the period has its date too.
+  claim every at, mention in result.0 {
+    is_never_certain(mention)
+      or (mention == usual[at] and every when in mention.dating.readings { gives(within, when) })
   }
 
-  nothing = Dating { readings: [] }
-  last = within.size - 1
-  paired = List.filled_by(mentions.size, at => {
-    if at >= usual_size { return mentions[at] }
-    given = if at == usual_size - 1 { within.last() } else { within[..last].get(at) }
-    Mention {
-      ..mentions[at],
-      dating: dating.either(given?.dating else nothing, mentions[at].dating, :after_opening),
-    }
-  })
+  claim every mention in result.1 { is_never_certain(mention) }
 
-  others = within[min(usual_size - 1, last)..last].map(day => Mention {
-    ..day,
-    dating: dating.either(day.dating, nothing, :after_opening),
-  })
+  (days, last_day) = (usual[..usual.size - 1], usual[usual.size - 1])
+  (others, last_other) = (within[..within.size - 1], within[within.size - 1])
+  paired = List.filled_by(days.size, at => days[at].or_within(others.get(at)?.dating else no_dates))
+  left_over = others[min(days.size, others.size)..].map(other => other.only_within())
+  (paired + [last_day.or_within(last_other.dating)], left_over)
+}
 
-  // Each day of `within` has a place.
-  prove every at, day in within {
-    place = if at == last {
-      usual_size - 1
-    } else if at < usual_size - 1 {
-      at
-    } else {
-      mentions.size + at - (usual_size - 1)
-    }
+const no_dates = Dating { readings: [] }
 
-    every when in day.dating.readings { (paired + others)[place].dating.readings.has(when) }
-  }
+fn Mention.or_within(self, within: Dating) -> Mention {
+  Mention { ..self, dating: dating.either(within, @dating, :after_opening) }
+}
 
-  paired + others
+fn Mention.only_within(self) -> Mention {
+  Mention { ..self, dating: dating.either(@dating, no_dates, :after_opening) }
 }
 
 fn mentions_of(passage: Passage, published: Date) -> List<Mention> {
