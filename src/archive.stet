@@ -79,14 +79,6 @@ fn Archive.stories_on(self, shelf: Shelf, matches: [Bool]) -> List<Size> {
   require matches.size == @stories.size
 
   // A day has every story that any phrase can put on it, and no other.
-  claim if shelf is :dated(when) {
-    every id in 0..@stories.size {
-      result.has(id)
-        == (matches[id]
-          and any mention in @stories[id].mentions { mention.dating.readings.has(when) })
-    }
-  }
-
   claim every id: Size {
     result.has(id) == (id < @stories.size and matches[id] and @stories[id].is_on(shelf))
   }

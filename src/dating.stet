@@ -85,20 +85,12 @@ pub fn resolve(meaning: Meaning, published: Date) -> Dating {
     }
   }
 
-  // A named weekday only ever gives days of that name, on the side that the writer said.
+  // A named weekday gives every plausible day of that name, and nothing else.
   claim if meaning is :weekday(weekday, which) {
-    every reading in result.readings {
-      reading is :day(date)
-        and date.weekday() == weekday.number()
-        and is_within_reach(which, days_between(published, date))
-    }
-  }
-
-  // It gives every plausible day of that name, and no other.
-  claim if meaning is :weekday(weekday, which) {
-    every date: Date {
-      result.readings.has(:day(date))
-        == (date.weekday() == weekday.number()
+    every when: When {
+      result.readings.has(when)
+        == (when is :day(date)
+          and date.weekday() == weekday.number()
           and is_plausible(which, published.weekday(), days_between(published, date)))
     }
   }
@@ -120,18 +112,13 @@ pub fn resolve(meaning: Meaning, published: Date) -> Dating {
     }
   }
 
-  // A weekday in a named week has that name too.
-  claim if meaning is :weekday_of_week(weekday, _) {
-    every reading in result.readings {
-      reading is :day(date) and date.weekday() == weekday.number()
-    }
-  }
-
-  // "Tuesday of last week" is the Tuesday in that week, and no other.
+  // "Tuesday of last week" is the Tuesday in that week, and nothing else.
   claim if meaning is :weekday_of_week(weekday, weeks) {
-    every date: Date {
-      result.readings.has(:day(date))
-        == (date.weekday() == weekday.number() and is_in_week(date, weeks, published))
+    every when: When {
+      result.readings.has(when)
+        == (when is :day(date)
+          and date.weekday() == weekday.number()
+          and is_in_week(date, weeks, published))
     }
   }
 
@@ -441,10 +428,9 @@ fn weekday_offsets(printed_on: Int, named: Int, which: Which) -> List<Int> {
   require 1 <= printed_on <= 7 and 1 <= named <= 7
 
   claim every gap in result {
-    (printed_on + gap + 14 - named) % 7 == 0 and is_within_reach(which, gap)
+    (printed_on + gap + 14 - named) % 7 == 0 and is_plausible(which, printed_on, gap)
   }
 
-  claim every gap in result { is_plausible(which, printed_on, gap) }
   claim every gap in -13..14 {
     if (printed_on + gap + 14 - named) % 7 == 0 and is_plausible(which, printed_on, gap) {
       result.has(gap)

@@ -17,6 +17,9 @@ spec fn is_within_reach(which: Which, gap: Int) -> Bool {
 // The nearest day on the writer's side is plausible. For "last" and "next", so is the one in the
 // calendar week before or after the paper's, and the one a week beyond yesterday or tomorrow.
 spec fn is_plausible(which: Which, printed_on: Int, gap: Int) -> Bool {
+  // No day is plausible that's far off, or on the other side from the one that the writer said.
+  claim if result and 1 <= printed_on <= 7 { is_within_reach(which, gap) }
+
   match which {
     :last => -8 <= gap <= -1 or -6 <= printed_on + gap <= 0
     :next => 1 <= gap <= 8 or 8 <= printed_on + gap <= 14

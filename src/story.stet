@@ -56,10 +56,6 @@ pub fn Story.shelves(self) -> List<Shelf> {
   claim result.size > 0
 
   // It's under every date that any of its phrases can mean, and under no other.
-  claim every when: When {
-    result.has(:dated(when)) == any mention in @mentions { mention.dating.readings.has(when) }
-  }
-
   claim every shelf: Shelf { result.has(shelf) == @is_on(shelf) }
 
   var shelves = List<Shelf>()
