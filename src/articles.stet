@@ -14,6 +14,7 @@ const byte_order_mark = "\u{feff}"
 // The first line of `text` is the headline, and each later line is a whole paragraph. It has
 // the printer's hyphens, since saved marks go by it. `whole` gives what to show, and to date.
 pub data Article { published: Date, text: Text, breaks: Breaks = [], file: Text, line: Size }
+  where every gap in breaks { gap.end <= text.size }
 
 pub fn Article.headline(self) -> Str { @text.cut('\n').0 }
 
@@ -50,8 +51,16 @@ pub fn Article.whole(self, from: Size, to: Size) -> Text {
 
 // Where each break ends, once the broken words are whole.
 pub fn Article.whole_ends(self) -> List<Size> {
+  claim @has_whole_ends(result)
+
   var ends = List<Size>(), done = 0, size = 0
-  for gap in @breaks {
+  for at, gap in @breaks {
+    invariant ends.size == at and done == (if at == 0 { 0 } else { @breaks[at - 1].end })
+    invariant size == @shown(0, done).size
+    invariant every earlier, end in ends { end == @shown(0, @breaks[earlier].end).size }
+
+    proof @plain_part(0, done, gap.start)
+    proof @broken_part(0, at, gap.end)
     size += gap.start - done + gap.joint.size
     done = gap.end
     ends.push(size)
@@ -62,6 +71,16 @@ pub fn Article.whole_ends(self) -> List<Size> {
 
 // Where a place in the whole text is in the printed one. `ends` is what `whole_ends` gives.
 pub fn Article.printed_place(self, ends: [Size], at: Size) -> Size {
+  claim if @has_whole_ends(ends) { result == @place_in_print(at) }
+
+  prove every later in 0..@breaks.size {
+    every earlier in 0..later {
+      @shown(0, @breaks[earlier].end).size <= @shown(0, @breaks[later].end).size
+    }
+  } by {
+    @shown_grows(@breaks[earlier].end, @breaks[later].end)
+  }
+
   passed = ends.partition_point(end => end <= at)
   if passed == 0 { at } else { @breaks[passed - 1].end + at - ends[passed - 1] }
 }

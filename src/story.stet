@@ -18,13 +18,19 @@ pub fn Shelf.title(self) -> Text {
 }
 
 pub fn Story.new(take article: Article) -> Story {
-  // Its dates are those of its text as it's shown, counted from the day that this very article was
-  // published.
   claim result.article == old article
+
+  // Its phrases are those of its text as it's shown. Each is counted from the day that this very
+  // article was published, and is placed on its own words in the printed text.
   claim any shown: Text {
+    found = mentions.find(shown, result.article.published)
     shown.bytes == result.article.shown(0, result.article.text.size)
-      and result.mentions.map(mention => mention.dating)
-        == mentions.find(shown, result.article.published).map(mention => mention.dating)
+      and result.mentions.size == found.size
+      and every at, mention in result.mentions {
+        mention.dating == found[at].dating
+          and mention.start == result.article.place_in_print(found[at].start)
+          and mention.end == result.article.place_in_print(found[at].end)
+      }
   }
 
   ends = article.whole_ends()
