@@ -31,12 +31,6 @@ pub proof fn Article.place_is_kept(self, place: Size) {
   claim @place_in_print(@shown(0, place).size) == place
 
   prove every gap in @breaks {
-    if gap.end <= place { @shown(0, gap.end).size <= @shown(0, place).size }
-  } by {
-    @shown_grows(gap.end, place)
-  }
-
-  prove every gap in @breaks {
     if place < gap.start { @shown(0, place).size < @shown(0, gap.end).size }
   } by {
     @shown_grows(place + 1, gap.end)

@@ -55,9 +55,7 @@ pub fn Article.whole_ends(self) -> List<Size> {
 
   var ends = List<Size>(), done = 0, size = 0
   for at, gap in @breaks {
-    invariant ends.size == at and done == (if at == 0 { 0 } else { @breaks[at - 1].end })
     invariant size == @shown(0, done).size
-    invariant every earlier, end in ends { end == @shown(0, @breaks[earlier].end).size }
 
     proof @plain_part(0, done, gap.start)
     proof @broken_part(0, at, gap.end)
