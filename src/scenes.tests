@@ -431,6 +431,33 @@ test "d writes what was kept, whatever words are typed, and never over a draft" 
   })
 }
 
+const readme_column = """
+  100 years ago: 4–10 January 1927
+
+  Saturday 8 January 1927
+  Fire at the Woolen Mill
+  Advance notice, published 6 January 1927 (sample/1926-1927.txt, line 20)
+  Fire broke out yesterday in the picker room of the woolen mill, and was checked only by a line of buckets from the race. The mill was inspected on the third of last month. Mr. Abbott expects to have the looms running next Saturday.
+  Settled by you
+
+  """
+
+test "the example in README.md runs as it's shown" {
+  with_sample(() => {
+    run = start()
+    press(run, "{down}{down}\r{down}{down}\r{down}")
+    expect selection(run).contains("6 January 1927  {fire}")
+    expect entry(run) == [
+      "… the third of last month. Mr. Abbott expects to have the looms running",
+      "next Saturday.",
+      "? uncertain: could also be Saturday 15 January 1927",
+    ]
+    press(run, "sk{left}{left}d")
+    quit(run)
+    expect read_file("desk/column-2027-01-04.txt") == readme_column
+  })
+}
+
 // The lines of each item in a draft that has one anniversary.
 fn items_in(draft: Text?) -> List<List<Text>> {
   text = draft else panic("no draft was written")
