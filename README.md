@@ -76,9 +76,9 @@ and 15 January. Each of those is an entry, which you can keep by itself.
 | `q` | Quit |
 
 ## What is proved, and what is only tested
-What's proved holds for every input, while what's tested has been tried on many. In short, working
-out a phrase's dates, listing the articles under them and choosing a draft's items are proved.
-Finding the phrases in English text is only tested, and is where wrong dates come from.
+What's proved holds for every input, while what's tested has been tried on many. In short, the
+proofs cover most of working out a phrase's dates, listing the articles under them, and choosing a
+draft's items. Finding the phrases in English text is only tested, and can give a wrong date.
 
 ### Dates
 These are proved, once a phrase has been recognized:
@@ -97,10 +97,10 @@ These are proved, once a phrase has been recognized:
   weekday are both given, and are uncertain. That goes for "tomorrow (Friday)" too.
 - A month or a date with a numbered year comes out the same whenever it was printed, and "March 4,
   1851" is that very day. "In 1851, on March 4" has that day and those of "March 4", and no other.
-- A phrase that an opening reaches has all of its usual dates and all of those within the opening,
-  and no other. It's only certain of a date that it has both ways. Finding the opening, and working
-  out what the phrase says within it, are only tested. The other lines here are about each way
-  alone.
+- In "Next week the club will meet on Friday", the phrase after the opening words has all of its
+  usual dates and all of those within that week, and no other. It's only certain of a date that it
+  has both ways. That goes for any such opening, but finding it, and working out what the phrase
+  says within it, are only tested. The other lines here are about each way alone.
 - A vague week, month or year never becomes an exact day, and "the 31st of last month" gives only
   the month if that's too short.
 - Each day of "next Monday to Friday", "Monday to Friday of last week" or "Monday to Friday, Jan.
@@ -184,7 +184,8 @@ where a sentence is filed are in src/filing, with a file for each subject.
 
 ## Finer rules and limits
 Each subject has its rules first, and then a list of its limits. The examples are from a paper of
-Thursday 6 January 1927. [NOTES.md](NOTES.md) has the remaining rules, such as when else a phrase is
+Thursday 6 January 1927. Many of the limits give a wrong date as certain, so nothing warns you, and
+`s` can't move it. [NOTES.md](NOTES.md) has the remaining rules, such as when else a phrase is
 uncertain.
 
 ### Files
@@ -197,6 +198,10 @@ that, opening a page takes up to about a tenth of a second.
 
 - A line of prose that begins with "published:" ends its article. The rest is left out, and is
   reported as having a bad date.
+- A mistyped date line, such as "Publised: 1927-01-13" or "Published 13 January 1927", isn't
+  reported. Its article becomes part of the one above, and is dated from that one's day.
+- A link in a folder to a file outside it isn't loaded, and is reported as "access is denied". The
+  terminal also gets a message about package.stet, which you can ignore.
 
 ### The desk
 `k`, `s` and `d` need a desk, which has your marks in `marks.dat`. The program exits with 1 if the
@@ -219,6 +224,9 @@ and identical articles share marks. If you change an article's text, its marks s
 the first screen counts them, until that text returns. It also counts a mark whose date the program
 no longer reads in its article.
 
+- A line's end counts as one space, so breaking a line where there were two changes the text.
+- If you restore an earlier `marks.dat` during a run, your next mark overwrites it with no warning.
+
 ### Broken words and narrowing
 A word is broken if a line ends with a letter and one hyphen (plain, typeset or soft), and the
 paragraph's next line begins with a lower-case letter. It's shown whole on every screen and in the
@@ -227,6 +235,9 @@ draft, and narrowing finds it whole or by its parts. Its hyphen stays only after
 
 - A compound that's broken at its own hyphen loses it, and may lose its date. "Well-known" becomes
   "wellknown", and "the Friday-night dance" becomes "the Fridaynight dance", which has no date.
+- Narrowing doesn't find a whole word across a soft or typeset hyphen inside a line, so "today"
+  misses "to‐day" if its hyphen is typeset. It doesn't take "æ" or "œ" for two letters, or "ø" for
+  "o".
 
 ### Which phrases are read
 | Filed under | Phrases such as |
@@ -242,11 +253,17 @@ draft, and narrowing finds it whole or by its parts. Its hyphen stays only after
 Every date is taken as Gregorian, and an article as written on the day it was published. The program
 doesn't read feasts (Christmas), seasons, dates all in figures (3/4/27), or short weekdays (Tues.).
 
-### Days that are counted from another event
-A day such as "the following Monday" or "the Tuesday after Easter" gives no date.
+- "The week of March 7" is certain on 7 March, and isn't under that week.
 
-- Only a year that's counted from another event hides the date after it. "The following week on
-  Friday" and "that month on the 3rd" are counted from publication.
+### Days that are counted from another event
+A day such as "the following Monday" or "the Tuesday after Easter" gives no date, within these
+limits.
+
+- With no "the", "on Tuesday after Easter" and "on Sunday before Christmas" are dated from
+  publication, as if they said only the weekday. So is "the Tuesday next after the first Monday".
+- A year such as "the following year" hides the date after it, but a week or a month doesn't. "The
+  following week on Friday" and "that month on the 3rd" are counted from publication. So is "two
+  years later on Jan. 4".
 
 ### Years
 The program doesn't guess at a year. A month or a date gives no date if it's followed by "of" or
@@ -263,6 +280,9 @@ A number is taken for a year only from 1000 to 2199, and not before one of a few
 
 - Any other count in that range may be taken for a year. "The end of December 1200 families" is
   under December 1200, and "Jan. 3, 2000 bushels" is certain in 2000.
+- So may a street number, as in "Jan. 14, 1130 Elm street".
+- Some years aren't joined to their date. "Jan. 4 (1851)", "in 1851, Jan. 4" and "the fourth day of
+  January, eighteen hundred and fifty-one" are certain in 1927.
 
 ### A week, month or year that opens a sentence
 An opening week reaches its sentence's next dating phrase if that's a plain weekday. So does a month
@@ -273,6 +293,8 @@ week the club will meet on Friday" is under that week and on both Fridays.
 - An opening reaches no further. "Next week it meets on Monday and on Friday" lacks next week's
   Friday, and "In 1902 or 1903 he died on Jan. 4" is certain in 1927. So is "He was born in 1851 and
   died Jan. 4", since only a sentence's opening counts.
+- It reaches no other kind of phrase. "In 1902 he died in March" is certain in March 1926, and "Next
+  month the club will meet on Friday" is certain on 7 January.
 - "Last week he fell ill and died on Tuesday" gains a false day.
 
 ### Past or coming
@@ -284,6 +306,10 @@ of its sentence include "was", "were", "had", "since", "last" or a plain verb of
 - That's only a rule of thumb. "The sale was put off to Feb. 7" gains a false day, while "he was
   born Feb. 6", "born March 4, he was a farmer" and "Will Smith was born March 4" are certain for
   the coming one.
+- It has no counterpart for the future. "The election will be held at the town hall on November 8"
+  is certain in 1926.
+- A verb dates a whole list. "He died Monday and Saturday the funeral will be held" is certain on 1
+  January, and isn't on the 8th, unless there's a comma before "and".
 - A verb of the past isn't joined to its "be" across other words than an adverb in "-ly", "re-", or
   verbs and "and". So "will be again opened on Saturday" is on the Saturday before.
 
@@ -293,6 +319,11 @@ words can't always tell "a party for her last Tuesday" from "her last Sunday in 
 last Sunday" gives no date.
 
 - "Smith's last Sunday in the parish" is dated like "dinner at Smith's last Sunday".
+- The verb "last" is read as in "last Friday". "The sale will last Friday and Saturday" is certain
+  in the week before.
+- "Friday before last" and "Saturday after next" are on the very day that they rule out.
+- "Next" or "last" after a weekday is ignored before "to". "He will leave Friday next to visit his
+  son" is certain on 7 January, and isn't on the 14th.
 - Only times of day and "on" may part a weekday from its date. "Friday at the hall, Jan. 21" is on
   the nearest Friday too, as is "Friday - Jan. 20", where the weekday doesn't fit. But "will speak
   Monday on March 4" is taken for one date with a misprint.
@@ -310,7 +341,8 @@ first such day after the start and as usual, and is uncertain if those differ. S
 its start. After words of the past, a span's last date isn't listed a year earlier if that's before
 every reading of its first, but a move's is.
 
-Dates with "or" between them are all uncertain, as in "March 4 or 5" and "today or tomorrow".
+Dates with "or" between them are all uncertain, as in "March 4 or 5" and "today or tomorrow", within
+the limit below.
 
 - A span whose last day is only a number keeps the days between, though an end is misprinted, as in
   "Feb. 27 to 30" and "Tuesday, Jan. 10 to 14".
@@ -318,6 +350,8 @@ Dates with "or" between them are all uncertain, as in "March 4 or 5" and "today 
   2nd, and "from the 10th to the 14th" gives no date. Nor does "from 1890 to 1895".
 - An em dash before a month joins nothing, so "Jan. 30—Feb. 2" has only its ends. One before a
   number may join too much, as in the dateline "Jan. 3—14 on the train were hurt".
+- A word after "or" can hide the choice. "He died Saturday night or early Sunday" is certain on the
+  Saturday, and "Jan. 10 or possibly Jan. 11" is certain on both days.
 
 ### Days and other numbers
 The words can't settle "Friday the first of a series", so "first" to "twelfth", in words, are only a
@@ -327,8 +361,14 @@ the weekday.
 
 - That misses some days. "Friday the fourth in the hall", "Friday 21st" and "Friday the 21st proved
   wet" are on the nearest Friday, and "on the 20th of pneumonia" has no date.
-- It invents others, as in "Friday the 21st of a series" and "on the 18th over par".
-- A count can pass for a day, so "by March 20 men were hired" is certain on 20 March.
+- It invents others, as in "Friday the 21st of a series" and "on the 18th over par". "Won on
+  Saturday, 21st in the league" is dated by the 21st.
+- A count can pass for a day, so "by March 20 men were hired" is certain on 20 March. So can one in a
+  headline, where the verb is taken for the month, as in "SCOUTS MARCH 10 MILES". "Veterans Refuse
+  to March" is under the month.
+- A number just before a date is taken for its day. "Route 9 Jan. 5" is only on the 9th, and "open
+  from 10 to 12 Jan. 15" is on the 10th to the 12th.
+- Hours can become further days. "Feb. 4, 5-7 p.m." is on each of 4 to 7 February.
 - A list of days is lost if its last looks like a count, as in "on the 3rd and 4th drew crowds".
 
 ### Lengths of time
@@ -338,3 +378,7 @@ A length of time is counted in days, weeks, fortnights, months or years.
   three months ago" aren't added up.
 - "Tomorrow week", "the week after Monday" and "a month before Jan. 3" stay on the day that they
   name.
+- No other length is read, but the day after it is. "A century ago today" is certain on 6 January
+  1927, as it is with "a decade", "a dozen years", "a few years" or "25 yrs.", and "many years ago
+  on Jan. 4" is in 1927 too. "Five and twenty years ago today" is in 1907.
+- "Friday, two weeks from now" is on the nearest Friday, and under the week that's meant.
