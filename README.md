@@ -363,9 +363,9 @@ the weekday.
   wet" are on the nearest Friday, and "on the 20th of pneumonia" has no date.
 - It invents others, as in "Friday the 21st of a series" and "on the 18th over par". "Won on
   Saturday, 21st in the league" is dated by the 21st.
-- A count can pass for a day, so "by March 20 men were hired" is certain on 20 March. So can one in a
-  headline, where the verb is taken for the month, as in "SCOUTS MARCH 10 MILES". "Veterans Refuse
-  to March" is under the month.
+- A count can pass for a day, so "by March 20 men were hired" is certain on 20 March.
+- In a headline, the verb "march" is taken for the month. "SCOUTS MARCH 10 MILES" is certain on 10
+  March, and "Veterans Refuse to March" is under March.
 - A number just before a date is taken for its day. "Route 9 Jan. 5" is only on the 9th, and "open
   from 10 to 12 Jan. 15" is on the 10th to the 12th.
 - Hours can become further days. "Feb. 4, 5-7 p.m." is on each of 4 to 7 February.

@@ -91,7 +91,7 @@ fn lines_of(drawn: [(List<Scrap>, u8)]) -> List<Text> {
   })
 }
 
-// The ticket's rule, a line at a time. Lines that break no word are joined as they always were.
+// The rule for broken words in README.md, a line at a time.
 fn model(lines: [Text]) -> Text {
   var shown = "News", above: Str = "", word = ""
   for line in lines {
